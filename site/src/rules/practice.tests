@@ -1,0 +1,23 @@
+import ./fixtures { practiced }
+
+test "a sign gets cheaper and quicker with its own practice only" {
+  expect Practice().cost(:gather) == 480 * ml
+  expect practiced(:gather, 1).cost(:gather) == 474_754
+  expect practiced(:gather, 60).cost(:gather) == 320 * ml
+  expect practiced(:gather, 60).stroke_effort(:gather) == 24
+  expect practiced(:gather, 60).cost(:spring) == 540 * ml
+}
+
+test "signs of any kind count toward learning a new one" {
+  var skill = practiced(:gather, 5)
+  expect skill.knows(:spring) and not skill.knows(:canopy)
+  skill.record(:spring)
+  expect skill.knows(:canopy)
+}
+
+test "practice reads back from JSON" (finished: List<Kind>) {
+  var skill = Practice()
+  for kind in finished { skill.record(kind) }
+  expect skill.total() == finished.size
+  expect json.decode<Practice>(json.encode(skill)) == skill
+}
