@@ -1,0 +1,44 @@
+// What's written on each stone.
+import ./kinds { Kind }
+import ./sign { DryingRate, Sign }
+import ./square { Place, stone_count }
+
+pub type Pavement { pub readonly stones: List<Sign?> }
+  claim @stones.size == stone_count
+
+pub fn Pavement.new() -> Pavement {
+  claim result.is_bare()
+
+  Pavement { stones: List.filled(stone_count, none) }
+}
+
+pub fn Pavement.is_bare(self) -> Bool { @stones.all(stone => stone is none) }
+
+pub fn Pavement.kind_at(self, place: Place) -> Kind? { @stones[place]?.kind }
+
+// The kind of sign that's at work on a stone. Every effect in the game goes by this.
+pub fn Pavement.working(self, place: Place) -> Kind? {
+  claim match @stones[place] {
+    some(sign) if every water in sign.strokes { water > 0 } => result == sign.kind
+    else => result is none
+  }
+
+  if @stones[place] is some(sign) and sign.works() { sign.kind } else { none }
+}
+
+// Lays one stroke. If this kind of sign is already there, its other strokes stay as they are.
+pub fn Pavement.wet(edit self, place: Place, kind: Kind, stroke: Size) {
+  require stroke < kind.strokes
+
+  if @kind_at(place) != kind { @stones[place] = Sign(kind) }
+  if edit @stones[place] is some(sign) { sign.wet(stroke) }
+}
+
+pub fn Pavement.dry(edit self, place: Place, rate: DryingRate) {
+  if edit @stones[place] is some(sign) {
+    sign.dry(rate)
+    if sign.is_gone() { @wipe(place) }
+  }
+}
+
+pub fn Pavement.wipe(edit self, place: Place) { @stones[place] = none }
