@@ -1,0 +1,88 @@
+// What the working signs do. The effects see only an Engine, and a sign with a dry stroke never
+// gets into one.
+import ./kinds { Kind }
+import ./pavement { Pavement }
+import ./sign { DryingRate }
+import ./sky { Sky }
+import ./square { Place, is_around, stone_count }
+import ./units { ml, ticks_per_second }
+
+pub const gather_onlookers = 3
+pub const crane_onlookers_per_kind = 3
+pub const spring_ml_per_second = 60
+
+// A stroke loses this much in a tick even in still shade.
+const seepage = 12
+
+pub data Working { place: Place, kind: Kind, strength: Size }
+
+pub type Engine { pub readonly signs: List<Working> }
+
+pub fn Engine.new(ground: Pavement) -> Engine {
+  claim every sign in result.signs { ground.working(sign.place) == sign.kind }
+  claim every place in 0..stone_count {
+    ground.working(place) is none or any sign in result.signs { sign.place == place }
+  }
+
+  var signs = List<Working>()
+  for place in 0..stone_count {
+    if ground.working(place) is some(kind) { signs.push(Working { place, kind, strength: 1 }) }
+  }
+
+  Engine { signs: signs.map(sign => Working { ..sign, strength: 1 + echoes_beside(sign, signs) }) }
+}
+
+// Echoes don't strengthen each other.
+fn echoes_beside(sign: Working, signs: [Working]) -> Size {
+  if sign.kind == :echo { return 0 }
+  signs.count(other => other.kind == :echo and square.steps(sign.place, other.place) == 1)
+}
+
+pub fn Engine.at(self, place: Place) -> Working? { @signs.first_where(sign => sign.place == place) }
+
+pub fn Engine.onlookers_of(self, sign: Working) -> Int {
+  match sign.kind {
+    :gather => gather_onlookers * sign.strength
+    :crane => crane_onlookers_per_kind * @kinds_around(sign.place) * sign.strength
+    else => 0
+  }
+}
+
+fn Engine.kinds_around(self, place: Place) -> Int {
+  near = @signs.filter(sign => is_around(place, sign.place))
+  Kind.all.count(kind => near.any(sign => sign.kind == kind))
+}
+
+pub fn Engine.onlookers(self) -> Int { @signs.sum(sign => @onlookers_of(sign)) }
+
+// The water that the springs put in the bucket each tick.
+pub fn Engine.refill(self) -> Size {
+  @strength_of(:spring, _ => true) * spring_ml_per_second * ml / ticks_per_second
+}
+
+pub fn Engine.shade(self, place: Place) -> Size {
+  @strength_of(:canopy, from => is_around(from, place))
+}
+
+// The wind blows along the rows.
+pub fn Engine.shelter(self, place: Place) -> Size {
+  @strength_of(:hush, from => square.row(from) == square.row(place))
+}
+
+fn Engine.strength_of(self, kind: Kind, counts: fn(Place) -> Bool) -> Size {
+  @signs.sum(sign => if sign.kind == kind and counts(sign.place) { sign.strength } else { 0 })
+}
+
+pub fn Engine.drying_rate(self, place: Place, today: Sky) -> DryingRate {
+  seepage + today.sun() / (1 + 2 * @shade(place)) + today.wind() / (1 + 2 * @shelter(place))
+}
+
+// A pavement on which every sign has a dry stroke does nothing at all.
+pub proof fn faded_signs_do_nothing(ground: Pavement, place: Place) {
+  require every stone in ground.stones {
+    if stone is some(sign) { sign.strokes.has(0) }
+  }
+
+  claim Engine(ground).onlookers() == 0 and Engine(ground).refill() == 0
+  claim Engine(ground).shade(place) == 0 and Engine(ground).shelter(place) == 0
+}
