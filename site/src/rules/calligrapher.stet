@@ -1,0 +1,105 @@
+// The player's own character, who works through the signs that she's been asked for.
+import ./bucket { Bucket }
+import ./job { Job, Order }
+import ./pavement { Pavement }
+import ./practice { Practice }
+import ./square { Place }
+import ./units { ml, ticks_per_second }
+
+pub const ladle_ml = 2000
+pub const pond_trip = 6 * ticks_per_second
+const pace = 3
+
+pub type Activity = resting | writing(Job) | fetching(ticks_left: Int)
+
+pub type Calligrapher {
+  pub readonly place: Place = square.center,
+  pub readonly activity: Activity = :resting,
+  pub readonly orders: List<Order> = [],
+  pub readonly wants_water: Bool = false,
+}
+
+pub fn Calligrapher.new() -> Calligrapher { Calligrapher {} }
+
+pub fn Calligrapher.current_job(self) -> Job? {
+  if @activity is :writing(current) { current } else { none }
+}
+
+pub fn Calligrapher.order_at(self, place: Place) -> Order? {
+  @orders.first_where(order => order.place == place)
+}
+
+pub fn Calligrapher.ask(edit self, order: Order) {
+  if @order_at(order.place) is none { @orders.push(order) }
+}
+
+pub fn Calligrapher.cancel(edit self, place: Place) {
+  @orders.retain(order => order.place != place)
+}
+
+// She finishes the sign in hand before she goes.
+pub fn Calligrapher.send_for_water(edit self) { @wants_water = true }
+
+// Drops what she's doing, but remembers the signs that she hasn't begun.
+pub fn Calligrapher.take_cover(edit self) {
+  @activity = :resting
+  @wants_water = false
+}
+
+// Does one tick's work, and returns the sign that it finished, if any.
+pub fn Calligrapher.work(
+  edit self,
+  skill: Practice,
+  edit ground: Pavement,
+  edit pail: Bucket,
+) -> Order? {
+  claim result == if @current_job() is none { (old self).current_job()?.order } else { none }
+
+  match copy @activity {
+    :resting => @begin_next(skill, ground, edit pail)
+    :fetching(ticks_left) => @carry_water(ticks_left - 1, edit pail)
+    :writing(current) => return @write(current, edit ground)
+  }
+
+  none
+}
+
+fn Calligrapher.begin_next(edit self, skill: Practice, ground: Pavement, edit pail: Bucket) {
+  if @wants_water {
+    @activity = :fetching(pond_trip)
+    return
+  }
+
+  // Upkeep comes first, since a new sign loses nothing by waiting.
+  upkeep = @orders.find_where(order => ground.kind_at(order.place) is not none)
+  next = copy @orders.get(upkeep else 0) else return
+  if job.begin(next, @place, skill, edit pail) is some(begun) {
+    @cancel(next.place)
+    @place = next.place
+    @activity = :writing(begun)
+  } else {
+    @send_for_water()
+  }
+}
+
+fn Calligrapher.carry_water(edit self, ticks_left: Int, edit pail: Bucket) {
+  if ticks_left > 0 {
+    @activity = :fetching(ticks_left)
+    return
+  }
+
+  pail.fill(ladle_ml * ml)
+  @activity = :resting
+  @wants_water = false
+}
+
+fn Calligrapher.write(edit self, take current: Job, edit ground: Pavement) -> Order? {
+  current.advance(pace, edit ground)
+  if current.is_finished() {
+    @activity = :resting
+    return current.order
+  }
+
+  @activity = :writing(current)
+  none
+}

@@ -1,0 +1,145 @@
+// One day in the park. A day reads the calligrapher's practice, but has no way to change it.
+import ./bucket { Bucket }
+import ./calligrapher { Calligrapher }
+import ./engine { Engine }
+import ./job { Job, Order }
+import ./kinds { Kind }
+import ./pavement { Pavement }
+import ./practice { Practice }
+import ./sky { Sky }
+import ./square { Place, Reach, stone_count }
+import ./units { ticks_per_second }
+
+const first_day_seconds = 120
+const extra_seconds_per_reach = 12
+const rainfall = bucket.capacity / 100
+
+pub type Refusal = unswept | unlearned | in_hand | nothing_there | evening
+
+pub type Day {
+  pub readonly number: Int,
+  pub readonly reach: Reach,
+  pub readonly sky: Sky,
+  pub readonly has_begun: Bool = false,
+  pub readonly ground: Pavement = Pavement(),
+  pub readonly bucket: Bucket = Bucket(),
+  pub readonly calligrapher: Calligrapher = Calligrapher(),
+  pub readonly signs_finished: Int = 0,
+  pub readonly largest_crowd: Int = 0,
+  // One for each onlooker in each tick.
+  attention: Int = 0,
+}
+
+pub fn Day.new(number: Int, skill: Practice) -> Day {
+  reach = square.reach_for(skill.total())
+  seconds = first_day_seconds + extra_seconds_per_reach * reach
+  Day { number, reach, sky: Sky(sky.forecast(number), seconds) }
+}
+
+// Each onlooker claps once a second.
+pub fn Day.applause(self) -> Int { @attention / ticks_per_second }
+
+pub fn Day.is_running(self) -> Bool { @has_begun and not @sky.is_evening() }
+
+// Every sign that's being written now.
+pub fn Day.jobs(self) -> List<Job> {
+  if @calligrapher.current_job() is some(hers) { [hers] } else { [] }
+}
+
+pub fn Day.job_at(self, place: Place) -> Job? {
+  @jobs().first_where(each_job => each_job.order.place == place)
+}
+
+// Asks for `kind` on a bare stone, or for the sign that's already there to be rewritten. The sun
+// waits for the morning's first request.
+pub fn Day.ask(edit self, place: Place, kind: Kind, skill: Practice) {
+  claim if fails { identical(self, old self) }
+
+  @check_free(place)
+  wanted = @ground.kind_at(place) else kind
+  if not skill.knows(wanted) { fail Refusal.unlearned }
+  @calligrapher.ask(Order { place, kind: wanted })
+  @has_begun = true
+}
+
+// Clears a stone of its sign, and of any request for one.
+pub fn Day.wipe(edit self, place: Place) {
+  claim if fails { identical(self, old self) }
+
+  @check_free(place)
+  if @ground.kind_at(place) is none and @calligrapher.order_at(place) is none {
+    fail Refusal.nothing_there
+  }
+
+  @ground.wipe(place)
+  @calligrapher.cancel(place)
+}
+
+fn Day.check_free(self, place: Place) {
+  if @sky.is_evening() { fail Refusal.evening }
+  if not square.is_swept(place, @reach) { fail Refusal.unswept }
+  if @job_at(place) is not none { fail Refusal.in_hand }
+}
+
+pub fn Day.can_fetch_water(self) -> Bool {
+  @is_running()
+    and not @sky.is_raining()
+    and not @calligrapher.wants_water
+    and @bucket.water < bucket.capacity
+}
+
+pub fn Day.fetch_water(edit self) {
+  if @can_fetch_water() { @calligrapher.send_for_water() }
+}
+
+pub fn Day.end(edit self) {
+  @sky.skip_to_evening()
+  @ground = Pavement()
+  @calligrapher = Calligrapher()
+}
+
+// Moves on by one tick, and returns the signs that were finished in it.
+pub fn Day.tick(edit self, skill: Practice) -> List<Order> {
+  claim if old @is_running() and (@sky.is_evening() or @sky.is_raining()) {
+    @ground.is_bare() and @jobs().is_empty() and result.is_empty()
+  }
+
+  if not @is_running() { return [] }
+  @sky.advance()
+  if @sky.is_evening() {
+    @end()
+    return []
+  }
+
+  if @sky.is_raining() {
+    @rain()
+    return []
+  }
+
+  @run_signs()
+  finished = @write_signs(skill)
+  @signs_finished += finished.size
+  finished
+}
+
+// On a pavement that's wet all over, there's no telling a stroke from the stone.
+fn Day.rain(edit self) {
+  @ground = Pavement()
+  @calligrapher.take_cover()
+  @bucket.fill(rainfall)
+}
+
+fn Day.run_signs(edit self) {
+  running = Engine(@ground)
+  crowd = running.onlookers()
+  @attention += if @sky.has_rainbow() { 2 * crowd } else { crowd }
+  @largest_crowd = max(@largest_crowd, crowd)
+  @bucket.fill(running.refill())
+  for place in 0..stone_count { @ground.dry(place, running.drying_rate(place, @sky)) }
+}
+
+fn Day.write_signs(edit self, skill: Practice) -> List<Order> {
+  var finished = List<Order>()
+  if @calligrapher.work(skill, edit @ground, edit @bucket) is some(hers) { finished.push(hers) }
+  finished
+}

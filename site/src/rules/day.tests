@@ -1,0 +1,77 @@
+import ./fixtures { at, practiced }
+import ./units { ml }
+
+// Runs a day for a calligrapher who has no practice, and returns all that was finished.
+fn run(edit today: Day, ticks: Int) -> List<Order> {
+  var finished = List<Order>()
+  for _ in 0..ticks { finished.append(today.tick(Practice())) }
+  finished
+}
+
+fn asked_for(signs: [(Str, Kind)], number: Int = 1) -> Day {
+  var today = Day(number, Practice())
+  for (name, kind) in signs { today.ask(at(name), kind, practiced(:crane, 300)) }
+  today
+}
+
+test "the sun waits for the first request" {
+  var today = asked_for([])
+  _ = run(edit today, 100)
+  expect today.sky.tick == 0
+}
+
+test "a sign is paid for once, takes its time, and then draws applause" {
+  var today = asked_for([("D4", :gather), ("D4", :gather)])
+  expect run(edit today, 36).is_empty()
+  expect run(edit today, 1) == [Order { place: at("D4"), kind: :gather }]
+  expect today.applause() == 0
+  expect run(edit today, 200).is_empty()
+  expect today.applause() == 30 and today.bucket.water == 4520 * ml
+}
+
+test "a rewrite keeps the sign's kind, and goes ahead of new signs" {
+  var today = asked_for([("D4", :gather)])
+  _ = run(edit today, 40)
+  today.ask(at("C4"), :spring, Practice())
+  today.ask(at("D4"), :spring, Practice())
+  expect run(edit today, 100).map(order => order.kind) == [:gather, :spring]
+}
+
+test "she goes to the pond by herself when the bucket runs low" {
+  var today = asked_for([("D4", :crane), ("D3", :crane), ("D5", :crane)])
+  expect run(edit today, 200).size == 2
+  expect today.calligrapher.activity is :fetching(_) and today.bucket.water == 1400 * ml
+  expect run(edit today, 200).size == 1
+  expect today.bucket.water == 1600 * ml
+}
+
+test "a request that makes no sense is refused" {
+  var today = asked_for([("D4", :gather)])
+  _ = run(edit today, 5)
+  expect today.ask(at("A1"), :gather, Practice()) fails Refusal.unswept
+  expect today.ask(at("D3"), :echo, Practice()) fails Refusal.unlearned
+  expect today.wipe(at("D4")) fails Refusal.in_hand
+  expect today.wipe(at("D3")) fails Refusal.nothing_there
+  today.end()
+  expect today.ask(at("D4"), :gather, Practice()) fails Refusal.evening
+}
+
+test "rain washes away a half-written sign and fills the bucket, and other requests wait" {
+  var today = asked_for([("D4", :crane)], number: 3)
+  _ = run(edit today, 770)
+  today.ask(at("C4"), :spring, Practice())
+  today.ask(at("C3"), :gather, Practice())
+  expect run(edit today, 169).is_empty()
+  expect today.ground.is_bare() and today.bucket.water == bucket.capacity
+  expect run(edit today, 40) == [Order { place: at("C3"), kind: :gather }]
+
+  // Under the rainbow, three onlookers clap like six.
+  before = today.applause()
+  _ = run(edit today, 100)
+  expect today.applause() == before + 30
+}
+
+test "more practice gives a longer day on more stones" {
+  today = Day(2, practiced(:gather, 50))
+  expect today.reach == 2 and today.sky.sunset == 144 * ticks_per_second
+}

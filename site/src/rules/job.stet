@@ -1,0 +1,56 @@
+// The writing of one sign: a walk to its stone, and then each stroke in turn.
+import ./bucket { Bucket }
+import ./kinds { Kind }
+import ./pavement { Pavement }
+import ./practice { Practice }
+import ./square { Place }
+
+const ticks_per_step = 3
+
+// A sign on a stone, which someone is to write or has just finished.
+pub data Order { place: Place, kind: Kind }
+
+pub type Job {
+  pub readonly order: Order,
+  pub readonly walk_left: Int,
+  pub readonly strokes_done: Size = 0,
+  pub readonly effort_spent: Int = 0,
+  pub readonly stroke_effort: Int,
+}
+
+// Pays for the whole sign. Returns none if the bucket doesn't hold enough.
+pub fn begin(order: Order, from: Place, skill: Practice, edit pail: Bucket) -> Job? {
+  claim (result is none) == (old pail.water < skill.cost(order.kind))
+  claim pail.water == old pail.water - if result is none { 0 } else { skill.cost(order.kind) }
+  claim if result is some(job) { job.order == order and job.strokes_done == 0 }
+
+  if not pail.dip(skill.cost(order.kind)) { return none }
+  walk_left = ticks_per_step * square.steps(from, order.place)
+  Job { order, walk_left, stroke_effort: skill.stroke_effort(order.kind) }
+}
+
+pub fn Job.is_finished(self) -> Bool { @strokes_done == @order.kind.strokes }
+
+// Does one tick's work, which is `pace` units of effort.
+pub fn Job.advance(edit self, pace: Int, edit ground: Pavement) {
+  require @strokes_done < @order.kind.strokes
+  claim @order == old @order
+
+  // A stroke counts as done only when it's wet on the ground, and none is skipped.
+  claim @strokes_done == old @strokes_done
+    or (@strokes_done == old @strokes_done + 1
+      and ground.stones[@order.place] is some(sign)
+      and sign.kind == @order.kind
+      and sign.strokes[old @strokes_done] > 0)
+
+  if @walk_left > 0 {
+    @walk_left -= 1
+    return
+  }
+
+  @effort_spent += pace
+  if @effort_spent < @stroke_effort { return }
+  ground.wet(@order.place, @order.kind, @strokes_done)
+  @effort_spent -= @stroke_effort
+  @strokes_done += 1
+}
