@@ -33,6 +33,14 @@ pub fn Practice.record(edit self, finished: Kind) {
   @counts[finished] = @count(finished) + 1
 }
 
+pub fn Practice.record_all(edit self, finished: [Kind]) {
+  claim every kind: Kind {
+    @count(kind) == (old self).count(kind) + finished.count(other => other == kind)
+  }
+
+  for kind in finished { @record(kind) }
+}
+
 // The water that the next sign of this kind takes.
 pub fn Practice.cost(self, kind: Kind) -> Int {
   claim 0 < result <= kind.first_ml * ml

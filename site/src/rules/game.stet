@@ -1,0 +1,44 @@
+// A run of days. The fields can't be written from outside, so the functions here are the only ways
+// in which a game changes, and each one says what it does to practice.
+import ./day { Day }
+import ./job { Order }
+import ./kinds { Kind }
+import ./practice { Practice }
+import ./square { Place }
+
+pub type Move = ask(Place, Kind) | cancel(Place) | wipe(Place) | fetch_water | pack_up
+
+pub type Game { pub readonly practice: Practice, pub readonly today: Day }
+
+pub fn Game.new(day_number: Int, skill: Practice) -> Game {
+  claim result.practice == skill
+  claim result.today.ground.is_bare() and result.today.applause() == 0
+
+  Game { practice: skill, today: Day(day_number, skill) }
+}
+
+pub fn Game.play(edit self, move: Move) {
+  claim identical(@practice, old @practice)
+
+  match move {
+    :ask(place, kind) => @today.ask(place, kind, @practice)
+    :cancel(place) => @today.cancel(place)
+    :wipe(place) => @today.wipe(place)
+    :fetch_water => @today.fetch_water()
+    :pack_up => @today.end()
+  }
+}
+
+// Moves on by one tick, and returns the signs that were finished in it.
+pub fn Game.tick(edit self) -> List<Order> {
+  claim every kind: Kind {
+    @practice.count(kind) == (old @practice).count(kind) + result.count(sign => sign.kind == kind)
+  }
+
+  // The harm to rule out is that a sunset or a shower costs the player something they earned.
+  claim if @today.sky.is_evening() or @today.sky.is_raining() { @practice == old @practice }
+
+  finished = @today.tick(@practice)
+  @practice.record_all(finished.map(sign => sign.kind))
+  finished
+}
