@@ -2,10 +2,12 @@
 import ./bucket { Bucket }
 import ./calligrapher { Calligrapher }
 import ./engine { Engine }
+import ./helpers { Helper, Outlook }
 import ./job { Job, Order }
 import ./kinds { Kind }
 import ./pavement { Pavement }
 import ./practice { Practice }
+import ./sign { DryingRate }
 import ./sky { Sky }
 import ./square { Place, Reach, stone_count }
 import ./units { ticks_per_second }
@@ -24,6 +26,7 @@ pub type Day {
   pub readonly ground: Pavement = Pavement(),
   pub readonly bucket: Bucket = Bucket(),
   pub readonly calligrapher: Calligrapher = Calligrapher(),
+  pub readonly crew: List<Helper> = [],
   pub readonly signs_finished: Int = 0,
   pub readonly largest_crowd: Int = 0,
   // One for each onlooker in each tick.
@@ -43,11 +46,13 @@ pub fn Day.is_running(self) -> Bool { @has_begun and not @sky.is_evening() }
 
 // Every sign that's being written now.
 pub fn Day.jobs(self) -> List<Job> {
-  if @calligrapher.current_job() is some(hers) { [hers] } else { [] }
+  var all = @crew.filter_map(one => one.job)
+  if @calligrapher.current_job() is some(hers) { all.push(hers) }
+  all
 }
 
 pub fn Day.job_at(self, place: Place) -> Job? {
-  @jobs().first_where(each_job => each_job.order.place == place)
+  @jobs().first_where(busy => busy.order.place == place)
 }
 
 // Asks for `kind` on a bare stone, or for the sign that's already there to be rewritten. The sun
@@ -98,6 +103,7 @@ pub fn Day.end(edit self) {
   @sky.skip_to_evening()
   @ground = Pavement()
   @calligrapher = Calligrapher()
+  @crew.clear()
 }
 
 // Moves on by one tick, and returns the signs that were finished in it.
@@ -118,8 +124,12 @@ pub fn Day.tick(edit self, skill: Practice) -> List<Order> {
     return []
   }
 
-  @run_signs()
-  finished = @write_signs(skill)
+  running = Engine(@ground)
+  rates = running.drying_rates(@sky)
+  @collect(running)
+  var finished = @let_helpers_work(running, rates, skill)
+  if @calligrapher.work(skill, edit @ground, edit @bucket) is some(hers) { finished.push(hers) }
+  for place in 0..stone_count { @ground.dry(place, rates[place]) }
   @signs_finished += finished.size
   finished
 }
@@ -128,20 +138,39 @@ pub fn Day.tick(edit self, skill: Practice) -> List<Order> {
 fn Day.rain(edit self) {
   @ground = Pavement()
   @calligrapher.take_cover()
+  @crew.clear()
   @bucket.fill(rainfall)
 }
 
-fn Day.run_signs(edit self) {
-  running = Engine(@ground)
+fn Day.collect(edit self, running: Engine) {
   crowd = running.onlookers()
   @attention += if @sky.has_rainbow() { 2 * crowd } else { crowd }
   @largest_crowd = max(@largest_crowd, crowd)
   @bucket.fill(running.refill())
-  for place in 0..stone_count { @ground.dry(place, running.drying_rate(place, @sky)) }
 }
 
-fn Day.write_signs(edit self, skill: Practice) -> List<Order> {
+fn Day.let_helpers_work(
+  edit self,
+  running: Engine,
+  rates: [DryingRate],
+  skill: Practice,
+) -> List<Order> {
+  helpers.take_posts(edit @crew, @ground, helpers.volunteers(@applause()))
+  var outlook = Outlook { rates, in_hand: @jobs().map(busy => busy.order.place) }
   var finished = List<Order>()
-  if @calligrapher.work(skill, edit @ground, edit @bucket) is some(hers) { finished.push(hers) }
+  for edit one in @crew {
+    if one.job is none {
+      one.look_for_work(@ground, outlook, skill, edit @bucket)
+      begun = one.job else continue
+
+      // Nobody else needs to spend water on this stone now.
+      outlook.in_hand.push(begun.order.place)
+      @calligrapher.cancel(begun.order.place)
+    } else {
+      post = running.at(one.post) else panic("a helper's Pupil is working")
+      if one.write(post.strength, edit @ground) is some(done) { finished.push(done) }
+    }
+  }
+
   finished
 }

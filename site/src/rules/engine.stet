@@ -77,6 +77,10 @@ pub fn Engine.drying_rate(self, place: Place, today: Sky) -> DryingRate {
   seepage + today.sun() / (1 + 2 * @shade(place)) + today.wind() / (1 + 2 * @shelter(place))
 }
 
+pub fn Engine.drying_rates(self, today: Sky) -> List<DryingRate> {
+  List.filled_by(stone_count, place => @drying_rate(place, today))
+}
+
 // A pavement on which every sign has a dry stroke does nothing at all.
 pub proof fn faded_signs_do_nothing(ground: Pavement, place: Place) {
   require every stone in ground.stones {

@@ -1,0 +1,118 @@
+// Helpers are onlookers who have picked up a brush. Each one keeps to a working Pupil sign.
+import ./bucket { Bucket }
+import ./job { Job, Order }
+import ./pavement { Pavement }
+import ./practice { Practice }
+import ./sign { DryingRate }
+import ./square { Place, steps, stone_count }
+import ./units { ticks_per_second }
+
+pub const arm_length = 2
+
+// A helper saves water by leaving a sign alone until it has only this long to go.
+pub const worry_ticks = 12 * ticks_per_second
+
+// Another volunteer steps forward as the day's applause reaches each of these.
+pub const volunteer_applause = [60, 500, 1500, 3500, 7000, 14_000, 28_000]
+
+pub fn volunteers(applause: Int) -> Size { volunteer_applause.count(needed => needed <= applause) }
+
+pub fn can_reach(post: Place, place: Place) -> Bool { steps(post, place) <= arm_length }
+
+// How fast each stone is drying, and the stones that someone is already writing on.
+pub data Outlook { rates: List<DryingRate>, in_hand: List<Place> } where rates.size == stone_count
+
+// The ticks until the sign on a stone dries, if there's one that's free and within two steps.
+spec fn time_left(place: Place, post: Place, ground: Pavement, outlook: Outlook) -> Int? {
+  if steps(post, place) > 2 or outlook.in_hand.has(place) { return none }
+  found = try ground.stones[place]
+  found.ticks_left(outlook.rates[place])
+}
+
+spec fn dries_soonest(chosen: Order, post: Place, ground: Pavement, outlook: Outlook) -> Bool {
+  soonest = time_left(chosen.place, post, ground, outlook) else return false
+  ground.kind_at(chosen.place) == chosen.kind and every place in 0..stone_count {
+    if time_left(place, post, ground, outlook) is some(ticks) { soonest <= ticks }
+  }
+}
+
+// Returns the sign that a helper at `post` should rewrite, or none if all of them can wait.
+fn choose(post: Place, ground: Pavement, outlook: Outlook) -> Order? {
+  claim if result is some(chosen) { dries_soonest(chosen, post, ground, outlook) }
+
+  // The harm to rule out is a helper who looks on while a sign within reach dries.
+  claim (result is none) == every place in 0..stone_count {
+    if time_left(place, post, ground, outlook) is some(ticks) { ticks > worry_ticks }
+  }
+
+  var chosen: Order? = none, soonest = worry_ticks + 1
+  for place in 0..stone_count {
+    invariant every seen in 0..place {
+      if time_left(seen, post, ground, outlook) is some(ticks) { soonest <= ticks }
+    }
+
+    invariant soonest <= worry_ticks + 1 and (chosen is none) == (soonest > worry_ticks)
+    invariant if chosen is some(best) {
+      time_left(best.place, post, ground, outlook) == soonest
+        and ground.kind_at(best.place) == best.kind
+    }
+
+    if not can_reach(post, place) or outlook.in_hand.has(place) { continue }
+    found = ground.stones[place] else continue
+    ticks_left = found.ticks_left(outlook.rates[place])
+    if ticks_left < soonest {
+      chosen = Order { place, kind: found.kind }
+      soonest = ticks_left
+    }
+  }
+
+  chosen
+}
+
+pub type Helper {
+  pub readonly post: Place,
+  pub readonly place: Place,
+  pub readonly job: Job? = none,
+}
+
+pub fn Helper.new(post: Place) -> Helper { Helper { post, place: post } }
+
+// If the bucket is too low for the sign that will dry soonest, the helper waits for water.
+pub fn Helper.look_for_work(
+  edit self,
+  ground: Pavement,
+  outlook: Outlook,
+  skill: Practice,
+  edit pail: Bucket,
+) {
+  require @job is none
+  claim if @job is some(begun) { dries_soonest(begun.order, @post, ground, outlook) }
+
+  order = choose(@post, ground, outlook) else return
+  @job = job.begin(order, @place, skill, edit pail)
+  if @job is not none { @place = order.place }
+}
+
+// Does one tick's work, and returns the sign that it finished, if any. `strength` is the Pupil's.
+pub fn Helper.write(edit self, strength: Int, edit ground: Pavement) -> Order? {
+  claim result == if @job is none { (old @job)?.order } else { none }
+
+  var current = try @job.take()
+  current.advance(1 + strength, edit ground)
+  if current.is_finished() { return current.order }
+  @job = current
+  none
+}
+
+// Sends home each helper whose Pupil has a dry stroke, and finds one for each Pupil that's free.
+pub fn take_posts(edit crew: List<Helper>, ground: Pavement, willing: Size) {
+  claim every one in crew { ground.working(one.post) == :pupil }
+
+  crew.retain(one => ground.working(one.post) == :pupil)
+  for place in 0..stone_count {
+    if crew.size >= willing { return }
+    if ground.working(place) == :pupil and not crew.any(one => one.post == place) {
+      crew.push(Helper(place))
+    }
+  }
+}
