@@ -1,0 +1,60 @@
+// A plain player, who clicks once a second, shows that the game's numbers add up to progress.
+import ./engine { Engine }
+import ./game { Game }
+import ./kinds { Kind }
+import ./practice { Practice }
+import ./square { center }
+import ./survey
+import ./units
+
+const layout: [Kind; square.stone_count] = [
+  :gather, :echo, :crane, :hush, :spring, :echo, :gather,
+  :echo, :canopy, :echo, :pupil, :crane, :canopy, :echo,
+  :spring, :pupil, :spring, :gather, :echo, :pupil, :hush,
+  :hush, :echo, :crane, :canopy, :pupil, :crane, :echo,
+  :spring, :crane, :echo, :spring, :echo, :spring, :hush,
+  :echo, :canopy, :pupil, :crane, :pupil, :canopy, :echo,
+  :gather, :echo, :spring, :echo, :hush, :crane, :gather,
+]
+
+fn click(edit played: Game) {
+  all = survey.stones(played.today, Engine(played.today.ground))
+  if played.today.calligrapher.orders.size > 1 { return }
+  if survey.driest(all) is some(place) and all[place].is_urgent() {
+    played.play(:ask(place, :gather))
+    return
+  }
+
+  bare = all.filter(stone => stone.condition == :bare)
+  next = bare.min_by(stone => square.steps(center, stone.place)) else return
+  wanted = layout[next.place]
+  played.play(:ask(next.place, if played.practice.knows(wanted) { wanted } else { :gather }))
+}
+
+fn play_day(number: Int, skill: Practice) -> Game {
+  var played = Game(number, skill)
+  while not played.today.sky.is_evening() {
+    click(edit played)
+    for _ in 0..units.ticks_per_second { _ = played.tick() }
+  }
+
+  played
+}
+
+test "each of the first mornings reaches further, and two weeks open everything" {
+  set_time_limit(120s)
+  var skill = Practice(), applause = List<Int>()
+  for number in 1..=14 {
+    played = play_day(number, skill)
+    if number <= 7 { expect played.today.reach == number - 1 }
+    skill = played.practice
+    applause.push(played.today.applause())
+  }
+
+  expect square.reach_for(skill.total()) == square.full_reach
+  expect Kind.all.all(kind => skill.knows(kind))
+
+  // A week later the weather is the same, so the difference is all practice.
+  for i in 0..7 { expect applause[i + 7] > 2 * applause[i] }
+  expect applause.any(earned => earned >= 50_000)
+}

@@ -1,0 +1,84 @@
+// How things stand on each stone, as the player needs to know it.
+import ./day { Day }
+import ./engine { Engine }
+import ./kinds { Kind }
+import ./square { Place, stone_count }
+import ./units { ticks_per_second }
+import ./game
+import ./practice
+
+// A sign with this long or less is shown as about to dry.
+pub const urgent_seconds = 8
+
+pub type Condition =
+  | unswept
+  | bare
+  | planned(Kind)
+  | unfinished(Kind)
+  | working(Kind, seconds_left: Int)
+  | faded(Kind)
+
+// `is_tended` says that someone is writing on the stone, or that the calligrapher is going to.
+pub data Stone { key place: Place, condition: Condition, is_tended: Bool }
+
+pub fn stones(today: Day, running: Engine) -> List<Stone> {
+  List.filled_by(stone_count, place => Stone {
+    place,
+    condition: condition_at(place, today, running),
+    is_tended: today.job_at(place) is not none or today.calligrapher.order_at(place) is not none,
+  })
+}
+
+fn condition_at(place: Place, today: Day, running: Engine) -> Condition {
+  if not square.is_swept(place, today.reach) { return :unswept }
+  if today.ground.stones[place] is some(sign) and sign.works() {
+    ticks = sign.ticks_left(running.drying_rate(place, today.sky))
+    return :working(sign.kind, ticks.ceil_div(ticks_per_second))
+  }
+
+  if today.job_at(place) is some(job) { return :unfinished(job.order.kind) }
+  if today.ground.kind_at(place) is some(kind) { return :faded(kind) }
+  if today.calligrapher.order_at(place) is some(order) { return :planned(order.kind) }
+  :bare
+}
+
+pub fn Stone.kind(self) -> Kind? {
+  match @condition {
+    :unswept | :bare => none
+    :planned(kind) | :unfinished(kind) | :working(kind, _) | :faded(kind) => kind
+  }
+}
+
+// The seconds until this stone's sign stops, if it has one that nobody is seeing to.
+fn Stone.untended_seconds(self) -> Int? {
+  if @is_tended { return none }
+  match @condition {
+    :working(_, seconds) => seconds
+    :faded(_) => 0
+    else => none
+  }
+}
+
+pub fn Stone.is_urgent(self) -> Bool {
+  @untended_seconds() is some(seconds) and seconds <= urgent_seconds
+}
+
+// Of the signs that nobody is seeing to, the one with the least time left.
+pub fn driest(all: [Stone]) -> Place? {
+  untended = all.filter(stone => stone.untended_seconds() is not none)
+  untended.min_by(stone => stone.untended_seconds() else 0)?.place
+}
+
+test "a stone goes from planned to bare by way of every other condition" {
+  var played = game.Game(1, practice.Practice()), seen = List<Condition>()
+  played.play(:ask(square.center, :gather))
+  for _ in 0..1200 {
+    condition = condition_at(square.center, played.today, Engine(played.today.ground))
+    timeless: Condition = if condition is :working(kind, _) { :working(kind, 0) } else { condition }
+    if seen.last() != timeless { seen.push(timeless) }
+    _ = played.tick()
+  }
+
+  expect seen
+    == [:planned(:gather), :unfinished(:gather), :working(:gather, 0), :faded(:gather), :bare]
+}
