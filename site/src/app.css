@@ -1,0 +1,4 @@
+.stage {
+  position: relative;
+  height: 100dvh;
+}
