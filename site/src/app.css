@@ -1,4 +1,5 @@
 .stage {
   position: relative;
   height: 100dvh;
+  container-type: size;
 }

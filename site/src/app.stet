@@ -1,7 +1,8 @@
 import ./scene/picture { Picture }
+import ./views/stones { Stones }
 
 view Page() {
   <main class="light">
-    <div class="stage"><Picture/></div>
+    <div class="stage"><Picture/><Stones/></div>
   </main>
 }

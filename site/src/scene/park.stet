@@ -70,10 +70,6 @@ fn paint_stone(pen: Pen, place: Place, edit rng: Rng) {
   light = between(edit rng, 77.0, 82.0)
   slab(pen, corner, size, size, 7.0, "hsl({hue} 12% {light + 8.0}%)")
   slab(pen, corner.plus(0.0, 2.0), size, size - 2.0, 7.0, "hsl({hue} 10% {light}%)")
-  for _ in 0..5 {
-    disc(pen, near(layout.center_of(place), 24.0, edit rng), 24.0, "rgb(120 110 95 / 0.025)")
-  }
-
   for _ in 0..130 {
     color = if rng.chance(0.6) { "rgb(70 65 55 / 0.13)" } else { "rgb(255 255 255 / 0.35)" }
     disc(pen, near(layout.center_of(place), 47.0, edit rng), between(edit rng, 0.4, 1.3), color)
@@ -138,7 +134,7 @@ fn paint_tree(pen: Pen, center: Point, radius: F64, hue: F64, edit rng: Rng) {
       }
 
       for _ in 0..34 {
-        color = "hsl({hue + between(edit rng, -5.0, 5.0)} 74% {light + 6.0 * rng.float()}%)"
+        color = "hsl({hue + between(edit rng, -5.0, 5.0)} 66% {light + 6.0 * rng.float()}%)"
         leaf(pen, within(bough, 50.0, edit rng), 9.0, rng.float() * tau, color)
       }
     }

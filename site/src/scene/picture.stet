@@ -1,5 +1,8 @@
 // The canvas, and the order in which things are painted on it.
 import browser
+import ../rules/square { Reach }
+import ../session
+import ./ink
 import ./layout
 import ./park
 import ./shapes { Pen }
@@ -8,13 +11,25 @@ pub view Picture() {
   <canvas
     role="img"
     aria-label="A square of paving stones in a park"
-    on.mount={paint(element)}
+    on.mount={await animate(element)}
   ></canvas>
 }
 
-fn paint(canvas: HTMLCanvasElement) {
+fn animate(canvas: HTMLCanvasElement) {
+  backdrop = document.create_element("canvas")
+  backdrop_pen = pen_for(backdrop) else return
   pen = pen_for(canvas) else return
-  park.paint(pen, 0)
+  var swept: Reach? = none
+  loop {
+    if swept != session.today.reach {
+      swept = session.today.reach
+      park.paint(backdrop_pen, session.today.reach)
+    }
+
+    pen.draw_image(backdrop, 0, 0, layout.width, layout.height)
+    ink.paint(pen, session.today)
+    _ = await Window.next_frame()
+  }
 }
 
 // Sizes a canvas for this screen, and returns a pen that draws in the picture's own units.

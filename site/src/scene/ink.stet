@@ -1,0 +1,60 @@
+// The water on the stones.
+import browser
+import ../rules/day { Day }
+import ../rules/job { Job }
+import ../rules/sign { Sign }
+import ../rules/square { Place }
+import ./glyphs { Dab }
+import ./layout { Point }
+import ./shapes { Pen }
+
+pub fn paint(pen: Pen, today: Day) {
+  for place, stone in today.ground.stones {
+    if stone is some(written) { paint_sign(pen, place, written) }
+  }
+
+  for busy in today.jobs() {
+    if busy.walk_left == 0 {
+      paint_stroke(pen, origin_of(busy.order.place), laid_so_far(busy), 1.0)
+    }
+  }
+}
+
+// The top left corner of a sign's box.
+pub fn origin_of(place: Place) -> Point { layout.center_of(place).plus(-50.0, -51.0) }
+
+fn laid_so_far(busy: Job) -> List<Dab> {
+  share = F64(busy.effort_spent) / F64(busy.stroke_effort)
+  glyphs.begun(glyphs.strokes(busy.order.kind)[busy.strokes_done], share)
+}
+
+fn paint_sign(pen: Pen, place: Place, written: Sign) {
+  for i, dabs in glyphs.strokes(written.kind) {
+    if written.strokes[i] == 0 { continue }
+    wetness = F64(written.strokes[i]) / F64(sign.fresh_water(i))
+    paint_stroke(pen, origin_of(place), shrunk(dabs, wetness, 7 * place + i), wetness)
+  }
+}
+
+// A stroke dries from its edges inward, and unevenly.
+fn shrunk(dabs: [Dab], wetness: F64, seed: Int) -> List<Dab> {
+  dryness = (1.0 - wetness) * (1.0 - wetness)
+  List.filled_by(dabs.size, i => {
+    patch = 0.5 + 0.3 * (F64(i) * 0.7 + F64(seed)).sin() + 0.2 * layout.scatter(i, seed)
+    Dab { ..dabs[i], radius: dabs[i].radius * (1.0 - 0.8 * dryness * patch) }
+  })
+}
+
+// Even the last of the water stays plain to see, since the sign works until it's gone.
+fn paint_stroke(pen: Pen, origin: Point, dabs: [Dab], wetness: F64) {
+  pen.global_alpha = 0.3 + 0.62 * wetness
+  shapes.polygon(pen, origin, glyphs.outline(dabs), "#1f2f3a")
+
+  // The same path again gives the damp halo where the stone soaks it up.
+  pen.global_alpha = 0.13 * wetness
+  pen.stroke_style = "#1f2f3a"
+  pen.line_width = 4
+  pen.line_join = :round
+  pen.stroke()
+  pen.global_alpha = 1
+}

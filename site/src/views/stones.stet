@@ -1,0 +1,16 @@
+// Clear buttons lie over the canvas's stones, so that a keyboard or a screen reader can use them.
+import ../session
+import ../words
+
+pub view Stones() {
+  <div class="stones" role="group" aria-label="Paving stones">
+    for stone in session.stones {
+      <button
+        id="stone-{stone.place}"
+        class="plain"
+        aria-label={words.stone(stone)}
+        on.click={session.play(:ask(stone.place, :gather)) catch _ {}}
+      ></button>
+    }
+  </div>
+}
