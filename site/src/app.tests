@@ -1,5 +1,5 @@
-import test_tabs { wait }
-import ./playing { label, open_park, stone }
+import test_tabs { css, wait }
+import ./playing { label, open_park, stone, text, write }
 
 with test_tabs
 
@@ -15,4 +15,60 @@ test "a sign is written, works, stops and vanishes" {
   expect label(tab, "D4") == "D4: Gather, stopped"
   wait(8s)
   expect label(tab, "D4") == "D4: bare"
+}
+
+test "the panel shows what two Gathers cost, draw and teach" {
+  tab = open_park()
+  expect text(tab, "#water") == "5,000 ml" and text(tab, "#sign-gather .cost") == "480 ml"
+  write(tab, :gather, ["D4", "D3"])
+  wait(5s)
+
+  // The first takes 480 ml, the second 160 + 320 × 60/61, and the next 160 + 320 × 60/62.
+  expect text(tab, "#water") == "4,045 ml" and text(tab, "#sign-gather .cost") == "469 ml"
+  expect text(tab, ".written") == "written 2×|written 0×"
+  expect text(tab, "#onlookers") == "6 onlookers" and text(tab, "#refill") == "+0 ml a second"
+  before = text(tab, "#applause").to_int() else panic("applause is a number")
+  wait(10s)
+  expect text(tab, "#applause") == "{before + 60}"
+}
+
+test "a Spring refills the bucket, but only while it works" {
+  tab = open_park()
+  write(tab, :spring, ["D4"])
+  wait(1s)
+  expect text(tab, "#water") == "4,460 ml" and text(tab, "#refill") == "+0 ml a second"
+  wait(11s)
+  expect text(tab, "#water") == "5,000 ml" and text(tab, "#refill") == "+60 ml a second"
+  wait(31s)
+  expect label(tab, "D4") == "D4: Spring, stopped" and text(tab, "#refill") == "+0 ml a second"
+}
+
+test "the sixth finished sign teaches Canopy" {
+  tab = open_park()
+  write(tab, :gather, ["D4", "D3", "C3", "C4", "C5"])
+  wait(12s)
+  expect text(tab, "#sign-canopy small") == "Finish 1 more sign to learn it."
+  expect tab.is_disabled(css("#sign-canopy"))
+  tab.click(stone("D4"))
+  wait(3s)
+  expect not tab.is_disabled(css("#sign-canopy"))
+}
+
+test "a double click writes once, and a planned sign can be changed" {
+  tab = open_park()
+  tab.double_click(stone("D4"))
+  tab.double_click(stone("D3"))
+  write(tab, :spring, ["D3"])
+  expect label(tab, "D3") == "D3: Spring, planned"
+  wait(10s)
+  expect text(tab, ".written") == "written 1×|written 1×"
+}
+
+test "a stone under leaves says why it can't be used" {
+  tab = open_park()
+  tab.click(stone("A1"))
+  expect text(tab, ".caption").starts_with("That stone is under leaves.")
+  wait(4s)
+  expect not text(tab, ".caption").starts_with("That stone is under leaves.")
+  expect text(tab, "#water") == "5,000 ml"
 }

@@ -1,4 +1,8 @@
 // What the page says about the game.
+import ./rules/day { Refusal }
+import ./rules/engine
+import ./rules/kinds { Kind }
+import ./rules/units { ml }
 import ./rules/square
 import ./rules/survey { Stone }
 
@@ -13,4 +17,26 @@ pub fn stone(about: Stone) -> Text {
   }
 
   "{square.name(about.place)}: {state}"
+}
+
+pub fn water(amount: Int) -> Text { "{(amount / ml).with_commas()} ml" }
+
+pub fn effect(kind: Kind) -> Text {
+  match kind {
+    :gather => "Draws {engine.gather_onlookers} onlookers."
+    :spring => "Refills {engine.spring_ml_per_second} ml a second."
+    :canopy => "Shades itself and the 8 around it."
+    :pupil => "A helper rewrites within 2 steps."
+    :echo => "Strengthens the 4 signs beside it."
+    :hush => "Calms the wind along its row."
+    :crane => "Draws {engine.crane_onlookers_per_kind} for each kind in its 3×3."
+  }
+}
+
+pub table refusal(why: Refusal) -> Str {
+  :unswept       => "That stone is under leaves. With practice, more are swept each morning."
+  :unlearned     => "You haven't learned that sign yet."
+  :in_hand       => "Someone is writing on that stone now."
+  :nothing_there => "There's nothing to wipe there. Choose a sign to write."
+  :evening       => "It's too dark to write."
 }

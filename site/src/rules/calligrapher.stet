@@ -29,8 +29,12 @@ pub fn Calligrapher.order_at(self, place: Place) -> Order? {
   @orders.first_where(order => order.place == place)
 }
 
+// Asking for the same stone again changes the request, which keeps its turn.
 pub fn Calligrapher.ask(edit self, order: Order) {
-  if @order_at(order.place) is none { @orders.push(order) }
+  match @orders.find_where(earlier => earlier.place == order.place) {
+    some(turn) => @orders[turn] = order
+    none => @orders.push(order)
+  }
 }
 
 pub fn Calligrapher.cancel(edit self, place: Place) {

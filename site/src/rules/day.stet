@@ -67,8 +67,6 @@ pub fn Day.ask(edit self, place: Place, kind: Kind, skill: Practice) {
   @has_begun = true
 }
 
-pub fn Day.cancel(edit self, place: Place) { @calligrapher.cancel(place) }
-
 // Clears a stone of its sign, and of any request for one.
 pub fn Day.wipe(edit self, place: Place) {
   claim if fails { identical(self, old self) }

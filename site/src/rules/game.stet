@@ -6,7 +6,7 @@ import ./kinds { Kind }
 import ./practice { Practice }
 import ./square { Place }
 
-pub type Move = ask(Place, Kind) | cancel(Place) | wipe(Place) | fetch_water | pack_up
+pub type Move = ask(Place, Kind) | wipe(Place) | fetch_water | pack_up
 
 pub type Game { pub readonly practice: Practice, pub readonly today: Day }
 
@@ -22,7 +22,6 @@ pub fn Game.play(edit self, move: Move) {
 
   match move {
     :ask(place, kind) => @today.ask(place, kind, @practice)
-    :cancel(place) => @today.cancel(place)
     :wipe(place) => @today.wipe(place)
     :fetch_water => @today.fetch_water()
     :pack_up => @today.end()

@@ -67,8 +67,7 @@ test "with several people writing at once, practice counts what appears on the g
 fn random_move(edit rng: random.Rng) -> Move {
   place = rng.below(square.stone_count)
   match rng.below(12) {
-    0 => :wipe(place)
-    1 => :cancel(place)
+    0 | 1 => :wipe(place)
     2 => :fetch_water
     else => :ask(place, Kind.all[rng.below(Kind.all.size)])
   }

@@ -1,7 +1,17 @@
-// The shape of each sign, in a box that's 100 units across.
+// How each sign looks: its shape, in a box that's 100 units across, and the color of its gauge.
 import math { pi }
 import ../rules/kinds { Kind }
 import ./layout { Point }
+
+pub table color(kind: Kind) -> Literal {
+  :gather => "#b9770e"
+  :spring => "#2487b3"
+  :canopy => "#45873c"
+  :pupil  => "#8450a8"
+  :echo   => "#33415c"
+  :hush   => "#17907f"
+  :crane  => "#c4477f"
+}
 
 // Each stroke is a curve through points, which are written as (x, y, the brush's radius).
 fn drafts(kind: Kind) -> List<List<(Int, Int, Int)>> {

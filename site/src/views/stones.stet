@@ -1,4 +1,5 @@
 // Clear buttons lie over the canvas's stones, so that a keyboard or a screen reader can use them.
+import ../hand
 import ../session
 import ../words
 
@@ -9,7 +10,7 @@ pub view Stones() {
         id="stone-{stone.place}"
         class="plain"
         aria-label={words.stone(stone)}
-        on.click={session.play(:ask(stone.place, :gather)) catch _ {}}
+        on.click={hand.press(stone.place)}
       ></button>
     }
   </div>

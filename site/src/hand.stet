@@ -1,0 +1,35 @@
+// What the player is holding, and what happens when it touches a stone.
+import ./rules/game { Move }
+import ./rules/kinds { Kind }
+import ./rules/square { Place }
+import ./session
+import ./words
+
+pub type Tool = brush(Kind) | cloth
+
+pub var tool = Tool.brush(:gather)
+
+// Why the latest move was refused, for as long as that's shown.
+pub var complaint: Text? = none
+
+pub fn pick_up(chosen: Tool) { @tool = chosen }
+
+pub fn press(place: Place) {
+  attempt(match @tool {
+    :brush(kind) => :ask(place, kind)
+    :cloth => :wipe(place)
+  })
+}
+
+pub fn attempt(move: Move) {
+  @complaint = none
+  session.play(move) catch why { complain(words.refusal(why)) }
+}
+
+action complain(text: Text) {
+  restart if running
+
+  @complaint = text
+  await sleep(3s)
+  @complaint = none
+}
