@@ -23,6 +23,11 @@ pub fn paint(pen: Pen, today: Day) {
 // The top left corner of a sign's box.
 pub fn origin_of(place: Place) -> Point { layout.center_of(place).plus(-50.0, -51.0) }
 
+pub fn brush_tip(busy: Job) -> Point {
+  latest = laid_so_far(busy).last() else panic("a stroke that's begun has dabs")
+  origin_of(busy.order.place).plus(latest.at.x, latest.at.y)
+}
+
 fn laid_so_far(busy: Job) -> List<Dab> {
   share = F64(busy.effort_spent) / F64(busy.stroke_effort)
   glyphs.begun(glyphs.strokes(busy.order.kind)[busy.strokes_done], share)

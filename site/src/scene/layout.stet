@@ -17,6 +17,15 @@ pub const middle = Point { x: width / 2.0, y: height / 2.0 }
 pub const pond = Point { x: 215.0, y: 800.0 }
 pub const pond_bank = Point { x: 400.0, y: 790.0 }
 pub const bucket = Point { x: 490.0, y: 690.0 }
+pub const benches = [Point { x: 1502.0, y: 690.0 }, Point { x: 297.0, y: 390.0 }]
+
+pub data Tree { center: Point, radius: F64, hue: F64 }
+
+pub const trees = [
+  Tree { center: Point(210.0, 60.0), radius: 235.0, hue: 46.0 },
+  Tree { center: Point(1640.0, 110.0), radius: 220.0, hue: 42.0 },
+  Tree { center: Point(1680.0, 980.0), radius: 200.0, hue: 16.0 },
+]
 
 pub fn Point.new(x: F64, y: F64) -> Point { Point { x, y } }
 

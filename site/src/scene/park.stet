@@ -3,7 +3,7 @@ import browser
 import math { tau }
 import random { Rng }
 import ../rules/square { Place, Reach }
-import ./layout { Point, square_size, stone_size }
+import ./layout { Point, Tree, square_size, stone_size }
 import ./shapes { Pen, disc, leaf, line, oval, slab }
 
 pub fn paint(pen: Pen, reach: Reach) {
@@ -12,11 +12,8 @@ pub fn paint(pen: Pen, reach: Reach) {
   paint_gravel(pen, edit rng)
   paint_pond(pen, edit rng)
   for place in 0..square.stone_count { paint_stone(pen, place, edit rng) }
-  paint_bench(pen, Point(1440.0, 660.0))
-  paint_bench(pen, Point(235.0, 360.0))
-  paint_tree(pen, Point(210.0, 60.0), 235.0, 46.0, edit rng)
-  paint_tree(pen, Point(1640.0, 110.0), 220.0, 42.0, edit rng)
-  paint_tree(pen, Point(1660.0, 960.0), 200.0, 14.0, edit rng)
+  for bench in layout.benches { paint_bench(pen, bench) }
+  for tree in layout.trees { paint_tree(pen, tree, edit rng) }
   for place in 0..square.stone_count {
     if not square.is_swept(place, reach) { paint_fallen_leaves(pen, place) }
   }
@@ -111,7 +108,8 @@ fn paint_pond(pen: Pen, edit rng: Rng) {
   }
 }
 
-fn paint_bench(pen: Pen, corner: Point) {
+fn paint_bench(pen: Pen, center: Point) {
+  corner = center.plus(-62.0, -30.0)
   slab(pen, corner.plus(2.0, 34.0), 124.0, 24.0, 10.0, "rgb(30 50 30 / 0.22)")
   for x in [12.0, 106.0] { slab(pen, corner.plus(x, -4.0), 6.0, 56.0, 2.0, "#4a4038") }
   for y in [0.0, 10.0] { slab(pen, corner.plus(0.0, y), 124.0, 8.0, 3.0, "#8c5f3c") }
@@ -119,7 +117,8 @@ fn paint_bench(pen: Pen, corner: Point) {
 }
 
 // The crown is built up in layers, each smaller and lighter than the one below.
-fn paint_tree(pen: Pen, center: Point, radius: F64, hue: F64, edit rng: Rng) {
+fn paint_tree(pen: Pen, tree: Tree, edit rng: Rng) {
+  Tree { center, radius, hue } = tree
   for _ in 0..40 {
     shadow = within(center.plus(10.0, 50.0), radius * 0.85, edit rng)
     disc(pen, shadow, 55.0, "rgb(30 55 35 / 0.07)")
