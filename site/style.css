@@ -16,3 +16,15 @@ body {
   background: var(--paper);
   color: var(--ink);
 }
+
+dialog {
+  width: min(36rem, 100vw - 1.5rem);
+  max-width: none;
+  background: var(--paper);
+  color: var(--ink);
+}
+
+dialog::backdrop {
+  background: rgb(20 24 48 / 0.3);
+  backdrop-filter: none;
+}

@@ -6,6 +6,8 @@ main {
     "caption panel" 3rem
     / minmax(0, 1fr) 22.5rem;
   height: 100dvh;
+  background: var(--paper);
+  color: var(--ink);
   font-variant-numeric: tabular-nums;
 }
 

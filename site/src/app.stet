@@ -1,5 +1,7 @@
 import ./hand
 import ./scene/picture { Picture }
+import ./session
+import ./views/evening { Evening }
 import ./views/signs { Signs }
 import ./views/stones { Stones }
 import ./views/tallies { Tallies }
@@ -10,5 +12,6 @@ view Page() {
     <div class="stage"><Picture/><Stones/></div>
     <p class="caption" role="status">{hand.complaint else ""}</p>
     <div class="panel"><Tallies/><Signs/></div>
+    if session.today.sky.is_evening() { <Evening/> }
   </main>
 }

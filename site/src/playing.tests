@@ -1,10 +1,22 @@
 // Steps that the page tests share.
-import test_tabs { BrowserTab, css, open_tab }
-import ./rules/fixtures { at }
+import json
+import test_tabs { BrowserTab, css, open_blank_tab, open_tab }
+import ./rules/diary { Diary, Entry }
+import ./rules/fixtures { at, practiced }
 import ./rules/kinds { Kind }
 
 pub fn open_park() -> BrowserTab {
   tab = open_tab("/")
+  tab.set_frame_rate(4)
+  tab
+}
+
+// Opens the morning of a later day, for someone who has written Gather this many times.
+pub fn open_later(day_number: Int, gathers: Int) -> BrowserTab {
+  days = List.filled(day_number - 1, Entry { weather: :mild, applause: 900, signs_finished: 5 })
+  tab = open_blank_tab()
+  tab.store(:local, "diary", json.encode(Diary { practice: practiced(:gather, gathers), days }))
+  tab.visit("/")
   tab.set_frame_rate(4)
   tab
 }

@@ -1,20 +1,44 @@
-// The game that's being played, and the clock that drives it.
+// The game that's being played, the clock that drives it, and the diary that it's saved in.
+import storage
+import ./rules/diary { Diary }
 import ./rules/engine { Engine }
 import ./rules/game { Game, Move }
-import ./rules/practice { Practice }
+import ./rules/kinds { Kind }
 import ./rules/survey
 import ./rules/units { ticks_per_second }
 
 const tick_ms = 1000.0 / F64(ticks_per_second)
 
-var current = Game(1, Practice())
+live saved = storage.slot("diary", Diary {}, on.outside_change: follow_other_tab())
 
+var current = Game(@saved.value.next_day(), @saved.value.practice)
+pub var morning_skill = @saved.value.practice
+
+pub live record = @saved.value
 pub live today = @current.today
 pub live skill = @current.practice
 pub live running = Engine(@today.ground)
 pub live stones = survey.stones(@today, @running)
 
-pub fn play(move: Move) { @current.play(move) }
+pub fn play(move: Move) {
+  was_evening = @today.sky.is_evening()
+  @current.play(move)
+  if @today.sky.is_evening() and not was_evening { save_day() }
+}
+
+pub fn next_morning() {
+  if @today.sky.is_evening() { wake(@today.number + 1) }
+}
+
+// A day that's under way is left alone, and catches up in the morning.
+fn follow_other_tab() {
+  if not @today.has_begun { wake(@today.number) }
+}
+
+fn wake(earliest_day: Int) {
+  @current.wake(max(earliest_day, @record.next_day()), @record.practice)
+  @morning_skill = @skill
+}
 
 // A hidden tab gets no frames, so its day catches up when it's shown again. That's never more than
 // the rest of one day, since evening waits for the player.
@@ -26,9 +50,23 @@ task keep_time {
     now = await Window.next_frame()
     owed_ms += now - last_frame
     last_frame = now
-    while owed_ms >= tick_ms and @current.today.is_running() {
-      _ = @current.tick()
-      owed_ms -= tick_ms
-    }
+    ticks = (owed_ms / tick_ms).floor()
+    owed_ms -= ticks * tick_ms
+    advance(min(ticks.to_int_clamped(), @today.sky.sunset - @today.sky.tick))
   }
+}
+
+fn advance(ticks: Int) {
+  if ticks == 0 { return }
+  var finished = List<Kind>()
+  for _ in 0..ticks { finished.append(@current.tick().map(sign => sign.kind)) }
+
+  // Adding to what's saved, and not replacing it, keeps what another tab has earned.
+  if not finished.is_empty() { @saved.change(it => it.practice.record_all(finished)) }
+  if @today.sky.is_evening() { save_day() }
+}
+
+fn save_day() {
+  entry = diary.entry_for(@today)
+  @saved.change(it => it.days.push(entry))
 }

@@ -3,6 +3,7 @@ import ./rules/day { Refusal }
 import ./rules/engine
 import ./rules/kinds { Kind }
 import ./rules/units { ml }
+import ./rules/sky { Weather }
 import ./rules/square
 import ./rules/survey { Stone }
 
@@ -31,6 +32,16 @@ pub fn effect(kind: Kind) -> Text {
     :hush => "Calms the wind along its row."
     :crane => "Draws {engine.crane_onlookers_per_kind} for each kind in its 3×3."
   }
+}
+
+pub table outlook(weather: Weather) -> Str {
+  :mild      => "A kind day for writing."
+  :sunny     => "Shade will pay around noon."
+  :showery   => "Rain will wash the stones, and then a rainbow doubles the applause."
+  :breezy    => "The wind will dry as much as the sun."
+  :overcast  => "Signs will last a long time."
+  :scorching => "Nothing will last outside the shade."
+  :gale      => "Nothing will last without a Hush in its row."
 }
 
 pub table refusal(why: Refusal) -> Str {

@@ -17,6 +17,18 @@ pub fn Game.new(day_number: Int, skill: Practice) -> Game {
   Game { practice: skill, today: Day(day_number, skill) }
 }
 
+// `saved` may be ahead, if another tab has been played, or behind, if the browser couldn't save.
+pub fn Game.wake(edit self, day_number: Int, saved: Practice) {
+  claim every kind: Kind {
+    @practice.count(kind) == max((old @practice).count(kind), saved.count(kind))
+  }
+
+  claim @today.ground.is_bare() and @today.applause() == 0 and @today.crew.is_empty()
+
+  @practice.catch_up(saved)
+  @today = Day(day_number, @practice)
+}
+
 pub fn Game.play(edit self, move: Move) {
   claim identical(@practice, old @practice)
 

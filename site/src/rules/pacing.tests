@@ -1,4 +1,5 @@
 // A plain player, who clicks once a second, shows that the game's numbers add up to progress.
+import ./diary
 import ./engine { Engine }
 import ./game { Game }
 import ./kinds { Kind }
@@ -56,5 +57,5 @@ test "each of the first mornings reaches further, and two weeks open everything"
 
   // A week later the weather is the same, so the difference is all practice.
   for i in 0..7 { expect applause[i + 7] > 2 * applause[i] }
-  expect applause.any(earned => earned >= 50_000)
+  expect applause.any(earned => diary.seal_for(earned) == :water_master)
 }

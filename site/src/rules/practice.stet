@@ -41,6 +41,15 @@ pub fn Practice.record_all(edit self, finished: [Kind]) {
   for kind in finished { @record(kind) }
 }
 
+// Takes on any count that's higher in `other`.
+pub fn Practice.catch_up(edit self, other: Practice) {
+  claim every kind: Kind {
+    @count(kind) == max((old self).count(kind), other.count(kind))
+  }
+
+  for kind in Kind.all { @counts[kind] = max(@count(kind), other.count(kind)) }
+}
+
 // The water that the next sign of this kind takes.
 pub fn Practice.cost(self, kind: Kind) -> Int {
   claim 0 < result <= kind.first_ml * ml

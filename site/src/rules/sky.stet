@@ -1,4 +1,5 @@
 // The time of day and the weather.
+import json { Json }
 import ./units { ticks_per_second }
 
 const shower_length = 7 * ticks_per_second
@@ -14,6 +15,8 @@ pub table Weather | title: Str  | noon_sun: Size | top_wind: Size {
   scorching       | "Scorching" | 96             | 8
   gale            | "Gale"      | 24             | 80
 }
+
+pub Weather is Json
 
 // The weather goes round in a week.
 pub fn forecast(day_number: Int) -> Weather {

@@ -1,0 +1,87 @@
+// Page tests of what lasts: through an evening, a shower, a reload and a second tab.
+import test_tabs { css, wait }
+import ./playing { label, open_later, open_park, stone, text, write }
+
+with test_tabs
+
+test "evening adds up the day, and the next morning has only the practice" {
+  set_time_limit(120s)
+  tab = open_later(1, 9)
+  tab.set_frame_rate(1)
+  write(tab, :gather, ["D4"])
+  write(tab, :spring, ["D3", "D5"])
+  wait(60s)
+  earned = text(tab, "#applause")
+  expect label(tab, "D2") == "D2: under leaves" and not tab.is_visible("Next morning")
+  wait(64s)
+  expect text(tab, "#earned") == "{earned} applause"
+    and text(tab, "#crowd") == "The crowd reached 3."
+  expect text(tab, "dialog li strong") == "Gather +1|Spring +2"
+  expect text(tab, "dialog li small") == "438 ml → 434 ml|540 ml → 528 ml"
+  expect text(tab, ".stamp") == "Wet Brush" and text(tab, "#forecast") == "Tomorrow: Sunny"
+  expect text(tab, "#goal") == "The next seal takes 1,000 applause."
+  expect text(tab, "#reach")
+    == "You'll have 13 stones, 4 more than today. The next four take 38 more signs."
+
+  tab.click("Next morning")
+  expect text(tab, "#applause") == "0" and text(tab, "#water") == "5,000 ml"
+  expect label(tab, "D2") == "D2: bare"
+  expect text(tab, ".written") == "written 10×|written 2×|written 0×"
+}
+
+test "a shower takes the signs and leaves the practice" {
+  set_time_limit(120s)
+  tab = open_later(3, 0)
+  tab.set_frame_rate(1)
+  tab.click(stone("D4"))
+  wait(30s)
+  tab.click(stone("D4"))
+  wait(9s)
+  expect text(tab, "#onlookers") == "3 onlookers"
+  wait(4s)
+  expect label(tab, "D4") == "D4: bare" and text(tab, ".written") == "written 2×|written 0×"
+  tab.click(stone("D4"))
+  wait(9s)
+  expect text(tab, "#onlookers") == "3 onlookers × 2"
+}
+
+test "a reload keeps each finished sign, and not one that was half written" {
+  tab = open_park()
+  write(tab, :gather, ["D4", "D3"])
+  wait(3s)
+  tab.reload()
+  expect text(tab, ".written") == "written 1×|written 0×" and label(tab, "D4") == "D4: bare"
+}
+
+test "two tabs that play at once both add to the practice, and an idle one follows" {
+  (first, second, idle) = (open_park(), open_park(), open_park())
+  write(first, :gather, ["D4"])
+  wait(1s)
+  write(second, :gather, ["D4", "D3"])
+  wait(6s)
+  expect text(idle, "#sign-gather .written") == "written 3×"
+  first.reload()
+  expect text(first, "#sign-gather .written") == "written 3×"
+}
+
+test "practice reaches the next morning even if the browser can't save it" {
+  tab = open_park()
+  tab.set_storage_full(true)
+  tab.click(stone("D4"))
+  wait(1s)
+
+  // The day goes on while its tab is hidden.
+  tab.hide()
+  wait(1h)
+  tab.show()
+  wait(3s)
+  tab.click("Next morning")
+  expect text(tab, "#sign-gather .written") == "written 1×"
+}
+
+test "a damaged save starts a new game" {
+  tab = open_park()
+  tab.store(:local, "diary", `{"practice": {"counts": {"gather": -60}}}`)
+  tab.reload()
+  expect text(tab, "#sign-gather .cost") == "480 ml"
+}

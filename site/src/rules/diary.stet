@@ -1,0 +1,43 @@
+// What's saved in the browser. Only the practice in it makes the next day any easier.
+import json { Json }
+import ./day { Day }
+import ./practice { Practice }
+import ./sky { Weather }
+
+pub data Entry { weather: Weather, applause: Int, signs_finished: Int }
+pub Entry is Json
+
+pub data Diary { practice: Practice = Practice(), days: List<Entry> = [] }
+pub Diary is Json
+
+pub fn entry_for(today: Day) -> Entry {
+  Entry {
+    weather: today.sky.weather,
+    applause: today.applause(),
+    signs_finished: today.signs_finished,
+  }
+}
+
+pub fn Diary.next_day(self) -> Int { @days.size + 1 }
+
+pub fn Diary.best_applause(self) -> Int { @days.map(entry => entry.applause).max() else 0 }
+
+// Each evening is stamped with the highest seal that its applause earns.
+pub table Seal  | title: Str      | applause: Int {
+  wet_brush     | "Wet Brush"     | 0
+  early_riser   | "Early Riser"   | 1000
+  park_regular  | "Park Regular"  | 3000
+  crowd_stopper | "Crowd Stopper" | 7000
+  puddle_poet   | "Puddle Poet"   | 15_000
+  suns_rival    | "Sun's Rival"   | 30_000
+  water_master  | "Water Master"  | 50_000
+}
+
+pub fn seal_for(applause: Int) -> Seal {
+  Seal.all.last_where(seal => seal.applause <= applause) else :wet_brush
+}
+
+pub fn seal_after(applause: Int) -> Seal? { Seal.all.first_where(seal => seal.applause > applause) }
+
+expect seal_for(999) == :wet_brush and seal_for(1000) == :early_riser
+expect seal_after(1000) == :park_regular and seal_after(50_000) is none

@@ -1,0 +1,92 @@
+// The end of a day: what it earned, what stays, and what tomorrow brings.
+import widgets/dialog
+import ../rules/diary
+import ../rules/kinds { Kind }
+import ../rules/sky
+import ../rules/square
+import ../session
+import ../words
+import ./glyph { Glyph }
+import ./stamp { Stamp }
+
+pub view Evening() {
+  var is_shown = false
+
+  // The wait lets night fall, and keeps a last click at a stone from landing on the button.
+  task appear {
+    await sleep(1.5s)
+    @is_shown = true
+  }
+
+  if @is_shown {
+    <dialog.AlertDialog aria-label="Evening" on.close={session.next_morning()}>
+      <div class="evening">
+        <Earnings/>
+        <Lessons/>
+        <Tomorrow/>
+        <button class="primary" autofocus on.click={session.next_morning()}>"Next morning"</button>
+      </div>
+    </dialog.AlertDialog>
+  }
+}
+
+view Earnings() {
+  live applause = session.today.applause()
+  live best = session.record.best_applause()
+
+  <header>
+    <div>
+      <h2>"Evening, day {session.today.number}"</h2>
+      <p id="earned">"{@applause.with_commas()} applause"</p>
+      <p id="crowd">
+        "The crowd reached {session.today.largest_crowd}."
+        if @applause < @best { " Your best day earned {@best.with_commas()}." }
+      </p>
+      if diary.seal_after(@best) is some(next) {
+        <p id="goal">"The next seal takes {next.applause.with_commas()} applause."</p>
+      } else {
+        <p id="goal">"You have every seal, and the stones remember nothing."</p>
+      }
+    </div>
+    <div class="pressed"><Stamp seal={diary.seal_for(@applause)}/></div>
+  </header>
+}
+
+view Lessons() {
+  live before = session.morning_skill
+  live practiced = Kind.all.filter(kind => session.skill.count(kind) > @before.count(kind))
+
+  <section>
+    <h3>"The stones are dry. This stays."</h3>
+    if @practiced.is_empty() { <p>"No sign was finished today, so nothing got cheaper."</p> }
+    <ul>
+      for kind in @practiced {
+        <li>
+          <Glyph kind={kind}/>
+          <strong>"{kind.title} +{session.skill.count(kind) - @before.count(kind)}"</strong>
+          <small>
+            "{words.water(@before.cost(kind))} → {words.water(session.skill.cost(kind))}"
+          </small>
+        </li>
+      }
+    </ul>
+  </section>
+}
+
+view Tomorrow() {
+  live weather = sky.forecast(session.today.number + 1)
+  live reach = square.reach_for(session.skill.total())
+  live gained = square.swept_count(@reach) - square.swept_count(session.today.reach)
+
+  <section>
+    <h3 id="forecast">"Tomorrow: {@weather.title}"</h3>
+    <p>{words.outlook(@weather)}</p>
+    <p id="reach">
+      "You'll have {square.swept_count(@reach)} stones"
+      if @gained > 0 { ", {@gained} more than today." } else { "." }
+      if square.practice_needed.get(@reach + 1) is some(needed) {
+        " The next four take {(needed - session.skill.total()).with_noun("more sign", "more signs")}."
+      }
+    </p>
+  </section>
+}
