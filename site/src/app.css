@@ -23,6 +23,8 @@ h1 {
 }
 
 .stage {
+  /* The picture is 1800 units by 1000, and covers the stage. */
+  --picture-unit: max(100cqw / 1800, 100cqh / 1000);
   grid-area: stage;
   position: relative;
   container-type: size;

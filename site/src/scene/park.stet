@@ -1,4 +1,4 @@
-// The parts of the park that stay still all day, and so are painted once each morning.
+// The park. All of it but the carp stays still, and so is painted once each morning.
 import browser
 import math { tau }
 import random { Rng }
@@ -102,9 +102,22 @@ fn paint_pond(pen: Pen, edit rng: Rng) {
   }
 
   for i in 0..7 {
-    pad = near(layout.pond.plus(40.0, -20.0), 62.0, edit rng)
+    pad = near(layout.pond.plus(10.0, 0.0), 52.0, edit rng)
     oval(pen, pad, 19.0, 13.0, "hsl({between(edit rng, 95.0, 125.0)} 30% 52%)")
     if i % 3 == 0 { disc(pen, pad.plus(3.0, -4.0), 6.0, "#f6cdd3") }
+  }
+}
+
+pub fn paint_carp(pen: Pen, time: F64) {
+  for i, color in ["#e98a4e", "#f2e6d4", "#d9663f"] {
+    angle = time * (0.16 + 0.05 * F64(i)) + 2.4 * F64(i)
+    (across, down) = (140.0 - 9.0 * F64(i), 96.0 - 7.0 * F64(i))
+    for j, girth in [4.5, 6.0, 6.0, 5.0, 3.5, 2.2, 4.0] {
+      along = angle - 0.04 * F64(j)
+      sway = 0.5 * F64(j) * (5.0 * time - 0.7 * F64(j)).sin()
+      at = layout.pond.plus((across + sway) * along.cos(), (down + sway) * along.sin())
+      disc(pen, at, girth, color)
+    }
   }
 }
 

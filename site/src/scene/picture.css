@@ -1,7 +1,9 @@
 canvas {
   position: absolute;
-  inset: 0;
-  width: 100%;
-  height: 100%;
-  object-fit: cover;
+  top: 50%;
+  left: 50%;
+  translate: -50% -50%;
+  width: calc(1800 * var(--picture-unit));
+  max-width: none;
+  height: calc(1000 * var(--picture-unit));
 }

@@ -2,10 +2,11 @@
 import browser
 import ../rules/square { Reach }
 import ../session
+import ./air { Air }
 import ./crowd { Crowd }
-import ./figure { Figure }
 import ./ink
 import ./layout
+import ./marks
 import ./park
 import ./shapes { Pen }
 import ./writers { Writers }
@@ -18,35 +19,52 @@ pub view Picture() {
   ></canvas>
 }
 
+// The things that move smoothly between the game's ticks. None of them affects the rules.
+type Scene { onlookers: Crowd, cast: Writers, weather: Air, time: F64 = 0.0 }
+
 fn animate(canvas: HTMLCanvasElement) {
   backdrop = document.create_element("canvas")
   backdrop_pen = pen_for(backdrop) else return
   pen = pen_for(canvas) else return
-  var swept: Reach? = none
-  var onlookers = Crowd(), cast = Writers(), time = 0.0
-  var last_frame = await Window.next_frame()
+  var scene = Scene { onlookers: Crowd(), cast: Writers(), weather: Air() }
+  var swept: Reach? = none, last_frame: F64? = none
   loop {
+    now = await Window.next_frame()
+    scene.follow((now - (last_frame else now)) / 1000.0)
+    last_frame = now
     if swept != session.today.reach {
       swept = session.today.reach
       park.paint(backdrop_pen, session.today.reach)
     }
 
     pen.draw_image(backdrop, 0, 0, layout.width, layout.height)
-    ink.paint(pen, session.today)
-    writers.paint_bucket(pen, session.today.bucket.water)
-    paint_people(pen, onlookers.figures(time) + cast.figures())
-
-    now = await Window.next_frame()
-    seconds = (now - last_frame) / 1000.0
-    last_frame = now
-    time += seconds
-    onlookers.follow(session.running.onlookers(), seconds)
-    cast.follow(session.today, seconds)
+    scene.paint(pen)
   }
 }
 
-fn paint_people(pen: Pen, people: [Figure]) {
-  for person in people.sorted_by(it => it.feet.y.to_int_clamped()) { person.paint(pen, 0.0) }
+fn Scene.follow(edit self, seconds: F64) {
+  @onlookers.follow(session.running.onlookers(), seconds)
+  @cast.follow(session.today, seconds)
+  @weather.follow(session.today.sky, seconds)
+  if not Window.matches_media("(prefers-reduced-motion: reduce)") {
+    @weather.blow(session.today.sky, seconds)
+    @time += seconds
+  }
+}
+
+fn Scene.paint(self, pen: Pen) {
+  park.paint_carp(pen, @time)
+  marks.paint_under(pen, session.stones, session.running)
+  ink.paint(pen, session.today)
+  marks.paint_over(pen, session.stones, session.running)
+  writers.paint_bucket(pen, session.today.bucket.water)
+
+  people = @onlookers.figures(@time) + @cast.figures()
+  for person in people.sorted_by(it => it.feet.y.to_int_clamped()) {
+    person.paint(pen, 12.0 * air.hour(session.today.sky))
+  }
+
+  @weather.paint(pen, session.today.sky, @time)
 }
 
 // Sizes a canvas for this screen, and returns a pen that draws in the picture's own units.

@@ -1,10 +1,10 @@
-/* The picture is 1800 by 1000 and covers the stage. Its square is 728 across, in the middle. */
+/* The square is 728 units across, in the middle of the picture. */
 .stones {
   position: absolute;
   top: 50%;
   left: 50%;
   translate: -50% -50%;
-  width: calc(0.728 * max(100cqh, 100cqw / 1.8));
+  width: calc(728 * var(--picture-unit));
   aspect-ratio: 1;
   display: grid;
   grid-template: repeat(7, 1fr) / repeat(7, 1fr);

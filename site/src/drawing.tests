@@ -1,0 +1,60 @@
+// Page tests that read the canvas back.
+import test_tabs { BrowserTab, TestColor, css, wait }
+import ./playing { label, open_later, open_park, stone, write }
+
+with test_tabs
+
+// The color under a stone's button, at a point in the stone's own 104 units. Going by the button
+// also checks that the buttons lie over the stones that they stand for.
+fn color(tab: BrowserTab, name: Str, x: F64, y: F64) -> TestColor {
+  (button, canvas) = (tab.bounding_box(stone(name)), tab.bounding_box(css("canvas")))
+  scale = button.width / 104.0
+  tab.color_at(css("canvas"), button.x - canvas.x + x * scale, button.y - canvas.y + y * scale)
+}
+
+// Whether each of Gather's three strokes is darker than bare stone.
+fn strokes_shown(tab: BrowserTab, name: Str) -> List<Bool> {
+  bare = color(tab, name, 52.0, 14.0).g
+  [(24.0, 39.0), (81.0, 39.0), (53.0, 45.0)].map(((x, y)) => color(tab, name, x, y).g < bare - 20)
+}
+
+test "strokes appear on the stone that was clicked, and vanish one at a time" {
+  set_time_limit(120s)
+  tab = open_park()
+  wait(1s)
+  expect strokes_shown(tab, "E3") == [false, false, false]
+  write(tab, :gather, ["E3", "C4"])
+  wait(6s)
+  expect strokes_shown(tab, "E3") == [true, true, true]
+  expect strokes_shown(tab, "C5") == [false, false, false]
+  wait(33s)
+  expect label(tab, "E3") == "E3: Gather, stopped"
+  expect strokes_shown(tab, "E3") == [false, true, true]
+  wait(4.5s)
+  expect strokes_shown(tab, "E3") == [false, false, true]
+  wait(5s)
+  expect strokes_shown(tab, "E3") == [false, false, false]
+}
+
+test "a gauge is as long as the time that's left, and turns red near the end" {
+  set_time_limit(120s)
+  tab = open_park()
+  write(tab, :spring, ["D4"])
+  expect test_tabs.becomes_true(40s, () => label(tab, "D4") == "D4: Spring, dries in 20 s")
+  (filled, empty) = (color(tab, "D4", 46.0, 94.5), color(tab, "D4", 60.0, 94.5))
+  expect filled.b > filled.r + 60 and empty.b < empty.r
+  wait(15s)
+  for urgent in [color(tab, "D4", 15.0, 94.5), color(tab, "D4", 3.5, 70.0)] {
+    expect urgent.r > urgent.b + 80
+  }
+}
+
+test "shade is painted around a Canopy and no further" {
+  tab = open_later(1, 6)
+  wait(1s)
+  before = ["D4", "E4"].map(name => color(tab, name, 8.0, 97.0).r)
+  write(tab, :canopy, ["C3"])
+  wait(4s)
+  after = ["D4", "E4"].map(name => color(tab, name, 8.0, 97.0).r)
+  expect after[0] < before[0] - 15 and (after[1] - before[1]).abs() < 5
+}

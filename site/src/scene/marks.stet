@@ -1,0 +1,92 @@
+// The marks that tell the player how each sign is doing.
+import browser
+import ../rules/engine { Engine }
+import ../rules/kinds { Kind }
+import ../rules/square { Place }
+import ../rules/survey { Stone, urgent_seconds }
+import ./glyphs
+import ./ink
+import ./layout { stone_size }
+import ./shapes { Pen, disc, slab }
+
+const warning = "#c8371c"
+const gauge_width = 80.0
+
+// A gauge is full while its sign has at least this long.
+const gauge_seconds = 40
+
+// These go under the ink.
+pub fn paint_under(pen: Pen, stones: [Stone], running: Engine) {
+  for stone in stones {
+    if stone.condition == :unswept { continue }
+    if running.shade(stone.place) > 0 { paint_shade(pen, stone.place) }
+    if running.shelter(stone.place) > 0 { paint_shelter(pen, stone.place) }
+    match stone.condition {
+      :planned(kind) | :unfinished(kind) => paint_sketch(pen, stone.place, kind, "#ffffff")
+      :faded(kind) => paint_sketch(pen, stone.place, kind, "rgb(200 55 28 / 0.55)")
+      else => {}
+    }
+  }
+}
+
+pub fn paint_over(pen: Pen, stones: [Stone], running: Engine) {
+  for stone in stones {
+    if stone.condition is :working(kind, seconds) { paint_gauge(pen, stone.place, kind, seconds) }
+    if stone.is_tended { frame(pen, stone.place, "#ffffff") }
+    if stone.is_urgent() { frame(pen, stone.place, warning) }
+  }
+
+  // A sign has a dot for each Echo that strengthens it.
+  for sign in running.signs {
+    for echo in 1..sign.strength {
+      disc(pen, layout.corner_of(sign.place).plus(11.0, 3.0 + 9.0 * F64(echo)), 3.4, "#c98a0c")
+    }
+  }
+}
+
+fn paint_shade(pen: Pen, place: Place) {
+  slab(pen, layout.corner_of(place), stone_size, stone_size, 0.0, "rgb(45 95 85 / 0.17)")
+  for i in 0..4 {
+    (x, y) = (layout.scatter(place, i), layout.scatter(place, i + 4))
+    sunspot = layout.corner_of(place).plus(14.0 + 76.0 * x, 14.0 + 70.0 * y)
+    shapes.oval(
+      pen,
+      sunspot,
+      5.0 + 2.0 * F64(i),
+      3.0 + F64(i),
+      "rgb(255 250 215 / 0.2)",
+      turn: -0.5,
+    )
+  }
+}
+
+fn paint_shelter(pen: Pen, place: Place) {
+  slab(pen, layout.corner_of(place).plus(-2.0, 34.0), 4.0, 36.0, 2.0, "#7fe0d0")
+}
+
+// A sign's outline, for one that's planned or has lost a stroke.
+pub fn paint_sketch(pen: Pen, place: Place, kind: Kind, color: Str) {
+  pen.stroke_style = color
+  pen.line_width = 1.4
+  for dabs in glyphs.strokes(kind) {
+    shapes.polygon(pen, ink.origin_of(place), glyphs.outline(dabs), "rgb(255 255 255 / 0.3)")
+    pen.stroke()
+  }
+}
+
+fn paint_gauge(pen: Pen, place: Place, kind: Kind, seconds: Int) {
+  start = layout.corner_of(place).plus(12.0, 92.0)
+  share = F64(min(seconds, gauge_seconds)) / F64(gauge_seconds)
+  color: Str = if seconds <= urgent_seconds { warning } else { glyphs.color(kind) }
+  slab(pen, start, gauge_width, 5.0, 2.5, "rgb(0 0 0 / 0.1)")
+  slab(pen, start, gauge_width * share, 5.0, 2.5, color)
+}
+
+pub fn frame(pen: Pen, place: Place, color: Str) {
+  corner = layout.corner_of(place).plus(3.5, 3.5)
+  pen.stroke_style = color
+  pen.line_width = 3
+  pen.begin_path()
+  pen.round_rect(corner.x, corner.y, stone_size - 7.0, stone_size - 7.0, [6.0])
+  pen.stroke()
+}
