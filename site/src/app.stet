@@ -1,17 +1,25 @@
+import widgets/dialog { ConfirmDialog }
+import widgets/tooltips { Tooltips }
 import ./hand
+import ./keys
 import ./scene/picture { Picture }
 import ./session
+import ./views/day_bar { DayBar }
 import ./views/evening { Evening }
 import ./views/signs { Signs }
 import ./views/stones { Stones }
 import ./views/tallies { Tallies }
+import ./views/tools { Tools }
 
 view Page() {
-  <main class="light">
+  <main class="light" on.keydown={keys.press(event)}>
     <h1>"Before It Dries"</h1>
+    <DayBar/>
     <div class="stage"><Picture/><Stones/></div>
     <p class="caption" role="status">{hand.complaint else ""}</p>
-    <div class="panel"><Tallies/><Signs/></div>
+    <div class="panel"><Tallies/><Signs/><Tools/></div>
     if session.today.sky.is_evening() { <Evening/> }
+    <ConfirmDialog/>
+    <Tooltips/>
   </main>
 }

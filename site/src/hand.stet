@@ -2,6 +2,7 @@
 import ./rules/game { Move }
 import ./rules/kinds { Kind }
 import ./rules/square { Place }
+import ./rules/survey
 import ./session
 import ./words
 
@@ -19,6 +20,11 @@ pub fn press(place: Place) {
     :brush(kind) => :ask(place, kind)
     :cloth => :wipe(place)
   })
+}
+
+pub fn rewrite_driest() {
+  place = survey.driest(session.stones) else return
+  if session.stones[place].kind() is some(kind) { attempt(:ask(place, kind)) }
 }
 
 pub fn attempt(move: Move) {

@@ -8,11 +8,14 @@ import ./rules/survey
 import ./rules/units { ticks_per_second }
 
 const tick_ms = 1000.0 / F64(ticks_per_second)
+pub const hurried_speed = 3
 
 live saved = storage.slot("diary", Diary {}, on.outside_change: follow_other_tab())
 
 var current = Game(@saved.value.next_day(), @saved.value.practice)
 pub var morning_skill = @saved.value.practice
+pub var is_paused = false
+pub var is_hurried = false
 
 pub live record = @saved.value
 pub live today = @current.today
@@ -26,6 +29,10 @@ pub fn play(move: Move) {
   if @today.sky.is_evening() and not was_evening { save_day() }
 }
 
+pub fn set_paused(is_on: Bool) { @is_paused = is_on }
+
+pub fn toggle_hurry() { @is_hurried = not @is_hurried }
+
 pub fn next_morning() {
   if @today.sky.is_evening() { wake(@today.number + 1) }
 }
@@ -38,17 +45,19 @@ fn follow_other_tab() {
 fn wake(earliest_day: Int) {
   @current.wake(max(earliest_day, @record.next_day()), @record.practice)
   @morning_skill = @skill
+  @is_paused = false
+  @is_hurried = false
 }
 
 // A hidden tab gets no frames, so its day catches up when it's shown again. That's never more than
 // the rest of one day, since evening waits for the player.
 task keep_time {
-  run while @today.is_running()
+  run while @today.is_running() and not @is_paused
 
   var last_frame = await Window.next_frame(), owed_ms = 0.0
   loop {
     now = await Window.next_frame()
-    owed_ms += now - last_frame
+    owed_ms += (now - last_frame) * if @is_hurried { F64(hurried_speed) } else { 1.0 }
     last_frame = now
     ticks = (owed_ms / tick_ms).floor()
     owed_ms -= ticks * tick_ms

@@ -2,7 +2,7 @@
 import ./rules/day { Refusal }
 import ./rules/engine
 import ./rules/kinds { Kind }
-import ./rules/units { ml }
+import ./rules/units { ml, ticks_per_second }
 import ./rules/sky { Weather }
 import ./rules/square
 import ./rules/survey { Stone }
@@ -21,6 +21,11 @@ pub fn stone(about: Stone) -> Text {
 }
 
 pub fn water(amount: Int) -> Text { "{(amount / ml).with_commas()} ml" }
+
+pub fn clock(ticks: Int) -> Text {
+  seconds = ticks.ceil_div(ticks_per_second)
+  "{seconds / 60}:{(seconds % 60).zero_pad(2)}"
+}
 
 pub fn effect(kind: Kind) -> Text {
   match kind {

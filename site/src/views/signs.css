@@ -24,6 +24,7 @@ button {
 }
 
 .tile {
+  position: relative;
   grid-row: span 2;
   align-self: center;
   display: grid;
@@ -33,6 +34,15 @@ button {
   border-bottom: 3px solid;
   border-radius: 0.4rem;
   background: #d8d3c6;
+}
+
+kbd {
+  all: unset;
+  position: absolute;
+  top: 1px;
+  left: 3px;
+  font-size: 0.6rem;
+  color: var(--faint-ink);
 }
 
 strong { font: 600 1.1rem/1.3 var(--font-heading) }

@@ -1,6 +1,7 @@
 // The signs to choose from, each with what it costs now and how often it has been written.
 import icons { Icon }
 import ../hand
+import ../keys
 import ../rules/kinds { Kind }
 import ../scene/glyphs
 import ../session
@@ -24,10 +25,12 @@ view SignButton(kind: Kind) {
     class="plain"
     disabled={not @is_known}
     aria-pressed={hand.tool == :brush(kind)}
+    aria-keyshortcuts={keys.of_sign(kind)}
     on.click={hand.pick_up(:brush(kind))}
   >
     <span class="tile" style.border-color={glyphs.color(kind)}>
       if @is_known { <Glyph kind={kind}/> } else { <Icon name={icons.lock}/> }
+      <kbd aria-hidden="true">{keys.of_sign(kind)}</kbd>
     </span>
     <strong>{kind.title}</strong>
     if @is_known {

@@ -1,0 +1,84 @@
+// Page tests of the tools, the clock's buttons, the keys and the pointer.
+import test_tabs { css, wait }
+import ./playing { label, open_park, stone, text, write }
+
+with test_tabs
+
+test "the clock waits for the first sign, stops for Pause, and triples for Hurry" {
+  tab = open_park()
+  wait(3s)
+  expect text(tab, "#time-left") == "2:00"
+  tab.click(stone("D4"))
+  wait(2.5s)
+  tab.click("Pause")
+  tab.click(stone("D3"))
+  wait(5s)
+  expect text(tab, "#time-left") == "1:58" and label(tab, "D3") == "D3: Gather, planned"
+  tab.click("Hurry")
+  tab.press("p")
+  wait(2.25s)
+
+  // That makes 2.5 + 3 × 2.25 = 9.25 seconds.
+  expect text(tab, "#time-left") == "1:51"
+}
+
+test "the cloth wipes a sign and a plan, but not a sign that's being written" {
+  tab = open_park()
+  write(tab, :gather, ["D4", "D3", "D5"])
+  wait(3s)
+  tab.click("Cloth")
+  for name in ["D4", "D5", "D3"] { tab.click(stone(name)) }
+  expect text(tab, ".caption") == "Someone is writing on that stone now."
+  wait(5s)
+  expect label(tab, "D4") == "D4: bare" and label(tab, "D5") == "D5: bare"
+  expect text(tab, "#onlookers") == "3 onlookers"
+}
+
+test "Rewrite driest takes each sign in turn" {
+  tab = open_park()
+  expect tab.is_disabled("Rewrite driest")
+  write(tab, :spring, ["D4"])
+  write(tab, :gather, ["D3", "D5"])
+  wait(8s)
+  tab.click("Rewrite driest")
+  tab.press("r")
+  wait(3s)
+  expect text(tab, ".written") == "written 2×|written 2×"
+  wait(5s)
+  expect text(tab, ".written") == "written 3×|written 2×"
+}
+
+test "a trip to the pond brings 2,000 ml after six seconds, however often it's asked for" {
+  tab = open_park()
+  write(tab, :gather, ["D4", "D3", "C3", "C4", "C5"])
+  wait(11s)
+  tab.click("Fetch water")
+  tab.press("w")
+  wait(5.5s)
+  expect text(tab, "#water") == "2,650 ml" and tab.is_disabled("Fetch water")
+  wait(1s)
+  expect text(tab, "#water") == "4,650 ml" and not tab.is_disabled("Fetch water")
+}
+
+test "ending the day asks first, and the sun waits for the answer" {
+  tab = open_park()
+  tab.click(stone("D4"))
+  tab.click("End the day")
+  wait(5s)
+  tab.click("Cancel")
+  wait(1.5s)
+  expect text(tab, "#time-left") == "1:59"
+  tab.click("End the day")
+  tab.click("Pack up")
+  wait(2s)
+  expect tab.is_visible("No sign was finished today, so nothing got cheaper.")
+  tab.reload()
+  expect text(tab, "header h2") == "Day 2 Sunny"
+}
+
+test "a number key chooses a sign, if it has been learned" {
+  tab = open_park()
+  tab.press("2")
+  tab.press("5")
+  expect text(tab, ".signs [aria-pressed=true] strong") == "Spring"
+}

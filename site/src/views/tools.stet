@@ -1,0 +1,35 @@
+import icons { Icon }
+import ../hand
+import ../rules/calligrapher { ladle_ml, pond_trip }
+import ../rules/survey
+import ../rules/units { ticks_per_second }
+import ../session
+
+pub view Tools() {
+  <section class="tools" aria-label="Tools">
+    <button
+      data-tip="Rewrite the untended sign with the least time left"
+      data-tip-keys="R"
+      disabled={survey.driest(session.stones) is none}
+      on.click={hand.rewrite_driest()}
+    >
+      <Icon name={icons.brush}/>"Rewrite driest"
+    </button>
+    <button
+      data-tip="A {pond_trip / ticks_per_second}-second trip to the pond for {ladle_ml.with_commas()} ml"
+      data-tip-keys="W"
+      disabled={not session.today.can_fetch_water()}
+      on.click={hand.attempt(:fetch_water)}
+    >
+      <Icon name={icons.droplets}/>"Fetch water"
+    </button>
+    <button
+      data-tip="Wipe a sign or a plan off a stone"
+      data-tip-keys="C"
+      aria-pressed={hand.tool == :cloth}
+      on.click={hand.pick_up(:cloth)}
+    >
+      <Icon name={icons.eraser}/>"Cloth"
+    </button>
+  </section>
+}
