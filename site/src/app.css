@@ -3,7 +3,7 @@ main {
   grid-template:
     "day title" 3.75rem
     "stage panel" minmax(0, 1fr)
-    "caption panel" 3rem
+    "caption panel" 3.4rem
     / minmax(0, 1fr) 22.5rem;
   height: 100dvh;
   background: var(--paper);
@@ -31,8 +31,6 @@ h1 {
   overflow: clip;
   border-radius: 0 0.75rem 0.75rem 0;
 }
-
-.caption { grid-area: caption }
 
 .panel {
   grid-area: panel;

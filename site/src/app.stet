@@ -1,9 +1,9 @@
 import widgets/dialog { ConfirmDialog }
 import widgets/tooltips { Tooltips }
-import ./hand
 import ./keys
 import ./scene/picture { Picture }
 import ./session
+import ./views/caption { Caption }
 import ./views/day_bar { DayBar }
 import ./views/evening { Evening }
 import ./views/signs { Signs }
@@ -16,7 +16,7 @@ view Page() {
     <h1>"Before It Dries"</h1>
     <DayBar/>
     <div class="stage"><Picture/><Stones/></div>
-    <p class="caption" role="status">{hand.complaint else ""}</p>
+    <Caption/>
     <div class="panel"><Tallies/><Signs/><Tools/></div>
     if session.today.sky.is_evening() { <Evening/> }
     <ConfirmDialog/>

@@ -1,5 +1,5 @@
 import test_tabs { css, wait }
-import ./playing { label, open_park, stone, text, write }
+import ./playing { label, open_later, open_park, stone, text, write }
 
 with test_tabs
 
@@ -71,4 +71,30 @@ test "a stone under leaves says why it can't be used" {
   wait(4s)
   expect not text(tab, ".caption").starts_with("That stone is under leaves.")
   expect text(tab, "#water") == "5,000 ml"
+}
+
+test "pointing at a sign says what it's doing" {
+  tab = open_later(1, 45)
+  write(tab, :gather, ["D4"])
+  write(tab, :echo, ["D3", "C4"])
+  write(tab, :spring, ["C5"])
+  wait(12s)
+  expect text(tab, "#pointed").ends_with("It refills 120 ml a second.")
+  tab.hover(stone("D4"))
+  expect text(tab, "#pointed").ends_with("It draws 9 onlookers.")
+}
+
+test "a Pupil waits for applause, and then its helper keeps the signs alive" {
+  set_time_limit(120s)
+  tab = open_later(1, 14)
+  tab.set_frame_rate(1)
+  write(tab, :pupil, ["D4"])
+  write(tab, :gather, ["D2"])
+  wait(10s)
+  expect text(tab, "#volunteers") == "0 of 0 volunteers helping. Next at 60 applause."
+  expect text(tab, ".caption")
+    == "A Pupil is waiting for a volunteer. More applause will bring one."
+  wait(70s)
+  expect text(tab, "#volunteers") == "1 of 1 volunteer helping. Next at 500 applause."
+  expect text(tab, "#onlookers") == "3 onlookers"
 }

@@ -1,6 +1,6 @@
 // Page tests of the tools, the clock's buttons, the keys and the pointer.
-import test_tabs { css, wait }
-import ./playing { label, open_park, stone, text, write }
+import test_tabs { BrowserTab, css, wait }
+import ./playing { label, open_later, open_park, stone, text, write }
 
 with test_tabs
 
@@ -81,4 +81,43 @@ test "a number key chooses a sign, if it has been learned" {
   tab.press("2")
   tab.press("5")
   expect text(tab, ".signs [aria-pressed=true] strong") == "Spring"
+}
+
+fn drag_over(tab: BrowserTab, names: [Str]) {
+  for i, name in names {
+    tab.point_at(stone(name), 20.0, 20.0)
+    if i == 0 { tab.pointer_down() }
+  }
+}
+
+test "a drag from a bare stone writes, and one from a sign only rewrites" {
+  tab = open_park()
+  drag_over(tab, ["C3", "D3", "E3", "F3"])
+  tab.pointer_up()
+  wait(8s)
+  expect text(tab, "#onlookers") == "9 onlookers"
+  drag_over(tab, ["C3", "C4", "D4", "D3"])
+  tab.pointer_up()
+  wait(10s)
+  expect text(tab, "#onlookers") == "9 onlookers"
+    and text(tab, ".written") == "written 5×|written 0×"
+}
+
+test "a drag that's let go outside the square is over" {
+  tab = open_park()
+  drag_over(tab, ["C3", "D3"])
+  tab.point_at(css("h1"), 5.0, 5.0)
+  tab.pointer_up()
+  tab.hover(stone("E5"))
+  expect label(tab, "D3") == "D3: Gather, planned" and label(tab, "E5") == "E5: bare"
+  tab.click(stone("E5"))
+  expect label(tab, "E5") == "E5: Gather, planned"
+}
+
+test "the arrow keys move between stones and stop at the edge, and Enter writes" {
+  tab = open_park()
+  tab.press("p")
+  tab.focus(stone("D4"))
+  for key in ["up", "right", "enter", "right", "right", "right"] { tab.press(key) }
+  expect label(tab, "E3") == "E3: Gather, planned" and tab.is_focused(stone("G3"))
 }

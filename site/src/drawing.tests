@@ -1,6 +1,7 @@
 // Page tests that read the canvas back.
 import test_tabs { BrowserTab, TestColor, css, wait }
 import ./playing { label, open_later, open_park, stone, write }
+import ./rules/kinds { Kind }
 
 with test_tabs
 
@@ -10,6 +11,12 @@ fn color(tab: BrowserTab, name: Str, x: F64, y: F64) -> TestColor {
   (button, canvas) = (tab.bounding_box(stone(name)), tab.bounding_box(css("canvas")))
   scale = button.width / 104.0
   tab.color_at(css("canvas"), button.x - canvas.x + x * scale, button.y - canvas.y + y * scale)
+}
+
+// The pointer tints the stones that it's over, so it's moved away.
+fn write_and_leave(tab: BrowserTab, kind: Kind, names: [Str]) {
+  write(tab, kind, names)
+  tab.hover(css("h1"))
 }
 
 // Whether each of Gather's three strokes is darker than bare stone.
@@ -23,7 +30,7 @@ test "strokes appear on the stone that was clicked, and vanish one at a time" {
   tab = open_park()
   wait(1s)
   expect strokes_shown(tab, "E3") == [false, false, false]
-  write(tab, :gather, ["E3", "C4"])
+  write_and_leave(tab, :gather, ["E3", "C4"])
   wait(6s)
   expect strokes_shown(tab, "E3") == [true, true, true]
   expect strokes_shown(tab, "C5") == [false, false, false]
@@ -39,7 +46,7 @@ test "strokes appear on the stone that was clicked, and vanish one at a time" {
 test "a gauge is as long as the time that's left, and turns red near the end" {
   set_time_limit(120s)
   tab = open_park()
-  write(tab, :spring, ["D4"])
+  write_and_leave(tab, :spring, ["D4"])
   expect test_tabs.becomes_true(40s, () => label(tab, "D4") == "D4: Spring, dries in 20 s")
   (filled, empty) = (color(tab, "D4", 46.0, 94.5), color(tab, "D4", 60.0, 94.5))
   expect filled.b > filled.r + 60 and empty.b < empty.r
@@ -53,7 +60,7 @@ test "shade is painted around a Canopy and no further" {
   tab = open_later(1, 6)
   wait(1s)
   before = ["D4", "E4"].map(name => color(tab, name, 8.0, 97.0).r)
-  write(tab, :canopy, ["C3"])
+  write_and_leave(tab, :canopy, ["C3"])
   wait(4s)
   after = ["D4", "E4"].map(name => color(tab, name, 8.0, 97.0).r)
   expect after[0] < before[0] - 15 and (after[1] - before[1]).abs() < 5

@@ -10,10 +10,23 @@ pub type Tool = brush(Kind) | cloth
 
 pub var tool = Tool.brush(:gather)
 
+// The stone that the pointer or the keyboard is on.
+pub var pointed: Place? = none
+
+// The sign on that stone, or the one that a click would write there.
+pub live pointed_kind = kind_under_pointer()
+
 // Why the latest move was refused, for as long as that's shown.
 pub var complaint: Text? = none
 
 pub fn pick_up(chosen: Tool) { @tool = chosen }
+
+pub fn point_at(place: Place?) { @pointed = place }
+
+fn kind_under_pointer() -> Kind? {
+  stone = session.stones[try @pointed]
+  if stone.condition == :bare and @tool is :brush(kind) { kind } else { stone.kind() }
+}
 
 pub fn press(place: Place) {
   attempt(match @tool {

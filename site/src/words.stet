@@ -1,6 +1,6 @@
 // What the page says about the game.
-import ./rules/day { Refusal }
-import ./rules/engine
+import ./rules/day { Day, Refusal }
+import ./rules/engine { Engine, Working }
 import ./rules/kinds { Kind }
 import ./rules/units { ml, ticks_per_second }
 import ./rules/sky { Weather }
@@ -36,6 +36,17 @@ pub fn effect(kind: Kind) -> Text {
     :echo => "Strengthens the 4 signs beside it."
     :hush => "Calms the wind along its row."
     :crane => "Draws {engine.crane_onlookers_per_kind} for each kind in its 3×3."
+  }
+}
+
+// What one working sign is doing now.
+pub fn output(sign: Working, running: Engine, today: Day) -> Text {
+  match sign.kind {
+    :gather | :crane => "It draws {running.onlookers_of(sign)} onlookers."
+    :spring => "It refills {engine.spring_ml_per_second * sign.strength} ml a second."
+    :pupil if not today.crew.any(one => one.post == sign.place) => "It's waiting for a volunteer."
+    _ if sign.strength > 1 => "{effect(sign.kind)} Strength ×{sign.strength}."
+    else => effect(sign.kind)
   }
 }
 

@@ -1,5 +1,6 @@
 // What the working signs do. The effects see only an Engine, and a sign with a dry stroke never
 // gets into one.
+import ./helpers
 import ./kinds { Kind }
 import ./pavement { Pavement }
 import ./sign { DryingRate }
@@ -32,10 +33,21 @@ pub fn Engine.new(ground: Pavement) -> Engine {
   Engine { signs: signs.map(sign => Working { ..sign, strength: 1 + echoes_beside(sign, signs) }) }
 }
 
+// Whether a sign on one stone has anything to do with another stone.
+pub fn touches(kind: Kind, from: Place, to: Place) -> Bool {
+  match kind {
+    :gather | :spring => false
+    :canopy | :crane => is_around(from, to)
+    :pupil => helpers.can_reach(from, to)
+    :echo => square.steps(from, to) == 1
+    :hush => square.row(from) == square.row(to)
+  }
+}
+
 // Echoes don't strengthen each other.
 fn echoes_beside(sign: Working, signs: [Working]) -> Size {
   if sign.kind == :echo { return 0 }
-  signs.count(other => other.kind == :echo and square.steps(sign.place, other.place) == 1)
+  signs.count(other => other.kind == :echo and touches(:echo, other.place, sign.place))
 }
 
 pub fn Engine.at(self, place: Place) -> Working? { @signs.first_where(sign => sign.place == place) }
@@ -49,7 +61,7 @@ pub fn Engine.onlookers_of(self, sign: Working) -> Int {
 }
 
 fn Engine.kinds_around(self, place: Place) -> Int {
-  near = @signs.filter(sign => is_around(place, sign.place))
+  near = @signs.filter(sign => touches(:crane, place, sign.place))
   Kind.all.count(kind => near.any(sign => sign.kind == kind))
 }
 
@@ -57,20 +69,18 @@ pub fn Engine.onlookers(self) -> Int { @signs.sum(sign => @onlookers_of(sign)) }
 
 // The water that the springs put in the bucket each tick.
 pub fn Engine.refill(self) -> Size {
-  @strength_of(:spring, _ => true) * spring_ml_per_second * ml / ticks_per_second
+  springs = @signs.sum(sign => if sign.kind == :spring { sign.strength } else { 0 })
+  springs * spring_ml_per_second * ml / ticks_per_second
 }
 
-pub fn Engine.shade(self, place: Place) -> Size {
-  @strength_of(:canopy, from => is_around(from, place))
-}
+pub fn Engine.shade(self, place: Place) -> Size { @strength_on(place, :canopy) }
 
-// The wind blows along the rows.
-pub fn Engine.shelter(self, place: Place) -> Size {
-  @strength_of(:hush, from => square.row(from) == square.row(place))
-}
+pub fn Engine.shelter(self, place: Place) -> Size { @strength_on(place, :hush) }
 
-fn Engine.strength_of(self, kind: Kind, counts: fn(Place) -> Bool) -> Size {
-  @signs.sum(sign => if sign.kind == kind and counts(sign.place) { sign.strength } else { 0 })
+fn Engine.strength_on(self, place: Place, kind: Kind) -> Size {
+  @signs.sum(sign => {
+    if sign.kind == kind and touches(kind, sign.place, place) { sign.strength } else { 0 }
+  })
 }
 
 pub fn Engine.drying_rate(self, place: Place, today: Sky) -> DryingRate {

@@ -44,6 +44,30 @@ pub fn paint_over(pen: Pen, stones: [Stone], running: Engine) {
   }
 }
 
+// Shows which stones a sign would touch from `place`.
+pub fn paint_preview(pen: Pen, stones: [Stone], place: Place, kind: Kind) {
+  if stones[place].condition == :bare { paint_sketch(pen, place, kind, glyphs.color(kind)) }
+  pen.global_alpha = 0.2
+  for stone in stones {
+    if stone.place == place or engine.touches(kind, place, stone.place) {
+      corner = layout.corner_of(stone.place).plus(2.0, 2.0)
+      slab(pen, corner, stone_size - 4.0, stone_size - 4.0, 7.0, glyphs.color(kind))
+    }
+  }
+
+  pen.global_alpha = 1
+}
+
+// Ripples on the middle stone invite the morning's first sign.
+pub fn paint_invitation(pen: Pen, time: F64) {
+  for head_start in [0.1, 0.6] {
+    age = (0.4 * time + head_start).floor_mod(1.0)
+    radius = 6.0 + 40.0 * age
+    color = "rgb(47 120 150 / {1.0 - age})"
+    shapes.ring(pen, layout.center_of(square.center), radius, radius, 3.0, color)
+  }
+}
+
 fn paint_shade(pen: Pen, place: Place) {
   slab(pen, layout.corner_of(place), stone_size, stone_size, 0.0, "rgb(45 95 85 / 0.17)")
   for i in 0..4 {
@@ -65,7 +89,7 @@ fn paint_shelter(pen: Pen, place: Place) {
 }
 
 // A sign's outline, for one that's planned or has lost a stroke.
-pub fn paint_sketch(pen: Pen, place: Place, kind: Kind, color: Str) {
+fn paint_sketch(pen: Pen, place: Place, kind: Kind, color: Str) {
   pen.stroke_style = color
   pen.line_width = 1.4
   for dabs in glyphs.strokes(kind) {
@@ -82,7 +106,7 @@ fn paint_gauge(pen: Pen, place: Place, kind: Kind, seconds: Int) {
   slab(pen, start, gauge_width * share, 5.0, 2.5, color)
 }
 
-pub fn frame(pen: Pen, place: Place, color: Str) {
+fn frame(pen: Pen, place: Place, color: Str) {
   corner = layout.corner_of(place).plus(3.5, 3.5)
   pen.stroke_style = color
   pen.line_width = 3

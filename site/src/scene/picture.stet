@@ -1,5 +1,6 @@
 // The canvas, and the order in which things are painted on it.
 import browser
+import ../hand
 import ../rules/square { Reach }
 import ../session
 import ./air { Air }
@@ -55,6 +56,11 @@ fn Scene.follow(edit self, seconds: F64) {
 fn Scene.paint(self, pen: Pen) {
   park.paint_carp(pen, @time)
   marks.paint_under(pen, session.stones, session.running)
+  if not session.today.has_begun { marks.paint_invitation(pen, @time) }
+  if hand.pointed is some(place) and hand.pointed_kind is some(kind) {
+    marks.paint_preview(pen, session.stones, place, kind)
+  }
+
   ink.paint(pen, session.today)
   marks.paint_over(pen, session.stones, session.running)
   writers.paint_bucket(pen, session.today.bucket.water)

@@ -22,3 +22,6 @@ button {
   cursor: pointer;
   touch-action: manipulation;
 }
+
+button.unswept { cursor: not-allowed }
+button:focus-visible { outline: 3px solid var(--ink); outline-offset: 0 }

@@ -1,17 +1,77 @@
 // Clear buttons lie over the canvas's stones, so that a keyboard or a screen reader can use them.
 import ../hand
+import ../rules/square { Place, side }
 import ../session
 import ../words
 
+// A drag keeps to stones like its first, so that sweeping over signs to rewrite them doesn't fill
+// the gaps between them.
+data Drag { start: Place, is_on_bare: Bool, has_moved: Bool = false }
+
+var drag: Drag? = none
+var tab_stop = square.center
+
+task end_drag {
+  loop {
+    await Window.wait_for(["pointerup", "pointercancel", "contextmenu", "blur"])
+    @drag = none
+  }
+}
+
 pub view Stones() {
-  <div class="stones" role="group" aria-label="Paving stones">
+  <div class="stones" role="group" aria-label="Paving stones" on.pointerleave={hand.point_at(none)}>
     for stone in session.stones {
       <button
         id="stone-{stone.place}"
         class="plain"
+        class.unswept={stone.condition == :unswept}
         aria-label={words.stone(stone)}
+        tabindex={if stone.place == @tab_stop { 0 } else { -1 }}
         on.click={hand.press(stone.place)}
+        on.pointerdown={if event.button == 0 { begin_drag(stone.place) }}
+        on.pointerenter={enter(stone.place)}
+        on.focus={@tab_stop = stone.place}
+        on.keydown={step_from(stone.place, event)}
       ></button>
     }
   </div>
+}
+
+fn begin_drag(start: Place) {
+  @drag = Drag { start, is_on_bare: hand.tool != :cloth and session.stones[start].kind() is none }
+}
+
+fn enter(place: Place) {
+  hand.point_at(place)
+  held = copy @drag else return
+  if not held.has_moved { drag_across(held.start, held) }
+  drag_across(place, held)
+  @drag = Drag { ..held, has_moved: true }
+}
+
+fn drag_across(place: Place, held: Drag) {
+  suits = match session.stones[place].condition {
+    :unswept | :unfinished(_) => false
+    :bare => held.is_on_bare
+    :planned(_) => hand.tool == :cloth
+    :working(_, _) | :faded(_) => not held.is_on_bare
+  }
+
+  if suits { hand.press(place) }
+}
+
+fn step_from(place: Place, event: KeyEvent) {
+  (across, down) = match event.key {
+    "ArrowLeft" => (-1, 0)
+    "ArrowRight" => (1, 0)
+    "ArrowUp" => (0, -1)
+    "ArrowDown" => (0, 1)
+    else => return
+  }
+
+  event.prevent_default()
+  row = (square.row(place) + down).clamp(0, side - 1)
+  column = (square.column(place) + across).clamp(0, side - 1)
+  hand.point_at(row * side + column)
+  Window.focus("stone-{row * side + column}")
 }

@@ -1,0 +1,10 @@
+footer {
+  grid-area: caption;
+  padding: 0.35rem 1rem 0;
+  text-align: center;
+}
+
+p { margin: 0 }
+.caption { font: italic 1.15rem/1.25 var(--font-heading) }
+.complaint { color: var(--vermilion) }
+#pointed { font-size: 0.8rem; color: var(--faint-ink) }

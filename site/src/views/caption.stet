@@ -1,0 +1,27 @@
+// The lines under the picture: advice or a refusal, and then the stone that's pointed at.
+import ../advice
+import ../hand
+import ../session
+import ../words
+
+pub view Caption() {
+  <footer>
+    <p class="caption" class.complaint={hand.complaint is not none} role="status">
+      if hand.complaint is some(complaint) {
+        {complaint}
+      } else if session.is_paused {
+        "Paused. You can still plan signs."
+      } else {
+        {advice.now(session.today, session.skill, session.running, session.stones)}
+      }
+    </p>
+    <p id="pointed">
+      if hand.pointed is some(place) {
+        "{words.stone(session.stones[place])}."
+        if session.running.at(place) is some(sign) {
+          " {words.output(sign, session.running, session.today)}"
+        }
+      }
+    </p>
+  </footer>
+}
