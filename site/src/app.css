@@ -40,3 +40,10 @@ h1 {
   overflow-y: auto;
   padding: 0 1rem 0.5rem;
 }
+
+.extras {
+  display: flex;
+  justify-content: center;
+  gap: 0.25rem;
+  margin-top: auto;
+}

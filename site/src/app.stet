@@ -6,6 +6,7 @@ import ./session
 import ./views/caption { Caption }
 import ./views/day_bar { DayBar }
 import ./views/evening { Evening }
+import ./views/reading { Reading }
 import ./views/signs { Signs }
 import ./views/stones { Stones }
 import ./views/tallies { Tallies }
@@ -17,7 +18,12 @@ view Page() {
     <DayBar/>
     <div class="stage"><Picture/><Stones/></div>
     <Caption/>
-    <div class="panel"><Tallies/><Signs/><Tools/></div>
+    <div class="panel">
+      <Tallies/>
+      <Signs/>
+      <Tools/>
+      <div class="extras"><Reading/></div>
+    </div>
     if session.today.sky.is_evening() { <Evening/> }
     <ConfirmDialog/>
     <Tooltips/>

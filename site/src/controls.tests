@@ -121,3 +121,13 @@ test "the arrow keys move between stones and stop at the edge, and Enter writes"
   for key in ["up", "right", "enter", "right", "right", "right"] { tab.press(key) }
   expect label(tab, "E3") == "E3: Gather, planned" and tab.is_focused(stone("G3"))
 }
+
+test "the sun waits while the instructions are open" {
+  tab = open_park()
+  tab.click(stone("D4"))
+  tab.click("How to play")
+  wait(5s)
+  tab.press("escape")
+  wait(1.5s)
+  expect text(tab, "#time-left") == "1:59"
+}

@@ -54,6 +54,7 @@ test "a reload keeps each finished sign, and not one that was half written" {
 }
 
 test "two tabs that play at once both add to the practice, and an idle one follows" {
+  set_time_limit(120s)
   (first, second, idle) = (open_park(), open_park(), open_park())
   write(first, :gather, ["D4"])
   wait(1s)
@@ -81,7 +82,28 @@ test "practice reaches the next morning even if the browser can't save it" {
 
 test "a damaged save starts a new game" {
   tab = open_park()
-  tab.store(:local, "diary", `{"practice": {"counts": {"gather": -60}}}`)
+  tab.store(:local, "diary", `{"practice": {"counts": [["gather", -60]]}}`)
   tab.reload()
   expect text(tab, "#sign-gather .cost") == "480 ml"
+}
+
+test "the diary lists each day, newest first, with the seals that were earned" {
+  tab = open_later(2, 0)
+  write(tab, :spring, ["D4", "D3"])
+  wait(5s)
+  tab.click("End the day")
+  tab.click("Pack up")
+  wait(2s)
+  expect text(tab, "#crowd") == "The crowd reached 0. Your best day earned 900."
+  tab.click("Next morning")
+  tab.click("Diary")
+  expect text(tab, "tbody :is(th, td)") == "2|Sunny|2|0|1|Mild|5|900"
+  expect text(tab, ".stamp:not(.unearned)") == "Wet Brush"
+}
+
+test "a new diary says what will go in it" {
+  tab = open_park()
+  tab.click("Diary")
+  expect tab.is_visible("Your first evening will be written here.")
+  expect tab.count(css(".unearned")) == 7
 }

@@ -30,7 +30,7 @@ pub fn press(event: KeyEvent) {
     :pick_up(tool) => hand.pick_up(tool)
     :rewrite_driest => hand.rewrite_driest()
     :fetch_water => hand.attempt(:fetch_water)
-    :pause => session.set_paused(not session.is_paused)
+    :pause => session.toggle_pause()
     :hurry => session.toggle_hurry()
   }
 }

@@ -16,6 +16,7 @@ var current = Game(@saved.value.next_day(), @saved.value.practice)
 pub var morning_skill = @saved.value.practice
 pub var is_paused = false
 pub var is_hurried = false
+var is_reading = false
 
 pub live record = @saved.value
 pub live today = @current.today
@@ -29,7 +30,10 @@ pub fn play(move: Move) {
   if @today.sky.is_evening() and not was_evening { save_day() }
 }
 
-pub fn set_paused(is_on: Bool) { @is_paused = is_on }
+// The sun waits while a dialog covers the stones.
+pub fn set_reading(is_on: Bool) { @is_reading = is_on }
+
+pub fn toggle_pause() { @is_paused = not @is_paused }
 
 pub fn toggle_hurry() { @is_hurried = not @is_hurried }
 
@@ -52,7 +56,7 @@ fn wake(earliest_day: Int) {
 // A hidden tab gets no frames, so its day catches up when it's shown again. That's never more than
 // the rest of one day, since evening waits for the player.
 task keep_time {
-  run while @today.is_running() and not @is_paused
+  run while @today.is_running() and not @is_paused and not @is_reading
 
   var last_frame = await Window.next_frame(), owed_ms = 0.0
   loop {

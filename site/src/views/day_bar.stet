@@ -41,7 +41,7 @@ view TimeButtons() {
     aria-pressed={session.is_paused}
     data-tip="Stop the sun while you plan"
     data-tip-keys="P"
-    on.click={session.set_paused(not session.is_paused)}
+    on.click={session.toggle_pause()}
   >
     <Icon name={icons.pause}/>
   </button>
@@ -67,10 +67,9 @@ view TimeButtons() {
 }
 
 fn pack_up() {
-  was_paused = session.is_paused
-  session.set_paused(true)
+  session.set_reading(true)
   detail = "Every sign will be cleared. Your practice stays."
   is_sure = await dialog.confirm("End the day now?", detail: detail, accept: "Pack up")
-  session.set_paused(was_paused)
+  session.set_reading(false)
   if is_sure { hand.attempt(:pack_up) }
 }
