@@ -18,6 +18,9 @@ body {
 }
 
 dialog {
+  --card: var(--paper);
+  --popover: var(--paper);
+  --background: var(--paper);
   width: min(36rem, 100vw - 1.5rem);
   max-width: none;
   background: var(--paper);

@@ -1,4 +1,4 @@
-// Light, wind and rain, which are painted over everything else.
+// Light, wind and rain.
 import browser
 import ../rules/sky { Sky }
 import ./layout { Point, scatter }
@@ -73,9 +73,14 @@ fn Air.paint_rainbow(self, pen: Pen) {
   }
 }
 
-fn Air.paint_rain(self, pen: Pen, time: F64) {
+// This goes under the marks, so that the player can see to plan in the rain.
+pub fn Air.soak_stones(self, pen: Pen) {
+  if @rain == 0.0 { return }
   wet_stone = "rgb(31 47 58 / {0.5 * @rain})"
   shapes.slab(pen, layout.corner_of(0), layout.square_size, layout.square_size, 8.0, wet_stone)
+}
+
+fn Air.paint_rain(self, pen: Pen, time: F64) {
   wash(pen, "rgb(45 65 90 / {0.35 * @rain})")
   for i in 0..170 {
     age = (time * 1.6 + scatter(i, 1)).floor_mod(1.0)

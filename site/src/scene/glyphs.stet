@@ -40,10 +40,10 @@ fn drafts(kind: Kind) -> List<List<(Int, Int, Int)>> {
       [(78, 15, 3), (77, 52, 2), (78, 68, 6), (81, 84, 0)],
     ]
     :echo => [
-      [(48, 38, 6), (44, 24, 5), (62, 11, 0)],
-      [(61, 47, 6), (75, 43, 5), (88, 61, 0)],
-      [(52, 60, 6), (56, 73, 5), (38, 85, 0)],
-      [(39, 51, 6), (25, 55, 5), (12, 37, 0)],
+      [(45, 14, 4), (37, 34, 5), (11, 45, 0)],
+      [(54, 11, 0), (63, 34, 4), (85, 42, 5)],
+      [(15, 56, 5), (37, 64, 4), (46, 86, 0)],
+      [(88, 53, 0), (63, 63, 5), (56, 82, 4)],
     ]
     :hush => [
       [(20, 28, 4), (34, 22, 4), (48, 28, 3), (62, 25, 0)],

@@ -22,7 +22,7 @@ pub fn paint_under(pen: Pen, stones: [Stone], running: Engine) {
     if running.shade(stone.place) > 0 { paint_shade(pen, stone.place) }
     if running.shelter(stone.place) > 0 { paint_shelter(pen, stone.place) }
     match stone.condition {
-      :planned(kind) | :unfinished(kind) => paint_sketch(pen, stone.place, kind, "#ffffff")
+      :planned(kind) | :unfinished(kind) => paint_sketch(pen, stone.place, kind, "rgb(60 75 85 / 0.4)")
       :faded(kind) => paint_sketch(pen, stone.place, kind, "rgb(200 55 28 / 0.55)")
       else => {}
     }
@@ -93,7 +93,7 @@ fn paint_sketch(pen: Pen, place: Place, kind: Kind, color: Str) {
   pen.stroke_style = color
   pen.line_width = 1.4
   for dabs in glyphs.strokes(kind) {
-    shapes.polygon(pen, ink.origin_of(place), glyphs.outline(dabs), "rgb(255 255 255 / 0.3)")
+    shapes.polygon(pen, ink.origin_of(place), glyphs.outline(dabs), "rgb(255 255 255 / 0.55)")
     pen.stroke()
   }
 }

@@ -55,6 +55,7 @@ fn Scene.follow(edit self, seconds: F64) {
 
 fn Scene.paint(self, pen: Pen) {
   park.paint_carp(pen, @time)
+  @weather.soak_stones(pen)
   marks.paint_under(pen, session.stones, session.running)
   if not session.today.has_begun { marks.paint_invitation(pen, @time) }
   if hand.pointed is some(place) and hand.pointed_kind is some(kind) {
