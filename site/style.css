@@ -31,3 +31,5 @@ dialog::backdrop {
   background: rgb(20 24 48 / 0.3);
   backdrop-filter: none;
 }
+
+.toasts { --toasts-inset: 4.5rem auto auto 1rem }

@@ -14,7 +14,7 @@ const shower_warning = 12 * ticks_per_second
 pub fn now(today: Day, skill: Practice, running: Engine, stones: [Stone]) -> Text {
   if today.has_begun {
     return about_sky(today.sky)
-      else about_trouble(today, running, stones)
+      else about_trouble(today, skill, running, stones)
       else next_step(skill, stones)
   }
 
@@ -33,9 +33,13 @@ fn about_sky(today: Sky) -> Text? {
   none
 }
 
-fn about_trouble(today: Day, running: Engine, stones: [Stone]) -> Text? {
+fn about_trouble(today: Day, skill: Practice, running: Engine, stones: [Stone]) -> Text? {
   if today.calligrapher.activity is :fetching(_) {
     return "You're off to the pond. More Springs would save you the walk."
+  }
+
+  if running.signs.any(sign => skill.cost(sign.kind) > today.bucket.water) {
+    return "The bucket is running low. Fetch water, or write more Springs."
   }
 
   if stones.any(stone => stone.condition is :faded(_) and not stone.is_tended) {

@@ -6,6 +6,8 @@ import ./session
 import ./views/caption { Caption }
 import ./views/day_bar { DayBar }
 import ./views/evening { Evening }
+import ./views/goals { Goals }
+import ./views/news { News }
 import ./views/reading { Reading }
 import ./views/signs { Signs }
 import ./views/stones { Stones }
@@ -22,9 +24,11 @@ view Page() {
       <Tallies/>
       <Signs/>
       <Tools/>
+      <Goals/>
       <div class="extras"><Reading/></div>
     </div>
     if session.today.sky.is_evening() { <Evening/> }
+    <News/>
     <ConfirmDialog/>
     <Tooltips/>
   </main>

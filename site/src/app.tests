@@ -52,6 +52,7 @@ test "the sixth finished sign teaches Canopy" {
   tab.click(stone("D4"))
   wait(3s)
   expect not tab.is_disabled(css("#sign-canopy"))
+  expect tab.count(css(".toast")) == 1 and tab.has_text(css(".toast"), "You've learned Canopy.")
 }
 
 test "a double click writes once, and a planned sign can be changed" {
@@ -97,4 +98,21 @@ test "a Pupil waits for applause, and then its helper keeps the signs alive" {
   wait(70s)
   expect text(tab, "#volunteers") == "1 of 1 volunteer helping. Next at 500 applause."
   expect text(tab, "#onlookers") == "3 onlookers"
+}
+
+test "the goals count toward the next seal and the next stones" {
+  tab = open_later(2, 49)
+  expect text(tab, ".goals span") == "The Early Riser seal|A morning with 17 stones"
+  expect text(tab, ".goals small") == "0 of 1,000 applause|49 of 50 signs"
+  write(tab, :spring, ["D4"])
+  wait(3s)
+  expect text(tab, ".goals small") == "0 of 1,000 applause|50 of 110 signs"
+}
+
+test "the last goal for stones goes away when it's met" {
+  tab = open_later(2, 1359)
+  expect text(tab, ".goals span") == "The Early Riser seal|A morning with 49 stones"
+  write(tab, :spring, ["D4"])
+  wait(3s)
+  expect text(tab, ".goals span") == "The Early Riser seal"
 }

@@ -22,7 +22,8 @@ pub fn paint_under(pen: Pen, stones: [Stone], running: Engine) {
     if running.shade(stone.place) > 0 { paint_shade(pen, stone.place) }
     if running.shelter(stone.place) > 0 { paint_shelter(pen, stone.place) }
     match stone.condition {
-      :planned(kind) | :unfinished(kind) => paint_sketch(pen, stone.place, kind, "rgb(60 75 85 / 0.4)")
+      :planned(kind) | :unfinished(kind) =>
+        paint_sketch(pen, stone.place, kind, "rgb(60 75 85 / 0.4)")
       :faded(kind) => paint_sketch(pen, stone.place, kind, "rgb(200 55 28 / 0.55)")
       else => {}
     }

@@ -9,6 +9,8 @@ pub view Caption() {
     <p class="caption" class.complaint={hand.complaint is not none} role="status">
       if hand.complaint is some(complaint) {
         {complaint}
+      } else if hand.tool == :cloth {
+        "The cloth wipes whatever you click. Choose a sign to write again."
       } else if session.is_paused {
         "Paused. You can still plan signs."
       } else {
