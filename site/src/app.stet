@@ -3,6 +3,7 @@ import widgets/tooltips { Tooltips }
 import ./keys
 import ./scene/picture { Picture }
 import ./session
+import ./sound
 import ./views/caption { Caption }
 import ./views/day_bar { DayBar }
 import ./views/evening { Evening }
@@ -25,7 +26,12 @@ view Page() {
       <Signs/>
       <Tools/>
       <Goals/>
-      <div class="extras"><Reading/></div>
+      <div class="extras">
+        <Reading/>
+        <button class="ghost small" on.click={sound.toggle()}>
+          if sound.is_on { "Mute" } else { "Unmute" }
+        </button>
+      </div>
     </div>
     if session.today.sky.is_evening() { <Evening/> }
     <News/>

@@ -131,3 +131,10 @@ test "the sun waits while the instructions are open" {
   wait(1.5s)
   expect text(tab, "#time-left") == "1:59"
 }
+
+test "muting outlasts a reload" {
+  tab = open_park()
+  tab.click("Mute")
+  tab.reload()
+  expect tab.is_visible("Unmute")
+}

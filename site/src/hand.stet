@@ -4,6 +4,7 @@ import ./rules/kinds { Kind }
 import ./rules/square { Place }
 import ./rules/survey
 import ./session
+import ./sound
 import ./words
 
 pub type Tool = brush(Kind) | cloth
@@ -41,6 +42,7 @@ pub fn rewrite_driest() {
 }
 
 pub fn attempt(move: Move) {
+  sound.prepare()
   @complaint = none
   session.play(move) catch why { complain(words.refusal(why)) }
 }

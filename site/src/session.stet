@@ -6,6 +6,7 @@ import ./rules/game { Game, Move }
 import ./rules/kinds { Kind }
 import ./rules/survey
 import ./rules/units { ticks_per_second }
+import ./sound
 
 const tick_ms = 1000.0 / F64(ticks_per_second)
 pub const hurried_speed = 3
@@ -77,6 +78,7 @@ fn advance(ticks: Int) {
   // Adding to what's saved, and not replacing it, keeps what another tab has earned.
   if not finished.is_empty() { @saved.change(it => it.practice.record_all(finished)) }
   if @today.sky.is_evening() { save_day() }
+  if finished.last() is some(kind) { sound.drip(kind) }
 }
 
 fn save_day() {
