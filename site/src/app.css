@@ -6,6 +6,8 @@ main {
     "caption panel" 3.4rem
     / minmax(0, 1fr) 22.5rem;
   height: 100dvh;
+  max-width: calc(175dvh + 22.5rem);
+  margin-inline: auto;
   background: var(--paper);
   color: var(--ink);
   font-variant-numeric: tabular-nums;
@@ -46,4 +48,23 @@ h1 {
   justify-content: center;
   gap: 0.25rem;
   margin-top: auto;
+}
+
+/* A phone on its side shows less of the park, so that the stones are large enough to tap. */
+@media (max-height: 500px) {
+  main { grid-template-rows: 2.6rem minmax(0, 1fr) 2.6rem }
+  .stage { --picture-unit: max(100cqw / 1800, 100cqh / 780) }
+}
+
+@media (max-aspect-ratio: 5/4), (max-width: 660px) {
+  main {
+    grid-template: "title" "day" 2.8rem "stage" min(104vw, 62svh) "caption" 3.9rem "panel" / minmax(0, 1fr);
+    align-content: start;
+    height: auto;
+    min-height: 100dvh;
+  }
+
+  h1 { margin: 0.5rem 0.75rem 0; font-size: 1.4rem }
+  .stage { --picture-unit: max(100cqw / 1800, 100cqh / 930); border-radius: 0 }
+  .panel { padding-inline: 0.6rem }
 }

@@ -138,3 +138,14 @@ test "muting outlasts a reload" {
   tab.reload()
   expect tab.is_visible("Unmute")
 }
+
+test "a tap writes one sign" {
+  tab = test_tabs.open_blank_tab()
+  tab.add_touch_screen()
+  tab.visit("/")
+  tab.set_frame_rate(2)
+  tab.tap(stone("D4"))
+  tab.tap(stone("C3"))
+  wait(8s)
+  expect text(tab, "#sign-gather .written") == "written 2×"
+}

@@ -10,13 +10,13 @@ pub live is_on = @setting.value
 var audio: AudioContext? = none
 
 table pitch(kind: Kind) -> F64 {
-  :hush => 293.66
+  :hush   => 293.66
   :canopy => 349.23
   :gather => 392.0
   :spring => 440.0
-  :pupil => 523.25
-  :echo => 587.33
-  :crane => 783.99
+  :pupil  => 523.25
+  :echo   => 587.33
+  :crane  => 783.99
 }
 
 pub fn toggle() {

@@ -33,3 +33,10 @@ small { margin-left: 0.3rem; font: italic 1.05rem var(--font-heading); color: va
 .shower { background: var(--water); color: white }
 .buttons { display: flex; gap: 2px }
 button[aria-pressed="true"] { background: var(--ink); color: var(--paper) }
+
+@media (max-width: 900px) {
+  header { gap: 0.7rem; padding-left: 0.75rem }
+  h2 { font-size: 1rem }
+  small { margin: 0; font-size: 0.85rem }
+  .buttons { gap: 0 }
+}

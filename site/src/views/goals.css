@@ -7,5 +7,5 @@ label {
 }
 
 span { font: italic 1rem var(--font-heading) }
-small { font-size: 0.75rem; color: var(--faint-ink) }
+small { grid-column: 2; font-size: 0.75rem; color: var(--faint-ink) }
 progress { grid-column: span 2; width: 100%; height: 4px }

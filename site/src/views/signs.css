@@ -49,3 +49,24 @@ strong { font: 600 1.1rem/1.3 var(--font-heading) }
 .cost { font-size: 0.85rem; font-weight: 600; color: var(--water) }
 .written { font-size: 0.75rem; color: var(--faint-ink) }
 small { grid-column: 2 / -1; font-size: 0.8rem; color: var(--faint-ink) }
+
+/* The signs become a row of tiles, and the chosen one is described below them. */
+@media (max-aspect-ratio: 5/4), (max-width: 660px) {
+  .signs {
+    position: relative;
+    order: -1;
+    grid-template-columns: repeat(7, minmax(0, 1fr));
+    padding-bottom: 1.4rem;
+  }
+
+  button { grid-template-columns: 1fr; justify-items: center; padding: 0.15rem 0 }
+  strong { font-size: 0.8rem }
+  .cost { font-size: 0.65rem; white-space: nowrap }
+  kbd, small, .written { display: none }
+
+  [aria-pressed="true"] {
+    small, .written { display: block; position: absolute; bottom: 0 }
+    small { left: 0.2rem; justify-self: start; grid-column: auto; text-align: start }
+    .written { right: 0.2rem }
+  }
+}

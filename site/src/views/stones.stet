@@ -27,7 +27,7 @@ pub view Stones() {
         class.unswept={stone.condition == :unswept}
         aria-label={words.stone(stone)}
         tabindex={if stone.place == @tab_stop { 0 } else { -1 }}
-        on.click={hand.press(stone.place)}
+        on.click={click(stone.place)}
         on.pointerdown={if event.button == 0 { begin_drag(stone.place) }}
         on.pointerenter={enter(stone.place)}
         on.focus={@tab_stop = stone.place}
@@ -35,6 +35,12 @@ pub view Stones() {
       ></button>
     }
   </div>
+}
+
+// A finger can't hover, so a tap points at its stone too.
+fn click(place: Place) {
+  hand.point_at(place)
+  hand.press(place)
 }
 
 fn begin_drag(start: Place) {
