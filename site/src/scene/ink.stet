@@ -8,6 +8,9 @@ import ./glyphs { Dab }
 import ./layout { Point }
 import ./shapes { Pen }
 
+const wet_stone = "#1f2f3a"
+const halo_wetness = 0.85
+
 pub fn paint(pen: Pen, today: Day) {
   for place, stone in today.ground.stones {
     if stone is some(written) { paint_sign(pen, place, written) }
@@ -53,13 +56,17 @@ fn shrunk(dabs: [Dab], wetness: F64, seed: Int) -> List<Dab> {
 // Even the last of the water stays plain to see, since the sign works until it's gone.
 fn paint_stroke(pen: Pen, origin: Point, dabs: [Dab], wetness: F64) {
   pen.global_alpha = 0.3 + 0.62 * wetness
-  shapes.polygon(pen, origin, glyphs.outline(dabs), "#1f2f3a")
+  shapes.polygon(pen, origin, glyphs.outline(dabs), wet_stone)
+  if wetness > halo_wetness { paint_halo(pen, wetness - halo_wetness) }
+  pen.global_alpha = 1
+}
 
-  // The same path again gives the damp halo where the stone soaks it up.
-  pen.global_alpha = 0.13 * wetness
-  pen.stroke_style = "#1f2f3a"
-  pen.line_width = 4
+// The stroke's path again, where the stone soaks it up. On every stroke of a full square, this took
+// a quarter of each frame, so only fresh ones have it.
+fn paint_halo(pen: Pen, opacity: F64) {
+  pen.global_alpha = opacity
+  pen.stroke_style = wet_stone
+  pen.line_width = 5
   pen.line_join = :round
   pen.stroke()
-  pen.global_alpha = 1
 }
