@@ -58,6 +58,11 @@ pub fn Calligrapher.work(
   edit pail: Bucket,
 ) -> Order? {
   claim result == if @current_job() is none { (old self).current_job()?.order } else { none }
+  claim if result is not none {
+    (old self).current_job() is some(earlier) and job.is_completed_on(earlier, ground)
+  }
+
+  claim if @current_job() is some(current) { not current.is_finished() }
 
   match copy @activity {
     :resting => @begin_next(skill, ground, edit pail)

@@ -98,6 +98,8 @@ pub fn Day.fetch_water(edit self) {
 }
 
 pub fn Day.end(edit self) {
+  claim @sky.is_evening() and @ground.is_bare() and @jobs().is_empty()
+
   @sky.skip_to_evening()
   @ground = Pavement()
   @calligrapher = Calligrapher()

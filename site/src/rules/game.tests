@@ -1,5 +1,8 @@
 import random
 import ./fixtures { at, practiced }
+import ./pavement
+import ./sky
+import ./engine
 
 fn wait_ticks(edit played: Game, ticks: Int) {
   for _ in 0..ticks { _ = played.tick() }
@@ -71,4 +74,48 @@ fn random_move(edit rng: random.Rng) -> Move {
     2 => :fetch_water
     else => :ask(place, Kind.all[rng.below(Kind.all.size)])
   }
+}
+
+// Counts the ticks that a sign has left by drying a copy of it at the stone's present rate.
+fn lifetime(ground: pavement.Pavement, today: sky.Sky, place: Place) -> Int? {
+  var fading = copy (try ground.stones[place]), ticks = 0
+  rate = engine.Engine(ground).drying_rate(place, today)
+  while fading.works() {
+    fading.dry(rate)
+    ticks += 1
+  }
+
+  ticks
+}
+
+test "in any weather, each sign that a helper begins is the free one in reach with the least time" {
+  var played = Game(each(1..=7), practiced(:crane, 300)), choices = 0
+  plan: List<(Str, Kind)> = [
+    ("D4", :crane), ("C3", :canopy), ("D3", :spring), ("D5", :spring), ("E5", :hush),
+    ("C4", :pupil), ("E4", :pupil), ("F4", :spring), ("B4", :gather),
+  ]
+  for (name, kind) in plan { played.play(:ask(at(name), kind)) }
+
+  for _ in 0..2000 {
+    before = copy played.today
+    _ = played.tick()
+    for one in played.today.crew {
+      begun = one.job else continue
+      if before.job_at(begun.order.place) is not none { continue }
+      chosen =
+        lifetime(before.ground, played.today.sky, begun.order.place) else panic("it has a sign")
+      expect square.steps(one.post, begun.order.place) <= 2
+      for place in 0..square.stone_count {
+        is_free = before.job_at(place) is none and played.today.job_at(place) is none
+        if not is_free or square.steps(one.post, place) > 2 { continue }
+        if lifetime(before.ground, played.today.sky, place) is some(other) {
+          expect chosen <= other
+        }
+      }
+
+      choices += 1
+    }
+  }
+
+  expect choices > 0
 }

@@ -96,6 +96,11 @@ pub fn Helper.look_for_work(
 // Does one tick's work, and returns the sign that it finished, if any. `strength` is the Pupil's.
 pub fn Helper.write(edit self, strength: Int, edit ground: Pavement) -> Order? {
   claim result == if @job is none { (old @job)?.order } else { none }
+  claim if result is not none {
+    old @job is some(earlier) and job.is_completed_on(earlier, ground)
+  }
+
+  claim if @job is some(going_on) { not going_on.is_finished() }
 
   var current = try @job.take()
   current.advance(1 + strength, edit ground)

@@ -31,6 +31,13 @@ pub fn begin(order: Order, from: Place, skill: Practice, edit pail: Bucket) -> J
 
 pub fn Job.is_finished(self) -> Bool { @strokes_done == @order.kind.strokes }
 
+// Whether this job had just its last stroke to go, and that stroke is now wet on `ground`.
+pub spec fn is_completed_on(earlier: Job, ground: Pavement) -> Bool {
+  last = earlier.order.kind.strokes - 1
+  sign = ground.stones[earlier.order.place] else return false
+  earlier.strokes_done == last and sign.kind == earlier.order.kind and sign.strokes[last] > 0
+}
+
 // Does one tick's work, which is `pace` units of effort.
 pub fn Job.advance(edit self, pace: Int, edit ground: Pavement) {
   require @strokes_done < @order.kind.strokes
