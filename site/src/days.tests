@@ -93,6 +93,9 @@ test "the diary lists each day, newest first, with the seals that were earned" {
   wait(5s)
   tab.click("End the day")
   tab.click("Pack up")
+
+  // A move that comes as night falls mustn't save the day again.
+  tab.press("w")
   wait(2s)
   expect text(tab, "#crowd") == "The crowd reached 0. Your best day earned 900."
   tab.click("Next morning")

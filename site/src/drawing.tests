@@ -2,6 +2,8 @@
 import test_tabs { BrowserTab, TestColor, css, wait }
 import ./playing { label, open_later, open_park, stone, write }
 import ./rules/kinds { Kind }
+import ./scene/crowd
+import ./scene/layout
 
 with test_tabs
 
@@ -64,4 +66,36 @@ test "shade is painted around a Canopy and no further" {
   wait(4s)
   after = ["D4", "E4"].map(name => color(tab, name, 8.0, 97.0).r)
   expect after[0] < before[0] - 15 and (after[1] - before[1]).abs() < 5
+}
+
+test "the bucket's level and the sun's place follow the day" {
+  tab = open_later(1, 300)
+  tab.set_frame_rate(1)
+  write(tab, :crane, ["D4"])
+  wait(19s)
+
+  // That leaves 3,200 of 5,000 ml, a tenth of the way through a day of 180 seconds.
+  level = tab.bounding_box(css(".level")).height / tab.bounding_box(css(".bucket")).height
+  expect (level - 0.64).abs() < 0.01
+  (sun, track) = (tab.bounding_box(css(".sun")), tab.bounding_box(css(".track")))
+  expect ((sun.x + sun.width / 2.0 - track.x) / track.width - 0.1).abs() < 0.01
+}
+
+// Whether each of the first six onlookers' legs are in the picture.
+fn onlookers_shown(tab: BrowserTab) -> List<Bool> {
+  scale = tab.bounding_box(css("canvas")).width / layout.width
+  crowd.spots[..6].map(feet => {
+    tab.color_at(css("canvas"), (feet.x + 3.0) * scale, (feet.y - 6.0) * scale).g < 120
+  })
+}
+
+test "a Gather brings three people to the square, and they leave when it's wiped" {
+  tab = open_park()
+  write(tab, :gather, ["D4"])
+  wait(6s)
+  expect onlookers_shown(tab) == [true, true, true, false, false, false]
+  tab.click("Cloth")
+  tab.click(stone("D4"))
+  wait(4s)
+  expect not onlookers_shown(tab).has(true)
 }

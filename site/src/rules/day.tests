@@ -75,3 +75,20 @@ test "more practice gives a longer day on more stones" {
   today = Day(2, practiced(:gather, 50))
   expect today.reach == 2 and today.sky.sunset == 144 * ticks_per_second
 }
+
+// How many ticks a helper spends on the first sign that they rewrite.
+fn first_rewrite_ticks(take today: Day) -> Int {
+  var ticks = 0
+  while today.is_running() {
+    _ = run(edit today, 1)
+    if today.crew.any(one => one.job is not none) { ticks += 1 } else if ticks > 0 { break }
+  }
+
+  ticks
+}
+
+test "an echo beside a Pupil quickens its helper" {
+  // It's 3 ticks to the Gather, and then 108 units of effort at 2 or 3 a tick.
+  expect first_rewrite_ticks(asked_for([("D3", :gather), ("D4", :pupil)])) == 3 + 54
+  expect first_rewrite_ticks(asked_for([("D3", :gather), ("D4", :pupil), ("D5", :echo)])) == 3 + 36
+}

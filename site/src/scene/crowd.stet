@@ -6,7 +6,7 @@ import ./layout { Point, middle, scatter }
 const stroll = 150.0
 
 // Where each onlooker stands, with the best views first.
-const spots: List<Point> = find_spots()
+pub const spots: List<Point> = find_spots()
 
 fn find_spots() -> List<Point> {
   var found = List<Point>()
