@@ -71,7 +71,7 @@ fn next_step(skill: Practice, stones: [Stone]) -> Text {
 
 table suggestion(kind: Kind) -> Text {
   :gather => "Write Gather to draw onlookers. Each one claps once a second."
-  :spring => "Write more, and try a Spring to keep the bucket filled."
+  :spring => "Try a Spring to keep the bucket filled."
   :canopy => "Signs last longer in the shade of a Canopy."
   :pupil  => "Write a Pupil, and a helper will do the rewriting near it."
   :echo   => "An Echo doubles the signs beside it, and a second one triples them."

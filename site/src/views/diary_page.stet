@@ -20,12 +20,12 @@ fn newest_first(days: [Entry]) -> List<Row> {
 pub view DiaryPage() {
   live days = session.record.days
   live columns = [
-    data_table.column("day", "Day"),
-    data_table.column("weather", "Weather"),
-    data_table.column("signs", "Signs finished", numeric: true),
-    data_table.column("applause", "Applause", numeric: true),
+    data_table.column("day", "Day", sortable: false),
+    data_table.column("weather", "Weather", sortable: false),
+    data_table.column("signs", "Signs", sortable: false, numeric: true),
+    data_table.column("applause", "Applause", sortable: false, numeric: true),
   ]
-  live table = data_table.table(newest_first(@days), row => "{row.day}", @columns, is_paged: false)
+  live table = data_table.table(newest_first(@days), row => "{row.day}", @columns)
 
   <ul aria-label="Seals">
     for seal in Seal.all {
@@ -43,7 +43,6 @@ pub view DiaryPage() {
     label="Days"
     cards={false}
     empty="Your first evening will be written here."
-    style.max-height="42dvh"
   >
     view cell(row, field) {
       if field == "applause" {
@@ -53,4 +52,5 @@ pub view DiaryPage() {
       }
     }
   </data_table.Table>
+  if @table.page_count > 1 { <data_table.Footer table={@table}/> }
 }
