@@ -24,7 +24,7 @@ The rules are in site/src/rules, the canvas in site/src/scene, and the controls 
 
 **Helpers rewrite the reachable sign that will dry soonest.**
 - Proved: given how fast each stone is drying and which are being written on, a helper begins only a free sign within two steps of their Pupil, and no other such sign will dry sooner. They find nothing to do only if every such sign has more than 12 seconds left.
-- Only tested: that the day gives them the right rates and stones, that they start once there's enough water, and that two people never write on one stone.
+- Only tested: the counting of steps, that the day gives them the right rates and stones, that they start once there's enough water, and that two people never write on one stone.
 
 **Practice rises by exactly one for each finished sign, and survives every sunset and shower.**
 - Proved: a writer reports a sign as finished only when its last stroke has just been laid. Each tick raises each count by exactly the signs of that kind that the day reports. No move, sunset or shower changes a count, and a new morning never lowers one.
