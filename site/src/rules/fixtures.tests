@@ -1,3 +1,5 @@
+import random
+import ./game { Move }
 import ./kinds { Kind }
 import ./pavement { Pavement }
 import ./practice { Practice }
@@ -20,4 +22,13 @@ pub fn written(signs: [(Str, Kind)]) -> Pavement {
   }
 
   ground
+}
+
+pub fn random_move(edit rng: random.Rng) -> Move {
+  place = rng.below(square.stone_count)
+  match rng.below(12) {
+    0 | 1 => :wipe(place)
+    2 => :fetch_water
+    else => :ask(place, Kind.all[rng.below(Kind.all.size)])
+  }
 }

@@ -1,5 +1,5 @@
 import random
-import ./fixtures { at, practiced }
+import ./fixtures { at, practiced, random_move }
 import ./pavement
 import ./sky
 import ./engine
@@ -64,15 +64,6 @@ test "with several people writing at once, practice counts what appears on the g
     expect played.practice == expected
     in_hand = played.today.jobs().map(busy => busy.order.place)
     expect Set.of(in_hand).size == in_hand.size
-  }
-}
-
-fn random_move(edit rng: random.Rng) -> Move {
-  place = rng.below(square.stone_count)
-  match rng.below(12) {
-    0 | 1 => :wipe(place)
-    2 => :fetch_water
-    else => :ask(place, Kind.all[rng.below(Kind.all.size)])
   }
 }
 

@@ -1,0 +1,76 @@
+// Whole days as they're played from the second week on, with a referee watching every tick.
+import random
+import ./fixtures { random_move }
+import ./game { Game }
+import ./kinds { Kind }
+import ./practice { Practice }
+import ./referee { Seen }
+import ./square { center, stone_count }
+
+// There are eight Pupils, which is one more than there are ever volunteers for.
+const layout: [Kind; stone_count] = [
+  :gather, :echo, :crane, :hush, :spring, :echo, :gather,
+  :pupil, :canopy, :echo, :pupil, :crane, :canopy, :echo,
+  :spring, :pupil, :spring, :gather, :echo, :pupil, :hush,
+  :hush, :echo, :crane, :canopy, :pupil, :crane, :echo,
+  :spring, :crane, :echo, :spring, :echo, :spring, :hush,
+  :echo, :canopy, :pupil, :crane, :pupil, :canopy, :pupil,
+  :gather, :echo, :spring, :echo, :hush, :crane, :gather,
+]
+
+fn second_week(day_number: Int) -> Game {
+  var skill = Practice()
+  for _ in 0..300 { skill.record_all(Kind.all) }
+  Game(day_number, skill)
+}
+
+// Builds outward from the center, and rewrites only a sign that the helpers have let fade.
+fn click(edit played: Game) {
+  today = played.today
+  if today.calligrapher.orders.size > 1 { return }
+  needy = List.filled_by(stone_count, place => place).filter(place => {
+    is_tended = today.job_at(place) is not none or today.calligrapher.order_at(place) is not none
+    today.ground.working(place) is none and not is_tended
+  })
+
+  next = needy.min_by(place => square.steps(center, place)) else return
+  played.play(:ask(next, layout[next]))
+}
+
+// Plays until evening at two clicks a second. `carelessness` is the share that land anywhere.
+fn watch_day(day_number: Int, carelessness: F64 = 0.0, seed: Int = 0) -> Seen {
+  var played = second_week(day_number), rng = random.new(seed), seen = Seen {}
+  while not played.today.sky.is_evening() {
+    if rng.chance(carelessness) {
+      played.play(random_move(edit rng)) catch :in_hand | :nothing_there {}
+    } else {
+      click(edit played)
+    }
+
+    for _ in 0..10 { referee.tick(edit played, edit seen) }
+  }
+
+  seen
+}
+
+test "every tick of the second week keeps the rules, on 49 stones with six and seven helpers" {
+  set_time_limit(120s)
+  week = List.filled_by(7, day => watch_day(8 + day))
+
+  // The referee has checked the rules. These check that the week put them to the test.
+  expect week.all(seen => seen.choices_with_crew_of(7) >= 30)
+  expect week.sum(seen => seen.choices_with_crew_of(6)) >= 100
+  expect week.all(seen => seen.joint_starts > 0 and seen.joint_finishes > 0)
+  expect week.any(seen => seen.waits_for_water > 0)
+}
+
+test "a careless day keeps the rules, though water runs out and a helper leaves a sign half done" {
+  set_time_limit(120s)
+  seen = watch_day(9, carelessness: 0.1, seed: 8)
+  expect seen.largest_crew == 7 and seen.waits_for_water > 0 and seen.signs_abandoned > 0
+}
+
+test "stray clicks, wipes and trips to the pond break no rule on the whole square" (seed: u16) {
+  set_time_limit(120s)
+  expect watch_day(8 + seed % 7, carelessness: 0.1, seed: seed).largest_crew > 0
+}
