@@ -36,14 +36,40 @@ spec fn dries_soonest(chosen: Order, post: Place, ground: Pavement, outlook: Out
   }
 }
 
+// Whether a helper at `post` has reason to begin this sign: it has 12 seconds or less to go, and no
+// other has less. Several signs can be tied.
+pub spec fn is_due(order: Order, post: Place, ground: Pavement, outlook: Outlook) -> Bool {
+  ticks = time_left(order.place, post, ground, outlook) else return false
+  ticks <= 12 * ticks_per_second and dries_soonest(order, post, ground, outlook)
+}
+
+// A helper has two excuses: every sign can wait, or one that's due costs more than `water`.
+pub spec fn may_rest(
+  post: Place,
+  ground: Pavement,
+  outlook: Outlook,
+  skill: Practice,
+  water: Int,
+) -> Bool {
+  all_can_wait(post, ground, outlook) or any place in 0..stone_count {
+    ground.kind_at(place) is some(kind)
+      and is_due(Order { place, kind }, post, ground, outlook)
+      and skill.cost(kind) > water
+  }
+}
+
+spec fn all_can_wait(post: Place, ground: Pavement, outlook: Outlook) -> Bool {
+  every place in 0..stone_count {
+    if time_left(place, post, ground, outlook) is some(ticks) { ticks > 12 * ticks_per_second }
+  }
+}
+
 // Returns the sign that a helper at `post` should rewrite, or none if all of them can wait.
 fn choose(post: Place, ground: Pavement, outlook: Outlook) -> Order? {
-  claim if result is some(chosen) { dries_soonest(chosen, post, ground, outlook) }
+  claim if result is some(chosen) { is_due(chosen, post, ground, outlook) }
 
   // The harm to rule out is a helper who looks on while a sign within reach dries.
-  claim (result is none) == every place in 0..stone_count {
-    if time_left(place, post, ground, outlook) is some(ticks) { ticks > worry_ticks }
-  }
+  claim (result is none) == all_can_wait(post, ground, outlook)
 
   var chosen: Order? = none, soonest = worry_ticks + 1
   for place in 0..stone_count {
@@ -86,7 +112,14 @@ pub fn Helper.look_for_work(
   edit pail: Bucket,
 ) {
   require @job is none
-  claim if @job is some(begun) { dries_soonest(begun.order, @post, ground, outlook) }
+  claim @post == old @post
+  claim if @job is some(begun) {
+    is_due(begun.order, @post, ground, outlook)
+      and begun.strokes_done == 0
+      and pail.water == old pail.water - skill.cost(begun.order.kind)
+  } else {
+    may_rest(@post, ground, outlook, skill, pail.water) and pail == old pail
+  }
 
   order = choose(@post, ground, outlook) else return
   @job = job.begin(order, @place, skill, edit pail)

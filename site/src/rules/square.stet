@@ -22,6 +22,14 @@ pub fn is_around(place: Place, other: Place) -> Bool {
   (row(place) - row(other)).abs() <= 1 and (column(place) - column(other)).abs() <= 1
 }
 
+// Distances go by rows and columns, and never round the edge of the square.
+pub proof fn stones_form_a_grid(from: Place, to: Place, down: Int, across: Int) {
+  require to == from + side * down + across and 0 <= from % side + across < side
+  claim row(to) == row(from) + down and column(to) == column(from) + across
+  claim steps(from, to) == down.abs() + across.abs()
+  claim is_around(from, to) == (-1 <= down <= 1 and -1 <= across <= 1)
+}
+
 // A name such as "D4", as on a chessboard.
 pub fn name(place: Place) -> Text { "{Char(u8('A' + column(place)))}{row(place) + 1}" }
 
