@@ -32,6 +32,8 @@ pub type Day {
   // One for each onlooker in each tick.
   attention: Int = 0,
 }
+  claim helpers.have_own_posts(@crew)
+  claim @crew.size <= helpers.volunteers(@attention / ticks_per_second)
 
 pub fn Day.new(number: Int, skill: Practice) -> Day {
   reach = square.reach_for(skill.total())
@@ -106,10 +108,19 @@ pub fn Day.end(edit self) {
   @crew.clear()
 }
 
+// Whether a tick took a day that was under way to a moment with neither rain nor sunset.
+pub spec fn is_dry_tick(before: Day, after: Day) -> Bool {
+  before.is_running() and not after.sky.is_evening() and not after.sky.is_raining()
+}
+
 // Moves on by one tick, and returns the signs that were finished in it.
 pub fn Day.tick(edit self, skill: Practice) -> List<Order> {
   claim if old @is_running() and (@sky.is_evening() or @sky.is_raining()) {
     @ground.is_bare() and @jobs().is_empty() and result.is_empty()
+  }
+
+  claim if is_dry_tick(old self, self) {
+    helpers.is_staffed(@crew, old @ground, helpers.volunteers(@applause()))
   }
 
   if not @is_running() { return [] }

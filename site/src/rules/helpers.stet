@@ -128,6 +128,7 @@ pub fn Helper.look_for_work(
 
 // Does one tick's work, and returns the sign that it finished, if any. `strength` is the Pupil's.
 pub fn Helper.write(edit self, strength: Int, edit ground: Pavement) -> Order? {
+  claim @post == old @post
   claim result == if @job is none { (old @job)?.order } else { none }
   claim if result is not none {
     old @job is some(earlier) and job.is_completed_on(earlier, ground)
@@ -142,9 +143,36 @@ pub fn Helper.write(edit self, strength: Int, edit ground: Pavement) -> Order? {
   none
 }
 
+pub spec fn have_own_posts(crew: [Helper]) -> Bool {
+  every i, one in crew {
+    every j, other in crew { i == j or one.post != other.post }
+  }
+}
+
+// Each helper has a working Pupil to themselves, and no Pupil is vacant while a volunteer is spare.
+pub spec fn is_staffed(crew: [Helper], ground: Pavement, willing: Int) -> Bool {
+  is_every_post_taken = every place in 0..stone_count {
+    if ground.working(place) == :pupil {
+      any one in crew { one.post == place }
+    }
+  }
+
+  have_own_posts(crew)
+    and every one in crew { ground.working(one.post) == :pupil }
+    and (crew.size == willing or (crew.size < willing and is_every_post_taken))
+}
+
 // Sends home each helper whose Pupil has a dry stroke, and finds one for each Pupil that's free.
 pub fn take_posts(edit crew: List<Helper>, ground: Pavement, willing: Size) {
-  claim every one in crew { ground.working(one.post) == :pupil }
+  proved require have_own_posts(crew) and crew.size <= willing
+  claim is_staffed(crew, ground, willing)
+
+  // Nobody at a working Pupil is disturbed, and a newcomer has nothing in hand.
+  claim every one in old crew {
+    if ground.working(one.post) == :pupil { crew.has(one) }
+  }
+
+  claim every one in crew { one.job is none or (old crew).has(one) }
 
   crew.retain(one => ground.working(one.post) == :pupil)
   for place in 0..stone_count {
