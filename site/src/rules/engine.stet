@@ -19,10 +19,33 @@ pub data Working { place: Place, kind: Kind, strength: Size }
 
 pub type Engine { pub readonly signs: List<Working> }
 
+// The working signs in the order of their stones, before any Echo is counted.
+spec fn unstrengthened(ground: Pavement) -> [Working] {
+  range_list(0, stone_count).filter_map(place => {
+    ground.working(place).map(kind => Working { place, kind, strength: 1 })
+  })
+}
+
 pub fn Engine.new(ground: Pavement) -> Engine {
   claim every sign in result.signs { ground.working(sign.place) == sign.kind }
   claim every place in 0..stone_count {
     ground.working(place) is none or any sign in result.signs { sign.place == place }
+  }
+
+  // No sign is listed twice.
+  claim every later, sign in result.signs {
+    every earlier in 0..later { result.signs[earlier].place < sign.place }
+  }
+
+  // A sign gets its strength from the working Echoes beside it, and from nothing else.
+  spec found = unstrengthened(ground)
+  claim result.signs.size == found.size
+  claim every i, sign in result.signs {
+    echoes =
+      found.count(other => other.kind == :echo and square.steps(other.place, sign.place) == 1)
+    sign.place == found[i].place
+      and sign.kind == found[i].kind
+      and sign.strength == if sign.kind == :echo { 1 } else { 1 + echoes }
   }
 
   var signs = List<Working>()
@@ -88,7 +111,26 @@ pub fn Engine.drying_rate(self, place: Place, today: Sky) -> DryingRate {
 }
 
 pub fn Engine.drying_rates(self, today: Sky) -> List<DryingRate> {
+  claim result.size == stone_count
+  claim every place in 0..stone_count { result[place] == @drying_rate(place, today) }
+
   List.filled_by(stone_count, place => @drying_rate(place, today))
+}
+
+// Whatever is around it, a sign with a dry stroke does just what a bare stone would. It gives
+// nothing itself, strengthens no neighbor, and isn't counted by a Crane.
+pub proof fn a_faded_sign_is_like_none(ground: Pavement, wiped: Pavement, faded: Place) {
+  require ground.stones[faded] is some(sign) and sign.strokes.has(0)
+  require wiped.stones[faded] is none
+  require every place in 0..stone_count {
+    place == faded or wiped.stones[place] == ground.stones[place]
+  }
+
+  claim Engine(ground) == Engine(wiped)
+
+  prove every place in 0..stone_count { ground.working(place) == wiped.working(place) }
+  prove unstrengthened(ground) == unstrengthened(wiped)
+  prove every i, sign in Engine(ground).signs { sign == Engine(wiped).signs[i] }
 }
 
 // A pavement on which every sign has a dry stroke does nothing at all.

@@ -37,3 +37,12 @@ test "a sign with one dry stroke does as little as a bare stone" (kind: Kind) {
   expect ground.kind_at(at("D4")) == kind
   expect Engine(ground) == Engine(written([("D3", :crane)]))
 }
+
+test "a faded echo leaves the gather beside it as strong as the working echoes make it" {
+  var ground = written([("C4", :echo), ("D4", :gather), ("E4", :echo)])
+  expect Engine(ground).onlookers() == 9
+  ground.dry(at("C4"), 36_000)
+  expect Engine(ground).onlookers() == 6
+  ground.dry(at("D4"), 36_000)
+  expect Engine(ground).onlookers() == 0
+}
