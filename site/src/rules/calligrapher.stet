@@ -25,6 +25,15 @@ pub fn Calligrapher.current_job(self) -> Job? {
   if @activity is :writing(current) { current } else { none }
 }
 
+pub spec fn Calligrapher.is_writing_on(self, place: Place) -> Bool {
+  @current_job()?.order.place == place
+}
+
+// Whether she's neither writing on a stone nor going to.
+pub spec fn Calligrapher.leaves_alone(self, place: Place) -> Bool {
+  not @is_writing_on(place) and every order in @orders { order.place != place }
+}
+
 pub fn Calligrapher.order_at(self, place: Place) -> Order? {
   @orders.first_where(order => order.place == place)
 }
@@ -63,6 +72,9 @@ pub fn Calligrapher.work(
   }
 
   claim if @current_job() is some(current) { not current.is_finished() }
+  claim every place in 0..square.stone_count {
+    if (old self).leaves_alone(place) { @leaves_alone(place) }
+  }
 
   match copy @activity {
     :resting => @begin_next(skill, ground, edit pail)

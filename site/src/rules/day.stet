@@ -34,6 +34,11 @@ pub type Day {
 }
   claim helpers.have_own_posts(@crew)
   claim @crew.size <= helpers.volunteers(@attention / ticks_per_second)
+  // Two people never write on one stone.
+  claim helpers.have_own_stones(@crew)
+  claim every one in @crew {
+    if one.job is some(busy) { @calligrapher.leaves_alone(busy.order.place) }
+  }
 
 pub fn Day.new(number: Int, skill: Practice) -> Day {
   reach = square.reach_for(skill.total())
@@ -170,6 +175,15 @@ fn Day.let_helpers_work(
   var outlook = Outlook { rates, in_hand: @jobs().map(busy => busy.order.place) }
   var finished = List<Order>()
   for edit one in @crew {
+    invariant helpers.have_own_stones(@crew)
+    invariant every other in @crew {
+      if other.job is some(busy) {
+        outlook.in_hand.has(busy.order.place) and @calligrapher.leaves_alone(busy.order.place)
+      }
+    }
+
+    invariant if @calligrapher.current_job() is some(hers) { outlook.in_hand.has(hers.order.place) }
+
     if one.job is none {
       one.look_for_work(@ground, outlook, skill, edit @bucket)
       begun = one.job else continue

@@ -103,6 +103,8 @@ pub type Helper {
 
 pub fn Helper.new(post: Place) -> Helper { Helper { post, place: post } }
 
+pub spec fn Helper.is_writing_on(self, place: Place) -> Bool { @job?.order.place == place }
+
 // If the bucket is too low for the sign that will dry soonest, the helper waits for water.
 pub fn Helper.look_for_work(
   edit self,
@@ -134,7 +136,9 @@ pub fn Helper.write(edit self, strength: Int, edit ground: Pavement) -> Order? {
     old @job is some(earlier) and job.is_completed_on(earlier, ground)
   }
 
-  claim if @job is some(going_on) { not going_on.is_finished() }
+  claim if @job is some(going_on) {
+    not going_on.is_finished() and going_on.order == (old @job)?.order
+  }
 
   var current = try @job.take()
   current.advance(1 + strength, edit ground)
@@ -146,6 +150,14 @@ pub fn Helper.write(edit self, strength: Int, edit ground: Pavement) -> Order? {
 pub spec fn have_own_posts(crew: [Helper]) -> Bool {
   every i, one in crew {
     every j, other in crew { i == j or one.post != other.post }
+  }
+}
+
+pub spec fn have_own_stones(crew: [Helper]) -> Bool {
+  every i, one in crew {
+    every j, other in crew {
+      if i != j and one.job is some(busy) { not other.is_writing_on(busy.order.place) }
+    }
   }
 }
 
