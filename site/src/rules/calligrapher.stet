@@ -76,6 +76,8 @@ pub fn Calligrapher.work(
     if (old self).leaves_alone(place) { @leaves_alone(place) }
   }
 
+  claim ground == old ground or job.is_next_stroke((old self).current_job(), old ground, ground)
+
   match copy @activity {
     :resting => @begin_next(skill, ground, edit pail)
     :fetching(ticks_left) => @carry_water(ticks_left - 1, edit pail)

@@ -10,6 +10,7 @@ import ./practice { Practice }
 import ./sign { DryingRate }
 import ./sky { Sky }
 import ./square { Place, Reach, stone_count }
+import ./tick_rules
 import ./units { ticks_per_second }
 
 const first_day_seconds = 120
@@ -53,6 +54,11 @@ pub fn Day.is_running(self) -> Bool { @has_begun and not @sky.is_evening() }
 
 // Every sign that's being written now.
 pub fn Day.jobs(self) -> List<Job> {
+  claim every busy: Job {
+    result.has(busy)
+      == (@calligrapher.current_job() == busy or any one in @crew { one.job == busy })
+  }
+
   var all = @crew.filter_map(one => one.job)
   if @calligrapher.current_job() is some(hers) { all.push(hers) }
   all
@@ -113,19 +119,21 @@ pub fn Day.end(edit self) {
   @crew.clear()
 }
 
-// Whether a tick took a day that was under way to a moment with neither rain nor sunset.
-pub spec fn is_dry_tick(before: Day, after: Day) -> Bool {
-  before.is_running() and not after.sky.is_evening() and not after.sky.is_raining()
-}
-
 // Moves on by one tick, and returns the signs that were finished in it.
 pub fn Day.tick(edit self, skill: Practice) -> List<Order> {
   claim if old @is_running() and (@sky.is_evening() or @sky.is_raining()) {
     @ground.is_bare() and @jobs().is_empty() and result.is_empty()
   }
 
-  claim if is_dry_tick(old self, self) {
+  claim if tick_rules.is_dry(old self, self) {
     helpers.is_staffed(@crew, old @ground, helpers.volunteers(@applause()))
+  }
+
+  claim if tick_rules.is_dry(old self, self) { tick_rules.dries_every_sign(old self, self) }
+  claim if old @is_running() {
+    @sky.tick == old @sky.tick + 1
+  } else {
+    identical(self, old self) and result.is_empty()
   }
 
   if not @is_running() { return [] }
@@ -142,10 +150,36 @@ pub fn Day.tick(edit self, skill: Practice) -> List<Order> {
 
   running = Engine(@ground)
   rates = running.drying_rates(@sky)
+  prove every place, rate in rates { rate == tick_rules.rate_at(place, old self, self) }
   @collect(running)
   var finished = @let_helpers_work(running, rates, skill)
   if @calligrapher.work(skill, edit @ground, edit @bucket) is some(hers) { finished.push(hers) }
-  for place in 0..stone_count { @ground.dry(place, rates[place]) }
+  prove every place in 0..stone_count {
+    (was, now) = ((old @ground).stones[place], @ground.stones[place])
+    now == was or any busy in (old self).jobs() {
+      busy.order.place == place and busy.has_added_stroke(was, now, 0)
+    }
+  }
+
+  spec written = @ground
+  @ground.dry_all(rates)
+  prove every busy in (old self).jobs() {
+    place = busy.order.place
+    was = (old @ground).stones[place]
+    if busy.has_added_stroke(was, written.stones[place], 0) {
+      busy.has_added_stroke(was, @ground.stones[place], rates[place])
+    }
+  } by {
+    at = busy.order.place
+    job.a_new_stroke_lasts(
+      busy,
+      (old @ground).stones[at],
+      written.stones[at],
+      @ground.stones[at],
+      rates[at],
+    )
+  }
+
   @signs_finished += finished.size
   finished
 }
@@ -171,10 +205,38 @@ fn Day.let_helpers_work(
   rates: [DryingRate],
   skill: Practice,
 ) -> List<Order> {
+  claim identical(self, Day {
+    ..old self,
+    ground: @ground,
+    bucket: @bucket,
+    calligrapher: @calligrapher,
+    crew: @crew,
+  })
+
+  claim @calligrapher.activity == old @calligrapher.activity
+  claim helpers.is_staffed(@crew, old @ground, helpers.volunteers(@applause()))
+  claim every place in 0..stone_count {
+    @ground.stones[place] == (old @ground).stones[place] or any one in old @crew {
+      one.job is some(busy)
+        and busy.order.place == place
+        and busy.has_added_stroke((old @ground).stones[place], @ground.stones[place], 0)
+    }
+  }
+
   helpers.take_posts(edit @crew, @ground, helpers.volunteers(@applause()))
   var outlook = Outlook { rates, in_hand: @jobs().map(busy => busy.order.place) }
   var finished = List<Order>()
-  for edit one in @crew {
+  spec posted = @crew
+  for turn, edit one in @crew {
+    invariant @crew.size == posted.size and every i in turn..posted.size { @crew[i] == posted[i] }
+    invariant every place in 0..stone_count {
+      @ground.stones[place] == (old @ground).stones[place] or any i in 0..turn {
+        posted[i].job is some(busy)
+          and busy.order.place == place
+          and busy.has_added_stroke((old @ground).stones[place], @ground.stones[place], 0)
+      }
+    }
+
     invariant helpers.have_own_stones(@crew)
     invariant every other in @crew {
       if other.job is some(busy) {

@@ -3,7 +3,7 @@
 import ./helpers
 import ./kinds { Kind }
 import ./pavement { Pavement }
-import ./sign { DryingRate }
+import ./sign { DryingRate, fresh_water }
 import ./sky { Sky }
 import ./square { Place, is_around, stone_count }
 import ./units { ml, ticks_per_second }
@@ -113,6 +113,9 @@ pub fn Engine.drying_rate(self, place: Place, today: Sky) -> DryingRate {
 pub fn Engine.drying_rates(self, today: Sky) -> List<DryingRate> {
   claim result.size == stone_count
   claim every place in 0..stone_count { result[place] == @drying_rate(place, today) }
+
+  // No stroke dries in the tick that it's written.
+  claim every rate in result { rate < fresh_water(0) }
 
   List.filled_by(stone_count, place => @drying_rate(place, today))
 }

@@ -140,6 +140,8 @@ pub fn Helper.write(edit self, strength: Int, edit ground: Pavement) -> Order? {
     not going_on.is_finished() and going_on.order == (old @job)?.order
   }
 
+  claim ground == old ground or job.is_next_stroke(old @job, old ground, ground)
+
   var current = try @job.take()
   current.advance(1 + strength, edit ground)
   if current.is_finished() { return current.order }

@@ -3,6 +3,7 @@ import ./bucket { Bucket }
 import ./kinds { Kind }
 import ./pavement { Pavement }
 import ./practice { Practice }
+import ./sign { Sign, fresh_water, has_dried }
 import ./square { Place }
 
 const ticks_per_step = 3
@@ -38,6 +39,33 @@ pub spec fn is_completed_on(earlier: Job, ground: Pavement) -> Bool {
   earlier.strokes_done == last and sign.kind == earlier.order.kind and sign.strokes[last] > 0
 }
 
+// Whether a stone has gained this job's next stroke and no other, and then each has lost `loss`.
+pub spec fn Job.has_added_stroke(self, before: Sign?, after: Sign?, loss: Int) -> Bool {
+  now = after else return false
+  now.kind == @order.kind
+    and @strokes_done < now.kind.strokes
+    and every stroke, water in now.strokes {
+      kept = if before is some(was) and was.kind == now.kind { was.strokes[stroke] } else { 0 }
+      water == max((if stroke == @strokes_done { fresh_water(stroke) } else { kept }) - loss, 0)
+    }
+}
+
+pub proof fn a_new_stroke_lasts(busy: Job, before: Sign?, written: Sign?, after: Sign?, loss: Int) {
+  require busy.has_added_stroke(before, written, 0) and has_dried(written, after, loss)
+  require 0 <= loss < fresh_water(0)
+  claim busy.has_added_stroke(before, after, loss)
+
+  prove written is some(wet) and wet.strokes[busy.strokes_done] > loss
+}
+
+// Whether the one change to the pavement is the next stroke of the job in hand.
+pub spec fn is_next_stroke(in_hand: Job?, before: Pavement, after: Pavement) -> Bool {
+  busy = in_hand else return false
+  place = busy.order.place
+  after.is_same_except(before, place)
+    and busy.has_added_stroke(before.stones[place], after.stones[place], 0)
+}
+
 // Does one tick's work, which is `pace` units of effort.
 pub fn Job.advance(edit self, pace: Int, edit ground: Pavement) {
   require @strokes_done < @order.kind.strokes
@@ -49,6 +77,12 @@ pub fn Job.advance(edit self, pace: Int, edit ground: Pavement) {
       and ground.stones[@order.place] is some(sign)
       and sign.kind == @order.kind
       and sign.strokes[old @strokes_done] > 0)
+
+  claim if @strokes_done == old @strokes_done {
+    ground == old ground
+  } else {
+    is_next_stroke(old self, old ground, ground)
+  }
 
   if @walk_left > 0 {
     @walk_left -= 1

@@ -1,6 +1,6 @@
 // What's written on each stone.
 import ./kinds { Kind }
-import ./sign { DryingRate, Sign }
+import ./sign { DryingRate, Sign, has_dried }
 import ./square { Place, stone_count }
 
 pub type Pavement { pub readonly stones: List<Sign?> }
@@ -26,6 +26,10 @@ pub fn Pavement.working(self, place: Place) -> Kind? {
   if @stones[place] is some(sign) and sign.works() { sign.kind } else { none }
 }
 
+pub spec fn Pavement.is_same_except(self, other: Pavement, changed: Place) -> Bool {
+  every place in 0..stone_count { place == changed or @stones[place] == other.stones[place] }
+}
+
 // Lays one stroke. If this kind of sign is already there, its other strokes stay as they are.
 pub fn Pavement.wet(edit self, place: Place, kind: Kind, stroke: Size) {
   require stroke < kind.strokes
@@ -35,10 +39,20 @@ pub fn Pavement.wet(edit self, place: Place, kind: Kind, stroke: Size) {
 }
 
 pub fn Pavement.dry(edit self, place: Place, rate: DryingRate) {
+  claim has_dried(old @stones[place], @stones[place], rate)
+  claim @is_same_except(old self, place)
+
   if edit @stones[place] is some(sign) {
     sign.dry(rate)
     if sign.is_gone() { @wipe(place) }
   }
+}
+
+pub fn Pavement.dry_all(edit self, rates: [DryingRate]) {
+  require rates.size == stone_count
+  claim every place, rate in rates { has_dried((old @stones)[place], @stones[place], rate) }
+
+  for place in 0..stone_count { @dry(place, rates[place]) }
 }
 
 pub fn Pavement.wipe(edit self, place: Place) { @stones[place] = none }

@@ -44,6 +44,14 @@ pub fn Sign.dry(edit self, rate: DryingRate) {
   for edit water in @strokes { water = max(water - rate, 0) }
 }
 
+// Whether each stroke on a stone has lost `loss`, and a sign that's left with no damp one is gone.
+pub spec fn has_dried(before: Sign?, after: Sign?, loss: Int) -> Bool {
+  was = before else return after is none
+  if every water in was.strokes { water <= loss } { return after is none }
+  now = after else return false
+  now.kind == was.kind and every i, water in was.strokes { now.strokes[i] == max(water - loss, 0) }
+}
+
 // The ticks until its first stroke is dry, which is 0 if one already is.
 pub fn Sign.ticks_left(self, rate: DryingRate) -> Int {
   claim any water in @strokes { water <= result * rate }
