@@ -59,6 +59,21 @@ pub fn Calligrapher.take_cover(edit self) {
   @wants_water = false
 }
 
+// What she leaves in a bucket that held `water`, in the tick since she was `earlier`.
+pub spec fn Calligrapher.water_left(
+  self,
+  earlier: Calligrapher,
+  skill: Practice,
+  water: Int,
+) -> Int {
+  match (earlier.activity, @activity) {
+    (:resting, :writing(begun)) => water - skill.cost(begun.order.kind)
+    (:fetching(ticks_left), :resting) if ticks_left <= 1 =>
+      min(water + ladle_ml * ml, bucket.capacity)
+    else => water
+  }
+}
+
 // Does one tick's work, and returns the sign that it finished, if any.
 pub fn Calligrapher.work(
   edit self,
@@ -77,6 +92,7 @@ pub fn Calligrapher.work(
   }
 
   claim ground == old ground or job.is_next_stroke((old self).current_job(), old ground, ground)
+  claim pail.water == @water_left(old self, skill, old pail.water)
 
   match copy @activity {
     :resting => @begin_next(skill, ground, edit pail)

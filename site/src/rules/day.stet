@@ -35,6 +35,8 @@ pub type Day {
 }
   claim helpers.have_own_posts(@crew)
   claim @crew.size <= helpers.volunteers(@attention / ticks_per_second)
+  // No move earns applause or water by itself.
+  claim every pub method except [tick] { @attention == old @attention and @bucket == old @bucket }
   // Two people never write on one stone.
   claim helpers.have_own_stones(@crew)
   claim every one in @crew {
@@ -136,6 +138,11 @@ pub fn Day.tick(edit self, skill: Practice) -> List<Order> {
     identical(self, old self) and result.is_empty()
   }
 
+  claim @attention == old @attention + tick_rules.attention_earned(old self, self)
+  claim if tick_rules.is_dry(old self, self) {
+    tick_rules.accounts_for_water(old self, self, skill)
+  }
+
   if not @is_running() { return [] }
   @sky.advance()
   if @sky.is_evening() {
@@ -223,10 +230,13 @@ fn Day.let_helpers_work(
     }
   }
 
+  claim @bucket.water == old @bucket.water - @crew.sum(one => one.spending(old @crew, skill))
+
   helpers.take_posts(edit @crew, @ground, helpers.volunteers(@applause()))
   var outlook = Outlook { rates, in_hand: @jobs().map(busy => busy.order.place) }
   var finished = List<Order>()
   spec posted = @crew
+  prove every one in posted { one.was_idle(old @crew) == (one.job is none) }
   for turn, edit one in @crew {
     invariant @crew.size == posted.size and every i in turn..posted.size { @crew[i] == posted[i] }
     invariant every place in 0..stone_count {
@@ -237,6 +247,8 @@ fn Day.let_helpers_work(
       }
     }
 
+    invariant @bucket.water
+      == old @bucket.water - @crew[..turn].sum(other => other.spending(old @crew, skill))
     invariant helpers.have_own_stones(@crew)
     invariant every other in @crew {
       if other.job is some(busy) {

@@ -105,6 +105,15 @@ pub fn Helper.new(post: Place) -> Helper { Helper { post, place: post } }
 
 pub spec fn Helper.is_writing_on(self, place: Place) -> Bool { @job?.order.place == place }
 
+// Whether this helper had nothing in hand when the crew was `earlier`, or wasn't yet in it.
+pub spec fn Helper.was_idle(self, earlier: [Helper]) -> Bool {
+  every other in earlier { other.post != @post or other.job is none }
+}
+
+pub spec fn Helper.spending(self, earlier: [Helper], skill: Practice) -> Int {
+  if @job is some(begun) and @was_idle(earlier) { skill.cost(begun.order.kind) } else { 0 }
+}
+
 // If the bucket is too low for the sign that will dry soonest, the helper waits for water.
 pub fn Helper.look_for_work(
   edit self,

@@ -1,7 +1,9 @@
 // What a tick has to do, in terms of the day before it and the day after. None of this runs:
 // Day.tick and Game.tick claim it.
+import ./bucket
 import ./day { Day }
 import ./engine { Engine }
+import ./practice { Practice }
 import ./sign
 import ./square { Place, stone_count }
 
@@ -25,4 +27,23 @@ pub spec fn dries_every_sign(before: Day, after: Day) -> Bool {
       busy.order.place == place and busy.has_added_stroke(was, now, rate)
     }
   }
+}
+
+// Only signs that work as a dry tick begins draw onlookers, who count double under the rainbow.
+pub spec fn attention_earned(before: Day, after: Day) -> Int {
+  if not is_dry(before, after) { return 0 }
+  Engine(before.ground).onlookers() * if after.sky.has_rainbow() { 2 } else { 1 }
+}
+
+// The bucket gains what the working Springs give, and each sign that a helper begins is paid for.
+pub spec fn water_after_helpers(before: Day, after: Day, skill: Practice) -> Int {
+  refilled = min(before.bucket.water + Engine(before.ground).refill(), bucket.capacity)
+  refilled - after.crew.sum(one => one.spending(before.crew, skill))
+}
+
+// No other water comes or goes, but for a sign that the calligrapher begins or a ladle that she
+// pours.
+pub spec fn accounts_for_water(before: Day, after: Day, skill: Practice) -> Bool {
+  left = water_after_helpers(before, after, skill)
+  after.bucket.water == after.calligrapher.water_left(before.calligrapher, skill, left)
 }
