@@ -93,6 +93,7 @@ pub fn Calligrapher.work(
 
   claim ground == old ground or job.is_next_stroke((old self).current_job(), old ground, ground)
   claim pail.water == @water_left(old self, skill, old pail.water)
+  claim job.is_true_report(result, (old self).current_job(), old ground, ground)
 
   match copy @activity {
     :resting => @begin_next(skill, ground, edit pail)

@@ -10,6 +10,7 @@ import ./practice { Practice }
 import ./sign { DryingRate }
 import ./sky { Sky }
 import ./square { Place, Reach, stone_count }
+import ./tick_lemmas
 import ./tick_rules
 import ./units { ticks_per_second }
 
@@ -123,6 +124,8 @@ pub fn Day.end(edit self) {
 
 // Moves on by one tick, and returns the signs that were finished in it.
 pub fn Day.tick(edit self, skill: Practice) -> List<Order> {
+  proved require @ground.has_begun_to_dry()
+  claim @ground.has_begun_to_dry()
   claim if old @is_running() and (@sky.is_evening() or @sky.is_raining()) {
     @ground.is_bare() and @jobs().is_empty() and result.is_empty()
   }
@@ -143,6 +146,12 @@ pub fn Day.tick(edit self, skill: Practice) -> List<Order> {
     tick_rules.accounts_for_water(old self, self, skill)
   }
 
+  claim if tick_rules.is_dry(old self, self) {
+    tick_rules.lists_once(result, tick_rules.finished_signs(old self, self))
+  }
+
+  claim @signs_finished == old @signs_finished + result.size
+
   if not @is_running() { return [] }
   @sky.advance()
   if @sky.is_evening() {
@@ -157,37 +166,14 @@ pub fn Day.tick(edit self, skill: Practice) -> List<Order> {
 
   running = Engine(@ground)
   rates = running.drying_rates(@sky)
-  prove every place, rate in rates { rate == tick_rules.rate_at(place, old self, self) }
   @collect(running)
   var finished = @let_helpers_work(running, rates, skill)
   if @calligrapher.work(skill, edit @ground, edit @bucket) is some(hers) { finished.push(hers) }
-  prove every place in 0..stone_count {
-    (was, now) = ((old @ground).stones[place], @ground.stones[place])
-    now == was or any busy in (old self).jobs() {
-      busy.order.place == place and busy.has_added_stroke(was, now, 0)
-    }
-  }
-
   spec written = @ground
+  prove tick_rules.lists_once(finished, written.all_just_finished())
   @ground.dry_all(rates)
-  prove every busy in (old self).jobs() {
-    place = busy.order.place
-    was = (old @ground).stones[place]
-    if busy.has_added_stroke(was, written.stones[place], 0) {
-      busy.has_added_stroke(was, @ground.stones[place], rates[place])
-    }
-  } by {
-    at = busy.order.place
-    job.a_new_stroke_lasts(
-      busy,
-      (old @ground).stones[at],
-      written.stones[at],
-      @ground.stones[at],
-      rates[at],
-    )
-  }
-
   @signs_finished += finished.size
+  proof tick_lemmas.writing_then_drying(old self, written, self, rates)
   finished
 }
 
@@ -212,6 +198,7 @@ fn Day.let_helpers_work(
   rates: [DryingRate],
   skill: Practice,
 ) -> List<Order> {
+  proved require @ground.has_begun_to_dry()
   claim identical(self, Day {
     ..old self,
     ground: @ground,
@@ -232,6 +219,8 @@ fn Day.let_helpers_work(
 
   claim @bucket.water == old @bucket.water - @crew.sum(one => one.spending(old @crew, skill))
 
+  claim tick_rules.lists_once(result, @ground.all_just_finished())
+
   helpers.take_posts(edit @crew, @ground, helpers.volunteers(@applause()))
   var outlook = Outlook { rates, in_hand: @jobs().map(busy => busy.order.place) }
   var finished = List<Order>()
@@ -249,6 +238,7 @@ fn Day.let_helpers_work(
 
     invariant @bucket.water
       == old @bucket.water - @crew[..turn].sum(other => other.spending(old @crew, skill))
+    invariant tick_rules.lists_once(finished, @ground.all_just_finished())
     invariant helpers.have_own_stones(@crew)
     invariant every other in @crew {
       if other.job is some(busy) {

@@ -5,10 +5,13 @@ import ./job { Order }
 import ./kinds { Kind }
 import ./practice { Practice }
 import ./square { Place }
+import ./tick_lemmas
+import ./tick_rules
 
 pub type Move = ask(Place, Kind) | wipe(Place) | fetch_water | pack_up
 
 pub type Game { pub readonly practice: Practice, pub readonly today: Day }
+  claim @today.ground.has_begun_to_dry()
 
 pub fn Game.new(day_number: Int, skill: Practice) -> Game {
   claim result.practice == skill
@@ -46,10 +49,26 @@ pub fn Game.tick(edit self) -> List<Order> {
     @practice.count(kind) == (old @practice).count(kind) + result.count(sign => sign.kind == kind)
   }
 
+  // The same again without trusting that list, by counting the signs that appeared on the stones.
+  claim every kind: Kind {
+    appeared = tick_rules.finished_signs(old @today, @today).count(other => other == kind)
+    gain = @practice.count(kind) - (old @practice).count(kind)
+    gain == if tick_rules.is_dry(old @today, @today) { appeared } else { 0 }
+  }
+
   // The harm to rule out is that a sunset or a shower costs the player something they earned.
   claim if @today.sky.is_evening() or @today.sky.is_raining() { @practice == old @practice }
 
   finished = @today.tick(@practice)
+  spec appeared = tick_rules.finished_signs(old @today, @today)
+  prove every kind: Kind {
+    if tick_rules.is_dry(old @today, @today) {
+      finished.count(sign => sign.kind == kind) == appeared.count(other => other == kind)
+    }
+  } by {
+    tick_lemmas.reports_add_up(finished, appeared, kind, square.stone_count)
+  }
+
   @practice.record_all(finished.map(sign => sign.kind))
   finished
 }

@@ -150,6 +150,7 @@ pub fn Helper.write(edit self, strength: Int, edit ground: Pavement) -> Order? {
   }
 
   claim ground == old ground or job.is_next_stroke(old @job, old ground, ground)
+  claim job.is_true_report(result, old @job, old ground, ground)
 
   var current = try @job.take()
   current.advance(1 + strength, edit ground)

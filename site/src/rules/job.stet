@@ -3,7 +3,7 @@ import ./bucket { Bucket }
 import ./kinds { Kind }
 import ./pavement { Pavement }
 import ./practice { Practice }
-import ./sign { Sign, fresh_water, has_dried }
+import ./sign { Sign, fresh_water }
 import ./square { Place }
 
 const ticks_per_step = 3
@@ -50,20 +50,23 @@ pub spec fn Job.has_added_stroke(self, before: Sign?, after: Sign?, loss: Int) -
     }
 }
 
-pub proof fn a_new_stroke_lasts(busy: Job, before: Sign?, written: Sign?, after: Sign?, loss: Int) {
-  require busy.has_added_stroke(before, written, 0) and has_dried(written, after, loss)
-  require 0 <= loss < fresh_water(0)
-  claim busy.has_added_stroke(before, after, loss)
-
-  prove written is some(wet) and wet.strokes[busy.strokes_done] > loss
-}
-
 // Whether the one change to the pavement is the next stroke of the job in hand.
 pub spec fn is_next_stroke(in_hand: Job?, before: Pavement, after: Pavement) -> Bool {
   busy = in_hand else return false
   place = busy.order.place
   after.is_same_except(before, place)
     and busy.has_added_stroke(before.stones[place], after.stones[place], 0)
+}
+
+// Whether a writer reports their sign just when they've laid its last stroke.
+pub spec fn is_true_report(
+  report: Order?,
+  in_hand: Job?,
+  before: Pavement,
+  after: Pavement,
+) -> Bool {
+  place = in_hand?.order.place else return report is none
+  before.just_finished(place) is not none or after.just_finished(place) == report?.kind
 }
 
 // Does one tick's work, which is `pace` units of effort.

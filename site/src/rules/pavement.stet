@@ -1,6 +1,6 @@
 // What's written on each stone.
 import ./kinds { Kind }
-import ./sign { DryingRate, Sign, has_dried }
+import ./sign { DryingRate, Sign, fresh_water, has_dried }
 import ./square { Place, stone_count }
 
 pub type Pavement { pub readonly stones: List<Sign?> }
@@ -30,6 +30,20 @@ pub spec fn Pavement.is_same_except(self, other: Pavement, changed: Place) -> Bo
   every place in 0..stone_count { place == changed or @stones[place] == other.stones[place] }
 }
 
+// The sign on a stone, if its last stroke is so new that it hasn't begun to dry.
+pub spec fn Pavement.just_finished(self, place: Place) -> Kind? {
+  sign = try @stones[place]
+  if sign.last_water() == fresh_water(sign.kind.strokes - 1) { sign.kind } else { none }
+}
+
+pub spec fn Pavement.all_just_finished(self) -> [Kind?] {
+  range_list(0, stone_count).map(place => @just_finished(place))
+}
+
+pub spec fn Pavement.has_begun_to_dry(self) -> Bool {
+  every place in 0..stone_count { @just_finished(place) is none }
+}
+
 // Lays one stroke. If this kind of sign is already there, its other strokes stay as they are.
 pub fn Pavement.wet(edit self, place: Place, kind: Kind, stroke: Size) {
   require stroke < kind.strokes
@@ -51,6 +65,7 @@ pub fn Pavement.dry(edit self, place: Place, rate: DryingRate) {
 pub fn Pavement.dry_all(edit self, rates: [DryingRate]) {
   require rates.size == stone_count
   claim every place, rate in rates { has_dried((old @stones)[place], @stones[place], rate) }
+  claim @has_begun_to_dry()
 
   for place in 0..stone_count { @dry(place, rates[place]) }
 }

@@ -38,6 +38,8 @@ pub fn Practice.record_all(edit self, finished: [Kind]) {
     @count(kind) == (old self).count(kind) + finished.count(other => other == kind)
   }
 
+  claim if finished.is_empty() { identical(self, old self) }
+
   for kind in finished { @record(kind) }
 }
 

@@ -13,6 +13,7 @@ pub type DryingRate = Int where it > 0
 
 pub type Sign { pub readonly kind: Kind, pub readonly strokes: List<Wetness> }
   claim @strokes.size == @kind.strokes
+  claim every stroke, water in @strokes { water <= fresh_water(stroke) }
 
 // A sign of which no stroke has been written yet.
 pub fn Sign.new(kind: Kind) -> Sign {
@@ -28,6 +29,8 @@ pub fn Sign.works(self) -> Bool {
 
   @strokes.all(water => water > 0)
 }
+
+pub spec fn Sign.last_water(self) -> Int { @strokes[@kind.strokes - 1] }
 
 pub fn Sign.is_gone(self) -> Bool { @strokes.all(water => water == 0) }
 

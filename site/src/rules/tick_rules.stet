@@ -3,8 +3,10 @@
 import ./bucket
 import ./day { Day }
 import ./engine { Engine }
+import ./job { Order }
+import ./kinds { Kind }
 import ./practice { Practice }
-import ./sign
+import ./sign { DryingRate }
 import ./square { Place, stone_count }
 
 // Whether a day that was under way has moved on to a moment with neither rain nor sunset.
@@ -14,15 +16,15 @@ pub spec fn is_dry(before: Day, after: Day) -> Bool {
 
 // A stone dries by the tick's own sky, in the shade and shelter of the signs that work as it
 // begins.
-pub spec fn rate_at(place: Place, before: Day, after: Day) -> Int {
-  Engine(before.ground).drying_rate(place, after.sky)
+pub spec fn rates(before: Day, after: Day) -> [DryingRate] {
+  Engine(before.ground).drying_rates(after.sky)
 }
 
 // Every stroke on every stone dries, and the only new ones are the next that someone had to write.
 pub spec fn dries_every_sign(before: Day, after: Day) -> Bool {
-  every place in 0..stone_count {
+  losses = rates(before, after)
+  losses.size == stone_count and every place, rate in losses {
     (was, now) = (before.ground.stones[place], after.ground.stones[place])
-    rate = rate_at(place, before, after)
     sign.has_dried(was, now, rate) or any busy in before.jobs() {
       busy.order.place == place and busy.has_added_stroke(was, now, rate)
     }
@@ -46,4 +48,31 @@ pub spec fn water_after_helpers(before: Day, after: Day, skill: Practice) -> Int
 pub spec fn accounts_for_water(before: Day, after: Day, skill: Practice) -> Bool {
   left = water_after_helpers(before, after, skill)
   after.bucket.water == after.calligrapher.water_left(before.calligrapher, skill, left)
+}
+
+// The sign that was finished on a stone, going by the pavement and not by anyone's word: its last
+// stroke is wetter than drying would have left it.
+pub spec fn finished_at(place: Place, before: Day, after: Day, loss: Int) -> Kind? {
+  now = try after.ground.stones[place]
+  was = match before.ground.stones[place] {
+    some(earlier) if earlier.kind == now.kind => earlier.last_water()
+    else => 0
+  }
+
+  if now.last_water() > max(was - loss, 0) { now.kind } else { none }
+}
+
+// What was finished on each stone.
+pub spec fn finished_signs(before: Day, after: Day) -> [Kind?] {
+  losses = rates(before, after)
+  range_list(0, min(losses.size, stone_count))
+    .map(place => finished_at(place, before, after, losses[place]))
+}
+
+// Whether `reported` has each stone's finished sign exactly once, and nothing else.
+pub spec fn lists_once(reported: [Order], finished: [Kind?]) -> Bool {
+  finished.size == stone_count and every order: Order {
+    reported.count(other => other == order)
+      == if finished[order.place] == order.kind { 1 } else { 0 }
+  }
 }

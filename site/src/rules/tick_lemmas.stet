@@ -1,0 +1,67 @@
+// Steps in the proofs of tick_rules. A dry tick writes first and dries afterward, and `written` is
+// the pavement in between.
+import ./day { Day }
+import ./job { Job, Order }
+import ./kinds { Kind }
+import ./pavement { Pavement }
+import ./sign { DryingRate, Sign, fresh_water, has_dried }
+import ./square { stone_count }
+import ./tick_rules { finished_at, finished_signs, lists_once, rates }
+
+pub proof fn writing_then_drying(before: Day, written: Pavement, after: Day, losses: [DryingRate]) {
+  require losses == rates(before, after) and losses.size == stone_count
+  require every place, was in before.ground.stones {
+    written.stones[place] == was or any busy in before.jobs() {
+      busy.order.place == place and busy.has_added_stroke(was, written.stones[place], 0)
+    }
+  }
+
+  require every place, rate in losses {
+    rate < fresh_water(0) and has_dried(written.stones[place], after.ground.stones[place], rate)
+  }
+
+  require before.ground.has_begun_to_dry()
+  claim tick_rules.dries_every_sign(before, after)
+  claim finished_signs(before, after) == written.all_just_finished()
+
+  (was, now) = (before.ground.stones, after.ground.stones)
+  prove every busy in before.jobs() {
+    every place, wet in written.stones {
+      if busy.has_added_stroke(was[place], wet, 0) {
+        busy.has_added_stroke(was[place], now[place], losses[place])
+      }
+    }
+  } by {
+    a_new_stroke_lasts(busy, was[place], wet, now[place], losses[place])
+  }
+
+  prove every place, loss in losses {
+    finished_at(place, before, after, loss) == written.just_finished(place)
+  }
+}
+
+proof fn a_new_stroke_lasts(busy: Job, before: Sign?, written: Sign?, after: Sign?, loss: Int) {
+  require busy.has_added_stroke(before, written, 0) and has_dried(written, after, loss)
+  require 0 <= loss < fresh_water(0)
+  claim busy.has_added_stroke(before, after, loss)
+
+  prove written is some(wet) and wet.strokes[busy.strokes_done] > loss
+}
+
+// The reports of a kind, from the first few stones, are as many as were finished there.
+pub proof fn reports_add_up(reported: [Order], finished: [Kind?], kind: Kind, stones: Int) {
+  require 0 <= stones <= stone_count and lists_once(reported, finished)
+  claim reported.count(order => order.kind == kind and order.place < stones)
+    == finished[..stones].count(other => other == kind)
+
+  if stones > 0 {
+    reports_add_up(reported, finished, kind, stones - 1)
+    count_one_more_stone(reported, Order { place: stones - 1, kind })
+  }
+}
+
+proof fn count_one_more_stone(reported: [Order], next: Order) {
+  claim reported.count(order => order.kind == next.kind and order.place < next.place + 1)
+    == reported.count(order => order.kind == next.kind and order.place < next.place)
+      + reported.count(order => order == next)
+}
