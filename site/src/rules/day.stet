@@ -150,6 +150,10 @@ pub fn Day.tick(edit self, skill: Practice) -> List<Order> {
     tick_rules.lists_once(result, tick_rules.finished_signs(old self, self))
   }
 
+  claim if tick_rules.is_dry(old self, self) {
+    tick_rules.puts_helpers_to_work(old self, self, skill)
+  }
+
   claim @signs_finished == old @signs_finished + result.size
 
   if not @is_running() { return [] }
@@ -221,6 +225,10 @@ fn Day.let_helpers_work(
 
   claim tick_rules.lists_once(result, @ground.all_just_finished())
 
+  claim every turn, one in @crew {
+    tick_rules.takes_turn(one, @crew[..turn], old self, rates, skill, old @bucket.water)
+  }
+
   helpers.take_posts(edit @crew, @ground, helpers.volunteers(@applause()))
   var outlook = Outlook { rates, in_hand: @jobs().map(busy => busy.order.place) }
   var finished = List<Order>()
@@ -239,6 +247,14 @@ fn Day.let_helpers_work(
     invariant @bucket.water
       == old @bucket.water - @crew[..turn].sum(other => other.spending(old @crew, skill))
     invariant tick_rules.lists_once(finished, @ground.all_just_finished())
+    invariant every place in 0..stone_count {
+      outlook.in_hand.has(place) == tick_rules.is_taken(place, old self, @crew[..turn])
+    }
+
+    invariant every i in 0..turn {
+      tick_rules.takes_turn(@crew[i], @crew[..i], old self, rates, skill, old @bucket.water)
+    }
+
     invariant helpers.have_own_stones(@crew)
     invariant every other in @crew {
       if other.job is some(busy) {
@@ -248,17 +264,23 @@ fn Day.let_helpers_work(
 
     invariant if @calligrapher.current_job() is some(hers) { outlook.in_hand.has(hers.order.place) }
 
+    spec ahead = @crew[..turn]
     if one.job is none {
       one.look_for_work(@ground, outlook, skill, edit @bucket)
-      begun = one.job else continue
-
-      // Nobody else needs to spend water on this stone now.
-      outlook.in_hand.push(begun.order.place)
-      @calligrapher.cancel(begun.order.place)
+      proof tick_lemmas.choice_is_a_turn(one, ahead, old self, @ground, outlook, skill)
+      if one.job is some(begun) {
+        // Nobody else needs to spend water on this stone now.
+        outlook.in_hand.push(begun.order.place)
+        @calligrapher.cancel(begun.order.place)
+      }
     } else {
       post = running.at(one.post) else panic("a helper's Pupil is working")
       if one.write(post.strength, edit @ground) is some(done) { finished.push(done) }
     }
+
+    // These steps make the proof of the last invariant many times quicker.
+    prove tick_rules.takes_turn(one, ahead, old self, rates, skill, old @bucket.water)
+    prove every i in 0..=turn { identical(@crew[..i], ahead[..i]) }
   }
 
   finished

@@ -38,13 +38,13 @@ spec fn dries_soonest(chosen: Order, post: Place, ground: Pavement, outlook: Out
 
 // Whether a helper at `post` has reason to begin this sign: it has 12 seconds or less to go, and no
 // other has less. Several signs can be tied.
-pub spec fn is_due(order: Order, post: Place, ground: Pavement, outlook: Outlook) -> Bool {
+spec fn is_due(order: Order, post: Place, ground: Pavement, outlook: Outlook) -> Bool {
   ticks = time_left(order.place, post, ground, outlook) else return false
   ticks <= 12 * ticks_per_second and dries_soonest(order, post, ground, outlook)
 }
 
 // A helper has two excuses: every sign can wait, or one that's due costs more than `water`.
-pub spec fn may_rest(
+spec fn may_rest(
   post: Place,
   ground: Pavement,
   outlook: Outlook,
@@ -114,6 +114,48 @@ pub spec fn Helper.spending(self, earlier: [Helper], skill: Practice) -> Int {
   if @job is some(begun) and @was_idle(earlier) { skill.cost(begun.order.kind) } else { 0 }
 }
 
+// A helper who was idle has begun a sign that's due, or else has an excuse.
+pub spec fn Helper.has_chosen_well(
+  self,
+  ground: Pavement,
+  outlook: Outlook,
+  skill: Practice,
+  water: Int,
+) -> Bool {
+  opaque
+
+  match @job {
+    some(begun) => is_due(begun.order, @post, ground, outlook) and begun.strokes_done == 0
+    none => may_rest(@post, ground, outlook, skill, water)
+  }
+}
+
+// A choice doesn't depend on the strokes that others have just added to the stones in their hands.
+pub proof fn only_free_stones_matter(
+  one: Helper,
+  ground: Pavement,
+  outlook: Outlook,
+  other_ground: Pavement,
+  other_outlook: Outlook,
+  skill: Practice,
+  water: Int,
+) {
+  require one.has_chosen_well(ground, outlook, skill, water)
+    and outlook.rates == other_outlook.rates
+  require every place in 0..stone_count {
+    is_taken = outlook.in_hand.has(place)
+    other_outlook.in_hand.has(place) == is_taken
+      and (is_taken or ground.stones[place] == other_ground.stones[place])
+  }
+
+  claim one.has_chosen_well(other_ground, other_outlook, skill, water)
+
+  prove every place in 0..stone_count {
+    time_left(place, one.post, ground, outlook)
+      == time_left(place, one.post, other_ground, other_outlook)
+  }
+}
+
 // If the bucket is too low for the sign that will dry soonest, the helper waits for water.
 pub fn Helper.look_for_work(
   edit self,
@@ -124,13 +166,9 @@ pub fn Helper.look_for_work(
 ) {
   require @job is none
   claim @post == old @post
-  claim if @job is some(begun) {
-    is_due(begun.order, @post, ground, outlook)
-      and begun.strokes_done == 0
-      and pail.water == old pail.water - skill.cost(begun.order.kind)
-  } else {
-    may_rest(@post, ground, outlook, skill, pail.water) and pail == old pail
-  }
+  claim @has_chosen_well(ground, outlook, skill, old pail.water)
+  claim pail.water
+    == old pail.water - if @job is some(begun) { skill.cost(begun.order.kind) } else { 0 }
 
   order = choose(@post, ground, outlook) else return
   @job = job.begin(order, @place, skill, edit pail)

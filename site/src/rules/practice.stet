@@ -55,6 +55,7 @@ pub fn Practice.catch_up(edit self, other: Practice) {
 // The water that the next sign of this kind takes.
 pub fn Practice.cost(self, kind: Kind) -> Int {
   claim 0 < result <= kind.first_ml * ml
+  claim never panics
 
   eased(kind.first_ml * ml, @count(kind))
 }
@@ -65,7 +66,11 @@ pub fn Practice.stroke_effort(self, kind: Kind) -> Int { eased(first_stroke_effo
 // Falls from `first` toward a third of it, quickly at the start and ever more slowly.
 fn eased(first: Count, count: Count) -> Int {
   least = first / 3
-  least + (first - least) * halfway / (halfway + count)
+  spread = (first - least) * halfway
+
+  // The division would give 0 here anyway, and the largest counts would overflow its sum.
+  if count >= spread { return least }
+  least + spread / (halfway + count)
 }
 
 // Beyond a few thousand signs, one more saves less than the microliter that water is counted in.

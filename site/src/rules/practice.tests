@@ -21,3 +21,11 @@ test "practice reads back from JSON" (finished: List<Kind>) {
   expect skill.total() == finished.size
   expect json.decode<Practice>(json.encode(skill)) == skill
 }
+
+test "the cost levels off at a third, and stays there for the largest count" {
+  counts = [19_199_940, 19_199_941, 19_200_000, Int.max_value()]
+  costs = counts.map(
+    count => Practice { counts: Map.of([Kind.gather], kind => (kind, count)) }.cost(:gather)
+  )
+  expect costs == [160 * ml + 1, 160 * ml, 160 * ml, 160 * ml]
+}

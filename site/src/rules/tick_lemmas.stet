@@ -1,9 +1,11 @@
 // Steps in the proofs of tick_rules. A dry tick writes first and dries afterward, and `written` is
 // the pavement in between.
 import ./day { Day }
+import ./helpers { Helper, Outlook }
 import ./job { Job, Order }
 import ./kinds { Kind }
 import ./pavement { Pavement }
+import ./practice { Practice }
 import ./sign { DryingRate, Sign, fresh_water, has_dried }
 import ./square { stone_count }
 import ./tick_rules { finished_at, finished_signs, lists_once, rates }
@@ -46,6 +48,34 @@ proof fn a_new_stroke_lasts(busy: Job, before: Sign?, written: Sign?, after: Sig
   claim busy.has_added_stroke(before, after, loss)
 
   prove written is some(wet) and wet.strokes[busy.strokes_done] > loss
+}
+
+// A helper who has chosen well from what they saw has taken their turn as the rules ask.
+pub proof fn choice_is_a_turn(
+  one: Helper,
+  ahead: [Helper],
+  before: Day,
+  written: Pavement,
+  outlook: Outlook,
+  skill: Practice,
+) {
+  require one.has_chosen_well(
+    written,
+    outlook,
+    skill,
+    before.bucket.water - ahead.sum(other => other.spending(before.crew, skill)),
+  )
+  require every place in 0..stone_count {
+    is_taken = tick_rules.is_taken(place, before, ahead)
+    outlook.in_hand.has(place) == is_taken
+      and (is_taken or written.stones[place] == before.ground.stones[place])
+  }
+
+  claim tick_rules.takes_turn(one, ahead, before, outlook.rates, skill, before.bucket.water)
+
+  left = before.bucket.water - ahead.sum(other => other.spending(before.crew, skill))
+  expected = tick_rules.outlook_after(ahead, before, outlook.rates)
+  helpers.only_free_stones_matter(one, written, outlook, before.ground, expected, skill, left)
 }
 
 // The reports of a kind, from the first few stones, are as many as were finished there.

@@ -3,6 +3,7 @@
 import ./bucket
 import ./day { Day }
 import ./engine { Engine }
+import ./helpers { Helper, Outlook }
 import ./job { Order }
 import ./kinds { Kind }
 import ./practice { Practice }
@@ -37,10 +38,14 @@ pub spec fn attention_earned(before: Day, after: Day) -> Int {
   Engine(before.ground).onlookers() * if after.sky.has_rainbow() { 2 } else { 1 }
 }
 
-// The bucket gains what the working Springs give, and each sign that a helper begins is paid for.
-pub spec fn water_after_helpers(before: Day, after: Day, skill: Practice) -> Int {
-  refilled = min(before.bucket.water + Engine(before.ground).refill(), bucket.capacity)
-  refilled - after.crew.sum(one => one.spending(before.crew, skill))
+// The bucket gains what the working Springs give.
+spec fn refilled(before: Day) -> Int {
+  min(before.bucket.water + Engine(before.ground).refill(), bucket.capacity)
+}
+
+// Each sign that a helper begins is paid for.
+spec fn water_after_helpers(before: Day, after: Day, skill: Practice) -> Int {
+  refilled(before) - after.crew.sum(one => one.spending(before.crew, skill))
 }
 
 // No other water comes or goes, but for a sign that the calligrapher begins or a ladle that she
@@ -74,5 +79,48 @@ pub spec fn lists_once(reported: [Order], finished: [Kind?]) -> Bool {
   finished.size == stone_count and every order: Order {
     reported.count(other => other == order)
       == if finished[order.place] == order.kind { 1 } else { 0 }
+  }
+}
+
+// Whether someone has a stone in hand, once the helpers in `ahead` have had their turn.
+pub spec fn is_taken(place: Place, before: Day, ahead: [Helper]) -> Bool {
+  before.calligrapher.is_writing_on(place)
+    or any one in before.crew {
+      one.is_writing_on(place) and before.ground.working(one.post) == :pupil
+    }
+    or any one in ahead { one.is_writing_on(place) }
+}
+
+pub spec fn outlook_after(ahead: [Helper], before: Day, losses: [DryingRate]) -> Outlook {
+  require losses.size == stone_count
+
+  Outlook {
+    rates: losses,
+    in_hand: range_list(0, stone_count).filter(place => is_taken(place, before, ahead)),
+  }
+}
+
+// The helpers take turns, and each idle one chooses with the stones and water that are left.
+pub spec fn takes_turn(
+  one: Helper,
+  ahead: [Helper],
+  before: Day,
+  losses: [DryingRate],
+  skill: Practice,
+  water: Int,
+) -> Bool {
+  opaque
+
+  left = water - ahead.sum(other => other.spending(before.crew, skill))
+  losses.size == stone_count
+    and (not one.was_idle(before.crew)
+      or one.has_chosen_well(before.ground, outlook_after(ahead, before, losses), skill, left))
+}
+
+pub spec fn puts_helpers_to_work(before: Day, after: Day, skill: Practice) -> Bool {
+  losses = rates(before, after)
+  water = refilled(before)
+  every turn, one in after.crew {
+    takes_turn(one, after.crew[..turn], before, losses, skill, water)
   }
 }
