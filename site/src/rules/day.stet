@@ -34,14 +34,21 @@ pub type Day {
   // One for each onlooker in each tick.
   attention: Int = 0,
 }
+  // Each helper is a volunteer, and has a post to themselves.
   claim helpers.have_own_posts(@crew)
   claim @crew.size <= helpers.volunteers(@attention / ticks_per_second)
-  // No move earns applause or water by itself.
-  claim every pub method except [tick] { @attention == old @attention and @bucket == old @bucket }
   // Two people never write on one stone.
   claim helpers.have_own_stones(@crew)
   claim every one in @crew {
     if one.job is some(busy) { @calligrapher.leaves_alone(busy.order.place) }
+  }
+  // No move earns applause or water by itself, or wets a stroke.
+  claim every pub method except [tick] {
+    @attention == old @attention
+      and @bucket == old @bucket
+      and every place, stone in @ground.stones {
+        stone is none or stone == (old @ground).stones[place]
+      }
   }
 
 pub fn Day.new(number: Int, skill: Practice) -> Day {
@@ -126,35 +133,30 @@ pub fn Day.end(edit self) {
 pub fn Day.tick(edit self, skill: Practice) -> List<Order> {
   proved require @ground.has_begun_to_dry()
   claim @ground.has_begun_to_dry()
-  claim if old @is_running() and (@sky.is_evening() or @sky.is_raining()) {
-    @ground.is_bare() and @jobs().is_empty() and result.is_empty()
-  }
-
-  claim if tick_rules.is_dry(old self, self) {
-    helpers.is_staffed(@crew, old @ground, helpers.volunteers(@applause()))
-  }
-
-  claim if tick_rules.is_dry(old self, self) { tick_rules.dries_every_sign(old self, self) }
+  claim @attention == old @attention + tick_rules.attention_earned(old self, self)
+  claim @signs_finished == old @signs_finished + result.size
+  claim @sky.weather == old @sky.weather and @sky.sunset == old @sky.sunset
   claim if old @is_running() {
     @sky.tick == old @sky.tick + 1
   } else {
     identical(self, old self) and result.is_empty()
   }
 
-  claim @attention == old @attention + tick_rules.attention_earned(old self, self)
-  claim if tick_rules.is_dry(old self, self) {
-    tick_rules.accounts_for_water(old self, self, skill)
+  claim if old @is_running() and (@sky.is_evening() or @sky.is_raining()) {
+    fallen = if @sky.is_evening() { 0 } else { rainfall }
+    @ground.is_bare()
+      and @jobs().is_empty()
+      and result.is_empty()
+      and @bucket.water == min(old @bucket.water + fallen, bucket.capacity)
   }
 
   claim if tick_rules.is_dry(old self, self) {
-    tick_rules.lists_once(result, tick_rules.finished_signs(old self, self))
+    tick_rules.dries_every_sign(old self, self)
+      and tick_rules.accounts_for_water(old self, self, skill)
+      and helpers.is_staffed(@crew, old @ground, helpers.volunteers(@applause()))
+      and tick_rules.puts_helpers_to_work(old self, self, skill)
+      and tick_rules.lists_once(result, tick_rules.finished_signs(old self, self))
   }
-
-  claim if tick_rules.is_dry(old self, self) {
-    tick_rules.puts_helpers_to_work(old self, self, skill)
-  }
-
-  claim @signs_finished == old @signs_finished + result.size
 
   if not @is_running() { return [] }
   @sky.advance()
@@ -222,9 +224,7 @@ fn Day.let_helpers_work(
   }
 
   claim @bucket.water == old @bucket.water - @crew.sum(one => one.spending(old @crew, skill))
-
   claim tick_rules.lists_once(result, @ground.all_just_finished())
-
   claim every turn, one in @crew {
     tick_rules.takes_turn(one, @crew[..turn], old self, rates, skill, old @bucket.water)
   }
@@ -235,6 +235,7 @@ fn Day.let_helpers_work(
   spec posted = @crew
   prove every one in posted { one.was_idle(old @crew) == (one.job is none) }
   for turn, edit one in @crew {
+    // The claims above hold of the helpers who have had their turn.
     invariant @crew.size == posted.size and every i in turn..posted.size { @crew[i] == posted[i] }
     invariant every place in 0..stone_count {
       @ground.stones[place] == (old @ground).stones[place] or any i in 0..turn {
@@ -255,6 +256,7 @@ fn Day.let_helpers_work(
       tick_rules.takes_turn(@crew[i], @crew[..i], old self, rates, skill, old @bucket.water)
     }
 
+    // Nobody can begin on a stone that's in someone else's hands.
     invariant helpers.have_own_stones(@crew)
     invariant every other in @crew {
       if other.job is some(busy) {
@@ -278,7 +280,6 @@ fn Day.let_helpers_work(
       if one.write(post.strength, edit @ground) is some(done) { finished.push(done) }
     }
 
-    // These steps make the proof of the last invariant many times quicker.
     prove tick_rules.takes_turn(one, ahead, old self, rates, skill, old @bucket.water)
     prove every i in 0..=turn { identical(@crew[..i], ahead[..i]) }
   }

@@ -67,7 +67,7 @@ pub spec fn finished_at(place: Place, before: Day, after: Day, loss: Int) -> Kin
   if now.last_water() > max(was - loss, 0) { now.kind } else { none }
 }
 
-// What was finished on each stone.
+// What was finished on each stone. There are 49 rates, and `min` only saves proving that here.
 pub spec fn finished_signs(before: Day, after: Day) -> [Kind?] {
   losses = rates(before, after)
   range_list(0, min(losses.size, stone_count))
