@@ -5,9 +5,11 @@ import ./game { Game }
 import ./job { Order }
 import ./kinds { Kind }
 import ./pavement { Pavement }
+import ./sign { Wetness }
+import ./sky { Sky }
 import ./square { Place }
 
-// How often the awkward cases came up, so that a test can tell that it reached them.
+// The referee's notes on one day, by which a test can tell that it reached the awkward cases.
 pub data Seen {
   largest_crew: Int = 0,
   // The signs that helpers began with all 49 stones written on, by the size of the crew.
@@ -17,6 +19,8 @@ pub data Seen {
   joint_finishes: Int = 0,
   waits_for_water: Int = 0,
   signs_abandoned: Int = 0,
+  // The onlookers in each tick so far, from which the applause follows.
+  attention: Int = 0,
 }
 
 pub fn Seen.choices_with_crew_of(self, size: Int) -> Int { @full_square_choices.get(size) else 0 }
@@ -28,8 +32,12 @@ pub fn tick(edit played: Game, edit seen: Seen) {
   check_practice(before, played, reported)
   if reported.size > 1 { seen.joint_finishes += 1 }
   if not played.today.is_running() or played.today.sky.is_raining() { return }
+  rates = drying_rates(before.today.ground, played.today.sky)
+  check_applause(before.today, played.today, edit seen)
+  check_drying(before.today, played.today, rates)
   check_posts(before.today, played.today, edit seen)
-  check_choices(before, played.today, edit seen)
+  check_choices(before, played.today, rates, edit seen)
+  check_progress(before.today, played.today, reported)
 }
 
 // A sign has been finished if its last stroke is wetter than it was.
@@ -46,6 +54,28 @@ fn check_practice(before: Game, after: Game, reported: [Order]) {
   for kind in Kind.all {
     earned = appeared.count(order => order.kind == kind)
     expect after.practice.count(kind) == before.practice.count(kind) + earned
+  }
+}
+
+fn check_applause(before: Day, after: Day, edit seen: Seen) {
+  working = working_signs(before.ground)
+  var crowd = 3 * strength_within(working, :gather, 24, rows: 3, columns: 3)
+  for place, kind in working {
+    if kind != :crane { continue }
+    kinds = Kind.all.count(near => strength_within(working, near, place, rows: 1, columns: 1) > 0)
+    crowd += 3 * kinds * strength_within(working, :crane, place, rows: 0, columns: 0)
+  }
+
+  seen.attention += if after.sky.has_rainbow() { 2 * crowd } else { crowd }
+  expect after.applause() == seen.attention / 20
+}
+
+fn check_drying(before: Day, after: Day, rates: [Int]) {
+  in_hand = before.jobs().map(busy => busy.order.place)
+  for place, stone in before.ground.stones {
+    if in_hand.has(place) { continue }
+    left: List<Wetness> = (stone?.strokes else []).map(water => max(water - rates[place], 0))
+    expect after.ground.stones[place]?.strokes == if left.sum() > 0 { some(left) } else { none }
   }
 }
 
@@ -66,14 +96,14 @@ fn check_posts(before: Day, after: Day, edit seen: Seen) {
 }
 
 // The helpers take turns, so each has the stones and the water that the ones before have left.
-fn check_choices(before: Game, after: Day, edit seen: Seen) {
+fn check_choices(before: Game, after: Day, rates: [Int], edit seen: Seen) {
   (ground, working) = (before.today.ground, working_signs(before.today.ground))
   busy = before.today.crew.filter(one => one.job is not none and working[one.post] == :pupil)
   var taken = busy.filter_map(one => one.job?.order.place), starts = 0
   if before.today.calligrapher.current_job() is some(hers) { taken.push(hers.order.place) }
   springs = strength_within(working, :spring, 24, rows: 3, columns: 3)
   var water = min(before.today.bucket.water + 3000 * springs, 5_000_000)
-  urgent = urgent_signs(ground, after)
+  urgent = urgent_signs(ground, rates)
 
   for one in after.crew {
     if busy.any(other => other.post == one.post) { continue }
@@ -101,17 +131,40 @@ fn check_choices(before: Game, after: Day, edit seen: Seen) {
   }
 }
 
-// Each sign that has 12 seconds or less to go under today's sky, with its ticks.
-fn urgent_signs(ground: Pavement, today: Day) -> List<(Order, Int)> {
+// A helper at a working Pupil never drops a sign or dawdles, and only working Echoes hurry them.
+fn check_progress(before: Day, after: Day, reported: [Order]) {
+  working = working_signs(before.ground)
+  for one in after.crew {
+    was = before.crew.first_where(earlier => earlier.post == one.post)?.job else continue
+    if one.job is some(now) {
+      pace = 1 + strength_within(working, :pupil, one.post, rows: 0, columns: 0)
+      effort = (now.strokes_done - was.strokes_done) * was.stroke_effort
+        + now.effort_spent
+        - was.effort_spent
+      expect now.order == was.order and now.walk_left == max(was.walk_left - 1, 0)
+      expect effort == if was.walk_left > 0 { 0 } else { pace }
+    } else {
+      expect reported.has(was.order) and after.ground.working(was.order.place) == was.order.kind
+    }
+  }
+}
+
+fn drying_rates(ground: Pavement, today: Sky) -> List<Int> {
   working = working_signs(ground)
+  List.filled_by(49, place => {
+    shade = strength_within(working, :canopy, place, rows: 1, columns: 1)
+    shelter = strength_within(working, :hush, place, rows: 0, columns: 6)
+    12 + today.sun() / (1 + 2 * shade) + today.wind() / (1 + 2 * shelter)
+  })
+}
+
+// Each sign that has 12 seconds or less to go, with its ticks.
+fn urgent_signs(ground: Pavement, rates: [Int]) -> List<(Order, Int)> {
   var found = List<(Order, Int)>()
   for place, stone in ground.stones {
     sign = stone else continue
-    shade = strength_within(working, :canopy, place, rows: 1, columns: 1)
-    shelter = strength_within(working, :hush, place, rows: 0, columns: 6)
-    rate = 12 + today.sky.sun() / (1 + 2 * shade) + today.sky.wind() / (1 + 2 * shelter)
     driest = sign.strokes.min() else panic("a sign has strokes")
-    ticks = (driest + rate - 1) / rate
+    ticks = (driest + rates[place] - 1) / rates[place]
     if ticks <= 240 { found.push((Order { place, kind: sign.kind }, ticks)) }
   }
 
