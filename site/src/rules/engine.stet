@@ -133,7 +133,6 @@ pub proof fn a_faded_sign_is_like_none(ground: Pavement, wiped: Pavement, faded:
 
   prove every place in 0..stone_count { ground.working(place) == wiped.working(place) }
   prove unstrengthened(ground) == unstrengthened(wiped)
-  prove every i, sign in Engine(ground).signs { sign == Engine(wiped).signs[i] }
 }
 
 // A pavement on which every sign has a dry stroke does nothing at all.

@@ -46,8 +46,6 @@ proof fn a_new_stroke_lasts(busy: Job, before: Sign?, written: Sign?, after: Sig
   require busy.has_added_stroke(before, written, 0) and has_dried(written, after, loss)
   require 0 <= loss < fresh_water(0)
   claim busy.has_added_stroke(before, after, loss)
-
-  prove written is some(wet) and wet.strokes[busy.strokes_done] > loss
 }
 
 // A helper who has chosen well from what they saw has taken their turn as the rules ask.
