@@ -16,21 +16,25 @@ The keys are 1 to 7 for the signs, R to rewrite the driest, W to fetch water, C 
 
 ## The rules that it keeps
 
-The rules are in site/src/rules, the canvas in site/src/scene, and the controls in site/src/views.
+The rules are in site/src/rules, the canvas in site/src/scene, and the controls in site/src/views. What's proved of a tick is worded in rules/tick_rules.stet. A *dry tick* is one of a day that's under way, with neither rain nor sunset.
 
 **A sign works only while all of its strokes are damp.**
-- Proved: the list of working signs has every sign whose strokes are all damp, and no other. Signs that all have a dry stroke give no onlookers, water, shade or shelter. When helpers are given their posts, each is at a working Pupil.
-- Only tested: how much each working sign gives, and that each tick of the day uses that list and gives out the posts afresh.
+- Proved: the list of working signs has every sign whose strokes are all damp, once, and no other. Whatever is around it, a sign with a dry stroke adds just what a bare stone would to the crowd, the water, the shade, the shelter and its neighbors' strength.
+- Proved: in a dry tick, every stroke on every stone dries at that stone's rate, and the only strokes that get wet are the next ones of signs in hand. The applause comes from the signs that work as the tick begins. So does the water, apart from the calligrapher's ladle, and only a sign that's begun takes any out. No other tick earns applause, and no move by itself earns applause, adds water or wets a stroke.
+- Only tested: how many onlookers and how much water, shade and shelter the working signs give, how those and the weather set a stone's rate, and that only working Echoes quicken a helper.
 
 **Helpers rewrite the reachable sign that will dry soonest.**
-- Proved: given how fast each stone is drying and which are being written on, a helper begins only a free sign within two steps of their Pupil, and no other such sign will dry sooner. They find nothing to do only if every such sign has more than 12 seconds left.
-- Only tested: the counting of steps, that the day gives them the right rates and stones, that they start once there's enough water, and that two people never write on one stone.
+- Proved: in a dry tick, each idle helper in turn begins a free sign within two steps of their Pupil that has 12 seconds or less to go, and no other such sign will dry sooner. They stay idle only if there's none, or if what's left in the bucket can't pay for the soonest, or for one that's tied with it.
+- Proved: after a dry tick, each helper has a Pupil to themselves that was working as it began. There are never more helpers than volunteers, and no such Pupil is vacant while a volunteer is spare. Two people never write on one stone.
+- Only tested: how much applause brings each volunteer, and that a helper goes on to finish what they begin, at the right pace.
 
 **Practice rises by exactly one for each finished sign, and survives every sunset and shower.**
-- Proved: a writer reports a sign as finished only when its last stroke has just been laid. Each tick raises each count by exactly the signs of that kind that the day reports. No move, sunset or shower changes a count, and a new morning never lowers one.
-- Only tested: that the day passes on each writer's report once, and that practice is saved across reloads and tabs.
+- Proved: a tick raises each count by exactly the number of stones on which a sign of that kind has just had its last stroke laid, going by the water on the pavement. The day's list of finished signs has each of those once, and nothing else. No move, sunset or shower changes a count, and a new morning never lowers one.
+- Only tested: that practice is saved across reloads and tabs.
 
-It's also proved that evening and rain leave the pavement bare, that the bucket never goes below empty or above full, and that a sign is never free. Practice never makes one dearer, and each of the first 4,000 of a kind makes the next cheaper, though soon by less than the milliliter that the page shows. Everything that the page draws or says is only tested, and no test listens to the sound.
+It's also proved that evening and rain leave the pavement bare, that the bucket never goes below empty or above full, and that a sign is never free. Practice never makes one dearer, and each of the first 4,000 of a kind makes the next cheaper, though soon by less than the milliliter that the page shows. Everything that the page draws or says is only tested, and no test listens to the sound. The proofs say nothing about a tick that panics.
+
+rules/full_square.tests plays the second week from dawn to dusk, on all 49 stones with up to seven helpers, and then days with stray clicks and wipes. A referee with its own geometry and arithmetic checks the practice in every tick, and in each dry one the applause, the drying, the posts, and every helper's choice and pace.
 
 ## Where the brief was silent
 
