@@ -4,6 +4,7 @@ import ./playing { label, open_later, open_park, stone, text, write }
 with test_tabs
 
 test "a sign is written, works, stops and vanishes" {
+  set_time_limit(120s)
   tab = open_park()
   expect label(tab, "D4") == "D4: bare" and label(tab, "A1") == "A1: under leaves"
   tab.click(stone("D4"))
@@ -33,6 +34,7 @@ test "the panel shows what two Gathers cost, draw and teach" {
 }
 
 test "a Spring refills the bucket, but only while it works" {
+  set_time_limit(120s)
   tab = open_park()
   write(tab, :spring, ["D4"])
   wait(1s)

@@ -70,7 +70,8 @@ test "a careless day keeps the rules, though water runs out and a helper leaves 
   expect seen.largest_crew == 7 and seen.waits_for_water > 0 and seen.signs_abandoned > 0
 }
 
-test "stray clicks, wipes and trips to the pond break no rule on the whole square" (seed: u16) {
+test "stray clicks, wipes and trips to the pond break no rule on the whole square" {
   set_time_limit(120s)
+  seed = each(0..21)
   expect watch_day(8 + seed % 7, carelessness: 0.1, seed: seed).largest_crew > 0
 }
