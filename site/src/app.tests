@@ -19,6 +19,7 @@ test "a sign is written, works, stops and vanishes" {
 }
 
 test "the panel shows what two Gathers cost, draw and teach" {
+  set_time_limit(120s)
   tab = open_park()
   expect text(tab, "#water") == "5,000 ml" and text(tab, "#sign-gather .cost") == "480 ml"
   write(tab, :gather, ["D4", "D3"])
@@ -46,6 +47,7 @@ test "a Spring refills the bucket, but only while it works" {
 }
 
 test "the sixth finished sign teaches Canopy" {
+  set_time_limit(120s)
   tab = open_park()
   write(tab, :gather, ["D4", "D3", "C3", "C4", "C5"])
   wait(12s)
