@@ -80,6 +80,18 @@ test "practice reaches the next morning even if the browser can't save it" {
   expect text(tab, "#sign-gather .written") == "written 1×"
 }
 
+test "a day that ends in a hidden tab is saved, though the tab is never shown again" {
+  tab = open_park()
+  write(tab, :gather, ["D4", "D3", "C3"])
+  wait(1s)
+  tab.hide()
+  wait(1h)
+  tab.close()
+  later = open_park()
+  expect text(later, "#sign-gather .written") == "written 3×"
+  expect text(later, "header h2") == "Day 2 Sunny"
+}
+
 test "a damaged save starts a new game" {
   tab = open_park()
   tab.store(:local, "diary", `{"practice": {"counts": [["gather", -60]]}}`)
