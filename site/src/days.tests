@@ -92,6 +92,25 @@ test "a day that ends in a hidden tab is saved, though the tab is never shown ag
   expect text(later, "header h2") == "Day 2 Sunny"
 }
 
+test "a hidden tab saves what a watched one does, whenever it's hidden and at any speed" {
+  set_time_limit(120s)
+  (delay, button) = (each(0s, 2s), each("Mute", "Hurry", "Pause"))
+  (hidden, watched) = (open_park(), test_tabs.open_tab("/", browser: "other"))
+  for tab in [watched, hidden] {
+    tab.set_frame_rate(1)
+    tab.click(button)
+    write(tab, :gather, ["D4", "D3", "C3"])
+  }
+
+  wait(delay)
+  hidden.hide()
+
+  // The three signs take six seconds of the day.
+  wait(if button == "Hurry" { 4s } else { 8s })
+  expect hidden.stored(:local, "diary") == watched.stored(:local, "diary")
+  expect (hidden.stored(:local, "diary") is none) == (button == "Pause")
+}
+
 test "a damaged save starts a new game" {
   tab = open_park()
   tab.store(:local, "diary", `{"practice": {"counts": [["gather", -60]]}}`)
