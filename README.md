@@ -41,7 +41,7 @@ rules/full_square.tests plays the second week from dawn to dusk, on all 49 stone
 - "Soonest" goes by how fast each stone is drying now, and doesn't foresee a gust or the loss of a Canopy. A sign with a dry stroke comes first, and one with no damp stroke is gone. A helper who can't pay for the soonest sign waits.
 - A sign is paid for when it's begun. If rain, evening or a dried Pupil interrupts it, the water is lost and it doesn't count. Helpers' signs count as practice.
 - Rain washes every sign away and fills the bucket. Applause is doubled for the rest of that day.
-- The day goes on in a hidden tab, unless it's paused, and evening waits for you.
+- The day goes on silently in a hidden tab, unless it's paused, and evening waits for you. Its practice is saved as it goes. If the browser freezes the tab, the day catches up when it wakes.
 - Only practice and the diary are saved, so a reload starts the same day again. A tab whose day is under way picks up another tab's practice the next morning.
 - The park draws one figure for each onlooker until it's full, at a little over 200.
 

@@ -8,7 +8,7 @@ import ./rules/survey
 import ./rules/units { ticks_per_second }
 import ./sound
 
-const tick_ms = 1000.0 / F64(ticks_per_second)
+const tick_length = 1s / ticks_per_second
 pub const hurried_speed = 3
 
 live saved = storage.slot("diary", Diary {}, on.outside_change: follow_other_tab())
@@ -54,19 +54,19 @@ fn wake(earliest_day: Int) {
   @is_hurried = false
 }
 
-// A hidden tab gets no frames, so its day catches up when it's shown again. That's never more than
-// the rest of one day, since evening waits for the player.
 task keep_time {
   run while @today.is_running() and not @is_paused and not @is_reading
 
-  var last_frame = await Window.next_frame(), owed_ms = 0.0
+  var last_time = Clock.monotonic(), owed = 0s
   loop {
-    now = await Window.next_frame()
-    owed_ms += (now - last_frame) * if @is_hurried { F64(hurried_speed) } else { 1.0 }
-    last_frame = now
-    ticks = (owed_ms / tick_ms).floor()
-    owed_ms -= ticks * tick_ms
-    advance(min(ticks.to_int_clamped(), @today.sky.sunset - @today.sky.tick))
+    // A hidden tab gets no frames, and may be closed without being shown again.
+    await race(() => { _ = await Window.next_frame() }, () => await sleep(1s))
+    now = Clock.monotonic()
+    owed += (now - last_time) * if @is_hurried { hurried_speed } else { 1 }
+    last_time = now
+    ticks = owed / tick_length
+    owed -= tick_length * ticks
+    advance(min(ticks, @today.sky.sunset - @today.sky.tick))
   }
 }
 

@@ -30,7 +30,7 @@ pub fn prepare() {
 }
 
 pub fn drip(kind: Kind) {
-  if not @is_on { return }
+  if not @is_on or not Window.is_visible() { return }
   context = @audio else return
   now = context.current_time
   tone = OscillatorNode(context, type: :sine)
