@@ -48,6 +48,22 @@ test "Rewrite driest takes each sign in turn" {
   expect text(tab, ".written") == "written 3×|written 2×"
 }
 
+fn seconds_left(tab: BrowserTab, name: Str) -> Int {
+  label(tab, name).words().list()[4].to_int() else panic("the sign is working")
+}
+
+test "Rewrite driest tells apart two signs that will dry in the same second" {
+  tab = open_later(1, 1000)
+  write(tab, :gather, ["E4", "D4"])
+  wait(4s)
+  expect test_tabs.becomes_true(10s, () => seconds_left(tab, "E4") == seconds_left(tab, "D4"))
+
+  // E4 was written first, so it's the one to be rewritten and outlast the other.
+  tab.press("r")
+  wait(2s)
+  expect seconds_left(tab, "E4") > seconds_left(tab, "D4")
+}
+
 test "a trip to the pond brings 2,000 ml after six seconds, however often it's asked for" {
   tab = open_park()
   write(tab, :gather, ["D4", "D3", "C3", "C4", "C5"])
