@@ -3,6 +3,7 @@ import ./fixtures { at, practiced, random_move }
 import ./pavement
 import ./sky
 import ./engine
+import ./survey
 
 fn wait_ticks(edit played: Game, ticks: Int) {
   for _ in 0..ticks { _ = played.tick() }
@@ -109,4 +110,24 @@ test "in any weather, each sign that a helper begins is the free one in reach wi
   }
 
   expect choices > 0
+}
+
+test "no untended sign dries sooner than the one that's offered as the driest" (seed: u8) {
+  set_time_limit(120s)
+  var rng = random.new(seed), played = Game(1 + seed % 7, practiced(:crane, 300))
+  played.play(:ask(at("D4"), :gather))
+  for _ in 0..60 {
+    played.play(random_move(edit rng)) catch :unswept | :in_hand | :nothing_there {}
+    wait_ticks(edit played, 23)
+    today = played.today
+    stones = survey.stones(today, engine.Engine(today.ground))
+    untended = stones.filter(stone => not stone.is_tended)
+    least = untended.filter_map(stone => lifetime(today.ground, today.sky, stone.place)).min()
+    if survey.driest(stones) is some(place) {
+      expect least is not none and not stones[place].is_tended
+      expect lifetime(today.ground, today.sky, place) == least
+    } else {
+      expect least is none
+    }
+  }
 }
