@@ -13,7 +13,7 @@ pub fn stone(about: Stone) -> Text {
     :bare => "bare"
     :planned(kind) => "{kind.title}, planned"
     :unfinished(kind) => "{kind.title}, being written"
-    :working(kind, seconds) => "{kind.title}, dries in {seconds} s"
+    :working(kind, ticks) => "{kind.title}, dries in {ticks.ceil_div(ticks_per_second)} s"
     :faded(kind) => "{kind.title}, stopped"
   }
 

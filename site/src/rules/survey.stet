@@ -8,14 +8,14 @@ import ./game
 import ./practice
 
 // A sign with this long or less is shown as about to dry.
-pub const urgent_seconds = 8
+pub const urgent_ticks = 8 * ticks_per_second
 
 pub type Condition =
   | unswept
   | bare
   | planned(Kind)
   | unfinished(Kind)
-  | working(Kind, seconds_left: Int)
+  | working(Kind, ticks_left: Int)
   | faded(Kind)
 
 // `is_tended` says that someone is writing on the stone, or that the calligrapher is going to.
@@ -32,8 +32,7 @@ pub fn stones(today: Day, running: Engine) -> List<Stone> {
 fn condition_at(place: Place, today: Day, running: Engine) -> Condition {
   if not square.is_swept(place, today.reach) { return :unswept }
   if today.ground.stones[place] is some(sign) and sign.works() {
-    ticks = sign.ticks_left(running.drying_rate(place, today.sky))
-    return :working(sign.kind, ticks.ceil_div(ticks_per_second))
+    return :working(sign.kind, sign.ticks_left(running.drying_rate(place, today.sky)))
   }
 
   if today.job_at(place) is some(job) { return :unfinished(job.order.kind) }
@@ -49,24 +48,22 @@ pub fn Stone.kind(self) -> Kind? {
   }
 }
 
-// The seconds until this stone's sign stops, if it has one that nobody is seeing to.
-fn Stone.untended_seconds(self) -> Int? {
+// The ticks until this stone's sign stops, if it has one that nobody is seeing to.
+fn Stone.untended_ticks(self) -> Int? {
   if @is_tended { return none }
   match @condition {
-    :working(_, seconds) => seconds
+    :working(_, ticks) => ticks
     :faded(_) => 0
     else => none
   }
 }
 
-pub fn Stone.is_urgent(self) -> Bool {
-  @untended_seconds() is some(seconds) and seconds <= urgent_seconds
-}
+pub fn Stone.is_urgent(self) -> Bool { @untended_ticks() is some(ticks) and ticks <= urgent_ticks }
 
 // Of the signs that nobody is seeing to, the one with the least time left.
 pub fn driest(all: [Stone]) -> Place? {
-  untended = all.filter(stone => stone.untended_seconds() is not none)
-  untended.min_by(stone => stone.untended_seconds() else 0)?.place
+  untended = all.filter(stone => stone.untended_ticks() is not none)
+  untended.min_by(stone => stone.untended_ticks() else 0)?.place
 }
 
 test "a stone goes from planned to bare by way of every other condition" {

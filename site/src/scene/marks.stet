@@ -3,7 +3,8 @@ import browser
 import ../rules/engine { Engine }
 import ../rules/kinds { Kind }
 import ../rules/square { Place }
-import ../rules/survey { Stone, urgent_seconds }
+import ../rules/survey { Stone, urgent_ticks }
+import ../rules/units { ticks_per_second }
 import ./glyphs
 import ./ink
 import ./layout { stone_size }
@@ -13,7 +14,7 @@ const warning = "#c8371c"
 const gauge_width = 80.0
 
 // A gauge is full while its sign has at least this long.
-const gauge_seconds = 40
+const gauge_ticks = 40 * ticks_per_second
 
 // These go under the ink.
 pub fn paint_under(pen: Pen, stones: [Stone], running: Engine) {
@@ -32,7 +33,7 @@ pub fn paint_under(pen: Pen, stones: [Stone], running: Engine) {
 
 pub fn paint_over(pen: Pen, stones: [Stone], running: Engine) {
   for stone in stones {
-    if stone.condition is :working(kind, seconds) { paint_gauge(pen, stone.place, kind, seconds) }
+    if stone.condition is :working(kind, ticks) { paint_gauge(pen, stone.place, kind, ticks) }
     if stone.is_tended { frame(pen, stone.place, "#ffffff") }
     if stone.is_urgent() { frame(pen, stone.place, warning) }
   }
@@ -99,10 +100,10 @@ fn paint_sketch(pen: Pen, place: Place, kind: Kind, color: Str) {
   }
 }
 
-fn paint_gauge(pen: Pen, place: Place, kind: Kind, seconds: Int) {
+fn paint_gauge(pen: Pen, place: Place, kind: Kind, ticks: Int) {
   start = layout.corner_of(place).plus(12.0, 92.0)
-  share = F64(min(seconds, gauge_seconds)) / F64(gauge_seconds)
-  color: Str = if seconds <= urgent_seconds { warning } else { glyphs.color(kind) }
+  share = F64(min(ticks, gauge_ticks)) / F64(gauge_ticks)
+  color: Str = if ticks <= urgent_ticks { warning } else { glyphs.color(kind) }
   slab(pen, start, gauge_width, 5.0, 2.5, "rgb(0 0 0 / 0.1)")
   slab(pen, start, gauge_width * share, 5.0, 2.5, color)
 }
