@@ -119,6 +119,16 @@ test "a drag from a bare stone writes, and one from a sign only rewrites" {
     and text(tab, ".written") == "written 5×|written 0×"
 }
 
+test "a drag that comes back to its first stone doesn't write it twice" {
+  tab = open_park()
+  drag_over(tab, ["D4", "D3"])
+  wait(3s)
+  tab.point_at(stone("D4"), 20.0, 20.0)
+  tab.pointer_up()
+  wait(4s)
+  expect text(tab, "#water") == "4,045 ml"
+}
+
 test "a drag that's let go outside the square is over" {
   tab = open_park()
   drag_over(tab, ["C3", "D3"])
