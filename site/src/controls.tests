@@ -129,6 +129,35 @@ test "a drag that comes back to its first stone doesn't write it twice" {
   expect text(tab, "#water") == "4,045 ml"
 }
 
+// The page after a gesture with the brush, and then after the same one with the cloth.
+fn write_and_wipe(tab: BrowserTab, gesture: fn()) -> List<Text> {
+  ["1", "c"].map(tool => {
+    tab.press(tool)
+    gesture()
+    tab.hover(stone("A1"))
+    tab.screen()
+  })
+}
+
+test "a drag does just what one click on each of its stones would, and leaves them usable" {
+  set_time_limit(120s)
+  path = each("D4", "D4 D3 C3", "D4 D3 C3 C4 D4", "D4 D3 C3 D3").words().list()
+  tab = open_park()
+  tab.click("Pause")
+  dragged = write_and_wipe(tab, () => {
+    drag_over(tab, path)
+    tab.pointer_up()
+  })
+
+  tab.press_in(stone("D4"), "enter")
+  expect text(tab, ".caption").starts_with("There's nothing to wipe there.")
+  clicked = write_and_wipe(tab, () => {
+    for name in Set.of(path) { tab.click(stone(name)) }
+  })
+
+  expect dragged == clicked
+}
+
 test "a drag that's let go outside the square is over" {
   tab = open_park()
   drag_over(tab, ["C3", "D3"])
