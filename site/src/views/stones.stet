@@ -6,10 +6,13 @@ import ../words
 
 // A drag keeps to stones like its first, so that sweeping over signs to rewrite them doesn't fill
 // the gaps between them.
-data Drag { start: Place, is_on_bare: Bool, has_moved: Bool = false }
+data Drag { start: Place, is_on_bare: Bool }
 
 var drag: Drag? = none
 var tab_stop = square.center
+
+// Whether the latest drag has left its first stone. The click that follows a drag needs this too.
+var has_moved = false
 
 task end_drag {
   loop {
@@ -27,7 +30,7 @@ pub view Stones() {
         class.unswept={stone.condition == :unswept}
         aria-label={words.stone(stone)}
         tabindex={if stone.place == @tab_stop { 0 } else { -1 }}
-        on.click={click(stone.place)}
+        on.click={click(stone.place, event)}
         on.pointerdown={if event.button == 0 { begin_drag(stone.place) }}
         on.pointerenter={enter(stone.place)}
         on.focus={@tab_stop = stone.place}
@@ -37,22 +40,26 @@ pub view Stones() {
   </div>
 }
 
-// A finger can't hover, so a tap points at its stone too.
-fn click(place: Place) {
+fn click(place: Place, event: PointerEvent) {
+  // A drag that ends where it began is a click to the browser. A key's click has no count.
+  if @has_moved and event.click_count > 0 { return }
+
+  // A finger can't hover, so a tap points at its stone too.
   hand.point_at(place)
   hand.press(place)
 }
 
 fn begin_drag(start: Place) {
   @drag = Drag { start, is_on_bare: hand.tool != :cloth and session.stones[start].kind() is none }
+  @has_moved = false
 }
 
 fn enter(place: Place) {
   hand.point_at(place)
   held = copy @drag else return
-  if not held.has_moved { drag_across(held.start, held) }
+  if not @has_moved { drag_across(held.start, held) }
   drag_across(place, held)
-  @drag = Drag { ..held, has_moved: true }
+  @has_moved = true
 }
 
 fn drag_across(place: Place, held: Drag) {
