@@ -204,3 +204,17 @@ test "a tap writes one sign" {
   wait(8s)
   expect text(tab, "#sign-gather .written") == "written 2×"
 }
+
+fn slide_finger_over(tab: BrowserTab, names: [Str]) {
+  tab.finger_down(stone(names[0]), 20.0, 20.0)
+  for name in names[1..] { tab.finger_move(stone(name), 20.0, 20.0) }
+  tab.finger_up()
+}
+
+test "a finger drags over stones on a phone" {
+  tab = open_park()
+  tab.resize(360, 700)
+  slide_finger_over(tab, ["D5", "D4", "D3"])
+  wait(7s)
+  expect text(tab, "#onlookers") == "9 onlookers"
+}
