@@ -106,6 +106,12 @@ fn drag_over(tab: BrowserTab, names: [Str]) {
   }
 }
 
+fn slide_finger_over(tab: BrowserTab, names: [Str]) {
+  tab.finger_down(stone(names[0]), 20.0, 20.0)
+  for name in names[1..] { tab.finger_move(stone(name), 20.0, 20.0) }
+  tab.finger_up()
+}
+
 test "a drag from a bare stone writes, and one from a sign only rewrites" {
   tab = open_park()
   drag_over(tab, ["C3", "D3", "E3", "F3"])
@@ -134,7 +140,9 @@ fn write_and_wipe(tab: BrowserTab, gesture: fn()) -> List<Text> {
   ["1", "c"].map(tool => {
     tab.press(tool)
     gesture()
-    tab.hover(stone("A1"))
+
+    // This clears the line about the stone that's pointed at.
+    for target in [stone("A1"), css("h1")] { tab.hover(target) }
     tab.screen()
   })
 }
@@ -142,11 +150,16 @@ fn write_and_wipe(tab: BrowserTab, gesture: fn()) -> List<Text> {
 test "a drag does just what one click on each of its stones would, and leaves them usable" {
   set_time_limit(120s)
   path = each("D4", "D4 D3 C3", "D4 D3 C3 C4 D4", "D4 D3 C3 D3").words().list()
+  is_finger = each(false, true)
   tab = open_park()
   tab.click("Pause")
   dragged = write_and_wipe(tab, () => {
-    drag_over(tab, path)
-    tab.pointer_up()
+    if is_finger {
+      slide_finger_over(tab, path)
+    } else {
+      drag_over(tab, path)
+      tab.pointer_up()
+    }
   })
 
   tab.press_in(stone("D4"), "enter")
@@ -205,16 +218,19 @@ test "a tap writes one sign" {
   expect text(tab, "#sign-gather .written") == "written 2×"
 }
 
-fn slide_finger_over(tab: BrowserTab, names: [Str]) {
-  tab.finger_down(stone(names[0]), 20.0, 20.0)
-  for name in names[1..] { tab.finger_move(stone(name), 20.0, 20.0) }
-  tab.finger_up()
-}
-
 test "a finger drags over stones on a phone" {
   tab = open_park()
   tab.resize(360, 700)
   slide_finger_over(tab, ["D5", "D4", "D3"])
   wait(7s)
   expect text(tab, "#onlookers") == "9 onlookers"
+}
+
+test "a pinch presses no stone" {
+  tab = open_park()
+  tab.finger_down(stone("C3"), 20.0, 20.0)
+  tab.finger_down(stone("D4"), 20.0, 20.0, finger: 2)
+  tab.finger_move(stone("E5"), 20.0, 20.0, finger: 2)
+  for finger in [1, 2] { tab.finger_up(finger: finger) }
+  expect ["C3", "D4", "E5"].map(name => label(tab, name)) == ["C3: bare", "D4: bare", "E5: bare"]
 }
