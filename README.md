@@ -12,7 +12,7 @@ It's written in Stet, whose pages are experimental. It has been tried only in Ch
 
 Choose a sign, then click or drag over bare stones. Click a sign to rewrite it before the bar under it runs out. Applause brings volunteers, and a volunteer with a Pupil sign does the rewriting for you. Practice makes signs cheaper and quicker, teaches new ones, and grows the square from 9 stones to 49. A day lasts two to four minutes, and the last seal takes 50,000 applause in one day.
 
-The keys are 1 to 7 for the signs, R to rewrite the driest, W to fetch water, C for the cloth, P to pause and H to hurry. The arrows and Enter work on the stones.
+The keys are 1 to 7 for the signs, R to rewrite the driest, W to fetch water, C for the cloth, P to pause and H to hurry. The arrows and Enter work on the stones. On a phone, a finger on the square writes, so scroll from outside it.
 
 ## The rules that it keeps
 

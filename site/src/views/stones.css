@@ -9,6 +9,7 @@
   display: grid;
   grid-template: repeat(7, 1fr) / repeat(7, 1fr);
   user-select: none;
+  touch-action: pinch-zoom;
 }
 
 button {
@@ -20,7 +21,6 @@ button {
   border-radius: 8%;
   background: none;
   cursor: pointer;
-  touch-action: manipulation;
 }
 
 button.unswept { cursor: not-allowed }

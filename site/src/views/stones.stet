@@ -1,4 +1,5 @@
 // Clear buttons lie over the canvas's stones, so that a keyboard or a screen reader can use them.
+import browser
 import ../hand
 import ../rules/square { Place, side }
 import ../session
@@ -6,7 +7,7 @@ import ../words
 
 // A drag keeps to stones like its first, so that sweeping over signs to rewrite them doesn't fill
 // the gaps between them.
-data Drag { start: Place, is_on_bare: Bool }
+data Drag { pointer: Int, start: Place, is_on_bare: Bool }
 
 var drag: Drag? = none
 var tab_stop = square.center
@@ -31,8 +32,8 @@ pub view Stones() {
         aria-label={words.stone(stone)}
         tabindex={if stone.place == @tab_stop { 0 } else { -1 }}
         on.click={click(stone.place, event)}
-        on.pointerdown={if event.button == 0 { begin_drag(stone.place) }}
-        on.pointerenter={enter(stone.place)}
+        on.pointerdown={if event.button == 0 { begin_drag(stone.place, event) }}
+        on.pointerenter={enter(stone.place, event)}
         on.focus={@tab_stop = stone.place}
         on.keydown={step_from(stone.place, event)}
       ></button>
@@ -49,14 +50,28 @@ fn click(place: Place, event: PointerEvent) {
   hand.press(place)
 }
 
-fn begin_drag(start: Place) {
-  @drag = Drag { start, is_on_bare: hand.tool != :cloth and session.stones[start].kind() is none }
+fn begin_drag(start: Place, event: PointerEvent) {
   @has_moved = false
+
+  // A second finger makes it a pinch.
+  if @drag is some(held) and held.pointer != event.id {
+    @drag = none
+    return
+  }
+
+  is_on_bare = hand.tool != :cloth and session.stones[start].kind() is none
+  @drag = Drag { pointer: event.id, start, is_on_bare }
+
+  // The browser ties a finger to the stone that it lands on, so no other would hear it enter.
+  if document.get_element_by_id("stone-{start}") is some(button) {
+    if button.has_pointer_capture(event.id) { button.release_pointer_capture(event.id) }
+  }
 }
 
-fn enter(place: Place) {
+fn enter(place: Place, event: PointerEvent) {
   hand.point_at(place)
   held = copy @drag else return
+  if held.pointer != event.id { return }
   if not @has_moved { drag_across(held.start, held) }
   drag_across(place, held)
   @has_moved = true
