@@ -65,6 +65,21 @@ test "two tabs that play at once both add to the practice, and an idle one follo
   expect text(first, "#sign-gather .written") == "written 3×"
 }
 
+test "the forecast is right when two tabs have played the same day" {
+  set_time_limit(120s)
+  tabs = [open_park(), open_park()]
+  for tab in tabs { tab.click(stone("D4")) }
+  for tab in tabs {
+    tab.click("End the day")
+    tab.click("Pack up")
+  }
+
+  wait(2s)
+  expect text(tabs[1], "#forecast") == "Tomorrow: Showery"
+  tabs[1].click("Next morning")
+  expect text(tabs[1], "header h2") == "Day 3 Showery"
+}
+
 test "practice reaches the next morning even if the browser can't save it" {
   tab = open_park()
   tab.set_storage_full(true)
