@@ -1,6 +1,6 @@
 // Page tests of what lasts: through an evening, a shower, a reload and a second tab.
 import test_tabs { css, wait }
-import ./playing { label, open_later, open_park, stone, text, write }
+import ./playing { label, open_later, open_park, stone, store_diary, text, write }
 
 with test_tabs
 
@@ -78,6 +78,23 @@ test "the forecast is right when two tabs have played the same day" {
   expect text(tabs[1], "#forecast") == "Tomorrow: Showery"
   tabs[1].click("Next morning")
   expect text(tabs[1], "header h2") == "Day 3 Showery"
+}
+
+test "the morning is as the evening says, whatever another tab has saved and whenever" {
+  set_time_limit(120s)
+  ((day_number, gathers), delay) = (each((1, 0), (1, 60), (5, 400)), each(0s, 2s))
+  tab = open_later(1, 10)
+  tab.click(stone("D4"))
+  tab.click("End the day")
+  tab.click("Pack up")
+  wait(delay)
+  store_diary(tab, day_number, gathers)
+  wait(2s - delay)
+  (forecast, reach) = (text(tab, "#forecast"), text(tab, "#reach"))
+
+  tab.click("Next morning")
+  (weather, swept) = (text(tab, "header h2 small"), tab.count(css(".stones > :not(.unswept)")))
+  expect forecast == "Tomorrow: {weather}" and reach.starts_with("You'll have {swept} stones")
 }
 
 test "practice reaches the next morning even if the browser can't save it" {

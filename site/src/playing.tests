@@ -13,12 +13,17 @@ pub fn open_park() -> BrowserTab {
 
 // Opens the morning of a later day, for someone who has written Gather this many times.
 pub fn open_later(day_number: Int, gathers: Int) -> BrowserTab {
-  days = List.filled(day_number - 1, Entry { weather: :mild, applause: 900, signs_finished: 5 })
   tab = open_blank_tab()
-  tab.store(:local, "diary", json.encode(Diary { practice: practiced(:gather, gathers), days }))
+  store_diary(tab, day_number, gathers)
   tab.visit("/")
   tab.set_frame_rate(4)
   tab
+}
+
+// A page that's open hears this as another tab's save.
+pub fn store_diary(tab: BrowserTab, day_number: Int, gathers: Int) {
+  days = List.filled(day_number - 1, Entry { weather: :mild, applause: 900, signs_finished: 5 })
+  tab.store(:local, "diary", json.encode(Diary { practice: practiced(:gather, gathers), days }))
 }
 
 // The button over the stone with a name such as "D4".
