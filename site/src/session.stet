@@ -38,17 +38,26 @@ pub fn toggle_pause() { @is_paused = not @is_paused }
 
 pub fn toggle_hurry() { @is_hurried = not @is_hurried }
 
+// The game that the next morning would begin with, going by what's saved now.
+pub fn tomorrow() -> Game { morning(@today.number + 1) }
+
+fn morning(earliest_day: Int) -> Game {
+  var woken = @current
+  woken.wake(max(earliest_day, @record.next_day()), @record.practice)
+  woken
+}
+
 pub fn next_morning() {
-  if @today.sky.is_evening() { wake(@today.number + 1) }
+  if @today.sky.is_evening() { wake_to(tomorrow()) }
 }
 
 // A day that's under way is left alone, and catches up in the morning.
 fn follow_other_tab() {
-  if not @today.has_begun { wake(@today.number) }
+  if not @today.has_begun { wake_to(morning(@today.number)) }
 }
 
-fn wake(earliest_day: Int) {
-  @current.wake(max(earliest_day, @record.next_day()), @record.practice)
+fn wake_to(take woken: Game) {
+  @current = woken
   @morning_skill = @skill
   @is_paused = false
   @is_hurried = false

@@ -2,7 +2,6 @@
 import widgets/dialog
 import ../rules/diary
 import ../rules/kinds { Kind }
-import ../rules/sky
 import ../rules/square
 import ../session
 import ../words
@@ -74,8 +73,9 @@ view Lessons() {
 }
 
 view Tomorrow() {
-  live weather = sky.forecast(session.today.number + 1)
-  live reach = square.reach_for(session.skill.total())
+  live next = session.tomorrow()
+  live weather = @next.today.sky.weather
+  live reach = @next.today.reach
   live gained = square.swept_count(@reach) - square.swept_count(session.today.reach)
 
   <section>
@@ -85,7 +85,7 @@ view Tomorrow() {
       "You'll have {square.swept_count(@reach)} stones"
       if @gained > 0 { ", {@gained} more than today." } else { "." }
       if square.practice_needed.get(@reach + 1) is some(needed) {
-        " The next four take {(needed - session.skill.total()).with_noun("more sign", "more signs")}."
+        " The next four take {(needed - @next.practice.total()).with_noun("more sign", "more signs")}."
       }
     </p>
   </section>
