@@ -97,6 +97,17 @@ test "the morning is as the evening says, whatever another tab has saved and whe
   expect forecast == "Tomorrow: {weather}" and reach.starts_with("You'll have {swept} stones")
 }
 
+test "a tab stays paused while another finishes a sign" {
+  set_time_limit(120s)
+  (playing, paused) = (open_park(), open_park())
+  playing.click(stone("D4"))
+  paused.click("Pause")
+  wait(3s)
+  paused.click(stone("D4"))
+  wait(1s)
+  expect label(paused, "D4") == "D4: Gather, planned"
+}
+
 test "practice reaches the next morning even if the browser can't save it" {
   tab = open_park()
   tab.set_storage_full(true)
