@@ -108,6 +108,23 @@ test "a tab stays paused while another finishes a sign" {
   expect label(paused, "D4") == "D4: Gather, planned"
 }
 
+test "whatever is switched on outlasts another tab's save, and the clock's buttons last a day" {
+  set_time_limit(120s)
+  (has_begun, day_number) = (each(false, true), each(1, 4))
+  tab = open_park()
+  if has_begun { tab.click(stone("D4")) }
+  for key in ["p", "h", "2"] { tab.press(key) }
+  store_diary(tab, day_number, 3)
+  for button in ["Pause", "Hurry", css("#sign-spring")] {
+    expect tab.attribute(button, "aria-pressed") == "true"
+  }
+
+  for button in [stone("D3"), "End the day", "Pack up"] { tab.click(button) }
+  wait(2s)
+  tab.click("Next morning")
+  for button in ["Pause", "Hurry"] { expect tab.attribute(button, "aria-pressed") == "false" }
+}
+
 test "practice reaches the next morning even if the browser can't save it" {
   tab = open_park()
   tab.set_storage_full(true)
