@@ -48,7 +48,10 @@ fn morning(earliest_day: Int) -> Game {
 }
 
 pub fn next_morning() {
-  if @today.sky.is_evening() { wake_to(tomorrow()) }
+  if not @today.sky.is_evening() { return }
+  wake_to(tomorrow())
+  @is_paused = false
+  @is_hurried = false
 }
 
 // A day that's under way is left alone, and catches up in the morning.
@@ -59,8 +62,6 @@ fn follow_other_tab() {
 fn wake_to(take woken: Game) {
   @current = woken
   @morning_skill = @skill
-  @is_paused = false
-  @is_hurried = false
 }
 
 task keep_time {
