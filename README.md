@@ -32,7 +32,9 @@ The rules are in site/src/rules, the canvas in site/src/scene, and the controls 
 - Proved: a tick raises each count by exactly the number of stones on which a sign of that kind has just had its last stroke laid, going by the water on the pavement. The day's list of finished signs has each of those once, and nothing else. No move, sunset or shower changes a count, and a new morning never lowers one.
 - Only tested: that practice is saved across reloads and tabs.
 
-It's also proved that evening and rain leave the pavement bare, that the bucket never goes below empty or above full, and that a sign is never free. Practice never makes one dearer, and each of the first 4,000 of a kind makes the next cheaper, though soon by less than the milliliter that the page shows. Everything that the page draws or says is only tested, and no test listens to the sound. The proofs say nothing about a tick that panics.
+It's also proved that evening and rain leave the pavement bare, that the bucket never goes below empty or above full, and that a sign is never free. Practice never makes one dearer, and each of the first 4,000 of a kind makes the next cheaper, though soon by less than the milliliter that the page shows.
+
+These are only tested: that a click plans the right sign and the calligrapher goes on to write it, that the cloth wipes just its own stone, when it rains, the page's clock, and everything that the page draws or says. No test listens to the sound. The proofs say nothing about a tick that panics.
 
 rules/full_square.tests plays the second week from dawn to dusk, on all 49 stones with up to seven helpers, and then days with stray clicks and wipes. A referee with its own geometry and arithmetic checks the practice in every tick, and in each dry one the applause, the drying, the posts, and every helper's choice and pace.
 
