@@ -8,6 +8,13 @@ An idle game whose upgrades are written in water. You're a park calligrapher wit
 
 It's written in Stet, whose pages are experimental. It has been tried only in Chromium.
 
+## Questions for the owner
+
+1. **Should a helper who can't pay for the soonest sign take a cheaper one?** Today they wait, so one Crane that's too dear idles them while their own Pupil and the cheaper signs dry.
+2. **Should your request outlast a helper who takes it over?** Today it's dropped as they begin that stone, so if they then lose their Pupil, nobody rewrites the sign.
+3. **Should the page say when a save can't be read?** Today one bad entry silently starts a new game, and the old text is kept in the browser under `diary.unread`. A save that's edited by hand so that its counts add up to 2^63 or more is read, and makes the page panic on every load.
+4. **Is the browser's ordinary storage safe enough for practice?** A browser that's killed can lose its last minute of saves, and two tabs that save within milliseconds can lose one. Sturdier storage would mean moving everyone's save.
+
 ## How to play
 
 Choose a sign, then click or drag over bare stones. Click a sign to rewrite it before the bar under it runs out. Applause brings volunteers, and a volunteer with a Pupil sign does the rewriting for you. Practice makes signs cheaper and quicker, teaches new ones, and grows the square from 9 stones to 49. A day lasts two to four minutes, and the last seal takes 50,000 applause in one day.
@@ -44,7 +51,7 @@ rules/full_square.tests plays the second week from dawn to dusk, on all 49 stone
 - A sign is paid for when it's begun. If rain, evening or a dried Pupil interrupts it, the water is lost and it doesn't count. Helpers' signs count as practice.
 - Rain washes every sign away and fills the bucket. Applause is doubled for the rest of that day.
 - The day goes on silently in a hidden tab, unless it's paused, and evening waits for you. Its practice is saved as it goes. If the browser freezes the tab, the day catches up when it wakes.
-- Only practice and the diary are saved, so a reload starts the same day again. A tab whose day is under way picks up another tab's practice the next morning.
+- Only practice and the diary are saved, so a reload starts the same day again. A tab whose day is under way picks up another tab's practice the next morning. If two tabs play the same day, the diary counts two days.
 - The park draws one figure for each onlooker until it's full, at a little over 200.
 
 ## Stet's parts
