@@ -20,6 +20,14 @@ pub fn open_later(day_number: Int, gathers: Int) -> BrowserTab {
   tab
 }
 
+pub fn open_saved(save: Str) -> BrowserTab {
+  tab = open_blank_tab()
+  tab.store(:local, "diary", save)
+  tab.visit("/")
+  tab.set_frame_rate(4)
+  tab
+}
+
 // A page that's open hears this as another tab's save.
 pub fn store_diary(tab: BrowserTab, day_number: Int, gathers: Int) {
   days = List.filled(day_number - 1, Entry { weather: :mild, applause: 900, signs_finished: 5 })

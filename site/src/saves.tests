@@ -1,0 +1,70 @@
+// Page tests of a save that has been damaged.
+import test_tabs { css, wait }
+import ./playing { open_park, open_saved, stone, text }
+
+with test_tabs
+
+const broken_line = `{"practice": {"counts": [["gather", 500]]}, "days": [{"weather": "mild"}, {"weather": "sunny", "applause": 900, "signs_finished": 5}]}`
+
+const huge_count =
+  `{"practice": {"counts": [["gather", 9223372036854775807], ["spring", 1]]}, "days": []}`
+
+const negative_count = `{"practice": {"counts": [["gather", -60], ["spring", 20]]}, "days": []}`
+
+const about_diary = "Your saved diary was damaged. What could be read is kept."
+const about_practice = "Your saved practice was damaged. What could be read is kept."
+
+const about_neither =
+  "Neither your saved practice nor your diary could be read, so both start again."
+
+fn notices(tab: test_tabs.BrowserTab) -> Text {
+  text(tab, ".toast[data-kind=warning] > :not(button)")
+}
+
+test "a broken diary line costs only that line" {
+  tab = open_saved(broken_line)
+  expect text(tab, "header h2") == "Day 2 Sunny"
+  expect text(tab, "#sign-gather :is(.written, .cost)") == "written 500×|194 ml"
+  expect notices(tab) == about_diary
+  tab.click("Diary")
+  expect text(tab, "tbody :is(th, td)") == "1|Sunny|5|900"
+  tab.press("escape")
+
+  tab.click(stone("D4"))
+  wait(2s)
+  tab.reload()
+  expect text(tab, "#sign-gather .written") == "written 501×" and notices(tab) == ""
+  expect tab.stored(:local, "diary.replaced") == broken_line
+}
+
+test "a count that's too large is read as a billion, and the day can be played" {
+  set_time_limit(120s)
+  tab = open_saved(huge_count)
+  expect text(tab, "header h2") == "Day 1 Mild" and tab.count(css(".stones > :not(.unswept)")) == 49
+  expect text(tab, "#sign-gather :is(.written, .cost)") == "written 1,000,000,000×|160 ml"
+  expect text(tab, "#sign-spring .written") == "written 1×" and notices(tab) == about_practice
+  tab.click(stone("D4"))
+  tab.hide()
+  wait(5m)
+  tab.show()
+  wait(2s)
+  expect text(tab, "dialog h2") == "Evening, day 1" and text(tab, "dialog li strong") == "Gather +1"
+}
+
+test "a negative count is read as 0, and the others stay" {
+  tab = open_saved(negative_count)
+  expect text(tab, "#sign-gather :is(.written, .cost)") == "written 0×|480 ml"
+  expect text(tab, "#sign-spring :is(.written, .cost)") == "written 20×|450 ml"
+  expect notices(tab) == about_practice
+}
+
+test "text that can't be read at all starts a new game, and is kept" {
+  tab = open_saved("not a diary")
+  expect text(tab, "header h2") == "Day 1 Mild" and text(tab, ".written") == "written 0×|written 0×"
+  expect notices(tab) == about_neither
+  tab.click(stone("D4"))
+  wait(3s)
+  expect tab.stored(:local, "diary.unread") == "not a diary"
+}
+
+test "a first visit has no notice" { expect open_park().count(css(".toast")) == 0 }
