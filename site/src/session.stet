@@ -4,6 +4,7 @@ import ./rules/diary { Diary }
 import ./rules/engine { Engine }
 import ./rules/game { Game, Move }
 import ./rules/kinds { Kind }
+import ./rules/salvage
 import ./rules/survey
 import ./rules/units { ticks_per_second }
 import ./sound
@@ -11,7 +12,7 @@ import ./sound
 const tick_length = 1s / ticks_per_second
 pub const hurried_speed = 3
 
-live saved = storage.slot("diary", Diary {}, on.outside_change: follow_other_tab())
+live saved = storage.slot("diary", Diary {}, from_text: readable_part, on.outside_change: follow_other_tab())
 
 var current = Game(@saved.value.next_day(), @saved.value.practice)
 pub var morning_skill = @saved.value.practice
@@ -24,6 +25,8 @@ pub live today = @current.today
 pub live skill = @current.practice
 pub live running = Engine(@today.ground)
 pub live stones = survey.stones(@today, @running)
+
+fn readable_part(text: Str) -> Diary? { salvage.read(text)?.diary }
 
 pub fn play(move: Move) {
   was_evening = @today.sky.is_evening()

@@ -1,0 +1,127 @@
+import ./diary { Entry }
+import ./sky { Weather }
+
+type SoundCount = Int where 0 <= it <= 1_000_000_000
+data Line { weather: Weather, applause: u32, signs_finished: u16 }
+
+fn count_text(kind: Kind, count: Int) -> Text { "[\"{kind.name}\", {count}]" }
+
+fn entries(lines: [Line]) -> List<Entry> {
+  lines.map(it => Entry {
+    weather: it.weather,
+    applause: it.applause,
+    signs_finished: it.signs_finished,
+  })
+}
+
+fn save_of(counts: [Text], lines: [Text]) -> Text {
+  `{"practice": {"counts": [` + counts.join(", ") + `]}, "days": [` + lines.join(", ") + "]}"
+}
+
+fn counts_in(found: Salvage) -> List<Int> { Kind.all.map(kind => found.diary.practice.count(kind)) }
+
+fn salvaged(text: Str) -> Salvage { read(text) else panic("some of it can be read") }
+
+// None of these is a count or a diary line. Those in the last row spoil the JSON around them too.
+const ruins: List<Text> = [
+  "null",
+  "7",
+  `"days"`,
+  "[]",
+  `{}`,
+  `["dragon", 5]`,
+  `["hush"]`,
+  `["hush", -1]`,
+  `["hush", 2.5]`,
+  `["hush", "5"]`,
+  `["hush", null]`,
+  `["hush", -1e30]`,
+  `["hush", 1, 2]`,
+  `"\ud800"`,
+  `{"weather": "mild"}`,
+  `{"weather": "snow", "applause": 1, "signs_finished": 1}`,
+  `{"weather": "mild", "applause": -1, "signs_finished": 1}`,
+  `{"weather": "mild", "applause": 1, "signs_finished": -1}`,
+  `{"weather": "mild", "applause": 1e30, "signs_finished": 1}`,
+  `{"weather": "mild", "weather": "gale", "applause": 1, "signs_finished": 1}`,
+  `["hush", NaN]`,
+  `["hush", 5`,
+  `{"weather": "mi`,
+  "[",
+  "]",
+  `{`,
+  "}",
+  `"`,
+  ",",
+  "oops",
+]
+
+test "every sound entry is kept among ruined ones, and just the damaged parts are named" (
+  counts: Map<Kind, SoundCount>,
+  lines: List<Line>,
+  bad_count: (u8, u8)?,
+  bad_line: (u8, u8)?,
+) {
+  var count_texts = counts.map(count_text), line_texts = entries(lines).map(it => json.encode(it))
+  if bad_count is some((at, ruin)) {
+    count_texts.insert(Int(at) % (counts.size + 1), ruins[Int(ruin) % ruins.size])
+  }
+
+  if bad_line is some((at, ruin)) {
+    line_texts.insert(Int(at) % (lines.size + 1), ruins[Int(ruin) % ruins.size])
+  }
+
+  found = read(save_of(count_texts, line_texts)) else {
+    expect counts.is_empty() and lines.is_empty() and bad_count is not none and bad_line is not none
+    return
+  }
+
+  expect counts_in(found) == Kind.all.map(kind => counts.get(kind) else 0)
+  expect found.diary.days == entries(lines)
+  expect found.is_practice_damaged == (bad_count is not none)
+  expect found.is_diary_damaged == (bad_line is not none)
+}
+
+// Each way to drop, replace or add one character.
+fn slips(text: Str) -> List<Text> {
+  var all = List<Text>()
+  for at in 0..text.size {
+    for stray in ["", "[", "]", `{`, "}", `"`, `\`, ",", ":", "-", "x"] {
+      all.extend([text[..at] + stray + text[at + 1..], text[..at] + stray + text[at..]])
+    }
+  }
+
+  all
+}
+
+test "a slip anywhere in one entry costs no other" {
+  counts = [count_text(:gather, 500), count_text(:spring, 20), count_text(:canopy, 3)]
+  days =
+    [Weather.mild, :sunny, :gale].map(weather => Entry { weather, applause: 90, signs_finished: 5 })
+  lines = days.map(it => json.encode(it))
+  harmed = each(0..3)
+  for slip in slips(counts[harmed]) {
+    var texts = copy counts
+    texts[harmed] = slip
+    found = salvaged(save_of(texts, lines))
+    expect found.diary.days == days and not found.is_diary_damaged
+    for i, count in [500, 20, 3] { expect i == harmed or counts_in(found)[i] == count }
+  }
+
+  for slip in slips(lines[harmed]) {
+    var texts = copy lines
+    texts[harmed] = slip
+    found = salvaged(save_of(counts, texts))
+    expect counts_in(found) == [500, 20, 3, 0, 0, 0, 0] and not found.is_practice_damaged
+    expect found.diary.days.filter(it => it.weather != days[harmed].weather)
+      == days.filter(it => it != days[harmed])
+    expect found.diary.days.size == 3 or found.is_diary_damaged
+  }
+}
+
+test "a count above a billion is read as a billion, however it's written" {
+  written = each("1000000001", "9223372036854775807", "9223372036854775808", "1e30", "1e999")
+  found = salvaged(save_of(["[\"gather\", {written}]", count_text(:spring, 1_000_000_000)], []))
+  expect counts_in(found) == [1_000_000_000, 1_000_000_000, 0, 0, 0, 0, 0]
+  expect found.is_practice_damaged and not found.is_diary_damaged
+}
