@@ -12,8 +12,6 @@ It's written in Stet, whose pages are experimental. It has been tried only in Ch
 
 1. **Should a helper who can't pay for the soonest sign take a cheaper one?** Today they wait, so one Crane that's too dear idles them while their own Pupil and the cheaper signs dry.
 2. **Should your request outlast a helper who takes it over?** Today it's dropped as they begin that stone, so if they then lose their Pupil, nobody rewrites the sign.
-3. **Should the page say when a save can't be read?** Today one bad entry silently starts a new game, and the old text is kept in the browser under `diary.unread`. A save that's edited by hand so that its counts add up to 2^63 or more is read, and makes the page panic on every load.
-4. **Is the browser's ordinary storage safe enough for practice?** A browser that's killed can lose its last minute of saves, and two tabs that save within milliseconds can lose one. Sturdier storage would mean moving everyone's save.
 
 ## How to play
 
@@ -39,6 +37,10 @@ The rules are in site/src/rules, the canvas in site/src/scene, and the controls 
 - Proved: a tick raises each count by exactly the number of stones on which a sign of that kind has just had its last stroke laid, going by the water on the pavement. The day's list of finished signs has each of those once, and nothing else. No move, sunset or shower changes a count, and a new morning never lowers one.
 - Only tested: that practice is saved across reloads and tabs.
 
+**No save stops the page from opening, and damage to one entry never costs another.**
+- Proved: reading a save never panics, whatever its text, and gives no count above a billion. Saving raises each count by the signs that were finished, up to that limit.
+- Only tested: that every entry which can be read is kept, that the notice names the right parts, that the damaged text is kept, and that the page goes on to open.
+
 It's also proved that evening and rain leave the pavement bare, that the bucket never goes below empty or above full, and that a sign is never free. Practice never makes one dearer, and each of the first 4,000 of a kind makes the next cheaper, though soon by less than the milliliter that the page shows.
 
 These are only tested: that a click plans the right sign and the calligrapher goes on to write it, that the cloth wipes just its own stone, when it rains, the page's clock, and everything that the page draws or says. No test listens to the sound. The proofs say nothing about a tick that panics.
@@ -53,6 +55,19 @@ rules/full_square.tests plays the second week from dawn to dusk, on all 49 stone
 - The day goes on silently in a hidden tab, unless it's paused, and evening waits for you. Its practice is saved as it goes. If the browser freezes the tab, the day catches up when it wakes.
 - Only practice and the diary are saved, so a reload starts the same day again. A tab whose day is under way picks up another tab's practice the next morning. If two tabs play the same day, the diary counts two days.
 - The park draws one figure for each onlooker until it's full, at a little over 200.
+
+## Saves
+
+Practice and the diary are kept in the browser's ordinary storage, which has two limits. A browser that's killed can lose its last minute of saves, and two tabs that save within milliseconds of each other can lose one.
+
+A save holds at most a billion signs of each kind. Beyond that, a count still rises on the page, but a reload brings it back to a billion.
+
+A damaged save keeps all that can be read, even if its JSON is broken or cut short.
+- A damaged diary line, such as one with a missing or negative number, is left out. The day's number follows from the lines that remain.
+- A damaged count is read as 0, and one above a billion as a billion. Of two counts for one sign, the higher stands.
+- Text in which nothing can be read starts a new game.
+- A notice says whether practice, the diary or both were affected, until it's dismissed. It comes on each load until the game has saved again.
+- Before that save, the damaged text is copied to the key `diary.replaced`, or to `diary.unread` if none of it could be read. Each key holds the latest such text, if the browser has room.
 
 ## Stet's parts
 

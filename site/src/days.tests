@@ -171,7 +171,7 @@ test "a hidden tab saves what a watched one does, whenever it's hidden and at an
   expect (hidden.stored(:local, "diary") is none) == (button == "Pause")
 }
 
-test "a damaged save starts a new game" {
+test "a damaged count makes no sign dearer" {
   tab = open_park()
   tab.store(:local, "diary", `{"practice": {"counts": [["gather", -60]]}}`)
   tab.reload()

@@ -1,6 +1,6 @@
 // Page tests of a save that has been damaged.
 import test_tabs { css, wait }
-import ./playing { open_park, open_saved, stone, text }
+import ./playing { open_park, open_saved, stone, text, write }
 
 with test_tabs
 
@@ -68,3 +68,48 @@ test "text that can't be read at all starts a new game, and is kept" {
 }
 
 test "a first visit has no notice" { expect open_park().count(css(".toast")) == 0 }
+
+test "the notice names both parts, and stays through a save and a night until it's dismissed" {
+  set_time_limit(120s)
+  tab = open_saved(broken_line.replace("500", "-1"))
+  tab.click(stone("D4"))
+  wait(3s)
+  for button in ["End the day", "Pack up"] { tab.click(button) }
+  wait(30s)
+  tab.click("Next morning")
+  expect notices(tab) == "Your saved practice and diary were damaged. What could be read is kept."
+  tab.click("Dismiss")
+  tab.click(stone("D4"))
+  wait(3s)
+  expect tab.count(css(".toast")) == 0
+}
+
+test "damage that comes while the page is open is told once, and its text outlasts later saves" {
+  set_time_limit(120s)
+  (save, notice, key) = each(
+    (broken_line, about_diary, "diary.replaced"),
+    (broken_line.replace(`"mild"}`, `"mi`), about_diary, "diary.replaced"),
+    (huge_count, about_practice, "diary.replaced"),
+    (negative_count, about_practice, "diary.replaced"),
+    ("not a diary", about_neither, "diary.unread"),
+  )
+  tab = open_park()
+  write(tab, :gather, ["D4"])
+  write(tab, :spring, ["D3"])
+  is_heard = each(true, false)
+  tab.store(:local, "diary", save, is_heard: is_heard)
+  if is_heard { expect notices(tab) == notice }
+  tab.hide()
+  wait(6s)
+  tab.show()
+  expect notices(tab) == notice
+  tab.reload()
+  expect notices(tab) == "" and tab.stored(:local, key) == save
+}
+
+test "the largest numbers that a diary line can hold stop nothing" {
+  most = "{Int.max_value()}"
+  tab = open_saved(broken_line.replace("900", most).replace(": 5}", ": {most}\}"))
+  tab.click("Diary")
+  expect text(tab, "tbody :is(th, td)") == "1|Sunny|{most}|9,223,372,036,854,775,807"
+}

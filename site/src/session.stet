@@ -1,5 +1,6 @@
 // The game that's being played, the clock that drives it, and the diary that it's saved in.
 import storage
+import widgets/toasts
 import ./rules/diary { Diary }
 import ./rules/engine { Engine }
 import ./rules/game { Game, Move }
@@ -8,11 +9,16 @@ import ./rules/salvage
 import ./rules/survey
 import ./rules/units { ticks_per_second }
 import ./sound
+import ./words
 
 const tick_length = 1s / ticks_per_second
 pub const hurried_speed = 3
 
-live saved = storage.slot("diary", Diary {}, from_text: readable_part, on.outside_change: follow_other_tab())
+const save_key = "diary"
+
+// Before it saves over damaged text, the slot copies that to "diary.replaced" or "diary.unread".
+live saved =
+  storage.slot(save_key, Diary {}, from_text: readable_part, on.outside_change: follow_other_tab())
 
 var current = Game(@saved.value.next_day(), @saved.value.practice)
 pub var morning_skill = @saved.value.practice
@@ -25,8 +31,6 @@ pub live today = @current.today
 pub live skill = @current.practice
 pub live running = Engine(@today.ground)
 pub live stones = survey.stones(@today, @running)
-
-fn readable_part(text: Str) -> Diary? { salvage.read(text)?.diary }
 
 pub fn play(move: Move) {
   was_evening = @today.sky.is_evening()
@@ -89,12 +93,34 @@ fn advance(ticks: Int) {
   for _ in 0..ticks { finished.append(@current.tick().map(sign => sign.kind)) }
 
   // Adding to what's saved, and not replacing it, keeps what another tab has earned.
-  if not finished.is_empty() { @saved.change(it => it.practice.record_all(finished)) }
+  if not finished.is_empty() { save(it => it.record_all(finished)) }
   if @today.sky.is_evening() { save_day() }
   if finished.last() is some(kind) { sound.drip(kind) }
 }
 
 fn save_day() {
   entry = diary.entry_for(@today)
-  @saved.change(it => it.days.push(entry))
+  save(it => it.days.push(entry))
+}
+
+fn save(change: pure fn(edit Diary)) {
+  report_damage()
+  @saved.change(change)
+  @checked_text = Storage.get(:local, save_key)
+}
+
+fn readable_part(text: Str) -> Diary? { salvage.read(text)?.diary }
+
+// The slot doesn't tell of new text that gives the same value, so this watches the text itself.
+live other_tabs = storage.watch(save_key, on.outside_change: report_damage())
+var checked_text: Text? = none
+
+task check_first_save { report_damage() }
+
+fn report_damage() {
+  text = Storage.get(:local, save_key) else return
+  if text == @checked_text { return }
+  @checked_text = text
+  notice = words.damage(salvage.read(text)) else return
+  toasts.show(notice, kind: :warning, duration: 0s)
 }

@@ -3,6 +3,7 @@ import ./rules/day { Day, Refusal }
 import ./rules/engine { Engine, Working }
 import ./rules/kinds { Kind }
 import ./rules/units { ml, ticks_per_second }
+import ./rules/salvage { Salvage }
 import ./rules/sky { Weather }
 import ./rules/square
 import ./rules/survey { Stone }
@@ -58,6 +59,21 @@ pub table outlook(weather: Weather) -> Str {
   :overcast  => "Signs will last a long time."
   :scorching => "Nothing will last outside the shade."
   :gale      => "Nothing will last without a Hush in its row."
+}
+
+// The notice about a save from which `found` was read, if it needs one.
+pub fn damage(found: Salvage?) -> Text? {
+  kept = found
+    else return "Neither your saved practice nor your diary could be read, so both start again."
+
+  parts = match (kept.is_practice_damaged, kept.is_diary_damaged) {
+    (false, false) => return none
+    (true, false) => "practice was"
+    (false, true) => "diary was"
+    (true, true) => "practice and diary were"
+  }
+
+  "Your saved {parts} damaged. What could be read is kept."
 }
 
 pub table refusal(why: Refusal) -> Str {

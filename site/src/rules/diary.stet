@@ -1,8 +1,12 @@
 // What's saved in the browser. Only the practice in it makes the next day any easier.
 import json { Json }
 import ./day { Day }
+import ./kinds { Kind }
 import ./practice { Practice }
 import ./sky { Weather }
+
+// The most signs of one kind that a save can hold.
+pub const count_limit = 1_000_000_000
 
 pub data Entry { weather: Weather, applause: Int, signs_finished: Int }
 pub Entry is Json
@@ -15,6 +19,20 @@ pub fn entry_for(today: Day) -> Entry {
     weather: today.sky.weather,
     applause: today.applause(),
     signs_finished: today.signs_finished,
+  }
+}
+
+// A count stops at the limit, so that the page never takes its own save for a damaged one.
+pub fn Diary.record_all(edit self, finished: [Kind]) {
+  claim @days == old @days
+  claim every kind: Kind {
+    before = (old @practice).count(kind)
+    earned = finished.count(other => other == kind)
+    @practice.count(kind) == max(before, min(before + earned, 1_000_000_000))
+  }
+
+  for kind in finished {
+    if @practice.count(kind) < count_limit { @practice.record(kind) }
   }
 }
 

@@ -43,13 +43,17 @@ pub fn Practice.record_all(edit self, finished: [Kind]) {
   for kind in finished { @record(kind) }
 }
 
+pub fn Practice.raise_to(edit self, kind: Kind, count: Count) {
+  @counts[kind] = max(@count(kind), count)
+}
+
 // Takes on any count that's higher in `other`.
 pub fn Practice.catch_up(edit self, other: Practice) {
   claim every kind: Kind {
     @count(kind) == max((old self).count(kind), other.count(kind))
   }
 
-  for kind in Kind.all { @counts[kind] = max(@count(kind), other.count(kind)) }
+  for kind in Kind.all { @raise_to(kind, other.count(kind)) }
 }
 
 // The water that the next sign of this kind takes.

@@ -1,7 +1,8 @@
 // Reads a save that may have been damaged, and keeps all of it that can be read.
-import json
-import ./diary { Diary }
+import json { Json, RawJson }
+import ./diary { Diary, Entry, count_limit }
 import ./kinds { Kind }
+import ./practice { Practice }
 
 pub data Salvage { diary: Diary, is_practice_damaged: Bool = false, is_diary_damaged: Bool = false }
 
@@ -13,5 +14,75 @@ pub fn read(text: Str) -> Salvage? {
     every kind: Kind { found.diary.practice.count(kind) <= 1_000_000_000 }
   }
 
-  Salvage { diary: try json.try_decode<Diary>(text) }
+  if read_sound(text) is some(whole) { return Salvage { diary: whole } }
+  (counts, lines) = lists_in(text)
+  (practice, is_exact) = read_counts(counts else scraps(text, '[', ']'))
+  days = (lines else scraps(text, '{', '}')).filter_map(read_line)
+  if counts is none and lines is none and practice == Practice() and days.is_empty() { return none }
+  Salvage {
+    diary: Diary { practice, days },
+    is_practice_damaged: counts is none or not is_exact,
+    is_diary_damaged: lines?.size != days.size,
+  }
+}
+
+fn read_sound(text: Str) -> Diary? {
+  whole = json.decode_strict<Diary>(text) catch _ { return none }
+  is_within_limit = Kind.all.all(kind => whole.practice.count(kind) <= count_limit)
+  if is_within_limit and whole.days.all(is_possible) { whole } else { none }
+}
+
+fn is_possible(entry: Entry) -> Bool { entry.applause >= 0 and entry.signs_finished >= 0 }
+
+// A save and its two parts, with the entries left unread.
+data Outline is Json { practice: Counts = Counts { counts: [] }, days: List<RawJson> = [] }
+data PracticePart is Json { practice: Counts }
+data DiaryPart is Json { days: List<RawJson> }
+data Counts is Json { counts: List<RawJson> }
+
+// The list of counts and the list of diary lines. Either is none if it's broken.
+fn lists_in(text: Str) -> (List<RawJson>?, List<RawJson>?) {
+  // A part may be left out, unless there's an unknown name that might be its own, misspelled.
+  outline: Outline? = json.decode_strict<Outline>(text) catch _ { none }
+  if outline is some(whole) { return (whole.practice.counts, whole.days) }
+
+  // One stray character spoils all of a JSON text, so each half is tried alone too.
+  (front, back) = text.cut_text(`"days"`)
+  practice =
+    json.try_decode<PracticePart>(text) else json.try_decode<PracticePart>(front + `"days": []}`)
+  lines =
+    json.try_decode<DiaryPart>(text) else json.try_decode<DiaryPart>(`{"days"` + (back else ""))
+  (practice?.practice.counts, lines?.days)
+}
+
+// What's left of a broken list: whatever is JSON between the innermost of these brackets.
+fn scraps(text: Str, open: u8, close: u8) -> List<RawJson> {
+  var found = List<RawJson>()
+  for piece in text.split(open) {
+    (inside, some(_)) = piece.cut(close) else continue
+    if RawJson.read_json("{Char(open)}{inside}{Char(close)}") is some(entry) { found.push(entry) }
+  }
+
+  found
+}
+
+// Also says whether every count was taken as it's written. Of two for one kind, the higher stands.
+fn read_counts(entries: [RawJson]) -> (Practice, Bool) {
+  var skill = Practice(), exact = Set<Kind>()
+  for entry in entries {
+    (kind, number) = json.try_decode<(Kind, json.Number)>(entry.text()) else continue
+    if number.compare(json.Number.from_int(count_limit)) == 1 {
+      skill.raise_to(kind, count_limit)
+    } else if number.int() is some(count) and 0 <= count <= count_limit {
+      skill.raise_to(kind, count)
+      exact.add(kind)
+    }
+  }
+
+  (skill, exact.size == entries.size)
+}
+
+fn read_line(line: RawJson) -> Entry? {
+  entry = try json.try_decode<Entry>(line.text())
+  if is_possible(entry) { entry } else { none }
 }

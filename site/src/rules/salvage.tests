@@ -45,7 +45,7 @@ const ruins: List<Text> = [
   `{"weather": "mild", "applause": 1e30, "signs_finished": 1}`,
   `{"weather": "mild", "weather": "gale", "applause": 1, "signs_finished": 1}`,
   `["hush", NaN]`,
-  `["hush", 5`,
+  `["hush", `,
   `{"weather": "mi`,
   "[",
   "]",
@@ -71,11 +71,8 @@ test "every sound entry is kept among ruined ones, and just the damaged parts ar
     line_texts.insert(Int(at) % (lines.size + 1), ruins[Int(ruin) % ruins.size])
   }
 
-  found = read(save_of(count_texts, line_texts)) else {
-    expect counts.is_empty() and lines.is_empty() and bad_count is not none and bad_line is not none
-    return
-  }
-
+  found = read(save_of(count_texts, line_texts))
+    else Salvage { diary: Diary {}, is_practice_damaged: true, is_diary_damaged: true }
   expect counts_in(found) == Kind.all.map(kind => counts.get(kind) else 0)
   expect found.diary.days == entries(lines)
   expect found.is_practice_damaged == (bad_count is not none)
@@ -124,4 +121,38 @@ test "a count above a billion is read as a billion, however it's written" {
   found = salvaged(save_of(["[\"gather\", {written}]", count_text(:spring, 1_000_000_000)], []))
   expect counts_in(found) == [1_000_000_000, 1_000_000_000, 0, 0, 0, 0, 0]
   expect found.is_practice_damaged and not found.is_diary_damaged
+}
+
+test "what the page saves reads back as sound" (
+  counts: Map<Kind, SoundCount>,
+  lines: List<Line>,
+  finished: List<Kind>,
+) {
+  var saved = Diary { days: entries(lines) }
+  for kind, count in counts { saved.practice.raise_to(kind, count) }
+  saved.record_all(finished)
+  expect read(json.encode(saved)) == Salvage { diary: saved }
+}
+
+// The Gathers and the days that are kept, and whether the practice and the diary are damaged.
+fn summary(template: Str) -> (Int, Int, Bool, Bool)? {
+  line = `{"weather": "mild", "applause": 9, "signs_finished": 5}`
+  found = try read(template.replace("COUNT", `["gather", 500]`).replace("LINE", line))
+  (counts_in(found)[0], found.diary.days.size, found.is_practice_damaged, found.is_diary_damaged)
+}
+
+test summary {
+  `{"practice": {"counts": [COUNT]}}`     => (500, 0, false, false)
+  `{"days": [LINE]}`                      => (0, 1, false, false)
+  `{"days": [LINE], "practice": {"counts": [COUNT]}, "theme": 2}` => (500, 1, false, false)
+  `{"days": null, "practice": {"counts": [COUNT]}}` => (500, 0, false, true)
+  `{"practice": 7, "days": [LINE]}`       => (0, 1, true, false)
+  `{"practise": {"counts": [COUNT]}, "days": [LINE]}` => (500, 1, true, false)
+  `{"practice": {"counts": [COUNT], "days": [LINE]}}` => (500, 1, false, true)
+  `{"practice": {"counts": [COUNT, ["gather", 9]]}}` => (500, 0, true, false)
+  `{"practice": {"counts": [COUNT]}, "days": [LINE, {"wea` => (500, 1, false, true)
+  `{"practice": {"counts": [COUNT, ["spr` => (500, 0, true, true)
+  `{"theme": 2}`                          => none
+  "null"                                  => none
+  ""                                      => none
 }
