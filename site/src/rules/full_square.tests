@@ -1,11 +1,13 @@
 // Whole days as they're played from the second week on, with a referee watching every tick.
 import random
+import ./engine { Engine }
 import ./fixtures { random_move }
 import ./game { Game }
 import ./kinds { Kind }
 import ./practice { Practice }
 import ./referee { Seen }
 import ./square { center, stone_count }
+import ./survey
 
 // There are eight Pupils, which is one more than there are ever volunteers for.
 const layout: [Kind; stone_count] = [
@@ -74,4 +76,47 @@ test "stray clicks, wipes and trips to the pond break no rule on the whole squar
   set_time_limit(120s)
   seed = each(0..21)
   expect watch_day(8 + seed % 7, carelessness: 0.1, seed: seed).largest_crew > 0
+}
+
+// Asks for every sign that's drying and goes to the pond, so that the helpers take them over. Now
+// and then it wipes the Pupil of one who's busy.
+fn meddle(edit played: Game, edit rng: random.Rng) {
+  for stone in survey.stones(played.today, Engine(played.today.ground)) {
+    is_drying = stone.condition is :working(_, ticks) and ticks < 300
+    if is_drying and not stone.is_tended { played.play(:ask(stone.place, layout[stone.place])) }
+  }
+
+  played.play(:fetch_water)
+  for one in copy played.today.crew {
+    if one.job is none or not rng.chance(0.15) { continue }
+    played.play(:wipe(one.post)) catch :in_hand | :nothing_there {}
+  }
+}
+
+// Builds for 25 seconds and meddles for 15, by turns.
+fn watch_fickle_day(day_number: Int, seed: Int) -> Seen {
+  var played = second_week(day_number), rng = random.new(seed), seen = Seen {}
+  while not played.today.sky.is_evening() {
+    if played.today.sky.tick % 800 < 500 {
+      click(edit played)
+    } else {
+      meddle(edit played, edit rng)
+    }
+
+    for _ in 0..10 { referee.tick(edit played, edit seen) }
+  }
+
+  seen
+}
+
+test "each request is finished once or still waits, however helpers take it over and leave" {
+  set_time_limit(120s)
+  days = List.filled_by(14, seed => watch_fickle_day(8 + seed % 7, seed))
+
+  // Again, these only check that the days reached each way in which a request can end.
+  expect days.sum(seen => seen.requests_finished) >= 20
+  expect days.sum(seen => seen.requests_returned) >= 20
+  expect days.any(seen => seen.requests_taken_again > 0)
+  expect days.any(seen => seen.requests_rained_on > 0)
+  expect days.any(seen => seen.signs_abandoned > seen.requests_returned)
 }

@@ -19,6 +19,12 @@ pub data Seen {
   joint_finishes: Int = 0,
   waits_for_water: Int = 0,
   signs_abandoned: Int = 0,
+  // The requests that are in helpers' hands now, and how those before them ended.
+  taken_over: List<Order> = [],
+  requests_finished: Int = 0,
+  requests_returned: Int = 0,
+  requests_taken_again: Int = 0,
+  requests_rained_on: Int = 0,
   // The onlookers in each tick so far, from which the applause follows.
   attention: Int = 0,
 }
@@ -31,6 +37,7 @@ pub fn tick(edit played: Game, edit seen: Seen) {
   reported = played.tick()
   check_practice(before, played, reported)
   if reported.size > 1 { seen.joint_finishes += 1 }
+  check_requests(before.today, played.today, reported, edit seen)
   if not played.today.is_running() or played.today.sky.is_raining() { return }
   rates = drying_rates(before.today.ground, played.today.sky)
   check_applause(before.today, played.today, edit seen)
@@ -55,6 +62,38 @@ fn check_practice(before: Game, after: Game, reported: [Order]) {
     earned = appeared.count(order => order.kind == kind)
     expect after.practice.count(kind) == before.practice.count(kind) + earned
   }
+}
+
+// A request waits its turn until someone begins it, and joins the end again if they leave it.
+fn check_requests(before: Day, after: Day, reported: [Order], edit seen: Seen) {
+  var waiting = copy before.calligrapher.orders
+  if after.sky.is_evening() or after.sky.is_raining() {
+    expect after.calligrapher.orders == if after.sky.is_evening() { [] } else { waiting }
+    if after.sky.is_raining() { seen.requests_rained_on += seen.taken_over.size }
+    seen.taken_over.clear()
+    return
+  }
+
+  working = working_signs(before.ground)
+  left = before.crew.filter(one => working[one.post] != :pupil).filter_map(one => one.job?.order)
+  returned = left.filter(order => seen.taken_over.has(order))
+  waiting.extend(returned)
+  seen.requests_returned += returned.size
+  seen.requests_finished += reported.count(order => seen.taken_over.has(order))
+  seen.taken_over.retain(order => not returned.has(order) and not reported.has(order))
+
+  for order in after.crew.filter_map(one => one.job?.order) {
+    if waiting.has(order) { seen.taken_over.push(order) }
+    if returned.has(order) { seen.requests_taken_again += 1 }
+    waiting.retain(other => other != order)
+  }
+
+  if before.calligrapher.current_job() is none and after.calligrapher.current_job() is some(hers) {
+    expect waiting.has(hers.order)
+    waiting.retain(other => other != hers.order)
+  }
+
+  expect after.calligrapher.orders == waiting
 }
 
 fn check_applause(before: Day, after: Day, edit seen: Seen) {
