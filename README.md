@@ -8,11 +8,6 @@ An idle game whose upgrades are written in water. You're a park calligrapher wit
 
 It's written in Stet, whose pages are experimental. It has been tried only in Chromium.
 
-## Questions for the owner
-
-1. **Should a helper who can't pay for the soonest sign take a cheaper one?** Today they wait, so one Crane that's too dear idles them while their own Pupil and the cheaper signs dry.
-2. **Should your request outlast a helper who takes it over?** Today it's dropped as they begin that stone, so if they then lose their Pupil, nobody rewrites the sign.
-
 ## How to play
 
 Choose a sign, then click or drag over bare stones. Click a sign to rewrite it before the bar under it runs out. Applause brings volunteers, and a volunteer with a Pupil sign does the rewriting for you. Practice makes signs cheaper and quicker, teaches new ones, and grows the square from 9 stones to 49. A day lasts two to four minutes, and the last seal takes 50,000 applause in one day.
@@ -45,12 +40,13 @@ It's also proved that evening and rain leave the pavement bare, that the bucket 
 
 These are only tested: that a click plans the right sign and the calligrapher goes on to write it, that the cloth wipes just its own stone, when it rains, the page's clock, and everything that the page draws or says. No test listens to the sound. The proofs say nothing about a tick that panics.
 
-rules/full_square.tests plays the second week from dawn to dusk, on all 49 stones with up to seven helpers, and then days with stray clicks and wipes. A referee with its own geometry and arithmetic checks the practice in every tick, and in each dry one the applause, the drying, the posts, and every helper's choice and pace.
+rules/full_square.tests plays the second week from dawn to dusk, on all 49 stones with up to seven helpers, and then days with stray clicks and wipes. A referee with its own geometry and arithmetic checks the practice in every tick, and in each dry one the applause, the drying, the posts, and every helper's choice and pace. It also follows each request until it's finished.
 
 ## Where the brief was silent
 
-- "Soonest" goes by how fast each stone is drying now, and doesn't foresee a gust or the loss of a Canopy. A sign with a dry stroke comes first, and one with no damp stroke is gone. A helper who can't pay for the soonest sign waits.
+- "Soonest" goes by how fast each stone is drying now, and doesn't foresee a gust or the loss of a Canopy. A sign with a dry stroke comes first, and one with no damp stroke is gone. A helper who can't pay for the soonest sign waits, even if a cheaper one is drying.
 - A sign is paid for when it's begun. If rain, evening or a dried Pupil interrupts it, the water is lost and it doesn't count. Helpers' signs count as practice.
+- A helper who begins a sign that you'd asked for takes over your request. If they lose their Pupil before it's finished, it goes back to the end of the calligrapher's requests, as an ordinary one for the same kind of sign. A sign that they began unasked isn't handed on, and nor is any that rain or evening interrupts.
 - Rain washes every sign away and fills the bucket. Applause is doubled for the rest of that day.
 - The day goes on silently in a hidden tab, unless it's paused, and evening waits for you. Its practice is saved as it goes. If the browser freezes the tab, the day catches up when it wakes.
 - Only practice and the diary are saved, so a reload starts the same day again. A tab whose day is under way picks up another tab's practice the next morning. If two tabs play the same day, the diary counts two days.

@@ -113,7 +113,7 @@ fn Calligrapher.begin_next(edit self, skill: Practice, ground: Pavement, edit pa
   // Upkeep comes first, since a new sign loses nothing by waiting.
   upkeep = @orders.find_where(order => ground.kind_at(order.place) is not none)
   next = copy @orders.get(upkeep else 0) else return
-  if job.begin(next, @place, skill, edit pail) is some(begun) {
+  if job.begin(next, is_asked: true, @place, skill, edit pail) is some(begun) {
     @cancel(next.place)
     @place = next.place
     @activity = :writing(begun)

@@ -198,6 +198,15 @@ fn Day.collect(edit self, running: Engine) {
   @bucket.fill(running.refill())
 }
 
+// A helper who has lost their Pupil leaves, and hands back any request that they'd taken over.
+fn Day.change_shift(edit self) {
+  leaving = @crew.filter(one => @ground.working(one.post) != :pupil)
+  helpers.take_posts(edit @crew, @ground, helpers.volunteers(@applause()))
+  for one in leaving {
+    if one.request() is some(order) { @calligrapher.ask(order) }
+  }
+}
+
 fn Day.let_helpers_work(
   edit self,
   running: Engine,
@@ -229,7 +238,7 @@ fn Day.let_helpers_work(
     tick_rules.takes_turn(one, @crew[..turn], old self, rates, skill, old @bucket.water)
   }
 
-  helpers.take_posts(edit @crew, @ground, helpers.volunteers(@applause()))
+  @change_shift()
   var outlook = Outlook { rates, in_hand: @jobs().map(busy => busy.order.place) }
   var finished = List<Order>()
   spec posted = @crew
@@ -268,7 +277,7 @@ fn Day.let_helpers_work(
 
     spec ahead = @crew[..turn]
     if one.job is none {
-      one.look_for_work(@ground, outlook, skill, edit @bucket)
+      one.look_for_work(@ground, outlook, @calligrapher.orders, skill, edit @bucket)
       proof tick_lemmas.choice_is_a_turn(one, ahead, old self, @ground, outlook, skill)
       if one.job is some(begun) {
         // Nobody else needs to spend water on this stone now.

@@ -103,6 +103,11 @@ pub type Helper {
 
 pub fn Helper.new(post: Place) -> Helper { Helper { post, place: post } }
 
+// The sign in hand, if the player asked for it.
+pub fn Helper.request(self) -> Order? {
+  if @job is some(busy) and busy.is_asked { busy.order } else { none }
+}
+
 pub spec fn Helper.is_writing_on(self, place: Place) -> Bool { @job?.order.place == place }
 
 // Whether this helper had nothing in hand when the crew was `earlier`, or wasn't yet in it.
@@ -161,6 +166,7 @@ pub fn Helper.look_for_work(
   edit self,
   ground: Pavement,
   outlook: Outlook,
+  requests: [Order],
   skill: Practice,
   edit pail: Bucket,
 ) {
@@ -171,7 +177,7 @@ pub fn Helper.look_for_work(
     == old pail.water - if @job is some(begun) { skill.cost(begun.order.kind) } else { 0 }
 
   order = choose(@post, ground, outlook) else return
-  @job = job.begin(order, @place, skill, edit pail)
+  @job = job.begin(order, is_asked: requests.has(order), @place, skill, edit pail)
   if @job is not none { @place = order.place }
 }
 

@@ -27,7 +27,7 @@ test "a helper who can't pay for the soonest sign doesn't take a cheaper one" {
   ground.dry(at("C4"), 20_000)
   ground.dry(at("E4"), 30_000)
   expect pail.dip(4000 * units.ml)
-  one.look_for_work(ground, even_outlook(), Practice(), edit pail)
+  one.look_for_work(ground, even_outlook(), [], Practice(), edit pail)
   expect one.job is none
 }
 

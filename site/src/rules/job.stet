@@ -13,6 +13,8 @@ pub data Order { place: Place, kind: Kind }
 
 pub type Job {
   pub readonly order: Order,
+  // Whether the player asked for this sign, which a helper may also begin unasked.
+  pub readonly is_asked: Bool,
   pub readonly walk_left: Int,
   pub readonly strokes_done: Size = 0,
   pub readonly effort_spent: Int = 0,
@@ -20,14 +22,14 @@ pub type Job {
 }
 
 // Pays for the whole sign. Returns none if the bucket doesn't hold enough.
-pub fn begin(order: Order, from: Place, skill: Practice, edit pail: Bucket) -> Job? {
+pub fn begin(order: Order, is_asked: Bool, from: Place, skill: Practice, edit pail: Bucket) -> Job? {
   claim (result is none) == (old pail.water < skill.cost(order.kind))
   claim pail.water == old pail.water - if result is none { 0 } else { skill.cost(order.kind) }
-  claim if result is some(job) { job.order == order and job.strokes_done == 0 }
+  claim if result is some(job) { job.order == order and job.is_asked == is_asked and job.strokes_done == 0 }
 
   if not pail.dip(skill.cost(order.kind)) { return none }
   walk_left = ticks_per_step * square.steps(from, order.place)
-  Job { order, walk_left, stroke_effort: skill.stroke_effort(order.kind) }
+  Job { order, is_asked, walk_left, stroke_effort: skill.stroke_effort(order.kind) }
 }
 
 pub fn Job.is_finished(self) -> Bool { @strokes_done == @order.kind.strokes }
