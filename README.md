@@ -32,6 +32,10 @@ The rules are in site/src/rules, the canvas in site/src/scene, and the controls 
 - Proved: a tick raises each count by exactly the number of stones on which a sign of that kind has just had its last stroke laid, going by the water on the pavement. The day's list of finished signs has each of those once, and nothing else. No move, sunset or shower changes a count, and a new morning never lowers one.
 - Only tested: that practice is saved across reloads and tabs.
 
+**A sign that you asked for is never forgotten because a Pupil dried, and one request never gives two signs.**
+- Proved: in a dry tick, a stone's request stays waiting or in someone's hand until a sign is finished on that stone, and ends then. No request appears by itself.
+- Only tested: that one which is handed back is for the same kind of sign and joins the end of the line, and what rain does to requests.
+
 **No save stops the page from opening, and damage to one entry never costs another.**
 - Proved: reading a save never panics, whatever its text, and gives no count above a billion. Saving raises each count by the signs that were finished, up to that limit.
 - Only tested: that every entry which can be read is kept, that the notice names the right parts, that the damaged text is kept, and that the page goes on to open.

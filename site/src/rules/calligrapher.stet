@@ -18,6 +18,8 @@ pub type Calligrapher {
   pub readonly orders: List<Order> = [],
   pub readonly wants_water: Bool = false,
 }
+  // A request isn't still waiting once it's in her hand.
+  claim every order in @orders { not @is_writing_on(order.place) }
 
 pub fn Calligrapher.new() -> Calligrapher { Calligrapher {} }
 
@@ -40,6 +42,12 @@ pub fn Calligrapher.order_at(self, place: Place) -> Order? {
 
 // Asking for the same stone again changes the request, which keeps its turn.
 pub fn Calligrapher.ask(edit self, order: Order) {
+  proved require not @is_writing_on(order.place)
+  claim @activity == old @activity
+  claim every place: Place {
+    @leaves_alone(place) == ((old self).leaves_alone(place) and place != order.place)
+  }
+
   match @orders.find_where(earlier => earlier.place == order.place) {
     some(turn) => @orders[turn] = order
     none => @orders.push(order)
@@ -88,7 +96,7 @@ pub fn Calligrapher.work(
 
   claim if @current_job() is some(current) { not current.is_finished() }
   claim every place in 0..square.stone_count {
-    if (old self).leaves_alone(place) { @leaves_alone(place) }
+    @leaves_alone(place) == ((old self).leaves_alone(place) or result?.place == place)
   }
 
   claim ground == old ground or job.is_next_stroke((old self).current_job(), old ground, ground)
@@ -134,6 +142,8 @@ fn Calligrapher.carry_water(edit self, ticks_left: Int, edit pail: Bucket) {
 }
 
 fn Calligrapher.write(edit self, take current: Job, edit ground: Pavement) -> Order? {
+  proved require @is_writing_on(current.order.place)
+
   current.advance(pace, edit ground)
   if current.is_finished() {
     @activity = :resting

@@ -155,6 +155,7 @@ pub fn Day.tick(edit self, skill: Practice) -> List<Order> {
       and tick_rules.accounts_for_water(old self, self, skill)
       and helpers.is_staffed(@crew, old @ground, helpers.volunteers(@applause()))
       and tick_rules.puts_helpers_to_work(old self, self, skill)
+      and tick_rules.keeps_requests(old self, @calligrapher, @crew, result)
       and tick_rules.lists_once(result, tick_rules.finished_signs(old self, self))
   }
 
@@ -200,11 +201,34 @@ fn Day.collect(edit self, running: Engine) {
 
 // A helper who has lost their Pupil leaves, and hands back any request that they'd taken over.
 fn Day.change_shift(edit self) {
-  leaving = @crew.filter(one => @ground.working(one.post) != :pupil)
-  helpers.take_posts(edit @crew, @ground, helpers.volunteers(@applause()))
-  for one in leaving {
-    if one.request() is some(order) { @calligrapher.ask(order) }
+  claim identical(self, Day { ..old self, calligrapher: @calligrapher, crew: @crew })
+  claim @calligrapher.activity == old @calligrapher.activity
+  claim helpers.is_staffed(@crew, @ground, helpers.volunteers(@applause()))
+  claim every one in old @crew {
+    if @ground.working(one.post) == :pupil { @crew.has(one) }
   }
+
+  claim every one in @crew { one.job is none or (old @crew).has(one) }
+  claim tick_rules.keeps_requests(old self, @calligrapher, @crew, [])
+
+  willing = helpers.volunteers(@applause())
+  for turn, one in @crew {
+    invariant @calligrapher.activity == old @calligrapher.activity
+    invariant every place: Place {
+      is_returned = any i in 0..turn {
+        @crew[i].request()?.place == place and @ground.working(@crew[i].post) != :pupil
+      }
+
+      @calligrapher.leaves_alone(place)
+        == ((old @calligrapher).leaves_alone(place) and not is_returned)
+    }
+
+    if @ground.working(one.post) != :pupil and one.request() is some(order) {
+      @calligrapher.ask(order)
+    }
+  }
+
+  helpers.take_posts(edit @crew, @ground, willing)
 }
 
 fn Day.let_helpers_work(
@@ -234,6 +258,7 @@ fn Day.let_helpers_work(
 
   claim @bucket.water == old @bucket.water - @crew.sum(one => one.spending(old @crew, skill))
   claim tick_rules.lists_once(result, @ground.all_just_finished())
+  claim tick_rules.keeps_requests(old self, @calligrapher, @crew, result)
   claim every turn, one in @crew {
     tick_rules.takes_turn(one, @crew[..turn], old self, rates, skill, old @bucket.water)
   }
@@ -274,6 +299,8 @@ fn Day.let_helpers_work(
     }
 
     invariant if @calligrapher.current_job() is some(hers) { outlook.in_hand.has(hers.order.place) }
+
+    invariant tick_rules.keeps_requests(old self, @calligrapher, @crew, finished)
 
     spec ahead = @crew[..turn]
     if one.job is none {

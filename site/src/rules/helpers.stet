@@ -176,8 +176,18 @@ pub fn Helper.look_for_work(
   claim pail.water
     == old pail.water - if @job is some(begun) { skill.cost(begun.order.kind) } else { 0 }
 
+  claim if @job is some(begun) {
+    begun.is_asked == any asked in requests { asked.place == begun.order.place }
+  }
+
   order = choose(@post, ground, outlook) else return
-  @job = job.begin(order, is_asked: requests.has(order), @place, skill, edit pail)
+  @job = job.begin(
+    order,
+    is_asked: requests.any(asked => asked.place == order.place),
+    @place,
+    skill,
+    edit pail,
+  )
   if @job is not none { @place = order.place }
 }
 
@@ -190,7 +200,9 @@ pub fn Helper.write(edit self, strength: Int, edit ground: Pavement) -> Order? {
   }
 
   claim if @job is some(going_on) {
-    not going_on.is_finished() and going_on.order == (old @job)?.order
+    not going_on.is_finished()
+      and going_on.order == (old @job)?.order
+      and @request() == old @request()
   }
 
   claim ground == old ground or job.is_next_stroke(old @job, old ground, ground)

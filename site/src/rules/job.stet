@@ -22,10 +22,18 @@ pub type Job {
 }
 
 // Pays for the whole sign. Returns none if the bucket doesn't hold enough.
-pub fn begin(order: Order, is_asked: Bool, from: Place, skill: Practice, edit pail: Bucket) -> Job? {
+pub fn begin(
+  order: Order,
+  is_asked: Bool,
+  from: Place,
+  skill: Practice,
+  edit pail: Bucket,
+) -> Job? {
   claim (result is none) == (old pail.water < skill.cost(order.kind))
   claim pail.water == old pail.water - if result is none { 0 } else { skill.cost(order.kind) }
-  claim if result is some(job) { job.order == order and job.is_asked == is_asked and job.strokes_done == 0 }
+  claim if result is some(job) {
+    job.order == order and job.is_asked == is_asked and job.strokes_done == 0
+  }
 
   if not pail.dip(skill.cost(order.kind)) { return none }
   walk_left = ticks_per_step * square.steps(from, order.place)
@@ -74,7 +82,7 @@ pub spec fn is_true_report(
 // Does one tick's work, which is `pace` units of effort.
 pub fn Job.advance(edit self, pace: Int, edit ground: Pavement) {
   require @strokes_done < @order.kind.strokes
-  claim @order == old @order
+  claim @order == old @order and @is_asked == old @is_asked
 
   // A stroke counts as done only when it's wet on the ground, and none is skipped.
   claim @strokes_done == old @strokes_done

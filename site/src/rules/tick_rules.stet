@@ -1,6 +1,7 @@
 // What a tick has to do, in terms of the day before it and the day after. None of this runs:
 // Day.tick and Game.tick claim it.
 import ./bucket
+import ./calligrapher { Calligrapher }
 import ./day { Day }
 import ./engine { Engine }
 import ./helpers { Helper, Outlook }
@@ -79,6 +80,27 @@ pub spec fn lists_once(reported: [Order], finished: [Kind?]) -> Bool {
   finished.size == stone_count and every order: Order {
     reported.count(other => other == order)
       == if finished[order.place] == order.kind { 1 } else { 0 }
+  }
+}
+
+// Whether the player has asked for a sign on this stone, which is waiting or in someone's hand.
+pub spec fn is_owed(place: Place, her: Calligrapher, crew: [Helper]) -> Bool {
+  not her.leaves_alone(place) or any one in crew { one.request()?.place == place }
+}
+
+// A request lasts until its stone's sign is finished and no longer, and none appears unasked.
+pub spec fn keeps_requests(
+  before: Day,
+  her: Calligrapher,
+  crew: [Helper],
+  finished: [Order],
+) -> Bool {
+  opaque
+
+  every place: Place {
+    is_finished = any done in finished { done.place == place }
+    is_owed(place, her, crew)
+      == (is_owed(place, before.calligrapher, before.crew) and not is_finished)
   }
 }
 
