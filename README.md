@@ -54,6 +54,7 @@ rules/full_square.tests plays the second week from dawn to dusk, on all 49 stone
 - Rain washes every sign away and fills the bucket. Applause is doubled for the rest of that day.
 - The day goes on silently in a hidden tab, unless it's paused, and evening waits for you. Its practice is saved as it goes. If the browser freezes the tab, the day catches up when it wakes.
 - Only practice and the diary are saved, so a reload starts the same day again. A tab whose day is under way picks up another tab's practice the next morning. If two tabs play the same day, the diary counts two days.
+- Notices lie clear of the square in any window from 360 pixels wide: over the title, or on a phone under or beside the square.
 - The park draws one figure for each onlooker until it's full, at a little over 200.
 
 ## Saves

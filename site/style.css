@@ -32,4 +32,16 @@ dialog::backdrop {
   backdrop-filter: none;
 }
 
-.toasts { --toasts-inset: 4.5rem auto auto 1rem }
+/* app.css says where the notices go, since it knows where the square is. Too many of them scroll. */
+.toasts {
+  --toasts-inset: var(--notices-top) 0.5rem auto auto;
+  width: var(--notices-width);
+  max-height: calc(100dvh - var(--notices-top)) !important;
+  overflow-y: auto;
+}
+
+.toast { box-shadow: none }
+
+@media (max-height: 500px) {
+  .toast { gap: 0.2rem; padding: 0.3rem 0.2rem 0.3rem 0.5rem; font-size: 0.8rem }
+}

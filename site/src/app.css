@@ -1,4 +1,7 @@
 main {
+  /* Notices lie over the title, beside the stage, and leave room for a square that's cropped. */
+  --notices-top: 0px;
+  --notices-width: 19rem;
   display: grid;
   grid-template:
     "day title" 3.75rem
@@ -58,7 +61,12 @@ h1 {
 
 @media (max-aspect-ratio: 5/4), (max-width: 660px) {
   main {
-    grid-template: "title" "day" 2.8rem "stage" min(104vw, 62svh) "caption" 3.9rem "panel" / minmax(0, 1fr);
+    --stage-height: min(104vw, 62svh);
+    --square-size: calc(728 * max(100vw / 1800, var(--stage-height) / 930));
+    /* Notices lie under the square, which scrolling only takes further from them. */
+    --notices-top: calc(5rem + (var(--stage-height) + var(--square-size)) / 2);
+    --notices-width: calc(100vw - 1rem);
+    grid-template: "title" "day" 2.8rem "stage" var(--stage-height) "caption" 3.9rem "panel" / minmax(0, 1fr);
     align-content: start;
     height: auto;
     min-height: 100dvh;
@@ -67,4 +75,12 @@ h1 {
   h1 { margin: 0.5rem 0.75rem 0; font-size: 1.4rem }
   .stage { --picture-unit: max(100cqw / 1800, 100cqh / 930); border-radius: 0 }
   .panel { padding-inline: 0.6rem }
+}
+
+/* A small phone on its side has no room under the square, so notices lie beside it. */
+@media (min-aspect-ratio: 5/4) and (max-width: 660px) {
+  main {
+    --notices-top: 5rem;
+    --notices-width: calc((100vw - var(--square-size)) / 2 - 1rem);
+  }
 }
