@@ -16,13 +16,18 @@ fn open_phone(day_number: Int) -> BrowserTab {
   tab
 }
 
+fn shows(tab: BrowserTab, hint: Str) -> Bool {
+  popup = css(".floating-panel")
+  tab.texts(popup) == [hint] and not tab.overflows_horizontally(popup)
+}
+
 // Whether the hint shows on the way back from the square to the top of the page.
 fn keyboard_finds(tab: BrowserTab, hint: Str) -> Bool {
   tab.focus(stone("D4"))
   for _ in 0..4 {
     tab.press("shift+tab")
-    if tab.count(css("h2 :focus")) == 1 { tab.press("enter") }
-    if tab.is_visible(hint) { return true }
+    wait(0.5s)
+    if shows(tab, hint) { return true }
   }
 
   false
@@ -32,15 +37,47 @@ test "a tap on the weather shows its hint once the day has begun" {
   tab = open_phone(7)
   tab.tap(stone("D4"))
   wait(1s)
-  expect not tab.is_visible(gale_hint)
+  expect not shows(tab, gale_hint)
   tab.tap(css("header h2 small"))
   wait(1s)
-  expect tab.is_visible(gale_hint)
+  expect shows(tab, gale_hint)
 }
 
 test "the keyboard alone shows the weather's hint once the day has begun" {
   tab = open_later(7, 20)
   tab.press_in(stone("D4"), "enter")
-  expect not tab.is_visible(gale_hint)
+  expect not shows(tab, gale_hint)
   expect keyboard_finds(tab, gale_hint)
+}
+
+test "the hint opens and closes by a tap or by keys at any time of day, and the game goes on" {
+  set_time_limit(120s)
+  hint = "Rain will wash the stones, and then a rainbow doubles the applause."
+
+  // These are before the first sign, in the shower and just before dusk.
+  time = each(0s, 44s, 126s)
+  tab = open_phone(3)
+  if time > 0s { tab.tap(stone("D4")) }
+  tab.hide()
+  wait(time)
+  tab.show()
+  for is_shown in [true, false] {
+    tab.tap(css("header h2 small"))
+    wait(0.5s)
+    expect shows(tab, hint) == is_shown
+  }
+
+  expect keyboard_finds(tab, hint)
+  tab.press("enter")
+  tab.press("p")
+  expect shows(tab, hint) and tab.attribute("Pause", "aria-pressed") == "true"
+  tab.press("escape")
+  wait(0.5s)
+  expect not shows(tab, hint)
+}
+
+test "every tooltip is on a button, where the keyboard can reach it" {
+  tab = open_later(7, 300)
+  expect tab.count(css("[data-tip]")) > 0
+  expect tab.count(css("[data-tip]:not(button)")) == 0
 }
