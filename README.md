@@ -12,7 +12,7 @@ It's written in Stet, whose pages are experimental. It has been tried only in Ch
 
 Choose a sign, then click or drag over bare stones. Click a sign to rewrite it before the bar under it runs out. Applause brings volunteers, and a volunteer with a Pupil sign does the rewriting for you. Practice makes signs cheaper and quicker, teaches new ones, and grows the square from 9 stones to 49. A day lasts two to four minutes, and the last seal takes 50,000 applause in one day.
 
-The keys are 1 to 7 for the signs, R to rewrite the driest, W to fetch water, C for the cloth, P to pause and H to hurry. The arrows and Enter work on the stones. On a phone, a finger on the square writes, so scroll from outside it.
+The keys are 1 to 7 for the signs, R to rewrite the driest, W to fetch water, C for the cloth, P to pause and H to hurry. The arrows and Enter work on the stones. For a hint about the day's weather, tap it or Tab to it. On a phone, a finger on the square writes, so scroll from outside it.
 
 ## The rules that it keeps
 
@@ -72,4 +72,4 @@ A damaged save keeps all that can be read, even if its JSON is broken or cut sho
 
 ## Stet's parts
 
-The page uses the starter's look, dialog, toasts, tooltips, shortcuts, icons and extra/data_table. It leaves widgets/list_keys, which moves along one axis, since the stones are a grid. A stone's details are in a line under the picture, since a tooltip would cover the stones beside it.
+The page uses the starter's look, dialog, toasts, tooltips, the menus' popover, shortcuts, icons and extra/data_table. It leaves widgets/list_keys, which moves along one axis, since the stones are a grid. A stone's details are in a line under the picture, since a tooltip would cover the stones beside it.

@@ -32,6 +32,10 @@ dialog::backdrop {
   backdrop-filter: none;
 }
 
+/* The weather's hint opens inside the day's heading. */
+.outlook { font: 0.85rem/1.3 var(--font-sans); white-space: normal }
+.outlook > * { padding: 0.35rem 0.7rem }
+
 /* app.css says where the notices go, since it knows where the square is. Too many of them scroll. */
 .toasts {
   --toasts-inset: var(--notices-top) 0.5rem auto auto;

@@ -8,6 +8,8 @@ header {
 
 h2 { margin: 0; font: 600 1.35rem var(--font-heading); white-space: nowrap }
 small { margin-left: 0.3rem; font: italic 1.05rem var(--font-heading); color: var(--faint-ink) }
+.weather { padding-block: 0.5rem; font: inherit }
+.weather small { text-decoration: underline dotted; text-underline-offset: 0.2em }
 
 .track {
   position: relative;

@@ -1,6 +1,7 @@
 // The day, its weather and its clock.
 import icons { Icon }
 import widgets/dialog
+import widgets/menus
 import ../hand
 import ../rules/sky { Sky }
 import ../session
@@ -8,10 +9,14 @@ import ../words
 
 pub view DayBar() {
   live sky = session.today.sky
+  live outlook = words.outlook(@sky.weather)
 
   <header>
-    <h2 data-tip={words.outlook(@sky.weather)}>
-      "Day {session.today.number} " <small>{@sky.weather.title}</small>
+    <h2>
+      <menus.Popover class="plain weather" popup_label="The weather" popup_class="outlook" data-tip={@outlook}>
+        view label() { "Day {session.today.number} " <small>{@sky.weather.title}</small> }
+        {@outlook}
+      </menus.Popover>
     </h2>
     <SunTrack sky={@sky}/>
     <span id="time-left" role="timer" aria-label="Time until evening">
