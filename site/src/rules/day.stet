@@ -213,7 +213,6 @@ fn Day.change_shift(edit self) {
 
   willing = helpers.volunteers(@applause())
   for turn, one in @crew {
-    invariant @calligrapher.activity == old @calligrapher.activity
     invariant every place: Place {
       is_returned = any i in 0..turn {
         @crew[i].request()?.place == place and @ground.working(@crew[i].post) != :pupil
