@@ -73,13 +73,19 @@ fn read_counts(entries: [RawJson]) -> (Practice, Bool) {
     (kind, number) = json.try_decode<(Kind, json.Number)>(entry.text()) else continue
     if number.compare(json.Number.from_int(count_limit)) == 1 {
       skill.raise_to(kind, count_limit)
-    } else if number.int() is some(count) and 0 <= count <= count_limit {
+    } else if whole_number(number) is some(count) and 0 <= count <= count_limit {
       skill.raise_to(kind, count)
       exact.add(kind)
     }
   }
 
   (skill, exact.size == entries.size)
+}
+
+// This takes 500.0 and 5e2 too.
+fn whole_number(number: json.Number) -> Int? {
+  value = try number.float()
+  if value == value.floor() { value.to_int() } else { none }
 }
 
 fn read_line(line: RawJson) -> Entry? {

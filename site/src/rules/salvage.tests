@@ -143,6 +143,7 @@ fn summary(template: Str) -> (Int, Int, Bool, Bool)? {
 
 test summary {
   `{"practice": {"counts": [COUNT]}}`     => (500, 0, false, false)
+  `{"practice": {"counts": [["gather", 500.0]]}}` => (500, 0, false, false)
   `{"days": [LINE]}`                      => (0, 1, false, false)
   `{"days": [LINE], "practice": {"counts": [COUNT]}, "theme": 2}` => (500, 1, false, false)
   `{"days": null, "practice": {"counts": [COUNT]}}` => (500, 0, false, true)
