@@ -13,8 +13,15 @@ pub view DayBar() {
 
   <header>
     <h2>
-      <menus.Popover class="plain weather" popup_label="The weather" popup_class="outlook" data-tip={@outlook}>
-        view label() { "Day {session.today.number} " <small>{@sky.weather.title}</small> }
+      <menus.Popover
+        class="plain weather"
+        popup_label="The weather"
+        popup_class="outlook"
+        data-tip={@outlook}
+      >
+        view label() {
+          "Day {session.today.number} " <small>{@sky.weather.title}</small>
+        }
         {@outlook}
       </menus.Popover>
     </h2>
