@@ -12,7 +12,17 @@ It's written in Stet, whose pages are experimental. It has been tried only in Ch
 
 Choose a sign, then click or drag over bare stones. Click a sign to rewrite it before the bar under it runs out. Applause brings volunteers, and a volunteer with a Pupil sign does the rewriting for you. Practice makes signs cheaper and quicker, teaches new ones, and grows the square from 9 stones to 49. A day lasts two to four minutes, and the last seal takes 50,000 applause in one day.
 
-The keys are 1 to 7 for the signs, R to rewrite the driest, W to fetch water, C for the cloth, P to pause and H to hurry. The arrows and Enter work on the stones. For a hint about the day's weather, tap it or Tab to it. On a phone, a finger on the square writes, so scroll from outside it.
+The keys are 1 to 7 for the signs, R to rewrite the driest, W to fetch water, C for the cloth, B for the copybook, F to follow it, P to pause and H to hurry. The arrows and Enter work on the stones. For a hint about the day's weather, tap it or Tab to it. On a phone, a finger on the square writes, so scroll from outside it.
+
+### The copybook
+
+Plan the square once in the copybook, and press Follow each morning. It has an Everyday page and one for each weather. Today's page is its weather's, or Everyday if that's empty. A weather's page shows your best applause in that weather.
+
+- **Planning.** The copybook opens at today's page, in the evening too, and the sun waits. Put any sign that you've learned on any stone, even under leaves. A new entry goes last, a changed one keeps its number, and erasing one closes up the numbers. There, 1 to 7 choose a sign and C the eraser.
+- **Whole pages.** You can clear a page, copy another onto it, or keep today's arrangement on it. Each asks before it replaces a page that isn't empty. Today's arrangement has every stone on which a sign was finished today, with the kind last finished there, in the order first finished. A wipe forgets what was finished on its stone.
+- **Following.** Follow starts the day, and is refused if today's page has no entry on a swept stone. Whenever the calligrapher has no request and no water to fetch, she begins the lowest-numbered open entry, or fetches water if she can't pay for it. Switched off, she finishes the sign or trip in hand.
+- **Open entries** show faintly on their stones. An entry is open if its sign is learned, and its stone is swept, has no damp stroke, and isn't requested, in anyone's hand or passed over. So she replaces what has vanished, and leaves upkeep to you and the helpers.
+- **Passing over.** A stone that you wipe while following, even one with only a faint sign, is passed over until Follow is switched on afresh.
 
 ## The rules that it keeps
 
@@ -36,6 +46,12 @@ The rules are in site/src/rules, the canvas in site/src/scene, and the controls 
 - Proved: in a dry tick, a stone's request stays waiting or in someone's hand until a sign is finished on that stone, and ends then. No request appears by itself.
 - Only tested: that one which is handed back is for the same kind of sign and joins the end of the line, and what rain does to requests.
 
+**The copybook never overrules you.** A sign begun from it is always the lowest open entry, and none is begun while a request waits.
+
+**Only your edits change a page.** No sunset, shower or wipe does.
+
+**With Follow off, the pages make no difference to the day.**
+
 **No save stops the page from opening, and damage to one entry never costs another.**
 - Proved: reading a save never panics, whatever its text, and gives no count above a billion. Saving raises each count by the signs that were finished, up to that limit.
 - Only tested: that every entry which can be read is kept, that the notice names the right parts, that the damaged text is kept, and that the page goes on to open.
@@ -51,15 +67,18 @@ rules/full_square.tests plays the second week from dawn to dusk, on all 49 stone
 - "Soonest" goes by how fast each stone is drying now, and doesn't foresee a gust or the loss of a Canopy. A sign with a dry stroke comes first, and one with no damp stroke is gone. A helper who can't pay for the soonest sign waits, even if a cheaper one is drying.
 - A sign is paid for when it's begun. If rain, evening or a dried Pupil interrupts it, the water is lost and it doesn't count. Helpers' signs count as practice.
 - A helper who begins a sign that you'd asked for takes over your request. If they lose their Pupil before it's finished, it goes back to the end of the calligrapher's requests, as an ordinary one for the same kind of sign. A sign that they began unasked isn't handed on, and nor is any that rain or evening interrupts.
+- Evening switches Follow off. Emptying today's page doesn't, and the calligrapher just rests.
+- The cloth still has nothing to wipe on a bare stone with no faint sign, so a sign that has dried away stays in today's arrangement.
+- The first evening, which points out the copybook, is that of day 1. Every evening has a button for it.
 - Rain washes every sign away and fills the bucket. Applause is doubled for the rest of that day.
 - The day goes on silently in a hidden tab, unless it's paused, and evening waits for you. Its practice is saved as it goes. If the browser freezes the tab, the day catches up when it wakes.
-- Only practice and the diary are saved, so a reload starts the same day again. A tab whose day is under way picks up another tab's practice the next morning. If two tabs play the same day, the diary counts two days.
+- Only practice, the diary and the copybook are saved, so a reload starts the same day again, with no arrangement to keep. A tab whose day is under way picks up another tab's practice the next morning. If two tabs play the same day, the diary counts two days.
 - Notices lie clear of the square in any window from 360 pixels wide: over the title, or on a phone under or beside the square.
 - The park draws one figure for each onlooker until it's full, at a little over 200.
 
 ## Saves
 
-Practice and the diary are kept in the browser's ordinary storage, which has two limits. A browser that's killed can lose its last minute of saves, and two tabs that save within milliseconds of each other can lose one.
+Practice, the diary and the copybook are kept in the browser's ordinary storage, which has two limits. A browser that's killed can lose its last minute of saves, and two tabs that save within milliseconds of each other can lose one.
 
 A save holds at most a billion signs of each kind. Beyond that, a count still rises on the page, but a reload brings it back to a billion.
 
@@ -69,6 +88,10 @@ A damaged save keeps all that can be read, even if its JSON is broken or cut sho
 - Text in which nothing can be read starts a new game.
 - A notice says whether practice, the diary or both were affected, until it's dismissed. It comes on each load until the game has saved again.
 - Before that save, the damaged text is copied to the key `diary.replaced`, or to `diary.unread` if none of it could be read. Each key holds the latest such text, if the browser has room.
+
+The copybook is saved apart, under the key `copybook`, so a tab that's playing never saves over an edit. Two tabs that edit different pages keep both edits.
+- A damaged entry is left out, and the numbers close up. Of two entries for one stone of a page, the first stands.
+- It has a notice of its own, and its damaged text goes to `copybook.replaced` or `copybook.unread`, by the rules above.
 
 ## Stet's parts
 
