@@ -1,5 +1,7 @@
 import random
+import ./copybook { Copybook, Page }
 import ./game { Move }
+import ./job { Order }
 import ./kinds { Kind }
 import ./pavement { Pavement }
 import ./practice { Practice }
@@ -22,6 +24,21 @@ pub fn written(signs: [(Str, Kind)]) -> Pavement {
   }
 
   ground
+}
+
+pub const short_page: List<(Str, Kind)> = [
+  ("D4", :gather), ("A1", :gather), ("D3", :spring), ("C4", :gather),
+]
+
+// A copybook with these entries on Everyday.
+pub fn book_of(entries: [(Str, Kind)]) -> Copybook {
+  var book = Copybook()
+  for (name, kind) in entries { book.apply(:everyday, :put(Order { place: at(name), kind })) }
+  book
+}
+
+pub fn listed(page: Page) -> Text {
+  page.entries.map(entry => "{entry.kind.title} {square.name(entry.place)}").join(", ")
 }
 
 pub fn random_move(edit rng: random.Rng) -> Move {
