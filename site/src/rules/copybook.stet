@@ -34,6 +34,10 @@ pub fn Page.put(edit self, entry: Order) {
   }
 }
 
+pub fn Page.put_all(edit self, entries: [Order]) {
+  for entry in entries { @put(entry) }
+}
+
 pub fn Page.remove(edit self, place: Place) {
   claim @entries == (old @entries).filter(entry => entry.place != place)
 

@@ -1,6 +1,7 @@
 // One day in the park. A day reads the calligrapher's practice, but has no way to change it.
 import ./bucket { Bucket }
 import ./calligrapher { Calligrapher }
+import ./copybook { Page }
 import ./engine { Engine }
 import ./helpers { Helper, Outlook }
 import ./job { Job, Order }
@@ -30,6 +31,8 @@ pub type Day {
   pub readonly calligrapher: Calligrapher = Calligrapher(),
   pub readonly crew: List<Helper> = [],
   pub readonly signs_finished: Int = 0,
+  // What has been finished on each stone since it was last wiped, even if it has dried since.
+  pub readonly arrangement: Page = Page(),
   pub readonly largest_crowd: Int = 0,
   // One for each onlooker in each tick.
   attention: Int = 0,
@@ -101,6 +104,7 @@ pub fn Day.wipe(edit self, place: Place) {
 
   @ground.wipe(place)
   @calligrapher.cancel(place)
+  @arrangement.remove(place)
 }
 
 fn Day.check_free(self, place: Place) {
@@ -180,6 +184,7 @@ pub fn Day.tick(edit self, skill: Practice) -> List<Order> {
   prove tick_rules.lists_once(finished, written.all_just_finished())
   @ground.dry_all(rates)
   @signs_finished += finished.size
+  @arrangement.put_all(finished)
   proof tick_lemmas.writing_then_drying(old self, written, self, rates)
   finished
 }

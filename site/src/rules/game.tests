@@ -1,5 +1,5 @@
 import random
-import ./fixtures { at, practiced, random_move }
+import ./fixtures { at, listed, practiced, random_move }
 import ./pavement
 import ./sky
 import ./engine
@@ -28,6 +28,38 @@ test "a sign that evening interrupts doesn't count" {
   played.play(:pack_up)
   wait_ticks(edit played, 10)
   expect played.practice.total() == 0 and played.today.ground.is_bare()
+}
+
+test "today's arrangement has each stone's last kind, in the order first finished, but for a wipe" {
+  var played = Game(1, Practice())
+  plan: List<(Str, Kind)> = [("E4", :gather), ("D4", :spring), ("C4", :gather)]
+  for (name, kind) in plan { played.play(:ask(at(name), kind)) }
+  wait_ticks(edit played, 200)
+  played.play(:wipe(at("C4")))
+  wait_ticks(edit played, 1000)
+  expect played.today.ground.is_bare()
+  played.play(:ask(at("E4"), :spring))
+  played.play(:ask(at("D5"), :gather))
+  wait_ticks(edit played, 1200)
+  expect played.today.sky.is_evening()
+  expect listed(played.today.arrangement) == "Spring E4, Spring D4, Gather D5"
+  played.wake(2, Practice())
+  expect played.today.arrangement.is_empty()
+}
+
+test "the arrangement outlasts a shower, and a stone that's wiped and written again goes last" {
+  var played = Game(3, Practice())
+  for name in ["C4", "D4"] { played.play(:ask(at(name), :gather)) }
+  wait_ticks(edit played, 200)
+  played.play(:wipe(at("C4")))
+  played.play(:ask(at("C4"), :spring))
+  wait_ticks(edit played, 590)
+
+  // The rain comes before this one is finished.
+  played.play(:ask(at("E4"), :gather))
+  wait_ticks(edit played, 400)
+  expect played.today.ground.is_bare()
+    and listed(played.today.arrangement) == "Gather D4, Spring C4"
 }
 
 test "a helper keeps a modest arrangement going until evening with no more moves" {

@@ -36,6 +36,7 @@ pub fn tick(edit played: Game, edit seen: Seen) {
   before = copy played
   reported = played.tick()
   check_practice(before, played, reported)
+  check_arrangement(before.today, played.today, reported)
   if reported.size > 1 { seen.joint_finishes += 1 }
   check_requests(before.today, played.today, reported, edit seen)
   if not played.today.is_running() or played.today.sky.is_raining() { return }
@@ -62,6 +63,14 @@ fn check_practice(before: Game, after: Game, reported: [Order]) {
     earned = appeared.count(order => order.kind == kind)
     expect after.practice.count(kind) == before.practice.count(kind) + earned
   }
+}
+
+// Only a finished sign changes the arrangement, and no stone that's in it moves.
+fn check_arrangement(before: Day, after: Day, reported: [Order]) {
+  was = before.arrangement.entries
+  kept = was.map(entry => reported.first_where(done => done.place == entry.place) else entry)
+  added = reported.filter(done => was.all(entry => entry.place != done.place))
+  expect after.arrangement.entries == kept + added
 }
 
 // A request waits its turn until someone begins it, and joins the end again if they leave it.
