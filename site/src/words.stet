@@ -82,4 +82,5 @@ pub table refusal(why: Refusal) -> Str {
   :in_hand       => "Someone is writing on that stone now."
   :nothing_there => "There's nothing to wipe there. Choose a sign to write."
   :evening       => "It's too dark to write."
+  :nothing_to_follow => "Today's page has no sign on a swept stone. Plan one in the copybook."
 }

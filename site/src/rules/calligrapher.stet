@@ -1,4 +1,5 @@
-// The player's own character, who works through the signs that she's been asked for.
+// The player's own character, who works through the signs that she's been asked for, and then
+// through the copybook's.
 import ./bucket { Bucket }
 import ./job { Job, Order }
 import ./pavement { Pavement }
@@ -82,9 +83,11 @@ pub spec fn Calligrapher.water_left(
   }
 }
 
-// Does one tick's work, and returns the sign that it finished, if any.
+// Does one tick's work, and returns the sign that it finished, if any. She begins `entry`, which is
+// from the copybook, only if she has nothing else to do.
 pub fn Calligrapher.work(
   edit self,
+  entry: Order?,
   skill: Practice,
   edit ground: Pavement,
   edit pail: Bucket,
@@ -104,7 +107,7 @@ pub fn Calligrapher.work(
   claim job.is_true_report(result, (old self).current_job(), old ground, ground)
 
   match copy @activity {
-    :resting => @begin_next(skill, ground, edit pail)
+    :resting => @begin_next(entry, skill, ground, edit pail)
     :fetching(ticks_left) => @carry_water(ticks_left - 1, edit pail)
     :writing(current) => return @write(current, edit ground)
   }
@@ -112,7 +115,7 @@ pub fn Calligrapher.work(
   none
 }
 
-fn Calligrapher.begin_next(edit self, skill: Practice, ground: Pavement, edit pail: Bucket) {
+fn Calligrapher.begin_next(edit self, entry: Order?, skill: Practice, ground: Pavement, edit pail: Bucket) {
   if @wants_water {
     @activity = :fetching(pond_trip)
     return
@@ -120,8 +123,9 @@ fn Calligrapher.begin_next(edit self, skill: Practice, ground: Pavement, edit pa
 
   // Upkeep comes first, since a new sign loses nothing by waiting.
   upkeep = @orders.find_where(order => ground.kind_at(order.place) is not none)
-  next = copy @orders.get(upkeep else 0) else return
-  if job.begin(next, is_asked: true, @place, skill, edit pail) is some(begun) {
+  request = copy @orders.get(upkeep else 0)
+  next = (request else entry) else return
+  if job.begin(next, is_asked: request is not none, @place, skill, edit pail) is some(begun) {
     @cancel(next.place)
     @place = next.place
     @activity = :writing(begun)

@@ -19,13 +19,16 @@ const first_day_seconds = 120
 const extra_seconds_per_reach = 12
 const rainfall = bucket.capacity / 100
 
-pub type Refusal = unswept | unlearned | in_hand | nothing_there | evening
+pub type Refusal = unswept | unlearned | in_hand | nothing_there | evening | nothing_to_follow
 
 pub type Day {
   pub readonly number: Int,
   pub readonly reach: Reach,
   pub readonly sky: Sky,
   pub readonly has_begun: Bool = false,
+  pub readonly is_following: Bool = false,
+  // The stones that have been wiped since Follow was switched on.
+  pub readonly passed_over: Set<Place> = Set(),
   pub readonly ground: Pavement = Pavement(),
   pub readonly bucket: Bucket = Bucket(),
   pub readonly calligrapher: Calligrapher = Calligrapher(),
@@ -93,18 +96,46 @@ pub fn Day.ask(edit self, place: Place, kind: Kind, skill: Practice) {
   @has_begun = true
 }
 
-// Clears a stone of its sign, and of any request for one.
-pub fn Day.wipe(edit self, place: Place) {
+// Switching it on starts the day.
+pub fn Day.toggle_follow(edit self, page: Page) {
+  claim if fails { identical(self, old self) }
+
+  if not @is_following {
+    if @sky.is_evening() { fail Refusal.evening }
+    if not page.entries.any(entry => square.is_swept(entry.place, @reach)) {
+      fail Refusal.nothing_to_follow
+    }
+  }
+
+  @is_following = not @is_following
+  @passed_over.clear()
+  @has_begun = true
+}
+
+// Whether an entry of the page that's being followed is waiting to be written.
+pub fn Day.is_open(self, entry: Order, skill: Practice) -> Bool {
+  @ground.stones[entry.place] is none
+    and square.is_swept(entry.place, @reach)
+    and skill.knows(entry.kind)
+    and not @passed_over.has(entry.place)
+    and @calligrapher.order_at(entry.place) is none
+    and @job_at(entry.place) is none
+}
+
+// Clears a stone of its sign, of any request for one, and of its entry in `plan` if that's open.
+pub fn Day.wipe(edit self, place: Place, skill: Practice, plan: Page) {
   claim if fails { identical(self, old self) }
 
   @check_free(place)
-  if @ground.kind_at(place) is none and @calligrapher.order_at(place) is none {
+  is_faint = plan.entries.any(entry => entry.place == place and @is_open(entry, skill))
+  if @ground.kind_at(place) is none and @calligrapher.order_at(place) is none and not is_faint {
     fail Refusal.nothing_there
   }
 
   @ground.wipe(place)
   @calligrapher.cancel(place)
   @arrangement.remove(place)
+  if @is_following { @passed_over.add(place) }
 }
 
 fn Day.check_free(self, place: Place) {
@@ -128,13 +159,15 @@ pub fn Day.end(edit self) {
   claim @sky.is_evening() and @ground.is_bare() and @jobs().is_empty()
 
   @sky.skip_to_evening()
+  @is_following = false
   @ground = Pavement()
   @calligrapher = Calligrapher()
   @crew.clear()
 }
 
-// Moves on by one tick, and returns the signs that were finished in it.
-pub fn Day.tick(edit self, skill: Practice) -> List<Order> {
+// Moves on by one tick, and returns the signs that were finished in it. `plan` is the page to
+// follow.
+pub fn Day.tick(edit self, skill: Practice, plan: Page) -> List<Order> {
   proved require @ground.has_begun_to_dry()
   claim @ground.has_begun_to_dry()
   claim @attention == old @attention + tick_rules.attention_earned(old self, self)
@@ -179,7 +212,11 @@ pub fn Day.tick(edit self, skill: Practice) -> List<Order> {
   rates = running.drying_rates(@sky)
   @collect(running)
   var finished = @let_helpers_work(running, rates, skill)
-  if @calligrapher.work(skill, edit @ground, edit @bucket) is some(hers) { finished.push(hers) }
+  lowest_open = copy plan.entries.first_where(entry => @is_open(entry, skill))
+  if @calligrapher.work(lowest_open, skill, edit @ground, edit @bucket) is some(hers) {
+    finished.push(hers)
+  }
+
   spec written = @ground
   prove tick_rules.lists_once(finished, written.all_just_finished())
   @ground.dry_all(rates)

@@ -4,7 +4,7 @@ import ./units { ml }
 // Runs a day for a calligrapher who has no practice, and returns all that was finished.
 fn run(edit today: Day, ticks: Int) -> List<Order> {
   var finished = List<Order>()
-  for _ in 0..ticks { finished.append(today.tick(Practice())) }
+  for _ in 0..ticks { finished.append(today.tick(Practice(), Page())) }
   finished
 }
 
@@ -50,8 +50,8 @@ test "a request that makes no sense is refused" {
   _ = run(edit today, 5)
   expect today.ask(at("A1"), :gather, Practice()) fails Refusal.unswept
   expect today.ask(at("D3"), :echo, Practice()) fails Refusal.unlearned
-  expect today.wipe(at("D4")) fails Refusal.in_hand
-  expect today.wipe(at("D3")) fails Refusal.nothing_there
+  expect today.wipe(at("D4"), Practice(), Page()) fails Refusal.in_hand
+  expect today.wipe(at("D3"), Practice(), Page()) fails Refusal.nothing_there
   today.end()
   expect today.ask(at("D4"), :gather, Practice()) fails Refusal.evening
 }

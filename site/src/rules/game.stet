@@ -1,5 +1,6 @@
 // A run of days. The fields can't be written from outside, so the functions here are the only ways
 // in which a game changes, and each one says what it does to practice.
+import ./copybook { Copybook, Page }
 import ./day { Day }
 import ./job { Order }
 import ./kinds { Kind }
@@ -8,7 +9,7 @@ import ./square { Place }
 import ./tick_lemmas
 import ./tick_rules
 
-pub type Move = ask(Place, Kind) | wipe(Place) | fetch_water | pack_up
+pub type Move = ask(Place, Kind) | wipe(Place) | fetch_water | toggle_follow | pack_up
 
 pub type Game { pub readonly practice: Practice, pub readonly today: Day }
   claim @today.ground.has_begun_to_dry()
@@ -32,19 +33,25 @@ pub fn Game.wake(edit self, day_number: Int, saved: Practice) {
   @today = Day(day_number, @practice)
 }
 
-pub fn Game.play(edit self, move: Move) {
+// The page that's being followed. With Follow off it's empty, so the copybook can't affect the day.
+pub fn Game.plan(self, book: Copybook) -> Page {
+  if @today.is_following { book.page_for(@today.sky.weather) } else { Page() }
+}
+
+pub fn Game.play(edit self, move: Move, book: Copybook = Copybook()) {
   claim identical(@practice, old @practice)
 
   match move {
     :ask(place, kind) => @today.ask(place, kind, @practice)
-    :wipe(place) => @today.wipe(place)
+    :wipe(place) => @today.wipe(place, @practice, @plan(book))
     :fetch_water => @today.fetch_water()
+    :toggle_follow => @today.toggle_follow(book.page_for(@today.sky.weather))
     :pack_up => @today.end()
   }
 }
 
 // Moves on by one tick, and returns the signs that were finished in it.
-pub fn Game.tick(edit self) -> List<Order> {
+pub fn Game.tick(edit self, book: Copybook = Copybook()) -> List<Order> {
   claim every kind: Kind {
     @practice.count(kind) == (old @practice).count(kind) + result.count(sign => sign.kind == kind)
   }
@@ -59,7 +66,7 @@ pub fn Game.tick(edit self) -> List<Order> {
   // The harm to rule out is that a sunset or a shower costs the player something they earned.
   claim if @today.sky.is_evening() or @today.sky.is_raining() { @practice == old @practice }
 
-  finished = @today.tick(@practice)
+  finished = @today.tick(@practice, @plan(book))
   spec appeared = tick_rules.finished_signs(old @today, @today)
   prove every kind: Kind {
     if tick_rules.is_dry(old @today, @today) {

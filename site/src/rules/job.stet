@@ -13,7 +13,7 @@ pub data Order { place: Place, kind: Kind }
 
 pub type Job {
   pub readonly order: Order,
-  // Whether the player asked for this sign, which a helper may also begin unasked.
+  // Whether the player asked for this sign, and it isn't a helper's own choice or the copybook's.
   pub readonly is_asked: Bool,
   pub readonly walk_left: Int,
   pub readonly strokes_done: Size = 0,
