@@ -1,8 +1,10 @@
 // Whole days as they're played from the second week on, with a referee watching every tick.
 import random
+import ./copybook { Copybook }
 import ./engine { Engine }
-import ./fixtures { random_move }
+import ./fixtures { practiced, random_move }
 import ./game { Game }
+import ./job { Order }
 import ./kinds { Kind }
 import ./practice { Practice }
 import ./referee { Seen }
@@ -119,4 +121,90 @@ test "each request is finished once or still waits, however helpers take it over
   expect days.any(seen => seen.requests_taken_again > 0)
   expect days.any(seen => seen.requests_rained_on > 0)
   expect days.any(seen => seen.signs_abandoned > seen.requests_returned)
+}
+
+// The layout is on every page, each in an order of its own.
+fn full_book(edit rng: random.Rng) -> Copybook {
+  var book = Copybook()
+  var entries = List.filled_by(stone_count, place => Order { place, kind: layout[place] })
+  for heading in copybook.headings {
+    rng.shuffle(edit entries)
+    for entry in entries { book.apply(heading, :put(entry)) }
+  }
+
+  book
+}
+
+// Follows the copybook, with a stray move, an edit or a switch of Follow every few seconds.
+fn watch_following(take played: Game, seed: Int) -> Seen {
+  var rng = random.new(seed), book = full_book(edit rng), seen = Seen {}
+  weather = played.today.sky.weather
+  while not played.today.sky.is_evening() {
+    if rng.chance(if seen.is_following { 0.02 } else { 0.3 }) {
+      played.play(:toggle_follow, book: book)
+      seen.is_following = not seen.is_following
+      seen.wiped.clear()
+    }
+
+    if rng.chance(0.1) {
+      move = random_move(edit rng)
+      {
+        played.play(move, book: book)
+        if move is :wipe(place) { seen.wiped.push(place) }
+      } catch :unswept | :unlearned | :in_hand | :nothing_there {}
+    }
+
+    if rng.chance(0.02) {
+      book.apply(:weather(weather), :remove(rng.below(stone_count)))
+    }
+
+    if rng.chance(0.002) { book.apply(:weather(weather), :clear) }
+    for _ in 0..10 { referee.tick(edit played, edit seen, book: book) }
+  }
+
+  seen
+}
+
+test "she follows the lowest open entry, among helpers, requests, wipes, edits and showers" {
+  set_time_limit(120s)
+  early =
+    List.filled_by(7, seed => watch_following(Game(1 + seed, practiced(:gather, 15 * seed)), seed))
+  days = early + List.filled_by(14, seed => watch_following(second_week(8 + seed % 7), seed))
+
+  // These only check that the days reached each reason for her choice.
+  expect days.all(seen => seen.entries_begun > 0) and days.any(seen => seen.largest_crew == 7)
+  expect days.any(seen => seen.entries_too_dear > 0)
+  expect days.any(seen => seen.entries_passed_over > 0)
+}
+
+// Random days don't reach this, since a helper has to arrive in the last second of a faded sign.
+test "she leaves a sign that vanishes while a helper is on the way to it" {
+  set_time_limit(120s)
+  book = fixtures.book_of([("D4", :gather)])
+  var seen = Seen { is_following: true }
+  for pupil_tick in 800..900 by 10 {
+    var played = Game(1, practiced(:spring, 14))
+    played.play(:toggle_follow, book: book)
+    seen.attention = 0
+    for tick in 0..1000 {
+      if tick == pupil_tick { played.play(:ask(center + 1, :pupil)) }
+      referee.tick(edit played, edit seen, book: book)
+    }
+  }
+
+  expect seen.entries_in_helpers_hands > 0
+}
+
+test "with Follow off, a day with full pages goes as one with none" {
+  set_time_limit(120s)
+  seed = each(0..7)
+  var rng = random.new(seed), played = second_week(8 + seed), plain = copy played
+  book = full_book(edit rng)
+  while not played.today.sky.is_evening() {
+    move = random_move(edit rng)
+    played.play(move, book: book) catch :in_hand | :nothing_there {}
+    plain.play(move) catch :in_hand | :nothing_there {}
+    for _ in 0..10 { expect played.tick(book: book) == plain.tick() }
+    expect played == plain
+  }
 }

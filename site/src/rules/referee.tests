@@ -1,5 +1,6 @@
 // Checks one tick against the rules, from what an onlooker could see before and after it. It has
 // its own geometry and arithmetic, so that a slip in the game's isn't repeated here.
+import ./copybook { Copybook }
 import ./day { Day }
 import ./game { Game }
 import ./job { Order }
@@ -25,6 +26,14 @@ pub data Seen {
   requests_returned: Int = 0,
   requests_taken_again: Int = 0,
   requests_rained_on: Int = 0,
+  // Whether the player has Follow on, and the stones that they've wiped since. The test keeps these.
+  is_following: Bool = false,
+  wiped: List<Place> = [],
+  // What came of the calligrapher's looks at the copybook.
+  entries_begun: Int = 0,
+  entries_too_dear: Int = 0,
+  entries_passed_over: Int = 0,
+  entries_in_helpers_hands: Int = 0,
   // The onlookers in each tick so far, from which the applause follows.
   attention: Int = 0,
 }
@@ -32,9 +41,9 @@ pub data Seen {
 pub fn Seen.choices_with_crew_of(self, size: Int) -> Int { @full_square_choices.get(size) else 0 }
 
 // Moves the game on by a tick, and fails the test if that breaks a rule.
-pub fn tick(edit played: Game, edit seen: Seen) {
+pub fn tick(edit played: Game, edit seen: Seen, book: Copybook = Copybook()) {
   before = copy played
-  reported = played.tick()
+  reported = played.tick(book: book)
   check_practice(before, played, reported)
   check_arrangement(before.today, played.today, reported)
   if reported.size > 1 { seen.joint_finishes += 1 }
@@ -46,6 +55,7 @@ pub fn tick(edit played: Game, edit seen: Seen) {
   check_posts(before.today, played.today, edit seen)
   check_choices(before, played.today, rates, edit seen)
   check_progress(before.today, played.today, reported)
+  check_following(before, played.today, book, edit seen)
 }
 
 // A sign has been finished if its last stroke is wetter than it was.
@@ -98,11 +108,48 @@ fn check_requests(before: Day, after: Day, reported: [Order], edit seen: Seen) {
   }
 
   if before.calligrapher.current_job() is none and after.calligrapher.current_job() is some(hers) {
-    expect waiting.has(hers.order)
+    expect if hers.is_asked { waiting.has(hers.order) } else { waiting.is_empty() }
     waiting.retain(other => other != hers.order)
   }
 
   expect after.calligrapher.orders == waiting
+}
+
+// She begins a sign unasked just when she's following and free, and it's the lowest open entry.
+fn check_following(before: Game, after: Day, book: Copybook, edit seen: Seen) {
+  (was, her) = (before.today.calligrapher, after.calligrapher)
+  if was.current_job() is not none { return }
+  unasked = if her.current_job() is some(hers) and not hers.is_asked { hers.order } else { none }
+  has_request = not her.orders.is_empty() or her.current_job()?.is_asked == true
+  if not seen.is_following or has_request or was.wants_water {
+    expect unasked is none
+    return
+  }
+
+  own = book.page(:weather(after.sky.weather)).entries
+  page = if own.is_empty() { book.page(:everyday).entries } else { own }
+  var lowest: Order? = none
+  for entry in page {
+    strokes = before.today.ground.stones[entry.place]?.strokes else []
+    if strokes.sum() > 0 or not square.is_swept(entry.place, after.reach) { continue }
+    if before.practice.total() < entry.kind.learned_at { continue }
+    if seen.wiped.has(entry.place) {
+      seen.entries_passed_over += 1
+    } else if after.crew.any(one => one.job?.order.place == entry.place) {
+      seen.entries_in_helpers_hands += 1
+    } else {
+      lowest = entry
+      break
+    }
+  }
+
+  if unasked is none and lowest is some(entry) {
+    expect her.wants_water and after.bucket.water < before.practice.cost(entry.kind)
+    seen.entries_too_dear += 1
+  } else {
+    expect unasked == lowest and not her.wants_water
+    if unasked is not none { seen.entries_begun += 1 }
+  }
 }
 
 fn check_applause(before: Day, after: Day, edit seen: Seen) {
