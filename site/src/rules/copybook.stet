@@ -1,5 +1,7 @@
 // The player's plans for the square: a page for every day, and one for each weather.
+import json { Json }
 import ./job { Order }
+import ./kinds { Kind }
 import ./sky { Weather }
 import ./square { Place }
 
@@ -47,6 +49,13 @@ pub fn Page.remove(edit self, place: Place) {
 pub type Heading = everyday | weather(Weather)
 
 pub const headings: List<Heading> = [Heading.everyday] + Weather.all.map(it => Heading.weather(it))
+
+pub fn Heading.name(self) -> Str {
+  match self {
+    :everyday => "everyday"
+    :weather(weather) => weather.name
+  }
+}
 
 pub fn Heading.title(self) -> Str {
   match self {
@@ -99,4 +108,39 @@ pub fn Copybook.apply(edit self, heading: Heading, change: Edit) {
   }
 
   @pages[heading] = edited
+}
+
+// An entry as it's saved. Each names its page, so that it can be read whatever becomes of the rest.
+pub data Line { page: Text, stone: Text, sign: Kind }
+pub Line is Json
+
+pub Copybook is Json
+
+pub Copybook is StandIn {
+  fn stand_in(self) -> List<Line> {
+    headings.flat_map(heading => @page(heading).entries.map(entry => Line {
+      page: heading.name(),
+      stone: square.name(entry.place),
+      sign: entry.kind,
+    }))
+  }
+
+  fn from_stand_in(take lines: List<Line>) -> Copybook? {
+    book = from_lines(lines)
+    if headings.sum(heading => book.page(heading).entries.size) == lines.size { book } else { none }
+  }
+}
+
+// Leaves out a line that names no page or no stone, or a stone that its page already has.
+pub fn from_lines(lines: [Line]) -> Copybook {
+  var book = Copybook()
+  for line in lines {
+    heading = headings.first_where(it => it.name() == line.page) else continue
+    place = square.named(line.stone) else continue
+    if book.page(heading).position_of(place) is none {
+      book.apply(heading, :put(Order { place, kind: line.sign }))
+    }
+  }
+
+  book
 }

@@ -1,5 +1,6 @@
 // Reads a save that may have been damaged, and keeps all of it that can be read.
 import json { Json, RawJson }
+import ./copybook { Copybook }
 import ./diary { Diary, Entry, count_limit }
 import ./kinds { Kind }
 import ./practice { Practice }
@@ -24,6 +25,15 @@ pub fn read(text: Str) -> Salvage? {
     is_practice_damaged: counts is none or not is_exact,
     is_diary_damaged: lines?.size != days.size,
   }
+}
+
+// Also says whether the copybook was damaged.
+pub fn read_copybook(text: Str) -> (Copybook, Bool) {
+  claim never panics
+
+  if json.try_decode<Copybook>(text) is some(whole) { return (whole, false) }
+  lines = scraps(text, '{', '}').filter_map(scrap => json.try_decode<copybook.Line>(scrap.text()))
+  (copybook.from_lines(lines), true)
 }
 
 fn read_sound(text: Str) -> Diary? {

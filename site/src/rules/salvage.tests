@@ -1,4 +1,6 @@
 import ./diary { Entry }
+import ./fixtures { book_of, short_page }
+import ./job { Order }
 import ./sky { Weather }
 
 type SoundCount = Int where 0 <= it <= 1_000_000_000
@@ -156,4 +158,55 @@ test summary {
   `{"theme": 2}`                          => none
   "null"                                  => none
   ""                                      => none
+}
+
+test "the copybook that the page saves reads back as sound" (
+  entries: List<(copybook.Heading, Order)>,
+) {
+  var book = Copybook()
+  for (heading, entry) in entries { book.apply(heading, :put(entry)) }
+  (found, is_damaged) = read_copybook(json.encode(book))
+  expect not is_damaged and copybook.headings.all(it => found.page(it) == book.page(it))
+}
+
+fn entry_text(page: Str, stone: Str, sign: Str) -> Text {
+  json.fill(`{"page": ?, "stone": ?, "sign": ?}`, page, stone, sign)
+}
+
+fn short_page_texts() -> List<Text> {
+  short_page.map(((stone, kind)) => entry_text("everyday", stone, kind.name))
+}
+
+test "a ruined entry of the copybook is left out, and the rest keep their order" {
+  misfits = [
+    entry_text("snow", "E4", "gather"),
+    entry_text("everyday", "H4", "gather"),
+    entry_text("everyday", "E4", "dragon"),
+    entry_text("everyday", "D4", "spring"),
+  ]
+  for ruin in ruins + misfits {
+    var texts = short_page_texts()
+    texts.insert(2, ruin)
+    expect read_copybook("[{texts.join(", ")}]") == (book_of(short_page), true)
+  }
+}
+
+test "a slip anywhere in one entry of the copybook costs no other, and no loss goes untold" {
+  harmed = each(0..4)
+  var others = copy short_page
+  _ = others.remove(harmed)
+  for slip in slips(short_page_texts()[harmed]) {
+    var texts = short_page_texts()
+    texts[harmed] = slip
+    (found, is_damaged) = read_copybook("[{texts.join(", ")}]")
+    expect found == book_of(short_page) or (found == book_of(others) and is_damaged)
+  }
+}
+
+test "a copybook that's cut short keeps the entries before the cut" {
+  whole = json.encode(book_of(short_page))
+  for cut in 0..whole.size {
+    kept = whole[..cut].count("}")
+    expect read_copybook(whole[..cut]) == (book_of(short_page[..kept]), true)
+  }
 }

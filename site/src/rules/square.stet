@@ -33,6 +33,14 @@ pub proof fn stones_form_a_grid(from: Place, to: Place, down: Int, across: Int) 
 // A name such as "D4", as on a chessboard.
 pub fn name(place: Place) -> Text { "{Char(u8('A' + column(place)))}{row(place) + 1}" }
 
+pub fn named(text: Str) -> Place? {
+  for place in 0..stone_count {
+    if name(place) == text { return place }
+  }
+
+  none
+}
+
 pub const full_reach = 10
 
 // How far the leaves have been swept back. Each step of reach opens four more stones.
@@ -68,6 +76,7 @@ pub fn is_swept(place: Place, reach: Reach) -> Bool { reach_needed[place] <= rea
 pub fn swept_count(reach: Reach) -> Int { reach_needed.count(needed => needed <= reach) }
 
 expect name(0) == "A1" and name(center) == "D4" and name(13) == "G2"
+expect named("G2") == 13 and named("H1") is none
 expect steps(6, 7) == 7 and not is_around(6, 7)
 expect steps(center, 16) == 2 and is_around(center, 16)
 expect reach_for(9) == 0 and reach_for(10) == 1 and reach_for(99_999) == full_reach
