@@ -27,6 +27,14 @@ dialog {
   color: var(--ink);
 }
 
+dialog.copybook {
+  width: min(30rem, 100vw - 0.75rem);
+  max-height: calc(100dvh - 0.75rem);
+  padding: 0.75rem;
+
+  @media (min-aspect-ratio: 5/4) and (min-width: 560px) { width: fit-content }
+}
+
 dialog::backdrop {
   background: rgb(20 24 48 / 0.3);
   backdrop-filter: none;

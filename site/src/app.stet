@@ -5,6 +5,7 @@ import ./scene/picture { Picture }
 import ./session
 import ./sound
 import ./views/caption { Caption }
+import ./views/copybook_dialog { CopybookDialog }
 import ./views/day_bar { DayBar }
 import ./views/evening { Evening }
 import ./views/goals { Goals }
@@ -34,6 +35,7 @@ view Page() {
       </div>
     </div>
     if session.today.sky.is_evening() { <Evening/> }
+    if session.is_planning { <CopybookDialog/> }
     <News/>
     <ConfirmDialog/>
     <Tooltips/>

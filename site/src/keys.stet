@@ -2,14 +2,16 @@
 import widgets/shortcuts { Command, Keys }
 import ./hand { Tool }
 import ./rules/kinds { Kind }
+import ./rules/square { Place, side }
 import ./session
 
-pub type Shortcut = pick_up(Tool) | rewrite_driest | fetch_water | pause | hurry
+pub type Shortcut = pick_up(Tool) | rewrite_driest | fetch_water | open_copybook | pause | hurry
 
 const always: List<Command<Shortcut>> = [
   Command { id: :rewrite_driest, label: "Rewrite driest", keys: "r" },
   Command { id: :fetch_water, label: "Fetch water", keys: "w" },
   Command { id: :pick_up(:cloth), label: "Cloth", keys: "c" },
+  Command { id: :open_copybook, label: "Copybook", keys: "b" },
   Command { id: :pause, label: "Pause", keys: "p" },
   Command { id: :hurry, label: "Hurry", keys: "h" },
 ]
@@ -24,13 +26,32 @@ fn choosing(kind: Kind) -> Command<Shortcut> {
   Command { id: :pick_up(:brush(kind)), label: kind.title, keys: of_sign(kind) }
 }
 
+pub fn shortcut_for(event: KeyEvent) -> Shortcut? { @listener.press(event, @commands) }
+
 pub fn press(event: KeyEvent) {
-  shortcut = @listener.press(event, @commands) else return
+  shortcut = shortcut_for(event) else return
   match shortcut {
     :pick_up(tool) => hand.pick_up(tool)
     :rewrite_driest => hand.rewrite_driest()
     :fetch_water => hand.attempt(:fetch_water)
+    :open_copybook => session.set_planning(true)
     :pause => session.toggle_pause()
     :hurry => session.toggle_hurry()
   }
+}
+
+// The stone that an arrow key leads to.
+pub fn step_from(place: Place, event: KeyEvent) -> Place? {
+  (across, down) = match event.key {
+    "ArrowLeft" => (-1, 0)
+    "ArrowRight" => (1, 0)
+    "ArrowUp" => (0, -1)
+    "ArrowDown" => (0, 1)
+    else => return none
+  }
+
+  event.prevent_default()
+  row = (square.row(place) + down).clamp(0, side - 1)
+  column = (square.column(place) + across).clamp(0, side - 1)
+  row * side + column
 }

@@ -1,6 +1,7 @@
 // Steps that the page tests share.
 import json
 import test_tabs { BrowserTab, css, open_blank_tab, open_tab }
+import ./rules/copybook { Copybook }
 import ./rules/diary { Diary, Entry }
 import ./rules/fixtures { at, practiced }
 import ./rules/kinds { Kind }
@@ -46,4 +47,29 @@ pub fn text(tab: BrowserTab, selector: Str) -> Text { tab.texts(css(selector)).j
 pub fn write(tab: BrowserTab, kind: Kind, names: [Str]) {
   tab.click(css("#sign-{kind.name}"))
   for name in names { tab.click(stone(name)) }
+}
+
+// A page that's open hears this as another tab's edit.
+pub fn store_book(tab: BrowserTab, book: Copybook) { tab.store(:local, "copybook", json.encode(book)) }
+
+// The button for a stone in the copybook.
+pub fn entry(name: Str) -> Text { css("#entry-{at(name)}") }
+
+pub fn turn_to(tab: BrowserTab, title: Str) { tab.click(test_tabs.role(:tab, title)) }
+
+// Puts entries on the page that's open.
+pub fn plan(tab: BrowserTab, entries: [(Str, Kind)]) {
+  for (name, kind) in entries {
+    tab.click(css("#plan-{kind.name}"))
+    tab.click(entry(name))
+  }
+}
+
+// The page that's open, as in "1 Gather D4, 2 Spring D3", by its stones' numbers and labels.
+pub fn page_shown(tab: BrowserTab) -> Text {
+  List.filled_by(tab.count(css(".sheet b")), position => {
+    label = tab.attribute(css(".sheet button", text: "{position + 1}"), "aria-label") else ""
+    parts = label.replace(":", "").replace(",", "").words().list()
+    "{parts[3]} {parts[1]} {parts[0]}"
+  }).join(", ")
 }

@@ -1,6 +1,8 @@
-// The game that's being played, the clock that drives it, and the diary that it's saved in.
+// The game that's being played, the clock that drives it, and the diary and copybook that are
+// saved.
 import storage
 import widgets/toasts
+import ./rules/copybook { Copybook, Edit, Heading }
 import ./rules/diary { Diary }
 import ./rules/engine { Engine }
 import ./rules/game { Game, Move }
@@ -15,18 +17,24 @@ const tick_length = 1s / ticks_per_second
 pub const hurried_speed = 3
 
 const save_key = "diary"
+const book_key = "copybook"
 
 // Before it saves over damaged text, the slot copies that to "diary.replaced" or "diary.unread".
 live saved =
   storage.slot(save_key, Diary {}, from_text: readable_part, on.outside_change: follow_other_tab())
+
+// The copybook has a key of its own, so that a tab which is saving practice can't undo an edit.
+live saved_book = storage.slot(book_key, Copybook(), from_text: readable_pages)
 
 var current = Game(@saved.value.next_day(), @saved.value.practice)
 pub var morning_skill = @saved.value.practice
 pub var is_paused = false
 pub var is_hurried = false
 var is_reading = false
+pub var is_planning = false
 
 pub live record = @saved.value
+pub live book = @saved_book.value
 pub live today = @current.today
 pub live skill = @current.practice
 pub live running = Engine(@today.ground)
@@ -40,6 +48,13 @@ pub fn play(move: Move) {
 
 // The sun waits while a dialog covers the stones.
 pub fn set_reading(is_on: Bool) { @is_reading = is_on }
+
+// The copybook can open over another dialog, so the sun waits for it separately.
+pub fn set_planning(is_on: Bool) { @is_planning = is_on }
+
+pub fn edit_page(heading: Heading, change: Edit) {
+  @saved_book.change(it => it.apply(heading, change))
+}
 
 pub fn toggle_pause() { @is_paused = not @is_paused }
 
@@ -72,7 +87,7 @@ fn wake_to(take woken: Game) {
 }
 
 task keep_time {
-  run while @today.is_running() and not @is_paused and not @is_reading
+  run while @today.is_running() and not @is_paused and not @is_reading and not @is_planning
 
   var last_time = Clock.monotonic(), owed = 0s
   loop {
@@ -110,6 +125,8 @@ fn save(change: pure fn(edit Diary)) {
 }
 
 fn readable_part(text: Str) -> Diary? { salvage.read(text)?.diary }
+
+fn readable_pages(text: Str) -> Copybook? { salvage.read_copybook(text).0 }
 
 // The slot doesn't tell of new text that gives the same value, so this watches the text itself.
 live other_tabs = storage.watch(save_key, on.outside_change: report_damage())

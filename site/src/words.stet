@@ -1,11 +1,12 @@
 // What the page says about the game.
+import ./rules/copybook { Page }
 import ./rules/day { Day, Refusal }
 import ./rules/engine { Engine, Working }
 import ./rules/kinds { Kind }
 import ./rules/units { ml, ticks_per_second }
 import ./rules/salvage { Salvage }
 import ./rules/sky { Weather }
-import ./rules/square
+import ./rules/square { Place }
 import ./rules/survey { Stone }
 
 pub fn stone(about: Stone) -> Text {
@@ -20,6 +21,18 @@ pub fn stone(about: Stone) -> Text {
 
   "{square.name(about.place)}: {state}"
 }
+
+// A stone on a page of the copybook.
+pub fn entry(page: Page, place: Place, is_swept: Bool) -> Text {
+  state = match page.position_of(place) {
+    some(position) => "{page.entries[position].kind.title}, number {position + 1}"
+    none => "no entry"
+  }
+
+  "{square.name(place)}: {state}" + if is_swept { "" } else { ", under leaves" }
+}
+
+pub fn entries(page: Page) -> Text { page.entries.size.with_noun("entry", "entries") }
 
 pub fn water(amount: Int) -> Text { "{(amount / ml).with_commas()} ml" }
 
@@ -77,10 +90,10 @@ pub fn damage(found: Salvage?) -> Text? {
 }
 
 pub table refusal(why: Refusal) -> Str {
-  :unswept       => "That stone is under leaves. With practice, more are swept each morning."
-  :unlearned     => "You haven't learned that sign yet."
-  :in_hand       => "Someone is writing on that stone now."
-  :nothing_there => "There's nothing to wipe there. Choose a sign to write."
-  :evening       => "It's too dark to write."
+  :unswept           => "That stone is under leaves. With practice, more are swept each morning."
+  :unlearned         => "You haven't learned that sign yet."
+  :in_hand           => "Someone is writing on that stone now."
+  :nothing_there     => "There's nothing to wipe there. Choose a sign to write."
+  :evening           => "It's too dark to write."
   :nothing_to_follow => "Today's page has no sign on a swept stone. Plan one in the copybook."
 }

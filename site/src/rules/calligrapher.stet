@@ -115,7 +115,13 @@ pub fn Calligrapher.work(
   none
 }
 
-fn Calligrapher.begin_next(edit self, entry: Order?, skill: Practice, ground: Pavement, edit pail: Bucket) {
+fn Calligrapher.begin_next(
+  edit self,
+  entry: Order?,
+  skill: Practice,
+  ground: Pavement,
+  edit pail: Bucket,
+) {
   if @wants_water {
     @activity = :fetching(pond_trip)
     return

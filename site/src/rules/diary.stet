@@ -40,6 +40,10 @@ pub fn Diary.next_day(self) -> Int { @days.size + 1 }
 
 pub fn Diary.best_applause(self) -> Int { @days.map(entry => entry.applause).max() else 0 }
 
+pub fn Diary.best_applause_in(self, weather: Weather) -> Int? {
+  @days.filter(entry => entry.weather == weather).map(entry => entry.applause).max()
+}
+
 // Each evening is stamped with the highest seal that its applause earns.
 pub table Seal  | title: Str      | applause: Int {
   wet_brush     | "Wet Brush"     | 0

@@ -26,7 +26,8 @@ pub data Seen {
   requests_returned: Int = 0,
   requests_taken_again: Int = 0,
   requests_rained_on: Int = 0,
-  // Whether the player has Follow on, and the stones that they've wiped since. The test keeps these.
+  // Whether the player has Follow on, and the stones that they've wiped since. The test keeps
+  // these.
   is_following: Bool = false,
   wiped: List<Place> = [],
   // What came of the calligrapher's looks at the copybook.

@@ -1,7 +1,8 @@
 // Clear buttons lie over the canvas's stones, so that a keyboard or a screen reader can use them.
 import browser
 import ../hand
-import ../rules/square { Place, side }
+import ../keys
+import ../rules/square { Place }
 import ../session
 import ../words
 
@@ -89,17 +90,7 @@ fn drag_across(place: Place, held: Drag) {
 }
 
 fn step_from(place: Place, event: KeyEvent) {
-  (across, down) = match event.key {
-    "ArrowLeft" => (-1, 0)
-    "ArrowRight" => (1, 0)
-    "ArrowUp" => (0, -1)
-    "ArrowDown" => (0, 1)
-    else => return
-  }
-
-  event.prevent_default()
-  row = (square.row(place) + down).clamp(0, side - 1)
-  column = (square.column(place) + across).clamp(0, side - 1)
-  hand.point_at(row * side + column)
-  Window.focus("stone-{row * side + column}")
+  next = keys.step_from(place, event) else return
+  hand.point_at(next)
+  Window.focus("stone-{next}")
 }

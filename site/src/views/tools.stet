@@ -31,5 +31,12 @@ pub view Tools() {
     >
       <Icon name={icons.eraser}/>"Cloth"
     </button>
+    <button
+      data-tip="Plan the square once, for every day or for one weather"
+      data-tip-keys="B"
+      on.click={session.set_planning(true)}
+    >
+      <Icon name={icons.book_open}/>"Copybook"
+    </button>
   </section>
 }

@@ -1,0 +1,128 @@
+// Page tests of the copybook's pages.
+import json
+import test_tabs { css, wait }
+import ./playing {
+  entry, label, open_later, open_park, open_saved, page_shown, plan, stone, text, turn_to,
+}
+import ./rules/fixtures { book_of, short_page }
+
+with test_tabs
+
+const titles: List<Text> = [
+  "Everyday", "Mild", "Sunny", "Showery", "Breezy", "Overcast", "Scorching", "Gale",
+]
+
+test "an old save opens with eight empty pages and no notice" {
+  set_time_limit(120s)
+  tab = open_saved(`{"practice": {"counts": [["gather", 500]]}, "days": []}`)
+  expect text(tab, "#sign-gather .written") == "written 500×" and tab.count(css(".toast")) == 0
+  tab.click("Copybook")
+  expect tab.texts(css("[role=tab]")) == titles
+  for title in titles {
+    turn_to(tab, title)
+    expect tab.count(css(".sheet button")) == 49 and page_shown(tab) == ""
+  }
+}
+
+test "entries are added, changed and erased, and outlast a reload" {
+  set_time_limit(120s)
+  tab = open_park()
+  tab.click("Copybook")
+  expect tab.is_disabled(css("#plan-canopy"))
+  plan(tab, short_page)
+  expect page_shown(tab) == "1 Gather D4, 2 Gather A1, 3 Spring D3, 4 Gather C4"
+  expect tab.name_of(entry("A1")) == "A1: Gather, number 2, under leaves"
+  plan(tab, [("D4", :spring)])
+  tab.click("Eraser")
+  tab.click(entry("A1"))
+  plan(tab, [("E4", :gather)])
+  expect page_shown(tab) == "1 Spring D4, 2 Spring D3, 3 Gather C4, 4 Gather E4"
+  tab.click("Close the copybook")
+  wait(2s)
+  expect text(tab, "#time-left") == "2:00" and label(tab, "D4") == "D4: bare"
+
+  tab.reload()
+  tab.click("Copybook")
+  expect page_shown(tab) == "1 Spring D4, 2 Spring D3, 3 Gather C4, 4 Gather E4"
+}
+
+test "the copybook opens at today's page, and the sun waits" {
+  set_time_limit(120s)
+  tab = open_later(2, 0)
+  tab.click(stone("D4"))
+  tab.press("b")
+  expect text(tab, "[role=tab][aria-selected=true]") == "Everyday"
+  turn_to(tab, "Sunny")
+  expect text(tab, "#page-size") == "While it's empty, Everyday is used."
+  plan(tab, [("E4", :spring)])
+  expect text(tab, "#page-size") == "Today's page. 1 entry."
+  turn_to(tab, "Gale")
+  wait(5s)
+  tab.press("escape")
+  wait(1.5s)
+  expect text(tab, "#time-left") == "1:59"
+  tab.press("b")
+  expect text(tab, "[role=tab][aria-selected=true]") == "Sunny" and page_shown(tab) == "1 Spring E4"
+}
+
+test "a weather's page shows the best day in that weather" {
+  days = [("mild", 700), ("sunny", 5000), ("mild", 1200), ("mild", 30)].map(
+    ((sky, n)) => `{"signs_finished": 1, "weather": "` + "{sky}\", \"applause\": {n}\}"
+  )
+  tab = open_saved(`{"days": [` + days.join(", ") + "]}")
+  tab.click("Copybook")
+  turn_to(tab, "Mild")
+  expect text(tab, "#page-best") == "Your best in this weather: 1,200 applause."
+  turn_to(tab, "Gale")
+  expect text(tab, "#page-best") == "You haven't finished a day in this weather."
+}
+
+test "a page can be planned by keyboard alone, and its keys don't reach the park" {
+  set_time_limit(120s)
+  tab = open_park()
+  for key in ["b", "tab", "left"] { tab.press(key) }
+  expect text(tab, "[role=tab][aria-selected=true]") == "Gale"
+  for _ in 0..6 {
+    if not tab.is_focused(entry("D4")) { tab.press("tab") }
+  }
+
+  for key in ["enter", "up", "2", "enter", "left", "3", "space", "c", "right", "enter", "p"] {
+    tab.press(key)
+  }
+
+  expect page_shown(tab) == "1 Gather D4, 2 Spring C3"
+  tab.press("escape")
+  expect text(tab, ".signs [aria-pressed=true] strong") == "Gather"
+  expect tab.attribute("Pause", "aria-pressed") == "false"
+}
+
+test "two tabs that edit different pages keep both edits, while a third saves practice" {
+  set_time_limit(120s)
+  (first, second, third) = (open_park(), open_park(), open_park())
+  third.click(stone("D4"))
+  for tab in [first, second] { tab.click("Copybook") }
+  turn_to(second, "Gale")
+  for name in ["C3", "D3"] {
+    plan(first, [(name, :gather)])
+    plan(second, [(name, :spring)])
+    wait(1s)
+  }
+
+  third.reload()
+  third.click("Copybook")
+  expect page_shown(third) == "1 Gather C3, 2 Gather D3"
+  turn_to(third, "Gale")
+  expect page_shown(third) == "1 Spring C3, 2 Spring D3"
+  expect text(third, "#sign-gather .written") == "written 1×"
+}
+
+test "an edit keeps another tab's that this one hasn't heard of yet" {
+  tab = open_park()
+  tab.click("Copybook")
+  turn_to(tab, "Gale")
+  tab.store(:local, "copybook", json.encode(book_of([("E4", :spring)])), is_heard: false)
+  plan(tab, [("D4", :gather)])
+  expect page_shown(tab) == "1 Gather D4"
+  turn_to(tab, "Everyday")
+  expect page_shown(tab) == "1 Spring E4"
+}
