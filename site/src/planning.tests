@@ -126,3 +126,55 @@ test "an edit keeps another tab's that this one hasn't heard of yet" {
   turn_to(tab, "Everyday")
   expect page_shown(tab) == "1 Spring E4"
 }
+
+fn copy_from(tab: test_tabs.BrowserTab, source: Str) {
+  tab.click("Copy from…")
+  tab.click(source)
+}
+
+test "a page is copied onto an empty one unasked, and cleared only if the player agrees" {
+  set_time_limit(120s)
+  edited = "1 Spring D4, 2 Spring D3, 3 Gather C4, 4 Gather E4"
+  tab = open_park()
+  playing.store_book(tab, book_of([
+    ("D4", :spring), ("D3", :spring), ("C4", :gather), ("E4", :gather),
+  ]))
+  tab.click("Copybook")
+  turn_to(tab, "Gale")
+  copy_from(tab, "Everyday (4 entries)")
+  expect tab.count(css("dialog.confirm")) == 0 and page_shown(tab) == edited
+  turn_to(tab, "Everyday")
+  for (answer, left) in [("Cancel", edited), ("Clear it", "")] {
+    tab.click("Clear")
+    expect tab.count(css("dialog.confirm")) == 1
+    tab.click(answer)
+    expect page_shown(tab) == left
+  }
+
+  tab.reload()
+  tab.click("Copybook")
+  expect page_shown(tab) == ""
+  turn_to(tab, "Gale")
+  expect page_shown(tab) == edited
+}
+
+test "each way to replace a page asks first, even if another tab has only just filled it" {
+  set_time_limit(120s)
+  way = each("Clear", "Keep today's arrangement", "Copy from…")
+  tab = open_park()
+  tab.click("Copybook")
+  tab.store(:local, "copybook", json.encode(book_of([("E4", :spring)])), is_heard: false)
+  for is_sure in [false, true] {
+    tab.press_in(way, "enter")
+    if way == "Copy from…" { tab.press_in("Gale (0 entries)", "enter") }
+    expect tab.is_visible("Its 1 entry will be lost.")
+    if is_sure {
+      tab.press_in(css(".confirm-buttons .danger"), "enter")
+    } else {
+      tab.press("escape")
+    }
+
+    expect page_shown(tab) == if is_sure { "" } else { "1 Spring E4" }
+    expect tab.is_focused(way)
+  }
+}

@@ -2,7 +2,7 @@
 // saved.
 import storage
 import widgets/toasts
-import ./rules/copybook { Copybook, Edit, Heading }
+import ./rules/copybook { Copybook, Edit, Heading, Page }
 import ./rules/diary { Diary }
 import ./rules/engine { Engine }
 import ./rules/game { Game, Move }
@@ -51,6 +51,12 @@ pub fn set_reading(is_on: Bool) { @is_reading = is_on }
 
 // The copybook can open over another dialog, so the sun waits for it separately.
 pub fn set_planning(is_on: Bool) { @is_planning = is_on }
+
+// This has another tab's edits, even if they haven't been heard of yet.
+pub fn newest_page(heading: Heading) -> Page {
+  @saved_book.read_again()
+  @book.page(heading)
+}
 
 pub fn edit_page(heading: Heading, change: Edit) {
   @saved_book.change(it => it.apply(heading, change))

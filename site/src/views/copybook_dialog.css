@@ -64,6 +64,9 @@ strong { color: var(--vermilion) }
 .sign :global(svg) { display: block; width: 100%; height: 100% }
 b { position: absolute; top: 2px; left: 3px; font-size: 0.7rem; line-height: 1 }
 
+.whole-page { display: flex; flex-wrap: wrap; align-self: end; gap: 0.3rem }
+.whole-page > :global(button) { flex: auto; padding-inline: 0.4rem; background: var(--paper-dark) }
+
 /* In a wide window the square has a column to itself, so that all of it shows at once. */
 @media (min-aspect-ratio: 5/4) and (min-width: 560px) {
   .spread {

@@ -1,10 +1,11 @@
 // The copybook, where the player plans the square.
 import icons { Icon }
 import widgets/dialog
+import widgets/menus
 import widgets/tabs
 import ../hand { Tool }
 import ../keys
-import ../rules/copybook { Heading }
+import ../rules/copybook { Edit, Heading }
 import ../rules/job { Order }
 import ../rules/kinds { Kind }
 import ../rules/square { Place, stone_count }
@@ -56,6 +57,7 @@ pub view CopybookDialog() {
       <Summary heading={@heading} is_todays={@heading == @todays}/>
       <Palette tool={edit @tool}/>
       <tabs.Panel id="pages"><Sheet heading={@heading} on.press={press(value)}/></tabs.Panel>
+      <WholePage heading={@heading}/>
     </div>
   </dialog.Dialog>
 }
@@ -142,4 +144,46 @@ view Sheet(heading: Heading, on.press: Place) {
       </button>
     }
   </div>
+}
+
+view WholePage(heading: Heading) {
+  <div class="whole-page">
+    <button class="small" on.click={keep_arrangement(heading)}>"Keep today's arrangement"</button>
+    <menus.Menu class="small">
+      view label() { "Copy from…" }
+      for source in copybook.headings.filter(other => other != heading) key source.name() {
+        <menus.MenuItem on.click={copy_onto(heading, source)}>
+          "{source.title()} ({words.entries(session.book.page(source))})"
+        </menus.MenuItem>
+      }
+    </menus.Menu>
+    <button class="small" on.click={replace_page(heading, :clear, "Clear {heading.title()}?")}>"Clear"</button>
+  </div>
+}
+
+fn keep_arrangement(heading: Heading) {
+  kept = session.today.arrangement
+  question = "Replace {heading.title()} with today's arrangement ({words.entries(kept)})?"
+  replace_page(heading, :keep(kept), question)
+}
+
+fn copy_onto(heading: Heading, source: Heading) {
+  replace_page(heading, :copy_from(source), "Replace {heading.title()} with a copy of {source.title()}?")
+}
+
+action replace_page(heading: Heading, change: Edit, question: Text) {
+  skip if running
+
+  page = session.newest_page(heading)
+  if not page.is_empty() {
+    is_sure = await dialog.confirm(
+      question,
+      detail: "Its {words.entries(page)} will be lost.",
+      accept: if change is :clear { "Clear it" } else { "Replace it" },
+      is_destructive: true,
+    )
+    if not is_sure { return }
+  }
+
+  session.edit_page(heading, change)
 }
