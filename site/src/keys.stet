@@ -40,6 +40,11 @@ pub fn press(event: KeyEvent) {
   }
 }
 
+// Keys don't leave a dialog, so one that the copybook may open over passes them here.
+pub fn press_in_dialog(event: KeyEvent) {
+  if shortcut_for(event) == :open_copybook { session.set_planning(true) }
+}
+
 // The stone that an arrow key leads to.
 pub fn step_from(place: Place, event: KeyEvent) -> Place? {
   (across, down) = match event.key {

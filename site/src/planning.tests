@@ -178,3 +178,59 @@ test "each way to replace a page asks first, even if another tab has only just f
     expect tab.is_focused(way)
   }
 }
+
+// A hidden tab draws nothing, so a long wait is quick.
+fn pass(tab: test_tabs.BrowserTab, time: Duration) {
+  tab.hide()
+  wait(time)
+  tab.show()
+}
+
+test "the first evening points out the copybook, where the day's arrangement can be kept" {
+  set_time_limit(120s)
+  tab = open_park()
+  playing.write(tab, :gather, ["E4"])
+  playing.write(tab, :spring, ["D4"])
+  playing.write(tab, :gather, ["C4"])
+  pass(tab, 10s)
+  for target in ["Cloth", stone("C4")] { tab.click(target) }
+  pass(tab, 50s)
+  playing.write(tab, :spring, ["E4"])
+  playing.write(tab, :gather, ["D5"])
+  pass(tab, 64s)
+  expect tab.is_visible(css("#copybook-hint"))
+  tab.click("Open the copybook")
+  tab.click("Keep today's arrangement")
+  expect page_shown(tab) == "1 Spring E4, 2 Spring D4, 3 Gather D5"
+
+  tab.press("escape")
+  for target in ["Next morning", stone("D4"), "End the day", "Pack up"] { tab.click(target) }
+  wait(2s)
+  expect tab.is_visible("Open the copybook") and not tab.is_visible(css("#copybook-hint"))
+}
+
+test "B opens the copybook as night falls and after, and closing it doesn't end the evening" {
+  set_time_limit(120s)
+  tab = open_park()
+  for target in [stone("D4"), "End the day", "Pack up"] { tab.click(target) }
+  wait(each(0s, 2s))
+  tab.press("b")
+  wait(2s)
+  tab.click(entry("C3"))
+  expect page_shown(tab) == "1 Gather C3"
+  tab.press("escape")
+  wait(2s)
+  expect text(tab, "dialog h2") == "Evening, day 1" and tab.is_focused("Next morning")
+}
+
+test "B opens the copybook over the instructions, and the sun waits until both are closed" {
+  set_time_limit(120s)
+  tab = open_park()
+  for target in [stone("D4"), "How to play"] { tab.click(target) }
+  tab.press("b")
+  tab.click("Close the copybook")
+  wait(3s)
+  tab.press("escape")
+  wait(1.5s)
+  expect text(tab, "#time-left") == "1:59"
+}

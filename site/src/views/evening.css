@@ -22,6 +22,11 @@ li { display: grid; grid-template-columns: auto 1fr; gap: 0 0.3rem; margin: 0; l
 li :global(svg) { grid-row: span 2 }
 small { font-size: 0.72rem; color: var(--water) }
 
+#copybook-hint { color: var(--vermilion) }
+.choices { display: flex; flex-wrap: wrap; gap: 0.5rem }
+.choices button { flex: auto }
+.choices button:not(.primary) { background: var(--paper-dark) }
+
 .pressed { font-size: 0.85rem }
 
 @media (prefers-reduced-motion: no-preference) {

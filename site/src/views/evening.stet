@@ -1,5 +1,6 @@
 // The end of a day: what it earned, what stays, and what tomorrow brings.
 import widgets/dialog
+import ../keys
 import ../rules/diary
 import ../rules/kinds { Kind }
 import ../rules/square
@@ -13,17 +14,27 @@ pub view Evening() {
 
   // The wait lets night fall, and keeps a last click at a stone from landing on the button.
   task appear {
+    run while not session.is_planning
+
     await sleep(1.5s)
     @is_shown = true
   }
 
   if @is_shown {
-    <dialog.AlertDialog aria-label="Evening" on.close={session.next_morning()}>
+    <dialog.AlertDialog aria-label="Evening" on.close={session.next_morning()} on.keydown={keys.press_in_dialog(event)}>
       <div class="evening">
         <Earnings/>
         <Lessons/>
         <Tomorrow/>
-        <button class="primary" autofocus on.click={session.next_morning()}>"Next morning"</button>
+        if session.today.number == 1 {
+          <p id="copybook-hint">
+            "You needn't place every sign again. Keep today's arrangement in the copybook, and press Follow in the morning."
+          </p>
+        }
+        <div class="choices">
+          <button aria-keyshortcuts="b" on.click={session.set_planning(true)}>"Open the copybook"</button>
+          <button class="primary" autofocus on.click={session.next_morning()}>"Next morning"</button>
+        </div>
       </div>
     </dialog.AlertDialog>
   }
