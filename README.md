@@ -91,7 +91,7 @@ A damaged save keeps all that can be read, even if its JSON is broken or cut sho
 
 The copybook is saved apart, under the key `copybook`, so a tab that's playing never saves over an edit. Two tabs that edit different pages keep both edits.
 - A damaged entry is left out, and the numbers close up. Of two entries for one stone of a page, the first stands.
-- It has a notice of its own, and its damaged text goes to `copybook.replaced` or `copybook.unread`, by the rules above.
+- It has a notice of its own, and its damaged text goes to `copybook.replaced`, by the rules above.
 
 ## Stet's parts
 

@@ -1,6 +1,7 @@
 // Page tests of a save that has been damaged.
 import test_tabs { css, wait }
-import ./playing { open_park, open_saved, stone, text, write }
+import ./playing { open_park, open_saved, page_shown, plan, stone, text, write }
+import ./rules/fixtures { short_page }
 
 with test_tabs
 
@@ -13,6 +14,7 @@ const negative_count = `{"practice": {"counts": [["gather", -60], ["spring", 20]
 
 const about_diary = "Your saved diary was damaged. What could be read is kept."
 const about_practice = "Your saved practice was damaged. What could be read is kept."
+const about_copybook = "Your saved copybook was damaged. What could be read is kept."
 
 const about_neither =
   "Neither your saved practice nor your diary could be read, so both start again."
@@ -112,4 +114,47 @@ test "the largest numbers that a diary line can hold stop nothing" {
   tab = open_saved(broken_line.replace("900", most).replace(": 5}", ": {most}\}"))
   tab.click("Diary")
   expect text(tab, "tbody :is(th, td)") == "1|Sunny|{most}|9,223,372,036,854,775,807"
+}
+
+test "a damaged entry of the copybook costs only that entry, and is told of until the next save" {
+  set_time_limit(120s)
+  tab = open_saved(`{"practice": {"counts": [["gather", 500]]}, "days": []}`)
+  tab.click("Copybook")
+  plan(tab, short_page)
+  sound = tab.stored(:local, "copybook") else panic("the page has been saved")
+  damaged = sound.replace(`"A1"`, each(`"A9"`, `"A1`))
+  tab.store(:local, "copybook", damaged, is_heard: false)
+  tab.reload()
+  expect notices(tab) == about_copybook and text(tab, "#sign-gather .written") == "written 500×"
+  tab.click("Copybook")
+  expect page_shown(tab) == "1 Gather D4, 2 Spring D3, 3 Gather C4"
+
+  tab.reload()
+  expect notices(tab) == about_copybook
+  tab.click(stone("D4"))
+  wait(2s)
+  tab.reload()
+  expect notices(tab) == "" and tab.stored(:local, "copybook.replaced") == damaged
+  tab.click("Copybook")
+  expect page_shown(tab) == "1 Gather D4, 2 Spring D3, 3 Gather C4"
+}
+
+test "damage to the copybook while it's open is told once, and its text outlasts later edits" {
+  set_time_limit(120s)
+  is_heard = each(true, false)
+  tab = open_park()
+  tab.click("Copybook")
+  tab.store(:local, "copybook", "not a copybook", is_heard: is_heard)
+  if is_heard { expect notices(tab) == about_copybook }
+  plan(tab, [("D4", :gather), ("C4", :gather)])
+  expect notices(tab) == about_copybook and page_shown(tab) == "1 Gather D4, 2 Gather C4"
+  expect tab.stored(:local, "copybook.replaced") == "not a copybook"
+}
+
+test "a diary that can't be read costs no page of the copybook" {
+  tab = open_saved("not a diary")
+  playing.store_book(tab, fixtures.book_of([("E4", :spring)]))
+  tab.reload()
+  tab.click("Copybook")
+  expect notices(tab) == about_neither and page_shown(tab) == "1 Spring E4"
 }

@@ -1,5 +1,6 @@
 // The game that's being played, the clock that drives it, and the diary and copybook that are
 // saved.
+import json
 import storage
 import widgets/toasts
 import ./rules/copybook { Copybook, Edit, Heading, Page }
@@ -59,6 +60,7 @@ pub fn newest_page(heading: Heading) -> Page {
 }
 
 pub fn edit_page(heading: Heading, change: Edit) {
+  report_book_damage()
   @saved_book.change(it => it.apply(heading, change))
 }
 
@@ -128,6 +130,17 @@ fn save(change: pure fn(edit Diary)) {
   report_damage()
   @saved.change(change)
   @checked_text = Storage.get(:local, save_key)
+  if @is_book_damaged { mend_book() }
+}
+
+// The slot saves only what has changed, so without this a player who never edits a page again would
+// be told of the damage on every load.
+fn mend_book() {
+  @is_book_damaged = false
+  text = Storage.get(:local, book_key) else return
+  (pages, true) = salvage.read_copybook(text) else return
+  _ = Storage.set(:local, "{book_key}.replaced", text)
+  _ = Storage.set(:local, book_key, json.encode(pages))
 }
 
 fn readable_part(text: Str) -> Diary? { salvage.read(text)?.diary }
@@ -137,8 +150,14 @@ fn readable_pages(text: Str) -> Copybook? { salvage.read_copybook(text).0 }
 // The slot doesn't tell of new text that gives the same value, so this watches the text itself.
 live other_tabs = storage.watch(save_key, on.outside_change: report_damage())
 var checked_text: Text? = none
+live other_books = storage.watch(book_key, on.outside_change: report_book_damage())
+var checked_book_text: Text? = none
+var is_book_damaged = false
 
-task check_first_save { report_damage() }
+task check_first_save {
+  report_damage()
+  report_book_damage()
+}
 
 fn report_damage() {
   text = Storage.get(:local, save_key) else return
@@ -146,4 +165,12 @@ fn report_damage() {
   @checked_text = text
   notice = words.damage(salvage.read(text)) else return
   toasts.show(notice, kind: :warning, duration: 0s)
+}
+
+fn report_book_damage() {
+  text = Storage.get(:local, book_key) else return
+  if text == @checked_book_text { return }
+  @checked_book_text = text
+  @is_book_damaged = salvage.read_copybook(text).1
+  if @is_book_damaged { toasts.show(words.book_damage, kind: :warning, duration: 0s) }
 }

@@ -89,6 +89,8 @@ pub fn damage(found: Salvage?) -> Text? {
   "Your saved {parts} damaged. What could be read is kept."
 }
 
+pub const book_damage = "Your saved copybook was damaged. What could be read is kept."
+
 pub table refusal(why: Refusal) -> Str {
   :unswept           => "That stone is under leaves. With practice, more are swept each morning."
   :unlearned         => "You haven't learned that sign yet."
