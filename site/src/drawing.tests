@@ -1,6 +1,7 @@
 // Page tests that read the canvas back.
 import test_tabs { BrowserTab, TestColor, css, wait }
 import ./playing { label, open_later, open_park, stone, write }
+import ./rules/fixtures { book_of }
 import ./rules/kinds { Kind }
 import ./scene/crowd
 import ./scene/layout
@@ -98,4 +99,21 @@ test "a Gather brings three people to the square, and they leave when it's wiped
   tab.click(stone("D4"))
   wait(4s)
   expect not onlookers_shown(tab).has(true)
+}
+
+test "an open entry is a faint tint, unlike a request, and goes when Follow is switched off" {
+  set_time_limit(120s)
+  tab = open_park()
+  playing.store_book(tab, book_of([("C3", :spring), ("E3", :spring)]))
+  for key in ["p", "f"] { tab.press(key) }
+  write_and_leave(tab, :spring, ["C3"])
+  wait(0.5s)
+
+  // This point is in Spring's first stroke.
+  (asked, faint) = (color(tab, "C3", 57.0, 60.0), color(tab, "E3", 57.0, 60.0))
+  bare = color(tab, "E5", 57.0, 60.0)
+  expect faint.b > faint.r + 15 and bare.r - 80 < faint.r < bare.r - 25 and asked.r > bare.r
+  tab.press("f")
+  wait(0.5s)
+  expect (color(tab, "E3", 57.0, 60.0).r - bare.r).abs() < 15
 }

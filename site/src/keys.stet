@@ -5,13 +5,14 @@ import ./rules/kinds { Kind }
 import ./rules/square { Place, side }
 import ./session
 
-pub type Shortcut = pick_up(Tool) | rewrite_driest | fetch_water | open_copybook | pause | hurry
+pub type Shortcut = pick_up(Tool) | rewrite_driest | fetch_water | open_copybook | follow | pause | hurry
 
 const always: List<Command<Shortcut>> = [
   Command { id: :rewrite_driest, label: "Rewrite driest", keys: "r" },
   Command { id: :fetch_water, label: "Fetch water", keys: "w" },
   Command { id: :pick_up(:cloth), label: "Cloth", keys: "c" },
   Command { id: :open_copybook, label: "Copybook", keys: "b" },
+  Command { id: :follow, label: "Follow", keys: "f" },
   Command { id: :pause, label: "Pause", keys: "p" },
   Command { id: :hurry, label: "Hurry", keys: "h" },
 ]
@@ -35,6 +36,7 @@ pub fn press(event: KeyEvent) {
     :rewrite_driest => hand.rewrite_driest()
     :fetch_water => hand.attempt(:fetch_water)
     :open_copybook => session.set_planning(true)
+    :follow => hand.attempt(:toggle_follow)
     :pause => session.toggle_pause()
     :hurry => session.toggle_hurry()
   }

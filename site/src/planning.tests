@@ -2,7 +2,7 @@
 import json
 import test_tabs { css, wait }
 import ./playing {
-  entry, label, open_later, open_park, open_saved, page_shown, plan, stone, text, turn_to,
+  entry, label, open_later, open_park, open_saved, page_shown, pass, plan, stone, text, turn_to,
 }
 import ./rules/fixtures { book_of, short_page }
 
@@ -177,13 +177,6 @@ test "each way to replace a page asks first, even if another tab has only just f
     expect page_shown(tab) == if is_sure { "" } else { "1 Spring E4" }
     expect tab.is_focused(way)
   }
-}
-
-// A hidden tab draws nothing, so a long wait is quick.
-fn pass(tab: test_tabs.BrowserTab, time: Duration) {
-  tab.hide()
-  wait(time)
-  tab.show()
 }
 
 test "the first evening points out the copybook, where the day's arrangement can be kept" {

@@ -73,3 +73,10 @@ pub fn page_shown(tab: BrowserTab) -> Text {
     "{parts[3]} {parts[1]} {parts[0]}"
   }).join(", ")
 }
+
+// A hidden tab draws nothing, so a long wait is quick.
+pub fn pass(tab: BrowserTab, time: Duration) {
+  tab.hide()
+  test_tabs.wait(time)
+  tab.show()
+}

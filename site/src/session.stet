@@ -39,11 +39,11 @@ pub live book = @saved_book.value
 pub live today = @current.today
 pub live skill = @current.practice
 pub live running = Engine(@today.ground)
-pub live stones = survey.stones(@today, @running)
+pub live stones = survey.stones(@today, @running, open_entries: @current.open_entries(@book))
 
 pub fn play(move: Move) {
   was_evening = @today.sky.is_evening()
-  @current.play(move)
+  @current.play(move, book: @book)
   if @today.sky.is_evening() and not was_evening { save_day() }
 }
 
@@ -113,7 +113,7 @@ task keep_time {
 fn advance(ticks: Int) {
   if ticks == 0 { return }
   var finished = List<Kind>()
-  for _ in 0..ticks { finished.append(@current.tick().map(sign => sign.kind)) }
+  for _ in 0..ticks { finished.append(@current.tick(book: @book).map(sign => sign.kind)) }
 
   // Adding to what's saved, and not replacing it, keeps what another tab has earned.
   if not finished.is_empty() { save(it => it.record_all(finished)) }

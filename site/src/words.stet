@@ -12,6 +12,7 @@ import ./rules/survey { Stone }
 pub fn stone(about: Stone) -> Text {
   state = match about.condition {
     :unswept => "under leaves"
+    :bare if about.faint is some(kind) => "faint {kind.title}, open in the copybook"
     :bare => "bare"
     :planned(kind) => "{kind.title}, planned"
     :unfinished(kind) => "{kind.title}, being written"

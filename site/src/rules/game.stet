@@ -38,6 +38,10 @@ pub fn Game.plan(self, book: Copybook) -> Page {
   if @today.is_following { book.page_for(@today.sky.weather) } else { Page() }
 }
 
+pub fn Game.open_entries(self, book: Copybook) -> List<Order> {
+  @plan(book).entries.filter(entry => @today.is_open(entry, @practice))
+}
+
 pub fn Game.play(edit self, move: Move, book: Copybook = Copybook()) {
   claim identical(@practice, old @practice)
 

@@ -1,6 +1,7 @@
 // How things stand on each stone, as the player needs to know it.
 import ./day { Day }
 import ./engine { Engine }
+import ./job { Order }
 import ./kinds { Kind }
 import ./square { Place, stone_count }
 import ./units { ticks_per_second }
@@ -19,13 +20,15 @@ pub type Condition =
   | faded(Kind)
 
 // `is_tended` says that someone is writing on the stone, or that the calligrapher is going to.
-pub data Stone { key place: Place, condition: Condition, is_tended: Bool }
+// `faint` is the sign of a bare stone's open entry in the copybook.
+pub data Stone { key place: Place, condition: Condition, is_tended: Bool, faint: Kind? }
 
-pub fn stones(today: Day, running: Engine) -> List<Stone> {
+pub fn stones(today: Day, running: Engine, open_entries: [Order] = []) -> List<Stone> {
   List.filled_by(stone_count, place => Stone {
     place,
     condition: condition_at(place, today, running),
     is_tended: today.job_at(place) is not none or today.calligrapher.order_at(place) is not none,
+    faint: open_entries.first_where(entry => entry.place == place)?.kind,
   })
 }
 

@@ -22,6 +22,7 @@ pub fn paint_under(pen: Pen, stones: [Stone], running: Engine) {
     if stone.condition == :unswept { continue }
     if running.shade(stone.place) > 0 { paint_shade(pen, stone.place) }
     if running.shelter(stone.place) > 0 { paint_shelter(pen, stone.place) }
+    if stone.faint is some(kind) { paint_faint(pen, stone.place, kind) }
     match stone.condition {
       :planned(kind) | :unfinished(kind) =>
         paint_sketch(pen, stone.place, kind, "rgb(60 75 85 / 0.4)")
@@ -98,6 +99,16 @@ fn paint_sketch(pen: Pen, place: Place, kind: Kind, color: Str) {
     shapes.polygon(pen, ink.origin_of(place), glyphs.outline(dabs), "rgb(255 255 255 / 0.55)")
     pen.stroke()
   }
+}
+
+// An open entry is a tint of its sign's color, where a request is white with an outline.
+fn paint_faint(pen: Pen, place: Place, kind: Kind) {
+  pen.global_alpha = 0.28
+  for dabs in glyphs.strokes(kind) {
+    shapes.polygon(pen, ink.origin_of(place), glyphs.outline(dabs), glyphs.color(kind))
+  }
+
+  pen.global_alpha = 1
 }
 
 fn paint_gauge(pen: Pen, place: Place, kind: Kind, ticks: Int) {

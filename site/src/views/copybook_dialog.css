@@ -3,11 +3,11 @@
   gap: 0.5rem;
 
   :global([role="tablist"]) { display: grid; grid-template-columns: repeat(4, 1fr); gap: 0; margin: 0 }
-  :global([role="tab"]) { justify-content: center; margin: 0; padding-inline: 0; font-size: 0.85rem }
+  :global([role="tab"]) { justify-content: center; height: 2.3rem; min-height: 0; margin: 0; padding: 0; font-size: 0.85rem }
   :global([role="tabpanel"]) { margin: 0; padding: 0 }
 }
 
-header { display: flex; justify-content: space-between; align-items: center }
+header { display: flex; justify-content: space-between; align-items: center; padding-right: 0.3rem }
 h2 { margin: 0; font: italic 600 1.5rem var(--font-heading) }
 
 .summary { display: grid; margin: 0; font-size: 0.82rem; line-height: 1.35; color: var(--faint-ink) }
@@ -65,7 +65,7 @@ strong { color: var(--vermilion) }
 b { position: absolute; top: 2px; left: 3px; font-size: 0.7rem; line-height: 1 }
 
 .whole-page { display: flex; flex-wrap: wrap; align-self: end; gap: 0.3rem }
-.whole-page > :global(button) { flex: auto; padding-inline: 0.4rem; background: var(--paper-dark) }
+.whole-page > :global(button) { flex: auto; padding-inline: 0.4rem; background: var(--paper-dark); font-size: 0.8rem }
 
 /* In a wide window the square has a column to itself, so that all of it shows at once. */
 @media (min-aspect-ratio: 5/4) and (min-width: 560px) {

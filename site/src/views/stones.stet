@@ -81,7 +81,7 @@ fn enter(place: Place, event: PointerEvent) {
 fn drag_across(place: Place, held: Drag) {
   suits = match session.stones[place].condition {
     :unswept | :unfinished(_) => false
-    :bare => held.is_on_bare
+    :bare => held.is_on_bare or (hand.tool == :cloth and session.stones[place].faint is not none)
     :planned(_) => hand.tool == :cloth
     :working(_, _) | :faded(_) => not held.is_on_bare
   }

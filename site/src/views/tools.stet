@@ -38,5 +38,13 @@ pub view Tools() {
     >
       <Icon name={icons.book_open}/>"Copybook"
     </button>
+    <button
+      data-tip="Have the calligrapher follow today's page of the copybook"
+      data-tip-keys="F"
+      aria-pressed={session.today.is_following}
+      on.click={hand.attempt(:toggle_follow)}
+    >
+      <Icon name={icons.list_ordered}/>"Follow"
+    </button>
   </section>
 }
