@@ -72,6 +72,9 @@ h1 {
     min-height: 100dvh;
   }
 
+  /* The copybook's square is lower down than the park's. */
+  main:has(:global(dialog.copybook)) { --notices-top: 0px }
+
   h1 { margin: 0.5rem 0.75rem 0; font-size: 1.4rem }
   .stage { --picture-unit: max(100cqw / 1800, 100cqh / 930); border-radius: 0 }
   .panel { padding-inline: 0.6rem }

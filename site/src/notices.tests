@@ -53,3 +53,19 @@ test "no notice covers a stone in any window, however many there are and whereve
     }
   }
 }
+
+test "the notice about a damaged copybook covers none of its stones" {
+  set_time_limit(120s)
+  tab = open_later(1, 0)
+  tab.set_frame_rate(1)
+  tab.store(:local, "copybook", "not a copybook")
+  tab.press("b")
+  for (width, height) in [
+    (360, 640), (390, 800), (568, 320), (844, 390), (820, 1100), (1280, 720),
+  ] {
+    tab.resize(width, height)
+    sheet = tab.bounding_box(css(".sheet"))
+    expect is_inside(sheet, window(width, height))
+      and not tab.bounding_box(css(".toast")).overlaps(sheet)
+  }
+}
