@@ -147,3 +147,11 @@ test "a page can be planned, copied and followed by touch on a small phone" {
   wait(3s)
   expect works(tab, "E4", "Spring")
 }
+
+test "How to play explains the copybook, and lists its keys" {
+  tab = open_park()
+  tab.click("How to play")
+  expect tab.is_visible("Plan once, in the copybook.")
+    and tab.is_visible("Press Follow each morning.")
+  expect text(tab, ".keys dt").contains("Copybook|Follow")
+}

@@ -56,6 +56,14 @@ view Instructions() {
     "Each one beside a sign makes it draw more, refill more, shade deeper or work faster."
   </p>
   <p>
+    <strong>"Plan once, in the copybook. "</strong>
+    "Put signs on a page in the order you want them, or keep today's arrangement. Today's page is its weather's, or Everyday if that's empty."
+  </p>
+  <p>
+    <strong>"Press Follow each morning. "</strong>
+    "When you've asked for nothing, the calligrapher writes the page's faint signs, lowest number first, and again once they've vanished. Upkeep is still for you and the helpers. Wipe a stone, and she passes it over until you switch Follow on afresh."
+  </p>
+  <p>
     <strong>"Only practice lasts. "</strong>
     "It makes signs cheaper and quicker, teaches new ones, and earns longer days on more stones."
   </p>
