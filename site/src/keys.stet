@@ -5,7 +5,14 @@ import ./rules/kinds { Kind }
 import ./rules/square { Place, side }
 import ./session
 
-pub type Shortcut = pick_up(Tool) | rewrite_driest | fetch_water | open_copybook | follow | pause | hurry
+pub type Shortcut =
+  | pick_up(Tool)
+  | rewrite_driest
+  | fetch_water
+  | open_copybook
+  | follow
+  | pause
+  | hurry
 
 const always: List<Command<Shortcut>> = [
   Command { id: :rewrite_driest, label: "Rewrite driest", keys: "r" },

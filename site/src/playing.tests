@@ -50,7 +50,9 @@ pub fn write(tab: BrowserTab, kind: Kind, names: [Str]) {
 }
 
 // A page that's open hears this as another tab's edit.
-pub fn store_book(tab: BrowserTab, book: Copybook) { tab.store(:local, "copybook", json.encode(book)) }
+pub fn store_book(tab: BrowserTab, book: Copybook) {
+  tab.store(:local, "copybook", json.encode(book))
+}
 
 // The button for a stone in the copybook.
 pub fn entry(name: Str) -> Text { css("#entry-{at(name)}") }
@@ -67,11 +69,13 @@ pub fn plan(tab: BrowserTab, entries: [(Str, Kind)]) {
 
 // The page that's open, as in "1 Gather D4, 2 Spring D3", by its stones' numbers and labels.
 pub fn page_shown(tab: BrowserTab) -> Text {
-  List.filled_by(tab.count(css(".sheet b")), position => {
-    label = tab.attribute(css(".sheet button", text: "{position + 1}"), "aria-label") else ""
-    parts = label.replace(":", "").replace(",", "").words().list()
-    "{parts[3]} {parts[1]} {parts[0]}"
-  }).join(", ")
+  List
+    .filled_by(tab.count(css(".sheet b")), position => {
+      label = tab.attribute(css(".sheet button", text: "{position + 1}"), "aria-label") else ""
+      parts = label.replace(":", "").replace(",", "").words().list()
+      "{parts[3]} {parts[1]} {parts[0]}"
+    })
+    .join(", ")
 }
 
 // A hidden tab draws nothing, so a long wait is quick.

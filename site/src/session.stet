@@ -113,7 +113,9 @@ task keep_time {
 fn advance(ticks: Int) {
   if ticks == 0 { return }
   var finished = List<Kind>()
-  for _ in 0..ticks { finished.append(@current.tick(book: @book).map(sign => sign.kind)) }
+  for _ in 0..ticks {
+    finished.append(@current.tick(book: @book).map(sign => sign.kind))
+  }
 
   // Adding to what's saved, and not replacing it, keeps what another tab has earned.
   if not finished.is_empty() { save(it => it.record_all(finished)) }

@@ -37,6 +37,11 @@ pub spec fn Calligrapher.leaves_alone(self, place: Place) -> Bool {
   not @is_writing_on(place) and every order in @orders { order.place != place }
 }
 
+// The sign in her hand, if it's from the copybook.
+pub spec fn Calligrapher.copying(self) -> Order? {
+  if @current_job() is some(busy) and not busy.is_asked { busy.order } else { none }
+}
+
 pub fn Calligrapher.order_at(self, place: Place) -> Order? {
   @orders.first_where(order => order.place == place)
 }
@@ -44,7 +49,7 @@ pub fn Calligrapher.order_at(self, place: Place) -> Order? {
 // Asking for the same stone again changes the request, which keeps its turn.
 pub fn Calligrapher.ask(edit self, order: Order) {
   proved require not @is_writing_on(order.place)
-  claim @activity == old @activity
+  claim @activity == old @activity and @wants_water == old @wants_water
   claim every place: Place {
     @leaves_alone(place) == ((old self).leaves_alone(place) and place != order.place)
   }
@@ -83,6 +88,28 @@ pub spec fn Calligrapher.water_left(
   }
 }
 
+// Whether she has begun `entry` or found `water` too little for it, just if she was free when she
+// was `earlier`. If a request was waiting, she has begun one or it waits still.
+pub spec fn Calligrapher.has_considered(
+  self,
+  entry: Order?,
+  earlier: Calligrapher,
+  skill: Practice,
+  water: Int,
+) -> Bool {
+  if earlier.activity != :resting or earlier.wants_water {
+    return @copying() is none or @copying() == earlier.copying()
+  }
+
+  if not earlier.orders.is_empty() {
+    return @copying() is none and (not @orders.is_empty() or @current_job()?.is_asked == true)
+  }
+
+  next = entry else return @activity == :resting and @orders.is_empty()
+  is_too_dear = @activity == :resting and @wants_water and water < skill.cost(next.kind)
+  @orders.is_empty() and (@copying() == next or is_too_dear)
+}
+
 // Does one tick's work, and returns the sign that it finished, if any. She begins `entry`, which is
 // from the copybook, only if she has nothing else to do.
 pub fn Calligrapher.work(
@@ -99,9 +126,11 @@ pub fn Calligrapher.work(
 
   claim if @current_job() is some(current) { not current.is_finished() }
   claim every place in 0..square.stone_count {
-    @leaves_alone(place) == ((old self).leaves_alone(place) or result?.place == place)
+    @leaves_alone(place)
+      == (((old self).leaves_alone(place) or result?.place == place) and @copying()?.place != place)
   }
 
+  claim @has_considered(entry, old self, skill, pail.water)
   claim ground == old ground or job.is_next_stroke((old self).current_job(), old ground, ground)
   claim pail.water == @water_left(old self, skill, old pail.water)
   claim job.is_true_report(result, (old self).current_job(), old ground, ground)

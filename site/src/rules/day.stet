@@ -98,7 +98,15 @@ pub fn Day.ask(edit self, place: Place, kind: Kind, skill: Practice) {
 
 // Switching it on starts the day.
 pub fn Day.toggle_follow(edit self, page: Page) {
-  claim if fails { identical(self, old self) }
+  spec can_start = not (old @sky).is_evening()
+    and any entry in page.entries { square.is_swept(entry.place, old @reach) }
+
+  claim succeeds == (old @is_following or can_start)
+  claim if fails {
+    identical(self, old self)
+  } else {
+    @is_following != old @is_following and @has_begun and @passed_over.size == 0
+  }
 
   if not @is_following {
     if @sky.is_evening() { fail Refusal.evening }
@@ -114,6 +122,8 @@ pub fn Day.toggle_follow(edit self, page: Page) {
 
 // Whether an entry of the page that's being followed is waiting to be written.
 pub fn Day.is_open(self, entry: Order, skill: Practice) -> Bool {
+  claim result == tick_rules.is_open_now(entry, self, skill)
+
   @ground.stones[entry.place] is none
     and square.is_swept(entry.place, @reach)
     and skill.knows(entry.kind)
@@ -122,9 +132,24 @@ pub fn Day.is_open(self, entry: Order, skill: Practice) -> Bool {
     and @job_at(entry.place) is none
 }
 
+fn Day.lowest_open(self, plan: Page, skill: Practice) -> Order? {
+  claim result == plan.entries.first_where(entry => tick_rules.is_open_now(entry, self, skill))
+
+  for entry in plan.entries {
+    if @is_open(entry, skill) { return entry }
+  }
+
+  none
+}
+
 // Clears a stone of its sign, of any request for one, and of its entry in `plan` if that's open.
 pub fn Day.wipe(edit self, place: Place, skill: Practice, plan: Page) {
   claim if fails { identical(self, old self) }
+  claim if succeeds and @is_following {
+    every other: Place {
+      @passed_over.has(other) == (other == place or (old @passed_over).has(other))
+    }
+  }
 
   @check_free(place)
   is_faint = plan.entries.any(entry => entry.place == place and @is_open(entry, skill))
@@ -196,6 +221,10 @@ pub fn Day.tick(edit self, skill: Practice, plan: Page) -> List<Order> {
       and tick_rules.lists_once(result, tick_rules.finished_signs(old self, self))
   }
 
+  claim tick_rules.follows(plan, old self, self, skill)
+  claim @passed_over == old @passed_over
+  claim if @is_following != old @is_following { @sky.is_evening() and not @is_following }
+
   if not @is_running() { return [] }
   @sky.advance()
   if @sky.is_evening() {
@@ -212,17 +241,21 @@ pub fn Day.tick(edit self, skill: Practice, plan: Page) -> List<Order> {
   rates = running.drying_rates(@sky)
   @collect(running)
   var finished = @let_helpers_work(running, rates, skill)
-  lowest_open = copy plan.entries.first_where(entry => @is_open(entry, skill))
-  if @calligrapher.work(lowest_open, skill, edit @ground, edit @bucket) is some(hers) {
+  spec choosing = self
+  entry = @lowest_open(plan, skill)
+  if @calligrapher.work(entry, skill, edit @ground, edit @bucket) is some(hers) {
     finished.push(hers)
   }
 
   spec written = @ground
+  prove if choosing.calligrapher.activity == :resting { written == choosing.ground }
+  prove tick_rules.keeps_requests(old self, @calligrapher, @crew, finished)
   prove tick_rules.lists_once(finished, written.all_just_finished())
   @ground.dry_all(rates)
   @signs_finished += finished.size
   @arrangement.put_all(finished)
   proof tick_lemmas.writing_then_drying(old self, written, self, rates)
+  proof tick_lemmas.choice_follows(plan, old self, choosing, self, skill)
   finished
 }
 
@@ -245,6 +278,7 @@ fn Day.collect(edit self, running: Engine) {
 fn Day.change_shift(edit self) {
   claim identical(self, Day { ..old self, calligrapher: @calligrapher, crew: @crew })
   claim @calligrapher.activity == old @calligrapher.activity
+  claim @calligrapher.wants_water == old @calligrapher.wants_water
   claim helpers.is_staffed(@crew, @ground, helpers.volunteers(@applause()))
   claim every one in old @crew {
     if @ground.working(one.post) == :pupil { @crew.has(one) }
@@ -288,6 +322,7 @@ fn Day.let_helpers_work(
   })
 
   claim @calligrapher.activity == old @calligrapher.activity
+  claim @calligrapher.wants_water == old @calligrapher.wants_water
   claim helpers.is_staffed(@crew, old @ground, helpers.volunteers(@applause()))
   claim every place in 0..stone_count {
     @ground.stones[place] == (old @ground).stones[place] or any one in old @crew {

@@ -17,6 +17,7 @@ pub type Game { pub readonly practice: Practice, pub readonly today: Day }
 pub fn Game.new(day_number: Int, skill: Practice) -> Game {
   claim result.practice == skill
   claim result.today.ground.is_bare() and result.today.applause() == 0
+  claim not result.today.is_following
 
   Game { practice: skill, today: Day(day_number, skill) }
 }
@@ -28,6 +29,7 @@ pub fn Game.wake(edit self, day_number: Int, saved: Practice) {
   }
 
   claim @today.ground.is_bare() and @today.applause() == 0 and @today.crew.is_empty()
+  claim not @today.is_following
 
   @practice.catch_up(saved)
   @today = Day(day_number, @practice)
@@ -35,6 +37,9 @@ pub fn Game.wake(edit self, day_number: Int, saved: Practice) {
 
 // The page that's being followed. With Follow off it's empty, so the copybook can't affect the day.
 pub fn Game.plan(self, book: Copybook) -> Page {
+  claim result.entries
+    == if @today.is_following { book.page_for(@today.sky.weather).entries } else { [] }
+
   if @today.is_following { book.page_for(@today.sky.weather) } else { Page() }
 }
 
@@ -70,6 +75,18 @@ pub fn Game.tick(edit self, book: Copybook = Copybook()) -> List<Order> {
   // The harm to rule out is that a sunset or a shower costs the player something they earned.
   claim if @today.sky.is_evening() or @today.sky.is_raining() { @practice == old @practice }
 
+  claim (old @today).is_following or not @today.is_following
+  claim tick_rules.follows((old self).plan(book), old @today, @today, old @practice)
+
+  // The harm to rule out is a copybook that acts unbidden, keeps the player waiting, or writes over
+  // a sign or on a stone that they've wiped.
+  claim if tick_rules.newly_copied(old @today, @today) is some(begun) {
+    (old @today).is_following
+      and @today.calligrapher.orders.is_empty()
+      and (old @today).ground.stones[begun.place] is none
+      and not @today.passed_over.has(begun.place)
+  }
+
   finished = @today.tick(@practice, @plan(book))
   spec appeared = tick_rules.finished_signs(old @today, @today)
   prove every kind: Kind {
@@ -82,4 +99,28 @@ pub fn Game.tick(edit self, book: Copybook = Copybook()) -> List<Order> {
 
   @practice.record_all(finished.map(sign => sign.kind))
   finished
+}
+
+// With Follow off, a tick or any move but Follow does just what it would with an empty copybook.
+pub proof fn unfollowed_pages_change_nothing(played: Game, move: Move, book: Copybook) {
+  require not played.today.is_following and move != :toggle_follow
+  claim if after_tick(played, book) is some(with_pages)
+      and after_tick(played, Copybook()) is some(without) {
+    identical(with_pages, without) and not with_pages.today.is_following
+  }
+
+  claim if after_move(played, move, book) is some(with_pages)
+      and after_move(played, move, Copybook()) is some(without) {
+    identical(with_pages, without) and not with_pages.today.is_following
+  }
+}
+
+fn after_tick(take played: Game, book: Copybook) -> Game? {
+  _ = played.tick(book: book)
+  played
+}
+
+fn after_move(take played: Game, move: Move, book: Copybook) -> Game? {
+  played.play(move, book: book) catch _ {}
+  played
 }

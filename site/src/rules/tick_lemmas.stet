@@ -1,5 +1,6 @@
 // Steps in the proofs of tick_rules. A dry tick writes first and dries afterward, and `written` is
 // the pavement in between.
+import ./copybook { Page }
 import ./day { Day }
 import ./helpers { Helper, Outlook }
 import ./job { Job, Order }
@@ -25,6 +26,9 @@ pub proof fn writing_then_drying(before: Day, written: Pavement, after: Day, los
   require before.ground.has_begun_to_dry()
   claim tick_rules.dries_every_sign(before, after)
   claim finished_signs(before, after) == written.all_just_finished()
+  claim every place, stone in written.stones {
+    (stone is none) == (before.ground.stones[place] is none and after.ground.stones[place] is none)
+  }
 
   (was, now) = (before.ground.stones, after.ground.stones)
   prove every busy in before.jobs() {
@@ -74,6 +78,38 @@ pub proof fn choice_is_a_turn(
   left = before.bucket.water - ahead.sum(other => other.spending(before.crew, skill))
   expected = tick_rules.outlook_after(ahead, before, outlook.rates)
   helpers.only_free_stones_matter(one, written, outlook, before.ground, expected, skill, left)
+}
+
+// What's open when the calligrapher chooses, in `choosing`, can be told from before and after.
+pub proof fn choice_follows(plan: Page, before: Day, choosing: Day, after: Day, skill: Practice) {
+  require tick_rules.is_dry(before, after) and after.crew == choosing.crew
+  require choosing.reach == before.reach and choosing.passed_over == before.passed_over
+  require choosing.calligrapher.activity == before.calligrapher.activity
+    and choosing.calligrapher.wants_water == before.calligrapher.wants_water
+  require if choosing.calligrapher.activity == :resting {
+    every place, stone in choosing.ground.stones {
+      (stone is none)
+        == (before.ground.stones[place] is none and after.ground.stones[place] is none)
+    }
+  }
+
+  require after.calligrapher.has_considered(
+    plan.entries.first_where(entry => tick_rules.is_open_now(entry, choosing, skill)),
+    choosing.calligrapher,
+    skill,
+    after.bucket.water,
+  )
+  claim tick_rules.follows(plan, before, after, skill)
+
+  if choosing.calligrapher.activity == :resting and choosing.calligrapher.orders.is_empty() {
+    prove every entry in plan.entries {
+      tick_rules.is_open_now(entry, choosing, skill)
+        == tick_rules.is_open(entry, before, after, skill)
+    }
+
+    prove plan.entries.first_where(entry => tick_rules.is_open_now(entry, choosing, skill))
+      == plan.entries.first_where(entry => tick_rules.is_open(entry, before, after, skill))
+  }
 }
 
 // The reports of a kind, from the first few stones, are as many as were finished there.

@@ -2,6 +2,7 @@
 // Day.tick and Game.tick claim it.
 import ./bucket
 import ./calligrapher { Calligrapher }
+import ./copybook { Page }
 import ./day { Day }
 import ./engine { Engine }
 import ./helpers { Helper, Outlook }
@@ -85,7 +86,8 @@ pub spec fn lists_once(reported: [Order], finished: [Kind?]) -> Bool {
 
 // Whether the player has asked for a sign on this stone, which is waiting or in someone's hand.
 pub spec fn is_owed(place: Place, her: Calligrapher, crew: [Helper]) -> Bool {
-  not her.leaves_alone(place) or any one in crew { one.request()?.place == place }
+  is_hers = not her.leaves_alone(place) and her.copying()?.place != place
+  is_hers or any one in crew { one.request()?.place == place }
 }
 
 // A request lasts until its stone's sign is finished and no longer, and none appears unasked.
@@ -101,6 +103,59 @@ pub spec fn keeps_requests(
     is_finished = any done in finished { done.place == place }
     is_owed(place, her, crew)
       == (is_owed(place, before.calligrapher, before.crew) and not is_finished)
+  }
+}
+
+spec fn is_learned(kind: Kind, skill: Practice) -> Bool {
+  Kind.all.sum(other => skill.count(other)) >= kind.learned_at
+}
+
+// An entry is open if its sign is learned, and its stone is swept, has no damp stroke, and isn't
+// requested, in anyone's hand or passed over.
+pub spec fn is_open_now(entry: Order, today: Day, skill: Practice) -> Bool {
+  is_learned(entry.kind, skill)
+    and square.is_swept(entry.place, today.reach)
+    and today.ground.stones[entry.place] is none
+    and today.calligrapher.leaves_alone(entry.place)
+    and not today.passed_over.has(entry.place)
+    and every one in today.crew { not one.is_writing_on(entry.place) }
+}
+
+// The same, for a tick in which the calligrapher chooses and no request waits. She
+// chooses after the helpers, who may have just begun on a stone or wet it.
+pub spec fn is_open(entry: Order, before: Day, after: Day, skill: Practice) -> Bool {
+  is_learned(entry.kind, skill)
+    and square.is_swept(entry.place, before.reach)
+    and before.ground.stones[entry.place] is none
+    and after.ground.stones[entry.place] is none
+    and not before.passed_over.has(entry.place)
+    and every one in after.crew { not one.is_writing_on(entry.place) }
+}
+
+// The sign that she has begun from the copybook in this tick.
+pub spec fn newly_copied(before: Day, after: Day) -> Order? {
+  now = after.calligrapher.copying()
+  if now == before.calligrapher.copying() { none } else { now }
+}
+
+// She begins the lowest open entry, or goes for the water that it needs, just when she has nothing
+// else to do.
+pub spec fn follows(plan: Page, before: Day, after: Day, skill: Practice) -> Bool {
+  opaque
+
+  her = after.calligrapher
+  is_free = is_dry(before, after)
+    and before.calligrapher.activity == :resting
+    and not before.calligrapher.wants_water
+    and her.orders.is_empty()
+    and her.current_job()?.is_asked != true
+
+  lowest = plan.entries.first_where(entry => is_open(entry, before, after, skill))
+  match newly_copied(before, after) {
+    some(begun) => is_free and lowest == begun
+    none => if is_free and lowest is some(entry) {
+      her.wants_water and after.bucket.water < skill.cost(entry.kind)
+    }
   }
 }
 

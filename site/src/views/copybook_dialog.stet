@@ -157,7 +157,9 @@ view WholePage(heading: Heading) {
         </menus.MenuItem>
       }
     </menus.Menu>
-    <button class="small" on.click={replace_page(heading, :clear, "Clear {heading.title()}?")}>"Clear"</button>
+    <button class="small" on.click={replace_page(heading, :clear, "Clear {heading.title()}?")}>
+      "Clear"
+    </button>
   </div>
 }
 
@@ -168,7 +170,11 @@ fn keep_arrangement(heading: Heading) {
 }
 
 fn copy_onto(heading: Heading, source: Heading) {
-  replace_page(heading, :copy_from(source), "Replace {heading.title()} with a copy of {source.title()}?")
+  replace_page(
+    heading,
+    :copy_from(source),
+    "Replace {heading.title()} with a copy of {source.title()}?",
+  )
 }
 
 action replace_page(heading: Heading, change: Edit, question: Text) {

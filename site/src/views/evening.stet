@@ -21,7 +21,11 @@ pub view Evening() {
   }
 
   if @is_shown {
-    <dialog.AlertDialog aria-label="Evening" on.close={session.next_morning()} on.keydown={keys.press_in_dialog(event)}>
+    <dialog.AlertDialog
+      aria-label="Evening"
+      on.close={session.next_morning()}
+      on.keydown={keys.press_in_dialog(event)}
+    >
       <div class="evening">
         <Earnings/>
         <Lessons/>
@@ -32,8 +36,12 @@ pub view Evening() {
           </p>
         }
         <div class="choices">
-          <button aria-keyshortcuts="b" on.click={session.set_planning(true)}>"Open the copybook"</button>
-          <button class="primary" autofocus on.click={session.next_morning()}>"Next morning"</button>
+          <button aria-keyshortcuts="b" on.click={session.set_planning(true)}>
+            "Open the copybook"
+          </button>
+          <button class="primary" autofocus on.click={session.next_morning()}>
+            "Next morning"
+          </button>
         </div>
       </div>
     </dialog.AlertDialog>

@@ -23,7 +23,11 @@ pub view Reading() {
     <button class="ghost small" on.click={show(topic)}>{topic.title}</button>
   }
   if @open is some(topic) {
-    <dialog.Dialog aria-labelledby="topic" on.close={show(none)} on.keydown={keys.press_in_dialog(event)}>
+    <dialog.Dialog
+      aria-labelledby="topic"
+      on.close={show(none)}
+      on.keydown={keys.press_in_dialog(event)}
+    >
       <header>
         <h2 id="topic">{topic.title}</h2>
         <button class="ghost icon" aria-label="Close" on.click={show(none)}>
