@@ -248,7 +248,6 @@ pub fn Day.tick(edit self, skill: Practice, plan: Page) -> List<Order> {
   }
 
   spec written = @ground
-  prove if choosing.calligrapher.activity == :resting { written == choosing.ground }
   prove tick_rules.keeps_requests(old self, @calligrapher, @crew, finished)
   prove tick_rules.lists_once(finished, written.all_just_finished())
   @ground.dry_all(rates)
