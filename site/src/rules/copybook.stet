@@ -21,14 +21,18 @@ pub fn Page.position_of(self, place: Place) -> Size? {
 }
 
 // A new entry goes last, and a changed one keeps its number.
-pub fn Page.put(edit self, entry: Order) {
-  claim if every other in old @entries { other.place != entry.place } {
-    @entries == old @entries + [entry]
+spec fn Page.is_with(self, entry: Order, earlier: Page) -> Bool {
+  if every other in earlier.entries { other.place != entry.place } {
+    @entries == earlier.entries + [entry]
   } else {
-    @entries.size == old @entries.size and every i, was in old @entries {
+    @entries.size == earlier.entries.size and every i, was in earlier.entries {
       @entries[i] == if was.place == entry.place { entry } else { was }
     }
   }
+}
+
+pub fn Page.put(edit self, entry: Order) {
+  claim @is_with(entry, old self)
 
   match @position_of(entry.place) {
     some(position) => @entries[position] = entry
@@ -91,8 +95,9 @@ pub fn Copybook.page_for(self, weather: Weather) -> Page {
 pub fn Copybook.apply(edit self, heading: Heading, change: Edit) {
   claim every other: Heading { other == heading or @page(other) == (old self).page(other) }
   claim match change {
-    :put(entry) => @page(heading).entries.has(entry)
-    :remove(place) => @page(heading).position_of(place) is none
+    :put(entry) => @page(heading).is_with(entry, (old self).page(heading))
+    :remove(place) =>
+      @page(heading).entries == (old self).page(heading).entries.filter(it => it.place != place)
     :clear => @page(heading).is_empty()
     :copy_from(source) => @page(heading) == (old self).page(source)
     :keep(arrangement) => @page(heading) == arrangement
