@@ -1,6 +1,6 @@
 # Before It Dries
 
-An idle game whose upgrades are written in water. You're a park calligrapher with one bucket and a square of paving stones. Your seven signs draw a crowd, refill the bucket, cast shade, calm the wind, take on helpers and strengthen each other, until they evaporate. Evening clears the stones, and only your practice stays.
+An idle game whose upgrades are written in water. You're a park calligrapher with one bucket and a square of paving stones. Your seven signs draw a crowd, refill the bucket, cast shade, calm the wind, take on helpers and strengthen each other, until they evaporate. Evening clears the stones, and only your practice and your plans stay.
 
     stet run --watch    # serves it, and prints the address
     stet test           # the page tests need Chromium
@@ -46,21 +46,27 @@ The rules are in site/src/rules, the canvas in site/src/scene, and the controls 
 - Proved: in a dry tick, a stone's request stays waiting or in someone's hand until a sign is finished on that stone, and ends then. No request appears by itself.
 - Only tested: that one which is handed back is for the same kind of sign and joins the end of the line, and what rain does to requests.
 
-**The copybook never overrules you.** A sign begun from it is always the lowest open entry, and none is begun while a request waits.
+**The copybook never overrules you.**
+- Proved: a sign that a tick begins from it is the lowest open entry of today's page, and is begun only while Follow is on, no request waits and there's no water to fetch. In a dry tick when she's free to, she does begin that entry, or goes for water because she can't pay for it.
+- Proved: a wipe while following passes over just that stone, no tick brings it back, and switching Follow brings back all. Follow is off each morning, and switching it on is refused just in the evening or when the page has no entry on a swept stone.
+- Only tested: that a faint sign can be wiped, which entries show faintly, and that she finishes what's in hand when Follow is switched off.
 
-**Only your edits change a page.** No sunset, shower or wipe does.
+**Only your edits change a page.** A tick or a move is given the copybook only to read, so no sunset, shower or wipe can.
+- Proved: no page has a stone twice, and an edit changes only its own page. A new entry goes last, a changed one keeps its number, and removing one keeps the order of the rest. Clearing, copying and keeping leave just the page that was asked for.
+- Only tested: that the buttons make the right edits and ask first, what today's arrangement holds, and that pages are saved across reloads and tabs.
 
-**With Follow off, the pages make no difference to the day.**
+**With Follow off all day, the pages make no difference to it.**
+- Proved: with Follow off, a tick or any other move leaves the game just as it would with an empty copybook, and Follow stays off.
 
 **No save stops the page from opening, and damage to one entry never costs another.**
-- Proved: reading a save never panics, whatever its text, and gives no count above a billion. Saving raises each count by the signs that were finished, up to that limit.
+- Proved: reading a save or its copybook never panics, whatever its text, and gives no count above a billion. Saving raises each count by the signs that were finished, up to that limit.
 - Only tested: that every entry which can be read is kept, that the notice names the right parts, that the damaged text is kept, and that the page goes on to open.
 
 It's also proved that evening and rain leave the pavement bare, that the bucket never goes below empty or above full, and that a sign is never free. Practice never makes one dearer, and each of the first 4,000 of a kind makes the next cheaper, though soon by less than the milliliter that the page shows.
 
 These are only tested: that a click plans the right sign and the calligrapher goes on to write it, that the cloth wipes just its own stone, when it rains, the page's clock, and everything that the page draws or says. No test listens to the sound. The proofs say nothing about a tick that panics.
 
-rules/full_square.tests plays the second week from dawn to dusk, on all 49 stones with up to seven helpers, and then days with stray clicks and wipes. A referee with its own geometry and arithmetic checks the practice in every tick, and in each dry one the applause, the drying, the posts, and every helper's choice and pace. It also follows each request until it's finished.
+rules/full_square.tests plays the second week from dawn to dusk, on all 49 stones with up to seven helpers, and then days with stray clicks and wipes. A referee with its own geometry and arithmetic checks the practice in every tick, and in each dry one the applause, the drying, the posts, and every helper's choice and pace. It also follows each request until it's finished, and checks today's arrangement and each choice from the copybook.
 
 ## Where the brief was silent
 
@@ -73,7 +79,7 @@ rules/full_square.tests plays the second week from dawn to dusk, on all 49 stone
 - Rain washes every sign away and fills the bucket. Applause is doubled for the rest of that day.
 - The day goes on silently in a hidden tab, unless it's paused, and evening waits for you. Its practice is saved as it goes. If the browser freezes the tab, the day catches up when it wakes.
 - Only practice, the diary and the copybook are saved, so a reload starts the same day again, with no arrangement to keep. A tab whose day is under way picks up another tab's practice the next morning. If two tabs play the same day, the diary counts two days.
-- Notices lie clear of the square in any window from 360 pixels wide: over the title, or on a phone under or beside the square.
+- Notices lie clear of the square in any window from 360 pixels wide: over the title, or on a phone under or beside the square. There they move to the top while the copybook is open.
 - The park draws one figure for each onlooker until it's full, at a little over 200.
 
 ## Saves
@@ -95,4 +101,4 @@ The copybook is saved apart, under the key `copybook`, so a tab that's playing n
 
 ## Stet's parts
 
-The page uses the starter's look, dialog, toasts, tooltips, the menus' popover, shortcuts, icons and extra/data_table. It leaves widgets/list_keys, which moves along one axis, since the stones are a grid. A stone's details are in a line under the picture, since a tooltip would cover the stones beside it.
+The page uses the starter's look, dialog, tabs, toasts, tooltips, menus, shortcuts, icons and extra/data_table. It leaves widgets/list_keys, which moves along one axis, since the stones are a grid. It leaves extra/sortable, since a page's entries stay on their stones and aren't dragged into order. A stone's details are in a line under the picture, since a tooltip would cover the stones beside it.
