@@ -61,6 +61,12 @@ pub fn Calligrapher.ask(edit self, order: Order) {
 }
 
 pub fn Calligrapher.cancel(edit self, place: Place) {
+  claim @activity == old @activity and @wants_water == old @wants_water
+  claim every other: Place {
+    @leaves_alone(other)
+      == if other == place { not @is_writing_on(place) } else { (old self).leaves_alone(other) }
+  }
+
   @orders.retain(order => order.place != place)
 }
 

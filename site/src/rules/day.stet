@@ -385,9 +385,6 @@ fn Day.let_helpers_work(
         // Nobody else needs to spend water on this stone now.
         outlook.in_hand.push(begun.order.place)
         @calligrapher.cancel(begun.order.place)
-
-        // Without this step, the invariant about others' stones takes a long search.
-        prove @calligrapher.leaves_alone(begun.order.place)
       }
     } else {
       post = running.at(one.post) else panic("a helper's Pupil is working")
