@@ -12,7 +12,16 @@ It's written in Stet, whose pages are experimental. It has been tried only in Ch
 
 Choose a sign, then click or drag over bare stones. Click a sign to rewrite it before the bar under it runs out. Applause brings volunteers, and a volunteer with a Pupil sign does the rewriting for you. Practice makes signs cheaper and quicker, teaches new ones, and grows the square from 9 stones to 49. A day lasts two to four minutes, and the last seal takes 50,000 applause in one day.
 
-The keys are 1 to 7 for the signs, R to rewrite the driest, W to fetch water, C for the cloth, B for the copybook, F to follow it, P to pause and H to hurry. The arrows and Enter work on the stones. For a hint about the day's weather, tap it or Tab to it. On a phone, a finger on the square writes, so scroll from outside it.
+The keys are 1 to 7 for the signs, R to rewrite the driest, W to fetch water, C for the cloth, O for Write over, B for the copybook, F to follow it, P to pause and H to hurry. The arrows and Enter work on the stones. For a hint about the day's weather, tap it or Tab to it. On a phone, a finger on the square writes, so scroll from outside it.
+
+### Writing over
+
+To change a sign in one click, switch on Write over. A click, tap, drag or Enter that would have rewritten a sign then asks for your chosen sign on that stone. If they're the same kind, it's an ordinary rewrite. It's off each morning, and switching it doesn't start the day.
+
+- **Waiting.** The request waits its turn among those for bare stones, so your rewrites go first. Meanwhile the old sign works and dries as usual, and the stone shows the sign that's to come in its corner. If the old sign vanishes first, it's simply a request for a bare stone.
+- **Changing your mind.** Asking for that stone again changes the request, so with Write over off a click makes it a rewrite of the old sign. The cloth removes both the sign and the request.
+- **Writing.** The new sign costs its usual price. Its first stroke clears all of the old sign, and it works once its last is laid. It's practice for the new kind alone.
+- **It isn't a wipe.** The stone isn't passed over, and it keeps its place in today's arrangement.
 
 ### The copybook
 
@@ -73,6 +82,8 @@ rules/full_square.tests plays the second week from dawn to dusk, on all 49 stone
 - "Soonest" goes by how fast each stone is drying now, and doesn't foresee a gust or the loss of a Canopy. A sign with a dry stroke comes first, and one with no damp stroke is gone. A helper who can't pay for the soonest sign waits, even if a cheaper one is drying.
 - A sign is paid for when it's begun. If rain, evening or a dried Pupil interrupts it, the water is lost and it doesn't count. Helpers' signs count as practice.
 - A helper who begins a sign that you'd asked for takes over your request. If they lose their Pupil before it's finished, it goes back to the end of the calligrapher's requests, as an ordinary one for the same kind of sign. A sign that they began unasked isn't handed on, and nor is any that rain or evening interrupts.
+- Only the calligrapher writes over a sign. Until she begins, helpers keep the old one up as they would any other, and that doesn't end your request. While a helper has the stone, the request keeps its place and she goes on to later ones, but not to the copybook.
+- A stone that's waiting to be written over counts as seen to, so it has a white frame and Rewrite driest leaves it.
 - Evening switches Follow off. Emptying today's page doesn't, and the calligrapher just rests.
 - The cloth still has nothing to wipe on a bare stone with no faint sign, so a sign that has dried away stays in today's arrangement.
 - The first evening, which points out the copybook, is that of day 1. Every evening has a button for it.
