@@ -208,3 +208,33 @@ test "with Follow off, a day with full pages goes as one with none" {
     expect played == plain
   }
 }
+
+// Builds, meddles, strays and follows. Returns the applause, the signs that were finished, and a
+// checksum of the water and of what was finished in each tick.
+fn outcome_of_busy_day(day_number: Int) -> (Int, Int, Int) {
+  var played = second_week(day_number), rng = random.new(day_number), checksum = 0
+  book = full_book(edit rng)
+  played.play(:toggle_follow, book: book)
+  while not played.today.sky.is_evening() {
+    if played.today.sky.tick % 1600 >= 1500 { meddle(edit played, edit rng) }
+    if rng.chance(0.08) {
+      played.play(random_move(edit rng), book: book) catch :in_hand | :nothing_there {}
+    }
+
+    for _ in 0..10 {
+      finished = played.tick(book: book).sum(sign => 1 + 7 * sign.place + Int(sign.kind))
+      checksum = (31 * checksum + played.today.bucket.water + finished) % 1_000_003
+    }
+  }
+
+  (played.today.applause(), played.today.signs_finished, checksum)
+}
+
+// These figures were recorded from the game as it was before it had Write over.
+test "with Write over off, the second week goes as it always has" {
+  set_time_limit(120s)
+  expect List.filled_by(7, day => outcome_of_busy_day(8 + day)) == [
+    (12666, 132, 84467), (26611, 210, 483788), (43449, 154, 236282), (26333, 257, 77645),
+    (40447, 143, 982988), (9806, 192, 801227), (4938, 156, 929575),
+  ]
+}
