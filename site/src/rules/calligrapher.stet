@@ -163,7 +163,7 @@ fn Calligrapher.begin_next(
   }
 
   // Upkeep comes first, since a new sign loses nothing by waiting.
-  upkeep = @orders.find_where(order => ground.kind_at(order.place) is not none)
+  upkeep = @orders.find_where(order => ground.kind_at(order.place) == order.kind)
   request = copy @orders.get(upkeep else 0)
   next = (request else entry) else return
   if job.begin(next, is_asked: request is not none, @place, skill, edit pail) is some(begun) {

@@ -89,10 +89,16 @@ pub fn Day.job_at(self, place: Place) -> Job? {
 pub fn Day.ask(edit self, place: Place, kind: Kind, skill: Practice) {
   claim if fails { identical(self, old self) }
 
+  @write_over(place, @ground.kind_at(place) else kind, skill)
+}
+
+// Asks for `kind`, whatever is on the stone. Another sign stays there until the first stroke.
+pub fn Day.write_over(edit self, place: Place, kind: Kind, skill: Practice) {
+  claim if fails { identical(self, old self) }
+
   @check_free(place)
-  wanted = @ground.kind_at(place) else kind
-  if not skill.knows(wanted) { fail Refusal.unlearned }
-  @calligrapher.ask(Order { place, kind: wanted })
+  if not skill.knows(kind) { fail Refusal.unlearned }
+  @calligrapher.ask(Order { place, kind })
   @has_begun = true
 }
 

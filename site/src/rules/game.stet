@@ -9,7 +9,7 @@ import ./square { Place }
 import ./tick_lemmas
 import ./tick_rules
 
-pub type Move = ask(Place, Kind) | wipe(Place) | fetch_water | toggle_follow | pack_up
+pub type Move = ask(Place, Kind) | write_over(Place, Kind) | wipe(Place) | fetch_water | toggle_follow | pack_up
 
 pub type Game { pub readonly practice: Practice, pub readonly today: Day }
   claim @today.ground.has_begun_to_dry()
@@ -52,6 +52,7 @@ pub fn Game.play(edit self, move: Move, book: Copybook = Copybook()) {
 
   match move {
     :ask(place, kind) => @today.ask(place, kind, @practice)
+    :write_over(place, kind) => @today.write_over(place, kind, @practice)
     :wipe(place) => @today.wipe(place, @practice, @plan(book))
     :fetch_water => @today.fetch_water()
     :toggle_follow => @today.toggle_follow(book.page_for(@today.sky.weather))
