@@ -117,10 +117,11 @@ pub spec fn Calligrapher.has_considered(
 }
 
 // Does one tick's work, and returns the sign that it finished, if any. She begins `entry`, which is
-// from the copybook, only if she has nothing else to do.
+// from the copybook, only if she has nothing else to do. `taken` has the stones in helpers' hands.
 pub fn Calligrapher.work(
   edit self,
   entry: Order?,
+  taken: [Place],
   skill: Practice,
   edit ground: Pavement,
   edit pail: Bucket,
@@ -142,7 +143,7 @@ pub fn Calligrapher.work(
   claim job.is_true_report(result, (old self).current_job(), old ground, ground)
 
   match copy @activity {
-    :resting => @begin_next(entry, skill, ground, edit pail)
+    :resting => @begin_next(entry, taken, skill, ground, edit pail)
     :fetching(ticks_left) => @carry_water(ticks_left - 1, edit pail)
     :writing(current) => return @write(current, edit ground)
   }
@@ -150,9 +151,17 @@ pub fn Calligrapher.work(
   none
 }
 
+// Upkeep comes first, since a new sign loses nothing by waiting. A request to write over a sign has
+// to wait while a helper is rewriting that.
+fn Calligrapher.next_request(self, taken: [Place], ground: Pavement) -> Order? {
+  free = @orders.filter(order => not taken.has(order.place))
+  free.first_where(order => ground.kind_at(order.place) == order.kind) else free.first()
+}
+
 fn Calligrapher.begin_next(
   edit self,
   entry: Order?,
+  taken: [Place],
   skill: Practice,
   ground: Pavement,
   edit pail: Bucket,
@@ -162,11 +171,9 @@ fn Calligrapher.begin_next(
     return
   }
 
-  // Upkeep comes first, since a new sign loses nothing by waiting.
-  upkeep = @orders.find_where(order => ground.kind_at(order.place) == order.kind)
-  request = copy @orders.get(upkeep else 0)
-  next = (request else entry) else return
-  if job.begin(next, is_asked: request is not none, @place, skill, edit pail) is some(begun) {
+  is_asked = not @orders.is_empty()
+  next = (if is_asked { @next_request(taken, ground) } else { entry }) else return
+  if job.begin(next, is_asked, @place, skill, edit pail) is some(begun) {
     @cancel(next.place)
     @place = next.place
     @activity = :writing(begun)

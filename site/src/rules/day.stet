@@ -249,7 +249,8 @@ pub fn Day.tick(edit self, skill: Practice, plan: Page) -> List<Order> {
   var finished = @let_helpers_work(running, rates, skill)
   spec choosing = self
   entry = @lowest_open(plan, skill)
-  if @calligrapher.work(entry, skill, edit @ground, edit @bucket) is some(hers) {
+  taken = @crew.filter_map(one => one.job?.order.place)
+  if @calligrapher.work(entry, taken, skill, edit @ground, edit @bucket) is some(hers) {
     finished.push(hers)
   }
 
@@ -390,7 +391,7 @@ fn Day.let_helpers_work(
       if one.job is some(begun) {
         // Nobody else needs to spend water on this stone now.
         outlook.in_hand.push(begun.order.place)
-        @calligrapher.cancel(begun.order.place)
+        if begun.is_asked { @calligrapher.cancel(begun.order.place) }
       }
     } else {
       post = running.at(one.post) else panic("a helper's Pupil is working")

@@ -3,7 +3,7 @@ import random
 import ./copybook { Copybook }
 import ./engine { Engine }
 import ./fixtures { practiced, random_move }
-import ./game { Game }
+import ./game { Game, Move }
 import ./job { Order }
 import ./kinds { Kind }
 import ./practice { Practice }
@@ -175,6 +175,43 @@ test "she follows the lowest open entry, among helpers, requests, wipes, edits a
   expect days.all(seen => seen.entries_begun > 0) and days.any(seen => seen.largest_crew == 7)
   expect days.any(seen => seen.entries_too_dear > 0)
   expect days.any(seen => seen.entries_passed_over > 0)
+}
+
+// Follows the copybook and strays, and now and then writes over several signs that are drying.
+fn watch_writing_over(day_number: Int, seed: Int) -> Seen {
+  var played = second_week(day_number), rng = random.new(seed), seen = Seen { is_following: true }
+  book = full_book(edit rng)
+  played.play(:toggle_follow, book: book)
+  while not played.today.sky.is_evening() {
+    var moves = if rng.chance(0.1) { [random_move(edit rng)] } else { List<Move>() }
+    for stone in survey.stones(played.today, Engine(played.today.ground)) {
+      if stone.condition is :working(_, ticks) and ticks < 300 and rng.chance(0.05) {
+        moves.push(:write_over(stone.place, Kind.all[rng.below(Kind.all.size)]))
+      }
+    }
+
+    for move in moves {
+      {
+        played.play(move, book: book)
+        if move is :wipe(place) { seen.wiped.push(place) }
+      } catch :in_hand | :nothing_there {}
+    }
+
+    for _ in 0..10 { referee.tick(edit played, edit seen, book: book) }
+  }
+
+  seen
+}
+
+test "writing over signs breaks no rule, among helpers, rewrites, wipes and showers" {
+  set_time_limit(120s)
+  days = List.filled_by(14, seed => watch_writing_over(8 + seed % 7, seed))
+
+  // These only check that the days brought her and the helpers to the same stones.
+  expect days.all(seen => seen.signs_replaced >= 10)
+  expect days.sum(seen => seen.doomed_signs_kept_up) >= 50
+  expect days.sum(seen => seen.requests_held_up) >= 20
+  expect days.any(seen => seen.requests_finished > 0 and seen.signs_abandoned > 0)
 }
 
 // Random days don't reach this, since a helper has to arrive in the last second of a faded sign.

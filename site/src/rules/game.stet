@@ -9,7 +9,13 @@ import ./square { Place }
 import ./tick_lemmas
 import ./tick_rules
 
-pub type Move = ask(Place, Kind) | write_over(Place, Kind) | wipe(Place) | fetch_water | toggle_follow | pack_up
+pub type Move =
+  | ask(Place, Kind)
+  | write_over(Place, Kind)
+  | wipe(Place)
+  | fetch_water
+  | toggle_follow
+  | pack_up
 
 pub type Game { pub readonly practice: Practice, pub readonly today: Day }
   claim @today.ground.has_begun_to_dry()

@@ -161,7 +161,8 @@ pub proof fn only_free_stones_matter(
   }
 }
 
-// If the bucket is too low for the sign that will dry soonest, the helper waits for water.
+// If the bucket is too low for the sign that will dry soonest, the helper waits for water. They
+// take over a request to rewrite it, but not one to write another sign over it.
 pub fn Helper.look_for_work(
   edit self,
   ground: Pavement,
@@ -176,18 +177,10 @@ pub fn Helper.look_for_work(
   claim pail.water
     == old pail.water - if @job is some(begun) { skill.cost(begun.order.kind) } else { 0 }
 
-  claim if @job is some(begun) {
-    begun.is_asked == any asked in requests { asked.place == begun.order.place }
-  }
+  claim if @job is some(begun) { begun.is_asked == requests.has(begun.order) }
 
   order = choose(@post, ground, outlook) else return
-  @job = job.begin(
-    order,
-    is_asked: requests.any(asked => asked.place == order.place),
-    @place,
-    skill,
-    edit pail,
-  )
+  @job = job.begin(order, is_asked: requests.has(order), @place, skill, edit pail)
   if @job is not none { @place = order.place }
 }
 

@@ -26,6 +26,11 @@ pub data Seen {
   requests_returned: Int = 0,
   requests_taken_again: Int = 0,
   requests_rained_on: Int = 0,
+  // The signs that were written over, and those that a helper began to rewrite in the meantime.
+  signs_replaced: Int = 0,
+  doomed_signs_kept_up: Int = 0,
+  // Ticks in which she had to leave a request because a helper had its stone.
+  requests_held_up: Int = 0,
   // Whether the player has Follow on, and the stones that they've wiped since. The test keeps
   // these.
   is_following: Bool = false,
@@ -53,6 +58,7 @@ pub fn tick(edit played: Game, edit seen: Seen, book: Copybook = Copybook()) {
   rates = drying_rates(before.today.ground, played.today.sky)
   check_applause(before.today, played.today, edit seen)
   check_drying(before.today, played.today, rates)
+  check_kinds(before.today, played.today, edit seen)
   check_posts(before.today, played.today, edit seen)
   check_choices(before, played.today, rates, edit seen)
   check_progress(before.today, played.today, reported)
@@ -108,12 +114,35 @@ fn check_requests(before: Day, after: Day, reported: [Order], edit seen: Seen) {
     waiting.retain(other => other != order)
   }
 
+  check_turn(before, after, waiting, edit seen)
   if before.calligrapher.current_job() is none and after.calligrapher.current_job() is some(hers) {
     expect if hers.is_asked { waiting.has(hers.order) } else { waiting.is_empty() }
     waiting.retain(other => other != hers.order)
   }
 
   expect after.calligrapher.orders == waiting
+}
+
+// Of the requests that no helper is in the way of, she takes the first rewrite, or else the first.
+fn check_turn(before: Day, after: Day, waiting: [Order], edit seen: Seen) {
+  (was, her) = (before.calligrapher, after.calligrapher)
+  if was.activity != :resting or was.wants_water or waiting.is_empty() { return }
+  free = waiting.filter(order => after.crew.all(one => one.job?.order.place != order.place))
+  if free.size < waiting.size { seen.requests_held_up += 1 }
+  next = free.min_by(order => before.ground.stones[order.place]?.kind != order.kind)
+  expect her.current_job()?.order == if her.wants_water { none } else { next }
+}
+
+// A sign gives way only to the first stroke of one that she was asked for, and none of it is left.
+fn check_kinds(before: Day, after: Day, edit seen: Seen) {
+  for place, stone in after.ground.stones {
+    (some(was), some(now)) = (before.ground.stones[place], stone) else continue
+    if now.kind == was.kind { continue }
+    hers = before.calligrapher.current_job() else panic("only she writes over a sign")
+    expect hers.is_asked and hers.order == Order { place, kind: now.kind }
+    expect now.strokes[0] > 0 and now.strokes[1..].sum() == 0
+    seen.signs_replaced += 1
+  }
 }
 
 // She begins a sign unasked just when she's following and free, and it's the lowest open entry.
@@ -214,6 +243,7 @@ fn check_choices(before: Game, after: Day, rates: [Int], edit seen: Seen) {
       water -= before.practice.cost(begun.order.kind)
       expect water >= 0
       taken.push(begun.order.place)
+      if after.calligrapher.order_at(begun.order.place) is not none { seen.doomed_signs_kept_up += 1 }
       starts += 1
     } else if not soonest.is_empty() {
       expect soonest.any(order => before.practice.cost(order.kind) > water)

@@ -143,3 +143,41 @@ test "it's refused as any other request is" {
   played.play(:pack_up)
   expect played.play(:write_over(at("D4"), :spring)) fails Refusal.evening
 }
+
+// She's just back from the pond, and a helper has begun to rewrite the Gather on D3, which she was
+// asked to write a Spring over.
+fn helper_in_the_way(book: Copybook) -> Game {
+  var played = asked_for([("D3", :gather), ("D4", :pupil)], gathers: 14)
+  _ = play_to(edit played, 24)
+  played.play(:fetch_water)
+  played.play(:write_over(at("D3"), :spring))
+  played.play(:toggle_follow, book: book)
+  _ = play_to(edit played, 31, book: book)
+  expect played.today.crew.map(one => one.job?.order)
+    == [some(Order { place: at("D3"), kind: :gather })]
+  played
+}
+
+test "a helper keeps the old sign up meanwhile, and the copybook waits for the request" {
+  book = book_of([("C3", :gather)])
+  var played = helper_in_the_way(book)
+  expect play_to(edit played, 34, book: book) == "Gather D3, Spring D3"
+  expect working(played, "D3") == :spring and played.practice.count(:spring) == 1
+}
+
+test "she goes on to a later request while a helper has the stone" {
+  book = book_of([("D3", :gather)])
+  var played = helper_in_the_way(book)
+  played.play(:ask(at("C3"), :gather))
+  _ = played.tick(book: book)
+  expect played.today.calligrapher.current_job()?.order.place == at("C3")
+  _ = play_to(edit played, 38, book: book)
+  expect working(played, "D3") == :spring and played.practice.count(:spring) == 1
+}
+
+test "the request outlasts a helper who loses their Pupil, and gives one sign" {
+  book = book_of([("D3", :gather)])
+  var played = helper_in_the_way(book)
+  played.play(:wipe(at("D4")))
+  expect play_to(edit played, 40, book: book) == "Spring D3"
+}
