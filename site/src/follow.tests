@@ -2,7 +2,7 @@
 import test_tabs { BrowserTab, css, wait }
 import ./playing {
   entry, label, open_later, open_park, page_shown, pass, plan, stone, store_book, text, turn_to,
-  write,
+  works, write,
 }
 import ./rules/fixtures { book_of, short_page }
 
@@ -18,10 +18,6 @@ fn follow_short_page() -> BrowserTab {
 }
 
 fn is_following(tab: BrowserTab) -> Bool { tab.attribute("Follow", "aria-pressed") == "true" }
-
-fn works(tab: BrowserTab, name: Str, title: Str) -> Bool {
-  label(tab, name).starts_with("{name}: {title}, dries in")
-}
 
 test "a page is planned and followed until evening, and the next morning waits" {
   set_time_limit(120s)

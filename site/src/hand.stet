@@ -31,6 +31,7 @@ fn kind_under_pointer() -> Kind? {
 
 pub fn press(place: Place) {
   attempt(match @tool {
+    :brush(kind) if session.is_writing_over => :write_over(place, kind)
     :brush(kind) => :ask(place, kind)
     :cloth => :wipe(place)
   })

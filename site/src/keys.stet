@@ -9,6 +9,7 @@ pub type Shortcut =
   | pick_up(Tool)
   | rewrite_driest
   | fetch_water
+  | write_over
   | open_copybook
   | follow
   | pause
@@ -18,6 +19,7 @@ const always: List<Command<Shortcut>> = [
   Command { id: :rewrite_driest, label: "Rewrite driest", keys: "r" },
   Command { id: :fetch_water, label: "Fetch water", keys: "w" },
   Command { id: :pick_up(:cloth), label: "Cloth", keys: "c" },
+  Command { id: :write_over, label: "Write over", keys: "o" },
   Command { id: :open_copybook, label: "Copybook", keys: "b" },
   Command { id: :follow, label: "Follow", keys: "f" },
   Command { id: :pause, label: "Pause", keys: "p" },
@@ -42,6 +44,7 @@ pub fn press(event: KeyEvent) {
     :pick_up(tool) => hand.pick_up(tool)
     :rewrite_driest => hand.rewrite_driest()
     :fetch_water => hand.attempt(:fetch_water)
+    :write_over => session.toggle_write_over()
     :open_copybook => session.set_planning(true)
     :follow => hand.attempt(:toggle_follow)
     :pause => session.toggle_pause()

@@ -42,6 +42,10 @@ pub fn label(tab: BrowserTab, name: Str) -> Text {
   tab.attribute(stone(name), "aria-label") else ""
 }
 
+pub fn works(tab: BrowserTab, name: Str, title: Str) -> Bool {
+  label(tab, name).starts_with("{name}: {title}, dries in")
+}
+
 pub fn text(tab: BrowserTab, selector: Str) -> Text { tab.texts(css(selector)).join("|") }
 
 pub fn write(tab: BrowserTab, kind: Kind, names: [Str]) {

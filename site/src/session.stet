@@ -31,6 +31,7 @@ var current = Game(@saved.value.next_day(), @saved.value.practice)
 pub var morning_skill = @saved.value.practice
 pub var is_paused = false
 pub var is_hurried = false
+pub var is_writing_over = false
 var is_reading = false
 pub var is_planning = false
 
@@ -68,6 +69,8 @@ pub fn toggle_pause() { @is_paused = not @is_paused }
 
 pub fn toggle_hurry() { @is_hurried = not @is_hurried }
 
+pub fn toggle_write_over() { @is_writing_over = not @is_writing_over }
+
 // The game that the next morning would begin with, going by what's saved now.
 pub fn tomorrow() -> Game { morning(@today.number + 1) }
 
@@ -90,6 +93,7 @@ fn follow_other_tab() {
 }
 
 fn wake_to(take woken: Game) {
+  if woken.today.number != @today.number { @is_writing_over = false }
   @current = woken
   @morning_skill = @skill
 }

@@ -32,6 +32,14 @@ pub view Tools() {
       <Icon name={icons.eraser}/>"Cloth"
     </button>
     <button
+      data-tip="Have a click on a sign replace it with your chosen one"
+      data-tip-keys="O"
+      aria-pressed={session.is_writing_over}
+      on.click={session.toggle_write_over()}
+    >
+      <Icon name={icons.replace}/>"Write over"
+    </button>
+    <button
       data-tip="Plan the square once, for every day or for one weather"
       data-tip-keys="B"
       on.click={session.set_planning(true)}

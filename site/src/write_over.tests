@@ -1,0 +1,123 @@
+// Page tests of writing one sign over another.
+import test_tabs { BrowserTab, css, wait }
+import ./playing {
+  label, open_later, open_park, page_shown, pass, stone, store_book, store_diary, text, turn_to,
+  works, write,
+}
+import ./rules/fixtures { book_of }
+
+with test_tabs
+
+fn is_on(tab: BrowserTab) -> Bool { tab.attribute("Write over", "aria-pressed") == "true" }
+
+test "Write over doesn't start the day, changes a sign in one click, and is off the next morning" {
+  set_time_limit(120s)
+  tab = open_park()
+  expect not is_on(tab)
+  tab.click("Write over")
+  wait(2s)
+  expect is_on(tab) and text(tab, "#time-left") == "2:00"
+  write(tab, :gather, ["D4"])
+  wait(10s)
+  write(tab, :spring, ["D4"])
+  wait(5s)
+  expect works(tab, "D4", "Spring") and text(tab, ".written") == "written 1×|written 1×"
+  expect text(tab, "#applause") == "26"
+  for target in ["End the day", "Pack up"] { tab.click(target) }
+  wait(2s)
+  tab.click("Next morning")
+  expect not is_on(tab)
+}
+
+test "with Write over off, or the same sign chosen, a click is an ordinary rewrite" {
+  set_time_limit(120s)
+  keys = each("2", "o o 2", "o 1").words().list()
+  tab = open_park()
+  write(tab, :gather, ["D4"])
+  wait(10s)
+  for key in keys { tab.press(key) }
+  tab.click(stone("D4"))
+  wait(5s)
+  expect works(tab, "D4", "Gather") and text(tab, ".written") == "written 2×|written 0×"
+  expect text(tab, "#applause") == "39"
+}
+
+test "Rewrite driest still rewrites, and leaves a stone that's to be written over" {
+  set_time_limit(120s)
+  tab = open_park()
+  write(tab, :gather, ["D4", "C4"])
+  wait(6s)
+  for key in ["p", "o"] { tab.press(key) }
+  write(tab, :spring, ["D4"])
+  tab.press("r")
+  expect tab.is_disabled("Rewrite driest")
+  tab.press("p")
+  wait(6s)
+  expect works(tab, "D4", "Spring") and works(tab, "C4", "Gather")
+  expect text(tab, ".written") == "written 3×|written 1×"
+}
+
+test "Enter writes over a sign, and the cloth still wipes" {
+  set_time_limit(120s)
+  tab = open_park()
+  write(tab, :gather, ["D4", "C4"])
+  wait(6s)
+  for key in ["p", "o", "2"] { tab.press(key) }
+  for name in ["D4", "C4"] { tab.press_in(stone(name), "enter") }
+  tab.press("c")
+  tab.click(stone("D4"))
+  tab.press("p")
+  wait(6s)
+  expect label(tab, "D4") == "D4: bare" and works(tab, "C4", "Spring")
+  expect text(tab, ".written") == "written 2×|written 1×"
+}
+
+test "on a small phone, a tap or a drag writes over signs, and the drag leaves the gaps" {
+  set_time_limit(120s)
+  (width, height) = each((360, 640), (640, 360))
+  tab = test_tabs.open_blank_tab()
+  tab.add_touch_screen()
+  tab.resize(width, height)
+  tab.visit("/")
+  tab.set_frame_rate(1)
+  expect not tab.overflows_horizontally(css("html"))
+  expect tab.bounding_boxes(css(".tools button"))
+    .all(box => box.width >= 44.0 and box.height >= 44.0)
+  for name in ["C3", "E3", "D5"] { tab.tap(stone(name)) }
+  wait(8s)
+  for target in ["Write over", css("#sign-spring"), stone("D5")] { tab.tap(target) }
+  tab.finger_down(stone("C3"), 10.0, 10.0)
+  for name in ["D3", "E3"] { tab.finger_move(stone(name), 10.0, 10.0) }
+  tab.finger_up()
+  wait(9s)
+  expect ["C3", "E3", "D5"].all(name => works(tab, name, "Spring"))
+  expect label(tab, "D3") == "D3: bare"
+}
+
+test "writing over a followed entry changes today's arrangement, and not the page" {
+  set_time_limit(120s)
+  tab = open_park()
+  store_book(tab, book_of([("D4", :gather), ("C4", :gather)]))
+  for key in ["f", "o"] { tab.press(key) }
+  pass(tab, 10s)
+  write(tab, :spring, ["D4"])
+  pass(tab, 5s)
+  tab.press("b")
+  turn_to(tab, "Gale")
+  tab.click("Keep today's arrangement")
+  expect page_shown(tab) == "1 Spring D4, 2 Gather C4"
+  tab.press("escape")
+  pass(tab, 50s)
+  expect works(tab, "D4", "Gather") and text(tab, ".written") == "written 4×|written 1×"
+  tab.press("b")
+  expect page_shown(tab) == "1 Gather D4, 2 Gather C4"
+}
+
+test "another tab's save switches Write over off only if it brings a new morning" {
+  tab = open_later(1, 0)
+  tab.press("o")
+  store_diary(tab, 1, 1)
+  expect is_on(tab) and text(tab, "#sign-gather .written") == "written 1×"
+  store_diary(tab, 2, 1)
+  expect not is_on(tab)
+}
