@@ -117,3 +117,39 @@ test "an open entry is a faint tint, unlike a request, and goes when Follow is s
   wait(0.5s)
   expect (color(tab, "E3", 57.0, 60.0).r - bare.r).abs() < 15
 }
+
+test "a sign that's to come is a badge, and none of its ink shows until the old sign is cleared" {
+  set_time_limit(120s)
+  tab = open_park()
+  write_and_leave(tab, :gather, ["D4"])
+  wait(5s)
+  for key in ["p", "o"] { tab.press(key) }
+  write_and_leave(tab, :spring, ["D4"])
+  wait(0.5s)
+  badge = color(tab, "D4", 79.0, 86.0)
+  expect badge.b > badge.r + 100 and strokes_shown(tab, "D4") == [true, true, true]
+
+  // This point is early in Spring's first stroke, and in none of Gather's.
+  bare = color(tab, "D4", 52.0, 24.0).g
+  tab.press("p")
+  wait(0.5s)
+  expect color(tab, "D4", 27.0, 55.0).g < bare - 60
+  expect playing.works(tab, "D4", "Gather") and color(tab, "D4", 52.0, 24.0).g > bare - 20
+  wait(2s)
+  expect color(tab, "D4", 52.0, 24.0).g < bare - 60
+  expect color(tab, "D4", 27.0, 55.0).g > bare - 20
+    and color(tab, "D4", 79.0, 86.0).r > badge.r + 100
+}
+
+test "with Write over on, pointing at a sign shows what the chosen one would touch" {
+  set_time_limit(120s)
+  tab = open_later(1, 6)
+  write(tab, :gather, ["D4"])
+  wait(3s)
+  for key in ["p", "3"] { tab.press(key) }
+  wait(0.5s)
+  before = color(tab, "C5", 20.0, 80.0).r
+  tab.press("o")
+  wait(0.5s)
+  expect color(tab, "C5", 20.0, 80.0).r < before - 15
+}

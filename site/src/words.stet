@@ -20,7 +20,8 @@ pub fn stone(about: Stone) -> Text {
     :faded(kind) => "{kind.title}, stopped"
   }
 
-  "{square.name(about.place)}: {state}"
+  coming = if about.coming is some(kind) { ", {kind.title} to come" } else { "" }
+  "{square.name(about.place)}: {state}{coming}"
 }
 
 // A stone on a page of the copybook.

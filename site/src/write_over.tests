@@ -121,3 +121,41 @@ test "another tab's save switches Write over off only if it brings a new morning
   store_diary(tab, 2, 1)
   expect not is_on(tab)
 }
+
+test "a stone's label names both signs while the request waits behind a rewrite and a bare stone" {
+  set_time_limit(120s)
+  tab = open_park()
+  write(tab, :gather, ["D4", "C4"])
+  wait(10s)
+  tab.press("p")
+  tab.click(stone("E4"))
+  tab.press("o")
+  write(tab, :spring, ["D4"])
+  tab.press("o")
+  tab.click(stone("C4"))
+  tab.press("p")
+  wait(3s)
+  expect works(tab, "D4", "Gather") and label(tab, "D4").ends_with(" s, Spring to come")
+  expect label(tab, "E4") == "E4: Gather, being written" and label(tab, "C4").ends_with(" s")
+  wait(7s)
+  expect works(tab, "D4", "Spring") and label(tab, "D4").ends_with(" s")
+  expect text(tab, ".written") == "written 4×|written 1×"
+}
+
+test "a stopped sign's label names both until the first stroke, or until the old sign vanishes" {
+  set_time_limit(120s)
+  tab = open_park()
+  write(tab, :gather, ["D4", "C4"])
+  pass(tab, 43s)
+  tab.press("o")
+  write(tab, :spring, ["D4"])
+  wait(0.5s)
+  expect label(tab, "D4") == "D4: Gather, stopped, Spring to come"
+  wait(0.75s)
+  expect label(tab, "D4") == "D4: Spring, being written"
+  tab.press("w")
+  tab.click(stone("C4"))
+  expect label(tab, "C4") == "C4: Gather, stopped, Spring to come"
+  wait(6s)
+  expect label(tab, "C4") == "C4: Spring, planned"
+}

@@ -16,6 +16,11 @@ pub fn Pavement.is_bare(self) -> Bool { @stones.all(stone => stone is none) }
 
 pub fn Pavement.kind_at(self, place: Place) -> Kind? { @stones[place]?.kind }
 
+// Whether writing `kind` on a stone would replace a sign of another kind.
+pub fn Pavement.has_other_than(self, place: Place, kind: Kind) -> Bool {
+  @kind_at(place) is some(there) and there != kind
+}
+
 // The kind of sign that's at work on a stone. Every effect in the game goes by this.
 pub fn Pavement.working(self, place: Place) -> Kind? {
   claim match @stones[place] {

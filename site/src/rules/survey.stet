@@ -20,8 +20,9 @@ pub type Condition =
   | faded(Kind)
 
 // `is_tended` says that someone is writing on the stone, or that the calligrapher is going to.
-// `faint` is the sign of a bare stone's open entry in the copybook.
-pub data Stone { key place: Place, condition: Condition, is_tended: Bool, faint: Kind? }
+// `faint` is the sign of a bare stone's open entry in the copybook, and `coming` is one that's to
+// be written over the stone's own.
+pub data Stone { key place: Place, condition: Condition, is_tended: Bool, faint: Kind?, coming: Kind? }
 
 pub fn stones(today: Day, running: Engine, open_entries: [Order] = []) -> List<Stone> {
   List.filled_by(stone_count, place => Stone {
@@ -29,6 +30,7 @@ pub fn stones(today: Day, running: Engine, open_entries: [Order] = []) -> List<S
     condition: condition_at(place, today, running),
     is_tended: today.job_at(place) is not none or today.calligrapher.order_at(place) is not none,
     faint: open_entries.first_where(entry => entry.place == place)?.kind,
+    coming: coming_at(place, today),
   })
 }
 
@@ -38,10 +40,20 @@ fn condition_at(place: Place, today: Day, running: Engine) -> Condition {
     return :working(sign.kind, sign.ticks_left(running.drying_rate(place, today.sky)))
   }
 
-  if today.job_at(place) is some(job) { return :unfinished(job.order.kind) }
+  if today.job_at(place) is some(job) and not today.ground.has_other_than(place, job.order.kind) {
+    return :unfinished(job.order.kind)
+  }
+
   if today.ground.kind_at(place) is some(kind) { return :faded(kind) }
   if today.calligrapher.order_at(place) is some(order) { return :planned(order.kind) }
   :bare
+}
+
+fn coming_at(place: Place, today: Day) -> Kind? {
+  in_hand = today.job_at(place)?.order.kind
+  present = try (today.ground.kind_at(place) else in_hand)
+  wanted = try (today.calligrapher.order_at(place)?.kind else in_hand)
+  if wanted == present { none } else { wanted }
 }
 
 pub fn Stone.kind(self) -> Kind? {

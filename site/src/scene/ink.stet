@@ -17,7 +17,8 @@ pub fn paint(pen: Pen, today: Day) {
   }
 
   for busy in today.jobs() {
-    if busy.walk_left == 0 {
+    // A first stroke shows only once it has cleared the old sign, so two kinds are never mixed.
+    if busy.walk_left == 0 and not today.ground.has_other_than(busy.order.place, busy.order.kind) {
       paint_stroke(pen, origin_of(busy.order.place), laid_so_far(busy), 1.0)
     }
   }

@@ -7,7 +7,7 @@ import ../rules/survey { Stone, urgent_ticks }
 import ../rules/units { ticks_per_second }
 import ./glyphs
 import ./ink
-import ./layout { stone_size }
+import ./layout { Point, stone_size }
 import ./shapes { Pen, disc, slab }
 
 const warning = "#c8371c"
@@ -37,6 +37,7 @@ pub fn paint_over(pen: Pen, stones: [Stone], running: Engine) {
     if stone.condition is :working(kind, ticks) { paint_gauge(pen, stone.place, kind, ticks) }
     if stone.is_tended { frame(pen, stone.place, "#ffffff") }
     if stone.is_urgent() { frame(pen, stone.place, warning) }
+    if stone.coming is some(kind) { paint_coming(pen, stone.place, kind) }
   }
 
   // A sign has a dot for each Echo that strengthens it.
@@ -109,6 +110,21 @@ fn paint_faint(pen: Pen, place: Place, kind: Kind) {
   }
 
   pen.global_alpha = 1
+}
+
+// The sign that's to come is on a badge in the corner, where it can't be taken for the stone's own.
+fn paint_coming(pen: Pen, place: Place, kind: Kind) {
+  middle = layout.corner_of(place).plus(79.0, 68.0)
+  disc(pen, middle, 23.0, "#ffffff")
+  disc(pen, middle, 21.0, glyphs.color(kind))
+  pen.save()
+  pen.translate(middle.x, middle.y)
+  pen.scale(0.38, 0.38)
+  for dabs in glyphs.strokes(kind) {
+    shapes.polygon(pen, Point(-50.0, -50.0), glyphs.outline(dabs), "#ffffff")
+  }
+
+  pen.restore()
 }
 
 fn paint_gauge(pen: Pen, place: Place, kind: Kind, ticks: Int) {
