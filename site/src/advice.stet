@@ -11,10 +11,16 @@ import ./rules/helpers
 
 const shower_warning = 12 * ticks_per_second
 
-pub fn now(today: Day, skill: Practice, running: Engine, stones: [Stone]) -> Text {
+pub fn now(
+  today: Day,
+  skill: Practice,
+  running: Engine,
+  stones: [Stone],
+  is_writing_over: Bool = false,
+) -> Text {
   if today.has_begun {
     return about_sky(today.sky)
-      else about_trouble(today, skill, running, stones)
+      else about_trouble(today, skill, running, stones, is_writing_over)
       else next_step(skill, stones)
   }
 
@@ -33,7 +39,13 @@ fn about_sky(today: Sky) -> Text? {
   none
 }
 
-fn about_trouble(today: Day, skill: Practice, running: Engine, stones: [Stone]) -> Text? {
+fn about_trouble(
+  today: Day,
+  skill: Practice,
+  running: Engine,
+  stones: [Stone],
+  is_writing_over: Bool,
+) -> Text? {
   if today.calligrapher.activity is :fetching(_) {
     return "You're off to the pond. More Springs would save you the walk."
   }
@@ -42,12 +54,14 @@ fn about_trouble(today: Day, skill: Practice, running: Engine, stones: [Stone]) 
     return "The bucket is running low. Fetch water, or write more Springs."
   }
 
+  // With Write over on, a click could replace the sign.
+  remedy = if is_writing_over { "Press Rewrite driest." } else { "Click it to rewrite it." }
   if stones.any(stone => stone.condition is :faded(_) and not stone.is_tended) {
-    return "One dry stroke stops a whole sign. Click it to rewrite it."
+    return "One dry stroke stops a whole sign. {remedy}"
   }
 
   if stones.any(stone => stone.is_urgent()) {
-    return "A sign in a red frame is about to dry. Click it to rewrite it."
+    return "A sign in a red frame is about to dry. {remedy}"
   }
 
   willing = helpers.volunteers(today.applause())

@@ -27,7 +27,11 @@ pub fn point_at(place: Place?) { @pointed = place }
 fn kind_under_pointer() -> Kind? {
   stone = session.stones[try @pointed]
   is_replaced = session.is_writing_over and stone.condition is :working(_, _) | :faded(_)
-  if (stone.condition == :bare or is_replaced) and @tool is :brush(kind) { kind } else { stone.kind() }
+  if (stone.condition == :bare or is_replaced) and @tool is :brush(kind) {
+    kind
+  } else {
+    stone.kind()
+  }
 }
 
 pub fn press(place: Place) {

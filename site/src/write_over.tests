@@ -159,3 +159,20 @@ test "a stopped sign's label names both until the first stroke, or until the old
   wait(6s)
   expect label(tab, "C4") == "C4: Spring, planned"
 }
+
+test "with Write over on, the advice doesn't say that a click rewrites" {
+  set_time_limit(120s)
+  tab = open_park()
+  write(tab, :gather, ["D4"])
+  pass(tab, 35s)
+  expect text(tab, ".caption") == "A sign in a red frame is about to dry. Click it to rewrite it."
+  tab.press("o")
+  expect text(tab, ".caption") == "A sign in a red frame is about to dry. Press Rewrite driest."
+}
+
+test "How to play explains Write over, and lists its key" {
+  tab = open_park()
+  tab.click("How to play")
+  expect tab.is_visible("Change a sign with Write over.")
+  expect text(tab, ".keys dt").contains("Cloth|Write over")
+}

@@ -243,7 +243,10 @@ fn check_choices(before: Game, after: Day, rates: [Int], edit seen: Seen) {
       water -= before.practice.cost(begun.order.kind)
       expect water >= 0
       taken.push(begun.order.place)
-      if after.calligrapher.order_at(begun.order.place) is not none { seen.doomed_signs_kept_up += 1 }
+      if after.calligrapher.order_at(begun.order.place) is not none {
+        seen.doomed_signs_kept_up += 1
+      }
+
       starts += 1
     } else if not soonest.is_empty() {
       expect soonest.any(order => before.practice.cost(order.kind) > water)

@@ -22,7 +22,13 @@ pub type Condition =
 // `is_tended` says that someone is writing on the stone, or that the calligrapher is going to.
 // `faint` is the sign of a bare stone's open entry in the copybook, and `coming` is one that's to
 // be written over the stone's own.
-pub data Stone { key place: Place, condition: Condition, is_tended: Bool, faint: Kind?, coming: Kind? }
+pub data Stone {
+  key place: Place,
+  condition: Condition,
+  is_tended: Bool,
+  faint: Kind?,
+  coming: Kind?,
+}
 
 pub fn stones(today: Day, running: Engine, open_entries: [Order] = []) -> List<Stone> {
   List.filled_by(stone_count, place => Stone {

@@ -14,7 +14,15 @@ pub view Caption() {
       } else if session.is_paused {
         "Paused. You can still plan signs."
       } else {
-        {advice.now(session.today, session.skill, session.running, session.stones)}
+        {
+          advice.now(
+            session.today,
+            session.skill,
+            session.running,
+            session.stones,
+            is_writing_over: session.is_writing_over,
+          )
+        }
       }
     </p>
     <p id="pointed">

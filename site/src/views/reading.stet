@@ -52,6 +52,10 @@ view Instructions() {
     "The bar under it is the time it has left. A red frame means it needs you, and a white one that someone is seeing to it."
   </p>
   <p>
+    <strong>"Change a sign with Write over. "</strong>
+    "While it's on, clicking a sign asks for your chosen one in its place. That waits its turn behind your rewrites, as a badge on the stone, and the old sign works until the first new stroke clears it. It's off each morning."
+  </p>
+  <p>
     <strong>"Applause brings volunteers. "</strong>
     "Give one a Pupil sign, and they'll rewrite whichever sign within two steps of it will dry soonest, from your bucket."
   </p>
