@@ -21,6 +21,10 @@ pub type Calligrapher {
 }
   // A request isn't still waiting once it's in her hand.
   claim every order in @orders { not @is_writing_on(order.place) }
+  // No stone has two requests.
+  claim every i, one in @orders {
+    every j, other in @orders { i == j or one.place != other.place }
+  }
 
 pub fn Calligrapher.new() -> Calligrapher { Calligrapher {} }
 
@@ -37,6 +41,19 @@ pub spec fn Calligrapher.leaves_alone(self, place: Place) -> Bool {
   not @is_writing_on(place) and every order in @orders { order.place != place }
 }
 
+// Whether she leaves a stone to the helper who's `busy` on it. Only a request to write over a sign
+// that they began unasked can be waiting there.
+pub spec fn Calligrapher.makes_way_for(self, busy: Job) -> Bool {
+  not @is_writing_on(busy.order.place) and every order in @orders {
+    order.place != busy.order.place or (not busy.is_asked and order.kind != busy.order.kind)
+  }
+}
+
+// Whether a request is waiting for her, or is in her hand.
+pub spec fn Calligrapher.owes(self, order: Order) -> Bool {
+  @orders.has(order) or (@current_job() is some(busy) and busy.is_asked and busy.order == order)
+}
+
 // The sign in her hand, if it's from the copybook.
 pub spec fn Calligrapher.copying(self) -> Order? {
   if @current_job() is some(busy) and not busy.is_asked { busy.order } else { none }
@@ -50,8 +67,9 @@ pub fn Calligrapher.order_at(self, place: Place) -> Order? {
 pub fn Calligrapher.ask(edit self, order: Order) {
   proved require not @is_writing_on(order.place)
   claim @activity == old @activity and @wants_water == old @wants_water
-  claim every place: Place {
-    @leaves_alone(place) == ((old self).leaves_alone(place) and place != order.place)
+  claim every other: Order {
+    @orders.has(other)
+      == if other.place == order.place { other == order } else { (old @orders).has(other) }
   }
 
   match @orders.find_where(earlier => earlier.place == order.place) {
@@ -62,9 +80,8 @@ pub fn Calligrapher.ask(edit self, order: Order) {
 
 pub fn Calligrapher.cancel(edit self, place: Place) {
   claim @activity == old @activity and @wants_water == old @wants_water
-  claim every other: Place {
-    @leaves_alone(other)
-      == if other == place { not @is_writing_on(place) } else { (old self).leaves_alone(other) }
+  claim every order: Order {
+    @orders.has(order) == ((old @orders).has(order) and order.place != place)
   }
 
   @orders.retain(order => order.place != place)
@@ -132,9 +149,11 @@ pub fn Calligrapher.work(
   }
 
   claim if @current_job() is some(current) { not current.is_finished() }
-  claim every place in 0..square.stone_count {
-    @leaves_alone(place)
-      == (((old self).leaves_alone(place) or result?.place == place) and @copying()?.place != place)
+  claim every order: Order { @owes(order) == ((old self).owes(order) and result != order) }
+  claim every order in @orders { (old @orders).has(order) }
+  claim if @current_job() is some(current) {
+    current.order == (old self).current_job()?.order
+      or if current.is_asked { not taken.has(current.order.place) } else { current.order == entry }
   }
 
   claim @has_considered(entry, old self, skill, pail.water)

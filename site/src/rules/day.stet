@@ -46,7 +46,7 @@ pub type Day {
   // Two people never write on one stone.
   claim helpers.have_own_stones(@crew)
   claim every one in @crew {
-    if one.job is some(busy) { @calligrapher.leaves_alone(busy.order.place) }
+    if one.job is some(busy) { @calligrapher.makes_way_for(busy) }
   }
   // No move earns applause or water by itself, or wets a stroke.
   claim every pub method except [tick] {
@@ -295,13 +295,12 @@ fn Day.change_shift(edit self) {
 
   willing = helpers.volunteers(@applause())
   for turn, one in @crew {
-    invariant every place: Place {
+    invariant every order: Order {
       is_returned = any i in 0..turn {
-        @crew[i].request()?.place == place and @ground.working(@crew[i].post) != :pupil
+        @crew[i].request() == order and @ground.working(@crew[i].post) != :pupil
       }
 
-      @calligrapher.leaves_alone(place)
-        == ((old @calligrapher).leaves_alone(place) and not is_returned)
+      @calligrapher.orders.has(order) == ((old @calligrapher).orders.has(order) or is_returned)
     }
 
     if @ground.working(one.post) != :pupil and one.request() is some(order) {
@@ -376,7 +375,7 @@ fn Day.let_helpers_work(
     invariant helpers.have_own_stones(@crew)
     invariant every other in @crew {
       if other.job is some(busy) {
-        outlook.in_hand.has(busy.order.place) and @calligrapher.leaves_alone(busy.order.place)
+        outlook.in_hand.has(busy.order.place) and @calligrapher.makes_way_for(busy)
       }
     }
 

@@ -84,13 +84,12 @@ pub spec fn lists_once(reported: [Order], finished: [Kind?]) -> Bool {
   }
 }
 
-// Whether the player has asked for a sign on this stone, which is waiting or in someone's hand.
-pub spec fn is_owed(place: Place, her: Calligrapher, crew: [Helper]) -> Bool {
-  is_hers = not her.leaves_alone(place) and her.copying()?.place != place
-  is_hers or any one in crew { one.request()?.place == place }
+// Whether the player has asked for this sign on this stone, and it's waiting or in someone's hand.
+pub spec fn is_owed(order: Order, her: Calligrapher, crew: [Helper]) -> Bool {
+  her.owes(order) or any one in crew { one.request() == order }
 }
 
-// A request lasts until its stone's sign is finished and no longer, and none appears unasked.
+// A request lasts until that very sign is finished and no longer, and none appears unasked.
 pub spec fn keeps_requests(
   before: Day,
   her: Calligrapher,
@@ -99,10 +98,9 @@ pub spec fn keeps_requests(
 ) -> Bool {
   opaque
 
-  every place: Place {
-    is_finished = any done in finished { done.place == place }
-    is_owed(place, her, crew)
-      == (is_owed(place, before.calligrapher, before.crew) and not is_finished)
+  every order: Order {
+    is_owed(order, her, crew)
+      == (is_owed(order, before.calligrapher, before.crew) and not finished.has(order))
   }
 }
 
