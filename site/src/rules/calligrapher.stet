@@ -151,6 +151,14 @@ pub fn Calligrapher.work(
   claim if @current_job() is some(current) { not current.is_finished() }
   claim every order: Order { @owes(order) == ((old self).owes(order) and result != order) }
   claim every order in @orders { (old @orders).has(order) }
+
+  // No new sign is begun ahead of a rewrite that she could begin.
+  claim if old @activity == :resting and @current_job() is some(begun) {
+    ground.kind_at(begun.order.place) == begun.order.kind or every order in old @orders {
+      taken.has(order.place) or ground.kind_at(order.place) != order.kind
+    }
+  }
+
   claim if @current_job() is some(current) {
     current.order == (old self).current_job()?.order
       or if current.is_asked { not taken.has(current.order.place) } else { current.order == entry }

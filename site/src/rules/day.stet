@@ -48,6 +48,16 @@ pub type Day {
   claim every one in @crew {
     if one.job is some(busy) { @calligrapher.makes_way_for(busy) }
   }
+  // Only she writes over a sign, and only when she's asked to. It's gone with her first stroke.
+  claim every one in @crew {
+    if one.job is some(busy) {
+      not @ground.has_other_than(busy.order.place, busy.order.kind)
+    }
+  }
+  claim if @calligrapher.current_job() is some(hers)
+      and @ground.has_other_than(hers.order.place, hers.order.kind) {
+        hers.is_asked and hers.strokes_done == 0
+      }
   // No move earns applause or water by itself, or wets a stroke.
   claim every pub method except [tick] {
     @attention == old @attention
@@ -95,6 +105,12 @@ pub fn Day.ask(edit self, place: Place, kind: Kind, skill: Practice) {
 // Asks for `kind`, whatever is on the stone. Another sign stays there until the first stroke.
 pub fn Day.write_over(edit self, place: Place, kind: Kind, skill: Practice) {
   claim if fails { identical(self, old self) }
+
+  // It isn't a wipe, so the pavement, the arrangement and what's passed over stay as they are.
+  claim if succeeds {
+    @calligrapher.orders.has(Order { place, kind })
+      and identical(self, Day { ..old self, calligrapher: @calligrapher, has_begun: true })
+  }
 
   @check_free(place)
   if not skill.knows(kind) { fail Refusal.unlearned }

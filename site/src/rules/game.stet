@@ -94,6 +94,9 @@ pub fn Game.tick(edit self, book: Copybook = Copybook()) -> List<Order> {
       and not @today.passed_over.has(begun.place)
   }
 
+  // The harm to rule out is a stone with strokes of two kinds, or a sign that's replaced unasked.
+  claim tick_rules.replaces_cleanly(old @today, @today)
+
   finished = @today.tick(@practice, @plan(book))
   spec appeared = tick_rules.finished_signs(old @today, @today)
   prove every kind: Kind {

@@ -49,9 +49,13 @@ pub spec fn Pavement.has_begun_to_dry(self) -> Bool {
   every place in 0..stone_count { @just_finished(place) is none }
 }
 
-// Lays one stroke. If this kind of sign is already there, its other strokes stay as they are.
+// Lays one stroke. If this kind of sign is already there, its other strokes stay as they are, and
+// any other kind is cleared.
 pub fn Pavement.wet(edit self, place: Place, kind: Kind, stroke: Size) {
   require stroke < kind.strokes
+  claim @stones[place] is some(sign) and sign.kind == kind and every other, water in sign.strokes {
+    other == stroke or water == 0 or (old self).kind_at(place) == kind
+  }
 
   if @kind_at(place) != kind { @stones[place] = Sign(kind) }
   if edit @stones[place] is some(sign) { sign.wet(stroke) }

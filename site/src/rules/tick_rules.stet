@@ -104,6 +104,17 @@ pub spec fn keeps_requests(
   }
 }
 
+// A stone's sign gives way only to one that the player asked for, which then has just its first
+// stroke.
+pub spec fn replaces_cleanly(before: Day, after: Day) -> Bool {
+  every place, stone in after.ground.stones {
+    if stone is some(now) and before.ground.has_other_than(place, now.kind) {
+      before.calligrapher.owes(Order { place, kind: now.kind })
+        and every stroke, water in now.strokes { stroke == 0 or water == 0 }
+    }
+  }
+}
+
 spec fn is_learned(kind: Kind, skill: Practice) -> Bool {
   Kind.all.sum(other => skill.count(other)) >= kind.learned_at
 }
