@@ -243,6 +243,7 @@ pub fn Day.tick(edit self, skill: Practice, plan: Page) -> List<Order> {
       and tick_rules.lists_once(result, tick_rules.finished_signs(old self, self))
   }
 
+  claim tick_rules.only_rewrite(@crew, old self)
   claim tick_rules.follows(plan, old self, self, skill)
   claim @passed_over == old @passed_over
   claim if @is_following != old @is_following { @sky.is_evening() and not @is_following }
@@ -356,6 +357,7 @@ fn Day.let_helpers_work(
   claim @bucket.water == old @bucket.water - @crew.sum(one => one.spending(old @crew, skill))
   claim tick_rules.lists_once(result, @ground.all_just_finished())
   claim tick_rules.keeps_requests(old self, @calligrapher, @crew, result)
+  claim tick_rules.only_rewrite(@crew, old self)
   claim every turn, one in @crew {
     tick_rules.takes_turn(one, @crew[..turn], old self, rates, skill, old @bucket.water)
   }
@@ -398,6 +400,7 @@ fn Day.let_helpers_work(
     invariant if @calligrapher.current_job() is some(hers) { outlook.in_hand.has(hers.order.place) }
 
     invariant tick_rules.keeps_requests(old self, @calligrapher, @crew, finished)
+    invariant tick_rules.only_rewrite(@crew, old self)
 
     spec ahead = @crew[..turn]
     if one.job is none {

@@ -23,7 +23,7 @@ pub type Game { pub readonly practice: Practice, pub readonly today: Day }
 pub fn Game.new(day_number: Int, skill: Practice) -> Game {
   claim result.practice == skill
   claim result.today.ground.is_bare() and result.today.applause() == 0
-  claim not result.today.is_following
+  claim not result.today.is_following and tick_rules.has_plain_requests(result.today)
 
   Game { practice: skill, today: Day(day_number, skill) }
 }
@@ -35,7 +35,7 @@ pub fn Game.wake(edit self, day_number: Int, saved: Practice) {
   }
 
   claim @today.ground.is_bare() and @today.applause() == 0 and @today.crew.is_empty()
-  claim not @today.is_following
+  claim not @today.is_following and tick_rules.has_plain_requests(@today)
 
   @practice.catch_up(saved)
   @today = Day(day_number, @practice)
@@ -55,6 +55,9 @@ pub fn Game.open_entries(self, book: Copybook) -> List<Order> {
 
 pub fn Game.play(edit self, move: Move, book: Copybook = Copybook()) {
   claim identical(@practice, old @practice)
+  claim if tick_rules.has_plain_requests(old @today) and move is not :write_over(_, _) {
+    tick_rules.has_plain_requests(@today)
+  }
 
   match move {
     :ask(place, kind) => @today.ask(place, kind, @practice)
@@ -96,6 +99,7 @@ pub fn Game.tick(edit self, book: Copybook = Copybook()) -> List<Order> {
 
   // The harm to rule out is a stone with strokes of two kinds, or a sign that's replaced unasked.
   claim tick_rules.replaces_cleanly(old @today, @today)
+  claim if tick_rules.has_plain_requests(old @today) { tick_rules.has_plain_requests(@today) }
 
   finished = @today.tick(@practice, @plan(book))
   spec appeared = tick_rules.finished_signs(old @today, @today)

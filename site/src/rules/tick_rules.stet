@@ -115,6 +115,27 @@ pub spec fn replaces_cleanly(before: Day, after: Day) -> Bool {
   }
 }
 
+// Whether every request is for a bare stone or the sign that's there, and for no stone on which a
+// helper is writing another. That's all that a day without Write over can have.
+pub spec fn has_plain_requests(today: Day) -> Bool {
+  every order: Order {
+    if today.calligrapher.owes(order) {
+      not today.ground.has_other_than(order.place, order.kind)
+        and every one in today.crew { not one.is_writing_on(order.place) }
+    }
+  }
+}
+
+// Each sign in a helper's hand was on its stone already, or in a helper's hand.
+pub spec fn only_rewrite(crew: [Helper], before: Day) -> Bool {
+  every one in crew {
+    if one.job is some(busy) {
+      before.ground.kind_at(busy.order.place) == busy.order.kind
+        or any earlier in before.crew { earlier.job?.order == busy.order }
+    }
+  }
+}
+
 spec fn is_learned(kind: Kind, skill: Practice) -> Bool {
   Kind.all.sum(other => skill.count(other)) >= kind.learned_at
 }
