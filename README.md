@@ -52,8 +52,17 @@ The rules are in site/src/rules, the canvas in site/src/scene, and the controls 
 - Only tested: that practice is saved across reloads and tabs.
 
 **A sign that you asked for is never forgotten because a Pupil dried, and one request never gives two signs.**
-- Proved: in a dry tick, a stone's request stays waiting or in someone's hand until a sign is finished on that stone, and ends then. No request appears by itself.
-- Only tested: that one which is handed back is for the same kind of sign and joins the end of the line, and what rain does to requests.
+- Proved: in a dry tick, a request stays waiting or in someone's hand until that kind of sign is finished on that stone, and ends then. So a helper's rewrite of the old sign doesn't end a request to write over it. No request appears by itself.
+- Only tested: that one which is handed back joins the end of the line, and what rain does to requests.
+
+**A stone never holds strokes of two kinds of sign.**
+- Proved: a tick changes the kind of sign on a stone only to one that you asked the calligrapher for, and then the new sign's first stroke is the only damp one. Asking to write over a sign changes no stroke, nor today's arrangement, nor what's passed over.
+- Proved: she begins no new sign while a rewrite that you asked for waits on a stone that's free.
+- Only tested: that the other requests go in the order asked, and that the canvas never shows the ink of both signs.
+
+**With Write over off all day, the day goes exactly as it did before there was Write over.**
+- Proved: from the morning on, without a move that writes over, no request is ever for another kind than its stone's sign, or waits on a stone that a helper has. So no sign is replaced, and no request is held up by a helper.
+- Only tested: that a click makes that move only while Write over is on, and that seven busy days give the water, signs and applause that were recorded before the change.
 
 **The copybook never overrules you.**
 - Proved: a sign that a tick begins from it is the lowest open entry of today's page, and is begun only while Follow is on, no request waits and there's no water to fetch. In a dry tick when she's free to, she does begin that entry, or goes for water because she can't pay for it.
@@ -75,7 +84,7 @@ It's also proved that evening and rain leave the pavement bare, that the bucket 
 
 These are only tested: that a click plans the right sign and the calligrapher goes on to write it, that the cloth wipes just its own stone, when it rains, the page's clock, and everything that the page draws or says. No test listens to the sound. The proofs say nothing about a tick that panics.
 
-rules/full_square.tests plays the second week from dawn to dusk, on all 49 stones with up to seven helpers, and then days with stray clicks and wipes. A referee with its own geometry and arithmetic checks the practice in every tick, and in each dry one the applause, the drying, the posts, and every helper's choice and pace. It also follows each request until it's finished, and checks today's arrangement and each choice from the copybook.
+rules/full_square.tests plays the second week from dawn to dusk, on all 49 stones with up to seven helpers, and then days with stray clicks, wipes and writing over. A referee with its own geometry and arithmetic checks the practice in every tick, and in each dry one the applause, the drying, the posts, and every helper's choice and pace. It also follows each request until it's finished, and checks the order in which she takes them, today's arrangement and each choice from the copybook.
 
 ## Where the brief was silent
 
@@ -84,6 +93,7 @@ rules/full_square.tests plays the second week from dawn to dusk, on all 49 stone
 - A helper who begins a sign that you'd asked for takes over your request. If they lose their Pupil before it's finished, it goes back to the end of the calligrapher's requests, as an ordinary one for the same kind of sign. A sign that they began unasked isn't handed on, and nor is any that rain or evening interrupts.
 - Only the calligrapher writes over a sign. Until she begins, helpers keep the old one up as they would any other, and that doesn't end your request. While a helper has the stone, the request keeps its place and she goes on to later ones, but not to the copybook.
 - A stone that's waiting to be written over counts as seen to, so it has a white frame and Rewrite driest leaves it.
+- With Write over on, pointing at a sign shows which stones your chosen one would touch, and the advice about a drying sign points to Rewrite driest.
 - Evening switches Follow off. Emptying today's page doesn't, and the calligrapher just rests.
 - The cloth still has nothing to wipe on a bare stone with no faint sign, so a sign that has dried away stays in today's arrangement.
 - The first evening, which points out the copybook, is that of day 1. Every evening has a button for it.
