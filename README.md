@@ -58,7 +58,7 @@ The rules are in site/src/rules, the canvas in site/src/scene, and the controls 
 **A stone never holds strokes of two kinds of sign.**
 - Proved: a tick changes the kind of sign on a stone only to one that you asked the calligrapher for, and then the new sign's first stroke is the only damp one. Asking to write over a sign changes no stroke, nor today's arrangement, nor what's passed over.
 - Proved: she begins no new sign while a rewrite that you asked for waits on a stone that's free.
-- Only tested: that the other requests go in the order asked, and that the canvas never shows the ink of both signs.
+- Only tested: that she takes every stone that no helper has as free, that the other requests go in the order asked, and that the canvas never shows the ink of both signs.
 
 **With Write over off all day, the day goes exactly as it did before there was Write over.**
 - Proved: from the morning on, without a move that writes over, no request is ever for another kind than its stone's sign, or waits on a stone that a helper has. So no sign is replaced, and no request is held up by a helper.
