@@ -35,54 +35,63 @@ Plan the square once in the copybook, and press Follow each morning. It has an E
 
 ## The rules that it keeps
 
-The rules are in site/src/rules, the canvas in site/src/scene, and the controls in site/src/views. What's proved of a tick is worded in rules/tick_rules.stet. A *dry tick* is one of a day that's under way, with neither rain nor sunset.
+The rules are in site/src/rules, the canvas in site/src/scene, and the controls in site/src/views. What's proved of a tick is worded in rules/tick_rules.stet.
+
+A *tick* is a twentieth of a second of a day that's under way, and a *dry tick* is one with neither rain nor sunset. A *move* is something that you do in the park, such as asking for a sign or wiping a stone. A *request* is a sign that you've asked for.
+
+The proofs cover the rules, and not the page around them. So for every rule below, it's only tested that a click or a key makes the right move, that the clock runs the right number of ticks, that the browser stores what it's given, and that the page draws and says what's so. The proofs also say nothing about a tick that panics.
 
 **A sign works only while all of its strokes are damp.**
-- Proved: the list of working signs has every sign whose strokes are all damp, once, and no other. Whatever is around it, a sign with a dry stroke adds just what a bare stone would to the crowd, the water, the shade, the shelter and its neighbors' strength.
-- Proved: in a dry tick, every stroke on every stone dries at that stone's rate, and the only strokes that get wet are the next ones of signs in hand. The applause comes from the signs that work as the tick begins. So does the water, apart from the calligrapher's ladle, and only a sign that's begun takes any out. No other tick earns applause, and no move by itself earns applause, adds water or wets a stroke.
+- Proved: the signs that work are just those whose strokes are all damp, and each counts once. A sign with a dry stroke does no more than a bare stone for the crowd, the water, the shade, the shelter or its neighbors.
+- Proved: in a dry tick, every stroke dries at its stone's rate, unless writing over clears it. The only stroke that anyone wets is the next one of the sign in their hand.
+- Proved: applause is earned only in a dry tick, from the signs that work as it begins. In that tick, the bucket gains only from those signs and the calligrapher's ladle, and loses only the price of signs that are begun. No move by itself earns applause, adds water or wets a stroke.
 - Only tested: how many onlookers and how much water, shade and shelter the working signs give, how those and the weather set a stone's rate, and that only working Echoes quicken a helper.
 
 **Helpers rewrite the reachable sign that will dry soonest.**
-- Proved: in a dry tick, each idle helper in turn begins a free sign within two steps of their Pupil that has 12 seconds or less to go, and no other such sign will dry sooner. They stay idle only if there's none, or if what's left in the bucket can't pay for the soonest, or for one that's tied with it.
-- Proved: after a dry tick, each helper has a Pupil to themselves that was working as it began. There are never more helpers than volunteers, and no such Pupil is vacant while a volunteer is spare. Two people never write on one stone.
+- Proved: in a dry tick, each idle helper in turn looks at the signs within two steps of their Pupil that nobody is writing. They begin the one that will dry soonest, if it has 12 seconds or less to go. They may stay idle then only if the bucket can't pay for it, or for one that's tied with it.
+- Proved: after a dry tick, each helper has a Pupil to themselves that was working as it began, and no such Pupil is vacant while a volunteer is spare. There are never more helpers than volunteers, and two people never write on one stone.
 - Only tested: how much applause brings each volunteer, and that a helper goes on to finish what they begin, at the right pace.
 
 **Practice rises by exactly one for each finished sign, and survives every sunset and shower.**
-- Proved: a tick raises each count by exactly the number of stones on which a sign of that kind has just had its last stroke laid, going by the water on the pavement. The day's list of finished signs has each of those once, and nothing else. No move, sunset or shower changes a count, and a new morning never lowers one.
+- Proved: a tick raises each count by exactly the number of signs of that kind whose last stroke has just been laid on the pavement, and reports each of those once. No move, sunset or shower changes a count, and a new morning never lowers one.
 - Only tested: that practice is saved across reloads and tabs.
 
 **A sign that you asked for is never forgotten because a Pupil dried, and one request never gives two signs.**
-- Proved: in a dry tick, a request stays waiting or in someone's hand until that kind of sign is finished on that stone, and ends then. So a helper's rewrite of the old sign doesn't end a request to write over it. No request appears by itself.
-- Only tested: that one which is handed back joins the end of the line, and what rain does to requests.
+- Proved: a dry tick ends a request just when that kind of sign is finished on that stone, and never adds one. So a helper's rewrite of the old sign doesn't end a request to write over it.
+- Only tested: that a request is ever begun, what rain does to requests, and that a move on one stone leaves the requests for the others.
+
+**Your rewrites go first.**
+- Proved: the calligrapher begins no new sign while one of your rewrites is waiting, unless a helper has its stone.
+- Only tested: finding which stones the helpers have, that requests otherwise go in the order asked, and that one which a helper hands back goes last.
 
 **A stone never holds strokes of two kinds of sign.**
-- Proved: a tick changes the kind of sign on a stone only to one that you asked the calligrapher for, and then the new sign's first stroke is the only damp one. Asking to write over a sign changes no stroke, nor today's arrangement, nor what's passed over.
-- Proved: she begins no new sign while a rewrite that you asked for waits on a stone that's free.
-- Only tested: that she takes every stone that no helper has as free, that the other requests go in the order asked, and that the canvas never shows the ink of both signs.
+- Proved: one sign replaces another only if you asked the calligrapher for it, and then its first stroke is the only damp one. Asking changes no stroke, nor today's arrangement, nor which stones are passed over.
+- Only tested: that the canvas never shows the ink of both signs, and that the stone keeps its place in the arrangement once the new sign is finished.
 
 **With Write over off all day, the day goes exactly as it did before there was Write over.**
-- Proved: from the morning on, without a move that writes over, no request is ever for another kind than its stone's sign, or waits on a stone that a helper has. So no sign is replaced, and no request is held up by a helper.
-- Only tested: that a click makes that move only while Write over is on, and that seven busy days give the water, signs and applause that were recorded before the change.
+- Proved: until the day's first move that writes over, no sign is replaced, and no request waits for a helper to leave its stone.
+- Only tested: that all else is the same. Seven busy days give the water, signs and applause that were recorded before the change.
 
 **The copybook never overrules you.**
-- Proved: a sign that a tick begins from it is the lowest open entry of today's page, and is begun only while Follow is on, no request waits and there's no water to fetch. In a dry tick when she's free to, she does begin that entry, or goes for water because she can't pay for it.
-- Proved: a wipe while following passes over just that stone, no tick brings it back, and switching Follow brings back all. Follow is off each morning, and switching it on is refused just in the evening or when the page has no entry on a swept stone.
-- Only tested: that a faint sign can be wiped, which entries show faintly, and that she finishes what's in hand when Follow is switched off.
+- Proved: the calligrapher begins a sign from it only while Follow is on, no request waits and there's no water to fetch. That sign is the lowest open entry of today's page. In a dry tick when she's free to begin it, she does, or goes for water because she can't pay for it.
+- Proved: a wipe while following passes over just that stone, and no tick brings it back. Switching Follow brings back every stone.
+- Proved: Follow is off each morning. Switching it on is refused just in the evening, or when the page has no entry on a swept stone.
+- Only tested: that the page which that refusal looks at is today's, that a faint sign can be wiped, which entries show faintly, and that she finishes what's in hand when Follow is switched off.
 
-**Only your edits change a page.** A tick or a move is given the copybook only to read, so no sunset, shower or wipe can.
-- Proved: no page has a stone twice, and an edit changes only its own page. A new entry goes last, a changed one keeps its number, and removing one keeps the order of the rest. Clearing, copying and keeping leave just the page that was asked for.
-- Only tested: that the buttons make the right edits and ask first, what today's arrangement holds, and that pages are saved across reloads and tabs.
+**Only your edits change a page.** A tick or a move can only read the copybook, so no sunset, shower or wipe changes it.
+- Proved: no page has a stone twice, and an edit changes only its own page. A new entry goes last, a changed one keeps its number, and removing one keeps the order of the rest. Clearing empties a page, and copying or keeping replaces all of it.
+- Only tested: that the buttons ask first, what today's arrangement holds, and that pages are saved across reloads and tabs.
 
 **With Follow off all day, the pages make no difference to it.**
-- Proved: with Follow off, a tick or any other move leaves the game just as it would with an empty copybook, and Follow stays off.
+- Proved: while Follow is off, every tick, and every move but switching it on, does just what it would with an empty copybook. Follow stays off.
 
 **No save stops the page from opening, and damage to one entry never costs another.**
-- Proved: reading a save or its copybook never panics, whatever its text, and gives no count above a billion. Saving raises each count by the signs that were finished, up to that limit.
-- Only tested: that every entry which can be read is kept, that the notice names the right parts, that the damaged text is kept, and that the page goes on to open.
+- Proved: reading a save or its copybook never panics, whatever its text, and gives no count above a billion. Adding finished signs to a save raises each count by their number, up to that limit.
+- Only tested: that each finished sign is added to the save, that every entry which can be read is kept, that the notice names the right parts, that the damaged text is kept, and that the page goes on to open.
 
 It's also proved that evening and rain leave the pavement bare, that the bucket never goes below empty or above full, and that a sign is never free. Practice never makes one dearer, and each of the first 4,000 of a kind makes the next cheaper, though soon by less than the milliliter that the page shows.
 
-These are only tested: that a click plans the right sign and the calligrapher goes on to write it, that the cloth wipes just its own stone, when it rains, the page's clock, and everything that the page draws or says. No test listens to the sound. The proofs say nothing about a tick that panics.
+These are only tested: which stones are swept, that the cloth wipes just its own stone, and when it rains. No test listens to the sound.
 
 rules/full_square.tests plays the second week from dawn to dusk, on all 49 stones with up to seven helpers, and then days with stray clicks, wipes and writing over. A referee with its own geometry and arithmetic checks the practice in every tick, and in each dry one the applause, the drying, the posts, and every helper's choice and pace. It also follows each request until it's finished, and checks the order in which she takes them, today's arrangement and each choice from the copybook.
 
