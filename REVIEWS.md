@@ -41,3 +41,55 @@ Each was seen, and each follows what README.md says or leaves open.
 - **With Write over off, a drag to rewrite a row drops any request to write over on its way.** Ask for Spring over the Gather on D4, switch Write over off, and drag from C4 to E4: the Spring is no longer to come. The ticket asks this of a click, but a drag is how upkeep is done.
 - **Helpers spend water on a sign that's about to be replaced.** One paid about 200 ml for a Gather that a Crane cleared four seconds later.
 - **An edit to the copybook that couldn't be saved isn't saved once there's room.** A notice says that saving failed. But after the storage was freed and practice was saved again, a reload still lost the page.
+
+## 2027-01-08, second review, of 16c3669
+
+Five more bugs, all in the page. The first loses saved practice and days. None was found in the game's rules. The code is the same as in the review above, whose bugs aren't repeated.
+
+### What was tried
+
+The review above used the test harness. This one ran the released site in headless Chromium by the real clock, with emulated touch, and not on a real phone.
+
+- Whole days in one hidden tab, two hidden tabs and two visible windows. A frozen tab, Back, a closed tab and a killed browser.
+- Storage that's blocked, full and then freed, and cleared or damaged while the page is open.
+- Drags at seven speeds, taps that slip, double clicks through dialogs, keys with nothing focused or with Caps Lock, dark mode, and the evening, caption and copybook in eight window sizes.
+- In the rules: 70 days of random pages, to see if helpers can keep her at the pond (three trips running at most), and the gaps that README.md names for rain and for "soonest".
+
+### Bugs, worst first
+
+**1. Two hidden tabs lose over a third of their practice, and a whole day of the diary.**
+- Input: Day 5, with 300 of each sign and all 49 stones on Everyday (the layout in rules/pacing.tests, from the middle outward). Press Follow, and about 9 seconds later press it in a second tab. Switch to a third tab until both days are over, and reload.
+- Right answer: each tab finished 163 signs, so practice is up by 326. SPEC.md has it rise by one for each, and README.md says that the diary counts two days.
+- What it did: practice was up by 205, the diary had one of the two days, and no notice was shown. With the starts about 22 seconds apart it was 214, and again one day. One hidden tab kept all 163, and two visible windows kept 324 and both days. README.md allows that tabs which "save within milliseconds of each other can lose one", but hidden tabs lost this much in all three runs, which were started up to 22 seconds apart.
+
+**2. On a phone, the evening opens with its applause and seal scrolled out of sight.**
+- Input: in a touch window of 360 by 640, finish all seven kinds of sign and end the day. Or, at 667 by 375, finish one Gather in a new game and end the day.
+- Right answer: the evening opens at its top, with the day's applause and the seal that it earned.
+- What it did: it opened at its foot, with the applause 119 and 72 pixels above the window. The player has to know to scroll up. It's the same with seven kinds at 360 by 560, 375 by 553, 740 by 360 and 844 by 340.
+
+**3. A quick drag skips stones.**
+- Input: on the full square, drag straight from A5 to G5 in an eighth of a second, by mouse or finger.
+- Right answer: all seven stones are asked for, since the drag went over each.
+- What it did: F5 stayed bare. In 75 ms two stones were skipped, and from 150 ms up none was. That was at 60 frames a second.
+
+**4. On a phone held sideways, a stone's details are cut off.**
+- Input: a new game in a touch window of 667 by 375. Write Gather on D4 and Spring on C4, and tap D4.
+- Right answer: "D4: Gather, dries in 41 s. It draws 3 onlookers." shows under the picture, as README.md says. Nothing else on the screen gives those words, or names a sign that's to come.
+- What it did: the advice took two lines, which left the details below the window's edge, where scrolling doesn't reach. At 360 by 640, the end of a long one, such as a Pupil's "Strength ×2.", is cut off too.
+
+**5. A notice says that practice and the diary start again, when they don't.**
+- Input: with Day 5 open and 500 Gathers saved, set `diary` to `oops` from another tab. Finish a Gather, end the day and reload.
+- Right answer: the notice says what happens. README.md says that such text starts a new game.
+- What it did: it said "Neither your saved practice nor your diary could be read, so both start again", and kept both. The reload gave Day 6 and 501 Gathers. Keeping them is the better outcome, so it's the words that are wrong.
+
+### For the owner to decide
+
+Each was seen, and each follows what README.md says or leaves open.
+
+- **A hidden tab saves only once a minute,** after its first minute. Closed 55 seconds after a save, it kept nothing of that time, in which she'd finish about 40 signs. README.md says that its practice "is saved as it goes".
+- **A browser that was killed 45 seconds into a day lost all 25 signs of it.** README.md names this limit. Stet's storage has an area that outlasts a kill.
+- **If the site's storage is cleared while the page is open, the page goes on showing practice that's no longer saved.** It showed Day 6 and 501 Gathers with no notice, and a reload gave Day 2 and 1.
+- **A tap that slips 3 pixels across a joint is a drag over both stones.** With the cloth, it wiped two working signs.
+- **Enter or a reload in the evening loses today's arrangement,** as Escape does. Someone who's still pressing Enter on the stones at dusk presses Next morning as soon as the evening appears.
+- **Rain drops the request that's in her hand, and keeps those that wait.** A Gather that was asked for half a second before the shower was never written.
+- **"Dries in" can be out by a third.** In Day 7's gale, a Gather that showed 29 seconds lasted 21, and one that showed 17 lasted 22.
