@@ -1,0 +1,107 @@
+// Page tests of tabs that save before they've heard of each other's saves.
+import json
+import test_tabs { BrowserTab, css, open_blank_tab, wait }
+import ./playing { stone, text }
+import ./rules/fixtures { book_of }
+import ./rules/kinds { Kind }
+import ./rules/square
+
+with test_tabs
+
+// A real tab works on its own copy of the storage, and hears of the others' writes a little later.
+// Here each has a browser to itself, and hears nothing until `exchange`.
+type Tabs { all: List<BrowserTab>, agreed: Map<Text, Text> }
+
+fn open_tabs(count: Int, stored: [(Str, Text)]) -> Tabs {
+  all = List.filled_by(count, i => open_blank_tab(browser: "copy {i}"))
+  for tab in all {
+    for (key, value) in stored { tab.store(:local, key, value) }
+    tab.visit("/")
+    tab.set_frame_rate(1)
+  }
+
+  Tabs { all, agreed: Map.of(stored, ((key, value)) => ("{key}", value)) }
+}
+
+// Of two writes to one key, the later tab's stands.
+fn Tabs.exchange(edit self) {
+  var written = Map<Text, Text?>()
+  for tab in @all {
+    for key in tab.stored_keys(:local) + @agreed.keys() {
+      value = tab.stored(:local, key)
+      if value != @agreed.get(key) { written[key] = value }
+    }
+  }
+
+  for key, value in written {
+    if value is some(kept) { @agreed[key] = kept } else { _ = @agreed.swap_remove(key) }
+    for tab in @all { tab.store(:local, key, value) }
+  }
+}
+
+// A save from before each tab had a key of its own, with four days.
+fn old_save(counts: Str) -> Text {
+  line = `{"weather":"mild","applause":900,"signs_finished":5}`
+  `{"practice":{"counts":[` + counts + `]},"days":[` + List.filled(4, line).join(",") + "]}"
+}
+
+test "two tabs that each finish a Gather at the same instant add two to an old save" {
+  set_time_limit(120s)
+  var tabs = open_tabs(2, [("diary", old_save(`["gather",500]`))])
+  for tab in tabs.all {
+    expect text(tab, "header h2") == "Day 5 Overcast" and tab.count(css(".toast")) == 0
+    expect text(tab, "#sign-gather .written") == "written 500×"
+    tab.click(stone("D4"))
+  }
+
+  wait(3s)
+  tabs.exchange()
+  for tab in tabs.all {
+    tab.reload()
+    expect text(tab, "#sign-gather .written") == "written 502×"
+    tab.close()
+  }
+
+  later = test_tabs.open_tab("/", browser: "copy 0")
+  expect text(later, "#sign-gather .written") == "written 502×" and later.count(css(".toast")) == 0
+}
+
+// The rows of a full page. K is Crane, and each other letter begins its sign's name.
+const full_page = "GEKHSEG ECEPKCE SPSGEPH HEKCPKE SKESESH ECPKPCE GESEHKG"
+
+fn full_book() -> Text {
+  letters = full_page.replace(" ", "")
+  places = List
+    .filled_by(square.stone_count, place => place)
+    .sorted_by(place => square.steps(square.center, place))
+  names = places.map(place => square.name(place))
+  kinds = places.map(place => Kind.all["GSCPEHK".find(letters[place]) else panic("it's a sign")])
+  json.encode(book_of(List.filled_by(places.size, i => (names[i][..], kinds[i]))))
+}
+
+test "two hidden tabs that follow a full page save both days and all 326 signs" {
+  set_time_limit(120s)
+  counts = Kind.all.map(kind => "[\"{kind.name}\",300]").join(",")
+  var tabs = open_tabs(2, [("diary", old_save(counts)), ("copybook", full_book())])
+  for tab in tabs.all {
+    tab.press("f")
+    tab.hide()
+    wait(9s)
+  }
+
+  // Chromium wakes its hidden tabs together, once a minute.
+  for _ in 0..4 {
+    wait(1m)
+    tabs.exchange()
+  }
+
+  tab = tabs.all[0]
+  tab.show()
+  for _ in 0..2 {
+    tab.reload()
+    expect text(tab, "header h2") == "Day 7 Gale" and tab.count(css(".toast")) == 0
+    expect text(tab, ".written").replace("written ", "") == "324×|338×|338×|348×|392×|332×|354×"
+    tab.click("Diary")
+    expect text(tab, "tbody tr > :nth-child(3)") == "163|163|5|5|5|5"
+  }
+}
