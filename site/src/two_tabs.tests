@@ -1,5 +1,6 @@
 // Page tests of tabs that save before they've heard of each other's saves.
 import json
+import random
 import test_tabs { BrowserTab, css, open_blank_tab, wait }
 import ./playing { stone, text }
 import ./rules/fixtures { book_of }
@@ -103,5 +104,61 @@ test "two hidden tabs that follow a full page save both days and all 326 signs" 
     expect text(tab, ".written").replace("written ", "") == "324×|338×|338×|348×|392×|332×|354×"
     tab.click("Diary")
     expect text(tab, "tbody tr > :nth-child(3)") == "163|163|5|5|5|5"
+  }
+}
+
+// What a tab does between two exchanges.
+data Turn { gathers: Int where 0 <= it <= 2, ends_day: Bool, reloads: Bool }
+
+// Returns the signs in the day that it ended, if it did. `signs_today` counts those so far.
+fn play_turn(tab: BrowserTab, turn: Turn, edit signs_today: Int) -> Int? {
+  for _ in 0..turn.gathers {
+    tab.click(stone("D4"))
+    wait(2s)
+    signs_today += 1
+  }
+
+  ended = if turn.ends_day and signs_today > 0 { some(signs_today) } else { none }
+  if ended is not none {
+    for button in ["End the day", "Pack up"] { tab.click(button) }
+    wait(2s)
+  }
+
+  if turn.reloads { tab.reload() } else if ended is not none { tab.click("Next morning") }
+  if turn.reloads or ended is not none { signs_today = 0 }
+  ended
+}
+
+test "every sign and day is saved once and in order, whatever three tabs do unheard" {
+  set_time_limit(180s)
+  var rng = random.new(each(1..=3))
+  var tabs = open_tabs(3, [("diary", old_save(`["gather",500]`))])
+  var gathers = 500, signs_today = [0, 0, 0], days_by_round = List<List<Int>>()
+  for _ in 0..4 {
+    var days = List<Int>()
+    for i, tab in tabs.all {
+      turn = Turn { gathers: rng.below(3), ends_day: rng.below(2) == 0, reloads: rng.below(4) == 0 }
+      gathers += turn.gathers
+      if play_turn(tab, turn, edit signs_today[i]) is some(signs) { days.push(signs) }
+    }
+
+    days_by_round.push(days)
+    tabs.exchange()
+  }
+
+  for tab in tabs.all {
+    tab.reload()
+    expect text(tab, "#sign-gather .written") == "written {gathers}×"
+    expect tab.count(css(".toast")) == 0
+    tab.click("Diary")
+    var listed = tab.texts(css("tbody tr > :nth-child(3)")).filter_map(it => it.to_int()).reversed()
+
+    // Days of one round ended unheard, so they may come in any order.
+    for days in [[5, 5, 5, 5]] + days_by_round {
+      expect listed.size >= days.size and listed[..days.size].sorted() == days.sorted()
+      listed.remove_range(0, days.size)
+    }
+
+    expect listed.is_empty()
   }
 }
