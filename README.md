@@ -54,7 +54,10 @@ The proofs cover the rules, and not the page around them. So for every rule belo
 
 **Practice rises by exactly one for each finished sign, and survives every sunset and shower.**
 - Proved: a tick raises each count by exactly the number of signs of that kind whose last stroke has just been laid on the pavement, and reports each of those once. No move, sunset or shower changes a count, and a new morning never lowers one.
-- Only tested: that practice is saved across reloads and tabs.
+
+**Every sign and day that's finished, in any tab, is saved exactly once.**
+- Proved: adding up the parts of a save gives each count as the sum of theirs, up to a billion, and each of their days once, sorted by the numbers that they were saved with.
+- Only tested: that each tab adds what it finishes to its own part, that each part is counted once, and that days are numbered in the order they ended. The tests have up to three tabs save before they've heard of each other.
 
 **A sign that you asked for is never forgotten because a Pupil dried, and one request never gives two signs.**
 - Proved: a dry tick ends a request just when that kind of sign is finished on that stone, and never adds one. So a helper's rewrite of the old sign doesn't end a request to write over it.
@@ -114,20 +117,25 @@ rules/full_square.tests plays the second week from dawn to dusk, on all 49 stone
 
 ## Saves
 
-Practice, the diary and the copybook are kept in the browser's ordinary storage, which has two limits. A browser that's killed can lose its last minute of saves, and two tabs that save within milliseconds of each other can lose one.
+Practice, the diary and the copybook are kept in the browser's ordinary storage, so a browser that's killed can lose its last minute of saves.
+
+Practice and the diary are saved in parts, which the page adds up. Each visit, from loading the page to leaving it, adds only to a key of its own, `diary/ID`, so no tab can save over another's signs or days. A save from before there were parts stays under `diary`, and counts as one more. Days are listed in the order they ended, and two that end together may come either way.
+
+Parts are never merged, since a tab can't be sure that another has gone. A visit that finishes nothing leaves none, and one with a full day leaves about 240 characters, so the browser has room for some 20,000. Ten years of daily visits make each save take about 40 ms.
 
 A save holds at most a billion signs of each kind. Beyond that, a count still rises on the page, but a reload brings it back to a billion.
 
 A damaged save keeps all that can be read, even if its JSON is broken or cut short.
 - A damaged diary line, such as one with a missing or negative number, is left out. The day's number follows from the lines that remain.
 - A damaged count is read as 0, and one above a billion as a billion. Of two counts for one sign, the higher stands.
-- Text in which nothing can be read starts a new game.
+- A part in which nothing can be read counts for nothing, so if that's all there is, a new game starts. A page that was open at the time still has the part, and saves it again.
 - A notice says whether practice, the diary or both were affected, until it's dismissed. It comes on each load until the game has saved again.
-- Before that save, the damaged text is copied to the key `diary.replaced`, or to `diary.unread` if none of it could be read. Each key holds the latest such text, if the browser has room.
+- Before that save, the damaged text of `diary` is copied to the key `diary.replaced`, which holds the latest, if the browser has room. If none of it could be read, it goes to `diary.unread`, then `diary.unread.2` and so on. A tab does the same for its own part.
+- Another visit's damaged part is left where it is, since that tab may still be saving. What could be read goes to `diary/ID.mended`, which counts in its place for as long as it's damaged.
 
-The copybook is saved apart, under the key `copybook`, so a tab that's playing never saves over an edit. Two tabs that edit different pages keep both edits.
+The copybook is saved apart, under the key `copybook`, so a tab that's playing never saves over an edit. Two tabs that edit different pages keep both edits, unless they come within milliseconds of each other.
 - A damaged entry is left out, and the numbers close up. Of two entries for one stone of a page, the first stands.
-- It has a notice of its own, and its damaged text goes to `copybook.replaced`, by the rules above.
+- It has a notice of its own, and its damaged text goes to `copybook.replaced`, as the diary's does.
 
 ## Stet's parts
 

@@ -152,6 +152,10 @@ test "a day that ends in a hidden tab is saved, though the tab is never shown ag
   expect text(later, "header h2") == "Day 2 Sunny"
 }
 
+fn saved_texts(tab: test_tabs.BrowserTab) -> List<Text> {
+  playing.diary_keys(tab).filter_map(key => tab.stored(:local, key))
+}
+
 test "a hidden tab saves what a watched one does, whenever it's hidden and at any speed" {
   set_time_limit(120s)
   (delay, button) = (each(0s, 2s), each("Mute", "Hurry", "Pause"))
@@ -167,8 +171,8 @@ test "a hidden tab saves what a watched one does, whenever it's hidden and at an
 
   // The three signs take six seconds of the day.
   wait(if button == "Hurry" { 4s } else { 8s })
-  expect hidden.stored(:local, "diary") == watched.stored(:local, "diary")
-  expect (hidden.stored(:local, "diary") is none) == (button == "Pause")
+  expect saved_texts(hidden) == saved_texts(watched)
+  expect saved_texts(hidden).is_empty() == (button == "Pause")
 }
 
 test "a damaged count makes no sign dearer" {

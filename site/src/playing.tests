@@ -35,6 +35,11 @@ pub fn store_diary(tab: BrowserTab, day_number: Int, gathers: Int) {
   tab.store(:local, "diary", json.encode(Diary { practice: practiced(:gather, gathers), days }))
 }
 
+// Where practice and the diary are kept, with any copies of damaged text.
+pub fn diary_keys(tab: BrowserTab) -> List<Text> {
+  tab.stored_keys(:local).filter(key => key.starts_with("diary"))
+}
+
 // The button over the stone with a name such as "D4".
 pub fn stone(name: Str) -> Text { css("#stone-{at(name)}") }
 

@@ -109,6 +109,63 @@ test "damage that comes while the page is open is told once, and its text outlas
   expect notices(tab) == "" and tab.stored(:local, key) == save
 }
 
+test "damage to what a visit saved is told until the next save, and costs no other entry" {
+  set_time_limit(120s)
+  is_over = each(false, true)
+  tab = open_saved(`{"practice": {"counts": [["gather", 500]]}, "days": []}`)
+  write(tab, :gather, ["D4"])
+  write(tab, :spring, ["D3"])
+  wait(4s)
+  if is_over { tab.reload() }
+  key = playing.diary_keys(tab)[1]
+  damaged = (tab.stored(:local, key) else panic("it's listed")).replace("spring", "sprung")
+  tab.store(:local, key, damaged)
+  expect notices(tab) == about_practice
+  if is_over {
+    tab.reload()
+    expect notices(tab) == about_practice
+  }
+
+  write(tab, :gather, ["C4"])
+  wait(2s)
+  tab.reload()
+  expect notices(tab) == "" and text(tab, ".written").starts_with("written 502×|written 0×")
+  expect tab.stored(:local, if is_over { key } else { "{key}.replaced" }) == damaged
+}
+
+test "an open page saves again all that has become unreadable, however often that happens" {
+  set_time_limit(120s)
+  tab = open_saved(broken_line.replace(`{"weather": "mild"}, `, ""))
+  for target in [stone("D4"), "Hurry"] { tab.click(target) }
+  wait(1s)
+  for button in ["End the day", "Pack up"] { tab.click(button) }
+  tab.reload()
+  for ruin in ["first ruin", "second ruin"] {
+    for key in playing.diary_keys(tab).filter(key => not key.contains(".unread")) {
+      tab.store(:local, key, ruin)
+    }
+
+    expect notices(tab) != ""
+    tab.click(stone("D4"))
+    wait(2s)
+    tab.reload()
+    expect notices(tab) == "" and text(tab, "header h2") == "Day 3 Showery"
+  }
+
+  expect text(tab, "#sign-gather .written") == "written 503×"
+  expect tab.stored(:local, "diary.unread") == "first ruin"
+  expect tab.stored(:local, "diary.unread.2") == "second ruin"
+}
+
+test "a part that can't be read at all isn't said to cost the rest of the save" {
+  set_time_limit(120s)
+  tab = open_saved(`{"practice": {"counts": [["gather", 500]]}, "days": []}`)
+  tab.store(:local, "diary/another", "not a diary")
+  tab.reload()
+  expect notices(tab) == "Your saved practice and diary were damaged. What could be read is kept."
+  expect text(tab, "#sign-gather .written") == "written 500×"
+}
+
 test "the largest numbers that a diary line can hold stop nothing" {
   most = "{Int.max_value()}"
   tab = open_saved(broken_line.replace("900", most).replace(": 5}", ": {most}\}"))

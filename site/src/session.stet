@@ -1,5 +1,4 @@
-// The game that's being played, the clock that drives it, and the diary and copybook that are
-// saved.
+// The game that's being played, the clock that drives it, and the copybook that's saved.
 import json
 import storage
 import widgets/toasts
@@ -11,18 +10,16 @@ import ./rules/kinds { Kind }
 import ./rules/salvage
 import ./rules/survey
 import ./rules/units { ticks_per_second }
+import ./saving
 import ./sound
 import ./words
 
 const tick_length = 1s / ticks_per_second
 pub const hurried_speed = 3
 
-const save_key = "diary"
 const book_key = "copybook"
 
-// Before it saves over damaged text, the slot copies that to "diary.replaced" or "diary.unread".
-live saved =
-  storage.slot(save_key, Diary {}, from_text: readable_part, on.outside_change: follow_other_tab())
+live saved = saving.saved_diary(on.outside_change: follow_other_tab())
 
 // The copybook has a key of its own, so that a tab which is saving practice can't undo an edit.
 live saved_book = storage.slot(book_key, Copybook(), from_text: readable_pages)
@@ -128,14 +125,13 @@ fn advance(ticks: Int) {
 }
 
 fn save_day() {
-  entry = diary.entry_for(@today)
+  @saved.read_again()
+  entry = @record.entry_for(@today)
   save(it => it.days.push(entry))
 }
 
 fn save(change: pure fn(edit Diary)) {
-  report_damage()
-  @saved.change(change)
-  @checked_text = Storage.get(:local, save_key)
+  @saved.add(change)
   if @is_book_damaged { mend_book() }
 }
 
@@ -149,29 +145,14 @@ fn mend_book() {
   _ = Storage.set(:local, book_key, json.encode(pages))
 }
 
-fn readable_part(text: Str) -> Diary? { salvage.read(text)?.diary }
-
 fn readable_pages(text: Str) -> Copybook? { salvage.read_copybook(text).0 }
 
 // The slot doesn't tell of new text that gives the same value, so this watches the text itself.
-live other_tabs = storage.watch(save_key, on.outside_change: report_damage())
-var checked_text: Text? = none
 live other_books = storage.watch(book_key, on.outside_change: report_book_damage())
 var checked_book_text: Text? = none
 var is_book_damaged = false
 
-task check_first_save {
-  report_damage()
-  report_book_damage()
-}
-
-fn report_damage() {
-  text = Storage.get(:local, save_key) else return
-  if text == @checked_text { return }
-  @checked_text = text
-  notice = words.damage(salvage.read(text)) else return
-  toasts.show(notice, kind: :warning, duration: 0s)
-}
+task check_first_book { report_book_damage() }
 
 fn report_book_damage() {
   text = Storage.get(:local, book_key) else return

@@ -67,6 +67,36 @@ test "two tabs that each finish a Gather at the same instant add two to an old s
   expect text(later, "#sign-gather .written") == "written 502×" and later.count(css(".toast")) == 0
 }
 
+test "a tab that mends another's damaged part costs it none of the signs that it saves meanwhile" {
+  set_time_limit(120s)
+  var tabs = open_tabs(2, [])
+  tabs.all[0].click(stone("D4"))
+  wait(3s)
+  key = playing.diary_keys(tabs.all[0])[0]
+  tabs.all[0].store(:local, key, "not a diary")
+  tabs.exchange()
+  for tab in tabs.all { tab.click(stone("D3")) }
+  wait(3s)
+  tabs.exchange()
+  tabs.all[1].reload()
+  expect text(tabs.all[1], "#sign-gather .written") == "written 3×"
+}
+
+test "signs that there was no room for are saved with the next, whatever another tab has saved" {
+  set_time_limit(120s)
+  tab = playing.open_park()
+  tab.set_storage_full(true)
+  tab.click(stone("D4"))
+  wait(3s)
+  expect tab.has_text(css("body"), "Your changes couldn't be saved on this device.")
+  tab.set_storage_full(false)
+  playing.store_diary(tab, 1, 5)
+  tab.click(stone("D3"))
+  wait(3s)
+  tab.reload()
+  expect text(tab, "#sign-gather .written") == "written 7×"
+}
+
 // The rows of a full page. K is Crane, and each other letter begins its sign's name.
 const full_page = "GEKHSEG ECEPKCE SPSGEPH HEKCPKE SKESESH ECPKPCE GESEHKG"
 

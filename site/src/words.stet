@@ -4,7 +4,7 @@ import ./rules/day { Day, Refusal }
 import ./rules/engine { Engine, Working }
 import ./rules/kinds { Kind }
 import ./rules/units { ml, ticks_per_second }
-import ./rules/salvage { Salvage }
+import ./rules/save { Part }
 import ./rules/sky { Weather }
 import ./rules/square { Place }
 import ./rules/survey { Stone }
@@ -76,19 +76,23 @@ pub table outlook(weather: Weather) -> Str {
   :gale      => "Nothing will last without a Hush in its row."
 }
 
-// The notice about a save from which `found` was read, if it needs one.
-pub fn damage(found: Salvage?) -> Text? {
-  kept = found
-    else return "Neither your saved practice nor your diary could be read, so both start again."
+// The notice about a save with these parts, if it needs one.
+pub fn damage(parts: [Part]) -> Text? {
+  if not parts.is_empty() and parts.all(part => part.found is none) {
+    return "Neither your saved practice nor your diary could be read, so both start again."
+  }
 
-  parts = match (kept.is_practice_damaged, kept.is_diary_damaged) {
+  harmed = match (
+    parts.any(it => it.is_practice_damaged()),
+    parts.any(it => it.is_diary_damaged()),
+  ) {
     (false, false) => return none
     (true, false) => "practice was"
     (false, true) => "diary was"
     (true, true) => "practice and diary were"
   }
 
-  "Your saved {parts} damaged. What could be read is kept."
+  "Your saved {harmed} damaged. What could be read is kept."
 }
 
 pub const book_damage = "Your saved copybook was damaged. What could be read is kept."

@@ -8,17 +8,21 @@ import ./sky { Weather }
 // The most signs of one kind that a save can hold.
 pub const count_limit = 1_000_000_000
 
-pub data Entry { weather: Weather, applause: Int, signs_finished: Int }
+// `order` rises from day to day, so that days which were saved apart can be put back in order.
+pub data Entry { weather: Weather, applause: Int, signs_finished: Int, order: Int = 0 }
 pub Entry is Json
 
 pub data Diary { practice: Practice = Practice(), days: List<Entry> = [] }
 pub Diary is Json
 
-pub fn entry_for(today: Day) -> Entry {
+// The line that goes after this diary's last.
+pub fn Diary.entry_for(self, today: Day) -> Entry {
+  latest = @days.last()?.order else 0
   Entry {
     weather: today.sky.weather,
     applause: today.applause(),
     signs_finished: today.signs_finished,
+    order: latest.checked_add(1) else latest,
   }
 }
 
@@ -34,6 +38,24 @@ pub fn Diary.record_all(edit self, finished: [Kind]) {
   for kind in finished {
     if @practice.count(kind) < count_limit { @practice.record(kind) }
   }
+}
+
+// All that the parts of a save hold between them.
+pub fn sum(parts: [Diary]) -> Diary {
+  claim every kind: Kind {
+    result.practice.count(kind) == min(parts.sum(part => part.practice.count(kind)), 1_000_000_000)
+  }
+
+  claim is_permutation(result.days, parts.flat_map(part => part.days))
+  claim every i in 1..result.days.size { result.days[i - 1].order <= result.days[i].order }
+
+  var practice = Practice()
+  for kind in Kind.all {
+    count = min(parts.sum(part => part.practice.count(kind)), count_limit)
+    practice.raise_to(kind, count)
+  }
+
+  Diary { practice, days: parts.flat_map(part => part.days).sorted_by(entry => entry.order) }
 }
 
 pub fn Diary.next_day(self) -> Int { @days.size + 1 }

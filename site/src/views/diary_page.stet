@@ -10,7 +10,7 @@ pub Row is fields.Fields
 fn newest_first(days: [Entry]) -> List<Row> {
   var rows = List<Row>()
   for i, entry in reverse days {
-    Entry { weather, applause, signs_finished } = entry
+    Entry { weather, applause, signs_finished, order: _ } = entry
     rows.push(Row { day: i + 1, weather: weather.title, signs: signs_finished, applause })
   }
 
