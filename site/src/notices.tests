@@ -1,19 +1,8 @@
 // Page tests of where the notices lie.
-import test_tabs { BoundingBox, css, wait }
-import ./playing { open_later, open_saved, stone, store_diary }
+import test_tabs { css, wait }
+import ./playing { is_inside, open_later, open_saved, stone, store_diary, window }
 
 with test_tabs
-
-fn is_inside(box: BoundingBox, outer: BoundingBox) -> Bool {
-  outer.x <= box.x
-    and box.x + box.width <= outer.x + outer.width
-    and outer.y <= box.y
-    and box.y + box.height <= outer.y + outer.height
-}
-
-fn window(width: Int, height: Int) -> BoundingBox {
-  BoundingBox { x: 0.0, y: 0.0, width: F64(width), height: F64(height) }
-}
 
 test "the notice about Crane can be read without scrolling, and covers no stone" {
   set_time_limit(120s)

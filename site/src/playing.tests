@@ -1,6 +1,6 @@
 // Steps that the page tests share.
 import json
-import test_tabs { BrowserTab, css, open_blank_tab, open_tab }
+import test_tabs { BoundingBox, BrowserTab, css, open_blank_tab, open_tab }
 import ./rules/copybook { Copybook }
 import ./rules/diary { Diary, Entry }
 import ./rules/fixtures { at, practiced }
@@ -18,6 +18,16 @@ pub fn open_later(day_number: Int, gathers: Int) -> BrowserTab {
   store_diary(tab, day_number, gathers)
   tab.visit("/")
   tab.set_frame_rate(4)
+  tab
+}
+
+pub fn open_touch_screen(day_number: Int, gathers: Int, width: Int, height: Int) -> BrowserTab {
+  tab = open_blank_tab()
+  tab.add_touch_screen()
+  tab.resize(width, height)
+  store_diary(tab, day_number, gathers)
+  tab.visit("/")
+  tab.set_frame_rate(1)
   tab
 }
 
@@ -92,4 +102,15 @@ pub fn pass(tab: BrowserTab, time: Duration) {
   tab.hide()
   test_tabs.wait(time)
   tab.show()
+}
+
+pub fn is_inside(box: BoundingBox, outer: BoundingBox) -> Bool {
+  outer.x <= box.x
+    and box.x + box.width <= outer.x + outer.width
+    and outer.y <= box.y
+    and box.y + box.height <= outer.y + outer.height
+}
+
+pub fn window(width: Int, height: Int) -> BoundingBox {
+  BoundingBox { x: 0.0, y: 0.0, width: F64(width), height: F64(height) }
 }
