@@ -1,6 +1,7 @@
 // Page tests of what fits in a small window.
+import random
 import test_tabs { BrowserTab, css }
-import ./playing { is_inside, label, open_touch_screen, stone, window }
+import ./playing { is_inside, label, open_later, open_touch_screen, stone, window }
 
 with test_tabs
 
@@ -32,5 +33,39 @@ test "the sun and the shower are apart at dawn in a small window" {
   for (width, height) in small_windows[..] + [(667, 375), (360, 640)] {
     tab.resize(width, height)
     expect not tab.bounding_box(css(".sun")).overlaps(tab.bounding_box(css(".shower")))
+  }
+}
+
+// These have the least size, and each side of the sizes at which the layout changes.
+const widths = [360, 450, 568, 660, 661, 760, 872, 900, 901, 1280, 2560]
+const heights = [260, 288, 340, 400, 500, 501, 528, 720, 1400]
+
+test "any window from 360 by 260 shows every stone, and the sun apart from the shower" {
+  set_time_limit(180s)
+
+  // A touch screen has larger buttons, and a later day a longer heading.
+  tab = if each(true, false) {
+    open_touch_screen(1004, 3000, 360, 260)
+  } else {
+    open_later(3, 3000)
+  }
+
+  tab.set_frame_rate(1)
+  var rng = random.new(1)
+  sizes = widths.flat_map(width => heights.map(height => (width, height)))
+    + List.filled_by(40, _ => (360 + rng.below(700), 260 + rng.below(500)))
+  for (width, height) in sizes {
+    tab.resize(width, height)
+    expect shows_whole_square(tab, width, height)
+    expect not tab.overflows_horizontally(css("html"))
+    (sun, shower) = (tab.bounding_box(css(".sun")), tab.bounding_box(css(".shower")))
+    expect not sun.overlaps(shower)
+    for other in [".weather small", "#time-left", "header .buttons", ".stones"] {
+      box = tab.bounding_box(css(other))
+      expect not box.overlaps(sun) and not box.overlaps(shower)
+    }
+
+    // This fails if anything lies over the stone.
+    for name in ["A1", "G7"] { tab.point_at(stone(name), 12.0, 12.0) }
   }
 }
