@@ -62,10 +62,10 @@ fn stored_parts(known: Map<Text, Part>) -> Map<Text, Part> {
   var parts = Map<Text, Part>()
   for key in Storage.keys(:local).filter(key => save.is_part_key(key)) {
     text = Storage.get(:local, key) else continue
-    before: read Part? = known.get(key)
-    parts[key] = match before {
-      some(part) if part.text == text => part
-      else => Part(key, text, before)
+    if known.get(key) is some(part) {
+      parts[key] = if part.text == text { part } else { Part(key, text, before: part.kept) }
+    } else {
+      parts[key] = Part(key, text)
     }
   }
 

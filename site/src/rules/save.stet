@@ -20,9 +20,9 @@ pub fn is_part_key(key: Str) -> Bool {
 // `kept` is what could be read of the text, or if nothing could, what the part held before.
 pub data Part { key: Text, text: Text, found: Salvage?, kept: Diary }
 
-pub fn Part.new(key: Str, text: Str, before: Part?) -> Part {
+pub fn Part.new(key: Str, text: Str, before: Diary = Diary {}) -> Part {
   found = salvage.read(text)
-  Part { key, text, found, kept: found?.diary else before?.kept else Diary {} }
+  Part { key, text, found, kept: found?.diary else before }
 }
 
 pub fn Part.is_practice_damaged(self) -> Bool { @found?.is_practice_damaged else true }
