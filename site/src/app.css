@@ -1,5 +1,7 @@
 main {
-  /* Notices lie over the title, beside the stage, and leave room for a square that's cropped. */
+  /* At this scale a stone is just over 24 pixels across. */
+  --least-unit: 0.232px;
+  /* Notices lie over the title, beside the stage. */
   --notices-top: 0px;
   --notices-width: 19rem;
   display: grid;
@@ -28,8 +30,10 @@ h1 {
 }
 
 .stage {
-  /* The picture is 1800 units by 1000, and covers the stage. */
-  --picture-unit: max(100cqw / 1800, 100cqh / 1000);
+  /* The picture is 1800 units by 1000. It covers the stage, unless that would crop the square,
+     which is 744 units with its curb. */
+  --cover-unit: max(100cqw / 1800, 100cqh / 1000);
+  --picture-unit: min(max(var(--cover-unit), var(--least-unit)), 100cqmin / 744);
   grid-area: stage;
   position: relative;
   container-type: size;
@@ -56,13 +60,15 @@ h1 {
 /* A phone on its side shows less of the park, so that the stones are large enough to tap. */
 @media (max-height: 500px) {
   main { grid-template-rows: 2.6rem minmax(0, 1fr) 2.6rem }
-  .stage { --picture-unit: max(100cqw / 1800, 100cqh / 780) }
+  .stage { --cover-unit: max(100cqw / 1800, 100cqh / 780) }
 }
 
 @media (max-aspect-ratio: 5/4), (max-width: 660px) {
   main {
-    --stage-height: min(104vw, 62svh);
-    --square-size: calc(728 * max(100vw / 1800, var(--stage-height) / 930));
+    --stage-height: max(min(104vw, 62svh), 744 * var(--least-unit));
+    --square-size: calc(
+      728 * clamp(var(--least-unit), max(100vw / 1800, var(--stage-height) / 930), var(--stage-height) / 744)
+    );
     /* Notices lie under the square, which scrolling only takes further from them. */
     --notices-top: calc(5rem + (var(--stage-height) + var(--square-size)) / 2);
     --notices-width: calc(100vw - 1rem);
@@ -76,7 +82,7 @@ h1 {
   main:has(:global(dialog.copybook)) { --notices-top: 0px }
 
   h1 { margin: 0.5rem 0.75rem 0; font-size: 1.4rem }
-  .stage { --picture-unit: max(100cqw / 1800, 100cqh / 930); border-radius: 0 }
+  .stage { --cover-unit: max(100cqw / 1800, 100cqh / 930); border-radius: 0 }
   .panel { padding-inline: 0.6rem }
 }
 

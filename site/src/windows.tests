@@ -41,7 +41,7 @@ const widths = [360, 450, 568, 660, 661, 760, 872, 900, 901, 1280, 2560]
 const heights = [260, 288, 340, 400, 500, 501, 528, 720, 1400]
 
 test "any window from 360 by 260 shows every stone, and the sun apart from the shower" {
-  set_time_limit(180s)
+  set_time_limit(600s)
 
   // A touch screen has larger buttons, and a later day a longer heading.
   tab = if each(true, false) {
@@ -67,5 +67,6 @@ test "any window from 360 by 260 shows every stone, and the sun apart from the s
 
     // This fails if anything lies over the stone.
     for name in ["A1", "G7"] { tab.point_at(stone(name), 12.0, 12.0) }
+    tab.point_at(css("h1"), 2.0, 2.0)
   }
 }

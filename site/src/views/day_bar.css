@@ -1,11 +1,14 @@
 header {
   grid-area: day;
-  display: flex;
+  container-type: inline-size;
+  display: grid;
+  grid-template: 1fr 1fr / auto minmax(0, 1fr) auto auto;
   align-items: center;
   gap: 0 1.2rem;
   padding-left: 1.2rem;
 }
 
+header > * { grid-row: span 2 }
 h2 { margin: 0; font: 600 1.35rem var(--font-heading); white-space: nowrap }
 small { margin-left: 0.3rem; font: italic 1.05rem var(--font-heading); color: var(--faint-ink) }
 .weather { padding-block: 0.5rem; font: inherit }
@@ -13,7 +16,6 @@ small { margin-left: 0.3rem; font: italic 1.05rem var(--font-heading); color: va
 
 .track {
   position: relative;
-  flex: 1;
   height: 6px;
   margin-inline: 0.4rem;
   border-radius: 3px;
@@ -37,8 +39,18 @@ small { margin-left: 0.3rem; font: italic 1.05rem var(--font-heading); color: va
 button[aria-pressed="true"] { background: var(--ink); color: var(--paper) }
 
 @media (max-width: 900px) {
-  header { gap: 0.7rem; padding-left: 0.75rem }
+  header { column-gap: 0.7rem; padding-left: 0.75rem }
   h2 { font-size: 1rem }
   small { margin: 0; font-size: 0.85rem }
   .buttons { gap: 0 }
+}
+
+/* A narrow bar has the track under the heading, so that it's long enough to part sun and shower. */
+@container (max-width: 31rem) {
+  h2 { grid-area: 1 / 1 / 2 / 4; align-self: end; line-height: 1.1 }
+  .weather { margin-bottom: -1rem; padding-block: 0 1rem }
+  .track { grid-area: 2 / 1 / 3 / 3; margin-right: 0; pointer-events: none }
+  .track span { width: 1.15rem; height: 1.15rem; font-size: 0.75rem }
+  #time-left { grid-area: 2 / 3; font-size: 0.85rem; line-height: 1 }
+  .buttons { grid-area: 1 / 4 / 3 }
 }
