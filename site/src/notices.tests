@@ -58,3 +58,22 @@ test "the notice about a damaged copybook covers none of its stones" {
       and not tab.bounding_box(css(".toast")).overlaps(sheet)
   }
 }
+
+test "the notice that a save has failed covers no stone, and can be dismissed" {
+  set_time_limit(120s)
+  tab = open_later(8, 3000)
+  tab.set_frame_rate(1)
+  tab.set_storage_full(true)
+  tab.press_in(stone("D4"), "enter")
+  wait(2s)
+  notice = css("[role=alert]", showing: "Your changes couldn't be saved on this device.")
+  for (width, height) in [(667, 375), (640, 280), (360, 640), (661, 260), (1280, 800), (360, 260)] {
+    tab.resize(width, height)
+    box = tab.bounding_box(notice)
+    expect is_inside(box, window(width, height))
+      and not box.overlaps(tab.bounding_box(css(".stones")))
+  }
+
+  tab.click("Dismiss")
+  expect tab.count(notice) == 0
+}
