@@ -93,7 +93,7 @@ The proofs cover the rules, and not the page around them. So for every rule belo
 - Only tested: that each finished sign is added to the save, that every entry which can be read is kept, that the notice names the right parts, that the damaged text is kept, and that the page goes on to open.
 
 **Every stone can be seen and tapped in any window from 360 by 260.**
-- Only tested, in 139 windows: that all 49 show whole at once, each at least 24 pixels across, and that the sun and the shower are apart at dawn.
+- Only tested, in 139 windows: that all 49 show whole at once, each at least 24 pixels across, and that the sun and the shower are apart at dawn. That's the park's square. The copybook's may need scrolling.
 
 It's also proved that evening and rain leave the pavement bare, that the bucket never goes below empty or above full, and that a sign is never free. Practice never makes one dearer, and each of the first 4,000 of a kind makes the next cheaper, though soon by less than the milliliter that the page shows.
 
@@ -116,7 +116,7 @@ rules/full_square.tests plays the second week from dawn to dusk, on all 49 stone
 - The day goes on silently in a hidden tab, unless it's paused, and evening waits for you. Its practice is saved as it goes. If the browser freezes the tab, the day catches up when it wakes.
 - Only practice, the diary and the copybook are saved, so a reload starts the same day again, with no arrangement to keep. A tab whose day is under way picks up another tab's practice the next morning. If two tabs play the same day, the diary counts two days.
 - The picture fills its frame unless that would crop the square. Then it's drawn smaller, with paper at its sides. On a narrow bar, the sun's track goes under the day's name.
-- Notices lie clear of the square in any window from 360 pixels wide: over the title, or on a phone under or beside the square. There they move to the top while the copybook is open.
+- Notices lie clear of the square in any window from 360 pixels wide: over the title, or on a phone under or beside the square. There they move to the top while the copybook is open. The notice that a save has failed lies at the foot of the same space, or of the window while a dialog is open.
 - The park draws one figure for each onlooker until it's full, at a little over 200.
 
 ## Saves

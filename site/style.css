@@ -54,6 +54,37 @@ dialog::backdrop {
 
 .toast { box-shadow: none }
 
+/* Stet's own notices, such as that a save has failed, lie at the foot of the same space. */
+.troubles {
+  position: fixed;
+  inset: auto 0.5rem 0 auto;
+  z-index: 1;
+  width: var(--notices-width);
+  max-height: calc(100dvh - var(--notices-top));
+  overflow-y: auto;
+}
+
+.troubles > * {
+  display: flex;
+  flex-wrap: wrap;
+  align-items: center;
+  justify-content: space-between;
+  gap: 0 0.3rem;
+  margin: 0 0 0.5rem;
+  padding: 0.3rem 0.5rem;
+  border-radius: var(--radius);
+  background: var(--ink);
+  color: var(--paper);
+  font-size: 0.8rem;
+}
+
+.troubles button { min-height: 1.5rem; padding: 0; background: none; color: inherit; text-decoration: underline }
+
 @media (max-height: 500px) {
   .toast { gap: 0.2rem; padding: 0.3rem 0.2rem 0.3rem 0.5rem; font-size: 0.8rem }
+}
+
+/* Beside the square in the least of windows, a notice has no room for its button at its side. */
+@media (min-aspect-ratio: 5/4) and (max-width: 430px) {
+  .toast { flex-wrap: wrap; font-size: 0.72rem }
 }

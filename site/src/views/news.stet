@@ -1,4 +1,5 @@
-// A short notice whenever practice teaches a new sign.
+// The page's notices, with a short one whenever practice teaches a new sign.
+import notices { Notices }
 import widgets/toasts
 import ../rules/kinds { Kind }
 import ../session
@@ -21,4 +22,5 @@ pub view News() {
   }
 
   <toasts.ToastList/>
+  <Notices status class="troubles"/>
 }
