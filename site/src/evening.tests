@@ -110,3 +110,22 @@ test "on a phone the evening opens at its applause and seal, and scrolls to Next
   tab.tap("Next morning")
   expect text(tab, "header h2").starts_with("Day {day_number + 1} ")
 }
+
+test "in any window the longest evening opens at its top, stays there, and scrolls to its buttons" {
+  set_time_limit(180s)
+  (width, height) = each((360, 260), (640, 280), (375, 553), (844, 340), (1280, 400))
+
+  // Day 1's evening also points out the copybook.
+  tab = open_touch_screen(1, 3000, width, height)
+  finish_signs(tab, Kind.all)
+  end_day(tab)
+  expect shows_earnings(tab, width, height)
+  top = tab.bounding_box(css("dialog h2"))
+  for key in ["space", "enter", "b", "escape", "escape", "escape"] { tab.press(key) }
+  wait(1s)
+  expect tab.bounding_box(css("dialog h2")) == top
+
+  tab.scroll_by(css("dialog"), 0.0, 2000.0)
+  for key in ["escape", "escape", "escape"] { tab.press(key) }
+  expect ["Open the copybook", "Next morning"].all(button => shows(tab, button, width, height))
+}
