@@ -14,6 +14,8 @@ Choose a sign, then click or drag over bare stones. Click a sign to rewrite it b
 
 The keys are 1 to 7 for the signs, R to rewrite the driest, W to fetch water, C for the cloth, O for Write over, B for the copybook, F to follow it, P to pause and H to hurry. The arrows and Enter work on the stones. For a hint about the day's weather, tap it or Tab to it. On a phone, a finger on the square writes, so scroll from outside it.
 
+Only Next morning ends the evening. Escape closes the copybook and does nothing else there, and Enter and Space do nothing until you Tab to a button.
+
 ### Writing over
 
 To change a sign in one click, switch on Write over. A click, tap, drag or Enter that would have rewritten a sign then asks for your chosen sign on that stone. If they're the same kind, it's an ordinary rewrite. It's off each morning, and switching it doesn't start the day.
@@ -94,6 +96,9 @@ The proofs cover the rules, and not the page around them. So for every rule belo
 
 **Every stone can be seen and tapped in any window from 360 by 260.**
 - Only tested, in 139 windows: that all 49 show whole at once, each at least 24 pixels across, and that the sun and the shower are apart at dawn. That's the park's square. The copybook's may need scrolling.
+
+**The evening lasts until you choose Next morning or leave the page.**
+- Only tested: that no stray key or other tab's save ends it, that it opens at its top in small windows, and that scrolling reaches both of its buttons.
 
 It's also proved that evening and rain leave the pavement bare, that the bucket never goes below empty or above full, and that a sign is never free. Practice never makes one dearer, and each of the first 4,000 of a kind makes the next cheaper, though soon by less than the milliliter that the page shows.
 

@@ -213,7 +213,7 @@ test "B opens the copybook as night falls and after, and closing it doesn't end 
   expect page_shown(tab) == "1 Gather C3"
   tab.press("escape")
   wait(2s)
-  expect text(tab, "dialog h2") == "Evening, day 1" and tab.is_focused("Next morning")
+  expect text(tab, "dialog h2") == "Evening, day 1" and tab.is_focused(css("dialog h2"))
 }
 
 test "B opens the copybook over the instructions, and the sun waits until both are closed" {

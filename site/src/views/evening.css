@@ -2,6 +2,7 @@
 header { display: flex; justify-content: space-between; align-items: center; gap: 1rem }
 section { padding-top: 0.9rem; border-top: 1px solid var(--paper-dark) }
 h2, h3 { margin: 0 0 0.3rem; font: italic 600 1.15rem/1.3 var(--font-heading) }
+h2:focus { outline: none }
 p { margin: 0; font-size: 0.88rem; color: var(--faint-ink) }
 
 #earned {

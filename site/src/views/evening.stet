@@ -21,11 +21,7 @@ pub view Evening() {
   }
 
   if @is_shown {
-    <dialog.AlertDialog
-      aria-label="Evening"
-      on.close={session.next_morning()}
-      on.keydown={keys.press_in_dialog(event)}
-    >
+    <dialog.AlertDialog aria-label="Evening" closedby="none" on.close={} on.keydown={press(event)}>
       <div class="evening">
         <Earnings/>
         <Lessons/>
@@ -39,7 +35,7 @@ pub view Evening() {
           <button aria-keyshortcuts="b" on.click={session.set_planning(true)}>
             "Open the copybook"
           </button>
-          <button class="primary" autofocus on.click={session.next_morning()}>
+          <button class="primary" on.click={session.next_morning()}>
             "Next morning"
           </button>
         </div>
@@ -48,13 +44,23 @@ pub view Evening() {
   }
 }
 
+fn press(event: KeyEvent) {
+  // A browser that doesn't know `closedby` would close the dialog at a second Escape.
+  if event.key == "Escape" { event.prevent_default() }
+
+  // Space would scroll it.
+  if event.key == " " and event.target_is_self { event.prevent_default() }
+  keys.press_in_dialog(event)
+}
+
 view Earnings() {
   live applause = session.today.applause()
   live best = session.record.best_applause()
 
   <header>
     <div>
-      <h2>"Evening, day {session.today.number}"</h2>
+      // The focus starts here, since a button would take stray keys, and be scrolled to.
+      <h2 tabindex="-1" autofocus on.keydown.space.prevent={}>"Evening, day {session.today.number}"</h2>
       <p id="earned">"{@applause.with_commas()} applause"</p>
       <p id="crowd">
         "The crowd reached {session.today.largest_crowd}."
