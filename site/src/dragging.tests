@@ -1,6 +1,9 @@
 // Page tests of drags that are too quick for the browser to report each stone.
-import test_tabs { BrowserTab }
+import random
+import test_tabs { BrowserTab, css }
 import ./playing { label, open_later, page_shown, pass, stone, text, write }
+import ./rules/fixtures
+import ./rules/kinds { Kind }
 import ./rules/square
 
 with test_tabs
@@ -50,4 +53,88 @@ test "a jump from a sign rewrites the signs on its way and leaves the gaps, and 
   for button in ["Pause", "Cloth"] { tab.click(button) }
   jump(tab, "A5", "G5")
   expect taken(tab) == ""
+}
+
+// Pixels from the square's corner.
+data Pixel { x: F64, y: F64 }
+
+// Signs on every other stone of three rows, and then the keys that choose what a drag does.
+fn open_checkered(browser: Str, keys: Str) -> BrowserTab {
+  tab = test_tabs.open_blank_tab(browser: browser)
+  playing.store_diary(tab, 8, 3000)
+  signs = "A3 C3 E3 G3 B4 D4 F4 A5 C5 E5 G5".words().list().map(name => (name, Kind.gather))
+  playing.store_book(tab, fixtures.book_of(signs))
+  tab.visit("/")
+  tab.set_frame_rate(1)
+  tab.press("f")
+  pass(tab, 12s)
+  for key in "f p {keys}".words() { tab.press(key) }
+  tab
+}
+
+fn drag_by_mouse(tab: BrowserTab, path: [Pixel], moves_per_leg: Int) {
+  tab.point_at(css(".stones"), path[0].x, path[0].y)
+  tab.pointer_down()
+  for leg in 1..path.size {
+    (from, to) = (path[leg - 1], path[leg])
+    for move in 1..=moves_per_leg {
+      share = F64(move) / F64(moves_per_leg)
+      tab.point_at(
+        css(".stones"),
+        from.x + (to.x - from.x) * share,
+        from.y + (to.y - from.y) * share,
+      )
+    }
+  }
+
+  tab.pointer_up()
+}
+
+fn drag_by_finger(tab: BrowserTab, path: [Pixel]) {
+  tab.finger_down(css(".stones"), path[0].x, path[0].y)
+  for to in path[1..] { tab.finger_move(css(".stones"), to.x, to.y) }
+  tab.finger_up()
+}
+
+// What the page shows each second while she works through the requests.
+fn aftermath(tab: BrowserTab) -> List<Text> {
+  tab.press("p")
+  List.filled_by(8, _ => {
+    test_tabs.wait(1s)
+    tab.texts(css(".panel")).join("")
+      + tab.screen().lines().filter(it => it.contains("[A1")).join("")
+  })
+}
+
+test "a quick drag by mouse or finger does what a slow one does, with any tool and on any path" {
+  set_time_limit(240s)
+  (seed, keys, start) = each((1, "2", "D3"), (2, "2", "D4"), (3, "o 2", "C5"), (4, "c", "E3"))
+  var rng = random.new(seed)
+  var outcomes = List<List<Text>>(), path = List<Pixel>()
+  for pace in ["slow", "mouse", "finger"] {
+    tab = open_checkered(pace, keys)
+    if path.is_empty() { path = drawn_path(tab, start, edit rng) }
+    match pace {
+      "slow" => drag_by_mouse(tab, path, 16)
+      "mouse" => drag_by_mouse(tab, path, 1)
+      else => drag_by_finger(tab, path)
+    }
+
+    outcomes.push(aftermath(tab))
+    tab.close()
+  }
+
+  expect outcomes[1] == outcomes[0] and outcomes[2] == outcomes[0]
+}
+
+// From a stone, out past the square's right side, back past its left, and then to somewhere on it.
+fn drawn_path(tab: BrowserTab, start: Str, edit rng: random.Rng) -> List<Pixel> {
+  (whole, first) = (tab.bounding_box(css(".stones")), tab.bounding_box(stone(start)))
+  size = whole.width
+  [
+    Pixel { x: first.x - whole.x + 30.0, y: first.y - whole.y + 30.0 },
+    Pixel { x: size + 100.0, y: size * (0.25 + 0.5 * rng.float()) },
+    Pixel { x: -100.0, y: size * (0.25 + 0.5 * rng.float()) },
+    Pixel { x: size * rng.float(), y: size * rng.float() },
+  ]
 }
