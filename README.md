@@ -100,6 +100,9 @@ The proofs cover the rules, and not the page around them. So for every rule belo
 **The evening lasts until you choose Next morning or leave the page.**
 - Only tested: that no stray key or other tab's save ends it, that it opens at its top in small windows, and that scrolling reaches both of its buttons.
 
+**A drag acts on the same stones in the same order, however fast it is.** It keeps to stones like its first, and is taken to go straight between the positions that the browser reports.
+- Only tested: by mouse and finger, for writing, rewriting, writing over and the cloth.
+
 It's also proved that evening and rain leave the pavement bare, that the bucket never goes below empty or above full, and that a sign is never free. Practice never makes one dearer, and each of the first 4,000 of a kind makes the next cheaper, though soon by less than the milliliter that the page shows.
 
 These are only tested: which stones are swept, that the cloth wipes just its own stone, and when it rains. No test listens to the sound.

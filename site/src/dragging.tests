@@ -138,3 +138,17 @@ fn drawn_path(tab: BrowserTab, start: Str, edit rng: random.Rng) -> List<Pixel> 
     Pixel { x: size * rng.float(), y: size * rng.float() },
   ]
 }
+
+test "a drag does nothing under a dialog that opens during it" {
+  set_time_limit(120s)
+  tab = open_later(8, 3000)
+  tab.click("Pause")
+  tab.hover(stone("A5"))
+  tab.pointer_down()
+  tab.point_at(stone("B5"), 20.0, 20.0)
+  tab.press("b")
+  tab.point_at(css(".sheet"), 200.0, 200.0)
+  tab.pointer_up()
+  tab.press("escape")
+  expect taken(tab) == "A5 B5"
+}
