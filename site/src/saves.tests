@@ -157,6 +157,20 @@ test "an open page saves again all that has become unreadable, however often tha
   expect tab.stored(:local, "diary.unread.2") == "second ruin"
 }
 
+test "a part that's ruined again as soon as it's mended is still saved again" {
+  set_time_limit(120s)
+  tab = open_saved(`{"days": []}`)
+  tab.store(:local, "diary/another", `{"practice": {"counts": [["gather", 500]]}}`)
+  for key in ["diary/another", "diary/another.mended"] {
+    tab.store(:local, key, "not a diary")
+    tab.click(stone("D4"))
+    wait(2s)
+  }
+
+  tab.reload()
+  expect text(tab, "#sign-gather .written") == "written 502×" and notices(tab) == ""
+}
+
 test "a part that can't be read at all isn't said to cost the rest of the save" {
   set_time_limit(120s)
   tab = open_saved(`{"practice": {"counts": [["gather", 500]]}, "days": []}`)

@@ -26,10 +26,11 @@ pub helper saved_diary(on.outside_change) {
 
   pub fn add(change: pure fn(edit Diary)) {
     read_again()
-    for key in @other_keys {
-      if @parts[key].is_damaged() { mend(@parts[key]) }
-    }
+    damaged = @other_keys.filter(key => @parts[key].is_damaged())
+    for key in damaged { mend(@parts[key]) }
 
+    // A tab doesn't hear of its own writes.
+    if not damaged.is_empty() { read_again() }
     @own.change(change)
 
     // Another tab may have mended this one's part, which is now sound again.

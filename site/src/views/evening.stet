@@ -35,9 +35,7 @@ pub view Evening() {
           <button aria-keyshortcuts="b" on.click={session.set_planning(true)}>
             "Open the copybook"
           </button>
-          <button class="primary" on.click={session.next_morning()}>
-            "Next morning"
-          </button>
+          <button class="primary" on.click={session.next_morning()}>"Next morning"</button>
         </div>
       </div>
     </dialog.AlertDialog>
@@ -60,7 +58,9 @@ view Earnings() {
   <header>
     <div>
       // The focus starts here, since a button would take stray keys, and be scrolled to.
-      <h2 tabindex="-1" autofocus on.keydown.space.prevent={}>"Evening, day {session.today.number}"</h2>
+      <h2 tabindex="-1" autofocus on.keydown.space.prevent={}>
+        "Evening, day {session.today.number}"
+      </h2>
       <p id="earned">"{@applause.with_commas()} applause"</p>
       <p id="crowd">
         "The crowd reached {session.today.largest_crowd}."
