@@ -151,4 +151,4 @@ The copybook is saved apart, under the key `copybook`, so a tab that's playing n
 
 ## Stet's parts
 
-The page uses the starter's look, dialog, tabs, toasts, tooltips, menus, shortcuts, icons and extra/data_table. It leaves widgets/list_keys, which moves along one axis, since the stones are a grid. It leaves extra/sortable, since a page's entries stay on their stones and aren't dragged into order. A stone's details are in a line under the picture, since a tooltip would cover the stones beside it.
+The page uses the starter's look, dialog, tabs, toasts, notices, tooltips, menus, shortcuts, icons and extra/data_table. It leaves storage.records, which loads only after the page has opened, and can't salvage a damaged record. It leaves widgets/list_keys, which moves along one axis, since the stones are a grid. It leaves extra/sortable, since a page's entries stay on their stones and aren't dragged into order. A stone's details are in a line under the picture, since a tooltip would cover the stones beside it.
