@@ -234,3 +234,23 @@ test "a pinch presses no stone" {
   for finger in [1, 2] { tab.finger_up(finger: finger) }
   expect ["C3", "D4", "E5"].map(name => label(tab, name)) == ["C3: bare", "D4: bare", "E5: bare"]
 }
+
+test "closing a dialog doesn't end a pause, and ending a pause doesn't start the sun under a dialog" {
+  tab = open_park()
+  tab.click(stone("D4"))
+  wait(2.5s)
+  tab.click("Pause")
+  for button in ["Diary", "Close", "Copybook", "Close the copybook", "End the day", "Cancel"] {
+    tab.click(button)
+    wait(3s)
+    expect text(tab, "#time-left") == "1:58"
+  }
+
+  expect tab.attribute("Pause", "aria-pressed") == "true"
+  for button in ["Pause", "Diary"] { tab.click(button) }
+  wait(10s)
+  expect text(tab, "#time-left") == "1:58"
+  tab.click("Close")
+  wait(3s)
+  expect text(tab, "#time-left") == "1:55"
+}

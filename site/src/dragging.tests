@@ -152,3 +152,17 @@ test "a drag does nothing under a dialog that opens during it" {
   tab.press("escape")
   expect taken(tab) == "A5 B5"
 }
+
+test "a drag from under leaves plans bare stones, and a drag never changes a planned sign" {
+  tab = playing.open_park()
+  tab.click("Pause")
+  jump(tab, "A4", "G4")
+  expect ["C4", "D4", "E4"].all(name => label(tab, name) == "{name}: Gather, planned")
+  expect tab.count(css(".complaint")) == 0
+  tab.click(css("#sign-spring"))
+  jump(tab, "D4", "D5")
+  expect ["D4", "D5"].map(name => label(tab, name)) == ["D4: Gather, planned", "D5: bare"]
+  jump(tab, "D3", "D5")
+  expect ["D3", "D4", "D5"].map(name => label(tab, name))
+    == ["D3: Spring, planned", "D4: Gather, planned", "D5: Spring, planned"]
+}

@@ -227,3 +227,15 @@ test "B opens the copybook over the instructions, and the sun waits until both a
   wait(1.5s)
   expect text(tab, "#time-left") == "1:59"
 }
+
+test "the copybook opens with the sign in hand, or Gather for the cloth, and leaves the hand alone" {
+  tab = open_park()
+  for target in [css("#sign-spring"), "Copybook", entry("C4"), "Close the copybook"] {
+    tab.click(target)
+  }
+
+  for target in ["Cloth", "Copybook", entry("D4")] { tab.click(target) }
+  expect page_shown(tab) == "1 Spring C4, 2 Gather D4"
+  tab.click("Close the copybook")
+  expect tab.attribute("Cloth", "aria-pressed") == "true"
+}

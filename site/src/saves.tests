@@ -1,7 +1,10 @@
 // Page tests of a save that has been damaged.
+import json
 import test_tabs { css, wait }
 import ./playing { open_park, open_saved, page_shown, plan, stone, text, write }
-import ./rules/fixtures { short_page }
+import ./rules/diary { Diary, Entry }
+import ./rules/fixtures { practiced, short_page }
+import ./rules/sky { Weather }
 
 with test_tabs
 
@@ -228,4 +231,49 @@ test "a diary that can't be read costs no page of the copybook" {
   tab.reload()
   tab.click("Copybook")
   expect notices(tab) == about_neither and page_shown(tab) == "1 Spring E4"
+}
+
+fn part_text(gathers: Int, days: [(Weather, Int, Int)]) -> Text {
+  json.encode(Diary {
+    practice: practiced(:gather, gathers),
+    days: days.map(((weather, applause, order)) => Entry {
+      weather,
+      applause,
+      signs_finished: 5,
+      order,
+    }),
+  })
+}
+
+test "a save's parts add up, with their days in order, and the copies beside them don't count" {
+  tab = open_saved(part_text(500, [(:mild, 900, 0)]))
+  tab.store(:local, "diary/a", part_text(20, [(:showery, 3000, 2)]))
+  tab.store(:local, "diary/b", part_text(7, [(:sunny, 1200, 1)]))
+  for key in ["diary.replaced", "diary/a.replaced", "diary/b.mended"] {
+    tab.store(:local, key, part_text(1000, []))
+  }
+
+  tab.reload()
+  expect text(tab, "header h2") == "Day 4 Breezy" and tab.count(css(".toast")) == 0
+  expect text(tab, "#sign-gather .written") == "written 527×"
+  tab.click("Diary")
+  expect text(tab, "tbody :is(th, td)") == "3|Showery|5|3,000|2|Sunny|5|1,200|1|Mild|5|900"
+}
+
+test "saving a day with no finished sign mends both the diary and the copybook" {
+  diary_text = `{"practice": {"counts": [["gather", 500], ["spring", -1]]}, "days": []}`
+  book_text = json.encode(fixtures.book_of([("D4", :gather), ("G7", :gather), ("C4", :spring)]))
+    .replace("G7", "H9")
+  tab = open_saved(diary_text)
+  tab.store(:local, "copybook", book_text, is_heard: false)
+  tab.reload()
+  expect notices(tab) == "{about_copybook}|{about_practice}"
+  for target in ["Pause", stone("D4"), "End the day", "Pack up"] { tab.click(target) }
+  tab.reload()
+  expect text(tab, "header h2") == "Day 2 Sunny" and tab.count(css(".toast")) == 0
+  expect text(tab, "#sign-gather .written") == "written 500×"
+  tab.click("Copybook")
+  expect page_shown(tab) == "1 Gather D4, 2 Spring C4"
+  expect tab.stored(:local, "diary.replaced") == diary_text
+  expect tab.stored(:local, "copybook.replaced") == book_text
 }

@@ -192,3 +192,23 @@ test "every sign and day is saved once and in order, whatever three tabs do unhe
     expect listed.is_empty()
   }
 }
+
+test "a tab takes up another's save at once before its day begins, and otherwise the next morning" {
+  line = `{"weather":"mild","applause":900,"signs_finished":5}`
+  tab = playing.open_park()
+  tab.store(:local, "diary/a", `{"practice":{"counts":[["gather",20]]},"days":[` + line + "]}")
+  expect text(tab, "header h2") == "Day 2 Sunny"
+    and tab.count(css(".stones > :not(.unswept)")) == 13
+  expect text(tab, "#sign-gather .written") == "written 20×"
+  tab.click(stone("D4"))
+  wait(3s)
+  tab.store(:local, "diary/b", `{"practice":{"counts":[["gather",30]]},"days":[` + line + "]}")
+  expect text(tab, "header h2") == "Day 2 Sunny"
+  expect text(tab, "#sign-gather .written") == "written 21×"
+  for button in ["End the day", "Pack up"] { tab.click(button) }
+  wait(2s)
+  tab.click("Next morning")
+  expect text(tab, "header h2") == "Day 4 Breezy"
+    and tab.count(css(".stones > :not(.unswept)")) == 17
+  expect text(tab, "#sign-gather .written") == "written 51×"
+}

@@ -70,3 +70,14 @@ test "any window from 360 by 260 shows every stone, and the sun apart from the s
     tab.point_at(css("h1"), 2.0, 2.0)
   }
 }
+
+test "the square's width follows from the window's size" {
+  tab = playing.open_park()
+  for (width, height, expected) in [
+    (360, 260, 169.0), (360, 640, 293.0), (640, 280, 170.0), (683, 500, 316.0), (844, 390, 286.0),
+    (1280, 800, 499.0),
+  ] {
+    tab.resize(width, height)
+    expect tab.bounding_box(css(".stones")).width.round() == expected
+  }
+}
