@@ -1,38 +1,29 @@
-// The game that's being played, the clock that drives it, and the copybook that's saved.
-import json
-import storage
-import widgets/toasts
-import ./rules/copybook { Copybook, Edit, Heading, Page }
+// The game that's being played, and the clock that drives it.
+import ./rules/copybook { Edit, Heading, Page }
 import ./rules/diary { Diary }
 import ./rules/engine { Engine }
 import ./rules/game { Game, Move }
 import ./rules/kinds { Kind }
-import ./rules/salvage
 import ./rules/survey
 import ./rules/units { ticks_per_second }
 import ./saving
 import ./sound
-import ./words
 
 const tick_length = 1s / ticks_per_second
 pub const hurried_speed = 3
 
-const book_key = "copybook"
+live saved_diary = saving.saved_diary(on.outside_change: follow_other_tab())
+live saved_book = saving.saved_copybook()
 
-live saved = saving.saved_diary(on.outside_change: follow_other_tab())
-
-// The copybook has a key of its own, so that a tab which is saving practice can't undo an edit.
-live saved_book = storage.slot(book_key, Copybook(), from_text: readable_pages)
-
-var current = Game(@saved.value.next_day(), @saved.value.practice)
-pub var morning_skill = @saved.value.practice
+var current = Game(@saved_diary.value.next_day(), @saved_diary.value.practice)
+pub var morning_skill = @saved_diary.value.practice
 pub var is_paused = false
 pub var is_hurried = false
 pub var is_writing_over = false
 var is_reading = false
 pub var is_planning = false
 
-pub live record = @saved.value
+pub live record = @saved_diary.value
 pub live book = @saved_book.value
 pub live today = @current.today
 pub live skill = @current.practice
@@ -58,7 +49,6 @@ pub fn newest_page(heading: Heading) -> Page {
 }
 
 pub fn edit_page(heading: Heading, change: Edit) {
-  report_book_damage()
   @saved_book.change(it => it.apply(heading, change))
 }
 
@@ -125,39 +115,12 @@ fn advance(ticks: Int) {
 }
 
 fn save_day() {
-  @saved.read_again()
+  @saved_diary.read_again()
   entry = @record.entry_for(@today)
   save(it => it.days.push(entry))
 }
 
 fn save(change: pure fn(edit Diary)) {
-  @saved.add(change)
-  if @is_book_damaged { mend_book() }
-}
-
-// The slot saves only what has changed, so without this a player who never edits a page again would
-// be told of the damage on every load.
-fn mend_book() {
-  @is_book_damaged = false
-  text = Storage.get(:local, book_key) else return
-  (pages, true) = salvage.read_copybook(text) else return
-  _ = Storage.set(:local, "{book_key}.replaced", text)
-  _ = Storage.set(:local, book_key, json.encode(pages))
-}
-
-fn readable_pages(text: Str) -> Copybook? { salvage.read_copybook(text).0 }
-
-// The slot doesn't tell of new text that gives the same value, so this watches the text itself.
-live other_books = storage.watch(book_key, on.outside_change: report_book_damage())
-var checked_book_text: Text? = none
-var is_book_damaged = false
-
-task check_first_book { report_book_damage() }
-
-fn report_book_damage() {
-  text = Storage.get(:local, book_key) else return
-  if text == @checked_book_text { return }
-  @checked_book_text = text
-  @is_book_damaged = salvage.read_copybook(text).1
-  if @is_book_damaged { toasts.show(words.book_damage, kind: :warning, duration: 0s) }
+  @saved_diary.add(change)
+  @saved_book.mend()
 }

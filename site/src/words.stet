@@ -77,7 +77,7 @@ pub table outlook(weather: Weather) -> Str {
 }
 
 // The notice about a save with these parts, if it needs one.
-pub fn damage(parts: [Part]) -> Text? {
+pub fn diary_damage(parts: [Part]) -> Text? {
   if not parts.is_empty() and parts.all(part => part.found is none) {
     return "Neither your saved practice nor your diary could be read, so both start again."
   }

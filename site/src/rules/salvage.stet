@@ -5,35 +5,41 @@ import ./diary { Diary, Entry, count_limit }
 import ./kinds { Kind }
 import ./practice { Practice }
 
-pub data Salvage { diary: Diary, is_practice_damaged: Bool = false, is_diary_damaged: Bool = false }
+pub data DiarySalvage {
+  diary: Diary,
+  is_practice_damaged: Bool = false,
+  is_diary_damaged: Bool = false,
+}
+
+pub data BookSalvage { book: Copybook, is_damaged: Bool = false }
 
 // Returns none if nothing can be read.
-pub fn read(text: Str) -> Salvage? {
+pub fn read_diary(text: Str) -> DiarySalvage? {
   // The harm to rule out is a save that stops the page, here or when its counts are added up.
   claim never panics
   claim if result is some(found) {
     every kind: Kind { found.diary.practice.count(kind) <= 1_000_000_000 }
   }
 
-  if read_sound(text) is some(whole) { return Salvage { diary: whole } }
+  if read_sound(text) is some(whole) { return DiarySalvage { diary: whole } }
   (counts, lines) = lists_in(text)
   (practice, is_exact) = read_counts(counts else scraps(text, '[', ']'))
   days = (lines else scraps(text, '{', '}')).filter_map(read_line)
   if counts is none and lines is none and practice == Practice() and days.is_empty() { return none }
-  Salvage {
+  DiarySalvage {
     diary: Diary { practice, days },
     is_practice_damaged: counts is none or not is_exact,
     is_diary_damaged: lines?.size != days.size,
   }
 }
 
-// Also says whether the copybook was damaged.
-pub fn read_copybook(text: Str) -> (Copybook, Bool) {
+// If nothing can be read, the copybook is empty.
+pub fn read_copybook(text: Str) -> BookSalvage {
   claim never panics
 
-  if json.try_decode<Copybook>(text) is some(whole) { return (whole, false) }
+  if json.try_decode<Copybook>(text) is some(whole) { return BookSalvage { book: whole } }
   lines = scraps(text, '{', '}').filter_map(scrap => json.try_decode<copybook.Line>(scrap.text()))
-  (copybook.from_lines(lines), true)
+  BookSalvage { book: copybook.from_lines(lines), is_damaged: true }
 }
 
 fn read_sound(text: Str) -> Diary? {

@@ -20,9 +20,11 @@ fn save_of(counts: [Text], lines: [Text]) -> Text {
   `{"practice": {"counts": [` + counts.join(", ") + `]}, "days": [` + lines.join(", ") + "]}"
 }
 
-fn counts_in(found: Salvage) -> List<Int> { Kind.all.map(kind => found.diary.practice.count(kind)) }
+fn counts_in(found: DiarySalvage) -> List<Int> {
+  Kind.all.map(kind => found.diary.practice.count(kind))
+}
 
-fn salvaged(text: Str) -> Salvage { read(text) else panic("some of it can be read") }
+fn salvaged(text: Str) -> DiarySalvage { read_diary(text) else panic("some of it can be read") }
 
 // None of these is a count or a diary line. Those in the last row spoil the JSON around them too.
 const ruins: List<Text> = [
@@ -73,8 +75,8 @@ test "every sound entry is kept among ruined ones, and just the damaged parts ar
     line_texts.insert(Int(at) % (lines.size + 1), ruins[Int(ruin) % ruins.size])
   }
 
-  found = read(save_of(count_texts, line_texts))
-    else Salvage { diary: Diary {}, is_practice_damaged: true, is_diary_damaged: true }
+  found = read_diary(save_of(count_texts, line_texts))
+    else DiarySalvage { diary: Diary {}, is_practice_damaged: true, is_diary_damaged: true }
   expect counts_in(found) == Kind.all.map(kind => counts.get(kind) else 0)
   expect found.diary.days == entries(lines)
   expect found.is_practice_damaged == (bad_count is not none)
@@ -133,13 +135,13 @@ test "what the page saves reads back as sound" (
   var saved = Diary { days: entries(lines) }
   for kind, count in counts { saved.practice.raise_to(kind, count) }
   saved.record_all(finished)
-  expect read(json.encode(saved)) == Salvage { diary: saved }
+  expect read_diary(json.encode(saved)) == DiarySalvage { diary: saved }
 }
 
 // The Gathers and the days that are kept, and whether the practice and the diary are damaged.
 fn summary(template: Str) -> (Int, Int, Bool, Bool)? {
   line = `{"weather": "mild", "applause": 9, "signs_finished": 5}`
-  found = try read(template.replace("COUNT", `["gather", 500]`).replace("LINE", line))
+  found = try read_diary(template.replace("COUNT", `["gather", 500]`).replace("LINE", line))
   (counts_in(found)[0], found.diary.days.size, found.is_practice_damaged, found.is_diary_damaged)
 }
 
@@ -165,8 +167,8 @@ test "the copybook that the page saves reads back as sound" (
 ) {
   var book = Copybook()
   for (heading, entry) in entries { book.apply(heading, :put(entry)) }
-  (found, is_damaged) = read_copybook(json.encode(book))
-  expect not is_damaged and copybook.headings.all(it => found.page(it) == book.page(it))
+  found = read_copybook(json.encode(book))
+  expect not found.is_damaged and copybook.headings.all(it => found.book.page(it) == book.page(it))
 }
 
 fn entry_text(page: Str, stone: Str, sign: Str) -> Text {
@@ -187,7 +189,8 @@ test "a ruined entry of the copybook is left out, and the rest keep their order"
   for ruin in ruins + misfits {
     var texts = short_page_texts()
     texts.insert(2, ruin)
-    expect read_copybook("[{texts.join(", ")}]") == (book_of(short_page), true)
+    expect read_copybook("[{texts.join(", ")}]")
+      == BookSalvage { book: book_of(short_page), is_damaged: true }
   }
 }
 
@@ -198,8 +201,8 @@ test "a slip anywhere in one entry of the copybook costs no other, and no loss g
   for slip in slips(short_page_texts()[harmed]) {
     var texts = short_page_texts()
     texts[harmed] = slip
-    (found, is_damaged) = read_copybook("[{texts.join(", ")}]")
-    expect found == book_of(short_page) or (found == book_of(others) and is_damaged)
+    found = read_copybook("[{texts.join(", ")}]")
+    expect found.book == book_of(short_page) or (found.book == book_of(others) and found.is_damaged)
   }
 }
 
@@ -207,6 +210,7 @@ test "a copybook that's cut short keeps the entries before the cut" {
   whole = json.encode(book_of(short_page))
   for cut in 0..whole.size {
     kept = whole[..cut].count("}")
-    expect read_copybook(whole[..cut]) == (book_of(short_page[..kept]), true)
+    expect read_copybook(whole[..cut])
+      == BookSalvage { book: book_of(short_page[..kept]), is_damaged: true }
   }
 }
