@@ -1,6 +1,8 @@
 import widgets/dialog { ConfirmDialog }
 import widgets/tooltips { Tooltips }
+import ./clock { DayClock }
 import ./keys
+import ./open_dialogs
 import ./scene/picture { Picture }
 import ./session
 import ./sound
@@ -35,7 +37,8 @@ view Page() {
       </div>
     </div>
     if session.today.sky.is_evening() { <Evening/> }
-    if session.is_planning { <CopybookDialog/> }
+    if open_dialogs.has(:copybook) { <CopybookDialog/> }
+    <DayClock/>
     <News/>
     <ConfirmDialog/>
     <Tooltips/>

@@ -5,6 +5,7 @@ import ./rules/square { Place }
 import ./rules/survey
 import ./session
 import ./sound
+import ./switches
 import ./words
 
 pub type Tool = brush(Kind) | cloth
@@ -26,7 +27,7 @@ pub fn point_at(place: Place?) { @pointed = place }
 
 fn kind_under_pointer() -> Kind? {
   stone = session.stones[try @pointed]
-  is_replaced = session.is_writing_over and stone.condition is :working(_, _) | :faded(_)
+  is_replaced = switches.is_writing_over and stone.condition is :working(_, _) | :faded(_)
   if (stone.condition == :bare or is_replaced) and @tool is :brush(kind) {
     kind
   } else {
@@ -36,7 +37,7 @@ fn kind_under_pointer() -> Kind? {
 
 pub fn press(place: Place) {
   attempt(match @tool {
-    :brush(kind) if session.is_writing_over => :write_over(place, kind)
+    :brush(kind) if switches.is_writing_over => :write_over(place, kind)
     :brush(kind) => :ask(place, kind)
     :cloth => :wipe(place)
   })

@@ -1,9 +1,11 @@
 // The keyboard's shortcuts.
 import widgets/shortcuts { Command, Keys }
 import ./hand { Tool }
+import ./open_dialogs
 import ./rules/kinds { Kind }
 import ./rules/square { Place, side }
 import ./session
+import ./switches
 
 pub type Shortcut =
   | pick_up(Tool)
@@ -44,17 +46,17 @@ pub fn press(event: KeyEvent) {
     :pick_up(tool) => hand.pick_up(tool)
     :rewrite_driest => hand.rewrite_driest()
     :fetch_water => hand.attempt(:fetch_water)
-    :write_over => session.toggle_write_over()
-    :open_copybook => session.set_planning(true)
+    :write_over => switches.toggle_write_over()
+    :open_copybook => open_dialogs.add(:copybook)
     :follow => hand.attempt(:toggle_follow)
-    :pause => session.toggle_pause()
-    :hurry => session.toggle_hurry()
+    :pause => switches.toggle_pause()
+    :hurry => switches.toggle_hurry()
   }
 }
 
 // Keys don't leave a dialog, so one that the copybook may open over passes them here.
 pub fn press_in_dialog(event: KeyEvent) {
-  if shortcut_for(event) == :open_copybook { session.set_planning(true) }
+  if shortcut_for(event) == :open_copybook { open_dialogs.add(:copybook) }
 }
 
 // The stone that an arrow key leads to.

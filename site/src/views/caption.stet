@@ -2,6 +2,7 @@
 import ../advice
 import ../hand
 import ../session
+import ../switches
 import ../words
 
 pub view Caption() {
@@ -11,7 +12,7 @@ pub view Caption() {
         {complaint}
       } else if hand.tool == :cloth {
         "The cloth wipes whatever you click. Choose a sign to write again."
-      } else if session.is_paused {
+      } else if switches.is_paused {
         "Paused. You can still plan signs."
       } else {
         {
@@ -20,7 +21,7 @@ pub view Caption() {
             session.skill,
             session.running,
             session.stones,
-            is_writing_over: session.is_writing_over,
+            is_writing_over: switches.is_writing_over,
           )
         }
       }

@@ -5,6 +5,7 @@ import widgets/menus
 import widgets/tabs
 import ../hand { Tool }
 import ../keys
+import ../open_dialogs
 import ../rules/copybook { Edit, Heading }
 import ../rules/job { Order }
 import ../rules/kinds { Kind }
@@ -31,7 +32,7 @@ pub view CopybookDialog() {
   <dialog.Dialog
     class="copybook"
     aria-labelledby="copybook-title"
-    on.close={session.set_planning(false)}
+    on.close={open_dialogs.remove(:copybook)}
     on.keydown={if keys.shortcut_for(event) is some(:pick_up(chosen)) { @tool = chosen }}
   >
     <div class="spread">
@@ -40,7 +41,7 @@ pub view CopybookDialog() {
         <button
           class="ghost icon"
           aria-label="Close the copybook"
-          on.click={session.set_planning(false)}
+          on.click={open_dialogs.remove(:copybook)}
         >
           <Icon name={icons.x}/>
         </button>

@@ -2,9 +2,12 @@
 import icons { Icon }
 import widgets/dialog
 import widgets/menus
+import ../clock
 import ../hand
+import ../open_dialogs
 import ../rules/sky { Sky }
 import ../session
+import ../switches
 import ../words
 
 pub view DayBar() {
@@ -50,20 +53,20 @@ view TimeButtons() {
   <button
     class="ghost icon"
     aria-label="Pause"
-    aria-pressed={session.is_paused}
+    aria-pressed={switches.is_paused}
     data-tip="Stop the sun while you plan"
     data-tip-keys="P"
-    on.click={session.toggle_pause()}
+    on.click={switches.toggle_pause()}
   >
     <Icon name={icons.pause}/>
   </button>
   <button
     class="ghost icon"
     aria-label="Hurry"
-    aria-pressed={session.is_hurried}
-    data-tip="Run {session.hurried_speed} times as fast"
+    aria-pressed={switches.is_hurried}
+    data-tip="Run {clock.hurried_speed} times as fast"
     data-tip-keys="H"
-    on.click={session.toggle_hurry()}
+    on.click={switches.toggle_hurry()}
   >
     <Icon name={icons.fast_forward}/>
   </button>
@@ -79,9 +82,9 @@ view TimeButtons() {
 }
 
 fn pack_up() {
-  session.set_reading(true)
+  open_dialogs.add(:ending_day)
   detail = "Every sign will be cleared. Your practice stays."
   is_sure = await dialog.confirm("End the day now?", detail: detail, accept: "Pack up")
-  session.set_reading(false)
+  open_dialogs.remove(:ending_day)
   if is_sure { hand.attempt(:pack_up) }
 }

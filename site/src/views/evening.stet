@@ -1,6 +1,7 @@
 // The end of a day: what it earned, what stays, and what tomorrow brings.
 import widgets/dialog
 import ../keys
+import ../open_dialogs
 import ../rules/diary
 import ../rules/kinds { Kind }
 import ../rules/square
@@ -14,7 +15,7 @@ pub view Evening() {
 
   // The wait lets night fall, and keeps a last click at a stone from landing on the button.
   task appear {
-    run while not session.is_planning
+    run while not open_dialogs.has(:copybook)
 
     await sleep(1.5s)
     @is_shown = true
@@ -32,7 +33,7 @@ pub view Evening() {
           </p>
         }
         <div class="choices">
-          <button aria-keyshortcuts="b" on.click={session.set_planning(true)}>
+          <button aria-keyshortcuts="b" on.click={open_dialogs.add(:copybook)}>
             "Open the copybook"
           </button>
           <button class="primary" on.click={session.next_morning()}>"Next morning"</button>

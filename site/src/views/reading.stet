@@ -3,7 +3,7 @@ import icons { Icon }
 import widgets/dialog
 import widgets/shortcuts
 import ../keys
-import ../session
+import ../open_dialogs
 import ./diary_page { DiaryPage }
 
 table Topic | title: Str {
@@ -15,7 +15,7 @@ var open: Topic? = none
 
 fn show(topic: Topic?) {
   @open = topic
-  session.set_reading(topic is not none)
+  if topic is none { open_dialogs.remove(:reading) } else { open_dialogs.add(:reading) }
 }
 
 pub view Reading() {

@@ -1,9 +1,11 @@
 import icons { Icon }
 import ../hand
+import ../open_dialogs
 import ../rules/calligrapher { ladle_ml, pond_trip }
 import ../rules/survey
 import ../rules/units { ticks_per_second }
 import ../session
+import ../switches
 
 pub view Tools() {
   <section class="tools" aria-label="Tools">
@@ -34,15 +36,15 @@ pub view Tools() {
     <button
       data-tip="Have a click on a sign replace it with your chosen one"
       data-tip-keys="O"
-      aria-pressed={session.is_writing_over}
-      on.click={session.toggle_write_over()}
+      aria-pressed={switches.is_writing_over}
+      on.click={switches.toggle_write_over()}
     >
       <Icon name={icons.replace}/>"Write over"
     </button>
     <button
       data-tip="Plan the square once, for every day or for one weather"
       data-tip-keys="B"
-      on.click={session.set_planning(true)}
+      on.click={open_dialogs.add(:copybook)}
     >
       <Icon name={icons.book_open}/>"Copybook"
     </button>
