@@ -1,7 +1,7 @@
 // The player's own character, who works through the signs that she's been asked for, and then
 // through the copybook's.
 import ./bucket { Bucket }
-import ./job { Job, Order }
+import ./job { Job, Placement }
 import ./pavement { Pavement }
 import ./practice { Practice }
 import ./square { Place }
@@ -16,14 +16,14 @@ pub type Activity = resting | writing(Job) | fetching(ticks_left: Int)
 pub type Calligrapher {
   pub readonly place: Place = square.center,
   pub readonly activity: Activity = :resting,
-  pub readonly orders: List<Order> = [],
+  pub readonly requests: List<Placement> = [],
   pub readonly wants_water: Bool = false,
 }
   // A request isn't still waiting once it's in her hand.
-  claim every order in @orders { not @is_writing_on(order.place) }
+  claim every request in @requests { not @is_writing_on(request.place) }
   // No stone has two requests.
-  claim every i, one in @orders {
-    every j, other in @orders { i == j or one.place != other.place }
+  claim every i, one in @requests {
+    every j, other in @requests { i == j or one.place != other.place }
   }
 
 pub fn Calligrapher.new() -> Calligrapher { Calligrapher {} }
@@ -33,58 +33,59 @@ pub fn Calligrapher.current_job(self) -> Job? {
 }
 
 pub spec fn Calligrapher.is_writing_on(self, place: Place) -> Bool {
-  @current_job()?.order.place == place
+  @current_job()?.target.place == place
 }
 
 // Whether she's neither writing on a stone nor going to.
 pub spec fn Calligrapher.leaves_alone(self, place: Place) -> Bool {
-  not @is_writing_on(place) and every order in @orders { order.place != place }
+  not @is_writing_on(place) and every request in @requests { request.place != place }
 }
 
 // Whether she leaves a stone to the helper who's `busy` on it. Only a request to write over a sign
 // that they began unasked can be waiting there.
 pub spec fn Calligrapher.makes_way_for(self, busy: Job) -> Bool {
-  not @is_writing_on(busy.order.place) and every order in @orders {
-    order.place != busy.order.place or (not busy.is_asked and order.kind != busy.order.kind)
+  not @is_writing_on(busy.target.place) and every request in @requests {
+    request.place != busy.target.place or (not busy.is_asked and request.kind != busy.target.kind)
   }
 }
 
 // Whether a request is waiting for her, or is in her hand.
-pub spec fn Calligrapher.owes(self, order: Order) -> Bool {
-  @orders.has(order) or (@current_job() is some(busy) and busy.is_asked and busy.order == order)
+pub spec fn Calligrapher.owes(self, request: Placement) -> Bool {
+  @requests.has(request)
+    or (@current_job() is some(busy) and busy.is_asked and busy.target == request)
 }
 
 // The sign in her hand, if it's from the copybook.
-pub spec fn Calligrapher.copying(self) -> Order? {
-  if @current_job() is some(busy) and not busy.is_asked { busy.order } else { none }
+pub spec fn Calligrapher.copying(self) -> Placement? {
+  if @current_job() is some(busy) and not busy.is_asked { busy.target } else { none }
 }
 
-pub fn Calligrapher.order_at(self, place: Place) -> Order? {
-  @orders.first_where(order => order.place == place)
+pub fn Calligrapher.request_at(self, place: Place) -> Placement? {
+  @requests.first_where(request => request.place == place)
 }
 
 // Asking for the same stone again changes the request, which keeps its turn.
-pub fn Calligrapher.ask(edit self, order: Order) {
-  proved require not @is_writing_on(order.place)
+pub fn Calligrapher.ask(edit self, request: Placement) {
+  proved require not @is_writing_on(request.place)
   claim @activity == old @activity and @wants_water == old @wants_water
-  claim every other: Order {
-    @orders.has(other)
-      == if other.place == order.place { other == order } else { (old @orders).has(other) }
+  claim every other: Placement {
+    @requests.has(other)
+      == if other.place == request.place { other == request } else { (old @requests).has(other) }
   }
 
-  match @orders.find_where(earlier => earlier.place == order.place) {
-    some(turn) => @orders[turn] = order
-    none => @orders.push(order)
+  match @requests.find_where(earlier => earlier.place == request.place) {
+    some(turn) => @requests[turn] = request
+    none => @requests.push(request)
   }
 }
 
 pub fn Calligrapher.cancel(edit self, place: Place) {
   claim @activity == old @activity and @wants_water == old @wants_water
-  claim every order: Order {
-    @orders.has(order) == ((old @orders).has(order) and order.place != place)
+  claim every request: Placement {
+    @requests.has(request) == ((old @requests).has(request) and request.place != place)
   }
 
-  @orders.retain(order => order.place != place)
+  @requests.retain(request => request.place != place)
 }
 
 // She finishes the sign in hand before she goes.
@@ -104,7 +105,7 @@ pub spec fn Calligrapher.water_left(
   water: Int,
 ) -> Int {
   match (earlier.activity, @activity) {
-    (:resting, :writing(begun)) => water - skill.cost(begun.order.kind)
+    (:resting, :writing(begun)) => water - skill.cost(begun.target.kind)
     (:fetching(ticks_left), :resting) if ticks_left <= 1 =>
       min(water + ladle_ml * ml, bucket.capacity)
     else => water
@@ -115,7 +116,7 @@ pub spec fn Calligrapher.water_left(
 // was `earlier`. If a request was waiting, she has begun one or it waits still.
 pub spec fn Calligrapher.has_considered(
   self,
-  entry: Order?,
+  entry: Placement?,
   earlier: Calligrapher,
   skill: Practice,
   water: Int,
@@ -124,44 +125,51 @@ pub spec fn Calligrapher.has_considered(
     return @copying() is none or @copying() == earlier.copying()
   }
 
-  if not earlier.orders.is_empty() {
-    return @copying() is none and (not @orders.is_empty() or @current_job()?.is_asked == true)
+  if not earlier.requests.is_empty() {
+    return @copying() is none and (not @requests.is_empty() or @current_job()?.is_asked == true)
   }
 
-  next = entry else return @activity == :resting and @orders.is_empty()
+  next = entry else return @activity == :resting and @requests.is_empty()
   is_too_dear = @activity == :resting and @wants_water and water < skill.cost(next.kind)
-  @orders.is_empty() and (@copying() == next or is_too_dear)
+  @requests.is_empty() and (@copying() == next or is_too_dear)
 }
 
 // Does one tick's work, and returns the sign that it finished, if any. She begins `entry`, which is
 // from the copybook, only if she has nothing else to do. `taken` has the stones in helpers' hands.
 pub fn Calligrapher.work(
   edit self,
-  entry: Order?,
+  entry: Placement?,
   taken: [Place],
   skill: Practice,
   edit ground: Pavement,
   edit pail: Bucket,
-) -> Order? {
-  claim result == if @current_job() is none { (old self).current_job()?.order } else { none }
+) -> Placement? {
+  claim result == if @current_job() is none { (old self).current_job()?.target } else { none }
   claim if result is not none {
     (old self).current_job() is some(earlier) and job.is_completed_on(earlier, ground)
   }
 
   claim if @current_job() is some(current) { not current.is_finished() }
-  claim every order: Order { @owes(order) == ((old self).owes(order) and result != order) }
-  claim every order in @orders { (old @orders).has(order) }
+  claim every request: Placement {
+    @owes(request) == ((old self).owes(request) and result != request)
+  }
+
+  claim every request in @requests { (old @requests).has(request) }
 
   // No new sign is begun ahead of a rewrite that she could begin.
   claim if old @activity == :resting and @current_job() is some(begun) {
-    ground.kind_at(begun.order.place) == begun.order.kind or every order in old @orders {
-      taken.has(order.place) or ground.kind_at(order.place) != order.kind
+    ground.kind_at(begun.target.place) == begun.target.kind or every request in old @requests {
+      taken.has(request.place) or ground.kind_at(request.place) != request.kind
     }
   }
 
   claim if @current_job() is some(current) {
-    current.order == (old self).current_job()?.order
-      or if current.is_asked { not taken.has(current.order.place) } else { current.order == entry }
+    current.target == (old self).current_job()?.target
+      or if current.is_asked {
+        not taken.has(current.target.place)
+      } else {
+        current.target == entry
+      }
   }
 
   claim @has_considered(entry, old self, skill, pail.water)
@@ -180,14 +188,14 @@ pub fn Calligrapher.work(
 
 // Upkeep comes first, since a new sign loses nothing by waiting. A request to write over a sign has
 // to wait while a helper is rewriting that.
-fn Calligrapher.next_request(self, taken: [Place], ground: Pavement) -> Order? {
-  free = @orders.filter(order => not taken.has(order.place))
-  free.first_where(order => ground.kind_at(order.place) == order.kind) else free.first()
+fn Calligrapher.next_request(self, taken: [Place], ground: Pavement) -> Placement? {
+  free = @requests.filter(request => not taken.has(request.place))
+  free.first_where(request => ground.kind_at(request.place) == request.kind) else free.first()
 }
 
 fn Calligrapher.begin_next(
   edit self,
-  entry: Order?,
+  entry: Placement?,
   taken: [Place],
   skill: Practice,
   ground: Pavement,
@@ -198,7 +206,7 @@ fn Calligrapher.begin_next(
     return
   }
 
-  is_asked = not @orders.is_empty()
+  is_asked = not @requests.is_empty()
   next = (if is_asked { @next_request(taken, ground) } else { entry }) else return
   if job.begin(next, is_asked, @place, skill, edit pail) is some(begun) {
     @cancel(next.place)
@@ -220,13 +228,13 @@ fn Calligrapher.carry_water(edit self, ticks_left: Int, edit pail: Bucket) {
   @wants_water = false
 }
 
-fn Calligrapher.write(edit self, take current: Job, edit ground: Pavement) -> Order? {
-  proved require @is_writing_on(current.order.place)
+fn Calligrapher.write(edit self, take current: Job, edit ground: Pavement) -> Placement? {
+  proved require @is_writing_on(current.target.place)
 
   current.advance(pace, edit ground)
   if current.is_finished() {
     @activity = :resting
-    return current.order
+    return current.target
   }
 
   @activity = :writing(current)

@@ -1,12 +1,12 @@
 // The player's plans for the square: a page for every day, and one for each weather.
 import json { Json }
-import ./job { Order }
+import ./job { Placement }
 import ./kinds { Kind }
 import ./sky { Weather }
 import ./square { Place }
 
 // An entry's number is its position, counting from 1.
-pub type Page { pub readonly entries: List<Order> = [] }
+pub type Page { pub readonly entries: List<Placement> = [] }
   // No stone is on a page twice.
   claim every i, one in @entries {
     every j, other in @entries { i == j or one.place != other.place }
@@ -21,7 +21,7 @@ pub fn Page.position_of(self, place: Place) -> Size? {
 }
 
 // A new entry goes last, and a changed one keeps its number.
-spec fn Page.is_with(self, entry: Order, earlier: Page) -> Bool {
+spec fn Page.is_with(self, entry: Placement, earlier: Page) -> Bool {
   if every other in earlier.entries { other.place != entry.place } {
     @entries == earlier.entries + [entry]
   } else {
@@ -31,7 +31,7 @@ spec fn Page.is_with(self, entry: Order, earlier: Page) -> Bool {
   }
 }
 
-pub fn Page.put(edit self, entry: Order) {
+pub fn Page.put(edit self, entry: Placement) {
   claim @is_with(entry, old self)
 
   match @position_of(entry.place) {
@@ -40,7 +40,7 @@ pub fn Page.put(edit self, entry: Order) {
   }
 }
 
-pub fn Page.put_all(edit self, entries: [Order]) {
+pub fn Page.put_all(edit self, entries: [Placement]) {
   for entry in entries { @put(entry) }
 }
 
@@ -68,7 +68,7 @@ pub fn Heading.title(self) -> Str {
   }
 }
 
-pub type Edit = put(Order) | remove(Place) | clear | copy_from(Heading) | keep(Page)
+pub type Edit = put(Placement) | remove(Place) | clear | copy_from(Heading) | keep(Page)
 
 pub type Copybook { pages: Map<Heading, Page> = Map() }
 
@@ -143,7 +143,7 @@ pub fn from_lines(lines: [Line]) -> Copybook {
     heading = headings.first_where(it => it.name() == line.page) else continue
     place = square.named(line.stone) else continue
     if book.page(heading).position_of(place) is none {
-      book.apply(heading, :put(Order { place, kind: line.sign }))
+      book.apply(heading, :put(Placement { place, kind: line.sign }))
     }
   }
 

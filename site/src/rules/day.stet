@@ -4,7 +4,7 @@ import ./calligrapher { Calligrapher }
 import ./copybook { Page }
 import ./engine { Engine }
 import ./helpers { Helper, Outlook }
-import ./job { Job, Order }
+import ./job { Job, Placement }
 import ./kinds { Kind }
 import ./pavement { Pavement }
 import ./practice { Practice }
@@ -51,11 +51,11 @@ pub type Day {
   // Only she writes over a sign, and only when she's asked to. It's gone with her first stroke.
   claim every one in @crew {
     if one.job is some(busy) {
-      not @ground.has_other_than(busy.order.place, busy.order.kind)
+      not @ground.has_other_than(busy.target.place, busy.target.kind)
     }
   }
   claim if @calligrapher.current_job() is some(hers)
-      and @ground.has_other_than(hers.order.place, hers.order.kind) {
+      and @ground.has_other_than(hers.target.place, hers.target.kind) {
         hers.is_asked and hers.strokes_done == 0
       }
   // No move earns applause or water by itself, or wets a stroke.
@@ -91,7 +91,7 @@ pub fn Day.jobs(self) -> List<Job> {
 }
 
 pub fn Day.job_at(self, place: Place) -> Job? {
-  @jobs().first_where(busy => busy.order.place == place)
+  @jobs().first_where(busy => busy.target.place == place)
 }
 
 // Asks for `kind` on a bare stone, or for the sign that's already there to be rewritten. The sun
@@ -108,13 +108,13 @@ pub fn Day.write_over(edit self, place: Place, kind: Kind, skill: Practice) {
 
   // It isn't a wipe, so the pavement, the arrangement and what's passed over stay as they are.
   claim if succeeds {
-    @calligrapher.orders.has(Order { place, kind })
+    @calligrapher.requests.has(Placement { place, kind })
       and identical(self, Day { ..old self, calligrapher: @calligrapher, has_begun: true })
   }
 
   @check_free(place)
   if not skill.knows(kind) { fail Refusal.unlearned }
-  @calligrapher.ask(Order { place, kind })
+  @calligrapher.ask(Placement { place, kind })
   @has_begun = true
 }
 
@@ -143,18 +143,18 @@ pub fn Day.toggle_follow(edit self, page: Page) {
 }
 
 // Whether an entry of the page that's being followed is waiting to be written.
-pub fn Day.is_open(self, entry: Order, skill: Practice) -> Bool {
+pub fn Day.is_open(self, entry: Placement, skill: Practice) -> Bool {
   claim result == tick_rules.is_open_now(entry, self, skill)
 
   @ground.stones[entry.place] is none
     and square.is_swept(entry.place, @reach)
     and skill.knows(entry.kind)
     and not @passed_over.has(entry.place)
-    and @calligrapher.order_at(entry.place) is none
+    and @calligrapher.request_at(entry.place) is none
     and @job_at(entry.place) is none
 }
 
-fn Day.lowest_open(self, plan: Page, skill: Practice) -> Order? {
+fn Day.lowest_open(self, plan: Page, skill: Practice) -> Placement? {
   claim result == plan.entries.first_where(entry => tick_rules.is_open_now(entry, self, skill))
 
   for entry in plan.entries {
@@ -175,7 +175,7 @@ pub fn Day.wipe(edit self, place: Place, skill: Practice, plan: Page) {
 
   @check_free(place)
   is_faint = plan.entries.any(entry => entry.place == place and @is_open(entry, skill))
-  if @ground.kind_at(place) is none and @calligrapher.order_at(place) is none and not is_faint {
+  if @ground.kind_at(place) is none and @calligrapher.request_at(place) is none and not is_faint {
     fail Refusal.nothing_there
   }
 
@@ -214,7 +214,7 @@ pub fn Day.end(edit self) {
 
 // Moves on by one tick, and returns the signs that were finished in it. `plan` is the page to
 // follow.
-pub fn Day.tick(edit self, skill: Practice, plan: Page) -> List<Order> {
+pub fn Day.tick(edit self, skill: Practice, plan: Page) -> List<Placement> {
   proved require @ground.has_begun_to_dry()
   claim @ground.has_begun_to_dry()
   claim @attention == old @attention + tick_rules.attention_earned(old self, self)
@@ -266,7 +266,7 @@ pub fn Day.tick(edit self, skill: Practice, plan: Page) -> List<Order> {
   var finished = @let_helpers_work(running, rates, skill)
   spec choosing = self
   entry = @lowest_open(plan, skill)
-  taken = @crew.filter_map(one => one.job?.order.place)
+  taken = @crew.filter_map(one => one.job?.target.place)
   if @calligrapher.work(entry, taken, skill, edit @ground, edit @bucket) is some(hers) {
     finished.push(hers)
   }
@@ -312,16 +312,17 @@ fn Day.change_shift(edit self) {
 
   willing = helpers.volunteers(@applause())
   for turn, one in @crew {
-    invariant every order: Order {
+    invariant every request: Placement {
       is_returned = any i in 0..turn {
-        @crew[i].request() == order and @ground.working(@crew[i].post) != :pupil
+        @crew[i].request() == request and @ground.working(@crew[i].post) != :pupil
       }
 
-      @calligrapher.orders.has(order) == ((old @calligrapher).orders.has(order) or is_returned)
+      @calligrapher.requests.has(request)
+        == ((old @calligrapher).requests.has(request) or is_returned)
     }
 
-    if @ground.working(one.post) != :pupil and one.request() is some(order) {
-      @calligrapher.ask(order)
+    if @ground.working(one.post) != :pupil and one.request() is some(request) {
+      @calligrapher.ask(request)
     }
   }
 
@@ -333,7 +334,7 @@ fn Day.let_helpers_work(
   running: Engine,
   rates: [DryingRate],
   skill: Practice,
-) -> List<Order> {
+) -> List<Placement> {
   proved require @ground.has_begun_to_dry()
   claim identical(self, Day {
     ..old self,
@@ -349,7 +350,7 @@ fn Day.let_helpers_work(
   claim every place in 0..stone_count {
     @ground.stones[place] == (old @ground).stones[place] or any one in old @crew {
       one.job is some(busy)
-        and busy.order.place == place
+        and busy.target.place == place
         and busy.has_added_stroke((old @ground).stones[place], @ground.stones[place], 0)
     }
   }
@@ -363,8 +364,8 @@ fn Day.let_helpers_work(
   }
 
   @change_shift()
-  var outlook = Outlook { rates, in_hand: @jobs().map(busy => busy.order.place) }
-  var finished = List<Order>()
+  var outlook = Outlook { rates, in_hand: @jobs().map(busy => busy.target.place) }
+  var finished = List<Placement>()
   spec posted = @crew
   prove every one in posted { one.was_idle(old @crew) == (one.job is none) }
   for turn, edit one in @crew {
@@ -373,7 +374,7 @@ fn Day.let_helpers_work(
     invariant every place in 0..stone_count {
       @ground.stones[place] == (old @ground).stones[place] or any i in 0..turn {
         posted[i].job is some(busy)
-          and busy.order.place == place
+          and busy.target.place == place
           and busy.has_added_stroke((old @ground).stones[place], @ground.stones[place], 0)
       }
     }
@@ -393,23 +394,25 @@ fn Day.let_helpers_work(
     invariant helpers.have_own_stones(@crew)
     invariant every other in @crew {
       if other.job is some(busy) {
-        outlook.in_hand.has(busy.order.place) and @calligrapher.makes_way_for(busy)
+        outlook.in_hand.has(busy.target.place) and @calligrapher.makes_way_for(busy)
       }
     }
 
-    invariant if @calligrapher.current_job() is some(hers) { outlook.in_hand.has(hers.order.place) }
+    invariant if @calligrapher.current_job() is some(hers) {
+      outlook.in_hand.has(hers.target.place)
+    }
 
     invariant tick_rules.keeps_requests(old self, @calligrapher, @crew, finished)
     invariant tick_rules.only_rewrite(@crew, old self)
 
     spec ahead = @crew[..turn]
     if one.job is none {
-      one.look_for_work(@ground, outlook, @calligrapher.orders, skill, edit @bucket)
+      one.look_for_work(@ground, outlook, @calligrapher.requests, skill, edit @bucket)
       proof tick_lemmas.choice_is_a_turn(one, ahead, old self, @ground, outlook, skill)
       if one.job is some(begun) {
         // Nobody else needs to spend water on this stone now.
-        outlook.in_hand.push(begun.order.place)
-        if begun.is_asked { @calligrapher.cancel(begun.order.place) }
+        outlook.in_hand.push(begun.target.place)
+        if begun.is_asked { @calligrapher.cancel(begun.target.place) }
       }
     } else {
       post = running.at(one.post) else panic("a helper's Pupil is working")

@@ -2,8 +2,8 @@ import ./fixtures { at, practiced }
 import ./units { ml }
 
 // Runs a day for a calligrapher who has no practice, and returns all that was finished.
-fn run(edit today: Day, ticks: Int) -> List<Order> {
-  var finished = List<Order>()
+fn run(edit today: Day, ticks: Int) -> List<Placement> {
+  var finished = List<Placement>()
   for _ in 0..ticks { finished.append(today.tick(Practice(), Page())) }
   finished
 }
@@ -23,7 +23,7 @@ test "the sun waits for the first request" {
 test "a sign is paid for once, takes its time, and then draws applause" {
   var today = asked_for([("D4", :gather), ("D4", :gather)])
   expect run(edit today, 36).is_empty()
-  expect run(edit today, 1) == [Order { place: at("D4"), kind: :gather }]
+  expect run(edit today, 1) == [Placement { place: at("D4"), kind: :gather }]
   expect today.applause() == 0
   expect run(edit today, 200).is_empty()
   expect today.applause() == 30 and today.bucket.water == 4520 * ml
@@ -34,7 +34,7 @@ test "a rewrite keeps the sign's kind, and goes ahead of new signs" {
   _ = run(edit today, 40)
   today.ask(at("C4"), :spring, Practice())
   today.ask(at("D4"), :spring, Practice())
-  expect run(edit today, 100).map(order => order.kind) == [:gather, :spring]
+  expect run(edit today, 100).map(sign => sign.kind) == [:gather, :spring]
 }
 
 test "she goes to the pond by herself when the bucket runs low" {
@@ -63,7 +63,7 @@ test "rain washes away a half-written sign and fills the bucket, and other reque
   today.ask(at("C3"), :gather, Practice())
   expect run(edit today, 169).is_empty()
   expect today.ground.is_bare() and today.bucket.water == bucket.capacity
-  expect run(edit today, 40) == [Order { place: at("C3"), kind: :gather }]
+  expect run(edit today, 40) == [Placement { place: at("C3"), kind: :gather }]
 
   // Under the rainbow, three onlookers clap like six.
   before = today.applause()

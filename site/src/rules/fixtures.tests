@@ -1,7 +1,7 @@
 import random
 import ./copybook { Copybook, Page }
 import ./game { Move }
-import ./job { Order }
+import ./job { Placement }
 import ./kinds { Kind }
 import ./pavement { Pavement }
 import ./practice { Practice }
@@ -33,7 +33,10 @@ pub const short_page: List<(Str, Kind)> = [
 // A copybook with these entries on Everyday.
 pub fn book_of(entries: [(Str, Kind)]) -> Copybook {
   var book = Copybook()
-  for (name, kind) in entries { book.apply(:everyday, :put(Order { place: at(name), kind })) }
+  for (name, kind) in entries {
+    book.apply(:everyday, :put(Placement { place: at(name), kind }))
+  }
+
   book
 }
 

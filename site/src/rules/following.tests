@@ -3,7 +3,7 @@ import ./copybook { Copybook }
 import ./day { Refusal }
 import ./fixtures { at, book_of, practiced, short_page }
 import ./game { Game }
-import ./job { Order }
+import ./job { Placement }
 import ./kinds { Kind }
 import ./practice { Practice }
 import ./square
@@ -17,7 +17,7 @@ fn following(book: Copybook, day_number: Int = 1, gathers: Int = 0) -> Game {
 
 // Plays until the day is this many seconds old, and names the stones that were finished.
 fn play_to(edit played: Game, seconds: Int, book: Copybook) -> Text {
-  var finished = List<Order>()
+  var finished = List<Placement>()
   for _ in played.today.sky.tick..seconds * ticks_per_second {
     finished.append(played.tick(book: book))
   }
@@ -30,7 +30,7 @@ fn counts(played: Game) -> (Int, Int) {
 }
 
 fn in_hand(played: Game) -> Text? {
-  square.name(try played.today.calligrapher.current_job()?.order.place)
+  square.name(try played.today.calligrapher.current_job()?.target.place)
 }
 
 test "Follow is refused without an entry on a swept stone, and in the evening" {

@@ -4,7 +4,7 @@ import ./copybook { Copybook }
 import ./engine { Engine }
 import ./fixtures { practiced, random_move }
 import ./game { Game, Move }
-import ./job { Order }
+import ./job { Placement }
 import ./kinds { Kind }
 import ./practice { Practice }
 import ./referee { Seen }
@@ -31,9 +31,9 @@ fn second_week(day_number: Int) -> Game {
 // Builds outward from the center, and rewrites only a sign that the helpers have let fade.
 fn click(edit played: Game) {
   today = played.today
-  if today.calligrapher.orders.size > 1 { return }
+  if today.calligrapher.requests.size > 1 { return }
   needy = List.filled_by(stone_count, place => place).filter(place => {
-    is_tended = today.job_at(place) is not none or today.calligrapher.order_at(place) is not none
+    is_tended = today.job_at(place) is not none or today.calligrapher.request_at(place) is not none
     today.ground.working(place) is none and not is_tended
   })
 
@@ -126,7 +126,7 @@ test "each request is finished once or still waits, however helpers take it over
 // The layout is on every page, each in an order of its own.
 fn full_book(edit rng: random.Rng) -> Copybook {
   var book = Copybook()
-  var entries = List.filled_by(stone_count, place => Order { place, kind: layout[place] })
+  var entries = List.filled_by(stone_count, place => Placement { place, kind: layout[place] })
   for heading in copybook.headings {
     rng.shuffle(edit entries)
     for entry in entries { book.apply(heading, :put(entry)) }

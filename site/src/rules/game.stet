@@ -2,7 +2,7 @@
 // in which a game changes, and each one says what it does to practice.
 import ./copybook { Copybook, Page }
 import ./day { Day }
-import ./job { Order }
+import ./job { Placement }
 import ./kinds { Kind }
 import ./practice { Practice }
 import ./square { Place }
@@ -49,7 +49,7 @@ pub fn Game.plan(self, book: Copybook) -> Page {
   if @today.is_following { book.page_for(@today.sky.weather) } else { Page() }
 }
 
-pub fn Game.open_entries(self, book: Copybook) -> List<Order> {
+pub fn Game.open_entries(self, book: Copybook) -> List<Placement> {
   @plan(book).entries.filter(entry => @today.is_open(entry, @practice))
 }
 
@@ -70,7 +70,7 @@ pub fn Game.play(edit self, move: Move, book: Copybook = Copybook()) {
 }
 
 // Moves on by one tick, and returns the signs that were finished in it.
-pub fn Game.tick(edit self, book: Copybook = Copybook()) -> List<Order> {
+pub fn Game.tick(edit self, book: Copybook = Copybook()) -> List<Placement> {
   claim every kind: Kind {
     @practice.count(kind) == (old @practice).count(kind) + result.count(sign => sign.kind == kind)
   }
@@ -92,7 +92,7 @@ pub fn Game.tick(edit self, book: Copybook = Copybook()) -> List<Order> {
   // a sign or on a stone that they've wiped.
   claim if tick_rules.newly_copied(old @today, @today) is some(begun) {
     (old @today).is_following
-      and @today.calligrapher.orders.is_empty()
+      and @today.calligrapher.requests.is_empty()
       and (old @today).ground.stones[begun.place] is none
       and not @today.passed_over.has(begun.place)
   }

@@ -95,7 +95,7 @@ test "with several people writing at once, practice counts what appears on the g
     }
 
     expect played.practice == expected
-    in_hand = played.today.jobs().map(busy => busy.order.place)
+    in_hand = played.today.jobs().map(busy => busy.target.place)
     expect Set.of(in_hand).size == in_hand.size
   }
 }
@@ -125,10 +125,10 @@ test "in any weather, each sign that a helper begins is the free one in reach wi
     _ = played.tick()
     for one in played.today.crew {
       begun = one.job else continue
-      if before.job_at(begun.order.place) is not none { continue }
+      if before.job_at(begun.target.place) is not none { continue }
       chosen =
-        lifetime(before.ground, played.today.sky, begun.order.place) else panic("it has a sign")
-      expect square.steps(one.post, begun.order.place) <= 2
+        lifetime(before.ground, played.today.sky, begun.target.place) else panic("it has a sign")
+      expect square.steps(one.post, begun.target.place) <= 2
       for place in 0..square.stone_count {
         is_free = before.job_at(place) is none and played.today.job_at(place) is none
         if not is_free or square.steps(one.post, place) > 2 { continue }

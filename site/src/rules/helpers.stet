@@ -1,6 +1,6 @@
 // Helpers are onlookers who have picked up a brush. Each one keeps to a working Pupil sign.
 import ./bucket { Bucket }
-import ./job { Job, Order }
+import ./job { Job, Placement }
 import ./pavement { Pavement }
 import ./practice { Practice }
 import ./sign { DryingRate }
@@ -29,7 +29,7 @@ spec fn time_left(place: Place, post: Place, ground: Pavement, outlook: Outlook)
   found.ticks_left(outlook.rates[place])
 }
 
-spec fn dries_soonest(chosen: Order, post: Place, ground: Pavement, outlook: Outlook) -> Bool {
+spec fn dries_soonest(chosen: Placement, post: Place, ground: Pavement, outlook: Outlook) -> Bool {
   soonest = time_left(chosen.place, post, ground, outlook) else return false
   ground.kind_at(chosen.place) == chosen.kind and every place in 0..stone_count {
     if time_left(place, post, ground, outlook) is some(ticks) { soonest <= ticks }
@@ -38,9 +38,9 @@ spec fn dries_soonest(chosen: Order, post: Place, ground: Pavement, outlook: Out
 
 // Whether a helper at `post` has reason to begin this sign: it has 12 seconds or less to go, and no
 // other has less. Several signs can be tied.
-spec fn is_due(order: Order, post: Place, ground: Pavement, outlook: Outlook) -> Bool {
-  ticks = time_left(order.place, post, ground, outlook) else return false
-  ticks <= 12 * ticks_per_second and dries_soonest(order, post, ground, outlook)
+spec fn is_due(sign: Placement, post: Place, ground: Pavement, outlook: Outlook) -> Bool {
+  ticks = time_left(sign.place, post, ground, outlook) else return false
+  ticks <= 12 * ticks_per_second and dries_soonest(sign, post, ground, outlook)
 }
 
 // A helper has two excuses: every sign can wait, or one that's due costs more than `water`.
@@ -53,7 +53,7 @@ spec fn may_rest(
 ) -> Bool {
   all_can_wait(post, ground, outlook) or any place in 0..stone_count {
     ground.kind_at(place) is some(kind)
-      and is_due(Order { place, kind }, post, ground, outlook)
+      and is_due(Placement { place, kind }, post, ground, outlook)
       and skill.cost(kind) > water
   }
 }
@@ -65,13 +65,13 @@ spec fn all_can_wait(post: Place, ground: Pavement, outlook: Outlook) -> Bool {
 }
 
 // Returns the sign that a helper at `post` should rewrite, or none if all of them can wait.
-fn choose(post: Place, ground: Pavement, outlook: Outlook) -> Order? {
+fn choose(post: Place, ground: Pavement, outlook: Outlook) -> Placement? {
   claim if result is some(chosen) { is_due(chosen, post, ground, outlook) }
 
   // The harm to rule out is a helper who looks on while a sign within reach dries.
   claim (result is none) == all_can_wait(post, ground, outlook)
 
-  var chosen: Order? = none, soonest = worry_ticks + 1
+  var chosen: Placement? = none, soonest = worry_ticks + 1
   for place in 0..stone_count {
     invariant every seen in 0..place {
       if time_left(seen, post, ground, outlook) is some(ticks) { soonest <= ticks }
@@ -87,7 +87,7 @@ fn choose(post: Place, ground: Pavement, outlook: Outlook) -> Order? {
     found = ground.stones[place] else continue
     ticks_left = found.ticks_left(outlook.rates[place])
     if ticks_left < soonest {
-      chosen = Order { place, kind: found.kind }
+      chosen = Placement { place, kind: found.kind }
       soonest = ticks_left
     }
   }
@@ -104,11 +104,11 @@ pub type Helper {
 pub fn Helper.new(post: Place) -> Helper { Helper { post, place: post } }
 
 // The sign in hand, if the player asked for it.
-pub fn Helper.request(self) -> Order? {
-  if @job is some(busy) and busy.is_asked { busy.order } else { none }
+pub fn Helper.request(self) -> Placement? {
+  if @job is some(busy) and busy.is_asked { busy.target } else { none }
 }
 
-pub spec fn Helper.is_writing_on(self, place: Place) -> Bool { @job?.order.place == place }
+pub spec fn Helper.is_writing_on(self, place: Place) -> Bool { @job?.target.place == place }
 
 // Whether this helper had nothing in hand when the crew was `earlier`, or wasn't yet in it.
 pub spec fn Helper.was_idle(self, earlier: [Helper]) -> Bool {
@@ -116,7 +116,7 @@ pub spec fn Helper.was_idle(self, earlier: [Helper]) -> Bool {
 }
 
 pub spec fn Helper.spending(self, earlier: [Helper], skill: Practice) -> Int {
-  if @job is some(begun) and @was_idle(earlier) { skill.cost(begun.order.kind) } else { 0 }
+  if @job is some(begun) and @was_idle(earlier) { skill.cost(begun.target.kind) } else { 0 }
 }
 
 // A helper who was idle has begun a sign that's due, or else has an excuse.
@@ -130,7 +130,7 @@ pub spec fn Helper.has_chosen_well(
   opaque
 
   match @job {
-    some(begun) => is_due(begun.order, @post, ground, outlook) and begun.strokes_done == 0
+    some(begun) => is_due(begun.target, @post, ground, outlook) and begun.strokes_done == 0
     none => may_rest(@post, ground, outlook, skill, water)
   }
 }
@@ -167,7 +167,7 @@ pub fn Helper.look_for_work(
   edit self,
   ground: Pavement,
   outlook: Outlook,
-  requests: [Order],
+  requests: [Placement],
   skill: Practice,
   edit pail: Bucket,
 ) {
@@ -175,26 +175,26 @@ pub fn Helper.look_for_work(
   claim @post == old @post
   claim @has_chosen_well(ground, outlook, skill, old pail.water)
   claim pail.water
-    == old pail.water - if @job is some(begun) { skill.cost(begun.order.kind) } else { 0 }
+    == old pail.water - if @job is some(begun) { skill.cost(begun.target.kind) } else { 0 }
 
-  claim if @job is some(begun) { begun.is_asked == requests.has(begun.order) }
+  claim if @job is some(begun) { begun.is_asked == requests.has(begun.target) }
 
-  order = choose(@post, ground, outlook) else return
-  @job = job.begin(order, is_asked: requests.has(order), @place, skill, edit pail)
-  if @job is not none { @place = order.place }
+  sign = choose(@post, ground, outlook) else return
+  @job = job.begin(sign, is_asked: requests.has(sign), @place, skill, edit pail)
+  if @job is not none { @place = sign.place }
 }
 
 // Does one tick's work, and returns the sign that it finished, if any. `strength` is the Pupil's.
-pub fn Helper.write(edit self, strength: Int, edit ground: Pavement) -> Order? {
+pub fn Helper.write(edit self, strength: Int, edit ground: Pavement) -> Placement? {
   claim @post == old @post
-  claim result == if @job is none { (old @job)?.order } else { none }
+  claim result == if @job is none { (old @job)?.target } else { none }
   claim if result is not none {
     old @job is some(earlier) and job.is_completed_on(earlier, ground)
   }
 
   claim if @job is some(going_on) {
     not going_on.is_finished()
-      and going_on.order == (old @job)?.order
+      and going_on.target == (old @job)?.target
       and @request() == old @request()
   }
 
@@ -203,7 +203,7 @@ pub fn Helper.write(edit self, strength: Int, edit ground: Pavement) -> Order? {
 
   var current = try @job.take()
   current.advance(1 + strength, edit ground)
-  if current.is_finished() { return current.order }
+  if current.is_finished() { return current.target }
   @job = current
   none
 }
@@ -217,7 +217,7 @@ pub spec fn have_own_posts(crew: [Helper]) -> Bool {
 pub spec fn have_own_stones(crew: [Helper]) -> Bool {
   every i, one in crew {
     every j, other in crew {
-      if i != j and one.job is some(busy) { not other.is_writing_on(busy.order.place) }
+      if i != j and one.job is some(busy) { not other.is_writing_on(busy.target.place) }
     }
   }
 }

@@ -20,7 +20,7 @@ const layout: [Kind; square.stone_count] = [
 
 fn click(edit played: Game) {
   all = survey.stones(played.today, Engine(played.today.ground))
-  if played.today.calligrapher.orders.size > 1 { return }
+  if played.today.calligrapher.requests.size > 1 { return }
   if survey.driest(all) is some(place) and all[place].is_urgent() {
     played.play(:ask(place, :gather))
     return

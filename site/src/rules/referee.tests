@@ -3,7 +3,7 @@
 import ./copybook { Copybook }
 import ./day { Day }
 import ./game { Game }
-import ./job { Order }
+import ./job { Placement }
 import ./kinds { Kind }
 import ./pavement { Pavement }
 import ./sign { Wetness }
@@ -21,7 +21,7 @@ pub data Seen {
   waits_for_water: Int = 0,
   signs_abandoned: Int = 0,
   // The requests that are in helpers' hands now, and how those before them ended.
-  taken_over: List<Order> = [],
+  taken_over: List<Placement> = [],
   requests_finished: Int = 0,
   requests_returned: Int = 0,
   requests_taken_again: Int = 0,
@@ -66,24 +66,26 @@ pub fn tick(edit played: Game, edit seen: Seen, book: Copybook = Copybook()) {
 }
 
 // A sign has been finished if its last stroke is wetter than it was.
-fn check_practice(before: Game, after: Game, reported: [Order]) {
-  var appeared = List<Order>()
+fn check_practice(before: Game, after: Game, reported: [Placement]) {
+  var appeared = List<Placement>()
   for place, stone in after.today.ground.stones {
     now = stone else continue
     was = before.today.ground.stones[place]?.strokes.last() else 0
-    if now.strokes[now.kind.strokes - 1] > was { appeared.push(Order { place, kind: now.kind }) }
+    if now.strokes[now.kind.strokes - 1] > was {
+      appeared.push(Placement { place, kind: now.kind })
+    }
   }
 
-  expect reported.sorted_by(order => order.place) == appeared
+  expect reported.sorted_by(sign => sign.place) == appeared
   expect after.today.signs_finished == before.today.signs_finished + appeared.size
   for kind in Kind.all {
-    earned = appeared.count(order => order.kind == kind)
+    earned = appeared.count(sign => sign.kind == kind)
     expect after.practice.count(kind) == before.practice.count(kind) + earned
   }
 }
 
 // Only a finished sign changes the arrangement, and no stone that's in it moves.
-fn check_arrangement(before: Day, after: Day, reported: [Order]) {
+fn check_arrangement(before: Day, after: Day, reported: [Placement]) {
   was = before.arrangement.entries
   kept = was.map(entry => reported.first_where(done => done.place == entry.place) else entry)
   added = reported.filter(done => was.all(entry => entry.place != done.place))
@@ -91,46 +93,46 @@ fn check_arrangement(before: Day, after: Day, reported: [Order]) {
 }
 
 // A request waits its turn until someone begins it, and joins the end again if they leave it.
-fn check_requests(before: Day, after: Day, reported: [Order], edit seen: Seen) {
-  var waiting = copy before.calligrapher.orders
+fn check_requests(before: Day, after: Day, reported: [Placement], edit seen: Seen) {
+  var waiting = copy before.calligrapher.requests
   if after.sky.is_evening() or after.sky.is_raining() {
-    expect after.calligrapher.orders == if after.sky.is_evening() { [] } else { waiting }
+    expect after.calligrapher.requests == if after.sky.is_evening() { [] } else { waiting }
     if after.sky.is_raining() { seen.requests_rained_on += seen.taken_over.size }
     seen.taken_over.clear()
     return
   }
 
   working = working_signs(before.ground)
-  left = before.crew.filter(one => working[one.post] != :pupil).filter_map(one => one.job?.order)
-  returned = left.filter(order => seen.taken_over.has(order))
+  left = before.crew.filter(one => working[one.post] != :pupil).filter_map(one => one.job?.target)
+  returned = left.filter(sign => seen.taken_over.has(sign))
   waiting.extend(returned)
   seen.requests_returned += returned.size
-  seen.requests_finished += reported.count(order => seen.taken_over.has(order))
-  seen.taken_over.retain(order => not returned.has(order) and not reported.has(order))
+  seen.requests_finished += reported.count(sign => seen.taken_over.has(sign))
+  seen.taken_over.retain(request => not returned.has(request) and not reported.has(request))
 
-  for order in after.crew.filter_map(one => one.job?.order) {
-    if waiting.has(order) { seen.taken_over.push(order) }
-    if returned.has(order) { seen.requests_taken_again += 1 }
-    waiting.retain(other => other != order)
+  for sign in after.crew.filter_map(one => one.job?.target) {
+    if waiting.has(sign) { seen.taken_over.push(sign) }
+    if returned.has(sign) { seen.requests_taken_again += 1 }
+    waiting.retain(other => other != sign)
   }
 
   check_turn(before, after, waiting, edit seen)
   if before.calligrapher.current_job() is none and after.calligrapher.current_job() is some(hers) {
-    expect if hers.is_asked { waiting.has(hers.order) } else { waiting.is_empty() }
-    waiting.retain(other => other != hers.order)
+    expect if hers.is_asked { waiting.has(hers.target) } else { waiting.is_empty() }
+    waiting.retain(other => other != hers.target)
   }
 
-  expect after.calligrapher.orders == waiting
+  expect after.calligrapher.requests == waiting
 }
 
 // Of the requests that no helper is in the way of, she takes the first rewrite, or else the first.
-fn check_turn(before: Day, after: Day, waiting: [Order], edit seen: Seen) {
+fn check_turn(before: Day, after: Day, waiting: [Placement], edit seen: Seen) {
   (was, her) = (before.calligrapher, after.calligrapher)
   if was.activity != :resting or was.wants_water or waiting.is_empty() { return }
-  free = waiting.filter(order => after.crew.all(one => one.job?.order.place != order.place))
+  free = waiting.filter(request => after.crew.all(one => one.job?.target.place != request.place))
   if free.size < waiting.size { seen.requests_held_up += 1 }
-  next = free.min_by(order => before.ground.stones[order.place]?.kind != order.kind)
-  expect her.current_job()?.order == if her.wants_water { none } else { next }
+  next = free.min_by(request => before.ground.stones[request.place]?.kind != request.kind)
+  expect her.current_job()?.target == if her.wants_water { none } else { next }
 }
 
 // A sign gives way only to the first stroke of one that she was asked for, and none of it is left.
@@ -139,7 +141,7 @@ fn check_kinds(before: Day, after: Day, edit seen: Seen) {
     (some(was), some(now)) = (before.ground.stones[place], stone) else continue
     if now.kind == was.kind { continue }
     hers = before.calligrapher.current_job() else panic("only she writes over a sign")
-    expect hers.is_asked and hers.order == Order { place, kind: now.kind }
+    expect hers.is_asked and hers.target == Placement { place, kind: now.kind }
     expect now.strokes[0] > 0 and now.strokes[1..].sum() == 0
     seen.signs_replaced += 1
   }
@@ -149,8 +151,8 @@ fn check_kinds(before: Day, after: Day, edit seen: Seen) {
 fn check_following(before: Game, after: Day, book: Copybook, edit seen: Seen) {
   (was, her) = (before.today.calligrapher, after.calligrapher)
   if was.current_job() is not none { return }
-  unasked = if her.current_job() is some(hers) and not hers.is_asked { hers.order } else { none }
-  has_request = not her.orders.is_empty() or her.current_job()?.is_asked == true
+  unasked = if her.current_job() is some(hers) and not hers.is_asked { hers.target } else { none }
+  has_request = not her.requests.is_empty() or her.current_job()?.is_asked == true
   if not seen.is_following or has_request or was.wants_water {
     expect unasked is none
     return
@@ -158,14 +160,14 @@ fn check_following(before: Game, after: Day, book: Copybook, edit seen: Seen) {
 
   own = book.page(:weather(after.sky.weather)).entries
   page = if own.is_empty() { book.page(:everyday).entries } else { own }
-  var lowest: Order? = none
+  var lowest: Placement? = none
   for entry in page {
     strokes = before.today.ground.stones[entry.place]?.strokes else []
     if strokes.sum() > 0 or not square.is_swept(entry.place, after.reach) { continue }
     if before.practice.total() < entry.kind.learned_at { continue }
     if seen.wiped.has(entry.place) {
       seen.entries_passed_over += 1
-    } else if after.crew.any(one => one.job?.order.place == entry.place) {
+    } else if after.crew.any(one => one.job?.target.place == entry.place) {
       seen.entries_in_helpers_hands += 1
     } else {
       lowest = entry
@@ -196,7 +198,7 @@ fn check_applause(before: Day, after: Day, edit seen: Seen) {
 }
 
 fn check_drying(before: Day, after: Day, rates: [Int]) {
-  in_hand = before.jobs().map(busy => busy.order.place)
+  in_hand = before.jobs().map(busy => busy.target.place)
   for place, stone in before.ground.stones {
     if in_hand.has(place) { continue }
     left: List<Wetness> = (stone?.strokes else []).map(water => max(water - rates[place], 0))
@@ -215,7 +217,7 @@ fn check_posts(before: Day, after: Day, edit seen: Seen) {
     if one.job is not none and not posts.has(one.post) { seen.signs_abandoned += 1 }
   }
 
-  in_hand = after.jobs().map(busy => busy.order.place)
+  in_hand = after.jobs().map(busy => busy.target.place)
   expect Set.of(in_hand).size == in_hand.size
   seen.largest_crew = max(seen.largest_crew, posts.size)
 }
@@ -224,8 +226,8 @@ fn check_posts(before: Day, after: Day, edit seen: Seen) {
 fn check_choices(before: Game, after: Day, rates: [Int], edit seen: Seen) {
   (ground, working) = (before.today.ground, working_signs(before.today.ground))
   busy = before.today.crew.filter(one => one.job is not none and working[one.post] == :pupil)
-  var taken = busy.filter_map(one => one.job?.order.place), starts = 0
-  if before.today.calligrapher.current_job() is some(hers) { taken.push(hers.order.place) }
+  var taken = busy.filter_map(one => one.job?.target.place), starts = 0
+  if before.today.calligrapher.current_job() is some(hers) { taken.push(hers.target.place) }
   springs = strength_within(working, :spring, 24, rows: 3, columns: 3)
   var water = min(before.today.bucket.water + 3000 * springs, 5_000_000)
   urgent = urgent_signs(ground, rates)
@@ -233,23 +235,23 @@ fn check_choices(before: Game, after: Day, rates: [Int], edit seen: Seen) {
   for one in after.crew {
     if busy.any(other => other.post == one.post) { continue }
     free =
-      urgent.filter(((order, _)) => walk(one.post, order.place) <= 2 and not taken.has(order.place))
+      urgent.filter(((sign, _)) => walk(one.post, sign.place) <= 2 and not taken.has(sign.place))
     least = free.map(((_, ticks)) => ticks).min()
 
     // The rules don't say how a tie is settled, so any of these will do.
-    soonest = free.filter(((_, ticks)) => ticks == least).map(((order, _)) => order)
+    soonest = free.filter(((_, ticks)) => ticks == least).map(((sign, _)) => sign)
     if one.job is some(begun) {
-      expect soonest.has(begun.order)
-      water -= before.practice.cost(begun.order.kind)
+      expect soonest.has(begun.target)
+      water -= before.practice.cost(begun.target.kind)
       expect water >= 0
-      taken.push(begun.order.place)
-      if after.calligrapher.order_at(begun.order.place) is not none {
+      taken.push(begun.target.place)
+      if after.calligrapher.request_at(begun.target.place) is not none {
         seen.doomed_signs_kept_up += 1
       }
 
       starts += 1
     } else if not soonest.is_empty() {
-      expect soonest.any(order => before.practice.cost(order.kind) > water)
+      expect soonest.any(sign => before.practice.cost(sign.kind) > water)
       seen.waits_for_water += 1
     }
   }
@@ -261,7 +263,7 @@ fn check_choices(before: Game, after: Day, rates: [Int], edit seen: Seen) {
 }
 
 // A helper at a working Pupil never drops a sign or dawdles, and only working Echoes hurry them.
-fn check_progress(before: Day, after: Day, reported: [Order]) {
+fn check_progress(before: Day, after: Day, reported: [Placement]) {
   working = working_signs(before.ground)
   for one in after.crew {
     was = before.crew.first_where(earlier => earlier.post == one.post)?.job else continue
@@ -270,10 +272,10 @@ fn check_progress(before: Day, after: Day, reported: [Order]) {
       effort = (now.strokes_done - was.strokes_done) * was.stroke_effort
         + now.effort_spent
         - was.effort_spent
-      expect now.order == was.order and now.walk_left == max(was.walk_left - 1, 0)
+      expect now.target == was.target and now.walk_left == max(was.walk_left - 1, 0)
       expect effort == if was.walk_left > 0 { 0 } else { pace }
     } else {
-      expect reported.has(was.order) and after.ground.working(was.order.place) == was.order.kind
+      expect reported.has(was.target) and after.ground.working(was.target.place) == was.target.kind
     }
   }
 }
@@ -288,13 +290,13 @@ fn drying_rates(ground: Pavement, today: Sky) -> List<Int> {
 }
 
 // Each sign that has 12 seconds or less to go, with its ticks.
-fn urgent_signs(ground: Pavement, rates: [Int]) -> List<(Order, Int)> {
-  var found = List<(Order, Int)>()
+fn urgent_signs(ground: Pavement, rates: [Int]) -> List<(Placement, Int)> {
+  var found = List<(Placement, Int)>()
   for place, stone in ground.stones {
     sign = stone else continue
     driest = sign.strokes.min() else panic("a sign has strokes")
     ticks = (driest + rates[place] - 1) / rates[place]
-    if ticks <= 240 { found.push((Order { place, kind: sign.kind }, ticks)) }
+    if ticks <= 240 { found.push((Placement { place, kind: sign.kind }, ticks)) }
   }
 
   found

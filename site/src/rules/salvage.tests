@@ -1,6 +1,6 @@
 import ./diary { Entry }
 import ./fixtures { book_of, short_page }
-import ./job { Order }
+import ./job { Placement }
 import ./sky { Weather }
 
 type SoundCount = Int where 0 <= it <= 1_000_000_000
@@ -163,7 +163,7 @@ test summary {
 }
 
 test "the copybook that the page saves reads back as sound" (
-  entries: List<(copybook.Heading, Order)>,
+  entries: List<(copybook.Heading, Placement)>,
 ) {
   var book = Copybook()
   for (heading, entry) in entries { book.apply(heading, :put(entry)) }

@@ -1,7 +1,7 @@
 // How things stand on each stone, as the player needs to know it.
 import ./day { Day }
 import ./engine { Engine }
-import ./job { Order }
+import ./job { Placement }
 import ./kinds { Kind }
 import ./square { Place, stone_count }
 import ./units { ticks_per_second }
@@ -30,11 +30,11 @@ pub data Stone {
   coming: Kind?,
 }
 
-pub fn stones(today: Day, running: Engine, open_entries: [Order] = []) -> List<Stone> {
+pub fn stones(today: Day, running: Engine, open_entries: [Placement] = []) -> List<Stone> {
   List.filled_by(stone_count, place => Stone {
     place,
     condition: condition_at(place, today, running),
-    is_tended: today.job_at(place) is not none or today.calligrapher.order_at(place) is not none,
+    is_tended: today.job_at(place) is not none or today.calligrapher.request_at(place) is not none,
     faint: open_entries.first_where(entry => entry.place == place)?.kind,
     coming: coming_at(place, today),
   })
@@ -46,19 +46,19 @@ fn condition_at(place: Place, today: Day, running: Engine) -> Condition {
     return :working(sign.kind, sign.ticks_left(running.drying_rate(place, today.sky)))
   }
 
-  if today.job_at(place) is some(job) and not today.ground.has_other_than(place, job.order.kind) {
-    return :unfinished(job.order.kind)
+  if today.job_at(place) is some(job) and not today.ground.has_other_than(place, job.target.kind) {
+    return :unfinished(job.target.kind)
   }
 
   if today.ground.kind_at(place) is some(kind) { return :faded(kind) }
-  if today.calligrapher.order_at(place) is some(order) { return :planned(order.kind) }
+  if today.calligrapher.request_at(place) is some(request) { return :planned(request.kind) }
   :bare
 }
 
 fn coming_at(place: Place, today: Day) -> Kind? {
-  in_hand = today.job_at(place)?.order.kind
+  in_hand = today.job_at(place)?.target.kind
   present = try (today.ground.kind_at(place) else in_hand)
-  wanted = try (today.calligrapher.order_at(place)?.kind else in_hand)
+  wanted = try (today.calligrapher.request_at(place)?.kind else in_hand)
   if wanted == present { none } else { wanted }
 }
 

@@ -3,7 +3,7 @@
 import ./copybook { Page }
 import ./day { Day }
 import ./helpers { Helper, Outlook }
-import ./job { Job, Order }
+import ./job { Job, Placement }
 import ./kinds { Kind }
 import ./pavement { Pavement }
 import ./practice { Practice }
@@ -15,7 +15,7 @@ pub proof fn writing_then_drying(before: Day, written: Pavement, after: Day, los
   require losses == rates(before, after) and losses.size == stone_count
   require every place, was in before.ground.stones {
     written.stones[place] == was or any busy in before.jobs() {
-      busy.order.place == place and busy.has_added_stroke(was, written.stones[place], 0)
+      busy.target.place == place and busy.has_added_stroke(was, written.stones[place], 0)
     }
   }
 
@@ -101,7 +101,7 @@ pub proof fn choice_follows(plan: Page, before: Day, choosing: Day, after: Day, 
   )
   claim tick_rules.follows(plan, before, after, skill)
 
-  if choosing.calligrapher.activity == :resting and choosing.calligrapher.orders.is_empty() {
+  if choosing.calligrapher.activity == :resting and choosing.calligrapher.requests.is_empty() {
     prove every entry in plan.entries {
       tick_rules.is_open_now(entry, choosing, skill)
         == tick_rules.is_open(entry, before, after, skill)
@@ -113,19 +113,19 @@ pub proof fn choice_follows(plan: Page, before: Day, choosing: Day, after: Day, 
 }
 
 // The reports of a kind, from the first few stones, are as many as were finished there.
-pub proof fn reports_add_up(reported: [Order], finished: [Kind?], kind: Kind, stones: Int) {
+pub proof fn reports_add_up(reported: [Placement], finished: [Kind?], kind: Kind, stones: Int) {
   require 0 <= stones <= stone_count and lists_once(reported, finished)
-  claim reported.count(order => order.kind == kind and order.place < stones)
+  claim reported.count(sign => sign.kind == kind and sign.place < stones)
     == finished[..stones].count(other => other == kind)
 
   if stones > 0 {
     reports_add_up(reported, finished, kind, stones - 1)
-    count_one_more_stone(reported, Order { place: stones - 1, kind })
+    count_one_more_stone(reported, Placement { place: stones - 1, kind })
   }
 }
 
-proof fn count_one_more_stone(reported: [Order], next: Order) {
-  claim reported.count(order => order.kind == next.kind and order.place < next.place + 1)
-    == reported.count(order => order.kind == next.kind and order.place < next.place)
-      + reported.count(order => order == next)
+proof fn count_one_more_stone(reported: [Placement], next: Placement) {
+  claim reported.count(sign => sign.kind == next.kind and sign.place < next.place + 1)
+    == reported.count(sign => sign.kind == next.kind and sign.place < next.place)
+      + reported.count(sign => sign == next)
 }

@@ -6,7 +6,7 @@ import ./copybook { Page }
 import ./day { Day }
 import ./engine { Engine }
 import ./helpers { Helper, Outlook }
-import ./job { Order }
+import ./job { Placement }
 import ./kinds { Kind }
 import ./practice { Practice }
 import ./sign { DryingRate }
@@ -29,7 +29,7 @@ pub spec fn dries_every_sign(before: Day, after: Day) -> Bool {
   losses.size == stone_count and every place, rate in losses {
     (was, now) = (before.ground.stones[place], after.ground.stones[place])
     sign.has_dried(was, now, rate) or any busy in before.jobs() {
-      busy.order.place == place and busy.has_added_stroke(was, now, rate)
+      busy.target.place == place and busy.has_added_stroke(was, now, rate)
     }
   }
 }
@@ -77,16 +77,15 @@ pub spec fn finished_signs(before: Day, after: Day) -> [Kind?] {
 }
 
 // Whether `reported` has each stone's finished sign exactly once, and nothing else.
-pub spec fn lists_once(reported: [Order], finished: [Kind?]) -> Bool {
-  finished.size == stone_count and every order: Order {
-    reported.count(other => other == order)
-      == if finished[order.place] == order.kind { 1 } else { 0 }
+pub spec fn lists_once(reported: [Placement], finished: [Kind?]) -> Bool {
+  finished.size == stone_count and every sign: Placement {
+    reported.count(other => other == sign) == if finished[sign.place] == sign.kind { 1 } else { 0 }
   }
 }
 
 // Whether the player has asked for this sign on this stone, and it's waiting or in someone's hand.
-pub spec fn is_owed(order: Order, her: Calligrapher, crew: [Helper]) -> Bool {
-  her.owes(order) or any one in crew { one.request() == order }
+pub spec fn is_owed(request: Placement, her: Calligrapher, crew: [Helper]) -> Bool {
+  her.owes(request) or any one in crew { one.request() == request }
 }
 
 // A request lasts until that very sign is finished and no longer, and none appears unasked.
@@ -94,13 +93,13 @@ pub spec fn keeps_requests(
   before: Day,
   her: Calligrapher,
   crew: [Helper],
-  finished: [Order],
+  finished: [Placement],
 ) -> Bool {
   opaque
 
-  every order: Order {
-    is_owed(order, her, crew)
-      == (is_owed(order, before.calligrapher, before.crew) and not finished.has(order))
+  every request: Placement {
+    is_owed(request, her, crew)
+      == (is_owed(request, before.calligrapher, before.crew) and not finished.has(request))
   }
 }
 
@@ -109,7 +108,7 @@ pub spec fn keeps_requests(
 pub spec fn replaces_cleanly(before: Day, after: Day) -> Bool {
   every place, stone in after.ground.stones {
     if stone is some(now) and before.ground.has_other_than(place, now.kind) {
-      before.calligrapher.owes(Order { place, kind: now.kind })
+      before.calligrapher.owes(Placement { place, kind: now.kind })
         and every stroke, water in now.strokes { stroke == 0 or water == 0 }
     }
   }
@@ -118,10 +117,10 @@ pub spec fn replaces_cleanly(before: Day, after: Day) -> Bool {
 // Whether every request is for a bare stone or the sign that's there, and for no stone on which a
 // helper is writing another. That's all that a day without Write over can have.
 pub spec fn has_plain_requests(today: Day) -> Bool {
-  every order: Order {
-    if today.calligrapher.owes(order) {
-      not today.ground.has_other_than(order.place, order.kind)
-        and every one in today.crew { not one.is_writing_on(order.place) }
+  every request: Placement {
+    if today.calligrapher.owes(request) {
+      not today.ground.has_other_than(request.place, request.kind)
+        and every one in today.crew { not one.is_writing_on(request.place) }
     }
   }
 }
@@ -130,8 +129,8 @@ pub spec fn has_plain_requests(today: Day) -> Bool {
 pub spec fn only_rewrite(crew: [Helper], before: Day) -> Bool {
   every one in crew {
     if one.job is some(busy) {
-      before.ground.kind_at(busy.order.place) == busy.order.kind
-        or any earlier in before.crew { earlier.job?.order == busy.order }
+      before.ground.kind_at(busy.target.place) == busy.target.kind
+        or any earlier in before.crew { earlier.job?.target == busy.target }
     }
   }
 }
@@ -142,7 +141,7 @@ spec fn is_learned(kind: Kind, skill: Practice) -> Bool {
 
 // An entry is open if its sign is learned, and its stone is swept, has no damp stroke, and isn't
 // requested, in anyone's hand or passed over.
-pub spec fn is_open_now(entry: Order, today: Day, skill: Practice) -> Bool {
+pub spec fn is_open_now(entry: Placement, today: Day, skill: Practice) -> Bool {
   is_learned(entry.kind, skill)
     and square.is_swept(entry.place, today.reach)
     and today.ground.stones[entry.place] is none
@@ -153,7 +152,7 @@ pub spec fn is_open_now(entry: Order, today: Day, skill: Practice) -> Bool {
 
 // The same, for a tick in which the calligrapher chooses and no request waits. She
 // chooses after the helpers, who may have just begun on a stone or wet it.
-pub spec fn is_open(entry: Order, before: Day, after: Day, skill: Practice) -> Bool {
+pub spec fn is_open(entry: Placement, before: Day, after: Day, skill: Practice) -> Bool {
   is_learned(entry.kind, skill)
     and square.is_swept(entry.place, before.reach)
     and before.ground.stones[entry.place] is none
@@ -163,7 +162,7 @@ pub spec fn is_open(entry: Order, before: Day, after: Day, skill: Practice) -> B
 }
 
 // The sign that she has begun from the copybook in this tick.
-pub spec fn newly_copied(before: Day, after: Day) -> Order? {
+pub spec fn newly_copied(before: Day, after: Day) -> Placement? {
   now = after.calligrapher.copying()
   if now == before.calligrapher.copying() { none } else { now }
 }
@@ -177,7 +176,7 @@ pub spec fn follows(plan: Page, before: Day, after: Day, skill: Practice) -> Boo
   is_free = is_dry(before, after)
     and before.calligrapher.activity == :resting
     and not before.calligrapher.wants_water
-    and her.orders.is_empty()
+    and her.requests.is_empty()
     and her.current_job()?.is_asked != true
 
   lowest = plan.entries.first_where(entry => is_open(entry, before, after, skill))

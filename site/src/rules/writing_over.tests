@@ -3,7 +3,7 @@ import ./copybook { Copybook }
 import ./day { Refusal }
 import ./fixtures { at, book_of, listed, practiced }
 import ./game { Game }
-import ./job { Order }
+import ./job { Placement }
 import ./kinds { Kind }
 import ./practice { Practice }
 import ./square
@@ -17,7 +17,7 @@ fn asked_for(signs: [(Str, Kind)], day_number: Int = 1, gathers: Int = 0) -> Gam
 
 // Plays until the day is this many seconds old, and names the signs that were finished.
 fn play_to(edit played: Game, seconds: Int, book: Copybook = Copybook()) -> Text {
-  var finished = List<Order>()
+  var finished = List<Placement>()
   for _ in played.today.sky.tick..seconds * ticks_per_second {
     finished.append(played.tick(book: book))
   }
@@ -153,8 +153,8 @@ fn helper_in_the_way(book: Copybook) -> Game {
   played.play(:write_over(at("D3"), :spring))
   played.play(:toggle_follow, book: book)
   _ = play_to(edit played, 31, book: book)
-  expect played.today.crew.map(one => one.job?.order)
-    == [some(Order { place: at("D3"), kind: :gather })]
+  expect played.today.crew.map(one => one.job?.target)
+    == [some(Placement { place: at("D3"), kind: :gather })]
   played
 }
 
@@ -170,7 +170,7 @@ test "she goes on to a later request while a helper has the stone" {
   var played = helper_in_the_way(book)
   played.play(:ask(at("C3"), :gather))
   _ = played.tick(book: book)
-  expect played.today.calligrapher.current_job()?.order.place == at("C3")
+  expect played.today.calligrapher.current_job()?.target.place == at("C3")
   _ = play_to(edit played, 38, book: book)
   expect working(played, "D3") == :spring and played.practice.count(:spring) == 1
 }

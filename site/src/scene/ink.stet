@@ -18,8 +18,9 @@ pub fn paint(pen: Pen, today: Day) {
 
   for busy in today.jobs() {
     // A first stroke shows only once it has cleared the old sign, so two kinds are never mixed.
-    if busy.walk_left == 0 and not today.ground.has_other_than(busy.order.place, busy.order.kind) {
-      paint_stroke(pen, origin_of(busy.order.place), laid_so_far(busy), 1.0)
+    if busy.walk_left == 0
+        and not today.ground.has_other_than(busy.target.place, busy.target.kind) {
+      paint_stroke(pen, origin_of(busy.target.place), laid_so_far(busy), 1.0)
     }
   }
 }
@@ -29,12 +30,12 @@ pub fn origin_of(place: Place) -> Point { layout.center_of(place).plus(-50.0, -5
 
 pub fn brush_tip(busy: Job) -> Point {
   latest = laid_so_far(busy).last() else panic("a stroke that's begun has dabs")
-  origin_of(busy.order.place).plus(latest.at.x, latest.at.y)
+  origin_of(busy.target.place).plus(latest.at.x, latest.at.y)
 }
 
 fn laid_so_far(busy: Job) -> List<Dab> {
   share = F64(busy.effort_spent) / F64(busy.stroke_effort)
-  glyphs.begun(glyphs.strokes(busy.order.kind)[busy.strokes_done], share)
+  glyphs.begun(glyphs.strokes(busy.target.kind)[busy.strokes_done], share)
 }
 
 fn paint_sign(pen: Pen, place: Place, written: Sign) {

@@ -7,7 +7,7 @@ import ../hand { Tool }
 import ../keys
 import ../open_dialogs
 import ../rules/copybook { Edit, Heading }
-import ../rules/job { Order }
+import ../rules/job { Placement }
 import ../rules/kinds { Kind }
 import ../rules/square { Place, stone_count }
 import ../scene/glyphs
@@ -24,7 +24,7 @@ pub view CopybookDialog() {
 
   fn press(place: Place) {
     session.edit_page(@heading, match @tool {
-      :brush(kind) => :put(Order { place, kind })
+      :brush(kind) => :put(Placement { place, kind })
       :cloth => :remove(place)
     })
   }
