@@ -2,7 +2,7 @@
 import json
 import test_tabs { BoundingBox, BrowserTab, css, open_blank_tab, open_tab }
 import ./rules/copybook { Copybook }
-import ./rules/diary { Diary, Entry }
+import ./rules/diary { Diary, Line }
 import ./rules/fixtures { at, practiced }
 import ./rules/kinds { Kind }
 
@@ -41,7 +41,7 @@ pub fn open_saved(save: Str) -> BrowserTab {
 
 // A page that's open hears this as another tab's save.
 pub fn store_diary(tab: BrowserTab, day_number: Int, gathers: Int) {
-  days = List.filled(day_number - 1, Entry { weather: :mild, applause: 900, signs_finished: 5 })
+  days = List.filled(day_number - 1, Line { weather: :mild, applause: 900, signs_finished: 5 })
   tab.store(:local, "diary", json.encode(Diary { practice: practiced(:gather, gathers), days }))
 }
 

@@ -2,7 +2,7 @@
 import json
 import test_tabs { css, wait }
 import ./playing { open_park, open_saved, page_shown, plan, stone, text, write }
-import ./rules/diary { Diary, Entry }
+import ./rules/diary { Diary, Line }
 import ./rules/fixtures { practiced, short_page }
 import ./rules/sky { Weather }
 
@@ -236,7 +236,7 @@ test "a diary that can't be read costs no page of the copybook" {
 fn part_text(gathers: Int, days: [(Weather, Int, Int)]) -> Text {
   json.encode(Diary {
     practice: practiced(:gather, gathers),
-    days: days.map(((weather, applause, order)) => Entry {
+    days: days.map(((weather, applause, order)) => Line {
       weather,
       applause,
       signs_finished: 5,

@@ -79,8 +79,8 @@ fn wake_to(take woken: Game) {
 
 fn save_day() {
   @saved_diary.read_again()
-  entry = @record.entry_for(@today)
-  save(it => it.days.push(entry))
+  line = @record.line_for(@today)
+  save(it => it.days.push(line))
 }
 
 fn save(change: pure fn(edit Diary)) {

@@ -116,34 +116,35 @@ pub fn Copybook.apply(edit self, heading: Heading, change: Edit) {
 }
 
 // An entry as it's saved. Each names its page, so that it can be read whatever becomes of the rest.
-pub data Line { page: Text, stone: Text, sign: Kind }
-pub Line is Json
+pub data SavedEntry { page: Text, stone: Text, sign: Kind }
+pub SavedEntry is Json
 
 pub Copybook is Json
 
 pub Copybook is StandIn {
-  fn stand_in(self) -> List<Line> {
-    headings.flat_map(heading => @page(heading).entries.map(entry => Line {
+  fn stand_in(self) -> List<SavedEntry> {
+    headings.flat_map(heading => @page(heading).entries.map(entry => SavedEntry {
       page: heading.name(),
       stone: square.name(entry.place),
       sign: entry.kind,
     }))
   }
 
-  fn from_stand_in(take lines: List<Line>) -> Copybook? {
-    book = from_lines(lines)
-    if headings.sum(heading => book.page(heading).entries.size) == lines.size { book } else { none }
+  fn from_stand_in(take entries: List<SavedEntry>) -> Copybook? {
+    book = from_saved(entries)
+    kept = headings.sum(heading => book.page(heading).entries.size)
+    if kept == entries.size { book } else { none }
   }
 }
 
-// Leaves out a line that names no page or no stone, or a stone that its page already has.
-pub fn from_lines(lines: [Line]) -> Copybook {
+// Leaves out an entry that names no page or no stone, or a stone that its page already has.
+pub fn from_saved(entries: [SavedEntry]) -> Copybook {
   var book = Copybook()
-  for line in lines {
-    heading = headings.first_where(it => it.name() == line.page) else continue
-    place = square.named(line.stone) else continue
+  for entry in entries {
+    heading = headings.first_where(it => it.name() == entry.page) else continue
+    place = square.named(entry.stone) else continue
     if book.page(heading).position_of(place) is none {
-      book.apply(heading, :put(Placement { place, kind: line.sign }))
+      book.apply(heading, :put(Placement { place, kind: entry.sign }))
     }
   }
 

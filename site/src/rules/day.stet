@@ -3,7 +3,7 @@ import ./bucket { Bucket }
 import ./calligrapher { Calligrapher }
 import ./copybook { Page }
 import ./engine { Engine }
-import ./helpers { Helper, Outlook }
+import ./helpers { Helper, Situation }
 import ./job { Job, Placement }
 import ./kinds { Kind }
 import ./pavement { Pavement }
@@ -99,11 +99,12 @@ pub fn Day.job_at(self, place: Place) -> Job? {
 pub fn Day.ask(edit self, place: Place, kind: Kind, skill: Practice) {
   claim if fails { identical(self, old self) }
 
-  @write_over(place, @ground.kind_at(place) else kind, skill)
+  @add_request(place, @ground.kind_at(place) else kind, skill)
 }
 
-// Asks for `kind`, whatever is on the stone. Another sign stays there until the first stroke.
-pub fn Day.write_over(edit self, place: Place, kind: Kind, skill: Practice) {
+// All that the player asks for comes through here. If the stone has a sign of another kind, it's a
+// request to write over that, which stays until the first stroke.
+pub fn Day.add_request(edit self, place: Place, kind: Kind, skill: Practice) {
   claim if fails { identical(self, old self) }
 
   // It isn't a wipe, so the pavement, the arrangement and what's passed over stay as they are.
@@ -144,7 +145,7 @@ pub fn Day.toggle_follow(edit self, page: Page) {
 
 // Whether an entry of the page that's being followed is waiting to be written.
 pub fn Day.is_open(self, entry: Placement, skill: Practice) -> Bool {
-  claim result == tick_rules.is_open_now(entry, self, skill)
+  claim result == tick_rules.is_open(entry, self, skill)
 
   @ground.stones[entry.place] is none
     and square.is_swept(entry.place, @reach)
@@ -155,7 +156,7 @@ pub fn Day.is_open(self, entry: Placement, skill: Practice) -> Bool {
 }
 
 fn Day.lowest_open(self, plan: Page, skill: Practice) -> Placement? {
-  claim result == plan.entries.first_where(entry => tick_rules.is_open_now(entry, self, skill))
+  claim result == plan.entries.first_where(entry => tick_rules.is_open(entry, self, skill))
 
   for entry in plan.entries {
     if @is_open(entry, skill) { return entry }
@@ -364,7 +365,7 @@ fn Day.let_helpers_work(
   }
 
   @change_shift()
-  var outlook = Outlook { rates, in_hand: @jobs().map(busy => busy.target.place) }
+  var situation = Situation { rates, in_hand: @jobs().map(busy => busy.target.place) }
   var finished = List<Placement>()
   spec posted = @crew
   prove every one in posted { one.was_idle(old @crew) == (one.job is none) }
@@ -383,7 +384,7 @@ fn Day.let_helpers_work(
       == old @bucket.water - @crew[..turn].sum(other => other.spending(old @crew, skill))
     invariant tick_rules.lists_once(finished, @ground.all_just_finished())
     invariant every place in 0..stone_count {
-      outlook.in_hand.has(place) == tick_rules.is_taken(place, old self, @crew[..turn])
+      situation.in_hand.has(place) == tick_rules.is_taken(place, old self, @crew[..turn])
     }
 
     invariant every i in 0..turn {
@@ -394,12 +395,12 @@ fn Day.let_helpers_work(
     invariant helpers.have_own_stones(@crew)
     invariant every other in @crew {
       if other.job is some(busy) {
-        outlook.in_hand.has(busy.target.place) and @calligrapher.makes_way_for(busy)
+        situation.in_hand.has(busy.target.place) and @calligrapher.makes_way_for(busy)
       }
     }
 
     invariant if @calligrapher.current_job() is some(hers) {
-      outlook.in_hand.has(hers.target.place)
+      situation.in_hand.has(hers.target.place)
     }
 
     invariant tick_rules.keeps_requests(old self, @calligrapher, @crew, finished)
@@ -407,11 +408,11 @@ fn Day.let_helpers_work(
 
     spec ahead = @crew[..turn]
     if one.job is none {
-      one.look_for_work(@ground, outlook, @calligrapher.requests, skill, edit @bucket)
-      proof tick_lemmas.choice_is_a_turn(one, ahead, old self, @ground, outlook, skill)
+      one.look_for_work(@ground, situation, @calligrapher.requests, skill, edit @bucket)
+      proof tick_lemmas.choice_is_a_turn(one, ahead, old self, @ground, situation, skill)
       if one.job is some(begun) {
         // Nobody else needs to spend water on this stone now.
-        outlook.in_hand.push(begun.target.place)
+        situation.in_hand.push(begun.target.place)
         if begun.is_asked { @calligrapher.cancel(begun.target.place) }
       }
     } else {

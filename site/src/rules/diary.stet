@@ -8,17 +8,18 @@ import ./sky { Weather }
 // The most signs of one kind that a save can hold.
 pub const count_limit = 1_000_000_000
 
-// `order` rises from day to day, so that days which were saved apart can be put back in order.
-pub data Entry { weather: Weather, applause: Int, signs_finished: Int, order: Int = 0 }
-pub Entry is Json
+// One day of the diary. `order` rises from day to day, so that days which were saved apart can be
+// put back in order.
+pub data Line { weather: Weather, applause: Int, signs_finished: Int, order: Int = 0 }
+pub Line is Json
 
-pub data Diary { practice: Practice = Practice(), days: List<Entry> = [] }
+pub data Diary { practice: Practice = Practice(), days: List<Line> = [] }
 pub Diary is Json
 
 // The line that goes after this diary's last.
-pub fn Diary.entry_for(self, today: Day) -> Entry {
+pub fn Diary.line_for(self, today: Day) -> Line {
   latest = @days.last()?.order else 0
-  Entry {
+  Line {
     weather: today.sky.weather,
     applause: today.applause(),
     signs_finished: today.signs_finished,
@@ -55,15 +56,15 @@ pub fn sum(parts: [Diary]) -> Diary {
     practice.raise_to(kind, count)
   }
 
-  Diary { practice, days: parts.flat_map(part => part.days).sorted_by(entry => entry.order) }
+  Diary { practice, days: parts.flat_map(part => part.days).sorted_by(line => line.order) }
 }
 
 pub fn Diary.next_day(self) -> Int { @days.size + 1 }
 
-pub fn Diary.best_applause(self) -> Int { @days.map(entry => entry.applause).max() else 0 }
+pub fn Diary.best_applause(self) -> Int { @days.map(line => line.applause).max() else 0 }
 
 pub fn Diary.best_applause_in(self, weather: Weather) -> Int? {
-  @days.filter(entry => entry.weather == weather).map(entry => entry.applause).max()
+  @days.filter(line => line.weather == weather).map(line => line.applause).max()
 }
 
 // Each evening is stamped with the highest seal that its applause earns.

@@ -61,7 +61,7 @@ pub fn Game.play(edit self, move: Move, book: Copybook = Copybook()) {
 
   match move {
     :ask(place, kind) => @today.ask(place, kind, @practice)
-    :write_over(place, kind) => @today.write_over(place, kind, @practice)
+    :write_over(place, kind) => @today.add_request(place, kind, @practice)
     :wipe(place) => @today.wipe(place, @practice, @plan(book))
     :fetch_water => @today.fetch_water()
     :toggle_follow => @today.toggle_follow(book.page_for(@today.sky.weather))

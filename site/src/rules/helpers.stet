@@ -20,72 +20,77 @@ pub fn volunteers(applause: Int) -> Size { volunteer_applause.count(needed => ne
 pub fn can_reach(post: Place, place: Place) -> Bool { steps(post, place) <= arm_length }
 
 // How fast each stone is drying, and the stones that someone is already writing on.
-pub data Outlook { rates: List<DryingRate>, in_hand: List<Place> } where rates.size == stone_count
+pub data Situation { rates: List<DryingRate>, in_hand: List<Place> } where rates.size == stone_count
 
 // The ticks until the sign on a stone dries, if there's one that's free and within two steps.
-spec fn time_left(place: Place, post: Place, ground: Pavement, outlook: Outlook) -> Int? {
-  if steps(post, place) > 2 or outlook.in_hand.has(place) { return none }
+spec fn time_left(place: Place, post: Place, ground: Pavement, situation: Situation) -> Int? {
+  if steps(post, place) > 2 or situation.in_hand.has(place) { return none }
   found = try ground.stones[place]
-  found.ticks_left(outlook.rates[place])
+  found.ticks_left(situation.rates[place])
 }
 
-spec fn dries_soonest(chosen: Placement, post: Place, ground: Pavement, outlook: Outlook) -> Bool {
-  soonest = time_left(chosen.place, post, ground, outlook) else return false
+spec fn dries_soonest(
+  chosen: Placement,
+  post: Place,
+  ground: Pavement,
+  situation: Situation,
+) -> Bool {
+  soonest = time_left(chosen.place, post, ground, situation) else return false
   ground.kind_at(chosen.place) == chosen.kind and every place in 0..stone_count {
-    if time_left(place, post, ground, outlook) is some(ticks) { soonest <= ticks }
+    if time_left(place, post, ground, situation) is some(ticks) { soonest <= ticks }
   }
 }
 
 // Whether a helper at `post` has reason to begin this sign: it has 12 seconds or less to go, and no
 // other has less. Several signs can be tied.
-spec fn is_due(sign: Placement, post: Place, ground: Pavement, outlook: Outlook) -> Bool {
-  ticks = time_left(sign.place, post, ground, outlook) else return false
-  ticks <= 12 * ticks_per_second and dries_soonest(sign, post, ground, outlook)
+spec fn is_due(sign: Placement, post: Place, ground: Pavement, situation: Situation) -> Bool {
+  ticks = time_left(sign.place, post, ground, situation) else return false
+  ticks <= 12 * ticks_per_second and dries_soonest(sign, post, ground, situation)
 }
 
 // A helper has two excuses: every sign can wait, or one that's due costs more than `water`.
 spec fn may_rest(
   post: Place,
   ground: Pavement,
-  outlook: Outlook,
+  situation: Situation,
   skill: Practice,
   water: Int,
 ) -> Bool {
-  all_can_wait(post, ground, outlook) or any place in 0..stone_count {
+  all_can_wait(post, ground, situation) or any place in 0..stone_count {
     ground.kind_at(place) is some(kind)
-      and is_due(Placement { place, kind }, post, ground, outlook)
+      and is_due(Placement { place, kind }, post, ground, situation)
       and skill.cost(kind) > water
   }
 }
 
-spec fn all_can_wait(post: Place, ground: Pavement, outlook: Outlook) -> Bool {
+spec fn all_can_wait(post: Place, ground: Pavement, situation: Situation) -> Bool {
   every place in 0..stone_count {
-    if time_left(place, post, ground, outlook) is some(ticks) { ticks > 12 * ticks_per_second }
+    if time_left(place, post, ground, situation) is some(ticks) { ticks > 12 * ticks_per_second }
   }
 }
 
 // Returns the sign that a helper at `post` should rewrite, or none if all of them can wait.
-fn choose(post: Place, ground: Pavement, outlook: Outlook) -> Placement? {
-  claim if result is some(chosen) { is_due(chosen, post, ground, outlook) }
+fn choose(post: Place, ground: Pavement, situation: Situation) -> Placement? {
+  claim if result is some(chosen) { is_due(chosen, post, ground, situation) }
 
   // The harm to rule out is a helper who looks on while a sign within reach dries.
-  claim (result is none) == all_can_wait(post, ground, outlook)
+  claim (result is none) == all_can_wait(post, ground, situation)
 
   var chosen: Placement? = none, soonest = worry_ticks + 1
   for place in 0..stone_count {
     invariant every seen in 0..place {
-      if time_left(seen, post, ground, outlook) is some(ticks) { soonest <= ticks }
+      if time_left(seen, post, ground, situation) is some(ticks) { soonest <= ticks }
     }
 
     invariant soonest <= worry_ticks + 1 and (chosen is none) == (soonest > worry_ticks)
     invariant if chosen is some(best) {
-      time_left(best.place, post, ground, outlook) == soonest
+      time_left(best.place, post, ground, situation) == soonest
         and ground.kind_at(best.place) == best.kind
     }
 
-    if not can_reach(post, place) or outlook.in_hand.has(place) { continue }
+    if not can_reach(post, place) or situation.in_hand.has(place) { continue }
     found = ground.stones[place] else continue
-    ticks_left = found.ticks_left(outlook.rates[place])
+    ticks_left = found.ticks_left(situation.rates[place])
     if ticks_left < soonest {
       chosen = Placement { place, kind: found.kind }
       soonest = ticks_left
@@ -123,15 +128,15 @@ pub spec fn Helper.spending(self, earlier: [Helper], skill: Practice) -> Int {
 pub spec fn Helper.has_chosen_well(
   self,
   ground: Pavement,
-  outlook: Outlook,
+  situation: Situation,
   skill: Practice,
   water: Int,
 ) -> Bool {
   opaque
 
   match @job {
-    some(begun) => is_due(begun.target, @post, ground, outlook) and begun.strokes_done == 0
-    none => may_rest(@post, ground, outlook, skill, water)
+    some(begun) => is_due(begun.target, @post, ground, situation) and begun.strokes_done == 0
+    none => may_rest(@post, ground, situation, skill, water)
   }
 }
 
@@ -139,25 +144,25 @@ pub spec fn Helper.has_chosen_well(
 pub proof fn only_free_stones_matter(
   one: Helper,
   ground: Pavement,
-  outlook: Outlook,
+  situation: Situation,
   other_ground: Pavement,
-  other_outlook: Outlook,
+  other_situation: Situation,
   skill: Practice,
   water: Int,
 ) {
-  require one.has_chosen_well(ground, outlook, skill, water)
-    and outlook.rates == other_outlook.rates
+  require one.has_chosen_well(ground, situation, skill, water)
+    and situation.rates == other_situation.rates
   require every place in 0..stone_count {
-    is_taken = outlook.in_hand.has(place)
-    other_outlook.in_hand.has(place) == is_taken
+    is_taken = situation.in_hand.has(place)
+    other_situation.in_hand.has(place) == is_taken
       and (is_taken or ground.stones[place] == other_ground.stones[place])
   }
 
-  claim one.has_chosen_well(other_ground, other_outlook, skill, water)
+  claim one.has_chosen_well(other_ground, other_situation, skill, water)
 
   prove every place in 0..stone_count {
-    time_left(place, one.post, ground, outlook)
-      == time_left(place, one.post, other_ground, other_outlook)
+    time_left(place, one.post, ground, situation)
+      == time_left(place, one.post, other_ground, other_situation)
   }
 }
 
@@ -166,20 +171,20 @@ pub proof fn only_free_stones_matter(
 pub fn Helper.look_for_work(
   edit self,
   ground: Pavement,
-  outlook: Outlook,
+  situation: Situation,
   requests: [Placement],
   skill: Practice,
   edit pail: Bucket,
 ) {
   require @job is none
   claim @post == old @post
-  claim @has_chosen_well(ground, outlook, skill, old pail.water)
+  claim @has_chosen_well(ground, situation, skill, old pail.water)
   claim pail.water
     == old pail.water - if @job is some(begun) { skill.cost(begun.target.kind) } else { 0 }
 
   claim if @job is some(begun) { begun.is_asked == requests.has(begun.target) }
 
-  sign = choose(@post, ground, outlook) else return
+  sign = choose(@post, ground, situation) else return
   @job = job.begin(sign, is_asked: requests.has(sign), @place, skill, edit pail)
   if @job is not none { @place = sign.place }
 }

@@ -1,25 +1,26 @@
 import ./fixtures { at, written }
 
-fn even_outlook() -> Outlook {
-  Outlook { rates: List.filled(stone_count, 100), in_hand: [] }
+fn even_situation() -> Situation {
+  Situation { rates: List.filled(stone_count, 100), in_hand: [] }
 }
 
 test "a wetter sign in the sun goes before a drier one in the shade" {
-  var ground = written([("C4", :gather), ("E4", :spring)]), outlook = even_outlook()
+  var ground = written([("C4", :gather), ("E4", :spring)]), situation = even_situation()
   ground.dry(at("C4"), 30_000)
   ground.dry(at("E4"), 20_000)
-  expect choose(at("D4"), ground, outlook)?.kind == :gather
-  outlook.rates[at("C4")] = 30
-  expect choose(at("D4"), ground, outlook)?.kind == :spring
+  expect choose(at("D4"), ground, situation)?.kind == :gather
+  situation.rates[at("C4")] = 30
+  expect choose(at("D4"), ground, situation)?.kind == :spring
 }
 
 test "a helper leaves what's fresh, out of reach or in someone else's hands" {
-  var ground = written([("D4", :pupil), ("B3", :gather), ("F4", :spring)]), outlook = even_outlook()
+  var ground = written([("D4", :pupil), ("B3", :gather), ("F4", :spring)])
+  var situation = even_situation()
   ground.dry(at("B3"), 35_000)
   ground.dry(at("F4"), 20_000)
-  expect choose(at("D4"), ground, outlook)?.kind == :spring
-  outlook.in_hand.push(at("F4"))
-  expect choose(at("D4"), ground, outlook) is none
+  expect choose(at("D4"), ground, situation)?.kind == :spring
+  situation.in_hand.push(at("F4"))
+  expect choose(at("D4"), ground, situation) is none
 }
 
 test "a helper who can't pay for the soonest sign doesn't take a cheaper one" {
@@ -27,7 +28,7 @@ test "a helper who can't pay for the soonest sign doesn't take a cheaper one" {
   ground.dry(at("C4"), 20_000)
   ground.dry(at("E4"), 30_000)
   expect pail.dip(4000 * units.ml)
-  one.look_for_work(ground, even_outlook(), [], Practice(), edit pail)
+  one.look_for_work(ground, even_situation(), [], Practice(), edit pail)
   expect one.job is none
 }
 

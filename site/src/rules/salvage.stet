@@ -1,7 +1,7 @@
 // Reads a save that may have been damaged, and keeps all of it that can be read.
 import json { Json, RawJson }
 import ./copybook { Copybook }
-import ./diary { Diary, Entry, count_limit }
+import ./diary { Diary, Line, count_limit }
 import ./kinds { Kind }
 import ./practice { Practice }
 
@@ -38,8 +38,9 @@ pub fn read_copybook(text: Str) -> BookSalvage {
   claim never panics
 
   if json.try_decode<Copybook>(text) is some(whole) { return BookSalvage { book: whole } }
-  lines = scraps(text, '{', '}').filter_map(scrap => json.try_decode<copybook.Line>(scrap.text()))
-  BookSalvage { book: copybook.from_lines(lines), is_damaged: true }
+  entries =
+    scraps(text, '{', '}').filter_map(scrap => json.try_decode<copybook.SavedEntry>(scrap.text()))
+  BookSalvage { book: copybook.from_saved(entries), is_damaged: true }
 }
 
 fn read_sound(text: Str) -> Diary? {
@@ -48,9 +49,9 @@ fn read_sound(text: Str) -> Diary? {
   if is_within_limit and whole.days.all(is_possible) { whole } else { none }
 }
 
-fn is_possible(entry: Entry) -> Bool { entry.applause >= 0 and entry.signs_finished >= 0 }
+fn is_possible(line: Line) -> Bool { line.applause >= 0 and line.signs_finished >= 0 }
 
-// A save and its two parts, with the entries left unread.
+// A save and its two halves, with the counts and lines left unread.
 data Outline is Json { practice: Counts = Counts { counts: [] }, days: List<RawJson> = [] }
 data PracticePart is Json { practice: Counts }
 data DiaryPart is Json { days: List<RawJson> }
@@ -76,17 +77,17 @@ fn scraps(text: Str, open: u8, close: u8) -> List<RawJson> {
   var found = List<RawJson>()
   for piece in text.split(open) {
     (inside, some(_)) = piece.cut(close) else continue
-    if RawJson.read_json("{Char(open)}{inside}{Char(close)}") is some(entry) { found.push(entry) }
+    if RawJson.read_json("{Char(open)}{inside}{Char(close)}") is some(scrap) { found.push(scrap) }
   }
 
   found
 }
 
 // Also says whether every count was taken as it's written. Of two for one kind, the higher stands.
-fn read_counts(entries: [RawJson]) -> (Practice, Bool) {
+fn read_counts(pairs: [RawJson]) -> (Practice, Bool) {
   var skill = Practice(), exact = Set<Kind>()
-  for entry in entries {
-    (kind, number) = json.try_decode<(Kind, json.Number)>(entry.text()) else continue
+  for pair in pairs {
+    (kind, number) = json.try_decode<(Kind, json.Number)>(pair.text()) else continue
     if number.compare(json.Number.from_int(count_limit)) == 1 {
       skill.raise_to(kind, count_limit)
     } else if whole_number(number) is some(count) and 0 <= count <= count_limit {
@@ -95,7 +96,7 @@ fn read_counts(entries: [RawJson]) -> (Practice, Bool) {
     }
   }
 
-  (skill, exact.size == entries.size)
+  (skill, exact.size == pairs.size)
 }
 
 // This takes 500.0 and 5e2 too.
@@ -104,7 +105,7 @@ fn whole_number(number: json.Number) -> Int? {
   if value == value.floor() { value.to_int() } else { none }
 }
 
-fn read_line(line: RawJson) -> Entry? {
-  entry = try json.try_decode<Entry>(line.text())
-  if is_possible(entry) { entry } else { none }
+fn read_line(raw: RawJson) -> Line? {
+  line = try json.try_decode<Line>(raw.text())
+  if is_possible(line) { line } else { none }
 }

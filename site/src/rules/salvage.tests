@@ -1,15 +1,15 @@
-import ./diary { Entry }
+import ./diary { Line }
 import ./fixtures { book_of, short_page }
 import ./job { Placement }
 import ./sky { Weather }
 
 type SoundCount = Int where 0 <= it <= 1_000_000_000
-data Line { weather: Weather, applause: u32, signs_finished: u16 }
+data SoundLine { weather: Weather, applause: u32, signs_finished: u16 }
 
 fn count_text(kind: Kind, count: Int) -> Text { "[\"{kind.name}\", {count}]" }
 
-fn entries(lines: [Line]) -> List<Entry> {
-  lines.map(it => Entry {
+fn diary_lines(lines: [SoundLine]) -> List<Line> {
+  lines.map(it => Line {
     weather: it.weather,
     applause: it.applause,
     signs_finished: it.signs_finished,
@@ -60,13 +60,14 @@ const ruins: List<Text> = [
   "oops",
 ]
 
-test "every sound entry is kept among ruined ones, and just the damaged parts are named" (
+test "every sound count and line is kept among ruined ones, and just the damaged parts are named" (
   counts: Map<Kind, SoundCount>,
-  lines: List<Line>,
+  lines: List<SoundLine>,
   bad_count: (u8, u8)?,
   bad_line: (u8, u8)?,
 ) {
-  var count_texts = counts.map(count_text), line_texts = entries(lines).map(it => json.encode(it))
+  var count_texts = counts.map(count_text)
+  var line_texts = diary_lines(lines).map(it => json.encode(it))
   if bad_count is some((at, ruin)) {
     count_texts.insert(Int(at) % (counts.size + 1), ruins[Int(ruin) % ruins.size])
   }
@@ -78,7 +79,7 @@ test "every sound entry is kept among ruined ones, and just the damaged parts ar
   found = read_diary(save_of(count_texts, line_texts))
     else DiarySalvage { diary: Diary {}, is_practice_damaged: true, is_diary_damaged: true }
   expect counts_in(found) == Kind.all.map(kind => counts.get(kind) else 0)
-  expect found.diary.days == entries(lines)
+  expect found.diary.days == diary_lines(lines)
   expect found.is_practice_damaged == (bad_count is not none)
   expect found.is_diary_damaged == (bad_line is not none)
 }
@@ -95,10 +96,10 @@ fn slips(text: Str) -> List<Text> {
   all
 }
 
-test "a slip anywhere in one entry costs no other" {
+test "a slip anywhere in one count or line costs no other" {
   counts = [count_text(:gather, 500), count_text(:spring, 20), count_text(:canopy, 3)]
   days =
-    [Weather.mild, :sunny, :gale].map(weather => Entry { weather, applause: 90, signs_finished: 5 })
+    [Weather.mild, :sunny, :gale].map(weather => Line { weather, applause: 90, signs_finished: 5 })
   lines = days.map(it => json.encode(it))
   harmed = each(0..3)
   for slip in slips(counts[harmed]) {
@@ -129,10 +130,10 @@ test "a count above a billion is read as a billion, however it's written" {
 
 test "what the page saves reads back as sound" (
   counts: Map<Kind, SoundCount>,
-  lines: List<Line>,
+  lines: List<SoundLine>,
   finished: List<Kind>,
 ) {
-  var saved = Diary { days: entries(lines) }
+  var saved = Diary { days: diary_lines(lines) }
   for kind, count in counts { saved.practice.raise_to(kind, count) }
   saved.record_all(finished)
   expect read_diary(json.encode(saved)) == DiarySalvage { diary: saved }
@@ -213,4 +214,21 @@ test "a copybook that's cut short keeps the entries before the cut" {
     expect read_copybook(whole[..cut])
       == BookSalvage { book: book_of(short_page[..kept]), is_damaged: true }
   }
+}
+
+test "the text that's saved has these names, whatever the types are called" {
+  var book = book_of([("D4", :gather), ("C4", :spring)])
+  book.apply(:weather(:gale), :put(Placement { place: 0, kind: :hush }))
+  book_text = `[{"page":"everyday","stone":"D4","sign":"gather"},`
+    + `{"page":"everyday","stone":"C4","sign":"spring"},{"page":"gale","stone":"A1","sign":"hush"}]`
+  expect json.encode(book) == book_text and read_copybook(book_text) == BookSalvage { book }
+
+  part = Diary {
+    practice: fixtures.practiced(:spring, 2),
+    days: [Line { weather: :sunny, applause: 900, signs_finished: 5, order: 3 }],
+  }
+
+  part_text = `{"practice":{"counts":[["spring",2]]},`
+    + `"days":[{"weather":"sunny","applause":900,"signs_finished":5,"order":3}]}`
+  expect json.encode(part) == part_text and read_diary(part_text) == DiarySalvage { diary: part }
 }

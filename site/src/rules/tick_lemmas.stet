@@ -2,7 +2,7 @@
 // the pavement in between.
 import ./copybook { Page }
 import ./day { Day }
-import ./helpers { Helper, Outlook }
+import ./helpers { Helper, Situation }
 import ./job { Job, Placement }
 import ./kinds { Kind }
 import ./pavement { Pavement }
@@ -58,26 +58,26 @@ pub proof fn choice_is_a_turn(
   ahead: [Helper],
   before: Day,
   written: Pavement,
-  outlook: Outlook,
+  situation: Situation,
   skill: Practice,
 ) {
   require one.has_chosen_well(
     written,
-    outlook,
+    situation,
     skill,
     before.bucket.water - ahead.sum(other => other.spending(before.crew, skill)),
   )
   require every place in 0..stone_count {
     is_taken = tick_rules.is_taken(place, before, ahead)
-    outlook.in_hand.has(place) == is_taken
+    situation.in_hand.has(place) == is_taken
       and (is_taken or written.stones[place] == before.ground.stones[place])
   }
 
-  claim tick_rules.takes_turn(one, ahead, before, outlook.rates, skill, before.bucket.water)
+  claim tick_rules.takes_turn(one, ahead, before, situation.rates, skill, before.bucket.water)
 
   left = before.bucket.water - ahead.sum(other => other.spending(before.crew, skill))
-  expected = tick_rules.outlook_after(ahead, before, outlook.rates)
-  helpers.only_free_stones_matter(one, written, outlook, before.ground, expected, skill, left)
+  expected = tick_rules.situation_after(ahead, before, situation.rates)
+  helpers.only_free_stones_matter(one, written, situation, before.ground, expected, skill, left)
 }
 
 // What's open when the calligrapher chooses, in `choosing`, can be told from before and after.
@@ -94,7 +94,7 @@ pub proof fn choice_follows(plan: Page, before: Day, choosing: Day, after: Day, 
   }
 
   require after.calligrapher.has_considered(
-    plan.entries.first_where(entry => tick_rules.is_open_now(entry, choosing, skill)),
+    plan.entries.first_where(entry => tick_rules.is_open(entry, choosing, skill)),
     choosing.calligrapher,
     skill,
     after.bucket.water,
@@ -103,12 +103,12 @@ pub proof fn choice_follows(plan: Page, before: Day, choosing: Day, after: Day, 
 
   if choosing.calligrapher.activity == :resting and choosing.calligrapher.requests.is_empty() {
     prove every entry in plan.entries {
-      tick_rules.is_open_now(entry, choosing, skill)
-        == tick_rules.is_open(entry, before, after, skill)
+      tick_rules.is_open(entry, choosing, skill)
+        == tick_rules.is_open_in_tick(entry, before, after, skill)
     }
 
-    prove plan.entries.first_where(entry => tick_rules.is_open_now(entry, choosing, skill))
-      == plan.entries.first_where(entry => tick_rules.is_open(entry, before, after, skill))
+    prove plan.entries.first_where(entry => tick_rules.is_open(entry, choosing, skill))
+      == plan.entries.first_where(entry => tick_rules.is_open_in_tick(entry, before, after, skill))
   }
 }
 

@@ -5,7 +5,7 @@ import ./calligrapher { Calligrapher }
 import ./copybook { Page }
 import ./day { Day }
 import ./engine { Engine }
-import ./helpers { Helper, Outlook }
+import ./helpers { Helper, Situation }
 import ./job { Placement }
 import ./kinds { Kind }
 import ./practice { Practice }
@@ -141,7 +141,7 @@ spec fn is_learned(kind: Kind, skill: Practice) -> Bool {
 
 // An entry is open if its sign is learned, and its stone is swept, has no damp stroke, and isn't
 // requested, in anyone's hand or passed over.
-pub spec fn is_open_now(entry: Placement, today: Day, skill: Practice) -> Bool {
+pub spec fn is_open(entry: Placement, today: Day, skill: Practice) -> Bool {
   is_learned(entry.kind, skill)
     and square.is_swept(entry.place, today.reach)
     and today.ground.stones[entry.place] is none
@@ -150,9 +150,9 @@ pub spec fn is_open_now(entry: Placement, today: Day, skill: Practice) -> Bool {
     and every one in today.crew { not one.is_writing_on(entry.place) }
 }
 
-// The same, for a tick in which the calligrapher chooses and no request waits. She
-// chooses after the helpers, who may have just begun on a stone or wet it.
-pub spec fn is_open(entry: Placement, before: Day, after: Day, skill: Practice) -> Bool {
+// The same, for a tick in which the calligrapher chooses and no request waits. She chooses after
+// the helpers, who may have just begun on a stone or wet it.
+pub spec fn is_open_in_tick(entry: Placement, before: Day, after: Day, skill: Practice) -> Bool {
   is_learned(entry.kind, skill)
     and square.is_swept(entry.place, before.reach)
     and before.ground.stones[entry.place] is none
@@ -179,7 +179,7 @@ pub spec fn follows(plan: Page, before: Day, after: Day, skill: Practice) -> Boo
     and her.requests.is_empty()
     and her.current_job()?.is_asked != true
 
-  lowest = plan.entries.first_where(entry => is_open(entry, before, after, skill))
+  lowest = plan.entries.first_where(entry => is_open_in_tick(entry, before, after, skill))
   match newly_copied(before, after) {
     some(begun) => is_free and lowest == begun
     none => if is_free and lowest is some(entry) {
@@ -197,10 +197,10 @@ pub spec fn is_taken(place: Place, before: Day, ahead: [Helper]) -> Bool {
     or any one in ahead { one.is_writing_on(place) }
 }
 
-pub spec fn outlook_after(ahead: [Helper], before: Day, losses: [DryingRate]) -> Outlook {
+pub spec fn situation_after(ahead: [Helper], before: Day, losses: [DryingRate]) -> Situation {
   require losses.size == stone_count
 
-  Outlook {
+  Situation {
     rates: losses,
     in_hand: range_list(0, stone_count).filter(place => is_taken(place, before, ahead)),
   }
@@ -220,7 +220,7 @@ pub spec fn takes_turn(
   left = water - ahead.sum(other => other.spending(before.crew, skill))
   losses.size == stone_count
     and (not one.was_idle(before.crew)
-      or one.has_chosen_well(before.ground, outlook_after(ahead, before, losses), skill, left))
+      or one.has_chosen_well(before.ground, situation_after(ahead, before, losses), skill, left))
 }
 
 pub spec fn puts_helpers_to_work(before: Day, after: Day, skill: Practice) -> Bool {

@@ -9,7 +9,7 @@ pub type Air { night: F64 = 0.0, rain: F64 = 0.0, rainbow: F64 = 0.0, blown: F64
 
 pub fn Air.new() -> Air { Air {} }
 
-pub fn Air.follow(edit self, today: Sky, seconds: F64) {
+pub fn Air.animate(edit self, today: Sky, seconds: F64) {
   @night = fade(@night, today.is_evening(), seconds / 1.4)
   @rain = fade(@rain, today.is_raining(), seconds / 0.7)
   @rainbow = fade(@rainbow, today.has_rainbow() and not today.is_evening(), seconds / 3.0)

@@ -36,7 +36,7 @@ pub type Crowd { arrivals: List<F64> }
 
 pub fn Crowd.new() -> Crowd { Crowd { arrivals: List.filled(spots.size, 0.0) } }
 
-pub fn Crowd.follow(edit self, onlookers: Int, seconds: F64) {
+pub fn Crowd.animate(edit self, onlookers: Int, seconds: F64) {
   for i, edit arrival in @arrivals {
     step = seconds * (0.35 + 0.4 * scatter(i, 3))
     arrival = (if i < onlookers { arrival + step } else { arrival - step }).clamp(0.0, 1.0)
@@ -71,7 +71,7 @@ fn onlooker(seed: Int, arrival: F64, time: F64) -> Figure {
 test "there's one figure for each onlooker, until the park is full" {
   var gathered = Crowd()
   for (onlookers, drawn) in [(7, 7), (200, 200), (9999, spots.size), (0, 0)] {
-    gathered.follow(onlookers, 5.0)
+    gathered.animate(onlookers, 5.0)
     expect gathered.figures(0.0).size == drawn
   }
 }

@@ -16,14 +16,14 @@ pub view Picture() {
   <canvas
     role="img"
     aria-label="A square of paving stones in a park"
-    on.mount={await animate(element)}
+    on.mount={await keep_painting(element)}
   ></canvas>
 }
 
 // The things that move smoothly between the game's ticks. None of them affects the rules.
 type Scene { onlookers: Crowd, cast: Writers, weather: Air, time: F64 = 0.0 }
 
-fn animate(canvas: HTMLCanvasElement) {
+fn keep_painting(canvas: HTMLCanvasElement) {
   backdrop = document.create_element("canvas")
   backdrop_pen = pen_for(backdrop) else return
   pen = pen_for(canvas) else return
@@ -31,7 +31,7 @@ fn animate(canvas: HTMLCanvasElement) {
   var swept: Reach? = none, last_frame: F64? = none
   loop {
     now = await Window.next_frame()
-    scene.follow((now - (last_frame else now)) / 1000.0)
+    scene.animate((now - (last_frame else now)) / 1000.0)
     last_frame = now
     if swept != session.today.reach {
       swept = session.today.reach
@@ -43,10 +43,10 @@ fn animate(canvas: HTMLCanvasElement) {
   }
 }
 
-fn Scene.follow(edit self, seconds: F64) {
-  @onlookers.follow(session.running.onlookers(), seconds)
-  @cast.follow(session.today, seconds)
-  @weather.follow(session.today.sky, seconds)
+fn Scene.animate(edit self, seconds: F64) {
+  @onlookers.animate(session.running.onlookers(), seconds)
+  @cast.animate(session.today, seconds)
+  @weather.animate(session.today.sky, seconds)
   if not Window.matches_media("(prefers-reduced-motion: reduce)") {
     @weather.blow(session.today.sky, seconds)
     @time += seconds

@@ -27,7 +27,7 @@ fn arriving(role: Role, place: Place) -> Figure {
 // A writer stands on the joint between stones, where they hide the least.
 fn beside(place: Place) -> Point { layout.center_of(place).plus(54.0, -22.0) }
 
-pub fn Writers.follow(edit self, today: Day, seconds: F64) {
+pub fn Writers.animate(edit self, today: Day, seconds: F64) {
   if today.calligrapher.activity is :fetching(ticks_left) {
     fetch(edit @calligrapher, ticks_left, seconds)
   } else {

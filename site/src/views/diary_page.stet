@@ -1,16 +1,16 @@
 import fields
 import extra/data_table
-import ../rules/diary { Entry, Seal }
+import ../rules/diary { Line, Seal }
 import ../session
 import ./stamp { Stamp }
 
 pub data Row { day: Int, weather: Text, signs: Int, applause: Int }
 pub Row is fields.Fields
 
-fn newest_first(days: [Entry]) -> List<Row> {
+fn newest_first(days: [Line]) -> List<Row> {
   var rows = List<Row>()
-  for i, entry in reverse days {
-    Entry { weather, applause, signs_finished, order: _ } = entry
+  for i, line in reverse days {
+    Line { weather, applause, signs_finished, order: _ } = line
     rows.push(Row { day: i + 1, weather: weather.title, signs: signs_finished, applause })
   }
 

@@ -20,8 +20,8 @@ var has_moved = false
 
 task watch_drag {
   // A quick drag may be outside the square by the time that the browser reports it.
-  window.on_pointermove(event => follow(event), capture: true)
-  window.on_pointerup(event => follow(event), capture: true)
+  window.on_pointermove(event => track_pointer(event), capture: true)
+  window.on_pointerup(event => track_pointer(event), capture: true)
   loop {
     await Window.wait_for(["pointerup", "pointercancel", "contextmenu", "blur"])
     @drag = none
@@ -81,7 +81,7 @@ fn spot_at(client_x: F64, client_y: F64) -> Spot {
   Spot { x: (client_x - box.x) / stone_size, y: (client_y - box.y) / stone_size }
 }
 
-fn follow(event: browser.PointerEvent) {
+fn track_pointer(event: browser.PointerEvent) {
   if @drag?.pointer != event.pointer_id { return }
 
   // A dialog that opens during a drag covers the stones.
