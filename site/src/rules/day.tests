@@ -8,20 +8,21 @@ fn run(edit today: Day, ticks: Int) -> List<Placement> {
   finished
 }
 
-fn asked_for(signs: [(Str, Kind)], number: Int = 1) -> Day {
+// These are asked for as if every sign were learned.
+fn day_with(signs: [(Str, Kind)], number: Int = 1) -> Day {
   var today = Day(number, Practice())
   for (name, kind) in signs { today.ask(at(name), kind, practiced(:crane, 300)) }
   today
 }
 
 test "the sun waits for the first request" {
-  var today = asked_for([])
+  var today = day_with([])
   _ = run(edit today, 100)
   expect today.sky.tick == 0
 }
 
 test "a sign is paid for once, takes its time, and then draws applause" {
-  var today = asked_for([("D4", :gather), ("D4", :gather)])
+  var today = day_with([("D4", :gather), ("D4", :gather)])
   expect run(edit today, 36).is_empty()
   expect run(edit today, 1) == [Placement { place: at("D4"), kind: :gather }]
   expect today.applause() == 0
@@ -30,7 +31,7 @@ test "a sign is paid for once, takes its time, and then draws applause" {
 }
 
 test "a rewrite keeps the sign's kind, and goes ahead of new signs" {
-  var today = asked_for([("D4", :gather)])
+  var today = day_with([("D4", :gather)])
   _ = run(edit today, 40)
   today.ask(at("C4"), :spring, Practice())
   today.ask(at("D4"), :spring, Practice())
@@ -38,7 +39,7 @@ test "a rewrite keeps the sign's kind, and goes ahead of new signs" {
 }
 
 test "she goes to the pond by herself when the bucket runs low" {
-  var today = asked_for([("D4", :crane), ("D3", :crane), ("D5", :crane)])
+  var today = day_with([("D4", :crane), ("D3", :crane), ("D5", :crane)])
   expect run(edit today, 200).size == 2
   expect today.calligrapher.activity is :fetching(_) and today.bucket.water == 1400 * ml
   expect run(edit today, 200).size == 1
@@ -46,7 +47,7 @@ test "she goes to the pond by herself when the bucket runs low" {
 }
 
 test "a request that makes no sense is refused" {
-  var today = asked_for([("D4", :gather)])
+  var today = day_with([("D4", :gather)])
   _ = run(edit today, 5)
   expect today.ask(at("A1"), :gather, Practice()) fails Refusal.unswept
   expect today.ask(at("D3"), :echo, Practice()) fails Refusal.unlearned
@@ -57,7 +58,7 @@ test "a request that makes no sense is refused" {
 }
 
 test "rain washes away a half-written sign and fills the bucket, and other requests wait" {
-  var today = asked_for([("D4", :crane)], number: 3)
+  var today = day_with([("D4", :crane)], number: 3)
   _ = run(edit today, 770)
   today.ask(at("C4"), :spring, Practice())
   today.ask(at("C3"), :gather, Practice())
@@ -89,6 +90,6 @@ fn first_rewrite_ticks(take today: Day) -> Int {
 
 test "an echo beside a Pupil quickens its helper" {
   // It's 3 ticks to the Gather, and then 108 units of effort at 2 or 3 a tick.
-  expect first_rewrite_ticks(asked_for([("D3", :gather), ("D4", :pupil)])) == 3 + 54
-  expect first_rewrite_ticks(asked_for([("D3", :gather), ("D4", :pupil), ("D5", :echo)])) == 3 + 36
+  expect first_rewrite_ticks(day_with([("D3", :gather), ("D4", :pupil)])) == 3 + 54
+  expect first_rewrite_ticks(day_with([("D3", :gather), ("D4", :pupil), ("D5", :echo)])) == 3 + 36
 }

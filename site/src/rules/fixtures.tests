@@ -1,11 +1,13 @@
+// What the tests of the rules share.
 import random
 import ./copybook { Copybook, Page }
-import ./game { Move }
+import ./game { Game, Move }
 import ./job { Placement }
 import ./kinds { Kind }
 import ./pavement { Pavement }
 import ./practice { Practice }
 import ./square { Place }
+import ./units { ticks_per_second }
 
 pub fn practiced(kind: Kind, times: Int) -> Practice {
   var skill = Practice()
@@ -40,8 +42,41 @@ pub fn book_of(entries: [(Str, Kind)]) -> Copybook {
   book
 }
 
-pub fn listed(page: Page) -> Text {
-  page.entries.map(entry => "{entry.kind.title} {square.name(entry.place)}").join(", ")
+fn named(signs: [Placement]) -> Text {
+  signs.map(sign => "{sign.kind.title} {square.name(sign.place)}").join(", ")
+}
+
+// A page's entries, as in "Gather D4, Spring D3".
+pub fn listed(page: Page) -> Text { named(page.entries) }
+
+// A game in which these signs have just been asked for.
+pub fn game_with(signs: [(Str, Kind)], day_number: Int = 1, gathers: Int = 0) -> Game {
+  var played = Game(day_number, practiced(:gather, gathers))
+  ask_for(edit played, signs)
+  played
+}
+
+pub fn ask_for(edit played: Game, signs: [(Str, Kind)]) {
+  for (name, kind) in signs { played.play(:ask(at(name), kind)) }
+}
+
+// Names the signs that were finished in these ticks, as `listed` does.
+pub fn play_ticks(edit played: Game, ticks: Int, book: Copybook = Copybook()) -> Text {
+  var finished = List<Placement>()
+  for _ in 0..ticks { finished.append(played.tick(book: book)) }
+  named(finished)
+}
+
+// The same, until the day is this many seconds old.
+pub fn play_to(edit played: Game, seconds: Int, book: Copybook = Copybook()) -> Text {
+  ticks = seconds * ticks_per_second - played.today.sky.tick
+  play_ticks(edit played, ticks, book: book)
+}
+
+pub fn working(played: Game, name: Str) -> Kind? { played.today.ground.working(at(name)) }
+
+pub fn gathers_and_springs(played: Game) -> (Int, Int) {
+  (played.practice.count(:gather), played.practice.count(:spring))
 }
 
 pub fn random_move(edit rng: random.Rng) -> Move {

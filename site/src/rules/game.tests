@@ -1,22 +1,18 @@
 import random
-import ./fixtures { at, listed, practiced, random_move }
+import ./engine
+import ./fixtures { ask_for, at, game_with, listed, play_ticks, practiced, random_move, working }
 import ./pavement
 import ./sky
-import ./engine
 import ./survey
-
-fn wait_ticks(edit played: Game, ticks: Int) {
-  for _ in 0..ticks { _ = played.tick() }
-}
 
 test "a sign counts once it's finished, and outlasts a shower and the sunset" {
   var played = Game(3, Practice())
   played.play(:ask(at("D4"), :spring))
-  wait_ticks(edit played, 36)
+  _ = play_ticks(edit played, 36)
   expect played.practice.total() == 0
-  wait_ticks(edit played, 1)
+  _ = play_ticks(edit played, 1)
   expect played.practice.count(:spring) == 1
-  wait_ticks(edit played, 2400)
+  _ = play_ticks(edit played, 2400)
   expect played.today.sky.is_evening() and played.today.sky.has_rainbow()
   expect played.practice.count(:spring) == 1 and played.practice.total() == 1
 }
@@ -24,23 +20,21 @@ test "a sign counts once it's finished, and outlasts a shower and the sunset" {
 test "a sign that evening interrupts doesn't count" {
   var played = Game(1, Practice())
   played.play(:ask(at("D4"), :spring))
-  wait_ticks(edit played, 36)
+  _ = play_ticks(edit played, 36)
   played.play(:pack_up)
-  wait_ticks(edit played, 10)
+  _ = play_ticks(edit played, 10)
   expect played.practice.total() == 0 and played.today.ground.is_bare()
 }
 
 test "today's arrangement has each stone's last kind, in the order first finished, but for a wipe" {
-  var played = Game(1, Practice())
-  plan: List<(Str, Kind)> = [("E4", :gather), ("D4", :spring), ("C4", :gather)]
-  for (name, kind) in plan { played.play(:ask(at(name), kind)) }
-  wait_ticks(edit played, 200)
+  var played = game_with([("E4", :gather), ("D4", :spring), ("C4", :gather)])
+  _ = play_ticks(edit played, 200)
   played.play(:wipe(at("C4")))
-  wait_ticks(edit played, 1000)
+  _ = play_ticks(edit played, 1000)
   expect played.today.ground.is_bare()
   played.play(:ask(at("E4"), :spring))
   played.play(:ask(at("D5"), :gather))
-  wait_ticks(edit played, 1200)
+  _ = play_ticks(edit played, 1200)
   expect played.today.sky.is_evening()
   expect listed(played.today.arrangement) == "Spring E4, Spring D4, Gather D5"
   played.wake(2, Practice())
@@ -48,28 +42,26 @@ test "today's arrangement has each stone's last kind, in the order first finishe
 }
 
 test "the arrangement outlasts a shower, and a stone that's wiped and written again goes last" {
-  var played = Game(3, Practice())
-  for name in ["C4", "D4"] { played.play(:ask(at(name), :gather)) }
-  wait_ticks(edit played, 200)
+  var played = game_with([("C4", :gather), ("D4", :gather)], day_number: 3)
+  _ = play_ticks(edit played, 200)
   played.play(:wipe(at("C4")))
   played.play(:ask(at("C4"), :spring))
-  wait_ticks(edit played, 590)
+  _ = play_ticks(edit played, 590)
 
   // The rain comes before this one is finished.
   played.play(:ask(at("E4"), :gather))
-  wait_ticks(edit played, 400)
+  _ = play_ticks(edit played, 400)
   expect played.today.ground.is_bare()
     and listed(played.today.arrangement) == "Gather D4, Spring C4"
 }
 
 test "a helper keeps a modest arrangement going until evening with no more moves" {
-  var played = Game(1, practiced(:gather, 20))
   plan: List<(Str, Kind)> = [
     ("D3", :gather), ("D4", :canopy), ("C4", :spring), ("E4", :spring), ("D5", :pupil),
   ]
-  for (name, kind) in plan { played.play(:ask(at(name), kind)) }
-  wait_ticks(edit played, played.today.sky.sunset - 1)
-  for (name, kind) in plan { expect played.today.ground.working(at(name)) == kind }
+  var played = game_with(plan, gathers: 20)
+  _ = play_ticks(edit played, played.today.sky.sunset - 1)
+  for (name, kind) in plan { expect working(played, name) == kind }
 }
 
 // This counts finished signs its own way, by watching each stone's last stroke get wetter.
@@ -114,11 +106,10 @@ fn lifetime(ground: pavement.Pavement, today: sky.Sky, place: Place) -> Int? {
 
 test "in any weather, each sign that a helper begins is the free one in reach with the least time" {
   var played = Game(each(1..=7), practiced(:crane, 300)), choices = 0
-  plan: List<(Str, Kind)> = [
+  ask_for(edit played, [
     ("D4", :crane), ("C3", :canopy), ("D3", :spring), ("D5", :spring), ("E5", :hush),
     ("C4", :pupil), ("E4", :pupil), ("F4", :spring), ("B4", :gather),
-  ]
-  for (name, kind) in plan { played.play(:ask(at(name), kind)) }
+  ])
 
   for _ in 0..2000 {
     before = copy played.today
@@ -150,7 +141,7 @@ test "no untended sign dries sooner than the one that's offered as the driest" (
   played.play(:ask(at("D4"), :gather))
   for _ in 0..60 {
     played.play(random_move(edit rng)) catch :unswept | :in_hand | :nothing_there {}
-    wait_ticks(edit played, 23)
+    _ = play_ticks(edit played, 23)
     today = played.today
     stones = survey.stones(today, engine.Engine(today.ground))
     untended = stones.filter(stone => not stone.is_tended)

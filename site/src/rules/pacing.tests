@@ -1,6 +1,7 @@
 // A plain player, who clicks once a second, shows that the game's numbers add up to progress.
 import ./diary
 import ./engine { Engine }
+import ./fixtures
 import ./game { Game }
 import ./kinds { Kind }
 import ./practice { Practice }
@@ -36,7 +37,7 @@ fn play_day(number: Int, skill: Practice) -> Game {
   var played = Game(number, skill)
   while not played.today.sky.is_evening() {
     click(edit played)
-    for _ in 0..units.ticks_per_second { _ = played.tick() }
+    _ = fixtures.play_ticks(edit played, units.ticks_per_second)
   }
 
   played

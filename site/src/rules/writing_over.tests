@@ -1,38 +1,14 @@
 // One sign is written over another.
 import ./copybook { Copybook }
 import ./day { Refusal }
-import ./fixtures { at, book_of, listed, practiced }
+import ./fixtures { at, book_of, game_with, gathers_and_springs, listed, play_to, working }
 import ./game { Game }
 import ./job { Placement }
-import ./kinds { Kind }
 import ./practice { Practice }
-import ./square
-import ./units { ml, ticks_per_second }
-
-fn asked_for(signs: [(Str, Kind)], day_number: Int = 1, gathers: Int = 0) -> Game {
-  var played = Game(day_number, practiced(:gather, gathers))
-  for (name, kind) in signs { played.play(:ask(at(name), kind)) }
-  played
-}
-
-// Plays until the day is this many seconds old, and names the signs that were finished.
-fn play_to(edit played: Game, seconds: Int, book: Copybook = Copybook()) -> Text {
-  var finished = List<Placement>()
-  for _ in played.today.sky.tick..seconds * ticks_per_second {
-    finished.append(played.tick(book: book))
-  }
-
-  finished.map(sign => "{sign.kind.title} {square.name(sign.place)}").join(", ")
-}
-
-fn working(played: Game, name: Str) -> Kind? { played.today.ground.working(at(name)) }
-
-fn counts(played: Game) -> (Int, Int) {
-  (played.practice.count(:gather), played.practice.count(:spring))
-}
+import ./units { ml }
 
 fn ten_seconds_of_gather() -> Game {
-  var played = asked_for([("D4", :gather)])
+  var played = game_with([("D4", :gather)])
   _ = play_to(edit played, 10)
   played
 }
@@ -48,7 +24,7 @@ test "the old sign works until the first stroke clears it, and the new one from 
   while working(played, "D4") is none { _ = played.tick() }
   expect played.today.sky.tick == 237
   _ = play_to(edit played, 15)
-  expect working(played, "D4") == :spring and counts(played) == (1, 1)
+  expect working(played, "D4") == :spring and gathers_and_springs(played) == (1, 1)
   expect played.today.applause() == 26
 }
 
@@ -64,23 +40,24 @@ test "a plain request, the same kind, or asking again gives an ordinary rewrite"
     }
   }
 
-  expect play_to(edit played, 15) == "Gather D4" and counts(played) == (2, 0)
+  expect play_to(edit played, 15) == "Gather D4" and gathers_and_springs(played) == (2, 0)
   expect working(played, "D4") == :gather and played.today.applause() == 39
 }
 
 test "it waits its turn among the bare stones, behind rewrites" {
-  var played = asked_for([("D4", :gather), ("C4", :gather)])
+  var played = game_with([("D4", :gather), ("C4", :gather)])
   _ = play_to(edit played, 10)
   played.play(:ask(at("E4"), :gather))
   played.play(:write_over(at("D4"), :spring))
   played.play(:ask(at("C4"), :spring))
   expect play_to(edit played, 13) == "Gather C4" and working(played, "D4") == :gather
-  expect play_to(edit played, 20) == "Gather E4, Spring D4" and counts(played) == (4, 1)
+  expect play_to(edit played, 20) == "Gather E4, Spring D4"
+    and gathers_and_springs(played) == (4, 1)
   expect working(played, "D4") == :spring
 }
 
 test "it goes before a later request for a bare stone, and keeps its turn when it's changed" {
-  var played = asked_for([("D4", :gather)], gathers: 6)
+  var played = game_with([("D4", :gather)], gathers: 6)
   _ = play_to(edit played, 10)
   played.play(:write_over(at("D4"), :spring))
   played.play(:ask(at("E4"), :gather))
@@ -89,7 +66,7 @@ test "it goes before a later request for a bare stone, and keeps its turn when i
 }
 
 test "the old sign works while she fetches water for the new one" {
-  var played = asked_for([("E4", :gather), ("D4", :crane), ("D3", :crane)], gathers: 300)
+  var played = game_with([("E4", :gather), ("D4", :crane), ("D3", :crane)], gathers: 300)
   _ = play_to(edit played, 15)
   expect played.today.bucket.water / ml == 1206
   played.play(:write_over(at("E4"), :crane))
@@ -105,7 +82,7 @@ test "the cloth removes both the sign and the request" {
   played.play(:write_over(at("D4"), :spring))
   played.play(:wipe(at("D4")))
   expect play_to(edit played, 15) == "" and played.today.ground.is_bare()
-  expect counts(played) == (1, 0) and played.today.bucket.water == 4520 * ml
+  expect gathers_and_springs(played) == (1, 0) and played.today.bucket.water == 4520 * ml
 }
 
 test "the stone keeps its place in the arrangement, and isn't passed over" {
@@ -118,11 +95,11 @@ test "the stone keeps its place in the arrangement, and isn't passed over" {
   expect working(played, "D4") == :spring
   expect listed(played.today.arrangement) == "Spring D4, Gather C4"
   _ = play_to(edit played, 65, book: book)
-  expect working(played, "D4") == :gather and counts(played) == (4, 1)
+  expect working(played, "D4") == :gather and gathers_and_springs(played) == (4, 1)
 }
 
 test "after a shower, it's a request for a bare stone" {
-  var played = asked_for([("D4", :gather)], day_number: 3)
+  var played = game_with([("D4", :gather)], day_number: 3)
   _ = play_to(edit played, 38)
   for name in ["C4", "E4"] { played.play(:ask(at(name), :gather)) }
   played.play(:write_over(at("D4"), :spring))
@@ -147,7 +124,7 @@ test "it's refused as any other request is" {
 // She's just back from the pond, and a helper has begun to rewrite the Gather on D3, which she was
 // asked to write a Spring over.
 fn helper_in_the_way(book: Copybook) -> Game {
-  var played = asked_for([("D3", :gather), ("D4", :pupil)], gathers: 14)
+  var played = game_with([("D3", :gather), ("D4", :pupil)], gathers: 14)
   _ = play_to(edit played, 24)
   played.play(:fetch_water)
   played.play(:write_over(at("D3"), :spring))
