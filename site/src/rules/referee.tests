@@ -2,7 +2,7 @@
 // its own geometry and arithmetic, so that a slip in the game's isn't repeated here.
 import ./copybook { Copybook }
 import ./day { Day }
-import ./game { Game }
+import ./game { Game, Move }
 import ./job { Placement }
 import ./kinds { Kind }
 import ./pavement { Pavement }
@@ -10,8 +10,28 @@ import ./sign { Wetness }
 import ./sky { Sky }
 import ./square { Place }
 
-// The referee's notes on one day, by which a test can tell that it reached the awkward cases.
-pub data Seen {
+// A day that's played in front of the referee, who sees every move and every tick.
+pub type Watched {
+  pub readonly game: Game,
+  pub book: Copybook,
+  notes: Notes = Notes {},
+  pub readonly reached: Reached = Reached {},
+}
+
+// What the referee remembers and judges by, in place of asking the game.
+data Notes {
+  // Whether the player has Follow on, and the stones that they've wiped since.
+  is_following: Bool = false,
+  wiped: List<Place> = [],
+  // The requests that are in helpers' hands now.
+  taken_over: List<Placement> = [],
+  // The onlookers in each tick so far, from which the applause follows.
+  attention: Int = 0,
+}
+
+// How often each awkward case came up, so that a test can tell it reached them. Nothing is judged
+// by these.
+pub data Reached {
   largest_crew: Int = 0,
   // The signs that helpers began with all 49 stones written on, by the size of the crew.
   full_square_choices: Map<Int, Int> = Map(),
@@ -20,8 +40,7 @@ pub data Seen {
   joint_finishes: Int = 0,
   waits_for_water: Int = 0,
   signs_abandoned: Int = 0,
-  // The requests that are in helpers' hands now, and how those before them ended.
-  taken_over: List<Placement> = [],
+  // How the requests that helpers took over ended.
   requests_finished: Int = 0,
   requests_returned: Int = 0,
   requests_taken_again: Int = 0,
@@ -31,38 +50,52 @@ pub data Seen {
   doomed_signs_kept_up: Int = 0,
   // Ticks in which she had to leave a request because a helper had its stone.
   requests_held_up: Int = 0,
-  // Whether the player has Follow on, and the stones that they've wiped since. The test keeps
-  // these.
-  is_following: Bool = false,
-  wiped: List<Place> = [],
   // What came of the calligrapher's looks at the copybook.
   entries_begun: Int = 0,
   entries_too_dear: Int = 0,
   entries_passed_over: Int = 0,
   entries_in_helpers_hands: Int = 0,
-  // The onlookers in each tick so far, from which the applause follows.
-  attention: Int = 0,
 }
 
-pub fn Seen.choices_with_crew_of(self, size: Int) -> Int { @full_square_choices.get(size) else 0 }
+pub fn Reached.choices_with_crew_of(self, size: Int) -> Int {
+  @full_square_choices.get(size) else 0
+}
 
-// Moves the game on by a tick, and fails the test if that breaks a rule.
-pub fn tick(edit played: Game, edit seen: Seen, book: Copybook = Copybook()) {
-  before = copy played
-  reported = played.tick(book: book)
-  check_practice(before, played, reported)
-  check_arrangement(before.today, played.today, reported)
-  if reported.size > 1 { seen.joint_finishes += 1 }
-  check_requests(before.today, played.today, reported, edit seen)
-  if not played.today.is_running() or played.today.sky.is_raining() { return }
-  rates = drying_rates(before.today.ground, played.today.sky)
-  check_applause(before.today, played.today, edit seen)
-  check_drying(before.today, played.today, rates)
-  check_kinds(before.today, played.today, edit seen)
-  check_posts(before.today, played.today, edit seen)
-  check_choices(before, played.today, rates, edit seen)
-  check_progress(before.today, played.today, reported)
-  check_following(before, played.today, book, edit seen)
+pub fn Watched.new(morning: Game, book: Copybook = Copybook()) -> Watched {
+  Watched { game: morning, book }
+}
+
+// Fails as the game does if the move is refused, and then nothing is noted.
+pub fn Watched.play(edit self, move: Move) {
+  @game.play(move, book: @book)
+  match move {
+    :toggle_follow => {
+      @notes.is_following = not @notes.is_following
+      @notes.wiped.clear()
+    }
+    :wipe(place) => @notes.wiped.push(place)
+    else => {}
+  }
+}
+
+// Moves on by a tick, and returns the signs that it finished. A broken rule fails the test.
+pub fn Watched.tick(edit self) -> List<Placement> {
+  before = copy @game
+  reported = @game.tick(book: @book)
+  check_practice(before, @game, reported)
+  check_arrangement(before.today, @game.today, reported)
+  if reported.size > 1 { @reached.joint_finishes += 1 }
+  check_requests(before.today, @game.today, reported, edit @notes, edit @reached)
+  if not @game.today.is_running() or @game.today.sky.is_raining() { return reported }
+  rates = drying_rates(before.today.ground, @game.today.sky)
+  check_applause(before.today, @game.today, edit @notes)
+  check_drying(before.today, @game.today, rates)
+  check_kinds(before.today, @game.today, edit @reached)
+  check_posts(before.today, @game.today, edit @reached)
+  check_choices(before, @game.today, rates, edit @reached)
+  check_progress(before.today, @game.today, reported)
+  check_following(before, @game.today, @book, @notes, edit @reached)
+  reported
 }
 
 // A sign has been finished if its last stroke is wetter than it was.
@@ -93,30 +126,36 @@ fn check_arrangement(before: Day, after: Day, reported: [Placement]) {
 }
 
 // A request waits its turn until someone begins it, and joins the end again if they leave it.
-fn check_requests(before: Day, after: Day, reported: [Placement], edit seen: Seen) {
+fn check_requests(
+  before: Day,
+  after: Day,
+  reported: [Placement],
+  edit notes: Notes,
+  edit reached: Reached,
+) {
   var waiting = copy before.calligrapher.requests
   if after.sky.is_evening() or after.sky.is_raining() {
     expect after.calligrapher.requests == if after.sky.is_evening() { [] } else { waiting }
-    if after.sky.is_raining() { seen.requests_rained_on += seen.taken_over.size }
-    seen.taken_over.clear()
+    if after.sky.is_raining() { reached.requests_rained_on += notes.taken_over.size }
+    notes.taken_over.clear()
     return
   }
 
   working = working_signs(before.ground)
   left = before.crew.filter(one => working[one.post] != :pupil).filter_map(one => one.job?.target)
-  returned = left.filter(sign => seen.taken_over.has(sign))
+  returned = left.filter(sign => notes.taken_over.has(sign))
   waiting.extend(returned)
-  seen.requests_returned += returned.size
-  seen.requests_finished += reported.count(sign => seen.taken_over.has(sign))
-  seen.taken_over.retain(request => not returned.has(request) and not reported.has(request))
+  reached.requests_returned += returned.size
+  reached.requests_finished += reported.count(sign => notes.taken_over.has(sign))
+  notes.taken_over.retain(request => not returned.has(request) and not reported.has(request))
 
   for sign in after.crew.filter_map(one => one.job?.target) {
-    if waiting.has(sign) { seen.taken_over.push(sign) }
-    if returned.has(sign) { seen.requests_taken_again += 1 }
+    if waiting.has(sign) { notes.taken_over.push(sign) }
+    if returned.has(sign) { reached.requests_taken_again += 1 }
     waiting.retain(other => other != sign)
   }
 
-  check_turn(before, after, waiting, edit seen)
+  check_turn(before, after, waiting, edit reached)
   if before.calligrapher.current_job() is none and after.calligrapher.current_job() is some(hers) {
     expect if hers.is_asked { waiting.has(hers.target) } else { waiting.is_empty() }
     waiting.retain(other => other != hers.target)
@@ -126,34 +165,34 @@ fn check_requests(before: Day, after: Day, reported: [Placement], edit seen: See
 }
 
 // Of the requests that no helper is in the way of, she takes the first rewrite, or else the first.
-fn check_turn(before: Day, after: Day, waiting: [Placement], edit seen: Seen) {
+fn check_turn(before: Day, after: Day, waiting: [Placement], edit reached: Reached) {
   (was, her) = (before.calligrapher, after.calligrapher)
   if was.activity != :resting or was.wants_water or waiting.is_empty() { return }
   free = waiting.filter(request => after.crew.all(one => one.job?.target.place != request.place))
-  if free.size < waiting.size { seen.requests_held_up += 1 }
+  if free.size < waiting.size { reached.requests_held_up += 1 }
   next = free.min_by(request => before.ground.stones[request.place]?.kind != request.kind)
   expect her.current_job()?.target == if her.wants_water { none } else { next }
 }
 
 // A sign gives way only to the first stroke of one that she was asked for, and none of it is left.
-fn check_kinds(before: Day, after: Day, edit seen: Seen) {
+fn check_kinds(before: Day, after: Day, edit reached: Reached) {
   for place, stone in after.ground.stones {
     (some(was), some(now)) = (before.ground.stones[place], stone) else continue
     if now.kind == was.kind { continue }
     hers = before.calligrapher.current_job() else panic("only she writes over a sign")
     expect hers.is_asked and hers.target == Placement { place, kind: now.kind }
     expect now.strokes[0] > 0 and now.strokes[1..].sum() == 0
-    seen.signs_replaced += 1
+    reached.signs_replaced += 1
   }
 }
 
 // She begins a sign unasked just when she's following and free, and it's the lowest open entry.
-fn check_following(before: Game, after: Day, book: Copybook, edit seen: Seen) {
+fn check_following(before: Game, after: Day, book: Copybook, notes: Notes, edit reached: Reached) {
   (was, her) = (before.today.calligrapher, after.calligrapher)
   if was.current_job() is not none { return }
   unasked = if her.current_job() is some(hers) and not hers.is_asked { hers.target } else { none }
   has_request = not her.requests.is_empty() or her.current_job()?.is_asked == true
-  if not seen.is_following or has_request or was.wants_water {
+  if not notes.is_following or has_request or was.wants_water {
     expect unasked is none
     return
   }
@@ -165,10 +204,10 @@ fn check_following(before: Game, after: Day, book: Copybook, edit seen: Seen) {
     strokes = before.today.ground.stones[entry.place]?.strokes else []
     if strokes.sum() > 0 or not square.is_swept(entry.place, after.reach) { continue }
     if before.practice.total() < entry.kind.learned_at { continue }
-    if seen.wiped.has(entry.place) {
-      seen.entries_passed_over += 1
+    if notes.wiped.has(entry.place) {
+      reached.entries_passed_over += 1
     } else if after.crew.any(one => one.job?.target.place == entry.place) {
-      seen.entries_in_helpers_hands += 1
+      reached.entries_in_helpers_hands += 1
     } else {
       lowest = entry
       break
@@ -177,14 +216,14 @@ fn check_following(before: Game, after: Day, book: Copybook, edit seen: Seen) {
 
   if unasked is none and lowest is some(entry) {
     expect her.wants_water and after.bucket.water < before.practice.cost(entry.kind)
-    seen.entries_too_dear += 1
+    reached.entries_too_dear += 1
   } else {
     expect unasked == lowest and not her.wants_water
-    if unasked is not none { seen.entries_begun += 1 }
+    if unasked is not none { reached.entries_begun += 1 }
   }
 }
 
-fn check_applause(before: Day, after: Day, edit seen: Seen) {
+fn check_applause(before: Day, after: Day, edit notes: Notes) {
   working = working_signs(before.ground)
   var crowd = 3 * strength_within(working, :gather, 24, rows: 3, columns: 3)
   for place, kind in working {
@@ -193,8 +232,8 @@ fn check_applause(before: Day, after: Day, edit seen: Seen) {
     crowd += 3 * kinds * strength_within(working, :crane, place, rows: 0, columns: 0)
   }
 
-  seen.attention += if after.sky.has_rainbow() { 2 * crowd } else { crowd }
-  expect after.applause() == seen.attention / 20
+  notes.attention += if after.sky.has_rainbow() { 2 * crowd } else { crowd }
+  expect after.applause() == notes.attention / 20
 }
 
 fn check_drying(before: Day, after: Day, rates: [Int]) {
@@ -206,7 +245,7 @@ fn check_drying(before: Day, after: Day, rates: [Int]) {
   }
 }
 
-fn check_posts(before: Day, after: Day, edit seen: Seen) {
+fn check_posts(before: Day, after: Day, edit reached: Reached) {
   working = working_signs(before.ground)
   willing = [60, 500, 1500, 3500, 7000, 14_000, 28_000].count(needed => needed <= after.applause())
   posts = after.crew.map(one => one.post)
@@ -214,16 +253,16 @@ fn check_posts(before: Day, after: Day, edit seen: Seen) {
   expect Set.of(posts).size == posts.size and posts.all(post => working[post] == :pupil)
   for one in before.crew {
     expect posts.has(one.post) == (working[one.post] == :pupil)
-    if one.job is not none and not posts.has(one.post) { seen.signs_abandoned += 1 }
+    if one.job is not none and not posts.has(one.post) { reached.signs_abandoned += 1 }
   }
 
   in_hand = after.jobs().map(busy => busy.target.place)
   expect Set.of(in_hand).size == in_hand.size
-  seen.largest_crew = max(seen.largest_crew, posts.size)
+  reached.largest_crew = max(reached.largest_crew, posts.size)
 }
 
 // The helpers take turns, so each has the stones and the water that the ones before have left.
-fn check_choices(before: Game, after: Day, rates: [Int], edit seen: Seen) {
+fn check_choices(before: Game, after: Day, rates: [Int], edit reached: Reached) {
   (ground, working) = (before.today.ground, working_signs(before.today.ground))
   busy = before.today.crew.filter(one => one.job is not none and working[one.post] == :pupil)
   var taken = busy.filter_map(one => one.job?.target.place), starts = 0
@@ -246,19 +285,19 @@ fn check_choices(before: Game, after: Day, rates: [Int], edit seen: Seen) {
       expect water >= 0
       taken.push(begun.target.place)
       if after.calligrapher.request_at(begun.target.place) is not none {
-        seen.doomed_signs_kept_up += 1
+        reached.doomed_signs_kept_up += 1
       }
 
       starts += 1
     } else if not soonest.is_empty() {
       expect soonest.any(sign => before.practice.cost(sign.kind) > water)
-      seen.waits_for_water += 1
+      reached.waits_for_water += 1
     }
   }
 
-  if starts > 1 { seen.joint_starts += 1 }
+  if starts > 1 { reached.joint_starts += 1 }
   if not ground.stones.has(none) {
-    seen.full_square_choices.get_or_insert(after.crew.size, 0) += starts
+    reached.full_square_choices.get_or_insert(after.crew.size, 0) += starts
   }
 }
 
