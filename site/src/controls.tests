@@ -1,6 +1,8 @@
 // Page tests of the tools, the clock's buttons, the keys and the pointer.
 import test_tabs { BrowserTab, css, wait }
-import ./playing { label, open_later, open_park, stone, text, write }
+import ./playing {
+  end_day, is_on, label, open_later, open_park, open_with, press_keys, stone, text, write,
+}
 
 with test_tabs
 
@@ -84,9 +86,7 @@ test "ending the day asks first, and the sun waits for the answer" {
   tab.click("Cancel")
   wait(1.5s)
   expect text(tab, "#time-left") == "1:59"
-  tab.click("End the day")
-  tab.click("Pack up")
-  wait(2s)
+  end_day(tab)
   expect tab.is_visible("No sign was finished today, so nothing got cheaper.")
   tab.reload()
   expect text(tab, "header h2") == "Day 2 Sunny"
@@ -186,7 +186,7 @@ test "the arrow keys move between stones and stop at the edge, and Enter writes"
   tab = open_park()
   tab.press("p")
   tab.focus(stone("D4"))
-  for key in ["up", "right", "enter", "right", "right", "right"] { tab.press(key) }
+  press_keys(tab, "up right enter right right right")
   expect label(tab, "E3") == "E3: Gather, planned" and tab.is_focused(stone("G3"))
 }
 
@@ -208,10 +208,7 @@ test "muting outlasts a reload" {
 }
 
 test "a tap writes one sign" {
-  tab = test_tabs.open_blank_tab()
-  tab.add_touch_screen()
-  tab.visit("/")
-  tab.set_frame_rate(2)
+  tab = open_with([], touch_screen: (1280, 800))
   tab.tap(stone("D4"))
   tab.tap(stone("C3"))
   wait(8s)
@@ -246,7 +243,7 @@ test "closing a dialog doesn't end a pause, and ending a pause doesn't start the
     expect text(tab, "#time-left") == "1:58"
   }
 
-  expect tab.attribute("Pause", "aria-pressed") == "true"
+  expect is_on(tab, "Pause")
   for button in ["Pause", "Diary"] { tab.click(button) }
   wait(10s)
   expect text(tab, "#time-left") == "1:58"

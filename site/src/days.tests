@@ -1,6 +1,9 @@
 // Page tests of what lasts: through an evening, a shower, a reload and a second tab.
-import test_tabs { css, wait }
-import ./playing { label, open_later, open_park, stone, store_diary, text, write }
+import test_tabs { BrowserTab, css, wait }
+import ./playing {
+  diary_keys, end_day, is_on, label, open_later, open_park, open_saved, open_with, other_visit,
+  pack_up, part_before, pass, press_keys, save_in_other_tab, stone, swept_count, text, write,
+}
 
 with test_tabs
 
@@ -69,10 +72,7 @@ test "the forecast is right when two tabs have played the same day" {
   set_time_limit(120s)
   tabs = [open_park(), open_park()]
   for tab in tabs { tab.click(stone("D4")) }
-  for tab in tabs {
-    tab.click("End the day")
-    tab.click("Pack up")
-  }
+  for tab in tabs { pack_up(tab) }
 
   wait(2s)
   expect text(tabs[1], "#forecast") == "Tomorrow: Showery"
@@ -83,24 +83,24 @@ test "the forecast is right when two tabs have played the same day" {
 test "the morning is as the evening says, whatever another tab has saved and whenever" {
   set_time_limit(120s)
   ((day_number, gathers), delay) = (each((1, 0), (1, 60), (5, 400)), each(0s, 2s))
-  tab = open_later(1, 10)
+  key = each(other_visit, "diary")
+  tab = open_with([(key, part_before(1, 10))])
   tab.click(stone("D4"))
-  tab.click("End the day")
-  tab.click("Pack up")
+  pack_up(tab)
   wait(delay)
-  store_diary(tab, day_number, gathers)
+  save_in_other_tab(tab, day_number, gathers, key: key)
   wait(2s - delay)
   (forecast, reach) = (text(tab, "#forecast"), text(tab, "#reach"))
 
   tab.click("Next morning")
-  (weather, swept) = (text(tab, "header h2 small"), tab.count(css(".stones > :not(.unswept)")))
+  (weather, swept) = (text(tab, "header h2 small"), swept_count(tab))
   expect forecast == "Tomorrow: {weather}" and reach.starts_with("You'll have {swept} stones")
 }
 
 test "a tab stays paused while another finishes a sign" {
   set_time_limit(120s)
-  (playing, paused) = (open_park(), open_park())
-  playing.click(stone("D4"))
+  (busy, paused) = (open_park(), open_park())
+  busy.click(stone("D4"))
   paused.click("Pause")
   wait(3s)
   paused.click(stone("D4"))
@@ -113,16 +113,14 @@ test "whatever is switched on outlasts another tab's save, and the clock's butto
   (has_begun, day_number) = (each(false, true), each(1, 4))
   tab = open_park()
   if has_begun { tab.click(stone("D4")) }
-  for key in ["p", "h", "2"] { tab.press(key) }
-  store_diary(tab, day_number, 3)
-  for button in ["Pause", "Hurry", css("#sign-spring")] {
-    expect tab.attribute(button, "aria-pressed") == "true"
-  }
+  press_keys(tab, "p h 2")
+  save_in_other_tab(tab, day_number, 3)
+  for button in ["Pause", "Hurry", css("#sign-spring")] { expect is_on(tab, button) }
 
-  for button in [stone("D3"), "End the day", "Pack up"] { tab.click(button) }
-  wait(2s)
+  tab.click(stone("D3"))
+  end_day(tab)
   tab.click("Next morning")
-  for button in ["Pause", "Hurry"] { expect tab.attribute(button, "aria-pressed") == "false" }
+  for button in ["Pause", "Hurry"] { expect not is_on(tab, button) }
 }
 
 test "practice reaches the next morning even if the browser can't save it" {
@@ -132,9 +130,7 @@ test "practice reaches the next morning even if the browser can't save it" {
   wait(1s)
 
   // The day goes on while its tab is hidden.
-  tab.hide()
-  wait(1h)
-  tab.show()
+  pass(tab, 1h)
   wait(3s)
   tab.click("Next morning")
   expect text(tab, "#sign-gather .written") == "written 1×"
@@ -152,14 +148,14 @@ test "a day that ends in a hidden tab is saved, though the tab is never shown ag
   expect text(later, "header h2") == "Day 2 Sunny"
 }
 
-fn saved_texts(tab: test_tabs.BrowserTab) -> List<Text> {
-  playing.diary_keys(tab).filter_map(key => tab.stored(:local, key))
+fn saved_texts(tab: BrowserTab) -> List<Text> {
+  diary_keys(tab).filter_map(key => tab.stored(:local, key))
 }
 
 test "a hidden tab saves what a watched one does, whenever it's hidden and at any speed" {
   set_time_limit(120s)
   (delay, button) = (each(0s, 2s), each("Mute", "Hurry", "Pause"))
-  (hidden, watched) = (open_park(), test_tabs.open_tab("/", browser: "other"))
+  (hidden, watched) = (open_park(), open_with([], browser: "other"))
   for tab in [watched, hidden] {
     tab.set_frame_rate(1)
     tab.click(button)
@@ -176,9 +172,7 @@ test "a hidden tab saves what a watched one does, whenever it's hidden and at an
 }
 
 test "a damaged count makes no sign dearer" {
-  tab = open_park()
-  tab.store(:local, "diary", `{"practice": {"counts": [["gather", -60]]}}`)
-  tab.reload()
+  tab = open_saved(`{"practice": {"counts": [["gather", -60]]}}`)
   expect text(tab, "#sign-gather .cost") == "480 ml"
 }
 
@@ -186,8 +180,7 @@ test "the diary lists each day, newest first, with the seals that were earned" {
   tab = open_later(2, 0)
   write(tab, :spring, ["D4", "D3"])
   wait(5s)
-  tab.click("End the day")
-  tab.click("Pack up")
+  pack_up(tab)
 
   // A move that comes as night falls mustn't save the day again.
   tab.press("w")

@@ -1,8 +1,11 @@
 // Page tests of drags that are too quick for the browser to report each stone.
 import random
 import test_tabs { BrowserTab, css }
-import ./playing { label, open_later, page_shown, pass, stone, text, write }
-import ./rules/fixtures
+import ./playing {
+  label, open_later, open_park, open_with, other_visit, page_shown, part_before, pass, press_keys,
+  stone, store_book, text, write,
+}
+import ./rules/fixtures { book_of }
 import ./rules/kinds { Kind }
 import ./rules/square
 
@@ -60,15 +63,13 @@ data Pixel { x: F64, y: F64 }
 
 // Signs on every other stone of three rows, and then the keys that choose what a drag does.
 fn open_checkered(browser: Str, keys: Str) -> BrowserTab {
-  tab = test_tabs.open_blank_tab(browser: browser)
-  playing.store_diary(tab, 8, 3000)
   signs = "A3 C3 E3 G3 B4 D4 F4 A5 C5 E5 G5".words().list().map(name => (name, Kind.gather))
-  playing.store_book(tab, fixtures.book_of(signs))
-  tab.visit("/")
+  tab = open_with([(other_visit, part_before(8, 3000))], browser: browser)
+  store_book(tab, book_of(signs))
   tab.set_frame_rate(1)
   tab.press("f")
   pass(tab, 12s)
-  for key in "f p {keys}".words() { tab.press(key) }
+  press_keys(tab, "f p {keys}")
   tab
 }
 
@@ -154,7 +155,7 @@ test "a drag does nothing under a dialog that opens during it" {
 }
 
 test "a drag from under leaves plans bare stones, and a drag never changes a planned sign" {
-  tab = playing.open_park()
+  tab = open_park()
   tab.click("Pause")
   jump(tab, "A4", "G4")
   expect ["C4", "D4", "E4"].all(name => label(tab, name) == "{name}: Gather, planned")

@@ -1,6 +1,6 @@
 // Page tests that read the canvas back.
 import test_tabs { BrowserTab, TestColor, css, wait }
-import ./playing { label, open_later, open_park, stone, write }
+import ./playing { label, open_later, open_park, press_keys, stone, store_book, works, write }
 import ./rules/fixtures { book_of }
 import ./rules/kinds { Kind }
 import ./scene/crowd
@@ -104,8 +104,8 @@ test "a Gather brings three people to the square, and they leave when it's wiped
 test "an open entry is a faint tint, unlike a request, and goes when Follow is switched off" {
   set_time_limit(120s)
   tab = open_park()
-  playing.store_book(tab, book_of([("C3", :spring), ("E3", :spring)]))
-  for key in ["p", "f"] { tab.press(key) }
+  store_book(tab, book_of([("C3", :spring), ("E3", :spring)]))
+  press_keys(tab, "p f")
   write_and_leave(tab, :spring, ["C3"])
   wait(0.5s)
 
@@ -123,7 +123,7 @@ test "a sign that's to come is a badge, and none of its ink shows until the old 
   tab = open_park()
   write_and_leave(tab, :gather, ["D4"])
   wait(5s)
-  for key in ["p", "o"] { tab.press(key) }
+  press_keys(tab, "p o")
   write_and_leave(tab, :spring, ["D4"])
   wait(0.5s)
   badge = color(tab, "D4", 79.0, 86.0)
@@ -134,7 +134,7 @@ test "a sign that's to come is a badge, and none of its ink shows until the old 
   tab.press("p")
   wait(0.5s)
   expect color(tab, "D4", 27.0, 55.0).g < bare - 60
-  expect playing.works(tab, "D4", "Gather") and color(tab, "D4", 52.0, 24.0).g > bare - 20
+  expect works(tab, "D4", "Gather") and color(tab, "D4", 52.0, 24.0).g > bare - 20
   wait(2s)
   expect color(tab, "D4", 52.0, 24.0).g < bare - 60
   expect color(tab, "D4", 27.0, 55.0).g > bare - 20
@@ -146,7 +146,7 @@ test "with Write over on, pointing at a sign shows what the chosen one would tou
   tab = open_later(1, 6)
   write(tab, :gather, ["D4"])
   wait(3s)
-  for key in ["p", "3"] { tab.press(key) }
+  press_keys(tab, "p 3")
   wait(0.5s)
   before = color(tab, "C5", 20.0, 80.0).r
   tab.press("o")

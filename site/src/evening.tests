@@ -2,22 +2,13 @@
 import random
 import test_tabs { BrowserTab, css, wait }
 import ./playing {
-  is_inside, open_later, open_touch_screen, page_shown, pass, stone, text, window, write,
+  end_day, is_evening, is_inside, open_later, open_touch_screen, pack_up, page_shown, pass,
+  press_keys, save_in_other_tab, stone, text, window, write,
 }
 import ./rules/kinds { Kind }
 import ./rules/square
 
 with test_tabs
-
-fn end_day(tab: BrowserTab) {
-  for button in ["End the day", "Pack up"] { tab.click(button) }
-  wait(2s)
-}
-
-// Whether it's this day's evening, with no other dialog over it.
-fn is_evening(tab: BrowserTab, day_number: Int) -> Bool {
-  text(tab, "dialog h2") == "Evening, day {day_number}"
-}
 
 test "Escape closes the copybook and leaves the evening, and the keyboard finds the next morning" {
   set_time_limit(120s)
@@ -25,12 +16,12 @@ test "Escape closes the copybook and leaves the evening, and the keyboard finds 
   write(tab, :gather, ["D4", "C4"])
   pass(tab, 5s)
   end_day(tab)
-  for key in ["b", "escape", "escape", "escape", "escape"] { tab.press(key) }
+  press_keys(tab, "b escape escape escape escape")
   expect is_evening(tab, 2)
   tab.click("Open the copybook")
   tab.click("Keep today's arrangement")
   expect page_shown(tab) == "1 Gather D4, 2 Gather C4"
-  for key in ["escape", "tab"] { tab.press(key) }
+  press_keys(tab, "escape tab")
   expect tab.is_focused("Next morning")
   tab.press("enter")
   expect text(tab, "header h2") == "Day 3 Showery"
@@ -61,18 +52,18 @@ test "no run of keys, nor another tab's save, ends the evening, or takes its arr
   tab.set_frame_rate(1)
   tab.click(stone("D4"))
   pass(tab, 3s)
-  for button in ["End the day", "Pack up"] { tab.click(button) }
+  pack_up(tab)
   keys = stray_keys.words().list()
   for step in 0..40 {
     tab.press(keys[rng.below(keys.size)])
     if step % 8 == 0 { wait(1s) }
-    if step == 20 { playing.store_diary(tab, 5, 400) }
+    if step == 20 { save_in_other_tab(tab, 5, 400) }
     expect text(tab, "main > header h2") == "Day 2 Sunny"
   }
 
   tab.press("escape")
   wait(2s)
-  for key in ["escape", "escape", "enter", "space"] { tab.press(key) }
+  press_keys(tab, "escape escape enter space")
   expect is_evening(tab, 2)
   for button in ["Open the copybook", "Keep today's arrangement"] { tab.click(button) }
   expect page_shown(tab) == "1 Gather D4"
@@ -121,11 +112,11 @@ test "in any window the longest evening opens at its top, stays there, and scrol
   end_day(tab)
   expect shows_earnings(tab, width, height)
   top = tab.bounding_box(css("dialog h2"))
-  for key in ["space", "enter", "b", "escape", "escape", "escape"] { tab.press(key) }
+  press_keys(tab, "space enter b escape escape escape")
   wait(1s)
   expect tab.bounding_box(css("dialog h2")) == top
 
   tab.scroll_by(css("dialog"), 0.0, 2000.0)
-  for key in ["escape", "escape", "escape"] { tab.press(key) }
+  press_keys(tab, "escape escape escape")
   expect ["Open the copybook", "Next morning"].all(button => shows(tab, button, width, height))
 }

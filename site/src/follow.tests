@@ -1,8 +1,8 @@
 // Page tests of following the copybook.
 import test_tabs { BrowserTab, css, wait }
 import ./playing {
-  entry, label, open_later, open_park, page_shown, pass, plan, stone, store_book, text, turn_to,
-  works, write,
+  entry, is_on, label, open_later, open_park, open_with, page_shown, pass, plan, press_keys, stone,
+  store_book, text, turn_to, works, write,
 }
 import ./rules/fixtures { book_of, short_page }
 
@@ -17,8 +17,6 @@ fn follow_short_page() -> BrowserTab {
   tab
 }
 
-fn is_following(tab: BrowserTab) -> Bool { tab.attribute("Follow", "aria-pressed") == "true" }
-
 test "a page is planned and followed until evening, and the next morning waits" {
   set_time_limit(120s)
   tab = open_park()
@@ -29,7 +27,7 @@ test "a page is planned and followed until evening, and the next morning waits" 
   tab.press("escape")
   wait(2s)
   expect text(tab, "#time-left") == "2:00"
-    and not is_following(tab)
+    and not is_on(tab, "Follow")
     and label(tab, "D3") == "D3: bare"
 
   tab.click("Follow")
@@ -37,7 +35,7 @@ test "a page is planned and followed until evening, and the next morning waits" 
   expect ["D4", "A1", "D3"].map(name => label(tab, name))
     == ["D4: Gather, being written", "A1: under leaves", "D3: faint Spring, open in the copybook"]
   pass(tab, 9s)
-  expect is_following(tab) and text(tab, ".written") == "written 2×|written 1×"
+  expect is_on(tab, "Follow") and text(tab, ".written") == "written 2×|written 1×"
   pass(tab, 114s)
   expect text(tab, "#earned") == "565 applause"
     and text(tab, "dialog li strong") == "Gather +6|Spring +3"
@@ -48,7 +46,7 @@ test "a page is planned and followed until evening, and the next morning waits" 
   tab.press("escape")
   tab.click("Next morning")
   wait(2s)
-  expect not is_following(tab) and text(tab, "#time-left") == "2:00"
+  expect not is_on(tab, "Follow") and text(tab, "#time-left") == "2:00"
   tab.press("b")
   expect page_shown(tab) == short_page_shown
 }
@@ -77,7 +75,7 @@ test "a faint sign that's wiped stays away until Follow is switched on afresh" {
   pass(tab, 18s)
   expect label(tab, "D3") == "D3: bare" and text(tab, "#sign-spring .written") == "written 0×"
   wait(1s)
-  for key in ["f", "f"] { tab.press(key) }
+  press_keys(tab, "f f")
   pass(tab, 5s)
   expect works(tab, "D3", "Spring") and text(tab, "#sign-spring .written") == "written 1×"
   tab.press("b")
@@ -88,7 +86,7 @@ test "a drag over faint signs wipes them with the cloth, and asks for signs with
   set_time_limit(120s)
   (key, state) = each(("c", "bare"), ("2", "Spring, planned"))
   tab = follow_short_page()
-  for it in ["p", key] { tab.press(it) }
+  press_keys(tab, "p {key}")
   tab.finger_down(stone("D3"), 20.0, 20.0)
   for name in ["C3", "C4"] { tab.finger_move(stone(name), 20.0, 20.0) }
   tab.finger_up()
@@ -121,11 +119,7 @@ test "an edit applies from her next choice, and the rain changes no page" {
 test "a page can be planned, copied and followed by touch on a small phone" {
   set_time_limit(120s)
   (width, height) = each((360, 640), (640, 360))
-  tab = test_tabs.open_blank_tab()
-  tab.add_touch_screen()
-  tab.resize(width, height)
-  tab.visit("/")
-  tab.set_frame_rate(1)
+  tab = open_with([], touch_screen: (width, height))
   tab.tap("Copybook")
   expect not tab.overflows_horizontally(css("html"))
     and not tab.overflows_horizontally(css("dialog"))

@@ -1,6 +1,6 @@
 // Page tests of where the notices lie.
 import test_tabs { css, wait }
-import ./playing { is_inside, open_later, open_saved, stone, store_diary, window }
+import ./playing { is_inside, open_later, open_saved, save_in_other_tab, stone, window }
 
 with test_tabs
 
@@ -24,7 +24,7 @@ test "no notice covers a stone in any window, however many there are and whereve
   is_crowded = each(false, true)
   tab = open_saved("not a diary")
   tab.set_frame_rate(1)
-  if is_crowded { store_diary(tab, 1, 300) }
+  if is_crowded { save_in_other_tab(tab, 1, 300) }
   expect tab.count(css(".toast")) == if is_crowded { 4 } else { 1 }
 
   // Some of these are on either side of a size at which the layout changes.

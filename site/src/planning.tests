@@ -1,8 +1,8 @@
 // Page tests of the copybook's pages.
-import json
-import test_tabs { css, wait }
+import test_tabs { BrowserTab, css, wait }
 import ./playing {
-  entry, label, open_later, open_park, open_saved, page_shown, pass, plan, stone, text, turn_to,
+  end_day, entry, is_evening, is_on, label, open_later, open_park, open_saved, pack_up, page_shown,
+  pass, plan, press_keys, stone, store_book, text, turn_to, write,
 }
 import ./rules/fixtures { book_of, short_page }
 
@@ -80,20 +80,18 @@ test "a weather's page shows the best day in that weather" {
 test "a page can be planned by keyboard alone, and its keys don't reach the park" {
   set_time_limit(120s)
   tab = open_park()
-  for key in ["b", "tab", "left"] { tab.press(key) }
+  press_keys(tab, "b tab left")
   expect text(tab, "[role=tab][aria-selected=true]") == "Gale"
   for _ in 0..6 {
     if not tab.is_focused(entry("D4")) { tab.press("tab") }
   }
 
-  for key in ["enter", "up", "2", "enter", "left", "3", "space", "c", "right", "enter", "p"] {
-    tab.press(key)
-  }
+  press_keys(tab, "enter up 2 enter left 3 space c right enter p")
 
   expect page_shown(tab) == "1 Gather D4, 2 Spring C3"
   tab.press("escape")
   expect text(tab, ".signs [aria-pressed=true] strong") == "Gather"
-  expect tab.attribute("Pause", "aria-pressed") == "false"
+  expect not is_on(tab, "Pause")
 }
 
 test "two tabs that edit different pages keep both edits, while a third saves practice" {
@@ -120,14 +118,14 @@ test "an edit keeps another tab's that this one hasn't heard of yet" {
   tab = open_park()
   tab.click("Copybook")
   turn_to(tab, "Gale")
-  tab.store(:local, "copybook", json.encode(book_of([("E4", :spring)])), is_heard: false)
+  store_book(tab, book_of([("E4", :spring)]), is_heard: false)
   plan(tab, [("D4", :gather)])
   expect page_shown(tab) == "1 Gather D4"
   turn_to(tab, "Everyday")
   expect page_shown(tab) == "1 Spring E4"
 }
 
-fn copy_from(tab: test_tabs.BrowserTab, source: Str) {
+fn copy_from(tab: BrowserTab, source: Str) {
   tab.click("Copy from…")
   tab.click(source)
 }
@@ -136,9 +134,7 @@ test "a page is copied onto an empty one unasked, and cleared only if the player
   set_time_limit(120s)
   edited = "1 Spring D4, 2 Spring D3, 3 Gather C4, 4 Gather E4"
   tab = open_park()
-  playing.store_book(tab, book_of([
-    ("D4", :spring), ("D3", :spring), ("C4", :gather), ("E4", :gather),
-  ]))
+  store_book(tab, book_of([("D4", :spring), ("D3", :spring), ("C4", :gather), ("E4", :gather)]))
   tab.click("Copybook")
   turn_to(tab, "Gale")
   copy_from(tab, "Everyday (4 entries)")
@@ -163,7 +159,7 @@ test "each way to replace a page asks first, even if another tab has only just f
   way = each("Clear", "Keep today's arrangement", "Copy from…")
   tab = open_park()
   tab.click("Copybook")
-  tab.store(:local, "copybook", json.encode(book_of([("E4", :spring)])), is_heard: false)
+  store_book(tab, book_of([("E4", :spring)]), is_heard: false)
   for is_sure in [false, true] {
     tab.press_in(way, "enter")
     if way == "Copy from…" { tab.press_in("Gale (0 entries)", "enter") }
@@ -182,14 +178,14 @@ test "each way to replace a page asks first, even if another tab has only just f
 test "the first evening points out the copybook, where the day's arrangement can be kept" {
   set_time_limit(120s)
   tab = open_park()
-  playing.write(tab, :gather, ["E4"])
-  playing.write(tab, :spring, ["D4"])
-  playing.write(tab, :gather, ["C4"])
+  write(tab, :gather, ["E4"])
+  write(tab, :spring, ["D4"])
+  write(tab, :gather, ["C4"])
   pass(tab, 10s)
   for target in ["Cloth", stone("C4")] { tab.click(target) }
   pass(tab, 50s)
-  playing.write(tab, :spring, ["E4"])
-  playing.write(tab, :gather, ["D5"])
+  write(tab, :spring, ["E4"])
+  write(tab, :gather, ["D5"])
   pass(tab, 64s)
   expect tab.is_visible(css("#copybook-hint"))
   tab.click("Open the copybook")
@@ -197,15 +193,16 @@ test "the first evening points out the copybook, where the day's arrangement can
   expect page_shown(tab) == "1 Spring E4, 2 Spring D4, 3 Gather D5"
 
   tab.press("escape")
-  for target in ["Next morning", stone("D4"), "End the day", "Pack up"] { tab.click(target) }
-  wait(2s)
+  for target in ["Next morning", stone("D4")] { tab.click(target) }
+  end_day(tab)
   expect tab.is_visible("Open the copybook") and not tab.is_visible(css("#copybook-hint"))
 }
 
 test "B opens the copybook as night falls and after, and closing it doesn't end the evening" {
   set_time_limit(120s)
   tab = open_park()
-  for target in [stone("D4"), "End the day", "Pack up"] { tab.click(target) }
+  tab.click(stone("D4"))
+  pack_up(tab)
   wait(each(0s, 2s))
   tab.press("b")
   wait(2s)
@@ -213,7 +210,7 @@ test "B opens the copybook as night falls and after, and closing it doesn't end 
   expect page_shown(tab) == "1 Gather C3"
   tab.press("escape")
   wait(2s)
-  expect text(tab, "dialog h2") == "Evening, day 1" and tab.is_focused(css("dialog h2"))
+  expect is_evening(tab, 1) and tab.is_focused(css("dialog h2"))
 }
 
 test "B opens the copybook over the instructions, and the sun waits until both are closed" {
@@ -237,5 +234,5 @@ test "the copybook opens with the sign in hand, or Gather for the cloth, and lea
   for target in ["Cloth", "Copybook", entry("D4")] { tab.click(target) }
   expect page_shown(tab) == "1 Spring C4, 2 Gather D4"
   tab.click("Close the copybook")
-  expect tab.attribute("Cloth", "aria-pressed") == "true"
+  expect is_on(tab, "Cloth")
 }

@@ -1,48 +1,61 @@
 // Steps that the page tests share.
 import json
-import test_tabs { BoundingBox, BrowserTab, css, open_blank_tab, open_tab }
+import test_tabs { BoundingBox, BrowserTab, css, open_blank_tab, wait }
 import ./rules/copybook { Copybook }
 import ./rules/diary { Diary, Line }
 import ./rules/fixtures { at, practiced }
 import ./rules/kinds { Kind }
 
-pub fn open_park() -> BrowserTab {
-  tab = open_tab("/")
-  tab.set_frame_rate(4)
+// Opens the page in a browser that has these keys and texts in its storage. `touch_screen` is the
+// width and height of a phone.
+pub fn open_with(
+  stored: [(Str, Text)],
+  browser: Str = "tab",
+  touch_screen: (Int, Int)? = none,
+) -> BrowserTab {
+  tab = open_blank_tab(browser: browser)
+  if touch_screen is some((width, height)) {
+    tab.add_touch_screen()
+    tab.resize(width, height)
+  }
+
+  for (key, value) in stored { tab.store(:local, key, value) }
+  tab.visit("/")
+
+  // Painting is most of a test's time.
+  tab.set_frame_rate(if touch_screen is none { 4 } else { 1 })
   tab
 }
+
+pub fn open_park() -> BrowserTab { open_with([]) }
 
 // Opens the morning of a later day, for someone who has written Gather this many times.
 pub fn open_later(day_number: Int, gathers: Int) -> BrowserTab {
-  tab = open_blank_tab()
-  store_diary(tab, day_number, gathers)
-  tab.visit("/")
-  tab.set_frame_rate(4)
-  tab
+  open_with([(other_visit, part_before(day_number, gathers))])
 }
 
 pub fn open_touch_screen(day_number: Int, gathers: Int, width: Int, height: Int) -> BrowserTab {
-  tab = open_blank_tab()
-  tab.add_touch_screen()
-  tab.resize(width, height)
-  store_diary(tab, day_number, gathers)
-  tab.visit("/")
-  tab.set_frame_rate(1)
-  tab
+  open_with([(other_visit, part_before(day_number, gathers))], touch_screen: (width, height))
 }
 
-pub fn open_saved(save: Str) -> BrowserTab {
-  tab = open_blank_tab()
-  tab.store(:local, "diary", save)
-  tab.visit("/")
-  tab.set_frame_rate(4)
-  tab
+// Opens the page with this text as the part of the save that belongs to no visit.
+pub fn open_saved(part: Str) -> BrowserTab { open_with([("diary", part)]) }
+
+pub const other_visit = "diary/other"
+
+pub fn part_text(gathers: Int, days: [Line]) -> Text {
+  json.encode(Diary { practice: practiced(:gather, gathers), days })
 }
 
-// A page that's open hears this as another tab's save.
-pub fn store_diary(tab: BrowserTab, day_number: Int, gathers: Int) {
-  days = List.filled(day_number - 1, Line { weather: :mild, applause: 900, signs_finished: 5 })
-  tab.store(:local, "diary", json.encode(Diary { practice: practiced(:gather, gathers), days }))
+// A part of a save, with all the days before this one.
+pub fn part_before(day_number: Int, gathers: Int) -> Text {
+  line = Line { weather: :mild, applause: 900, signs_finished: 5 }
+  part_text(gathers, List.filled(day_number - 1, line))
+}
+
+// The numbers are all that the other tab has earned, and replace any that `open_later` was given.
+pub fn save_in_other_tab(tab: BrowserTab, day_number: Int, gathers: Int, key: Str = other_visit) {
+  tab.store(:local, key, part_before(day_number, gathers))
 }
 
 // Where practice and the diary are kept, with any copies of damaged text.
@@ -68,9 +81,40 @@ pub fn write(tab: BrowserTab, kind: Kind, names: [Str]) {
   for name in names { tab.click(stone(name)) }
 }
 
-// A page that's open hears this as another tab's edit.
-pub fn store_book(tab: BrowserTab, book: Copybook) {
-  tab.store(:local, "copybook", json.encode(book))
+// Presses each of a row of keys, such as "p o 2".
+pub fn press_keys(tab: BrowserTab, keys: Str) {
+  for key in keys.words() { tab.press(key) }
+}
+
+pub fn is_on(tab: BrowserTab, button: Str) -> Bool {
+  match tab.attribute(button, "aria-pressed") else "" {
+    "true" => true
+    "false" => false
+    else => panic("that button isn't a switch")
+  }
+}
+
+pub fn swept_count(tab: BrowserTab) -> Int { tab.count(css(".stones > :not(.unswept)")) }
+
+// Ends the day early, and returns as night begins to fall.
+pub fn pack_up(tab: BrowserTab) {
+  for button in ["End the day", "Pack up"] { tab.click(button) }
+}
+
+// Packs up, and waits for the evening to show.
+pub fn end_day(tab: BrowserTab) {
+  pack_up(tab)
+  wait(2s)
+}
+
+// Whether it's this day's evening, with no other dialog over it.
+pub fn is_evening(tab: BrowserTab, day_number: Int) -> Bool {
+  text(tab, "dialog h2") == "Evening, day {day_number}"
+}
+
+// Saves the copybook as another tab's edit would.
+pub fn store_book(tab: BrowserTab, book: Copybook, is_heard: Bool = true) {
+  tab.store(:local, "copybook", json.encode(book), is_heard: is_heard)
 }
 
 // The button for a stone in the copybook.
@@ -100,7 +144,7 @@ pub fn page_shown(tab: BrowserTab) -> Text {
 // A hidden tab draws nothing, so a long wait is quick.
 pub fn pass(tab: BrowserTab, time: Duration) {
   tab.hide()
-  test_tabs.wait(time)
+  wait(time)
   tab.show()
 }
 

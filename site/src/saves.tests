@@ -1,12 +1,16 @@
 // Page tests of a save that has been damaged.
 import json
-import test_tabs { css, wait }
-import ./playing { open_park, open_saved, page_shown, plan, stone, text, write }
-import ./rules/diary { Diary, Line }
-import ./rules/fixtures { practiced, short_page }
-import ./rules/sky { Weather }
+import test_tabs { BrowserTab, css, wait }
+import ./playing {
+  diary_keys, is_evening, open_park, open_saved, open_with, pack_up, page_shown, part_text, pass,
+  plan, stone, store_book, swept_count, text, write,
+}
+import ./rules/diary { Line }
+import ./rules/fixtures { book_of, short_page }
 
 with test_tabs
+
+const sound_part = `{"practice": {"counts": [["gather", 500]]}, "days": []}`
 
 const broken_line = `{"practice": {"counts": [["gather", 500]]}, "days": [{"weather": "mild"}, {"weather": "sunny", "applause": 900, "signs_finished": 5}]}`
 
@@ -22,9 +26,7 @@ const about_copybook = "Your saved copybook was damaged. What could be read is k
 const about_neither =
   "Neither your saved practice nor your diary could be read, so both start again."
 
-fn notices(tab: test_tabs.BrowserTab) -> Text {
-  text(tab, ".toast[data-kind=warning] > :not(button)")
-}
+fn notices(tab: BrowserTab) -> Text { text(tab, ".toast[data-kind=warning] > :not(button)") }
 
 test "a broken diary line costs only that line" {
   tab = open_saved(broken_line)
@@ -45,15 +47,13 @@ test "a broken diary line costs only that line" {
 test "a count that's too large is read as a billion, and the day can be played" {
   set_time_limit(120s)
   tab = open_saved(huge_count)
-  expect text(tab, "header h2") == "Day 1 Mild" and tab.count(css(".stones > :not(.unswept)")) == 49
+  expect text(tab, "header h2") == "Day 1 Mild" and swept_count(tab) == 49
   expect text(tab, "#sign-gather :is(.written, .cost)") == "written 1,000,000,000×|160 ml"
   expect text(tab, "#sign-spring .written") == "written 1×" and notices(tab) == about_practice
   tab.click(stone("D4"))
-  tab.hide()
-  wait(5m)
-  tab.show()
+  pass(tab, 5m)
   wait(2s)
-  expect text(tab, "dialog h2") == "Evening, day 1" and text(tab, "dialog li strong") == "Gather +1"
+  expect is_evening(tab, 1) and text(tab, "dialog li strong") == "Gather +1"
 }
 
 test "a negative count is read as 0, and the others stay" {
@@ -79,7 +79,7 @@ test "the notice names both parts, and stays through a save and a night until it
   tab = open_saved(broken_line.replace("500", "-1"))
   tab.click(stone("D4"))
   wait(3s)
-  for button in ["End the day", "Pack up"] { tab.click(button) }
+  pack_up(tab)
   wait(30s)
   tab.click("Next morning")
   expect notices(tab) == "Your saved practice and diary were damaged. What could be read is kept."
@@ -104,9 +104,7 @@ test "damage that comes while the page is open is told once, and its text outlas
   is_heard = each(true, false)
   tab.store(:local, "diary", save, is_heard: is_heard)
   if is_heard { expect notices(tab) == notice }
-  tab.hide()
-  wait(6s)
-  tab.show()
+  pass(tab, 6s)
   expect notices(tab) == notice
   tab.reload()
   expect notices(tab) == "" and tab.stored(:local, key) == save
@@ -115,12 +113,12 @@ test "damage that comes while the page is open is told once, and its text outlas
 test "damage to what a visit saved is told until the next save, and costs no other entry" {
   set_time_limit(120s)
   is_over = each(false, true)
-  tab = open_saved(`{"practice": {"counts": [["gather", 500]]}, "days": []}`)
+  tab = open_saved(sound_part)
   write(tab, :gather, ["D4"])
   write(tab, :spring, ["D3"])
   wait(4s)
   if is_over { tab.reload() }
-  key = playing.diary_keys(tab)[1]
+  key = diary_keys(tab)[1]
   damaged = (tab.stored(:local, key) else panic("it's listed")).replace("spring", "sprung")
   tab.store(:local, key, damaged)
   expect notices(tab) == about_practice
@@ -141,10 +139,10 @@ test "an open page saves again all that has become unreadable, however often tha
   tab = open_saved(broken_line.replace(`{"weather": "mild"}, `, ""))
   for target in [stone("D4"), "Hurry"] { tab.click(target) }
   wait(1s)
-  for button in ["End the day", "Pack up"] { tab.click(button) }
+  pack_up(tab)
   tab.reload()
   for ruin in ["first ruin", "second ruin"] {
-    for key in playing.diary_keys(tab).filter(key => not key.contains(".unread")) {
+    for key in diary_keys(tab).filter(key => not key.contains(".unread")) {
       tab.store(:local, key, ruin)
     }
 
@@ -176,7 +174,7 @@ test "a part that's ruined again as soon as it's mended is still saved again" {
 
 test "a part that can't be read at all isn't said to cost the rest of the save" {
   set_time_limit(120s)
-  tab = open_saved(`{"practice": {"counts": [["gather", 500]]}, "days": []}`)
+  tab = open_saved(sound_part)
   tab.store(:local, "diary/another", "not a diary")
   tab.reload()
   expect notices(tab) == "Your saved practice and diary were damaged. What could be read is kept."
@@ -192,7 +190,7 @@ test "the largest numbers that a diary line can hold stop nothing" {
 
 test "a damaged entry of the copybook costs only that entry, and is told of until the next save" {
   set_time_limit(120s)
-  tab = open_saved(`{"practice": {"counts": [["gather", 500]]}, "days": []}`)
+  tab = open_saved(sound_part)
   tab.click("Copybook")
   plan(tab, short_page)
   sound = tab.stored(:local, "copybook") else panic("the page has been saved")
@@ -227,33 +225,22 @@ test "damage to the copybook while it's open is told once, and its text outlasts
 
 test "a diary that can't be read costs no page of the copybook" {
   tab = open_saved("not a diary")
-  playing.store_book(tab, fixtures.book_of([("E4", :spring)]))
+  store_book(tab, book_of([("E4", :spring)]))
   tab.reload()
   tab.click("Copybook")
   expect notices(tab) == about_neither and page_shown(tab) == "1 Spring E4"
 }
 
-fn part_text(gathers: Int, days: [(Weather, Int, Int)]) -> Text {
-  json.encode(Diary {
-    practice: practiced(:gather, gathers),
-    days: days.map(((weather, applause, order)) => Line {
-      weather,
-      applause,
-      signs_finished: 5,
-      order,
-    }),
-  })
-}
-
 test "a save's parts add up, with their days in order, and the copies beside them don't count" {
-  tab = open_saved(part_text(500, [(:mild, 900, 0)]))
-  tab.store(:local, "diary/a", part_text(20, [(:showery, 3000, 2)]))
-  tab.store(:local, "diary/b", part_text(7, [(:sunny, 1200, 1)]))
-  for key in ["diary.replaced", "diary/a.replaced", "diary/b.mended"] {
-    tab.store(:local, key, part_text(1000, []))
-  }
-
-  tab.reload()
+  day = Line { weather: :mild, applause: 900, signs_finished: 5 }
+  tab = open_with([
+    ("diary", part_text(500, [day])),
+    ("diary/a", part_text(20, [Line { ..day, weather: :showery, applause: 3000, order: 2 }])),
+    ("diary/b", part_text(7, [Line { ..day, weather: :sunny, applause: 1200, order: 1 }])),
+    ("diary.replaced", part_text(1000, [])),
+    ("diary/a.replaced", part_text(1000, [])),
+    ("diary/b.mended", part_text(1000, [])),
+  ])
   expect text(tab, "header h2") == "Day 4 Breezy" and tab.count(css(".toast")) == 0
   expect text(tab, "#sign-gather .written") == "written 527×"
   tab.click("Diary")
@@ -262,13 +249,12 @@ test "a save's parts add up, with their days in order, and the copies beside the
 
 test "saving a day with no finished sign mends both the diary and the copybook" {
   diary_text = `{"practice": {"counts": [["gather", 500], ["spring", -1]]}, "days": []}`
-  book_text = json.encode(fixtures.book_of([("D4", :gather), ("G7", :gather), ("C4", :spring)]))
-    .replace("G7", "H9")
-  tab = open_saved(diary_text)
-  tab.store(:local, "copybook", book_text, is_heard: false)
-  tab.reload()
+  book_text =
+    json.encode(book_of([("D4", :gather), ("G7", :gather), ("C4", :spring)])).replace("G7", "H9")
+  tab = open_with([("diary", diary_text), ("copybook", book_text)])
   expect notices(tab) == "{about_copybook}|{about_practice}"
-  for target in ["Pause", stone("D4"), "End the day", "Pack up"] { tab.click(target) }
+  for target in ["Pause", stone("D4")] { tab.click(target) }
+  pack_up(tab)
   tab.reload()
   expect text(tab, "header h2") == "Day 2 Sunny" and tab.count(css(".toast")) == 0
   expect text(tab, "#sign-gather .written") == "written 500×"

@@ -1,9 +1,11 @@
 // Page tests of tabs that save before they've heard of each other's saves.
 import json
 import random
-import test_tabs { BrowserTab, css, open_blank_tab, wait }
-import ./playing { stone, text }
-import ./rules/fixtures { book_of }
+import test_tabs { BrowserTab, css, wait }
+import ./playing {
+  diary_keys, end_day, open_park, open_with, save_in_other_tab, stone, swept_count, text,
+}
+import ./rules/fixtures { book_of, layout }
 import ./rules/kinds { Kind }
 import ./rules/square
 
@@ -14,13 +16,8 @@ with test_tabs
 type Tabs { all: List<BrowserTab>, agreed: Map<Text, Text> }
 
 fn open_tabs(count: Int, stored: [(Str, Text)]) -> Tabs {
-  all = List.filled_by(count, i => open_blank_tab(browser: "copy {i}"))
-  for tab in all {
-    for (key, value) in stored { tab.store(:local, key, value) }
-    tab.visit("/")
-    tab.set_frame_rate(1)
-  }
-
+  all = List.filled_by(count, i => open_with(stored, browser: "copy {i}"))
+  for tab in all { tab.set_frame_rate(1) }
   Tabs { all, agreed: Map.of(stored, ((key, value)) => ("{key}", value)) }
 }
 
@@ -40,7 +37,7 @@ fn Tabs.exchange(edit self) {
   }
 }
 
-// A save from before each tab had a key of its own, with four days.
+// A part with four days, whose lines have no `order`.
 fn old_save(counts: Str) -> Text {
   line = `{"weather":"mild","applause":900,"signs_finished":5}`
   `{"practice":{"counts":[` + counts + `]},"days":[` + List.filled(4, line).join(",") + "]}"
@@ -63,7 +60,7 @@ test "two tabs that each finish a Gather at the same instant add two to an old s
     tab.close()
   }
 
-  later = test_tabs.open_tab("/", browser: "copy 0")
+  later = open_with([], browser: "copy 0")
   expect text(later, "#sign-gather .written") == "written 502×" and later.count(css(".toast")) == 0
 }
 
@@ -72,7 +69,7 @@ test "a tab that mends another's damaged part costs it none of the signs that it
   var tabs = open_tabs(2, [])
   tabs.all[0].click(stone("D4"))
   wait(3s)
-  key = playing.diary_keys(tabs.all[0])[0]
+  key = diary_keys(tabs.all[0])[0]
   tabs.all[0].store(:local, key, "not a diary")
   tabs.exchange()
   for tab in tabs.all { tab.click(stone("D3")) }
@@ -84,30 +81,26 @@ test "a tab that mends another's damaged part costs it none of the signs that it
 
 test "signs that there was no room for are saved with the next, whatever another tab has saved" {
   set_time_limit(120s)
-  tab = playing.open_park()
+  tab = open_park()
   tab.set_storage_full(true)
   tab.click(stone("D4"))
   wait(3s)
   expect tab.has_text(css("body"), "Your changes couldn't be saved on this device.")
   tab.set_storage_full(false)
-  playing.store_diary(tab, 1, 5)
+  save_in_other_tab(tab, 1, 5)
   tab.click(stone("D3"))
   wait(3s)
   tab.reload()
   expect text(tab, "#sign-gather .written") == "written 7×"
 }
 
-// The rows of a full page. K is Crane, and each other letter begins its sign's name.
-const full_page = "GEKHSEG ECEPKCE SPSGEPH HEKCPKE SKESESH ECPKPCE GESEHKG"
-
+// The whole layout, from the middle outward.
 fn full_book() -> Text {
-  letters = full_page.replace(" ", "")
   places = List
     .filled_by(square.stone_count, place => place)
     .sorted_by(place => square.steps(square.center, place))
   names = places.map(place => square.name(place))
-  kinds = places.map(place => Kind.all["GSCPEHK".find(letters[place]) else panic("it's a sign")])
-  json.encode(book_of(List.filled_by(places.size, i => (names[i][..], kinds[i]))))
+  json.encode(book_of(List.filled_by(places.size, i => (names[i][..], layout[places[i]]))))
 }
 
 test "two hidden tabs that follow a full page save both days and all 326 signs" {
@@ -149,10 +142,7 @@ fn play_turn(tab: BrowserTab, turn: Turn, edit signs_today: Int) -> Int? {
   }
 
   ended = if turn.ends_day and signs_today > 0 { some(signs_today) } else { none }
-  if ended is not none {
-    for button in ["End the day", "Pack up"] { tab.click(button) }
-    wait(2s)
-  }
+  if ended is not none { end_day(tab) }
 
   if turn.reloads { tab.reload() } else if ended is not none { tab.click("Next morning") }
   if turn.reloads or ended is not none { signs_today = 0 }
@@ -194,21 +184,17 @@ test "every sign and day is saved once and in order, whatever three tabs do unhe
 }
 
 test "a tab takes up another's save at once before its day begins, and otherwise the next morning" {
-  line = `{"weather":"mild","applause":900,"signs_finished":5}`
-  tab = playing.open_park()
-  tab.store(:local, "diary/a", `{"practice":{"counts":[["gather",20]]},"days":[` + line + "]}")
-  expect text(tab, "header h2") == "Day 2 Sunny"
-    and tab.count(css(".stones > :not(.unswept)")) == 13
+  tab = open_park()
+  save_in_other_tab(tab, 2, 20, key: "diary/a")
+  expect text(tab, "header h2") == "Day 2 Sunny" and swept_count(tab) == 13
   expect text(tab, "#sign-gather .written") == "written 20×"
   tab.click(stone("D4"))
   wait(3s)
-  tab.store(:local, "diary/b", `{"practice":{"counts":[["gather",30]]},"days":[` + line + "]}")
+  save_in_other_tab(tab, 2, 30, key: "diary/b")
   expect text(tab, "header h2") == "Day 2 Sunny"
   expect text(tab, "#sign-gather .written") == "written 21×"
-  for button in ["End the day", "Pack up"] { tab.click(button) }
-  wait(2s)
+  end_day(tab)
   tab.click("Next morning")
-  expect text(tab, "header h2") == "Day 4 Breezy"
-    and tab.count(css(".stones > :not(.unswept)")) == 17
+  expect text(tab, "header h2") == "Day 4 Breezy" and swept_count(tab) == 17
   expect text(tab, "#sign-gather .written") == "written 51×"
 }

@@ -1,7 +1,7 @@
 // Page tests of what fits in a small window.
 import random
 import test_tabs { BrowserTab, css }
-import ./playing { is_inside, label, open_later, open_touch_screen, stone, window }
+import ./playing { is_inside, label, open_later, open_park, open_touch_screen, stone, window }
 
 with test_tabs
 
@@ -72,7 +72,7 @@ test "any window from 360 by 260 shows every stone, and the sun apart from the s
 }
 
 test "the square's width follows from the window's size" {
-  tab = playing.open_park()
+  tab = open_park()
   for (width, height, expected) in [
     (360, 260, 169.0), (360, 640, 293.0), (640, 280, 170.0), (683, 500, 316.0), (844, 390, 286.0),
     (1280, 800, 499.0),

@@ -1,41 +1,38 @@
 // Page tests of writing one sign over another.
-import test_tabs { BrowserTab, css, wait }
+import test_tabs { css, wait }
 import ./playing {
-  label, open_later, open_park, page_shown, pass, stone, store_book, store_diary, text, turn_to,
-  works, write,
+  end_day, is_on, label, open_later, open_park, open_with, page_shown, pass, press_keys,
+  save_in_other_tab, stone, store_book, text, turn_to, works, write,
 }
 import ./rules/fixtures { book_of }
 
 with test_tabs
 
-fn is_on(tab: BrowserTab) -> Bool { tab.attribute("Write over", "aria-pressed") == "true" }
-
 test "Write over doesn't start the day, changes a sign in one click, and is off the next morning" {
   set_time_limit(120s)
   tab = open_park()
-  expect not is_on(tab)
+  expect not is_on(tab, "Write over")
   tab.click("Write over")
   wait(2s)
-  expect is_on(tab) and text(tab, "#time-left") == "2:00"
+  expect is_on(tab, "Write over") and text(tab, "#time-left") == "2:00"
   write(tab, :gather, ["D4"])
   wait(10s)
   write(tab, :spring, ["D4"])
   wait(5s)
   expect works(tab, "D4", "Spring") and text(tab, ".written") == "written 1×|written 1×"
   expect text(tab, "#applause") == "26"
-  for target in ["End the day", "Pack up"] { tab.click(target) }
-  wait(2s)
+  end_day(tab)
   tab.click("Next morning")
-  expect not is_on(tab)
+  expect not is_on(tab, "Write over")
 }
 
 test "with Write over off, or the same sign chosen, a click is an ordinary rewrite" {
   set_time_limit(120s)
-  keys = each("2", "o o 2", "o 1").words().list()
+  keys = each("2", "o o 2", "o 1")
   tab = open_park()
   write(tab, :gather, ["D4"])
   wait(10s)
-  for key in keys { tab.press(key) }
+  press_keys(tab, keys)
   tab.click(stone("D4"))
   wait(5s)
   expect works(tab, "D4", "Gather") and text(tab, ".written") == "written 2×|written 0×"
@@ -47,7 +44,7 @@ test "Rewrite driest still rewrites, and leaves a stone that's to be written ove
   tab = open_park()
   write(tab, :gather, ["D4", "C4"])
   wait(6s)
-  for key in ["p", "o"] { tab.press(key) }
+  press_keys(tab, "p o")
   write(tab, :spring, ["D4"])
   tab.press("r")
   expect tab.is_disabled("Rewrite driest")
@@ -62,7 +59,7 @@ test "Enter writes over a sign, and the cloth still wipes" {
   tab = open_park()
   write(tab, :gather, ["D4", "C4"])
   wait(6s)
-  for key in ["p", "o", "2"] { tab.press(key) }
+  press_keys(tab, "p o 2")
   for name in ["D4", "C4"] { tab.press_in(stone(name), "enter") }
   tab.press("c")
   tab.click(stone("D4"))
@@ -75,11 +72,7 @@ test "Enter writes over a sign, and the cloth still wipes" {
 test "on a small phone, a tap or a drag writes over signs, and the drag leaves the gaps" {
   set_time_limit(120s)
   (width, height) = each((360, 640), (640, 360))
-  tab = test_tabs.open_blank_tab()
-  tab.add_touch_screen()
-  tab.resize(width, height)
-  tab.visit("/")
-  tab.set_frame_rate(1)
+  tab = open_with([], touch_screen: (width, height))
   expect not tab.overflows_horizontally(css("html"))
   expect tab.bounding_boxes(css(".tools button"))
     .all(box => box.width >= 44.0 and box.height >= 44.0)
@@ -98,7 +91,7 @@ test "writing over a followed entry changes today's arrangement, and not the pag
   set_time_limit(120s)
   tab = open_park()
   store_book(tab, book_of([("D4", :gather), ("C4", :gather)]))
-  for key in ["f", "o"] { tab.press(key) }
+  press_keys(tab, "f o")
   pass(tab, 10s)
   write(tab, :spring, ["D4"])
   pass(tab, 5s)
@@ -116,10 +109,10 @@ test "writing over a followed entry changes today's arrangement, and not the pag
 test "another tab's save switches Write over off only if it brings a new morning" {
   tab = open_later(1, 0)
   tab.press("o")
-  store_diary(tab, 1, 1)
-  expect is_on(tab) and text(tab, "#sign-gather .written") == "written 1×"
-  store_diary(tab, 2, 1)
-  expect not is_on(tab)
+  save_in_other_tab(tab, 1, 1)
+  expect is_on(tab, "Write over") and text(tab, "#sign-gather .written") == "written 1×"
+  save_in_other_tab(tab, 2, 1)
+  expect not is_on(tab, "Write over")
 }
 
 test "a stone's label names both signs while the request waits behind a rewrite and a bare stone" {

@@ -28,6 +28,17 @@ pub fn written(signs: [(Str, Kind)]) -> Pavement {
   ground
 }
 
+// A good arrangement of the whole square.
+pub const layout: [Kind; square.stone_count] = [
+  :gather, :echo, :crane, :hush, :spring, :echo, :gather,
+  :echo, :canopy, :echo, :pupil, :crane, :canopy, :echo,
+  :spring, :pupil, :spring, :gather, :echo, :pupil, :hush,
+  :hush, :echo, :crane, :canopy, :pupil, :crane, :echo,
+  :spring, :crane, :echo, :spring, :echo, :spring, :hush,
+  :echo, :canopy, :pupil, :crane, :pupil, :canopy, :echo,
+  :gather, :echo, :spring, :echo, :hush, :crane, :gather,
+]
+
 pub const short_page: List<(Str, Kind)> = [
   ("D4", :gather), ("A1", :gather), ("D3", :spring), ("C4", :gather),
 ]

@@ -1,23 +1,13 @@
 // A plain player, who clicks once a second, shows that the game's numbers add up to progress.
 import ./diary
 import ./engine { Engine }
-import ./fixtures
+import ./fixtures { layout, play_ticks }
 import ./game { Game }
 import ./kinds { Kind }
 import ./practice { Practice }
 import ./square { center }
 import ./survey
 import ./units
-
-const layout: [Kind; square.stone_count] = [
-  :gather, :echo, :crane, :hush, :spring, :echo, :gather,
-  :echo, :canopy, :echo, :pupil, :crane, :canopy, :echo,
-  :spring, :pupil, :spring, :gather, :echo, :pupil, :hush,
-  :hush, :echo, :crane, :canopy, :pupil, :crane, :echo,
-  :spring, :crane, :echo, :spring, :echo, :spring, :hush,
-  :echo, :canopy, :pupil, :crane, :pupil, :canopy, :echo,
-  :gather, :echo, :spring, :echo, :hush, :crane, :gather,
-]
 
 fn click(edit played: Game) {
   all = survey.stones(played.today, Engine(played.today.ground))
@@ -37,7 +27,7 @@ fn play_day(number: Int, skill: Practice) -> Game {
   var played = Game(number, skill)
   while not played.today.sky.is_evening() {
     click(edit played)
-    _ = fixtures.play_ticks(edit played, units.ticks_per_second)
+    _ = play_ticks(edit played, units.ticks_per_second)
   }
 
   played
