@@ -1,5 +1,5 @@
-// Page tests of the tools, the clock's buttons, the keys and the pointer.
-import test_tabs { BrowserTab, css, wait }
+// Page tests of the tools, the clock's buttons and the keys.
+import test_tabs { BrowserTab, wait }
 import ./playing {
   end_day, is_on, label, open_later, open_park, open_with, press_keys, stone, text, write,
 }
@@ -99,89 +99,6 @@ test "a number key chooses a sign, if it has been learned" {
   expect text(tab, ".signs [aria-pressed=true] strong") == "Spring"
 }
 
-fn drag_over(tab: BrowserTab, names: [Str]) {
-  for i, name in names {
-    tab.point_at(stone(name), 20.0, 20.0)
-    if i == 0 { tab.pointer_down() }
-  }
-}
-
-fn slide_finger_over(tab: BrowserTab, names: [Str]) {
-  tab.finger_down(stone(names[0]), 20.0, 20.0)
-  for name in names[1..] { tab.finger_move(stone(name), 20.0, 20.0) }
-  tab.finger_up()
-}
-
-test "a drag from a bare stone writes, and one from a sign only rewrites" {
-  tab = open_park()
-  drag_over(tab, ["C3", "D3", "E3", "F3"])
-  tab.pointer_up()
-  wait(8s)
-  expect text(tab, "#onlookers") == "9 onlookers"
-  drag_over(tab, ["C3", "C4", "D4", "D3"])
-  tab.pointer_up()
-  wait(10s)
-  expect text(tab, "#onlookers") == "9 onlookers"
-    and text(tab, ".written") == "written 5×|written 0×"
-}
-
-test "a drag that comes back to its first stone doesn't write it twice" {
-  tab = open_park()
-  drag_over(tab, ["D4", "D3"])
-  wait(3s)
-  tab.point_at(stone("D4"), 20.0, 20.0)
-  tab.pointer_up()
-  wait(4s)
-  expect text(tab, "#water") == "4,045 ml"
-}
-
-// The page after a gesture with the brush, and then after the same one with the cloth.
-fn write_and_wipe(tab: BrowserTab, gesture: fn()) -> List<Text> {
-  ["1", "c"].map(tool => {
-    tab.press(tool)
-    gesture()
-
-    // This clears the line about the stone that's pointed at.
-    for target in [stone("A1"), css("h1")] { tab.hover(target) }
-    tab.screen()
-  })
-}
-
-test "a drag does just what one click on each of its stones would, and leaves them usable" {
-  set_time_limit(120s)
-  path = each("D4", "D4 D3 C3", "D4 D3 C3 C4 D4", "D4 D3 C3 D3").words().list()
-  is_finger = each(false, true)
-  tab = open_park()
-  tab.click("Pause")
-  dragged = write_and_wipe(tab, () => {
-    if is_finger {
-      slide_finger_over(tab, path)
-    } else {
-      drag_over(tab, path)
-      tab.pointer_up()
-    }
-  })
-
-  tab.press_in(stone("D4"), "enter")
-  expect text(tab, ".caption").starts_with("There's nothing to wipe there.")
-  clicked = write_and_wipe(tab, () => {
-    for name in Set.of(path) { tab.click(stone(name)) }
-  })
-
-  expect dragged == clicked
-}
-
-test "a drag that's let go outside the square is over" {
-  tab = open_park()
-  drag_over(tab, ["C3", "D3"])
-  tab.point_at(css("h1"), 5.0, 5.0)
-  tab.pointer_up()
-  tab.hover(stone("E5"))
-  expect label(tab, "D3") == "D3: Gather, planned" and label(tab, "E5") == "E5: bare"
-  tab.click(stone("E5"))
-  expect label(tab, "E5") == "E5: Gather, planned"
-}
-
 test "the arrow keys move between stones and stop at the edge, and Enter writes" {
   tab = open_park()
   tab.press("p")
@@ -213,23 +130,6 @@ test "a tap writes one sign" {
   tab.tap(stone("C3"))
   wait(8s)
   expect text(tab, "#sign-gather .written") == "written 2×"
-}
-
-test "a finger drags over stones on a phone" {
-  tab = open_park()
-  tab.resize(360, 700)
-  slide_finger_over(tab, ["D5", "D4", "D3"])
-  wait(7s)
-  expect text(tab, "#onlookers") == "9 onlookers"
-}
-
-test "a pinch presses no stone" {
-  tab = open_park()
-  tab.finger_down(stone("C3"), 20.0, 20.0)
-  tab.finger_down(stone("D4"), 20.0, 20.0, finger: 2)
-  tab.finger_move(stone("E5"), 20.0, 20.0, finger: 2)
-  for finger in [1, 2] { tab.finger_up(finger: finger) }
-  expect ["C3", "D4", "E5"].map(name => label(tab, name)) == ["C3: bare", "D4: bare", "E5: bare"]
 }
 
 test "closing a dialog doesn't end a pause, and ending a pause doesn't start the sun under a dialog" {

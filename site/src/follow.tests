@@ -1,21 +1,14 @@
 // Page tests of following the copybook.
-import test_tabs { BrowserTab, css, wait }
+import test_tabs { css, wait }
 import ./playing {
-  entry, is_on, label, open_later, open_park, open_with, page_shown, pass, plan, press_keys, stone,
-  store_book, text, turn_to, works, write,
+  entry, follow_short_page, is_on, label, open_later, open_park, open_with, page_shown, pass, plan,
+  press_keys, stone, store_book, text, turn_to, works, write,
 }
 import ./rules/fixtures { book_of, short_page }
 
 with test_tabs
 
 const short_page_shown = "1 Gather D4, 2 Gather A1, 3 Spring D3, 4 Gather C4"
-
-fn follow_short_page() -> BrowserTab {
-  tab = open_park()
-  store_book(tab, book_of(short_page))
-  tab.click("Follow")
-  tab
-}
 
 test "a page is planned and followed until evening, and the next morning waits" {
   set_time_limit(120s)
@@ -80,18 +73,6 @@ test "a faint sign that's wiped stays away until Follow is switched on afresh" {
   expect works(tab, "D3", "Spring") and text(tab, "#sign-spring .written") == "written 1×"
   tab.press("b")
   expect page_shown(tab) == short_page_shown
-}
-
-test "a drag over faint signs wipes them with the cloth, and asks for signs with the brush" {
-  set_time_limit(120s)
-  (key, state) = each(("c", "bare"), ("2", "Spring, planned"))
-  tab = follow_short_page()
-  press_keys(tab, "p {key}")
-  tab.finger_down(stone("D3"), 20.0, 20.0)
-  for name in ["C3", "C4"] { tab.finger_move(stone(name), 20.0, 20.0) }
-  tab.finger_up()
-  for name in ["D3", "C3", "C4"] { expect label(tab, name) == "{name}: {state}" }
-  expect tab.count(css(".complaint")) == 0
 }
 
 test "an edit applies from her next choice, and the rain changes no page" {

@@ -3,7 +3,7 @@ import json
 import test_tabs { BoundingBox, BrowserTab, css, open_blank_tab, wait }
 import ./rules/copybook { Copybook }
 import ./rules/diary { Diary, Line }
-import ./rules/fixtures { at, practiced }
+import ./rules/fixtures { at, book_of, practiced, short_page }
 import ./rules/kinds { Kind }
 
 // Opens the page in a browser that has these keys and texts in its storage. `touch_screen` is the
@@ -115,6 +115,13 @@ pub fn is_evening(tab: BrowserTab, day_number: Int) -> Bool {
 // Saves the copybook as another tab's edit would.
 pub fn store_book(tab: BrowserTab, book: Copybook, is_heard: Bool = true) {
   tab.store(:local, "copybook", json.encode(book), is_heard: is_heard)
+}
+
+pub fn follow_short_page() -> BrowserTab {
+  tab = open_park()
+  store_book(tab, book_of(short_page))
+  tab.click("Follow")
+  tab
 }
 
 // The button for a stone in the copybook.

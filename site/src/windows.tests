@@ -1,7 +1,9 @@
 // Page tests of what fits in a small window.
 import random
 import test_tabs { BrowserTab, css }
-import ./playing { is_inside, label, open_later, open_park, open_touch_screen, stone, window }
+import ./playing {
+  is_inside, label, open_later, open_park, open_touch_screen, open_with, stone, window,
+}
 
 with test_tabs
 
@@ -80,4 +82,12 @@ test "the square's width follows from the window's size" {
     tab.resize(width, height)
     expect tab.bounding_box(css(".stones")).width.round() == expected
   }
+}
+
+test "the tools are large enough to tap on a small phone" {
+  (width, height) = each((360, 640), (640, 360))
+  tab = open_with([], touch_screen: (width, height))
+  expect not tab.overflows_horizontally(css("html"))
+  expect tab.bounding_boxes(css(".tools button"))
+    .all(box => box.width >= 44.0 and box.height >= 44.0)
 }

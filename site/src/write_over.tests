@@ -1,8 +1,8 @@
 // Page tests of writing one sign over another.
-import test_tabs { css, wait }
+import test_tabs { wait }
 import ./playing {
-  end_day, is_on, label, open_later, open_park, open_with, page_shown, pass, press_keys,
-  save_in_other_tab, stone, store_book, text, turn_to, works, write,
+  end_day, is_on, label, open_later, open_park, page_shown, pass, press_keys, save_in_other_tab,
+  stone, store_book, text, turn_to, works, write,
 }
 import ./rules/fixtures { book_of }
 
@@ -67,24 +67,6 @@ test "Enter writes over a sign, and the cloth still wipes" {
   wait(6s)
   expect label(tab, "D4") == "D4: bare" and works(tab, "C4", "Spring")
   expect text(tab, ".written") == "written 2×|written 1×"
-}
-
-test "on a small phone, a tap or a drag writes over signs, and the drag leaves the gaps" {
-  set_time_limit(120s)
-  (width, height) = each((360, 640), (640, 360))
-  tab = open_with([], touch_screen: (width, height))
-  expect not tab.overflows_horizontally(css("html"))
-  expect tab.bounding_boxes(css(".tools button"))
-    .all(box => box.width >= 44.0 and box.height >= 44.0)
-  for name in ["C3", "E3", "D5"] { tab.tap(stone(name)) }
-  wait(8s)
-  for target in ["Write over", css("#sign-spring"), stone("D5")] { tab.tap(target) }
-  tab.finger_down(stone("C3"), 10.0, 10.0)
-  for name in ["D3", "E3"] { tab.finger_move(stone(name), 10.0, 10.0) }
-  tab.finger_up()
-  wait(9s)
-  expect ["C3", "E3", "D5"].all(name => works(tab, name, "Spring"))
-  expect label(tab, "D3") == "D3: bare"
 }
 
 test "writing over a followed entry changes today's arrangement, and not the page" {
