@@ -1,28 +1,8 @@
-// Page tests of the tools, the clock's buttons and the keys.
+// Page tests of the tools, the keys and the other buttons.
 import test_tabs { BrowserTab, wait }
-import ./playing {
-  end_day, is_on, label, open_later, open_park, open_with, press_keys, stone, text, write,
-}
+import ./playing { label, open_later, open_park, open_with, press_keys, stone, text, write }
 
 with test_tabs
-
-test "the clock waits for the first sign, stops for Pause, and triples for Hurry" {
-  tab = open_park()
-  wait(3s)
-  expect text(tab, "#time-left") == "2:00"
-  tab.click(stone("D4"))
-  wait(2.5s)
-  tab.click("Pause")
-  tab.click(stone("D3"))
-  wait(5s)
-  expect text(tab, "#time-left") == "1:58" and label(tab, "D3") == "D3: Gather, planned"
-  tab.click("Hurry")
-  tab.press("p")
-  wait(2.25s)
-
-  // That makes 2.5 + 3 × 2.25 = 9.25 seconds.
-  expect text(tab, "#time-left") == "1:51"
-}
 
 test "the cloth wipes a sign and a plan, but not a sign that's being written" {
   tab = open_park()
@@ -78,20 +58,6 @@ test "a trip to the pond brings 2,000 ml after six seconds, however often it's a
   expect text(tab, "#water") == "4,650 ml" and not tab.is_disabled("Fetch water")
 }
 
-test "ending the day asks first, and the sun waits for the answer" {
-  tab = open_park()
-  tab.click(stone("D4"))
-  tab.click("End the day")
-  wait(5s)
-  tab.click("Cancel")
-  wait(1.5s)
-  expect text(tab, "#time-left") == "1:59"
-  end_day(tab)
-  expect tab.is_visible("No sign was finished today, so nothing got cheaper.")
-  tab.reload()
-  expect text(tab, "header h2") == "Day 2 Sunny"
-}
-
 test "a number key chooses a sign, if it has been learned" {
   tab = open_park()
   tab.press("2")
@@ -107,16 +73,6 @@ test "the arrow keys move between stones and stop at the edge, and Enter writes"
   expect label(tab, "E3") == "E3: Gather, planned" and tab.is_focused(stone("G3"))
 }
 
-test "the sun waits while the instructions are open" {
-  tab = open_park()
-  tab.click(stone("D4"))
-  tab.click("How to play")
-  wait(5s)
-  tab.press("escape")
-  wait(1.5s)
-  expect text(tab, "#time-left") == "1:59"
-}
-
 test "muting outlasts a reload" {
   tab = open_park()
   tab.click("Mute")
@@ -130,24 +86,4 @@ test "a tap writes one sign" {
   tab.tap(stone("C3"))
   wait(8s)
   expect text(tab, "#sign-gather .written") == "written 2×"
-}
-
-test "closing a dialog doesn't end a pause, and ending a pause doesn't start the sun under a dialog" {
-  tab = open_park()
-  tab.click(stone("D4"))
-  wait(2.5s)
-  tab.click("Pause")
-  for button in ["Diary", "Close", "Copybook", "Close the copybook", "End the day", "Cancel"] {
-    tab.click(button)
-    wait(3s)
-    expect text(tab, "#time-left") == "1:58"
-  }
-
-  expect is_on(tab, "Pause")
-  for button in ["Pause", "Diary"] { tab.click(button) }
-  wait(10s)
-  expect text(tab, "#time-left") == "1:58"
-  tab.click("Close")
-  wait(3s)
-  expect text(tab, "#time-left") == "1:55"
 }

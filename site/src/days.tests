@@ -1,8 +1,7 @@
-// Page tests of what lasts: through an evening, a shower, a reload and a second tab.
+// Page tests of what lasts: through an evening, a shower, a reload and a hidden tab.
 import test_tabs { BrowserTab, css, wait }
 import ./playing {
-  diary_keys, end_day, is_on, label, open_later, open_park, open_saved, open_with, other_visit,
-  pack_up, part_before, pass, press_keys, save_in_other_tab, stone, swept_count, text, write,
+  diary_keys, label, open_later, open_park, open_with, pack_up, pass, stone, text, write,
 }
 
 with test_tabs
@@ -56,73 +55,6 @@ test "a reload keeps each finished sign, and not one that was half written" {
   expect text(tab, ".written") == "written 1×|written 0×" and label(tab, "D4") == "D4: bare"
 }
 
-test "two tabs that play at once both add to the practice, and an idle one follows" {
-  set_time_limit(120s)
-  (first, second, idle) = (open_park(), open_park(), open_park())
-  write(first, :gather, ["D4"])
-  wait(1s)
-  write(second, :gather, ["D4", "D3"])
-  wait(6s)
-  expect text(idle, "#sign-gather .written") == "written 3×"
-  first.reload()
-  expect text(first, "#sign-gather .written") == "written 3×"
-}
-
-test "the forecast is right when two tabs have played the same day" {
-  set_time_limit(120s)
-  tabs = [open_park(), open_park()]
-  for tab in tabs { tab.click(stone("D4")) }
-  for tab in tabs { pack_up(tab) }
-
-  wait(2s)
-  expect text(tabs[1], "#forecast") == "Tomorrow: Showery"
-  tabs[1].click("Next morning")
-  expect text(tabs[1], "header h2") == "Day 3 Showery"
-}
-
-test "the morning is as the evening says, whatever another tab has saved and whenever" {
-  set_time_limit(120s)
-  ((day_number, gathers), delay) = (each((1, 0), (1, 60), (5, 400)), each(0s, 2s))
-  key = each(other_visit, "diary")
-  tab = open_with([(key, part_before(1, 10))])
-  tab.click(stone("D4"))
-  pack_up(tab)
-  wait(delay)
-  save_in_other_tab(tab, day_number, gathers, key: key)
-  wait(2s - delay)
-  (forecast, reach) = (text(tab, "#forecast"), text(tab, "#reach"))
-
-  tab.click("Next morning")
-  (weather, swept) = (text(tab, "header h2 small"), swept_count(tab))
-  expect forecast == "Tomorrow: {weather}" and reach.starts_with("You'll have {swept} stones")
-}
-
-test "a tab stays paused while another finishes a sign" {
-  set_time_limit(120s)
-  (busy, paused) = (open_park(), open_park())
-  busy.click(stone("D4"))
-  paused.click("Pause")
-  wait(3s)
-  paused.click(stone("D4"))
-  wait(1s)
-  expect label(paused, "D4") == "D4: Gather, planned"
-}
-
-test "whatever is switched on outlasts another tab's save, and the clock's buttons last a day" {
-  set_time_limit(120s)
-  (has_begun, day_number) = (each(false, true), each(1, 4))
-  tab = open_park()
-  if has_begun { tab.click(stone("D4")) }
-  press_keys(tab, "p h 2")
-  save_in_other_tab(tab, day_number, 3)
-  for button in ["Pause", "Hurry", css("#sign-spring")] { expect is_on(tab, button) }
-
-  tab.click(stone("D3"))
-  end_day(tab)
-  tab.click("Next morning")
-  for button in ["Pause", "Hurry"] { expect not is_on(tab, button) }
-}
-
 test "practice reaches the next morning even if the browser can't save it" {
   tab = open_park()
   tab.set_storage_full(true)
@@ -169,11 +101,6 @@ test "a hidden tab saves what a watched one does, whenever it's hidden and at an
   wait(if button == "Hurry" { 4s } else { 8s })
   expect saved_texts(hidden) == saved_texts(watched)
   expect saved_texts(hidden).is_empty() == (button == "Pause")
-}
-
-test "a damaged count makes no sign dearer" {
-  tab = open_saved(`{"practice": {"counts": [["gather", -60]]}}`)
-  expect text(tab, "#sign-gather .cost") == "480 ml"
 }
 
 test "the diary lists each day, newest first, with the seals that were earned" {

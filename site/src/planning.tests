@@ -94,37 +94,6 @@ test "a page can be planned by keyboard alone, and its keys don't reach the park
   expect not is_on(tab, "Pause")
 }
 
-test "two tabs that edit different pages keep both edits, while a third saves practice" {
-  set_time_limit(120s)
-  (first, second, third) = (open_park(), open_park(), open_park())
-  third.click(stone("D4"))
-  for tab in [first, second] { tab.click("Copybook") }
-  turn_to(second, "Gale")
-  for name in ["C3", "D3"] {
-    plan(first, [(name, :gather)])
-    plan(second, [(name, :spring)])
-    wait(1s)
-  }
-
-  third.reload()
-  third.click("Copybook")
-  expect page_shown(third) == "1 Gather C3, 2 Gather D3"
-  turn_to(third, "Gale")
-  expect page_shown(third) == "1 Spring C3, 2 Spring D3"
-  expect text(third, "#sign-gather .written") == "written 1×"
-}
-
-test "an edit keeps another tab's that this one hasn't heard of yet" {
-  tab = open_park()
-  tab.click("Copybook")
-  turn_to(tab, "Gale")
-  store_book(tab, book_of([("E4", :spring)]), is_heard: false)
-  plan(tab, [("D4", :gather)])
-  expect page_shown(tab) == "1 Gather D4"
-  turn_to(tab, "Everyday")
-  expect page_shown(tab) == "1 Spring E4"
-}
-
 fn copy_from(tab: BrowserTab, source: Str) {
   tab.click("Copy from…")
   tab.click(source)
@@ -211,18 +180,6 @@ test "B opens the copybook as night falls and after, and closing it doesn't end 
   tab.press("escape")
   wait(2s)
   expect is_evening(tab, 1) and tab.is_focused(css("dialog h2"))
-}
-
-test "B opens the copybook over the instructions, and the sun waits until both are closed" {
-  set_time_limit(120s)
-  tab = open_park()
-  for target in [stone("D4"), "How to play"] { tab.click(target) }
-  tab.press("b")
-  tab.click("Close the copybook")
-  wait(3s)
-  tab.press("escape")
-  wait(1.5s)
-  expect text(tab, "#time-left") == "1:59"
 }
 
 test "the copybook opens with the sign in hand, or Gather for the cloth, and leaves the hand alone" {

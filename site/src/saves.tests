@@ -1,4 +1,4 @@
-// Page tests of a save that has been damaged.
+// Page tests of reading a save, which may have been damaged.
 import json
 import test_tabs { BrowserTab, css, wait }
 import ./playing {
@@ -61,6 +61,11 @@ test "a negative count is read as 0, and the others stay" {
   expect text(tab, "#sign-gather :is(.written, .cost)") == "written 0×|480 ml"
   expect text(tab, "#sign-spring :is(.written, .cost)") == "written 20×|450 ml"
   expect notices(tab) == about_practice
+}
+
+test "a damaged count makes no sign dearer" {
+  tab = open_saved(`{"practice": {"counts": [["gather", -60]]}}`)
+  expect text(tab, "#sign-gather .cost") == "480 ml"
 }
 
 test "text that can't be read at all starts a new game, and is kept" {

@@ -1,9 +1,11 @@
-// Page tests of tabs that save before they've heard of each other's saves.
+// Page tests of several tabs that share one save.
 import json
 import random
 import test_tabs { BrowserTab, css, wait }
 import ./playing {
-  diary_keys, end_day, open_park, open_with, save_in_other_tab, stone, swept_count, text,
+  diary_keys, end_day, is_on, label, open_later, open_park, open_with, other_visit, pack_up,
+  page_shown, part_before, plan, press_keys, save_in_other_tab, stone, store_book, swept_count,
+  text, turn_to, write,
 }
 import ./rules/fixtures { book_of, layout }
 import ./rules/kinds { Kind }
@@ -11,8 +13,146 @@ import ./rules/square
 
 with test_tabs
 
+test "a tab takes up another's save at once before its day begins, and otherwise the next morning" {
+  tab = open_park()
+  save_in_other_tab(tab, 2, 20, key: "diary/a")
+  expect text(tab, "header h2") == "Day 2 Sunny" and swept_count(tab) == 13
+  expect text(tab, "#sign-gather .written") == "written 20×"
+  tab.click(stone("D4"))
+  wait(3s)
+  save_in_other_tab(tab, 2, 30, key: "diary/b")
+  expect text(tab, "header h2") == "Day 2 Sunny"
+  expect text(tab, "#sign-gather .written") == "written 21×"
+  end_day(tab)
+  tab.click("Next morning")
+  expect text(tab, "header h2") == "Day 4 Breezy" and swept_count(tab) == 17
+  expect text(tab, "#sign-gather .written") == "written 51×"
+}
+
+test "two tabs that play at once both add to the practice, and an idle one catches up" {
+  set_time_limit(120s)
+  (first, second, idle) = (open_park(), open_park(), open_park())
+  write(first, :gather, ["D4"])
+  wait(1s)
+  write(second, :gather, ["D4", "D3"])
+  wait(6s)
+  expect text(idle, "#sign-gather .written") == "written 3×"
+  first.reload()
+  expect text(first, "#sign-gather .written") == "written 3×"
+}
+
+test "the forecast is right when two tabs have played the same day" {
+  set_time_limit(120s)
+  tabs = [open_park(), open_park()]
+  for tab in tabs { tab.click(stone("D4")) }
+  for tab in tabs { pack_up(tab) }
+
+  wait(2s)
+  expect text(tabs[1], "#forecast") == "Tomorrow: Showery"
+  tabs[1].click("Next morning")
+  expect text(tabs[1], "header h2") == "Day 3 Showery"
+}
+
+test "the morning is as the evening says, whatever another tab has saved and whenever" {
+  set_time_limit(120s)
+  ((day_number, gathers), delay) = (each((1, 0), (1, 60), (5, 400)), each(0s, 2s))
+  key = each(other_visit, "diary")
+  tab = open_with([(key, part_before(1, 10))])
+  tab.click(stone("D4"))
+  pack_up(tab)
+  wait(delay)
+  save_in_other_tab(tab, day_number, gathers, key: key)
+  wait(2s - delay)
+  (forecast, reach) = (text(tab, "#forecast"), text(tab, "#reach"))
+
+  tab.click("Next morning")
+  (weather, swept) = (text(tab, "header h2 small"), swept_count(tab))
+  expect forecast == "Tomorrow: {weather}" and reach.starts_with("You'll have {swept} stones")
+}
+
+test "a tab stays paused while another finishes a sign" {
+  set_time_limit(120s)
+  (busy, paused) = (open_park(), open_park())
+  busy.click(stone("D4"))
+  paused.click("Pause")
+  wait(3s)
+  paused.click(stone("D4"))
+  wait(1s)
+  expect label(paused, "D4") == "D4: Gather, planned"
+}
+
+test "whatever is switched on outlasts another tab's save, and the clock's buttons last a day" {
+  set_time_limit(120s)
+  (has_begun, day_number) = (each(false, true), each(1, 4))
+  tab = open_park()
+  if has_begun { tab.click(stone("D4")) }
+  press_keys(tab, "p h 2")
+  save_in_other_tab(tab, day_number, 3)
+  for button in ["Pause", "Hurry", css("#sign-spring")] { expect is_on(tab, button) }
+
+  tab.click(stone("D3"))
+  end_day(tab)
+  tab.click("Next morning")
+  for button in ["Pause", "Hurry"] { expect not is_on(tab, button) }
+}
+
+test "another tab's save switches Write over off only if it brings a new morning" {
+  tab = open_later(1, 0)
+  tab.press("o")
+  save_in_other_tab(tab, 1, 1)
+  expect is_on(tab, "Write over") and text(tab, "#sign-gather .written") == "written 1×"
+  save_in_other_tab(tab, 2, 1)
+  expect not is_on(tab, "Write over")
+}
+
+test "two tabs that edit different pages keep both edits, while a third saves practice" {
+  set_time_limit(120s)
+  (first, second, third) = (open_park(), open_park(), open_park())
+  third.click(stone("D4"))
+  for tab in [first, second] { tab.click("Copybook") }
+  turn_to(second, "Gale")
+  for name in ["C3", "D3"] {
+    plan(first, [(name, :gather)])
+    plan(second, [(name, :spring)])
+    wait(1s)
+  }
+
+  third.reload()
+  third.click("Copybook")
+  expect page_shown(third) == "1 Gather C3, 2 Gather D3"
+  turn_to(third, "Gale")
+  expect page_shown(third) == "1 Spring C3, 2 Spring D3"
+  expect text(third, "#sign-gather .written") == "written 1×"
+}
+
+test "an edit keeps another tab's that this one hasn't heard of yet" {
+  tab = open_park()
+  tab.click("Copybook")
+  turn_to(tab, "Gale")
+  store_book(tab, book_of([("E4", :spring)]), is_heard: false)
+  plan(tab, [("D4", :gather)])
+  expect page_shown(tab) == "1 Gather D4"
+  turn_to(tab, "Everyday")
+  expect page_shown(tab) == "1 Spring E4"
+}
+
+test "signs that there was no room for are saved with the next, whatever another tab has saved" {
+  set_time_limit(120s)
+  tab = open_park()
+  tab.set_storage_full(true)
+  tab.click(stone("D4"))
+  wait(3s)
+  expect tab.has_text(css("body"), "Your changes couldn't be saved on this device.")
+  tab.set_storage_full(false)
+  save_in_other_tab(tab, 1, 5)
+  tab.click(stone("D3"))
+  wait(3s)
+  tab.reload()
+  expect text(tab, "#sign-gather .written") == "written 7×"
+}
+
 // A real tab works on its own copy of the storage, and hears of the others' writes a little later.
-// Here each has a browser to itself, and hears nothing until `exchange`.
+// So below, each has a browser to itself, and hears nothing until `exchange`.
 type Tabs { all: List<BrowserTab>, agreed: Map<Text, Text> }
 
 fn open_tabs(count: Int, stored: [(Str, Text)]) -> Tabs {
@@ -77,21 +217,6 @@ test "a tab that mends another's damaged part costs it none of the signs that it
   tabs.exchange()
   tabs.all[1].reload()
   expect text(tabs.all[1], "#sign-gather .written") == "written 3×"
-}
-
-test "signs that there was no room for are saved with the next, whatever another tab has saved" {
-  set_time_limit(120s)
-  tab = open_park()
-  tab.set_storage_full(true)
-  tab.click(stone("D4"))
-  wait(3s)
-  expect tab.has_text(css("body"), "Your changes couldn't be saved on this device.")
-  tab.set_storage_full(false)
-  save_in_other_tab(tab, 1, 5)
-  tab.click(stone("D3"))
-  wait(3s)
-  tab.reload()
-  expect text(tab, "#sign-gather .written") == "written 7×"
 }
 
 // The whole layout, from the middle outward.
@@ -181,20 +306,4 @@ test "every sign and day is saved once and in order, whatever three tabs do unhe
 
     expect listed.is_empty()
   }
-}
-
-test "a tab takes up another's save at once before its day begins, and otherwise the next morning" {
-  tab = open_park()
-  save_in_other_tab(tab, 2, 20, key: "diary/a")
-  expect text(tab, "header h2") == "Day 2 Sunny" and swept_count(tab) == 13
-  expect text(tab, "#sign-gather .written") == "written 20×"
-  tab.click(stone("D4"))
-  wait(3s)
-  save_in_other_tab(tab, 2, 30, key: "diary/b")
-  expect text(tab, "header h2") == "Day 2 Sunny"
-  expect text(tab, "#sign-gather .written") == "written 21×"
-  end_day(tab)
-  tab.click("Next morning")
-  expect text(tab, "header h2") == "Day 4 Breezy" and swept_count(tab) == 17
-  expect text(tab, "#sign-gather .written") == "written 51×"
 }

@@ -1,8 +1,8 @@
 // Page tests of writing one sign over another.
 import test_tabs { wait }
 import ./playing {
-  end_day, is_on, label, open_later, open_park, page_shown, pass, press_keys, save_in_other_tab,
-  stone, store_book, text, turn_to, works, write,
+  end_day, is_on, label, open_park, page_shown, pass, press_keys, stone, store_book, text, turn_to,
+  works, write,
 }
 import ./rules/fixtures { book_of }
 
@@ -86,15 +86,6 @@ test "writing over a followed entry changes today's arrangement, and not the pag
   expect works(tab, "D4", "Gather") and text(tab, ".written") == "written 4×|written 1×"
   tab.press("b")
   expect page_shown(tab) == "1 Gather D4, 2 Gather C4"
-}
-
-test "another tab's save switches Write over off only if it brings a new morning" {
-  tab = open_later(1, 0)
-  tab.press("o")
-  save_in_other_tab(tab, 1, 1)
-  expect is_on(tab, "Write over") and text(tab, "#sign-gather .written") == "written 1×"
-  save_in_other_tab(tab, 2, 1)
-  expect not is_on(tab, "Write over")
 }
 
 test "a stone's label names both signs while the request waits behind a rewrite and a bare stone" {
