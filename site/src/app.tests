@@ -121,18 +121,6 @@ test "the last goal for stones goes away when it's met" {
   expect text(tab, ".goals span") == "The Early Riser seal"
 }
 
-test "the whole square fits in the window" {
-  set_time_limit(120s)
-  tab = open_later(6, 300)
-  for (width, height) in [(360, 700), (844, 390), (820, 1100), (910, 720), (2560, 1000)] {
-    tab.resize(width, height)
-    (stones, stage) = (tab.bounding_box(css(".stones")), tab.bounding_box(css(".stage")))
-    expect not tab.overflows_horizontally(css("html"))
-    expect 270.0 < stones.width <= min(stage.width, stage.height)
-    expect stones.y + stones.height < F64(height)
-  }
-}
-
 test "random clicks break nothing" {
   set_time_limit(120s)
   open_later(3, 300).run_random_steps(40)

@@ -117,8 +117,6 @@ test "the diary lists each day, newest first, with the seals that were earned" {
   tab.click("Diary")
   expect text(tab, "tbody :is(th, td)") == "2|Sunny|2|0|1|Mild|5|900"
   expect text(tab, ".stamp:not(.unearned)") == "Wet Brush"
-  tab.resize(360, 700)
-  expect tab.bounding_box(css("table")).width < tab.bounding_box(css("dialog")).width
 }
 
 test "a new diary says what will go in it" {

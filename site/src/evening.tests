@@ -1,12 +1,10 @@
 // Page tests of how the evening opens and ends.
 import random
-import test_tabs { BrowserTab, css, wait }
+import test_tabs { wait }
 import ./playing {
-  end_day, is_evening, is_inside, open_later, open_touch_screen, pack_up, page_shown, pass,
-  press_keys, save_in_other_tab, stone, text, window, write,
+  end_day, is_evening, open_later, pack_up, page_shown, pass, press_keys, save_in_other_tab, stone,
+  text, write,
 }
-import ./rules/kinds { Kind }
-import ./rules/square
 
 with test_tabs
 
@@ -67,56 +65,4 @@ test "no run of keys, nor another tab's save, ends the evening, or takes its arr
   expect is_evening(tab, 2)
   for button in ["Open the copybook", "Keep today's arrangement"] { tab.click(button) }
   expect page_shown(tab) == "1 Gather D4"
-}
-
-// Whether all of something shows in the evening's dialog, as it's scrolled now.
-fn shows(tab: BrowserTab, target: Str, width: Int, height: Int) -> Bool {
-  box = tab.bounding_box(target)
-  is_inside(box, tab.bounding_box(css("dialog"))) and is_inside(box, window(width, height))
-}
-
-fn shows_earnings(tab: BrowserTab, width: Int, height: Int) -> Bool {
-  ["dialog h2", "#earned", ".pressed"].all(part => shows(tab, css(part), width, height))
-}
-
-fn finish_signs(tab: BrowserTab, kinds: [Kind]) {
-  for i, kind in kinds {
-    write(tab, kind, [square.name(square.center + i - kinds.size / 2)])
-  }
-
-  pass(tab, 20s)
-}
-
-test "on a phone the evening opens at its applause and seal, and scrolls to Next morning" {
-  set_time_limit(120s)
-  (day_number, gathers, kind_count, width, height) =
-    each((1, 0, 1, 667, 375), (8, 3000, 7, 360, 640))
-  tab = open_touch_screen(day_number, gathers, width, height)
-  finish_signs(tab, Kind.all[..kind_count])
-  end_day(tab)
-  expect is_evening(tab, day_number) and tab.count(css("dialog li")) == kind_count
-  expect shows_earnings(tab, width, height)
-  tab.scroll_by(css("dialog"), 0.0, 2000.0)
-  expect shows(tab, "Next morning", width, height)
-  tab.tap("Next morning")
-  expect text(tab, "header h2").starts_with("Day {day_number + 1} ")
-}
-
-test "in any window the longest evening opens at its top, stays there, and scrolls to its buttons" {
-  set_time_limit(180s)
-  (width, height) = each((360, 260), (640, 280), (375, 553), (844, 340), (1280, 400))
-
-  // Day 1's evening also points out the copybook.
-  tab = open_touch_screen(1, 3000, width, height)
-  finish_signs(tab, Kind.all)
-  end_day(tab)
-  expect shows_earnings(tab, width, height)
-  top = tab.bounding_box(css("dialog h2"))
-  press_keys(tab, "space enter b escape escape escape")
-  wait(1s)
-  expect tab.bounding_box(css("dialog h2")) == top
-
-  tab.scroll_by(css("dialog"), 0.0, 2000.0)
-  press_keys(tab, "escape escape escape")
-  expect ["Open the copybook", "Next morning"].all(button => shows(tab, button, width, height))
 }

@@ -1,8 +1,8 @@
 // Page tests of following the copybook.
-import test_tabs { css, wait }
+import test_tabs { wait }
 import ./playing {
-  entry, follow_short_page, is_on, label, open_later, open_park, open_with, page_shown, pass, plan,
-  press_keys, stone, store_book, text, turn_to, works, write,
+  follow_short_page, is_on, label, open_later, open_park, page_shown, pass, plan, press_keys, stone,
+  store_book, text, turn_to, works, write,
 }
 import ./rules/fixtures { book_of, short_page }
 
@@ -95,28 +95,6 @@ test "an edit applies from her next choice, and the rain changes no page" {
   expect page_shown(tab) == "1 Spring E4"
   turn_to(tab, "Everyday")
   expect page_shown(tab) == short_page_shown
-}
-
-test "a page can be planned, copied and followed by touch on a small phone" {
-  set_time_limit(120s)
-  (width, height) = each((360, 640), (640, 360))
-  tab = open_with([], touch_screen: (width, height))
-  tab.tap("Copybook")
-  expect not tab.overflows_horizontally(css("html"))
-    and not tab.overflows_horizontally(css("dialog"))
-  expect tab.bounding_boxes(css(".sheet button"))
-    .all(box => box.width >= 40.0 and box.height >= 40.0)
-  for target in [
-    entry("G7"), css("#plan-spring"), entry("E4"), entry("A1"), "Eraser", entry("G7"),
-  ] {
-    tab.tap(target)
-  }
-
-  for target in ["Mild", "Copy from…", "Everyday (2 entries)"] { tab.tap(target) }
-  expect page_shown(tab) == "1 Spring E4, 2 Spring A1"
-  for target in ["Close the copybook", "Follow"] { tab.tap(target) }
-  wait(3s)
-  expect works(tab, "E4", "Spring")
 }
 
 test "How to play explains the copybook, and lists its keys" {

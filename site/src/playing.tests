@@ -1,6 +1,6 @@
 // Steps that the page tests share.
 import json
-import test_tabs { BoundingBox, BrowserTab, css, open_blank_tab, wait }
+import test_tabs { BrowserTab, css, open_blank_tab, wait }
 import ./rules/copybook { Copybook }
 import ./rules/diary { Diary, Line }
 import ./rules/fixtures { at, book_of, practiced, short_page }
@@ -153,15 +153,4 @@ pub fn pass(tab: BrowserTab, time: Duration) {
   tab.hide()
   wait(time)
   tab.show()
-}
-
-pub fn is_inside(box: BoundingBox, outer: BoundingBox) -> Bool {
-  outer.x <= box.x
-    and box.x + box.width <= outer.x + outer.width
-    and outer.y <= box.y
-    and box.y + box.height <= outer.y + outer.height
-}
-
-pub fn window(width: Int, height: Int) -> BoundingBox {
-  BoundingBox { x: 0.0, y: 0.0, width: F64(width), height: F64(height) }
 }
