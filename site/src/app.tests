@@ -4,7 +4,7 @@ import ./playing { label, open_later, open_park, stone, text, write }
 with test_tabs
 
 test "a sign is written, works, stops and vanishes" {
-  set_time_limit(120s)
+  set_time_limit(120s)  // It paints a sign's whole life.
   tab = open_park()
   expect label(tab, "D4") == "D4: bare" and label(tab, "A1") == "A1: under leaves"
   tab.click(stone("D4"))
@@ -19,7 +19,6 @@ test "a sign is written, works, stops and vanishes" {
 }
 
 test "the panel shows what two Gathers cost, draw and teach" {
-  set_time_limit(120s)
   tab = open_park()
   expect text(tab, "#water") == "5,000 ml" and text(tab, "#sign-gather .cost") == "480 ml"
   write(tab, :gather, ["D4", "D3"])
@@ -35,7 +34,7 @@ test "the panel shows what two Gathers cost, draw and teach" {
 }
 
 test "a Spring refills the bucket, but only while it works" {
-  set_time_limit(120s)
+  set_time_limit(120s)  // It paints a sign's whole life.
   tab = open_park()
   write(tab, :spring, ["D4"])
   wait(1s)
@@ -47,7 +46,6 @@ test "a Spring refills the bucket, but only while it works" {
 }
 
 test "the sixth finished sign teaches Canopy" {
-  set_time_limit(120s)
   tab = open_park()
   write(tab, :gather, ["D4", "D3", "C3", "C4", "C5"])
   wait(12s)
@@ -90,7 +88,6 @@ test "pointing at a sign says what it's doing" {
 }
 
 test "a Pupil waits for applause, and then its helper keeps the signs alive" {
-  set_time_limit(120s)
   tab = open_later(1, 14)
   tab.set_frame_rate(1)
   write(tab, :pupil, ["D4"])
@@ -122,6 +119,6 @@ test "the last goal for stones goes away when it's met" {
 }
 
 test "random clicks break nothing" {
-  set_time_limit(120s)
+  set_time_limit(120s)  // It takes 40 steps, and some are reloads.
   open_later(3, 300).run_random_steps(40)
 }

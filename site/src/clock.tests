@@ -47,7 +47,6 @@ test "the sun waits while the instructions are open" {
 }
 
 test "B opens the copybook over the instructions, and the sun waits until both are closed" {
-  set_time_limit(120s)
   tab = open_park()
   for target in [stone("D4"), "How to play"] { tab.click(target) }
   tab.press("b")

@@ -7,7 +7,7 @@ import ./playing {
 with test_tabs
 
 test "evening adds up the day, and the next morning has only the practice" {
-  set_time_limit(120s)
+  set_time_limit(120s)  // It paints a whole day.
   tab = open_later(1, 9)
   tab.set_frame_rate(1)
   write(tab, :gather, ["D4"])
@@ -32,7 +32,6 @@ test "evening adds up the day, and the next morning has only the practice" {
 }
 
 test "a shower takes the signs and leaves the practice" {
-  set_time_limit(120s)
   tab = open_later(3, 0)
   tab.set_frame_rate(1)
   tab.click(stone("D4"))
@@ -85,7 +84,7 @@ fn saved_texts(tab: BrowserTab) -> List<Text> {
 }
 
 test "a hidden tab saves what a watched one does, whenever it's hidden and at any speed" {
-  set_time_limit(120s)
+  set_time_limit(120s)  // It paints two tabs.
   (delay, button) = (each(0s, 2s), each("Mute", "Hurry", "Pause"))
   (hidden, watched) = (open_park(), open_with([], browser: "other"))
   for tab in [watched, hidden] {

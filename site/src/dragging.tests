@@ -86,7 +86,7 @@ fn write_and_wipe(tab: BrowserTab, gesture: fn()) -> List<Text> {
 }
 
 test "a drag does just what one click on each of its stones would, and leaves them usable" {
-  set_time_limit(120s)
+  set_time_limit(120s)  // It reads the whole page after each of four gestures.
   names = each("D4", "D4 D3 C3", "D4 D3 C3 C4 D4", "D4 D3 C3 D3")
   pointer = each(Pointer.mouse, Pointer.finger)
   tab = open_park()
@@ -130,7 +130,6 @@ test "a pinch presses no stone" {
 }
 
 test "a drag over faint signs wipes them with the cloth, and asks for signs with the brush" {
-  set_time_limit(120s)
   (key, state) = each(("c", "bare"), ("2", "Spring, planned"))
   tab = follow_short_page()
   press_keys(tab, "p {key}")
@@ -140,7 +139,6 @@ test "a drag over faint signs wipes them with the cloth, and asks for signs with
 }
 
 test "on a small phone, a tap or a drag writes over signs, and the drag leaves the gaps" {
-  set_time_limit(120s)
   (width, height) = each((360, 640), (640, 360))
   tab = open_with([], touch_screen: (width, height))
   for name in ["C3", "E3", "D5"] { tab.tap(stone(name)) }
@@ -167,7 +165,6 @@ test "a drag from under leaves plans bare stones, and a drag never changes a pla
 }
 
 test "a drag does nothing under a dialog that opens during it" {
-  set_time_limit(120s)
   tab = open_later(8, 3000)
   tab.click("Pause")
   hold(tab, path_over(tab, "A5 B5"))
@@ -181,7 +178,6 @@ test "a drag does nothing under a dialog that opens during it" {
 const fifth_row = ["A5", "B5", "C5", "D5", "E5", "F5", "G5"]
 
 test "a jump along a row plans each of its stones, and she writes them in that order" {
-  set_time_limit(120s)
   names = if each(true, false) { fifth_row.list() } else { fifth_row.reversed() }
   tab = open_later(8, 3000)
   tab.click("Pause")
@@ -195,7 +191,6 @@ test "a jump along a row plans each of its stones, and she writes them in that o
 }
 
 test "a jump from a sign rewrites the signs on its way and leaves the gaps, and the cloth wipes them" {
-  set_time_limit(120s)
   tab = open_later(8, 3000)
   write(tab, :gather, ["A5", "C5", "G5"])
   pass(tab, 5s)
@@ -232,7 +227,7 @@ fn aftermath(tab: BrowserTab) -> List<Text> {
 }
 
 test "a quick drag by mouse or finger does what a slow one does, with any tool and on any path" {
-  set_time_limit(240s)
+  set_time_limit(240s)  // It paints three tabs, and one drag has 48 moves.
   (seed, keys, start) = each((1, "2", "D3"), (2, "2", "D4"), (3, "o 2", "C5"), (4, "c", "E3"))
   var rng = random.new(seed)
   var outcomes = List<List<Text>>(), path = List<Pixel>()

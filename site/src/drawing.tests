@@ -29,7 +29,7 @@ fn strokes_shown(tab: BrowserTab, name: Str) -> List<Bool> {
 }
 
 test "strokes appear on the stone that was clicked, and vanish one at a time" {
-  set_time_limit(120s)
+  set_time_limit(120s)  // It paints a sign's whole life.
   tab = open_park()
   wait(1s)
   expect strokes_shown(tab, "E3") == [false, false, false]
@@ -47,7 +47,7 @@ test "strokes appear on the stone that was clicked, and vanish one at a time" {
 }
 
 test "a gauge is as long as the time that's left, and turns red near the end" {
-  set_time_limit(120s)
+  set_time_limit(120s)  // It paints a sign's whole life.
   tab = open_park()
   write_and_leave(tab, :spring, ["D4"])
   expect test_tabs.becomes_true(40s, () => label(tab, "D4") == "D4: Spring, dries in 20 s")
@@ -102,7 +102,6 @@ test "a Gather brings three people to the square, and they leave when it's wiped
 }
 
 test "an open entry is a faint tint, unlike a request, and goes when Follow is switched off" {
-  set_time_limit(120s)
   tab = open_park()
   store_book(tab, book_of([("C3", :spring), ("E3", :spring)]))
   press_keys(tab, "p f")
@@ -119,7 +118,7 @@ test "an open entry is a faint tint, unlike a request, and goes when Follow is s
 }
 
 test "a sign that's to come is a badge, and none of its ink shows until the old sign is cleared" {
-  set_time_limit(120s)
+  set_time_limit(120s)  // It reads the canvas back many times.
   tab = open_park()
   write_and_leave(tab, :gather, ["D4"])
   wait(5s)
@@ -142,7 +141,6 @@ test "a sign that's to come is a badge, and none of its ink shows until the old 
 }
 
 test "with Write over on, pointing at a sign shows what the chosen one would touch" {
-  set_time_limit(120s)
   tab = open_later(1, 6)
   write(tab, :gather, ["D4"])
   wait(3s)

@@ -9,7 +9,6 @@ import ./playing {
 with test_tabs
 
 test "Escape closes the copybook and leaves the evening, and the keyboard finds the next morning" {
-  set_time_limit(120s)
   tab = open_later(2, 20)
   write(tab, :gather, ["D4", "C4"])
   pass(tab, 5s)
@@ -26,7 +25,6 @@ test "Escape closes the copybook and leaves the evening, and the keyboard finds 
 }
 
 test "Enter on a stone through dusk, and then Space, leave the evening as it is" {
-  set_time_limit(120s)
   tab = open_later(2, 0)
   tab.press_in(stone("D4"), "enter")
   pass(tab, 118s)
@@ -44,7 +42,7 @@ test "Enter on a stone through dusk, and then Space, leave the evening as it is"
 const stray_keys = "escape escape enter space b 1 r w c o f p h up left backspace"
 
 test "no run of keys, nor another tab's save, ends the evening, or takes its arrangement" {
-  set_time_limit(180s)
+  set_time_limit(180s)  // It reads the page after each of 40 keys.
   var rng = random.new(each(1..=3))
   tab = open_later(2, 20)
   tab.set_frame_rate(1)

@@ -11,7 +11,7 @@ with test_tabs
 const short_page_shown = "1 Gather D4, 2 Gather A1, 3 Spring D3, 4 Gather C4"
 
 test "a page is planned and followed until evening, and the next morning waits" {
-  set_time_limit(120s)
+  set_time_limit(120s)  // It plays a whole day.
   tab = open_park()
   tab.click("Follow")
   expect text(tab, ".caption").starts_with("Today's page has no sign on a swept stone.")
@@ -45,7 +45,6 @@ test "a page is planned and followed until evening, and the next morning waits" 
 }
 
 test "requests go before the page, and don't change it" {
-  set_time_limit(120s)
   tab = follow_short_page()
   wait(1s)
   write(tab, :spring, ["C4"])
@@ -61,7 +60,6 @@ test "requests go before the page, and don't change it" {
 }
 
 test "a faint sign that's wiped stays away until Follow is switched on afresh" {
-  set_time_limit(120s)
   tab = follow_short_page()
   wait(1s)
   for target in ["Cloth", stone("D3")] { tab.click(target) }
@@ -76,7 +74,6 @@ test "a faint sign that's wiped stays away until Follow is switched on afresh" {
 }
 
 test "an edit applies from her next choice, and the rain changes no page" {
-  set_time_limit(120s)
   tab = open_later(3, 0)
   store_book(tab, book_of(short_page))
   tab.press("f")

@@ -13,7 +13,6 @@ const titles: List<Text> = [
 ]
 
 test "an old save opens with eight empty pages and no notice" {
-  set_time_limit(120s)
   tab = open_saved(`{"practice": {"counts": [["gather", 500]]}, "days": []}`)
   expect text(tab, "#sign-gather .written") == "written 500×" and tab.count(css(".toast")) == 0
   tab.click("Copybook")
@@ -25,7 +24,6 @@ test "an old save opens with eight empty pages and no notice" {
 }
 
 test "entries are added, changed and erased, and outlast a reload" {
-  set_time_limit(120s)
   tab = open_park()
   tab.click("Copybook")
   expect tab.is_disabled(css("#plan-canopy"))
@@ -47,7 +45,6 @@ test "entries are added, changed and erased, and outlast a reload" {
 }
 
 test "the copybook opens at today's page, and the sun waits" {
-  set_time_limit(120s)
   tab = open_later(2, 0)
   tab.click(stone("D4"))
   tab.press("b")
@@ -78,7 +75,6 @@ test "a weather's page shows the best day in that weather" {
 }
 
 test "a page can be planned by keyboard alone, and its keys don't reach the park" {
-  set_time_limit(120s)
   tab = open_park()
   press_keys(tab, "b tab left")
   expect text(tab, "[role=tab][aria-selected=true]") == "Gale"
@@ -100,7 +96,6 @@ fn copy_from(tab: BrowserTab, source: Str) {
 }
 
 test "a page is copied onto an empty one unasked, and cleared only if the player agrees" {
-  set_time_limit(120s)
   edited = "1 Spring D4, 2 Spring D3, 3 Gather C4, 4 Gather E4"
   tab = open_park()
   store_book(tab, book_of([("D4", :spring), ("D3", :spring), ("C4", :gather), ("E4", :gather)]))
@@ -124,7 +119,6 @@ test "a page is copied onto an empty one unasked, and cleared only if the player
 }
 
 test "each way to replace a page asks first, even if another tab has only just filled it" {
-  set_time_limit(120s)
   way = each("Clear", "Keep today's arrangement", "Copy from…")
   tab = open_park()
   tab.click("Copybook")
@@ -145,7 +139,6 @@ test "each way to replace a page asks first, even if another tab has only just f
 }
 
 test "the first evening points out the copybook, where the day's arrangement can be kept" {
-  set_time_limit(120s)
   tab = open_park()
   write(tab, :gather, ["E4"])
   write(tab, :spring, ["D4"])
@@ -168,7 +161,6 @@ test "the first evening points out the copybook, where the day's arrangement can
 }
 
 test "B opens the copybook as night falls and after, and closing it doesn't end the evening" {
-  set_time_limit(120s)
   tab = open_park()
   tab.click(stone("D4"))
   pack_up(tab)

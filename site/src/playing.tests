@@ -1,4 +1,7 @@
 // Steps that the page tests share.
+//
+// Stet gives each run of a test 30 seconds, and painting the canvas in Chromium is slow. So a test
+// that can take near a third of that sets a longer limit, for slower machines, and says why.
 import json
 import test_tabs { BrowserTab, css, open_blank_tab, wait }
 import ./rules/copybook { Copybook }
@@ -22,7 +25,7 @@ pub fn open_with(
   for (key, value) in stored { tab.store(:local, key, value) }
   tab.visit("/")
 
-  // Painting is most of a test's time.
+  // Fewer frames make a wait quicker.
   tab.set_frame_rate(if touch_screen is none { 4 } else { 1 })
   tab
 }

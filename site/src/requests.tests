@@ -17,7 +17,6 @@ fn fetch_water_at(time: Duration) -> BrowserTab {
 }
 
 test "a request comes back when the helper who took it over loses their Pupil" {
-  set_time_limit(120s)
   tab = fetch_water_at(55s)
   tab.click(stone("D3"))
   wait(11s)
@@ -26,7 +25,6 @@ test "a request comes back when the helper who took it over loses their Pupil" {
 }
 
 test "a sign that a helper began unasked isn't handed on" {
-  set_time_limit(120s)
   tab = fetch_water_at(55s)
   wait(11s)
   expect label(tab, "D3") == "D3: Gather, stopped"
@@ -34,7 +32,6 @@ test "a sign that a helper began unasked isn't handed on" {
 }
 
 test "a request that a helper finishes isn't written again" {
-  set_time_limit(120s)
   tab = fetch_water_at(26s)
   tab.click(stone("D3"))
   wait(19s)

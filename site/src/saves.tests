@@ -45,7 +45,6 @@ test "a broken diary line costs only that line" {
 }
 
 test "a count that's too large is read as a billion, and the day can be played" {
-  set_time_limit(120s)
   tab = open_saved(huge_count)
   expect text(tab, "header h2") == "Day 1 Mild" and swept_count(tab) == 49
   expect text(tab, "#sign-gather :is(.written, .cost)") == "written 1,000,000,000×|160 ml"
@@ -80,7 +79,6 @@ test "text that can't be read at all starts a new game, and is kept" {
 test "a first visit has no notice" { expect open_park().count(css(".toast")) == 0 }
 
 test "the notice names both parts, and stays through a save and a night until it's dismissed" {
-  set_time_limit(120s)
   tab = open_saved(broken_line.replace("500", "-1"))
   tab.click(stone("D4"))
   wait(3s)
@@ -95,7 +93,6 @@ test "the notice names both parts, and stays through a save and a night until it
 }
 
 test "damage that comes while the page is open is told once, and its text outlasts later saves" {
-  set_time_limit(120s)
   (save, notice, key) = each(
     (broken_line, about_diary, "diary.replaced"),
     (broken_line.replace(`"mild"}`, `"mi`), about_diary, "diary.replaced"),
@@ -116,7 +113,6 @@ test "damage that comes while the page is open is told once, and its text outlas
 }
 
 test "damage to what a visit saved is told until the next save, and costs no other entry" {
-  set_time_limit(120s)
   is_over = each(false, true)
   tab = open_saved(sound_part)
   write(tab, :gather, ["D4"])
@@ -140,7 +136,6 @@ test "damage to what a visit saved is told until the next save, and costs no oth
 }
 
 test "an open page saves again all that has become unreadable, however often that happens" {
-  set_time_limit(120s)
   tab = open_saved(broken_line.replace(`{"weather": "mild"}, `, ""))
   for target in [stone("D4"), "Hurry"] { tab.click(target) }
   wait(1s)
@@ -164,7 +159,6 @@ test "an open page saves again all that has become unreadable, however often tha
 }
 
 test "a part that's ruined again as soon as it's mended is still saved again" {
-  set_time_limit(120s)
   tab = open_saved(`{"days": []}`)
   tab.store(:local, "diary/another", `{"practice": {"counts": [["gather", 500]]}}`)
   for key in ["diary/another", "diary/another.mended"] {
@@ -178,7 +172,6 @@ test "a part that's ruined again as soon as it's mended is still saved again" {
 }
 
 test "a part that can't be read at all isn't said to cost the rest of the save" {
-  set_time_limit(120s)
   tab = open_saved(sound_part)
   tab.store(:local, "diary/another", "not a diary")
   tab.reload()
@@ -194,7 +187,6 @@ test "the largest numbers that a diary line can hold stop nothing" {
 }
 
 test "a damaged entry of the copybook costs only that entry, and is told of until the next save" {
-  set_time_limit(120s)
   tab = open_saved(sound_part)
   tab.click("Copybook")
   plan(tab, short_page)
@@ -217,7 +209,6 @@ test "a damaged entry of the copybook costs only that entry, and is told of unti
 }
 
 test "damage to the copybook while it's open is told once, and its text outlasts later edits" {
-  set_time_limit(120s)
   is_heard = each(true, false)
   tab = open_park()
   tab.click("Copybook")

@@ -30,7 +30,7 @@ test "a tab takes up another's save at once before its day begins, and otherwise
 }
 
 test "two tabs that play at once both add to the practice, and an idle one catches up" {
-  set_time_limit(120s)
+  set_time_limit(120s)  // It paints three tabs.
   (first, second, idle) = (open_park(), open_park(), open_park())
   write(first, :gather, ["D4"])
   wait(1s)
@@ -42,7 +42,7 @@ test "two tabs that play at once both add to the practice, and an idle one catch
 }
 
 test "the forecast is right when two tabs have played the same day" {
-  set_time_limit(120s)
+  set_time_limit(120s)  // It paints two tabs.
   tabs = [open_park(), open_park()]
   for tab in tabs { tab.click(stone("D4")) }
   for tab in tabs { pack_up(tab) }
@@ -54,7 +54,6 @@ test "the forecast is right when two tabs have played the same day" {
 }
 
 test "the morning is as the evening says, whatever another tab has saved and whenever" {
-  set_time_limit(120s)
   ((day_number, gathers), delay) = (each((1, 0), (1, 60), (5, 400)), each(0s, 2s))
   key = each(other_visit, "diary")
   tab = open_with([(key, part_before(1, 10))])
@@ -71,7 +70,6 @@ test "the morning is as the evening says, whatever another tab has saved and whe
 }
 
 test "a tab stays paused while another finishes a sign" {
-  set_time_limit(120s)
   (busy, paused) = (open_park(), open_park())
   busy.click(stone("D4"))
   paused.click("Pause")
@@ -82,7 +80,6 @@ test "a tab stays paused while another finishes a sign" {
 }
 
 test "whatever is switched on outlasts another tab's save, and the clock's buttons last a day" {
-  set_time_limit(120s)
   (has_begun, day_number) = (each(false, true), each(1, 4))
   tab = open_park()
   if has_begun { tab.click(stone("D4")) }
@@ -106,7 +103,7 @@ test "another tab's save switches Write over off only if it brings a new morning
 }
 
 test "two tabs that edit different pages keep both edits, while a third saves practice" {
-  set_time_limit(120s)
+  set_time_limit(120s)  // It paints three tabs.
   (first, second, third) = (open_park(), open_park(), open_park())
   third.click(stone("D4"))
   for tab in [first, second] { tab.click("Copybook") }
@@ -137,7 +134,6 @@ test "an edit keeps another tab's that this one hasn't heard of yet" {
 }
 
 test "signs that there was no room for are saved with the next, whatever another tab has saved" {
-  set_time_limit(120s)
   tab = open_park()
   tab.set_storage_full(true)
   tab.click(stone("D4"))
@@ -184,7 +180,6 @@ fn old_save(counts: Str) -> Text {
 }
 
 test "two tabs that each finish a Gather at the same instant add two to an old save" {
-  set_time_limit(120s)
   var tabs = open_tabs(2, [("diary", old_save(`["gather",500]`))])
   for tab in tabs.all {
     expect text(tab, "header h2") == "Day 5 Overcast" and tab.count(css(".toast")) == 0
@@ -205,7 +200,6 @@ test "two tabs that each finish a Gather at the same instant add two to an old s
 }
 
 test "a tab that mends another's damaged part costs it none of the signs that it saves meanwhile" {
-  set_time_limit(120s)
   var tabs = open_tabs(2, [])
   tabs.all[0].click(stone("D4"))
   wait(3s)
@@ -229,7 +223,7 @@ fn full_book() -> Text {
 }
 
 test "two hidden tabs that follow a full page save both days and all 326 signs" {
-  set_time_limit(120s)
+  set_time_limit(120s)  // It plays two whole days on a full square.
   counts = Kind.all.map(kind => "[\"{kind.name}\",300]").join(",")
   var tabs = open_tabs(2, [("diary", old_save(counts)), ("copybook", full_book())])
   for tab in tabs.all {
@@ -275,7 +269,7 @@ fn play_turn(tab: BrowserTab, turn: Turn, edit signs_today: Int) -> Int? {
 }
 
 test "every sign and day is saved once and in order, whatever three tabs do unheard" {
-  set_time_limit(180s)
+  set_time_limit(180s)  // It paints three tabs through four rounds.
   var rng = random.new(each(1..=3))
   var tabs = open_tabs(3, [("diary", old_save(`["gather",500]`))])
   var gathers = 500, signs_today = [0, 0, 0], days_by_round = List<List<Int>>()

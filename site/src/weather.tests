@@ -41,7 +41,6 @@ test "the keyboard alone shows the weather's hint once the day has begun" {
 }
 
 test "the hint opens and closes by a tap or by keys at any time of day, and the game goes on" {
-  set_time_limit(120s)
   hint = "Rain will wash the stones, and then a rainbow doubles the applause."
 
   // These are before the first sign, in the shower and just before dusk.

@@ -33,7 +33,6 @@ fn shows_whole_square(tab: BrowserTab, width: Int, height: Int) -> Bool {
 }
 
 test "a small window shows the whole square, and its corners can be tapped" {
-  set_time_limit(120s)
   (width, height) = small_windows[each(0..small_windows.size)]
   tab = open_touch_screen(8, 3000, width, height)
   expect shows_whole_square(tab, width, height)
@@ -45,7 +44,6 @@ test "a small window shows the whole square, and its corners can be tapped" {
 }
 
 test "the sun and the shower are apart at dawn in a small window" {
-  set_time_limit(120s)
   tab = open_touch_screen(3, 0, 360, 640)
   for (width, height) in small_windows[..] + [(667, 375), (360, 640)] {
     tab.resize(width, height)
@@ -58,7 +56,7 @@ const widths = [360, 450, 568, 660, 661, 760, 872, 900, 901, 1280, 2560]
 const heights = [260, 288, 340, 400, 500, 501, 528, 720, 1400]
 
 test "any window from 360 by 260 shows every stone, and the sun apart from the shower" {
-  set_time_limit(600s)
+  set_time_limit(600s)  // It lays the page out in 139 windows.
 
   // A touch screen has larger buttons, and a later day a longer heading.
   tab = if each(true, false) {
@@ -100,7 +98,6 @@ test "the square's width follows from the window's size" {
 }
 
 test "the whole square fits in the window" {
-  set_time_limit(120s)
   tab = open_later(6, 300)
   for (width, height) in [(360, 700), (844, 390), (820, 1100), (910, 720), (2560, 1000)] {
     tab.resize(width, height)
@@ -120,7 +117,6 @@ test "the tools are large enough to tap on a small phone" {
 }
 
 test "a page can be planned, copied and followed by touch on a small phone" {
-  set_time_limit(120s)
   (width, height) = each((360, 640), (640, 360))
   tab = open_with([], touch_screen: (width, height))
   tab.tap("Copybook")
@@ -169,7 +165,6 @@ fn finish_signs(tab: BrowserTab, kinds: [Kind]) {
 }
 
 test "on a phone the evening opens at its applause and seal, and scrolls to Next morning" {
-  set_time_limit(120s)
   (day_number, gathers, kind_count, width, height) =
     each((1, 0, 1, 667, 375), (8, 3000, 7, 360, 640))
   tab = open_touch_screen(day_number, gathers, width, height)
@@ -184,7 +179,7 @@ test "on a phone the evening opens at its applause and seal, and scrolls to Next
 }
 
 test "in any window the longest evening opens at its top, stays there, and scrolls to its buttons" {
-  set_time_limit(180s)
+  set_time_limit(180s)  // It writes all seven signs on a full square.
   (width, height) = each((360, 260), (640, 280), (375, 553), (844, 340), (1280, 400))
 
   // Day 1's evening also points out the copybook.
@@ -205,7 +200,6 @@ test "in any window the longest evening opens at its top, stays there, and scrol
 }
 
 test "the notice about Crane can be read without scrolling, and covers no stone" {
-  set_time_limit(120s)
   tab = open_later(1, 299)
   tab.click(stone("D4"))
   wait(2s)
@@ -220,7 +214,7 @@ test "the notice about Crane can be read without scrolling, and covers no stone"
 }
 
 test "no notice covers a stone in any window, however many there are and wherever it's scrolled" {
-  set_time_limit(120s)
+  set_time_limit(120s)  // It lays the page out in 48 windows.
   is_crowded = each(false, true)
   tab = open_saved("not a diary")
   tab.set_frame_rate(1)
@@ -244,7 +238,6 @@ test "no notice covers a stone in any window, however many there are and whereve
 }
 
 test "the notice about a damaged copybook covers none of its stones" {
-  set_time_limit(120s)
   tab = open_later(1, 0)
   tab.set_frame_rate(1)
   tab.store(:local, "copybook", "not a copybook")
@@ -260,7 +253,6 @@ test "the notice about a damaged copybook covers none of its stones" {
 }
 
 test "the notice that a save has failed covers no stone, and can be dismissed" {
-  set_time_limit(120s)
   tab = open_later(8, 3000)
   tab.set_frame_rate(1)
   tab.set_storage_full(true)

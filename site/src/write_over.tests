@@ -9,7 +9,6 @@ import ./rules/fixtures { book_of }
 with test_tabs
 
 test "Write over doesn't start the day, changes a sign in one click, and is off the next morning" {
-  set_time_limit(120s)
   tab = open_park()
   expect not is_on(tab, "Write over")
   tab.click("Write over")
@@ -27,7 +26,6 @@ test "Write over doesn't start the day, changes a sign in one click, and is off 
 }
 
 test "with Write over off, or the same sign chosen, a click is an ordinary rewrite" {
-  set_time_limit(120s)
   keys = each("2", "o o 2", "o 1")
   tab = open_park()
   write(tab, :gather, ["D4"])
@@ -40,7 +38,6 @@ test "with Write over off, or the same sign chosen, a click is an ordinary rewri
 }
 
 test "Rewrite driest still rewrites, and leaves a stone that's to be written over" {
-  set_time_limit(120s)
   tab = open_park()
   write(tab, :gather, ["D4", "C4"])
   wait(6s)
@@ -55,7 +52,6 @@ test "Rewrite driest still rewrites, and leaves a stone that's to be written ove
 }
 
 test "Enter writes over a sign, and the cloth still wipes" {
-  set_time_limit(120s)
   tab = open_park()
   write(tab, :gather, ["D4", "C4"])
   wait(6s)
@@ -70,7 +66,6 @@ test "Enter writes over a sign, and the cloth still wipes" {
 }
 
 test "writing over a followed entry changes today's arrangement, and not the page" {
-  set_time_limit(120s)
   tab = open_park()
   store_book(tab, book_of([("D4", :gather), ("C4", :gather)]))
   press_keys(tab, "f o")
@@ -89,7 +84,6 @@ test "writing over a followed entry changes today's arrangement, and not the pag
 }
 
 test "a stone's label names both signs while the request waits behind a rewrite and a bare stone" {
-  set_time_limit(120s)
   tab = open_park()
   write(tab, :gather, ["D4", "C4"])
   wait(10s)
@@ -109,7 +103,6 @@ test "a stone's label names both signs while the request waits behind a rewrite 
 }
 
 test "a stopped sign's label names both until the first stroke, or until the old sign vanishes" {
-  set_time_limit(120s)
   tab = open_park()
   write(tab, :gather, ["D4", "C4"])
   pass(tab, 43s)
@@ -127,7 +120,6 @@ test "a stopped sign's label names both until the first stroke, or until the old
 }
 
 test "with Write over on, the advice doesn't say that a click rewrites" {
-  set_time_limit(120s)
   tab = open_park()
   write(tab, :gather, ["D4"])
   pass(tab, 35s)

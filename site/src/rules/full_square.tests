@@ -110,7 +110,6 @@ fn building_day(day_number: Int, carelessness: F64 = 0.0, seed: Int = 0) -> Reac
 }
 
 test "every tick of the second week keeps the rules, on 49 stones with six and seven helpers" {
-  set_time_limit(120s)
   week = List.filled_by(7, day => building_day(8 + day))
 
   // The referee has checked the rules. These check that the week put them to the test.
@@ -121,13 +120,11 @@ test "every tick of the second week keeps the rules, on 49 stones with six and s
 }
 
 test "a careless day keeps the rules, though water runs out and a helper leaves a sign half done" {
-  set_time_limit(120s)
   reached = building_day(9, carelessness: 0.1, seed: 8)
   expect reached.largest_crew == 7 and reached.waits_for_water > 0 and reached.signs_abandoned > 0
 }
 
 test "stray clicks, wipes and trips to the pond break no rule on the whole square" {
-  set_time_limit(120s)
   seed = each(0..21)
   expect building_day(8 + seed % 7, carelessness: 0.1, seed: seed).largest_crew > 0
 }
@@ -143,7 +140,6 @@ fn fickle_day(day_number: Int, seed: Int) -> Reached {
 }
 
 test "each request is finished once or still waits, however helpers take it over and leave" {
-  set_time_limit(120s)
   days = List.filled_by(14, seed => fickle_day(8 + seed % 7, seed))
 
   // Again, these only check that the days reached each way in which a request can end.
@@ -172,7 +168,6 @@ fn following_day(morning: Game, seed: Int) -> Reached {
 }
 
 test "she follows the lowest open entry, among helpers, requests, wipes, edits and showers" {
-  set_time_limit(120s)
   early =
     List.filled_by(7, seed => following_day(Game(1 + seed, practiced(:gather, 15 * seed)), seed))
   days = early + List.filled_by(14, seed => following_day(second_week(8 + seed % 7), seed))
@@ -201,7 +196,6 @@ fn writing_over_day(day_number: Int, seed: Int) -> Reached {
 }
 
 test "writing over signs breaks no rule, among helpers, rewrites, wipes and showers" {
-  set_time_limit(120s)
   days = List.filled_by(14, seed => writing_over_day(8 + seed % 7, seed))
 
   // These only check that the days brought her and the helpers to the same stones.
@@ -213,7 +207,6 @@ test "writing over signs breaks no rule, among helpers, rewrites, wipes and show
 
 // Random days don't reach this, since a helper has to arrive in the last second of a faded sign.
 test "she leaves a sign that vanishes while a helper is on the way to it" {
-  set_time_limit(120s)
   var entries_left = 0
   for pupil_tick in 800..900 by 10 {
     var day = Watched(Game(1, practiced(:spring, 14)), book: book_of([("D4", :gather)]))
@@ -242,7 +235,6 @@ fn straying_day(day_number: Int, book: Copybook, take rng: Rng) -> List<(Game, L
 }
 
 test "with Follow off, a day with full pages goes as one with none" {
-  set_time_limit(120s)
   seed = each(0..7)
   var rng = random.new(seed)
   book = full_book(edit rng)
@@ -271,7 +263,6 @@ fn busy_day(day_number: Int) -> (Int, Int, Int) {
 
 // These figures were recorded from a build that had no Write over.
 test "with Write over off, the second week goes as it always has" {
-  set_time_limit(120s)
   expect List.filled_by(7, day => busy_day(8 + day)) == [
     (12666, 132, 84467), (26611, 210, 483788), (43449, 154, 236282), (26333, 257, 77645),
     (40447, 143, 982988), (9806, 192, 801227), (4938, 156, 929575),

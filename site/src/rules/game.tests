@@ -66,7 +66,6 @@ test "a helper keeps a modest arrangement going until evening with no more moves
 
 // This counts finished signs its own way, by watching each stone's last stroke get wetter.
 test "with several people writing at once, practice counts what appears on the ground" (seed: u8) {
-  set_time_limit(120s)
   var rng = random.new(seed), played = Game(1 + seed % 7, practiced(:crane, 300))
   for name in ["D3", "D5", "C3", "E5"] { played.play(:ask(at(name), :gather)) }
   for name in ["C4", "E4"] { played.play(:ask(at(name), :pupil)) }
@@ -136,7 +135,6 @@ test "in any weather, each sign that a helper begins is the free one in reach wi
 }
 
 test "no untended sign dries sooner than the one that's offered as the driest" (seed: u8) {
-  set_time_limit(120s)
   var rng = random.new(seed), played = Game(1 + seed % 7, practiced(:crane, 300))
   played.play(:ask(at("D4"), :gather))
   for _ in 0..60 {

@@ -34,7 +34,6 @@ fn play_day(number: Int, skill: Practice) -> Game {
 }
 
 test "each of the first mornings reaches further, and two weeks open everything" {
-  set_time_limit(120s)
   var skill = Practice(), applause = List<Int>()
   for number in 1..=14 {
     played = play_day(number, skill)
