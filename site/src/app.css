@@ -1,4 +1,12 @@
 main {
+  /* These are in the picture's own units, and scene/layout.stet draws by the same numbers. */
+  --picture-width: 1800;
+  --picture-height: 1000;
+  --square-side: 728;
+  /* The curb is 8 units wide. */
+  --square-with-curb: calc(var(--square-side) + 2 * 8);
+  /* The most of the picture's height that the stage shows. With less, the stones are larger. */
+  --height-shown: var(--picture-height);
   /* At this scale a stone is just over 24 pixels across. */
   --least-unit: 0.232px;
   /* Notices lie over the title, beside the stage. */
@@ -29,11 +37,18 @@ h1 {
   color: transparent;
 }
 
+/* The picture covers the stage, unless that would crop the square. The stage works this out from its
+   own size. A narrow page does so too, from the size that it gives the stage, to place the notices. */
+main, .stage {
+  --cover-unit: max(var(--stage-width) / var(--picture-width), var(--stage-height) / var(--height-shown));
+  --fit-unit: calc(min(var(--stage-width), var(--stage-height)) / var(--square-with-curb));
+  --picture-unit: min(max(var(--cover-unit), var(--least-unit)), var(--fit-unit));
+  --square-size: calc(var(--square-side) * var(--picture-unit));
+}
+
 .stage {
-  /* The picture is 1800 units by 1000. It covers the stage, unless that would crop the square,
-     which is 744 units with its curb. */
-  --cover-unit: max(100cqw / 1800, 100cqh / 1000);
-  --picture-unit: min(max(var(--cover-unit), var(--least-unit)), 100cqmin / 744);
+  --stage-width: 100cqw;
+  --stage-height: 100cqh;
   grid-area: stage;
   position: relative;
   container-type: size;
@@ -59,16 +74,19 @@ h1 {
 
 /* A phone on its side shows less of the park, so that the stones are large enough to tap. */
 @media (max-height: 500px) {
-  main { grid-template-rows: 2.6rem minmax(0, 1fr) 2.6rem }
-  .stage { --cover-unit: max(100cqw / 1800, 100cqh / 780) }
+  main {
+    /* That's the square and its curb, with 18 units of park above and below. */
+    --height-shown: 780;
+    grid-template-rows: 2.6rem minmax(0, 1fr) 2.6rem;
+  }
 }
 
 @media (max-aspect-ratio: 5/4), (max-width: 660px) {
   main {
-    --stage-height: max(min(104vw, 62svh), 744 * var(--least-unit));
-    --square-size: calc(
-      728 * clamp(var(--least-unit), max(100vw / 1800, var(--stage-height) / 930), var(--stage-height) / 744)
-    );
+    --stage-width: 100vw;
+    --stage-height: max(min(104vw, 62svh), var(--square-with-curb) * var(--least-unit));
+    /* On an upright phone this makes the square four fifths of the width, with the crowd around it. */
+    --height-shown: 930;
     /* Notices lie under the square, which scrolling only takes further from them. */
     --notices-top: calc(5rem + (var(--stage-height) + var(--square-size)) / 2);
     --notices-width: calc(100vw - 1rem);
@@ -82,7 +100,7 @@ h1 {
   main:has(:global(dialog.copybook)) { --notices-top: 0px }
 
   h1 { margin: 0.5rem 0.75rem 0; font-size: 1.4rem }
-  .stage { --cover-unit: max(100cqw / 1800, 100cqh / 930); border-radius: 0 }
+  .stage { border-radius: 0 }
   .panel { padding-inline: 0.6rem }
 }
 

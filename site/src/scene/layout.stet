@@ -1,11 +1,10 @@
-// Where things are in the picture. The canvas is scaled to its frame's height, and its sides are
-// cropped, so all that matters is near the middle.
+// Where things are in the picture, in its own units. app.css has the same sizes, and scales the
+// canvas to suit the window. Any of its edges may be cropped, but never the square in its middle.
 import ../rules/square { Place }
 
 pub const width = 1800.0
 pub const height = 1000.0
 
-// stones.css lays its buttons over the square by these same numbers.
 pub const stone_size = 104.0
 pub const square_size = stone_size * F64(square.side)
 pub const square_left = (width - square_size) / 2.0

@@ -3,7 +3,7 @@ canvas {
   top: 50%;
   left: 50%;
   translate: -50% -50%;
-  width: calc(1800 * var(--picture-unit));
+  width: calc(var(--picture-width) * var(--picture-unit));
   max-width: none;
-  height: calc(1000 * var(--picture-unit));
+  height: calc(var(--picture-height) * var(--picture-unit));
 }

@@ -1,10 +1,10 @@
-/* The square is 728 units across, in the middle of the picture. */
+/* The square is in the middle of the picture, and app.css works out its size. */
 .stones {
   position: absolute;
   top: 50%;
   left: 50%;
   translate: -50% -50%;
-  width: calc(728 * var(--picture-unit));
+  width: var(--square-size);
   aspect-ratio: 1;
   display: grid;
   grid-template: repeat(7, 1fr) / repeat(7, 1fr);
