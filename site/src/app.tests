@@ -1,7 +1,31 @@
 import test_tabs { css, wait }
-import ./playing { label, open_later, open_park, stone, text, write }
+import ./playing { label, open_later, open_park, pass, stone, text, works, write }
 
 with test_tabs
+
+test "the first day goes as README.md shows" {
+  set_time_limit(120s)  // It plays a whole day.
+  tab = open_park()
+  tab.press("p")
+  for name in ["D4", "D3"] { tab.click(stone(name)) }
+  tab.press("2")
+  tab.click(stone("C4"))
+  tab.press("p")
+  pass(tab, 7s)
+  expect text(tab, "#onlookers") == "6 onlookers" and text(tab, "#refill") == "+60 ml a second"
+  pass(tab, 45s)
+  expect text(tab, "#onlookers") == "0 onlookers"
+  pass(tab, 72s)
+  expect text(tab, "#earned") == "219 applause"
+  expect text(tab, "dialog li strong") == "Gather +2|Spring +1"
+  expect text(tab, "dialog li small").starts_with("480 ml → 469 ml")
+
+  for button in ["Open the copybook", "Keep today's arrangement"] { tab.click(button) }
+  tab.press("escape")
+  for button in ["Next morning", "Follow"] { tab.click(button) }
+  pass(tab, 7s)
+  expect works(tab, "D4", "Gather") and works(tab, "D3", "Gather") and works(tab, "C4", "Spring")
+}
 
 test "a sign is written, works, stops and vanishes" {
   set_time_limit(120s)  // It paints a sign's whole life.
